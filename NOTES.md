@@ -1,0 +1,37 @@
+# Notes
+
+## Open questions
+- **Can two crews share a melt?** We assume not. If they share a crucible, the furnace lead records each crew's part as a melt of its own.
+- **Is lost metal "poured"?** We say yes: poured bronze is the melt less its ingots. A crew then gains nothing by leaving sprues or a failed casting off the scale.
+- **Who may inspect?** The brief says "someone outside that crew". We also ask that they are an inspector or a technician.
+- **May a furnace lead record their own crew's melt?** We allow it, since a small class may have one lead. The inspector sees those figures when signing off.
+- **May anyone join?** Anyone who confirms an email address can, and then sees the board. They can change nothing until the technician gives them a crew or a role.
+
+## Rules that always hold
+Who may see and do what:
+- Everyone who is signed in sees the standings, and every crew, melt and correction. A visitor sees none of them.
+- Only the technician sees email addresses, gives out roles, and makes or changes crews.
+- Only a furnace lead or the technician records a melt and its ingots.
+- Crews enter only their own weights.
+- Only an inspector or the technician marks flaws and repairs or signs a melt off, and never for their own crew.
+
+The figures:
+- Castings, sprues and ingots never outweigh the melt that they came from. The remainder shows as loss.
+- A score is provisional until someone outside the crew has signed it off, which takes weighed ingots and a finding for every casting.
+- An inspected casting is never removed, so a failed one counts even when the piece is poured again.
+- A crew can't change a casting's weights once it has been inspected.
+- Only the technician corrects a settled result. The old figures stay visible for good, with who corrected them and why.
+- A melt never moves to another crew, and a sign-off is never undone.
+
+## Other rules
+- Each person has one role, and may be on any number of crews whatever their role is.
+- Leaving a crew doesn't make someone an outsider to a melt that was recorded while they were on it, or that they weighed.
+- A melt counts toward the standings from its first weighed casting. If the crew weighs nothing, an inspector can sign it off as all loss.
+- Until its ingots are weighed, all of a melt counts as poured.
+- Until a melt is signed off, the furnace lead can change its figures and an inspector can change a finding. The crew can change or remove a casting until it's inspected.
+- A melt with no castings that isn't signed off can be discarded, by the technician or by a furnace lead from outside its crew.
+- A casting is shown as poured again when a later melt of the same crew has a piece with the same name.
+- A failed or repaired casting needs at least one flaw named.
+- Weights are in kilograms, to 10 g, up to 1,000 kg. A casting's repairs are in whole minutes, up to 200 hours.
+- A melt can be dated any day that has begun somewhere in the world.
+- No two crews have the same name, whatever its capitals. A retired crew leaves the standings and gets no new melts, but keeps its record.
