@@ -11,7 +11,7 @@ pub fn reader(user: User) -> Actor { Actor { id: user.id, role: roles.with_rank(
 // A mutation goes by its transaction's user, since that's who `State.rules` judges.
 fn writer(tx: Tx) -> Actor { Actor { id: tx.user_id, role: roles.with_rank(tx.role) } }
 
-pub fn Actor.may_manage_crews(self) -> Bool { @role is :admin }
+pub fn Actor.may_manage_crews(self) -> Bool { @role is :technician }
 
 pub fn check_manages_crews(tx: Tx) {
   if not writer(tx).may_manage_crews() {

@@ -37,16 +37,15 @@ pub const store_options: saved_state.Options = saved_state.Options {
   members: members.Options {
     token_transport: :cookie,
     names: :confirmed_emails,
-    // So that an admin who leaves can be removed by another. Any admin can then demote or disable
-    // the rest, so say that in your README.
-    top_role: Role.admin.rank(),
+    // So that a technician who leaves can be removed by another.
+    top_role: Role.technician.rank(),
   },
 }
 
 pub State is saved_state.Stored {
   keeps_members = true
   keeps_jobs = true
-  staff_role = Role.staff.rank()  // The lowest rank for an export that takes `Staff`.
+  staff_role = Role.technician.rank()  // The lowest rank for an export that takes `Staff`.
 
   // This runs after every change, whichever mutation, job or sign-up made it. If a rule is broken,
   // nothing is saved.
@@ -55,14 +54,14 @@ pub State is saved_state.Stored {
 
     only_own_name = names.all_changes(before.names, (member_id, _, _) => member_id == tx.user_id)
     tx.guard_rule(
-      "only staff can set someone else's name",
-      only_own_name or tx.role >= Role.staff.rank(),
+      "only the technician can set someone else's name",
+      only_own_name or tx.role >= Role.technician.rank(),
     )
 
     crews_are_unchanged = crews.all_changes(before.crews, (_, _, _) => false)
     kept_crews = tx.keeps_rule(
       "only the technician makes or changes a crew",
-      crews_are_unchanged or tx.role >= Role.admin.rank(),
+      crews_are_unchanged or tx.role >= Role.technician.rank(),
     )
     proved require kept_crews
   }

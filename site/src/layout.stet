@@ -25,7 +25,7 @@ pub view Doorway(children: view()) in Layout { <main class="flow narrow">childre
 // Goes around the screens that need an account.
 pub view Shell(children: view()) in Layout {
   live name = await Server.account.my_name()
-  live is_staff = await Server.account.is_staff()
+  live is_technician = await Server.account.is_technician()
 
   // The board may hang on a wall all week, so it follows what everyone enters.
   task live { await Server.follow_changes() }
@@ -35,7 +35,7 @@ pub view Shell(children: view()) in Layout {
       <a class="brand" href="/"><Icon name={icons.flame}/>"Pour Standings"</a>
       <nav>
         <NavLink section=""><Icon name={icons.users}/>"Crews"</NavLink>
-        if @is_staff {
+        if @is_technician {
           <NavLink section="people"><Icon name={icons.id_card}/>"People"</NavLink>
         }
       </nav>
