@@ -9,6 +9,9 @@
 
 .brand { font-family: var(--font-heading) }
 .account { --gap: 0.5rem; color: inherit; text-decoration: none }
+.cards { display: grid; gap: 1rem; grid-template-columns: repeat(auto-fill, minmax(min(100%, 19rem), 1fr)) }
+.cards > * { align-content: start }
+.form-dialog { width: 32rem }
 .short-form { max-width: 28rem }
 
 .sign-in { width: 100%; max-width: 24rem; margin-inline: auto }

@@ -2,6 +2,7 @@
 import calls
 import server/backend { Tx, User }
 import ./roles { Role }
+import ./state { Crew, State }
 
 // The person who is asking.
 pub data Actor { id: Text, role: Role }
@@ -17,4 +18,8 @@ pub fn check_manages_crews(tx: Tx) {
   if not writer(tx).may_manage_crews() {
     fail calls.forbidden("Only the technician can make or change a crew.")
   }
+}
+
+pub fn crew(db: State, id: Str) -> Crew {
+  db.crews.get(id) else fail calls.not_found("There's no such crew.")
 }

@@ -42,7 +42,7 @@ fn set_up_users(name: Str) -> Customer {
   Customer {
     people: [lead, inspector, user],
     staff: [copy admin],
-    staff_only: ["/_calls/people/*", "/_calls/crews/add"],
+    staff_only: ["/_calls/people/*", "/_calls/crews/add", "/_calls/crews/update"],
     refused: [(signed_out, "/_calls/account/my_name")],
     leavers: [(leaver, admin.new_call(Server.people.set_disabled(leaver_id, true)))],
   }

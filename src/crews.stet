@@ -1,30 +1,73 @@
 // The crews, which the technician makes and changes.
-import calls
+import calls { Edit }
 import unicode
 import server/backend { Tx, User }
 import ./access
+import ./account
 import ./state { Crew, State }
 
 pub type CrewName = state.CrewName
 
-pub data ListedCrew { key id: Text, name: Text }
+// A crew as the technician's form has it.
+pub data CrewDetails { name: CrewName, member_ids: List<Text> = [], is_retired: Bool = false }
+
+pub data ListedCrew { key id: Text, details: CrewDetails, member_names: List<Text> }
 pub data CrewList { crews: List<ListedCrew>, may_manage: Bool }
 
+fn details_of(crew: Crew) -> CrewDetails {
+  CrewDetails { name: crew.name, member_ids: crew.member_ids, is_retired: crew.is_retired }
+}
+
+pub fn listed(db: State, id: Str, crew: Crew) -> ListedCrew {
+  member_names = crew.member_ids.map(member_id => account.name_of(db, member_id))
+  ListedCrew { id, details: details_of(crew), member_names }
+}
+
+// Lists the crews by name, with the retired ones last.
 export query list(user: User, db: State) -> CrewList {
-  by_name = db.crews.all_by(it => it.name)
+  by_name = db.crews.all_by(it => it.name).map(row => listed(db, row.key(), row.value()))
   CrewList {
-    crews: by_name.map(row => ListedCrew { id: row.key(), name: row.value().name }),
+    crews: by_name.sorted_by(crew => crew.details.is_retired),
     may_manage: access.reader(user).may_manage_crews(),
   }
 }
 
-export mutation add(edit db: State, edit tx: Tx, name: CrewName) -> Text {
+export mutation add(edit db: State, edit tx: Tx, details: CrewDetails) -> Text {
   access.check_manages_crews(tx)
-  if db.crews.find(it => it.name, unicode.name_key(name)) is not none {
+  id = tx.new_id()
+  save(edit db, id, details)
+  id
+}
+
+export mutation update(
+  edit db: State,
+  edit tx: Tx,
+  id: Text,
+  change: Edit<CrewDetails>,
+) -> CrewDetails {
+  access.check_manages_crews(tx)
+  details = change.over(details_of(access.crew(db, id)))
+  save(edit db, id, details)
+  details
+}
+
+fn save(edit db: State, id: Str, details: CrewDetails) {
+  CrewDetails { name, member_ids, is_retired } = details
+  if db.crews.find(it => it.name, unicode.name_key(name)) is some((other_id, _))
+      and other_id != id {
     fail calls.invalid("Another crew has that name.", field: "name")
   }
 
-  id = tx.new_id()
-  db.crews.insert(id, Crew { name })
-  id
+  if not member_ids.all(member_id => db.names.has(member_id)) {
+    fail calls.invalid("One of those people has no account.")
+  }
+
+  if Set.of(member_ids).size < member_ids.size { fail calls.invalid("Someone is listed twice.") }
+  db.crews.put(id, Crew { name, member_ids, is_retired })
+}
+
+pub fn remove_from_all(edit db: State, member_id: Str) {
+  for id in db.crews.all().keys() {
+    _ = db.crews.update(id, crew => { crew.member_ids.retain(other => other != member_id) })
+  }
 }

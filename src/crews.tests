@@ -2,24 +2,66 @@ import test_tabs { css }
 import server/scenarios { anonymous }
 import ./account { joined, signed_in }
 import ./main { play }
+import ./people { id_of, invited }
+import ./roles { Role }
 
 test "the technician adds crews, which can't share a name" with scenarios, test_tabs {
   play(() => {
     tab = signed_in("admin").open_tab("/")
     expect tab.is_visible("There are no crews yet.")
     for name in ["Tongs", "Embers", " tongs"] {
+      tab.click("New crew")
       tab.type("Crew name", name)
-      tab.click("Add crew")
+      tab.click("Save")
     }
 
     expect tab.is_visible("Another crew has that name.")
+    tab.click("Cancel")
     expect tab.texts(css(".crew h2")) == ["Embers", "Tongs"]
   })
 }
 
-test "a student can't add a crew, and a visitor can't see them" with scenarios {
+test "the technician puts a student on a crew, and retires it" with scenarios, test_tabs {
   play(() => {
-    expect joined("ann").send(Server.crews.add("Tongs")) fails e and e.kind is :forbidden
+    (tess, ann) = (signed_in("admin"), joined("ann"))
+    for name in ["Embers", "Tongs"] { _ = tess.send(Server.crews.add(CrewDetails { name })) }
+    tab = tess.open_tab("/")
+    tab.click("Edit Embers")
+    tab.type("Members", "ann")
+    tab.click("ann (ann@example.com)")
+    tab.click("Retired from the standings")
+    tab.click("Save")
+
+    student = ann.open_tab("/")
+    expect student.texts(css(".crew h2")) == ["Tongs", "Embers"]
+    expect student.texts(css(".member")) == ["ann"] and student.is_visible("Retired")
+    expect not student.is_visible("New crew") and not student.is_visible("Edit Embers")
+  })
+}
+
+test "nobody else can add a crew or join one, and a visitor can't see them" with scenarios {
+  play(() => {
+    (ann, ann_id) = invited("ann", each(Role.student, Role.inspector, Role.furnace_lead))
+    tongs = CrewDetails { name: "Tongs" }
+    expect ann.send(Server.crews.add(tongs)) fails e and e.kind is :forbidden
+    id = signed_in("admin").send(Server.crews.add(tongs))
+    joining = Edit.of(tongs, CrewDetails { ..tongs, member_ids: [ann_id] })
+    expect ann.send(Server.crews.update(id, joining)) fails e and e.kind is :forbidden
     expect anonymous().send(Server.crews.list()) fails e and e.kind is :signed_out
+  })
+}
+
+test "a crew lists each member once, and only while they have an account" with scenarios {
+  play(() => {
+    tess = signed_in("admin")
+    tess.send(Server.people.invite("ann", "ann@example.com", :student))
+    ann_id = id_of(tess, "ann")
+    twice = CrewDetails { name: "Embers", member_ids: [ann_id, ann_id] }
+    expect tess.send(Server.crews.add(twice)) fails e and e.message == "Someone is listed twice."
+
+    _ = tess.send(Server.crews.add(CrewDetails { name: "Tongs", member_ids: [ann_id] }))
+    tess.send(Server.people.withdraw(ann_id))
+    expect tess.send(Server.crews.list()).crews[0].member_names.is_empty()
+    expect tess.send(Server.crews.add(twice)) fails e and e.message.contains("has no account")
   })
 }

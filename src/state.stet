@@ -13,7 +13,7 @@ pub type UserName = Text
 pub type CrewName = Text
   where not it.is_blank() and it.char_count() <= 40, "Enter a name of up to 40 characters."
 
-pub data Crew { name: CrewName }
+pub data Crew { name: CrewName, member_ids: List<Text> = [], is_retired: Bool = false }
 
 pub data CrewIndexes { name: store.Index<Text> }
 

@@ -1,23 +1,56 @@
 // Every crew. The technician also makes and changes them here.
-import ../../src/crews
-import ./layout { Field, Shell }
+import avatar { Avatar }
+import icons { Icon }
+import ../../src/crews { ListedCrew }
+import ./crew_forms { CrewEditor, NewCrewForm }
+import ./layout { Shell }
 
 view CrewsScreen() at "/" in Shell {
   live list = await Server.crews.list()
+  var is_adding = false
 
   <title>"Crews"</title>
-  <h1>"Crews"</h1>
+  <header>
+    <hgroup>
+      <h1>"Crews"</h1>
+      <p>
+        "The technician puts people on crews. A crew weighs its own castings, and never inspects them."
+      </p>
+    </hgroup>
+    if @list.may_manage {
+      <button class="primary" on.click={@is_adding = true}>
+        <Icon name={icons.plus}/>"New crew"
+      </button>
+    }
+  </header>
   if @list.crews.is_empty() { <p class="empty">"There are no crews yet."</p> }
-  for crew in @list.crews { <article class="card crew"><h2>{crew.name}</h2></article> }
-  if @list.may_manage {
-    <form
-      on.submit={
-        _ = await Server.crews.add(form)
-        form.reset()
+  <div class="cards">
+    for crew in @list.crews { <CrewCard crew={crew} may_manage={@list.may_manage}/> }
+  </div>
+  if @is_adding { <NewCrewForm on.close={@is_adding = false}/> }
+}
+
+view CrewCard(crew: ListedCrew, may_manage: Bool) {
+  var is_editing = false
+
+  <article class="card stack crew">
+    <div class="row">
+      <h2>{crew.details.name}</h2>
+      if crew.details.is_retired { <span class="badge">"Retired"</span> }
+      if may_manage {
+        <button
+          class="ghost small end"
+          aria-label="Edit {crew.details.name}"
+          on.click={@is_editing = true}
+        >
+          "Edit"
+        </button>
       }
-    >
-      <Field label="Crew name" name="name" required/>
-      <button class="primary">"Add crew"</button>
-    </form>
-  }
+    </div>
+    if crew.member_names.is_empty() { <p class="muted">"Nobody is on this crew."</p> }
+    for i, name in crew.member_names key i {
+      <div class="row"><Avatar name={name}/><span class="member">{name}</span></div>
+    }
+    if @is_editing { <CrewEditor crew={crew} on.close={@is_editing = false}/> }
+  </article>
 }
