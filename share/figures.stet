@@ -1,0 +1,66 @@
+// The figures that people enter about a melt. A form shows the message that follows each `where`.
+import time
+
+pub type Kg = Decimal(2)
+
+// The upper limit catches a weight that was typed in grams.
+pub type Weight = Kg where 0 <= it <= 1_000, "Enter kilograms, from 0 to 1,000."
+pub type MeltWeight = Kg where 0 < it <= 1_000, "Enter kilograms, above 0 and up to 1,000."
+pub type Minutes = Int where 0 <= it <= 12_000, "Enter whole minutes, from 0 to 12,000."
+pub type Note = Text where it.char_count() <= 500, "Keep this to 500 characters."
+
+pub type PieceName = Text
+  where not it.is_blank() and it.char_count() <= 60, "Name the piece, in up to 60 characters."
+
+pub type Reason = Text
+  where not it.is_blank() and it.char_count() <= 300, "Say why, in up to 300 characters."
+
+// The furnace lead's figures. `ingots` is none until they've cooled and been weighed.
+pub data Furnace {
+  poured_on: time.Date,
+  melted: MeltWeight,
+  ingots: Weight? = none,
+  note: Note = "",
+}
+
+// The crew's figures for one casting. `weight` is what's left once the sprues are cut off.
+pub data Weighing { piece: PieceName, weight: Weight, sprues: Weight }
+
+pub type Verdict = passed | failed
+
+pub table Flaw | label: Str {
+  shrinkage    | "Shrinkage"
+  porosity     | "Gas porosity"
+  misrun       | "Misrun"
+  cold_shut    | "Cold shut"
+  inclusion    | "Inclusions"
+  hot_tear     | "Hot tear"
+  other        | "Other"
+}
+
+// The inspector's figures for one casting. The verdict is on the casting after any repairs.
+pub data Finding {
+  verdict: Verdict,
+  flaws: List<Flaw> = [],
+  repair_minutes: Minutes = 0,
+  note: Note = "",
+}
+
+pub data Casting { weighing: Weighing, finding: Finding? = none }
+
+// The castings are by id, in the order that they were weighed.
+pub data Figures { furnace: Furnace, castings: Map<Text, Casting> = Map() }
+
+// What the castings, sprues and ingots weigh together.
+pub fn Figures.accounted_for(self) -> Kg {
+  on_the_scale =
+    @castings.values().sum(casting => casting.weighing.weight + casting.weighing.sprues)
+  on_the_scale + (@furnace.ingots else 0)
+}
+
+pub fn Figures.is_balanced(self) -> Bool { @accounted_for() <= @furnace.melted }
+
+// Whether everything is in that a sign-off needs.
+pub fn Figures.is_complete(self) -> Bool {
+  @furnace.ingots is not none and @castings.all((_, casting) => casting.finding is not none)
+}

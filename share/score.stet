@@ -1,0 +1,48 @@
+// A score is the share of poured bronze that became sound sculpture, less a penalty for repairs.
+import ./figures { Kg }
+import ./tally { Tally }
+
+// A point is one percent of the bronze that was poured.
+pub type Points = Decimal(1)
+
+// Repairs are charged in bronze and not in points, so a crew isn't punished for pouring often.
+pub const forfeit_per_minute: Kg = 0.01
+
+// `pour_day` is what the score would be if inspection had found nothing.
+pub data Score { share: Points, penalty: Points, pour_day: Points }
+
+// Both parts are rounded first, so that the sum on the page always adds up.
+pub fn Score.points(self) -> Points { @share - @penalty }
+
+pub fn forfeit(metal: Tally) -> Kg { forfeit_per_minute * metal.repair_minutes }
+
+// Returns none if no bronze was poured.
+pub fn score_of(metal: Tally) -> Score? {
+  claim (result is none) == (metal.poured() <= 0)
+
+  // Failures and repairs never lift a score above its pour-day figure.
+  claim if result is some(score)
+      and metal.sculpture() >= 0
+      and metal.failed >= 0
+      and metal.repair_minutes >= 0 {
+    score.points() <= score.pour_day
+  }
+
+  poured = metal.poured()
+  if poured <= 0 { return none }
+  Score {
+    share: percent(metal.sculpture(), poured),
+    penalty: percent(forfeit(metal), poured),
+    pour_day: percent(metal.sculpture() + metal.failed, poured),
+  }
+}
+
+// Rounds to the nearest tenth, and a half goes up.
+pub fn percent(part: Kg, whole: Kg) -> Points {
+  require whole > 0
+  claim if part >= 0 {
+    -whole.units < 2 * (result.units * whole.units - 1_000 * part.units) <= whole.units
+  }
+
+  Points.units((part.units * 2_000 + whole.units) / (whole.units * 2))
+}
