@@ -4,6 +4,8 @@ import unicode
 import server/members
 import server/saved_state
 import server/store
+import ./melt { Melt }
+import ./melt_rules
 import ./roles { Role }
 
 // A form shows the message that follows each `where`.
@@ -21,11 +23,20 @@ pub CrewIndexes is store.Indexes<Text, Crew> {
   fn add_keys(edit self, _id: Text, crew: Crew) { @name.add_unique(unicode.name_key(crew.name)) }
 }
 
+pub data MeltIndexes { crew: store.Index<Text> }
+
+pub MeltIndexes is store.Indexes<Int, Melt> {
+  fn add_keys(edit self, _number: Int, saved: Melt) { @crew.add(saved.crew_id) }
+}
+
 // Everyone who is signed in may see all of these rows, so no table is private.
 pub type State {
   // By user id. Show these to others, and not email addresses.
   pub names: store.Table<Text, UserName> = store.Table(),
   pub crews: store.Table<Text, Crew, store.InMemory, CrewIndexes> = store.Table(),  // by id
+  pub melts: store.Table<Int, Melt, store.InMemory, MeltIndexes> = store.Table(),   // by number
+  // People chalk a melt's number on its molds, so one is never used again.
+  pub last_melt_number: Int = 0,
 }
 
 pub State is store.Tables
@@ -50,7 +61,7 @@ pub State is saved_state.Stored {
   // This runs after every change, whichever mutation, job or sign-up made it. If a rule is broken,
   // nothing is saved.
   fn rules(before: State, after: State, edit tx: saved_state.Tx) {
-    State { names, crews } = after
+    State { names, crews, melts, last_melt_number: _ } = after
 
     only_own_name = names.all_changes(before.names, (member_id, _, _) => member_id == tx.user_id)
     tx.guard_rule(
@@ -64,5 +75,97 @@ pub State is saved_state.Stored {
       crews_are_unchanged or tx.role >= Role.technician.rank(),
     )
     proved require kept_crews
+
+    comes_and_goes_blank = melts.all_changes(before.melts, (_, was, now) => match (was, now) {
+      (none, some(saved)) | (some(saved), none) =>
+        melt_rules.is_blank_and_by_lead(saved, roles.with_rank(tx.role))
+      else => true
+    })
+
+    kept_melts = tx.keeps_rule(
+      "only a lead adds or discards a melt, and only a blank one",
+      comes_and_goes_blank,
+    )
+    proved require kept_melts
+
+    kept_crew = tx.keeps_rule(
+      "a melt keeps its crew",
+      all_edits(before, after, tx, melt_rules.keeps_its_crew),
+    )
+    proved require kept_crew
+
+    kept_furnace = tx.keeps_rule(
+      "only a lead enters the furnace's figures",
+      all_edits(before, after, tx, melt_rules.furnace_is_by_lead),
+    )
+    proved require kept_furnace
+
+    kept_weights = tx.keeps_rule(
+      "crews enter only their own weights",
+      all_edits(before, after, tx, melt_rules.weights_are_by_crew),
+    )
+    proved require kept_weights
+
+    kept_inspection = tx.keeps_rule(
+      "only an inspector from outside the crew inspects",
+      all_edits(before, after, tx, melt_rules.inspection_is_by_outsider),
+    )
+    proved require kept_inspection
+
+    kept_castings = tx.keeps_rule(
+      "an inspected casting stays on the record",
+      all_edits(before, after, tx, melt_rules.inspected_castings_stay),
+    )
+    proved require kept_castings
+
+    kept_settled = tx.keeps_rule(
+      "only the technician corrects a settled result",
+      all_edits(before, after, tx, melt_rules.settled_figures_stay),
+    )
+    proved require kept_settled
+
+    kept_corrections = tx.keeps_rule(
+      "old figures are kept for good",
+      all_edits(before, after, tx, melt_rules.corrections_stay),
+    )
+    proved require kept_corrections
   }
+
+  // A release also tests these on the rows that it starts with.
+  fn invariants(before: State, after: State, edit checks: saved_state.Checks) {
+    State { crews, melts, .. } = after
+
+    are_balanced =
+      melts.all_changes(before.melts, (_, _, now) => now?.figures.is_balanced() else true)
+    kept_balance =
+      checks.keeps_rule("castings, sprues and ingots never outweigh their melt", are_balanced)
+    proved require kept_balance
+
+    are_complete = melts.all_changes(before.melts, (_, _, now) => {
+      saved = now else return true
+      not saved.is_settled or saved.figures.is_complete()
+    })
+
+    kept_complete =
+      checks.keeps_rule("a settled melt has all its figures and findings", are_complete)
+    proved require kept_complete
+
+    crews_stay = crews.all_changes(before.crews, (_, _, now) => now is not none)
+    kept_crews = checks.keeps_rule("a crew is never removed", crews_stay)
+    proved require kept_crews
+  }
+}
+
+// Whether `rule` is true of each melt that this change has edited.
+fn all_edits(
+  before: State,
+  after: State,
+  tx: saved_state.Tx,
+  rule: fn(Melt, Melt, melt_rules.Author) -> Bool,
+) -> Bool {
+  after.melts.all_changes(before.melts, (_, old_row, new_row) => {
+    (some(was), some(now)) = (old_row, new_row) else return true
+    is_member = before.crews.get(was.crew_id) is some(crew) and crew.member_ids.has(tx.user_id)
+    rule(was, now, melt_rules.Author { id: tx.user_id, role: roles.with_rank(tx.role), is_member })
+  })
 }
