@@ -1,6 +1,8 @@
 // Who may do what. Everyone who is signed in may read the whole board, so this is about changes.
 import calls
 import server/backend { Tx, User }
+import ../share/figures { Reason }
+import ./melt { Correction, Melt }
 import ./roles { Role }
 import ./state { Crew, State }
 
@@ -12,6 +14,8 @@ pub fn reader(user: User) -> Actor { Actor { id: user.id, role: roles.with_rank(
 // A mutation goes by its transaction's user, since that's who `State.rules` judges.
 fn writer(tx: Tx) -> Actor { Actor { id: tx.user_id, role: roles.with_rank(tx.role) } }
 
+// ## Crews
+
 pub fn Actor.may_manage_crews(self) -> Bool { @role is :technician }
 
 pub fn check_manages_crews(tx: Tx) {
@@ -22,4 +26,83 @@ pub fn check_manages_crews(tx: Tx) {
 
 pub fn crew(db: State, id: Str) -> Crew {
   db.crews.get(id) else fail calls.not_found("There's no such crew.")
+}
+
+// ## Melts
+
+pub fn Actor.may_record_melts(self) -> Bool { @role is :furnace_lead | :technician }
+
+pub fn check_records_melts(tx: Tx) {
+  if not writer(tx).may_record_melts() { fail calls.forbidden(only_lead) }
+}
+
+// `weigh` covers adding a casting, and changing or removing one that hasn't been inspected.
+pub type Job = furnace | discard | weigh | reweigh_inspected | inspect | sign_off | add_missed
+
+// Someone who may only `correct` has to give a reason, and the old figures are kept.
+pub type Permission = enter | correct | refused(Text)
+
+// How a person stands to a melt's crew.
+type Tie = member | former_member | outsider
+
+const only_lead = "Only a furnace lead or the technician can do that."
+const only_crew = "Only this crew can enter its weights."
+const only_inspector = "Only an inspector or the technician can inspect."
+const own_crew = "That has to be done by someone from outside your crew."
+const inspected = "That casting has been inspected, so only the technician can correct it."
+const settled = "This melt is settled. It can only be changed by the technician's correction."
+
+// The first row that matches wins.
+table decide(job: Job, is_settled: Bool, role: Role, tie: Tie) -> Permission {
+  :reweigh_inspected      | _     | :technician                  | _                         => :correct
+  :furnace                | true  | :technician                  | _                         => :correct
+  :inspect or :add_missed | true  | :technician                  | :outsider                 => :correct
+  :inspect or :add_missed | true  | :technician                  | _                         => :refused(own_crew)
+  _                       | true  | _                            | _                         => :refused(settled)
+  :furnace                | false | :furnace_lead or :technician | _                         => :enter
+  :discard                | false | :furnace_lead                | :member or :former_member => :refused(own_crew)
+  :discard                | false | :furnace_lead or :technician | _                         => :enter
+  :furnace or :discard    | false | _                            | _                         => :refused(only_lead)
+  :weigh                  | false | _                            | :member                   => :enter
+  :weigh or :add_missed   | false | _                            | _                         => :refused(only_crew)
+  :reweigh_inspected      | false | _                            | _                         => :refused(inspected)
+  :inspect or :sign_off   | false | :inspector or :technician    | :outsider                 => :enter
+  :inspect or :sign_off   | false | :inspector or :technician    | _                         => :refused(own_crew)
+  :inspect or :sign_off   | false | _                            | _                         => :refused(only_inspector)
+}
+
+// Queries ask this too, so the page offers only what the server would allow.
+pub fn permission(db: State, actor: Actor, saved: Melt, job: Job) -> Permission {
+  decide(job, saved.is_settled, actor.role, tie_of(db, actor, saved))
+}
+
+fn tie_of(db: State, actor: Actor, saved: Melt) -> Tie {
+  if db.crews.get(saved.crew_id) is some(owners) and owners.member_ids.has(actor.id) {
+    return :member
+  }
+
+  if saved.hand_ids.has(actor.id) { :former_member } else { :outsider }
+}
+
+pub fn melt_to_read(db: State, number: Int) -> Melt {
+  db.melts.get(number)
+    else fail calls.not_found("There's no such melt. It may have been discarded.")
+}
+
+// Returns a copy of the melt for the caller to edit and save. If their edit has to be a correction,
+// the copy already has that, with the old figures.
+pub fn melt_to_change(db: State, tx: Tx, number: Int, job: Job, reason: Reason? = none) -> Melt {
+  var saved = melt_to_read(db, number)
+  match permission(db, writer(tx), saved, job) {
+    :enter => {}
+    :refused(why) => fail calls.forbidden(why)
+    :correct => saved.corrections.push(Correction {
+      author_id: tx.user_id,
+      at: tx.now,
+      reason: reason else fail calls.invalid("Say why you're correcting this.", field: "reason"),
+      old_figures: saved.figures,
+    })
+  }
+
+  saved
 }

@@ -1,8 +1,13 @@
+import calls { Edit, Seen }
 import server/access_test { Customer }
-import server/scenarios { anonymous }
+import server/scenarios { TestClient, anonymous }
 import server/two_worlds
+import ../share/figures { Figures }
 import ./account { joined, signed_in }
+import ./crews { CrewDetails }
+import ./foundry { furnace }
 import ./main { play }
+import ./melts
 import ./people { invited }
 
 // This finds each export by itself, and fails if one lets a user at what's another's or the
@@ -13,6 +18,8 @@ test "each route keeps users apart" with scenarios {
     :shared("/_calls/account/join"),
     :shared("/_calls/reset/*"),
     :shared("/_calls/crews/list"),
+    :shared("/_calls/ledger/*"),
+    :shared("/_calls/melts/*"),  // A furnace lead serves every crew.
   ])
 }
 
@@ -34,16 +41,35 @@ test "only the technician can tell what a member's email address is" with scenar
 // This is called for each of two users, on one server. If the test can't make an export work, it
 // prints a line to add here, and a release waits for that.
 fn set_up_users(name: Str) -> Customer {
-  (user, signed_out, admin) = (joined(name), joined("old-{name}"), signed_in("admin"))
+  (signed_out, admin) = (joined("old-{name}"), signed_in("admin"))
   expect signed_out.post("/_calls/sign_out", "").status() == 204
-  ((lead, _), (inspector, _)) =
-    (invited("lead-{name}", :furnace_lead), invited("eye-{name}", :inspector))
+  (student, student_id) = invited(name)
+  (lead, _) = invited("lead-{name}", :furnace_lead)
+  (inspector, _) = invited("eye-{name}", :inspector)
   (leaver, leaver_id) = invited("left-{name}", :technician)
+
+  crew = CrewDetails { name, member_ids: [student_id, leaver_id] }
+  crew_id = admin.send(Server.crews.add(crew))
+  _ = admin.send(Server.crews.update(crew_id, Edit.of(crew, crew)))
+  _ = record_melts(lead, crew_id)
+
   Customer {
-    people: [lead, inspector, user],
+    people: [copy lead, copy inspector, copy student],
     staff: [copy admin],
     staff_only: ["/_calls/people/*", "/_calls/crews/add", "/_calls/crews/update"],
-    refused: [(signed_out, "/_calls/account/my_name")],
+    refused: [
+      (signed_out, "/_calls/account/my_name /_calls/crews/* /_calls/ledger/*"),
+      (student, "/_calls/melts/*"),
+      (inspector, "/_calls/melts/*"),
+    ],
     leavers: [(leaver, admin.new_call(Server.people.set_disabled(leaver_id, true)))],
   }
+}
+
+fn record_melts(lead: TestClient, crew_id: Str) -> Int {
+  spare = lead.send(Server.melts.record(crew_id, furnace(30, 6)))
+  lead.send(Server.melts.discard(spare, Seen.of(Figures { furnace: furnace(30, 6) })))
+  number = lead.send(Server.melts.record(crew_id, furnace(900, none)))
+  _ = lead.send(Server.melts.update(number, Edit.of(furnace(900, none), furnace(900, 6)), none))
+  number
 }
