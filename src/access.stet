@@ -1,7 +1,7 @@
 // Who may do what. Everyone who is signed in may read the whole board, so this is about changes.
 import calls
 import server/backend { Tx, User }
-import ../share/figures { Reason }
+import ../share/figures { Casting, Reason }
 import ./melt { Correction, Melt }
 import ./roles { Role }
 import ./state { Crew, State }
@@ -87,6 +87,11 @@ fn tie_of(db: State, actor: Actor, saved: Melt) -> Tie {
 pub fn melt_to_read(db: State, number: Int) -> Melt {
   db.melts.get(number)
     else fail calls.not_found("There's no such melt. It may have been discarded.")
+}
+
+pub fn casting(db: State, number: Int, id: Str) -> Casting {
+  saved = melt_to_read(db, number)
+  saved.figures.castings.get(id) else fail calls.not_found("That casting has been removed.")
 }
 
 // Returns a copy of the melt for the caller to edit and save. If their edit has to be a correction,

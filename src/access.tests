@@ -2,8 +2,9 @@ import calls { Edit, Seen }
 import server/access_test { Customer }
 import server/scenarios { TestClient, anonymous }
 import server/two_worlds
-import ../share/figures { Figures }
+import ../share/figures { Casting, Figures, Weighing }
 import ./account { joined, signed_in }
+import ./castings
 import ./crews { CrewDetails }
 import ./foundry { furnace }
 import ./main { play }
@@ -51,7 +52,9 @@ fn set_up_users(name: Str) -> Customer {
   crew = CrewDetails { name, member_ids: [student_id, leaver_id] }
   crew_id = admin.send(Server.crews.add(crew))
   _ = admin.send(Server.crews.update(crew_id, Edit.of(crew, crew)))
-  _ = record_melts(lead, crew_id)
+  number = record_melts(lead, crew_id)
+  weighing = Weighing { piece: name, weight: 10, sprues: 4 }
+  _ = weigh_castings(student, number, weighing)
 
   Customer {
     people: [copy lead, copy inspector, copy student],
@@ -60,7 +63,8 @@ fn set_up_users(name: Str) -> Customer {
     refused: [
       (signed_out, "/_calls/account/my_name /_calls/crews/* /_calls/ledger/*"),
       (student, "/_calls/melts/*"),
-      (inspector, "/_calls/melts/*"),
+      (lead, "/_calls/castings/*"),
+      (inspector, "/_calls/melts/* /_calls/castings/*"),
     ],
     leavers: [(leaver, admin.new_call(Server.people.set_disabled(leaver_id, true)))],
   }
@@ -72,4 +76,12 @@ fn record_melts(lead: TestClient, crew_id: Str) -> Int {
   number = lead.send(Server.melts.record(crew_id, furnace(900, none)))
   _ = lead.send(Server.melts.update(number, Edit.of(furnace(900, none), furnace(900, 6)), none))
   number
+}
+
+fn weigh_castings(student: TestClient, number: Int, weighing: Weighing) -> Text {
+  spare = student.send(Server.castings.weigh(number, weighing))
+  student.send(Server.castings.remove(number, spare, Seen.of(Casting { weighing })))
+  id = student.send(Server.castings.weigh(number, weighing))
+  _ = student.send(Server.castings.reweigh(number, id, Edit.of(weighing, weighing), none))
+  id
 }

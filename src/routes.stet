@@ -3,6 +3,7 @@ import server/backend
 import server/http
 import ./account
 import ./account_mail
+import ./castings
 import ./crews
 import ./ledger
 import ./melts
@@ -20,6 +21,7 @@ pub fn config() -> http.Config {
 // A file's add_routes serves its queries and mutations.
 pub fn add(edit router: backend.Router) {
   account.add_routes(edit router)
+  castings.add_routes(edit router)
   crews.add_routes(edit router)
   ledger.add_routes(edit router)
   melts.add_routes(edit router)

@@ -1,0 +1,61 @@
+// The crew's part: weighing each casting and its cut-off sprues.
+import calls { Edit, Seen }
+import server/backend { Tx }
+import ../share/figures { Casting, Reason, Weighing }
+import ./access { Job }
+import ./melt { Melt }
+import ./melts
+import ./state { State }
+
+export mutation weigh(edit db: State, edit tx: Tx, number: Int, weighing: Weighing) -> Text {
+  var edited = access.melt_to_change(db, tx, number, :weigh)
+  id = new_casting_id(edit tx, edited)
+  edited.figures.castings[id] = Casting { weighing }
+  add_hand(edit edited, tx.user_id)
+  melts.save(edit db, tx, number, edited, :weighed(weighing.piece))
+  id
+}
+
+export mutation reweigh(
+  edit db: State,
+  edit tx: Tx,
+  number: Int,
+  id: Text,
+  change: Edit<Weighing>,
+  reason: Reason?,
+) -> Weighing {
+  casting = access.casting(db, number, id)
+  job: Job = if casting.finding is none { :weigh } else { :reweigh_inspected }
+  var edited = access.melt_to_change(db, tx, number, job, reason)
+  weighing = change.over(casting.weighing)
+  if weighing == casting.weighing { return weighing }
+
+  edited.figures.castings[id] = Casting { ..casting, weighing }
+  if job is :weigh { add_hand(edit edited, tx.user_id) }
+  melts.save(edit db, tx, number, edited, :reweighed(weighing.piece))
+  weighing
+}
+
+// This is for a casting that was entered by mistake.
+export mutation remove(edit db: State, edit tx: Tx, number: Int, id: Text, seen: Seen<Casting>) {
+  var edited = access.melt_to_change(db, tx, number, :weigh)
+  casting = access.casting(db, number, id)
+  if casting.finding is not none {
+    fail calls.forbidden("That casting has been inspected, so it stays on the record.")
+  }
+
+  seen.check_unchanged(casting)
+  edited.figures.castings.retain((other_id, _) => other_id != id)
+  melts.save(edit db, tx, number, edited, :removed(casting.weighing.piece))
+}
+
+pub fn new_casting_id(edit tx: Tx, saved: Melt) -> Text {
+  id = tx.new_id()
+  if saved.figures.castings.has(id) { panic("a new id is never in use") }
+  id
+}
+
+// Someone who joined the crew after the pour mustn't inspect their own weights if they leave again.
+fn add_hand(edit edited: Melt, user_id: Str) {
+  if not edited.hand_ids.has(user_id) { edited.hand_ids.push(user_id) }
+}
