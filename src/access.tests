@@ -6,7 +6,8 @@ import ../share/figures { Casting, Figures, Weighing }
 import ./account { joined, signed_in }
 import ./castings
 import ./crews { CrewDetails }
-import ./foundry { furnace }
+import ./foundry { furnace, sound }
+import ./inspections
 import ./main { play }
 import ./melts
 import ./people { invited }
@@ -20,7 +21,8 @@ test "each route keeps users apart" with scenarios {
     :shared("/_calls/reset/*"),
     :shared("/_calls/crews/list"),
     :shared("/_calls/ledger/*"),
-    :shared("/_calls/melts/*"),  // A furnace lead serves every crew.
+    :shared("/_calls/melts/*"),        // A furnace lead serves every crew.
+    :shared("/_calls/inspections/*"),  // So does an inspector.
   ])
 }
 
@@ -54,7 +56,11 @@ fn set_up_users(name: Str) -> Customer {
   _ = admin.send(Server.crews.update(crew_id, Edit.of(crew, crew)))
   number = record_melts(lead, crew_id)
   weighing = Weighing { piece: name, weight: 10, sprues: 4 }
-  _ = weigh_castings(student, number, weighing)
+  id = weigh_castings(student, number, weighing)
+  inspector.send(Server.inspections.inspect(number, id, Seen.of(Casting { weighing }), sound))
+  _ = inspector.send(Server.inspections.revise(number, id, Edit.of(sound, sound), none))
+  spilled = lead.send(Server.melts.record(crew_id, furnace(30, 6)))
+  inspector.send(Server.inspections.sign_off(spilled, Seen.of(Figures { furnace: furnace(30, 6) })))
 
   Customer {
     people: [copy lead, copy inspector, copy student],
@@ -62,8 +68,8 @@ fn set_up_users(name: Str) -> Customer {
     staff_only: ["/_calls/people/*", "/_calls/crews/add", "/_calls/crews/update"],
     refused: [
       (signed_out, "/_calls/account/my_name /_calls/crews/* /_calls/ledger/*"),
-      (student, "/_calls/melts/*"),
-      (lead, "/_calls/castings/*"),
+      (student, "/_calls/melts/* /_calls/inspections/*"),
+      (lead, "/_calls/castings/* /_calls/inspections/*"),
       (inspector, "/_calls/melts/* /_calls/castings/*"),
     ],
     leavers: [(leaver, admin.new_call(Server.people.set_disabled(leaver_id, true)))],

@@ -1,10 +1,14 @@
 // The people that the scenes share, and shortcuts for what they do.
-import calls { Edit }
+import calls { Edit, Seen }
 import time
 import server/scenarios { TestClient }
-import ../share/figures { Figures, Furnace, MeltWeight, Weight }
+import ../share/figures {
+  Casting, Figures, Finding, Furnace, MeltWeight, Minutes, Weighing, Weight,
+}
 import ./account { signed_in }
+import ./castings
 import ./crews { CrewDetails }
+import ./inspections
 import ./ledger
 import ./melts
 import ./people { invited }
@@ -46,4 +50,29 @@ pub fn Foundry.change_crew(self, id: Str, make_edit: fn(edit CrewDetails)) {
   var edited = copy listed.details
   make_edit(edit edited)
   _ = @tess.send(Server.crews.update(id, Edit.of(listed.details, edited)))
+}
+
+pub fn Foundry.casting(self, number: Int, id: Str) -> Casting {
+  entered = @figures(number)
+  entered.castings.get(id) else panic("there's no such casting")
+}
+
+// Returns the new casting's id.
+pub fn weigh(member: TestClient, number: Int, piece: Str, weight: Weight, sprues: Weight) -> Text {
+  member.send(Server.castings.weigh(number, Weighing { piece, weight, sprues }))
+}
+
+pub const sound = Finding { verdict: :passed }
+pub const failed = Finding { verdict: :failed, flaws: [:misrun] }
+
+pub fn repaired(repair_minutes: Minutes) -> Finding {
+  Finding { verdict: :passed, flaws: [:shrinkage], repair_minutes }
+}
+
+pub fn Foundry.inspect(self, inspector: TestClient, number: Int, id: Str, finding: Finding) {
+  inspector.send(Server.inspections.inspect(number, id, Seen.of(@casting(number, id)), finding))
+}
+
+pub fn Foundry.sign_off(self, inspector: TestClient, number: Int) {
+  inspector.send(Server.inspections.sign_off(number, Seen.of(@figures(number))))
 }

@@ -9,6 +9,7 @@ pub type Deed =
   | reweighed(Text)
   | removed(Text)
   | inspected(Text)
+  | reinspected(Text)
   | signed_off
 
 pub data Entry { author_id: Text, at: Moment, deed: Deed }

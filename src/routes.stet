@@ -5,6 +5,7 @@ import ./account
 import ./account_mail
 import ./castings
 import ./crews
+import ./inspections
 import ./ledger
 import ./melts
 import ./people
@@ -23,6 +24,7 @@ pub fn add(edit router: backend.Router) {
   account.add_routes(edit router)
   castings.add_routes(edit router)
   crews.add_routes(edit router)
+  inspections.add_routes(edit router)
   ledger.add_routes(edit router)
   melts.add_routes(edit router)
   people.add_routes(edit router)
