@@ -94,20 +94,17 @@ pub fn casting(db: State, number: Int, id: Str) -> Casting {
   saved.figures.castings.get(id) else fail calls.not_found("That casting has been removed.")
 }
 
-// Returns a copy of the melt for the caller to edit and save. If their edit has to be a correction,
-// the copy already has that, with the old figures.
-pub fn melt_to_change(db: State, tx: Tx, number: Int, job: Job, reason: Reason? = none) -> Melt {
-  var saved = melt_to_read(db, number)
-  match permission(db, writer(tx), saved, job) {
-    :enter => {}
-    :refused(why) => fail calls.forbidden(why)
-    :correct => saved.corrections.push(Correction {
-      author_id: tx.user_id,
-      at: tx.now,
-      reason: reason else fail calls.invalid("Say why you're correcting this.", field: "reason"),
-      old_figures: saved.figures,
-    })
-  }
+// Leave to change one melt. Only this module can make one, and saving a change takes one, so no
+// mutation can skip the check. It has a `reason` just when the change has to be a correction.
+pub check Permit { pub readonly number: Int, pub readonly melt: Melt, pub readonly reason: Reason? }
 
-  saved
+pub fn permit(db: State, tx: Tx, number: Int, job: Job, reason: Reason? = none) -> Permit {
+  saved = melt_to_read(db, number)
+  match permission(db, writer(tx), saved, job) {
+    :refused(why) => fail calls.forbidden(why)
+    :enter => Permit { number, melt: saved, reason: none }
+    :correct if reason is none =>
+      fail calls.invalid("Say why you're correcting this.", field: "reason")
+    :correct => Permit { number, melt: saved, reason }
+  }
 }

@@ -5,6 +5,7 @@ import server/two_worlds
 import ../share/figures { Casting, Figures, Weighing }
 import ./account { joined, signed_in }
 import ./castings
+import ./corrections { MissedCasting }
 import ./crews { CrewDetails }
 import ./foundry { furnace, sound }
 import ./inspections
@@ -61,11 +62,16 @@ fn set_up_users(name: Str) -> Customer {
   _ = inspector.send(Server.inspections.revise(number, id, Edit.of(sound, sound), none))
   spilled = lead.send(Server.melts.record(crew_id, furnace(30, 6)))
   inspector.send(Server.inspections.sign_off(spilled, Seen.of(Figures { furnace: furnace(30, 6) })))
+  admin.send(
+    Server.corrections.add_missed(spilled, MissedCasting { weighing, finding: sound }, name)
+  )
 
   Customer {
     people: [copy lead, copy inspector, copy student],
     staff: [copy admin],
-    staff_only: ["/_calls/people/*", "/_calls/crews/add", "/_calls/crews/update"],
+    staff_only: [
+      "/_calls/people/*", "/_calls/corrections/*", "/_calls/crews/add", "/_calls/crews/update",
+    ],
     refused: [
       (signed_out, "/_calls/account/my_name /_calls/crews/* /_calls/ledger/*"),
       (student, "/_calls/melts/* /_calls/inspections/*"),

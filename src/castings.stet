@@ -8,11 +8,12 @@ import ./melts
 import ./state { State }
 
 export mutation weigh(edit db: State, edit tx: Tx, number: Int, weighing: Weighing) -> Text {
-  var edited = access.melt_to_change(db, tx, number, :weigh)
+  permit = access.permit(db, tx, number, :weigh)
+  var edited = copy permit.melt
   id = new_casting_id(edit tx, edited)
   edited.figures.castings[id] = Casting { weighing }
   add_hand(edit edited, tx.user_id)
-  melts.save(edit db, tx, number, edited, :weighed(weighing.piece))
+  melts.save(edit db, tx, permit, edited, :weighed(weighing.piece))
   id
 }
 
@@ -26,19 +27,21 @@ export mutation reweigh(
 ) -> Weighing {
   casting = access.casting(db, number, id)
   job: Job = if casting.finding is none { :weigh } else { :reweigh_inspected }
-  var edited = access.melt_to_change(db, tx, number, job, reason)
+  permit = access.permit(db, tx, number, job, reason)
+  var edited = copy permit.melt
   weighing = change.over(casting.weighing)
   if weighing == casting.weighing { return weighing }
 
   edited.figures.castings[id] = Casting { ..casting, weighing }
   if job is :weigh { add_hand(edit edited, tx.user_id) }
-  melts.save(edit db, tx, number, edited, :reweighed(weighing.piece))
+  melts.save(edit db, tx, permit, edited, :reweighed(weighing.piece))
   weighing
 }
 
 // This is for a casting that was entered by mistake.
 export mutation remove(edit db: State, edit tx: Tx, number: Int, id: Text, seen: Seen<Casting>) {
-  var edited = access.melt_to_change(db, tx, number, :weigh)
+  permit = access.permit(db, tx, number, :weigh)
+  var edited = copy permit.melt
   casting = access.casting(db, number, id)
   if casting.finding is not none {
     fail calls.forbidden("That casting has been inspected, so it stays on the record.")
@@ -46,7 +49,7 @@ export mutation remove(edit db: State, edit tx: Tx, number: Int, id: Text, seen:
 
   seen.check_unchanged(casting)
   edited.figures.castings.retain((other_id, _) => other_id != id)
-  melts.save(edit db, tx, number, edited, :removed(casting.weighing.piece))
+  melts.save(edit db, tx, permit, edited, :removed(casting.weighing.piece))
 }
 
 pub fn new_casting_id(edit tx: Tx, saved: Melt) -> Text {

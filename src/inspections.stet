@@ -15,7 +15,8 @@ export mutation inspect(
   seen: Seen<Casting>,
   finding: Finding,
 ) {
-  var edited = access.melt_to_change(db, tx, number, :inspect)
+  permit = access.permit(db, tx, number, :inspect)
+  var edited = copy permit.melt
   casting = access.casting(db, number, id)
   if casting.finding is not none {
     fail calls.invalid("Someone has just inspected that casting.")
@@ -25,7 +26,7 @@ export mutation inspect(
   check_flaws(finding)
 
   edited.figures.castings[id] = Casting { ..casting, finding }
-  melts.save(edit db, tx, number, edited, :inspected(casting.weighing.piece))
+  melts.save(edit db, tx, permit, edited, :inspected(casting.weighing.piece))
 }
 
 // Repairs take days, so a finding is often brought up to date.
@@ -37,7 +38,8 @@ export mutation revise(
   change: Edit<Finding>,
   reason: Reason?,
 ) -> Finding {
-  var edited = access.melt_to_change(db, tx, number, :inspect, reason)
+  permit = access.permit(db, tx, number, :inspect, reason)
+  var edited = copy permit.melt
   casting = access.casting(db, number, id)
   earlier = casting.finding else fail calls.invalid("That casting hasn't been inspected yet.")
   finding = change.over(earlier)
@@ -45,18 +47,19 @@ export mutation revise(
 
   check_flaws(finding)
   edited.figures.castings[id] = Casting { ..casting, finding }
-  melts.save(edit db, tx, number, edited, :reinspected(casting.weighing.piece))
+  melts.save(edit db, tx, permit, edited, :reinspected(casting.weighing.piece))
   finding
 }
 
 export mutation sign_off(edit db: State, edit tx: Tx, number: Int, seen: Seen<Figures>) {
-  var edited = access.melt_to_change(db, tx, number, :sign_off)
+  permit = access.permit(db, tx, number, :sign_off)
+  var edited = copy permit.melt
   seen.check_unchanged(edited.figures)
   edited.is_settled = true
-  melts.save(edit db, tx, number, edited, :signed_off)
+  melts.save(edit db, tx, permit, edited, :signed_off)
 }
 
-fn check_flaws(finding: Finding) {
+pub fn check_flaws(finding: Finding) {
   if finding.flaws.is_empty() and (finding.verdict is :failed or finding.repair_minutes > 0) {
     fail calls.invalid("Tick at least one flaw, so that the crew knows what went wrong.")
   }

@@ -3,6 +3,7 @@ import server/backend { User }
 import ../share/figures { Figures }
 import ./access { Actor }
 import ./account
+import ./corrections { ShownCorrection }
 import ./melt { Melt }
 import ./state { State }
 
@@ -30,6 +31,7 @@ pub data Sheet {
   figures: Figures,
   is_settled: Bool,
   log: List<ShownEntry>,
+  corrections: List<ShownCorrection>,
   may: Permissions,
 }
 
@@ -46,6 +48,7 @@ export query sheet(user: User, db: State, number: Int) -> Sheet {
       at: entry.at,
       deed: entry.deed,
     }),
+    corrections: corrections.shown(db, saved),
     may: permissions(db, access.reader(user), saved),
   }
 }

@@ -14,8 +14,14 @@ pub type Deed =
 
 pub data Entry { author_id: Text, at: Moment, deed: Deed }
 
-// `old_figures` is the whole melt as it stood just before.
-pub data Correction { author_id: Text, at: Moment, reason: Reason, old_figures: Figures }
+// This keeps all of the melt's figures, from just before it and just after.
+pub data Correction {
+  author_id: Text,
+  at: Moment,
+  reason: Reason,
+  old_figures: Figures,
+  new_figures: Figures,
+}
 
 pub data Melt {
   crew_id: Text,

@@ -3,8 +3,8 @@ import calls { Edit, Seen }
 import time
 import server/backend { Tx }
 import ../share/figures { Figures, Furnace, Reason }
-import ./access
-import ./melt { Deed, Entry, Melt }
+import ./access { Permit }
+import ./melt { Correction, Deed, Entry, Melt }
 import ./state { State }
 
 export mutation record(edit db: State, edit tx: Tx, crew_id: Text, furnace: Furnace) -> Int {
@@ -15,12 +15,13 @@ export mutation record(edit db: State, edit tx: Tx, crew_id: Text, furnace: Furn
   }
 
   check_has_begun(furnace.poured_on, tx.now)
+  entered = Figures { furnace }
+  check_balance(entered)
 
   number = db.last_melt_number + 1
-  if db.melts.has(number) { panic("melts are numbered in order") }
   db.last_melt_number = number
-  fresh = Melt { crew_id, hand_ids: crew.member_ids, figures: Figures { furnace } }
-  save(edit db, tx, number, fresh, :recorded)
+  log: List<Entry> = [entry(tx, :recorded)]
+  db.melts.insert(number, Melt { crew_id, hand_ids: crew.member_ids, figures: entered, log })
   number
 }
 
@@ -31,19 +32,20 @@ export mutation update(
   change: Edit<Furnace>,
   reason: Reason?,
 ) -> Furnace {
-  var edited = access.melt_to_change(db, tx, number, :furnace, reason)
+  permit = access.permit(db, tx, number, :furnace, reason)
+  var edited = copy permit.melt
   furnace = change.over(edited.figures.furnace)
   if furnace == edited.figures.furnace { return furnace }
 
   check_has_begun(furnace.poured_on, tx.now)
   edited.figures.furnace = furnace
-  save(edit db, tx, number, edited, :changed_furnace)
+  save(edit db, tx, permit, edited, :changed_furnace)
   furnace
 }
 
 // This is for a melt that was recorded twice, or under the wrong crew.
 export mutation discard(edit db: State, edit tx: Tx, number: Int, seen: Seen<Figures>) {
-  saved = access.melt_to_change(db, tx, number, :discard)
+  saved = access.permit(db, tx, number, :discard).melt
   if saved.figures.castings.size > 0 or not saved.corrections.is_empty() {
     fail calls.invalid("Castings have been weighed from this melt, so it has to stay.")
   }
@@ -52,16 +54,29 @@ export mutation discard(edit db: State, edit tx: Tx, number: Int, seen: Seen<Fig
   db.melts.remove(number)
 }
 
-// Every mutation saves its melt through this, so each is held to the melt's weight, and is logged.
-pub fn save(edit db: State, tx: Tx, number: Int, take edited: Melt, deed: Deed) {
+// Every change to a melt is saved through this, so each is held to the melt's weight and is logged,
+// and each correction keeps the old figures.
+pub fn save(edit db: State, tx: Tx, permit: Permit, take edited: Melt, deed: Deed) {
   check_balance(edited.figures)
   if edited.is_settled and not edited.figures.is_complete() {
     fail calls.invalid("A settled melt needs its ingots weighed, and every casting inspected.")
   }
 
-  edited.log.push(Entry { author_id: tx.user_id, at: tx.now, deed })
-  db.melts.put(number, edited)
+  if permit.reason is some(reason) {
+    edited.corrections.push(Correction {
+      author_id: tx.user_id,
+      at: tx.now,
+      reason,
+      old_figures: permit.melt.figures,
+      new_figures: edited.figures,
+    })
+  }
+
+  edited.log.push(entry(tx, deed))
+  db.melts.put(permit.number, edited)
 }
+
+fn entry(tx: Tx, deed: Deed) -> Entry { Entry { author_id: tx.user_id, at: tx.now, deed } }
 
 fn check_balance(entered: Figures) {
   // Figures that use up the melt exactly are accepted.

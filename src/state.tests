@@ -56,6 +56,7 @@ fn note_correction(edit saved: Melt, author_id: Str) {
     at: Moment.epoch(),
     reason: "Misread",
     old_figures: saved.figures,
+    new_figures: saved.figures,
   })
 }
 

@@ -1,0 +1,85 @@
+import calls { Edit }
+import server/scenarios { kill, start }
+import ./foundry { Foundry, failed, furnace, open_foundry, sound }
+import ./ledger
+import ./main { play }
+import ./people { id_of }
+
+with scenarios
+
+const heron = Weighing { piece: "Heron", weight: 10, sprues: 4 }
+
+const hare = MissedCasting {
+  weighing: Weighing { piece: "Hare", weight: 3, sprues: 1 },
+  finding: sound,
+}
+
+// Settles melt 1, in which Tongs' heron failed, and returns that casting's id.
+fn settle_heron(shop: Foundry) -> Text {
+  id = foundry.weigh(shop.ann, shop.melt(shop.tongs, 30, 6), "Heron", 10, 4)
+  shop.inspect(shop.ivy, 1, id, failed)
+  shop.sign_off(shop.ivy, 1)
+  id
+}
+
+test "those who entered a result can't change it once it's settled" {
+  play(() => {
+    shop = open_foundry()
+    id = settle_heron(shop)
+    replies = [
+      shop.lee.post_call(Server.melts.update(1, Edit.of(furnace(30, 6), furnace(30, 7)), "Oops")),
+      shop.ann.post_call(Server.castings.weigh(1, hare.weighing)),
+      shop.ann.post_call(Server.castings.reweigh(1, id, Edit.of(heron, hare.weighing), "Oops")),
+      shop.ivy.post_call(Server.inspections.revise(1, id, Edit.of(failed, sound), "Oops")),
+      shop.ivy.post_call(Server.corrections.add_missed(1, hare, "Oops")),
+    ]
+    expect replies.all(reply => reply.status() == 403 and reply.contains("This melt is settled"))
+  })
+}
+
+test "each correction keeps the figures from before it, through a restart" {
+  play(() => {
+    shop = open_foundry()
+    id = settle_heron(shop)
+    first = shop.figures(1)
+    _ = shop.tess.send(Server.inspections.revise(1, id, Edit.of(failed, sound), "Wrong tag"))
+    second = shop.figures(1)
+    shop.tess.send(Server.corrections.add_missed(1, hare, "Found in the sand pit"))
+    kill()
+    start([])
+
+    sheet = shop.ann.send(Server.ledger.sheet(1))
+    expect sheet.is_settled and sheet.figures.castings.size == 2
+    expect sheet.corrections.map(it => it.reason) == ["Wrong tag", "Found in the sand pit"]
+    expect sheet.corrections.map(it => it.before) == [first, second]
+    expect sheet.corrections.map(it => it.after) == [second, sheet.figures]
+  })
+}
+
+test "a correction needs a reason and a change, and can't outweigh the melt" {
+  play(() => {
+    shop = open_foundry()
+    _ = settle_heron(shop)
+    was = furnace(30, 6)
+    expect shop.tess.send(Server.melts.update(1, Edit.of(was, furnace(30, 7)), none)) fails e
+      and e.message.contains("Say why")
+    expect shop.tess.send(Server.melts.update(1, Edit.of(was, furnace(30, 17)), "Oops")) fails e
+      and e.message.contains("1.00 kg more")
+    expect shop.tess.send(Server.melts.update(1, Edit.of(was, furnace(30, none)), "Oops")) fails e
+      and e.message.contains("needs its ingots")
+    _ = shop.tess.send(Server.melts.update(1, Edit.of(was, was), "Oops"))
+    expect shop.tess.send(Server.ledger.sheet(1)).corrections.is_empty()
+  })
+}
+
+test "a technician who is on the crew can't overturn its findings" {
+  play(() => {
+    shop = open_foundry()
+    id = settle_heron(shop)
+    shop.change_crew(shop.tongs, crew => crew.member_ids.push(id_of(shop.tess, "admin")))
+    expect shop.tess.send(Server.inspections.revise(1, id, Edit.of(failed, sound), "Mine")) fails e
+      and e.message.contains("outside your crew")
+    expect shop.tess.send(Server.corrections.add_missed(1, hare, "Mine")) fails e
+      and e.message.contains("outside your crew")
+  })
+}
