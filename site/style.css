@@ -12,7 +12,14 @@
 .cards { display: grid; gap: 1rem; grid-template-columns: repeat(auto-fill, minmax(min(100%, 19rem), 1fr)) }
 .cards > * { align-content: start }
 .form-dialog { width: 32rem }
+.form-dialog > h2 { margin-bottom: 1rem }
+.pair { display: grid; gap: 1rem; grid-template-columns: repeat(2, minmax(0, 1fr)); align-items: start }
 .short-form { max-width: 28rem }
+
+/* Labels and figures, as in a ledger. */
+.figures { display: grid; gap: 0.4rem; margin: 0 }
+.figures > div { display: flex; justify-content: space-between; align-items: baseline; gap: 1rem }
+.figures dd { margin: 0; text-align: end; font-variant-numeric: tabular-nums }
 
 .sign-in { width: 100%; max-width: 24rem; margin-inline: auto }
 .signed-out { visibility: hidden }

@@ -1,5 +1,6 @@
 // The people that the scenes share, and shortcuts for what they do.
 import calls { Edit, Seen }
+import test_tabs { BrowserTab, css }
 import time
 import server/scenarios { TestClient }
 import ../share/figures {
@@ -75,4 +76,11 @@ pub fn Foundry.inspect(self, inspector: TestClient, number: Int, id: Str, findin
 
 pub fn Foundry.sign_off(self, inspector: TestClient, number: Int) {
   inspector.send(Server.inspections.sign_off(number, Seen.of(@figures(number))))
+}
+
+// Reads the table on a screen, as a line for each row.
+pub fn table_rows(tab: BrowserTab, column_count: Int) -> List<Text> {
+  var rows = List<Text>()
+  for cells in tab.texts(css("tbody td")).chunks(column_count) { rows.push(cells.join(" | ")) }
+  rows
 }

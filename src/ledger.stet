@@ -1,6 +1,11 @@
 // The melts as the page shows them.
+import fields
+import time
 import server/backend { User }
-import ../share/figures { Figures }
+import ../share/figures { Figures, Kg }
+import ../share/score { Points, score_of }
+import ../share/stage { Stage, stage_of }
+import ../share/tally { tally_of }
 import ./access { Actor }
 import ./account
 import ./corrections { ShownCorrection }
@@ -9,6 +14,42 @@ import ./state { State }
 
 pub type Deed = melt.Deed
 pub type Permission = access.Permission
+
+// One line in a table of melts. `points` is none until there's something to score.
+pub data MeltRow {
+  key number: Int,
+  crew: Text,
+  poured_on: time.Date,
+  pieces: Text,
+  poured: Kg,
+  points: Points?,
+  stage: Stage,
+}
+
+pub MeltRow is fields.Fields
+
+pub fn row_of(db: State, number: Int, saved: Melt) -> MeltRow {
+  metal = tally_of(saved.figures)
+  reached = stage_of(saved.figures, saved.is_settled)
+  MeltRow {
+    number,
+    crew: crew_name(db, saved),
+    poured_on: saved.figures.furnace.poured_on,
+    pieces: saved.figures.castings.values().map(casting => casting.weighing.piece).join(", "),
+    poured: metal.poured(),
+    points: if reached.counts() { score_of(metal)?.points() } else { none },
+    stage: reached,
+  }
+}
+
+pub data Book { melts: List<MeltRow>, may_record: Bool }
+
+export query book(user: User, db: State) -> Book {
+  Book {
+    melts: db.melts.all().map(row => row_of(db, row.key(), row.value())),
+    may_record: access.reader(user).may_record_melts(),
+  }
+}
 
 // What the person who is looking at a melt may do to it.
 pub data Permissions {
@@ -40,7 +81,7 @@ export query sheet(user: User, db: State, number: Int) -> Sheet {
   Sheet {
     number,
     crew_id: saved.crew_id,
-    crew_name: access.crew(db, saved.crew_id).name,
+    crew_name: crew_name(db, saved),
     figures: saved.figures,
     is_settled: saved.is_settled,
     log: saved.log.map(entry => ShownEntry {
@@ -63,4 +104,8 @@ fn permissions(db: State, actor: Actor, saved: Melt) -> Permissions {
     sign_off: access.permission(db, actor, saved, :sign_off),
     add_missed: access.permission(db, actor, saved, :add_missed),
   }
+}
+
+fn crew_name(db: State, saved: Melt) -> Text {
+  db.crews.get(saved.crew_id)?.name else panic("a crew is never removed")
 }

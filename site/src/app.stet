@@ -5,6 +5,8 @@ import site
 import ./layout { Doorway }
 import ./account_screen
 import ./crews_screen
+import ./melt_screen
+import ./melts_screen
 import ./people_screen
 import ./reset_screens
 import ./sign_in { SignInForm }

@@ -1,5 +1,7 @@
 // What the forms share. Each opens in a dialog, over the figures that it's about.
 import widgets/dialog
+import ../../src/ledger { Permission }
+import ./layout { Field }
 
 // A stray click outside doesn't close this, since that would hide what has been typed.
 pub view FormDialog(title: Str, on.close, children: view()) {
@@ -14,4 +16,16 @@ pub view FormButtons(on.cancel) {
     <button type="button" on.click={on.cancel()}>"Cancel"</button>
     <button class="primary">"Save"</button>
   </footer>
+}
+
+pub view WeightField(label: Str, ...input) {
+  <div><label>"{label} (kg)" <input inputmode="decimal" autocomplete="off" .../></label></div>
+}
+
+// Turns a form into a correction, if that's all that the person may make.
+pub view ReasonField(permission: Permission) {
+  if permission is :correct {
+    <Field label="Reason for the correction" name="reason" required autocomplete="off"/>
+    <small class="muted">"Everyone will see this beside the old figures."</small>
+  }
 }

@@ -34,6 +34,7 @@ pub view Shell(children: view()) in Layout {
     <header>
       <a class="brand" href="/"><Icon name={icons.flame}/>"Pour Standings"</a>
       <nav>
+        <NavLink section="melts"><Icon name={icons.anvil}/>"Melts"</NavLink>
         <NavLink section=""><Icon name={icons.users}/>"Crews"</NavLink>
         if @is_technician {
           <NavLink section="people"><Icon name={icons.id_card}/>"People"</NavLink>

@@ -1,0 +1,25 @@
+// What a melt is waiting for.
+import ./figures { Figures }
+
+pub table Stage | label: Str {
+  weighing      | "Awaiting weights"
+  inspection    | "Awaiting inspection"
+  ingots        | "Awaiting ingots"
+  sign_off      | "Awaiting sign-off"
+  settled       | "Settled"
+}
+
+pub fn stage_of(entered: Figures, is_settled: Bool) -> Stage {
+  claim (result is :settled) == is_settled
+
+  // A melt counts as soon as it has a casting, so a failure can't be kept off the board.
+  claim result.counts() == (is_settled or entered.castings.size > 0)
+
+  if is_settled { return :settled }
+  if entered.castings.size == 0 { return :weighing }
+  if entered.castings.any((_, casting) => casting.finding is none) { return :inspection }
+  if entered.furnace.ingots is none { :ingots } else { :sign_off }
+}
+
+// A melt whose molds are still cooling would look like all loss, so it isn't scored yet.
+pub fn Stage.counts(self) -> Bool { self is not :weighing }

@@ -1,0 +1,67 @@
+// The furnace lead's figures for one melt.
+import calls
+import router
+import widgets/dialog
+import ../../src/ledger { Sheet }
+import ../../src/melts
+import ./furnace_forms { FurnaceEditor }
+import ./wording { kg }
+
+pub view FurnaceCard(sheet: Sheet) {
+  live furnace = sheet.figures.furnace
+  live may_discard = sheet.may.discard is :enter and sheet.figures.castings.size == 0
+  var is_editing = false
+
+  <article class="card stack furnace">
+    <h2>"At the furnace"</h2>
+    <dl class="figures">
+      <div><dt>"Melted"</dt><dd>{kg(@furnace.melted)}</dd></div>
+      <div>
+        <dt>"Ingots"</dt>
+        <dd>
+          if @furnace.ingots is some(ingots) { {kg(ingots)} } else { "Not weighed yet" }
+        </dd>
+      </div>
+    </dl>
+    if not @furnace.note.is_blank() { <p class="muted">{@furnace.note}</p> }
+    if sheet.may.furnace is not :refused(_) {
+      <div class="row">
+        <button class="small" on.click={@is_editing = true}>
+          if sheet.may.furnace is :correct {
+            "Correct these"
+          } else if @furnace.ingots is none {
+            "Enter ingots"
+          } else {
+            "Edit these"
+          }
+        </button>
+        if @may_discard { <DiscardButton sheet={sheet}/> }
+      </div>
+    }
+    if @is_editing {
+      <FurnaceEditor sheet={sheet} on.close={@is_editing = false}/>
+    }
+  </article>
+}
+
+view DiscardButton(sheet: Sheet) {
+  live decision = calls.deciding_on(sheet.figures)
+
+  <button
+    class="ghost small"
+    on.click={
+      detail = "Do this only if it was recorded by mistake."
+      if await dialog.confirm(
+        "Discard melt {sheet.number}?",
+        detail,
+        accept: "Discard",
+        is_destructive: true,
+      ) {
+        await Server.melts.discard(sheet.number, @decision.seen)
+        router.replace("/melts")
+      }
+    }
+  >
+    "Discard melt"
+  </button>
+}

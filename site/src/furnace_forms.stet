@@ -1,0 +1,72 @@
+// The furnace lead's forms.
+import editing { Draft }
+import locale
+import router
+import ../../src/crews
+import ../../src/ledger { Sheet }
+import ../../src/melts
+import ./form_parts { FormButtons, FormDialog, ReasonField, WeightField }
+import ./layout { Field }
+
+const ingots_hint = "Leave the ingots blank until they're weighed, or enter 0 if nothing was left."
+
+pub view NewMeltForm(on.close) {
+  var today = locale.local_date(Clock.now())
+  live list = Server.crews.list()
+  live active = (@list?.crews else []).filter(crew => not crew.details.is_retired)
+
+  <FormDialog title="New melt" on.close={on.close()}>
+    <form
+      on.submit={
+        number = await Server.melts.record(form)
+        router.push("/melts/{number}")
+      }
+    >
+      if @list is not none and @active.is_empty() {
+        <p class="alert">"The technician has to make a crew first."</p>
+      }
+      <div class="pair">
+        <div>
+          <label>
+            "Poured by"
+            <select name="crew_id" required autofocus>
+              <option value="">"Choose a crew"</option>
+              for crew in @active { <option value={crew.id}>{crew.details.name}</option> }
+            </select>
+          </label>
+        </div>
+        <Field label="Poured on" name="poured_on" type="date" value={@today} required/>
+        <WeightField label="Bronze melted" name="melted" required/>
+        <WeightField label="Leftover ingots" name="ingots"/>
+      </div>
+      <small class="muted">{ingots_hint}</small>
+      <Field label="Note" name="note" placeholder="Alloy, temperature, anything unusual"/>
+      <FormButtons on.cancel={on.close()}/>
+    </form>
+  </FormDialog>
+}
+
+pub view FurnaceEditor(sheet: Sheet, on.close) {
+  var draft = Draft.of(sheet.figures.furnace)
+
+  <FormDialog title="Furnace figures for melt {sheet.number}" on.close={on.close()}>
+    <form
+      edits={edit @draft}
+      key={sheet.number}
+      on.submit={
+        await Server.melts.update(sheet.number, form)
+        on.close()
+      }
+    >
+      <div class="pair">
+        <WeightField label="Bronze melted" value={edit @draft.melted} required/>
+        <WeightField label="Leftover ingots" value={edit @draft.ingots} autofocus/>
+      </div>
+      if not sheet.is_settled { <small class="muted">{ingots_hint}</small> }
+      <Field label="Poured on" type="date" value={edit @draft.poured_on} required/>
+      <Field label="Note" value={edit @draft.note}/>
+      <ReasonField permission={sheet.may.furnace}/>
+      <FormButtons on.cancel={on.close()}/>
+    </form>
+  </FormDialog>
+}

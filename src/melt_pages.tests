@@ -1,0 +1,68 @@
+// Scenes in which each person does their part of a melt through the page.
+import test_tabs { BrowserTab, css }
+import server/scenarios
+import ./foundry { open_foundry }
+import ./main { play }
+
+with scenarios, test_tabs
+
+fn shows(tab: BrowserTab, text: Str) -> Bool { tab.has_text(css("body"), text) }
+
+test "a lead records a melt, and comes back with its ingots" {
+  play(() => {
+    tab = open_foundry().lee.open_tab("/melts")
+    expect tab.is_visible("No melts have been recorded yet.")
+    tab.click("Record a melt")
+    tab.type("Poured by", "Tongs")
+    tab.type("Bronze melted (kg)", "30500")
+    tab.click("Save")
+    expect tab.is_visible("Enter kilograms, above 0 and up to 1,000.")
+    tab.type("Bronze melted (kg)", "30.5")
+    tab.click("Save")
+    expect tab.address() == "/melts/1" and shows(tab, "Poured by Tongs on Monday, March 1, 2027")
+    expect tab.texts(css(".furnace dd")) == ["30.50 kg", "Not weighed yet"]
+
+    tab.click("Enter ingots")
+    tab.type("Leftover ingots (kg)", "31")
+    tab.click("Save")
+    expect shows(tab, "0.50 kg more than the 30.50 kg that was melted")
+    tab.type("Leftover ingots (kg)", "3.1")
+    tab.click("Save")
+    expect tab.texts(css(".furnace dd")) == ["30.50 kg", "3.10 kg"]
+    expect tab.texts(css(".logbook span"))
+      == ["lee recorded the melt", "lee updated the furnace figures"]
+  })
+}
+
+test "the book lists each melt with its score and what it's waiting for, newest first" {
+  play(() => {
+    shop = open_foundry()
+    _ = foundry.weigh(shop.ann, shop.melt(shop.tongs, 30, 5), "Heron", 10, 4)
+    _ = foundry.weigh(shop.ann, 1, "Hare", 5, 2)
+    shop.inspect(
+      shop.tess,
+      2,
+      foundry.weigh(shop.lee, shop.melt(shop.embers, 20, none), "Bell", 9, 3),
+      foundry.repaired(60),
+    )
+    _ = shop.melt(shop.tongs, 12, 2)
+
+    tab = shop.ann.open_tab("/melts")
+    expect foundry.table_rows(tab, 7) == [
+      "Melt 3 | Tongs | Feb 22, 2027 |  | 10.00 kg | – | Awaiting weights",
+      "Melt 2 | Embers | Feb 22, 2027 | Bell | 20.00 kg | 42.0 | Awaiting ingots",
+      "Melt 1 | Tongs | Feb 22, 2027 | Heron, Hare | 25.00 kg | 60.0 | Awaiting inspection",
+    ]
+    expect not tab.is_visible("Record a melt")
+  })
+}
+
+test "a lead discards a melt that was recorded by mistake" {
+  play(() => {
+    shop = open_foundry()
+    tab = shop.lee.open_tab("/melts/{shop.melt(shop.tongs, 30, 6)}")
+    tab.click("Discard melt")
+    tab.click("Discard")
+    expect tab.address() == "/melts" and tab.is_visible("No melts have been recorded yet.")
+  })
+}
