@@ -1,6 +1,7 @@
 // One melt. Everyone who has a part in it does that here.
 import locale
 import ../../src/ledger
+import ./casting_cards { Castings }
 import ./furnace_card { FurnaceCard }
 import ./layout { Shell }
 import ./melt_history { Logbook }
@@ -18,5 +19,6 @@ view MeltScreen(number: Int) at "/melts/{number}" in Shell {
     </hgroup>
   </header>
   <FurnaceCard sheet={@sheet}/>
+  <Castings sheet={@sheet}/>
   <Logbook log={@sheet.log}/>
 }

@@ -1,0 +1,48 @@
+// A melt's castings, each on a card like the tag that's wired to it.
+import icons { Icon }
+import ../../share/figures { Casting }
+import ../../src/ledger { Sheet }
+import ./casting_buttons { WeighingButtons }
+import ./weighing_forms { NewCastingForm }
+import ./wording { kg }
+
+pub view Castings(sheet: Sheet) {
+  var is_weighing = false
+
+  <section>
+    <header>
+      <h2>"Castings"</h2>
+      if sheet.may.weigh is :enter {
+        <button class="primary" on.click={@is_weighing = true}>
+          <Icon name={icons.weight}/>"Weigh a casting"
+        </button>
+      }
+    </header>
+    if sheet.figures.castings.size == 0 {
+      <p class="empty">"Nothing has been weighed from this melt."</p>
+    }
+    <div class="cards">
+      for id, casting in sheet.figures.castings key id {
+        <CastingCard sheet={sheet} id={id} casting={casting}/>
+      }
+    </div>
+    if @is_weighing {
+      <NewCastingForm sheet={sheet} on.close={@is_weighing = false}/>
+    }
+  </section>
+}
+
+view CastingCard(sheet: Sheet, id: Text, casting: Casting) {
+  <article class="card stack casting">
+    <div class="row">
+      <h3>{casting.weighing.piece}</h3>
+    </div>
+    <dl class="figures">
+      <div><dt>"Casting"</dt><dd>{kg(casting.weighing.weight)}</dd></div>
+      <div><dt>"Sprues"</dt><dd>{kg(casting.weighing.sprues)}</dd></div>
+    </dl>
+    <div class="row buttons">
+      <WeighingButtons number={sheet.number} id={id} casting={casting} may={sheet.may}/>
+    </div>
+  </article>
+}

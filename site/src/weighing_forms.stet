@@ -1,0 +1,63 @@
+// The crew's forms for a casting.
+import editing { Draft }
+import ../../share/figures { Weighing }
+import ../../share/tally { tally_of }
+import ../../src/castings
+import ../../src/ledger { Permission, Sheet }
+import ./form_parts { FormButtons, FormDialog, ReasonField, WeightField }
+import ./layout { Field }
+import ./wording { kg }
+
+pub view NewCastingForm(sheet: Sheet, on.close) {
+  var draft = Draft<Weighing>.blank()
+
+  <FormDialog title="New casting" on.close={on.close()}>
+    <form
+      edits={edit @draft}
+      key={sheet.number}
+      on.submit={
+        _ = await Server.castings.weigh(sheet.number, form)
+        on.close()
+      }
+    >
+      <p class="muted">
+        "{kg(tally_of(sheet.figures).loss)} of this melt is unaccounted for. Weigh every casting, even one that failed."
+      </p>
+      <WeighingFields weighing={edit @draft}/>
+      <FormButtons on.cancel={on.close()}/>
+    </form>
+  </FormDialog>
+}
+
+pub view WeighingEditor(
+  number: Int,
+  id: Text,
+  weighing: Weighing,
+  permission: Permission,
+  on.close,
+) {
+  var draft = Draft.of(weighing)
+
+  <FormDialog title="Weights for {weighing.piece}" on.close={on.close()}>
+    <form
+      edits={edit @draft}
+      key={id}
+      on.submit={
+        await Server.castings.reweigh(number, id, form)
+        on.close()
+      }
+    >
+      <WeighingFields weighing={edit @draft}/>
+      <ReasonField permission={permission}/>
+      <FormButtons on.cancel={on.close()}/>
+    </form>
+  </FormDialog>
+}
+
+pub view WeighingFields(edit weighing: Draft<Weighing>) {
+  <Field label="Name of the piece" value={edit @weighing.piece} required autofocus/>
+  <div class="pair">
+    <WeightField label="Casting" value={edit @weighing.weight} required/>
+    <WeightField label="Sprues, cup and vents" value={edit @weighing.sprues} required/>
+  </div>
+}
