@@ -84,3 +84,5 @@ pub fn table_rows(tab: BrowserTab, column_count: Int) -> List<Text> {
   for cells in tab.texts(css("tbody td")).chunks(column_count) { rows.push(cells.join(" | ")) }
   rows
 }
+
+pub fn shows(tab: BrowserTab, text: Str) -> Bool { tab.has_text(css("body"), text) }

@@ -1,12 +1,10 @@
 // Scenes in which each person does their part of a melt through the page.
 import test_tabs { BrowserTab, css }
 import server/scenarios
-import ./foundry { open_foundry }
+import ./foundry { open_foundry, shows }
 import ./main { play }
 
 with scenarios, test_tabs
-
-fn shows(tab: BrowserTab, text: Str) -> Bool { tab.has_text(css("body"), text) }
 
 test "a lead records a melt, and comes back with its ingots" {
   play(() => {

@@ -3,7 +3,9 @@ import calls
 import widgets/dialog
 import ../../share/figures { Casting }
 import ../../src/castings
+import ../../src/inspections
 import ../../src/ledger { Permissions }
+import ./finding_forms { FindingEditor, NewFindingForm }
 import ./weighing_forms { WeighingEditor }
 
 pub view WeighingButtons(number: Int, id: Text, casting: Casting, may: Permissions) {
@@ -43,6 +45,46 @@ pub view WeighingButtons(number: Int, id: Text, casting: Casting, may: Permissio
       id={id}
       weighing={casting.weighing}
       permission={@permission}
+      on.close={@is_editing = false}
+    />
+  }
+}
+
+pub view FindingButtons(number: Int, id: Text, casting: Casting, may: Permissions) {
+  live piece = casting.weighing.piece
+  live decision = calls.deciding_on(casting)
+  var is_inspecting = false
+  var is_editing = false
+
+  if may.inspect is not :refused(_) {
+    if casting.finding is none {
+      <button class="primary small" aria-label="Inspect {@piece}" on.click={@is_inspecting = true}>
+        "Inspect"
+      </button>
+    } else {
+      verb = if may.inspect is :correct { "Correct finding" } else { "Edit finding" }
+      <button class="ghost small" aria-label="{verb} for {@piece}" on.click={@is_editing = true}>
+        {verb}
+      </button>
+    }
+  }
+  if @is_inspecting {
+    <NewFindingForm
+      weighing={casting.weighing}
+      on.close={@is_inspecting = false}
+      on.save={
+        await Server.inspections.inspect(number, id, @decision.seen, value)
+        @is_inspecting = false
+      }
+    />
+  }
+  if @is_editing and casting.finding is some(finding) {
+    <FindingEditor
+      number={number}
+      id={id}
+      piece={@piece}
+      finding={finding}
+      permission={may.inspect}
       on.close={@is_editing = false}
     />
   }

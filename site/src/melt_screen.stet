@@ -5,6 +5,7 @@ import ./casting_cards { Castings }
 import ./furnace_card { FurnaceCard }
 import ./layout { Shell }
 import ./melt_history { Logbook }
+import ./sign_off_notice { SignOffNotice }
 
 view MeltScreen(number: Int) at "/melts/{number}" in Shell {
   live sheet = await Server.ledger.sheet(number)
@@ -18,6 +19,7 @@ view MeltScreen(number: Int) at "/melts/{number}" in Shell {
       </p>
     </hgroup>
   </header>
+  <SignOffNotice sheet={@sheet}/>
   <FurnaceCard sheet={@sheet}/>
   <Castings sheet={@sheet}/>
   <Logbook log={@sheet.log}/>
