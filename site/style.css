@@ -20,6 +20,7 @@
 .figures { display: grid; gap: 0.4rem; margin: 0 }
 .figures > div { display: flex; justify-content: space-between; align-items: baseline; gap: 1rem }
 .figures dd { margin: 0; text-align: end; font-variant-numeric: tabular-nums }
+del { color: var(--muted-foreground); text-decoration-color: var(--destructive) }
 
 .sign-in { width: 100%; max-width: 24rem; margin-inline: auto }
 .signed-out { visibility: hidden }

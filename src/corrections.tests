@@ -1,4 +1,5 @@
 import calls { Edit }
+import test_tabs { BrowserTab, css }
 import server/scenarios { kill, start }
 import ./foundry { Foundry, failed, furnace, open_foundry, sound }
 import ./ledger
@@ -82,4 +83,52 @@ test "a technician who is on the crew can't overturn its findings" {
     expect shop.tess.send(Server.corrections.add_missed(1, hare, "Mine")) fails e
       and e.message.contains("outside your crew")
   })
+}
+
+test "everyone sees the old figures beside the technician's corrections" with test_tabs {
+  play(() => {
+    shop = open_foundry()
+    _ = settle_heron(shop)
+    tab = shop.tess.open_tab("/melts/1")
+    tab.click("Correct finding for Heron")
+    tab.click("Sound, or repaired")
+    tab.type("Minutes of repair", "120")
+    save_with_reason(tab, "It was welded after all")
+    tab.click("Correct weights for Heron")
+    tab.type("Casting (kg)", "16")
+    save_with_reason(tab, "Misread the scale")
+    tab.click("Correct these")
+    tab.type("Leftover ingots (kg)", "10")
+    save_with_reason(tab, "Missed an ingot")
+
+    crew = shop.ann.open_tab("/melts/1")
+    expect crew.texts(css(".furnace dd")) == ["30.00 kg", "6.00 kg 10.00 kg"]
+    expect crew.texts(css(".casting del")) == ["Failed", "10.00 kg", "None"]
+    expect crew.is_visible("“Misread the scale”")
+    expect crew.texts(css(".correction dd")) == [
+      "failed passed", "0 min 120 min", "0.0 36.7",
+      "10.00 kg 16.00 kg", "36.7 61.7",
+      "6.00 kg 10.00 kg", "61.7 74.0",
+    ]
+  })
+}
+
+test "the technician adds a casting that was missed" with test_tabs {
+  play(() => {
+    shop = open_foundry()
+    _ = settle_heron(shop)
+    tab = shop.tess.open_tab("/melts/1")
+    tab.click("Add a missed casting")
+    tab.type("Name of the piece", "Hare")
+    tab.type("Casting (kg)", "6")
+    tab.type("Sprues, cup and vents (kg)", "2")
+    save_with_reason(tab, "Found in the sand pit")
+    expect tab.texts(css(".casting h3")) == ["Heron", "Hare"]
+    expect tab.texts(css(".correction dd")).last() == "0.0 25.0"
+  })
+}
+
+fn save_with_reason(tab: BrowserTab, reason: Str) {
+  tab.type("Reason for the correction", reason)
+  tab.click("Save")
 }

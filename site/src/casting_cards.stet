@@ -4,6 +4,7 @@ import ../../share/figures { Casting }
 import ../../share/tally { Fate, fate_of }
 import ../../src/ledger { Sheet }
 import ./casting_buttons { FindingButtons, WeighingButtons }
+import ./old_figures { Figure, Struck, replaced }
 import ./weighing_forms { NewCastingForm }
 import ./wording { hours, kg }
 
@@ -33,6 +34,25 @@ pub view Castings(sheet: Sheet) {
   </section>
 }
 
+table Line | label: Str {
+  weight   | "Casting"
+  sprues   | "Sprues"
+  flaws    | "Flaws"
+  repairs  | "Repairs"
+}
+
+fn text_of(casting: Casting, line: Line) -> Text {
+  flaws = casting.finding?.flaws else []
+  minutes = casting.finding?.repair_minutes else 0
+  match line {
+    :weight => kg(casting.weighing.weight)
+    :sprues => kg(casting.weighing.sprues)
+    :flaws if not flaws.is_empty() => flaws.map(flaw => flaw.label).join(", ")
+    :repairs if minutes > 0 => hours(minutes)
+    else => "None"
+  }
+}
+
 table tone_of(fate: Fate) -> Literal {
   :sound    => "success"
   :repaired => "warning"
@@ -46,14 +66,23 @@ view CastingCard(sheet: Sheet, id: Text, casting: Casting) {
   <article class="card stack casting">
     <div class="row">
       <h3>{casting.weighing.piece}</h3>
-      <span class="badge end {tone_of(@fate)}">{@fate.label}</span>
+      <span class="end">
+        <Struck
+          values={replaced(
+            sheet,
+            entered => entered.castings.get(id).map(it => Text(fate_of(it).label)),
+          )}
+        />
+        <span class="badge {tone_of(@fate)}">{@fate.label}</span>
+      </span>
     </div>
     <dl class="figures">
-      <div><dt>"Casting"</dt><dd>{kg(casting.weighing.weight)}</dd></div>
-      <div><dt>"Sprues"</dt><dd>{kg(casting.weighing.sprues)}</dd></div>
-      if casting.finding is some(finding) and not finding.flaws.is_empty() {
-        <div><dt>"Flaws"</dt><dd>{finding.flaws.map(flaw => flaw.label).join(", ")}</dd></div>
-        <div><dt>"Repairs"</dt><dd>{hours(finding.repair_minutes)}</dd></div>
+      for line in Line.all {
+        value = text_of(casting, line)
+        was = replaced(sheet, entered => entered.castings.get(id).map(it => text_of(it, line)))
+        if value != "None" or not was.is_empty() {
+          <Figure label={line.label} value={value} was={was}/>
+        }
       }
     </dl>
     if casting.finding is some(finding) and not finding.note.is_blank() {

@@ -2,10 +2,16 @@
 import calls
 import router
 import widgets/dialog
+import ../../share/figures { Figures }
 import ../../src/ledger { Sheet }
 import ../../src/melts
 import ./furnace_forms { FurnaceEditor }
+import ./old_figures { Figure, replaced }
 import ./wording { kg }
+
+fn ingots_of(entered: Figures) -> Text {
+  if entered.furnace.ingots is some(ingots) { kg(ingots) } else { "Not weighed yet" }
+}
 
 pub view FurnaceCard(sheet: Sheet) {
   live furnace = sheet.figures.furnace
@@ -15,13 +21,16 @@ pub view FurnaceCard(sheet: Sheet) {
   <article class="card stack furnace">
     <h2>"At the furnace"</h2>
     <dl class="figures">
-      <div><dt>"Melted"</dt><dd>{kg(@furnace.melted)}</dd></div>
-      <div>
-        <dt>"Ingots"</dt>
-        <dd>
-          if @furnace.ingots is some(ingots) { {kg(ingots)} } else { "Not weighed yet" }
-        </dd>
-      </div>
+      <Figure
+        label="Melted"
+        value={kg(@furnace.melted)}
+        was={replaced(sheet, it => kg(it.furnace.melted))}
+      />
+      <Figure
+        label="Ingots"
+        value={ingots_of(sheet.figures)}
+        was={replaced(sheet, it => ingots_of(it))}
+      />
     </dl>
     if not @furnace.note.is_blank() { <p class="muted">{@furnace.note}</p> }
     if sheet.may.furnace is not :refused(_) {

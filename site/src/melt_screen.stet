@@ -2,6 +2,7 @@
 import locale
 import ../../src/ledger
 import ./casting_cards { Castings }
+import ./correction_list { CorrectionList }
 import ./furnace_card { FurnaceCard }
 import ./layout { Shell }
 import ./melt_history { Logbook }
@@ -22,5 +23,8 @@ view MeltScreen(number: Int) at "/melts/{number}" in Shell {
   <SignOffNotice sheet={@sheet}/>
   <FurnaceCard sheet={@sheet}/>
   <Castings sheet={@sheet}/>
-  <Logbook log={@sheet.log}/>
+  <div class="columns">
+    <CorrectionList sheet={@sheet}/>
+    <Logbook log={@sheet.log}/>
+  </div>
 }

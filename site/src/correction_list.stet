@@ -1,0 +1,74 @@
+// The technician's corrections to a melt, with every figure that they replaced.
+import editing { Draft }
+import locale
+import ../../share/differences
+import ../../share/figures { Figures, Finding }
+import ../../share/score { score_of }
+import ../../share/tally { tally_of }
+import ../../src/corrections { MissedCasting, ShownCorrection }
+import ../../src/ledger { Sheet }
+import ./finding_forms { FindingFields }
+import ./form_parts { FormButtons, FormDialog, ReasonField }
+import ./weighing_forms { WeighingFields }
+import ./wording { points_or_dash }
+
+pub view CorrectionList(sheet: Sheet) {
+  var is_adding = false
+
+  <section>
+    <h2>"Corrections"</h2>
+    if sheet.corrections.is_empty() { <p class="muted">"Nothing has been corrected."</p> }
+    for i, correction in sheet.corrections key i { <CorrectionCard correction={correction}/> }
+    if sheet.may.add_missed is :correct {
+      <div><button class="small" on.click={@is_adding = true}>"Add a missed casting"</button></div>
+    }
+    if @is_adding {
+      <MissedCastingForm number={sheet.number} on.close={@is_adding = false}/>
+    }
+  </section>
+}
+
+fn points_for(entered: Figures) -> Text { points_or_dash(score_of(tally_of(entered))?.points()) }
+
+view CorrectionCard(correction: ShownCorrection) {
+  live old_points = points_for(correction.before)
+  live new_points = points_for(correction.after)
+
+  <article class="card stack correction">
+    <p>"“{correction.reason}”"</p>
+    <dl class="figures">
+      for i, difference in differences.between(correction.before, correction.after) key i {
+        <Change label={difference.label} before={difference.before} after={difference.after}/>
+      }
+      if @old_points != @new_points {
+        <Change label="Score" before={@old_points} after={@new_points}/>
+      }
+    </dl>
+    <small class="muted">"{correction.author}, {locale.date_time(correction.at)}"</small>
+  </article>
+}
+
+view Change(label: Str, before: Str, after: Str) {
+  <div><dt>{label}</dt><dd><del>{before}</del> " {after}"</dd></div>
+}
+
+view MissedCastingForm(number: Int, on.close) {
+  var draft =
+    Draft<MissedCasting>.blank().preset((edit new) => new.finding.set(Finding { verdict: :passed }))
+
+  <FormDialog title="Missed casting" on.close={on.close()}>
+    <form
+      edits={edit @draft}
+      key={number}
+      on.submit={
+        await Server.corrections.add_missed(number, form)
+        on.close()
+      }
+    >
+      <WeighingFields weighing={edit @draft.weighing}/>
+      <FindingFields finding={edit @draft.finding}/>
+      <ReasonField permission={:correct}/>
+      <FormButtons on.cancel={on.close()}/>
+    </form>
+  </FormDialog>
+}
