@@ -5,6 +5,8 @@
 :root {
   --radius: 4px;
   --font-heading: "Iowan Old Style", "Palatino Linotype", Palatino, Georgia, serif;
+  --paper: light-dark(#fbf5e6, #241e17);
+  --ink: light-dark(#2b1d10, #eadfc8);
 }
 
 .brand { font-family: var(--font-heading) }
@@ -14,7 +16,28 @@
 .form-dialog { width: 32rem }
 .form-dialog > h2 { margin-bottom: 1rem }
 .pair { display: grid; gap: 1rem; grid-template-columns: repeat(2, minmax(0, 1fr)); align-items: start }
+.ticks { row-gap: 0.5rem }
+.card.stack > p { margin: 0 }
 .short-form { max-width: 28rem }
+
+/* Each fate of the metal has one color, wherever it's drawn. */
+.fate-sound { --fate: #c47f2c }
+.fate-repaired { --fate: #e2ab5b }
+.fate-uninspected { --fate: #f1d9a4 }
+.fate-failed { --fate: #cf6150 }
+.fate-sprues { --fate: #7db5a3 }
+.fate-loss { --fate: #c9c4ba }
+.fate-ingots { --fate: #a3b4c6 }
+
+/* A drawing, framed like a plate in a manual. A spread puts a narrow column beside one. */
+.plate { margin: 0; padding: 1.25rem; border: 3px double color-mix(in srgb, var(--ink) 55%, transparent); background: var(--paper); color: var(--ink) }
+.plate figcaption { color: inherit; font: italic 0.9rem var(--font-heading); text-align: center }
+.spread { display: grid; gap: 1.25rem; grid-template-columns: minmax(0, 1fr) }
+.spread > .stack { align-content: start }
+
+@media (width >= 56rem) {
+  .spread { grid-template-columns: minmax(0, 1fr) 20rem }
+}
 
 /* Labels and figures, as in a ledger. */
 .figures { display: grid; gap: 0.4rem; margin: 0 }

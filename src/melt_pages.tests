@@ -110,3 +110,47 @@ test "a casting is weighed once, whatever the network does" {
     expect tab.texts(css(".casting h3")) == ["Heron"] and not tab.is_visible("Save")
   })
 }
+
+test "the cutaway and the score show where every kilogram of a melt went" {
+  play(() => {
+    shop = open_foundry()
+    number = shop.melt(shop.tongs, 30, 5)
+    shop.inspect(shop.ivy, number, foundry.weigh(shop.ann, number, "Heron", 8, 2.5), foundry.sound)
+    shop.inspect(
+      shop.ivy,
+      number,
+      foundry.weigh(shop.ann, number, "Hare", 4, 2),
+      foundry.repaired(90),
+    )
+    shop.inspect(shop.ivy, number, foundry.weigh(shop.ann, number, "Mask", 3, 1), foundry.failed)
+    _ = foundry.weigh(shop.ann, number, "Bell", 2, 1)
+
+    tab = shop.lee.open_tab("/melts/1")
+    expect tab.texts(css(".key .name")) == [
+      "Ingots", "Loss", "Sprues", "Failed", "Not yet inspected", "Sound after repair",
+      "Sound as cast",
+    ]
+    expect tab.texts(css(".key strong"))
+      == ["5.00 kg", "1.50 kg", "6.50 kg", "3.00 kg", "2.00 kg", "4.00 kg", "8.00 kg"]
+    expect tab.texts(css(".key small"))[..3]
+      == ["not poured", "6.0% of the pour", "26.0% of the pour"]
+    expect tab.texts(css(".dimension text")) == ["30.00 kg melted", "25.00 kg poured"]
+    expect tab.texts(css(".balloon text")) == tab.texts(css(".key .part")).reversed()
+
+    // The bottom 8 kg of 30 reach a radius of √(66² + (108² − 66²) × 8 / 30), which is 79.40.
+    corners = tab.attribute(css(".layer.fate-sound .metal"), "points") else ""
+    expect corners.starts_with("-79.40") and corners.ends_with("66,370 -66,370")
+
+    expect tab.texts(css(".score dd")) == ["56.0", "-3.6"] and tab.texts(css(".points")) == ["52.4"]
+    expect tab.is_visible("Provisional") and tab.is_visible("On pour day it looked like 68.0.")
+  })
+}
+
+test "a melt that all went into ingots has no score" {
+  play(() => {
+    shop = open_foundry()
+    shop.sign_off(shop.ivy, shop.melt(shop.tongs, 30, 30))
+    tab = shop.ann.open_tab("/melts/1")
+    expect shows(tab, "No bronze was poured") and tab.texts(css(".key .name")) == ["Ingots"]
+  })
+}

@@ -16,7 +16,7 @@ pub view WeighingButtons(number: Int, id: Text, casting: Casting, may: Permissio
 
   if @permission is not :refused(_) {
     verb = if @permission is :correct { "Correct weights" } else { "Edit weights" }
-    <button class="ghost small" aria-label="{verb} for {@piece}" on.click={@is_editing = true}>
+    <button class="small" aria-label="{verb} for {@piece}" on.click={@is_editing = true}>
       {verb}
     </button>
   }
@@ -63,7 +63,7 @@ pub view FindingButtons(number: Int, id: Text, casting: Casting, may: Permission
       </button>
     } else {
       verb = if may.inspect is :correct { "Correct finding" } else { "Edit finding" }
-      <button class="ghost small" aria-label="{verb} for {@piece}" on.click={@is_editing = true}>
+      <button class="small" aria-label="{verb} for {@piece}" on.click={@is_editing = true}>
         {verb}
       </button>
     }

@@ -1,15 +1,21 @@
 // One melt. Everyone who has a part in it does that here.
 import locale
+import ../../share/stage { stage_of }
+import ../../share/tally { tally_of }
 import ../../src/ledger
 import ./casting_cards { Castings }
 import ./correction_list { CorrectionList }
+import ./cutaway { Cutaway }
 import ./furnace_card { FurnaceCard }
 import ./layout { Shell }
 import ./melt_history { Logbook }
+import ./score_card { ScoreCard }
 import ./sign_off_notice { SignOffNotice }
 
 view MeltScreen(number: Int) at "/melts/{number}" in Shell {
   live sheet = await Server.ledger.sheet(number)
+  live metal = tally_of(@sheet.figures)
+  live is_scored = stage_of(@sheet.figures, @sheet.is_settled).counts()
 
   <title>"Melt {number}"</title>
   <header>
@@ -21,7 +27,22 @@ view MeltScreen(number: Int) at "/melts/{number}" in Shell {
     </hgroup>
   </header>
   <SignOffNotice sheet={@sheet}/>
-  <FurnaceCard sheet={@sheet}/>
+  <div class="spread">
+    if @is_scored {
+      <Cutaway
+        metal={@metal}
+        caption="Section through the crucible, showing where the metal went."
+      />
+    } else {
+      <p class="empty">"The cutaway is drawn once the first casting has been weighed."</p>
+    }
+    <div class="stack">
+      if @is_scored {
+        <ScoreCard metal={@metal} is_provisional={not @sheet.is_settled}/>
+      }
+      <FurnaceCard sheet={@sheet}/>
+    </div>
+  </div>
   <Castings sheet={@sheet}/>
   <div class="columns">
     <CorrectionList sheet={@sheet}/>

@@ -1,0 +1,46 @@
+// A score, and the sum that it comes from.
+import icons { Icon }
+import ../../share/score { forfeit, score_of }
+import ../../share/tally { Tally }
+import ./wording { hours, kg }
+
+pub view StatusBadge(is_provisional: Bool) {
+  if is_provisional {
+    <span class="badge warning"><Icon name={icons.hourglass}/>"Provisional"</span>
+  } else {
+    <span class="badge success"><Icon name={icons.stamp}/>"Settled"</span>
+  }
+}
+
+pub view ScoreCard(metal: Tally, is_provisional: Bool) {
+  <article class="card stack score">
+    <div class="row">
+      <h2>"Score"</h2>
+      <span class="end"><StatusBadge is_provisional={is_provisional}/></span>
+    </div>
+    if score_of(metal) is some(earned) {
+      <p class="points">"{earned.points()}"</p>
+      <dl class="figures">
+        <div>
+          <dt>
+            "Sound sculpture "
+            <small>"{kg(metal.sculpture())} of {kg(metal.poured())} poured"</small>
+          </dt>
+          <dd>"{earned.share}"</dd>
+        </div>
+        <div>
+          <dt>
+            "Repair penalty "
+            <small>"{hours(metal.repair_minutes)} forfeits {kg(forfeit(metal))}"</small>
+          </dt>
+          <dd>"{-earned.penalty}"</dd>
+        </div>
+      </dl>
+      if earned.pour_day != earned.points() {
+        <p class="muted">"On pour day it looked like {earned.pour_day}."</p>
+      }
+    } else {
+      <p class="muted">"No bronze was poured, so there's no score."</p>
+    }
+  </article>
+}
