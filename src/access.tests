@@ -22,6 +22,7 @@ test "each route keeps users apart" with scenarios {
     :shared("/_calls/reset/*"),
     :shared("/_calls/crews/list"),
     :shared("/_calls/ledger/*"),
+    :shared("/_calls/standings/*"),
     :shared("/_calls/melts/*"),        // A furnace lead serves every crew.
     :shared("/_calls/inspections/*"),  // So does an inspector.
   ])
@@ -73,7 +74,7 @@ fn set_up_users(name: Str) -> Customer {
       "/_calls/people/*", "/_calls/corrections/*", "/_calls/crews/add", "/_calls/crews/update",
     ],
     refused: [
-      (signed_out, "/_calls/account/my_name /_calls/crews/* /_calls/ledger/*"),
+      (signed_out, "/_calls/account/my_name /_calls/crews/* /_calls/ledger/* /_calls/standings/*"),
       (student, "/_calls/melts/* /_calls/inspections/*"),
       (lead, "/_calls/castings/* /_calls/inspections/*"),
       (inspector, "/_calls/melts/* /_calls/castings/*"),

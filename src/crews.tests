@@ -7,7 +7,7 @@ import ./roles { Role }
 
 test "the technician adds crews, which can't share a name" with scenarios, test_tabs {
   play(() => {
-    tab = signed_in("admin").open_tab("/")
+    tab = signed_in("admin").open_tab("/crews")
     expect tab.is_visible("There are no crews yet.")
     for name in ["Tongs", "Embers", " tongs"] {
       tab.click("New crew")
@@ -25,14 +25,14 @@ test "the technician puts a student on a crew, and retires it" with scenarios, t
   play(() => {
     (tess, ann) = (signed_in("admin"), joined("ann"))
     for name in ["Embers", "Tongs"] { _ = tess.send(Server.crews.add(CrewDetails { name })) }
-    tab = tess.open_tab("/")
+    tab = tess.open_tab("/crews")
     tab.click("Edit Embers")
     tab.type("Members", "ann")
     tab.click("ann (ann@example.com)")
     tab.click("Retired from the standings")
     tab.click("Save")
 
-    student = ann.open_tab("/")
+    student = ann.open_tab("/crews")
     expect student.texts(css(".crew h2")) == ["Tongs", "Embers"]
     expect student.texts(css(".member")) == ["ann"] and student.is_visible("Retired")
     expect not student.is_visible("New crew") and not student.is_visible("Edit Embers")

@@ -5,7 +5,7 @@ import ../../src/crews { ListedCrew }
 import ./crew_forms { CrewEditor, NewCrewForm }
 import ./layout { Shell }
 
-view CrewsScreen() at "/" in Shell {
+view CrewsScreen() at "/crews" in Shell {
   live list = await Server.crews.list()
   var is_adding = false
 

@@ -4,6 +4,7 @@ import icons { Icon }
 import router
 import widgets/dialog
 import widgets/toasts
+import widgets/tooltips
 import ../../src/account
 import ./sign_in { SignInAgain }
 
@@ -34,8 +35,9 @@ pub view Shell(children: view()) in Layout {
     <header>
       <a class="brand" href="/"><Icon name={icons.flame}/>"Pour Standings"</a>
       <nav>
+        <NavLink section=""><Icon name={icons.trophy}/>"Standings"</NavLink>
         <NavLink section="melts"><Icon name={icons.anvil}/>"Melts"</NavLink>
-        <NavLink section=""><Icon name={icons.users}/>"Crews"</NavLink>
+        <NavLink section="crews"><Icon name={icons.users}/>"Crews"</NavLink>
         if @is_technician {
           <NavLink section="people"><Icon name={icons.id_card}/>"People"</NavLink>
         }
@@ -52,6 +54,7 @@ pub view Shell(children: view()) in Layout {
   </div>
   <dialog.ConfirmDialog/>
   <toasts.ToastList/>
+  <tooltips.Tooltips/>
 }
 
 view NavLink(section: Literal, children: view()) {

@@ -1,0 +1,69 @@
+// These read the board back from the page. term.tests works out the answers.
+import test_tabs { css }
+import server/scenarios { anonymous, becomes_true }
+import ./account { joined }
+import ./foundry { failed, open_foundry, shows, sound, table_rows, weigh }
+import ./main { play }
+import ./term { play_term }
+
+with scenarios, test_tabs
+
+test "the board ranks crews after inspection, and a tie shares its rank" {
+  play(() => {
+    tab = play_term().ann.open_tab("/")
+    expect table_rows(tab, 7) == [
+      "1 | Lost Wax Legion 25.00 kg in 1 melt |  | 64.0% | 0 min | 64.0 | Settled",
+      "1 | Slag Queens 20.00 kg in 1 melt |  | 67.0% | 1 h | 64.0 | Provisional",
+      "3 | Patina Club 16.00 kg in 1 melt |  | 57.5% | 0 min | 57.5 | Provisional",
+      "4 | Thin Gates 28.00 kg in 2 melts · Your crew |  | 57.1% | 8 h 20 min | 39.2 | Provisional",
+    ]
+    expect tab.is_visible("Yet to score: Night Shift")
+    expect tab.attribute(css(".rank .danger"), "aria-label") == "Down 3 since pour day"
+    expect tab.count(css(".rank .success")) == 3
+    expect tab.attribute(css(".metal-bar .fate-failed"), "aria-label") == "Failed, 5.00 kg"
+    expect tab.attribute(css(".metal-bar .fate-failed"), "style")?.contains("flex-grow: 500")
+      == true
+  })
+}
+
+test "a failed casting still counts once the piece is poured again, on a board that's left open" {
+  play(() => {
+    shop = open_foundry()
+    first = weigh(shop.ann, shop.melt(shop.tongs, 12, 2), "Mask", 8, 2)
+    tab = shop.lee.open_tab("/")
+    expect tab.texts(css(".points")) == ["80.0"]
+    shop.inspect(shop.ivy, 1, first, failed)
+    expect becomes_true(15s, () => tab.texts(css(".points")) == ["0.0"])
+
+    shop.inspect(shop.ivy, 2, weigh(shop.ann, shop.melt(shop.tongs, 12, 2), "Mask", 8, 2), sound)
+    shop.sign_off(shop.ivy, 2)
+    expect becomes_true(15s, () => tab.texts(css(".points")) == ["40.0"])
+    expect tab.is_visible("Provisional")
+    shop.sign_off(shop.ivy, 1)
+    expect becomes_true(15s, () => tab.is_visible("Settled"))
+  })
+}
+
+test "a melt that the crew never weighs counts as loss once it's signed off" {
+  play(() => {
+    shop = open_foundry()
+    _ = weigh(shop.ann, shop.melt(shop.tongs, 10, 0), "Mask", 8, 2)
+    shop.sign_off(shop.ivy, shop.melt(shop.tongs, 30, 0))
+    expect shop.ann.open_tab("/").texts(css(".points")) == ["20.0"]
+  })
+}
+
+test "a retired crew leaves the board, and the others move up" {
+  play(() => {
+    shop = play_term()
+    shop.change_crew(shop.embers, crew => { crew.is_retired = true })
+    expect shop.ann.open_tab("/").texts(css(".medal")) == ["1", "1", "3"]
+  })
+}
+
+test "anyone who is signed in sees the board, even an empty one, but a visitor doesn't" {
+  play(() => {
+    expect shows(joined("bo").open_tab("/"), "No crew has a score yet.")
+    expect anonymous().send(Server.standings.board()) fails e and e.kind is :signed_out
+  })
+}
