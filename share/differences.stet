@@ -28,7 +28,7 @@ pub fn between(before: Figures, after: Figures) -> List<Difference> {
 }
 
 fn casting_figures(casting: read Casting?) -> List<(Text, Text)> {
-  finding = casting?.finding
+  finding = copy casting?.finding
   flaws = (finding?.flaws else []).map(flaw => flaw.label)
   [
     ("name", quoted(casting?.weighing.piece else "")),

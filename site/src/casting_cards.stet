@@ -68,10 +68,7 @@ view CastingCard(sheet: Sheet, id: Text, casting: Casting) {
       <h3>{casting.weighing.piece}</h3>
       <span class="end">
         <Struck
-          values={replaced(
-            sheet,
-            entered => entered.castings.get(id).map(it => Text(fate_of(it).label)),
-          )}
+          values={replaced(sheet, entered => Text(fate_of(try entered.castings.get(id)).label))}
         />
         <span class="badge {tone_of(@fate)}">{@fate.label}</span>
       </span>
@@ -79,7 +76,7 @@ view CastingCard(sheet: Sheet, id: Text, casting: Casting) {
     <dl class="figures">
       for line in Line.all {
         value = text_of(casting, line)
-        was = replaced(sheet, entered => entered.castings.get(id).map(it => text_of(it, line)))
+        was = replaced(sheet, entered => text_of(try entered.castings.get(id), line))
         if value != "None" or not was.is_empty() {
           <Figure label={line.label} value={value} was={was}/>
         }

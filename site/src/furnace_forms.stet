@@ -18,6 +18,7 @@ pub view NewMeltForm(on.close) {
   <FormDialog title="New melt" on.close={on.close()}>
     <form
       on.submit={
+        // allow(unchecked-edit): this only adds a melt, and suggests today's date.
         number = await Server.melts.record(form)
         router.push("/melts/{number}")
       }
