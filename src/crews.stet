@@ -18,9 +18,12 @@ fn details_of(crew: Crew) -> CrewDetails {
   CrewDetails { name: crew.name, member_ids: crew.member_ids, is_retired: crew.is_retired }
 }
 
-pub fn listed(db: State, id: Str, crew: Crew) -> ListedCrew {
-  member_names = crew.member_ids.map(member_id => account.name_of(db, member_id))
-  ListedCrew { id, details: details_of(crew), member_names }
+pub fn member_names(db: State, crew: Crew) -> List<Text> {
+  crew.member_ids.map(member_id => account.name_of(db, member_id))
+}
+
+fn listed(db: State, id: Str, crew: Crew) -> ListedCrew {
+  ListedCrew { id, details: details_of(crew), member_names: member_names(db, crew) }
 }
 
 // Lists the crews by name, with the retired ones last.

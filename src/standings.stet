@@ -1,8 +1,14 @@
 // The board, which is worked out afresh from the melts each time.
 import server/backend { User }
 import ../share/score { Score, score_of }
+import ./access
+import ./crews
+import ./flaws
+import ./ledger { MeltRow }
 import ./ranking { CrewTotal, rank_among }
 import ./state { State }
+
+pub type FlawCount = flaws.FlawCount
 
 pub data Place {
   key crew_id: Text,
@@ -46,4 +52,31 @@ fn put_in_order(edit places: List<Place>) {
   }
 
   places.sort_by(place => place.rank)
+}
+
+// `rank` is none for a crew that isn't on the board.
+pub data CrewReport {
+  name: Text,
+  member_names: List<Text>,
+  is_retired: Bool,
+  rank: Int?,
+  total: CrewTotal,
+  melts: List<MeltRow>,
+  flaws: List<FlawCount>,
+}
+
+export query crew_report(user: User, db: State, id: Text) -> CrewReport {
+  crew = access.crew(db, id)
+  melts = db.melts.all_with_key(it => it.crew, id).values()
+  CrewReport {
+    name: crew.name,
+    member_names: crews.member_names(db, crew),
+    is_retired: crew.is_retired,
+    rank: board_for(db, user.id).places.first_where(place => place.crew_id == id)?.rank,
+    total: ranking.add_up(melts),
+    melts: db.melts
+      .all_with_key(it => it.crew, id)
+      .map(row => ledger.row_of(db, row.key(), row.value())),
+    flaws: flaws.count_in(melts),
+  }
 }

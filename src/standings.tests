@@ -67,3 +67,28 @@ test "anyone who is signed in sees the board, even an empty one, but a visitor d
     expect anonymous().send(Server.standings.board()) fails e and e.kind is :signed_out
   })
 }
+
+test "a crew's score opens into its cutaway, its melts and its flaws" {
+  play(() => {
+    tab = play_term().lee.open_tab("/")
+    tab.click("Thin Gates")
+    expect tab.is_visible("Rank 4 in the standings") and tab.texts(css(".points")) == ["39.2"]
+    expect tab.texts(css(".dimension text")) == ["38.00 kg melted", "28.00 kg poured"]
+    expect tab.texts(css(".key strong"))
+      == ["10.00 kg", "1.50 kg", "5.50 kg", "5.00 kg", "5.00 kg", "11.00 kg"]
+    expect table_rows(tab, 6) == [
+      "Melt 4 | Feb 22, 2027 | Mask | 8.00 kg | 62.5 | Awaiting inspection",
+      "Melt 2 | Feb 22, 2027 | Torso, Mask | 20.00 kg | 30.0 | Settled",
+    ]
+    expect tab.texts(css(".flaws strong")) == ["Shrinkage", "Gas porosity", "Misrun"]
+    expect tab.texts(css(".flaws .cost")) == [
+      "in 1 casting · 8 h of repair",
+      "in 1 casting · 8 h of repair",
+      "in 1 casting · 1 failed · 20 min of repair",
+    ]
+
+    tab.click("Crews")
+    tab.click("Night Shift")
+    expect shows(tab, "once this crew has weighed a casting") and not shows(tab, "Rank")
+  })
+}

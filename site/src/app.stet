@@ -4,6 +4,7 @@ import calls { CallError }
 import site
 import ./layout { Doorway }
 import ./account_screen
+import ./crew_screen
 import ./crews_screen
 import ./melt_screen
 import ./melts_screen

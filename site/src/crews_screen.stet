@@ -35,7 +35,7 @@ view CrewCard(crew: ListedCrew, may_manage: Bool) {
 
   <article class="card stack crew">
     <div class="row">
-      <h2>{crew.details.name}</h2>
+      <h2><a href="/crews/{crew.id}">{crew.details.name}</a></h2>
       if crew.details.is_retired { <span class="badge">"Retired"</span> }
       if may_manage {
         <button

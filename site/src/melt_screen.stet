@@ -22,7 +22,9 @@ view MeltScreen(number: Int) at "/melts/{number}" in Shell {
     <hgroup>
       <h1>"Melt {number}"</h1>
       <p>
-        "Poured by {@sheet.crew_name} on {locale.date(@sheet.figures.furnace.poured_on, :full)}"
+        "Poured by "
+        <a href="/crews/{@sheet.crew_id}">{@sheet.crew_name}</a>
+        " on {locale.date(@sheet.figures.furnace.poured_on, :full)}"
       </p>
     </hgroup>
   </header>

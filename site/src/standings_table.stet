@@ -70,7 +70,7 @@ view Rank(place: Place) {
 
 view CrewName(place: Place) {
   <span class="crew-name">
-    <strong>{place.name}</strong>
+    <a class="row-link" href="/crews/{place.crew_id}">{place.name}</a>
     <small class="muted">
       " {kg(place.total.metal.poured())} in {place.total.melt_count.with_noun("melt", "melts")}"
       if place.is_mine { <b class="own-crew">" · Your crew"</b> }

@@ -1,0 +1,24 @@
+// Which flaws keep turning up, and what they cost.
+import ../share/figures { Finding, Flaw }
+import ./melt { Melt }
+
+pub data FlawCount { key flaw: Flaw, castings: Int, failures: Int, repair_minutes: Int }
+
+// Lists the commonest first. A casting that has several flaws counts in full under each.
+pub fn count_in(melts: [Melt]) -> List<FlawCount> {
+  findings = melts.flat_map(saved => saved.figures.castings.values().filter_map(it => it.finding))
+  Flaw.all
+    .map(flaw => count(flaw, findings))
+    .filter(it => it.castings > 0)
+    .sorted_by(it => (-it.castings, -it.repair_minutes))
+}
+
+fn count(flaw: Flaw, findings: [Finding]) -> FlawCount {
+  flawed = findings.filter(finding => finding.flaws.has(flaw))
+  FlawCount {
+    flaw,
+    castings: flawed.size,
+    failures: flawed.count(finding => finding.verdict is :failed),
+    repair_minutes: flawed.sum(finding => finding.repair_minutes),
+  }
+}
