@@ -18,6 +18,7 @@
 .pair { display: grid; gap: 1rem; grid-template-columns: repeat(2, minmax(0, 1fr)); align-items: start }
 .ticks { row-gap: 0.5rem }
 .card.stack > p { margin: 0 }
+.lessons { --column-width: 24rem }
 .short-form { max-width: 28rem }
 
 /* Each fate of the metal has one color, wherever it's drawn. */

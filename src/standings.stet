@@ -54,6 +54,12 @@ fn put_in_order(edit places: List<Place>) {
   places.sort_by(place => place.rank)
 }
 
+// The flaws of all the crews that haven't retired.
+export query common_flaws(db: State) -> List<FlawCount> {
+  melts = db.melts.all().values()
+  flaws.count_in(melts.filter(saved => db.crews.get(saved.crew_id)?.is_retired == false))
+}
+
 // `rank` is none for a crew that isn't on the board.
 pub data CrewReport {
   name: Text,

@@ -92,3 +92,16 @@ test "a crew's score opens into its cutaway, its melts and its flaws" {
     expect shows(tab, "once this crew has weighed a casting") and not shows(tab, "Rank")
   })
 }
+
+test "the board shows who sank after inspection, the foundry's totals and its commonest flaws" {
+  play(() => {
+    tab = play_term().lee.open_tab("/")
+    expect tab.texts(css(".before li"))
+      == ["Thin Gates 75.0", "Slag Queens 67.0", "Lost Wax Legion 64.0", "Patina Club 57.5"]
+    expect tab.texts(css(".after li"))
+      == ["64.0 Lost Wax Legion", "64.0 Slag Queens", "57.5 Patina Club", "39.2 Thin Gates"]
+    expect tab.attribute(css(".sank"), "d") == "M0 0 C5 0 5 3 10 3"
+    expect tab.texts(css(".stats dd")) == ["89.00 kg", "49.60 kg", "5.00 kg", "9 h 20 min"]
+    expect tab.texts(css(".flaws .cost"))[0] == "in 2 castings · 9 h of repair"
+  })
+}

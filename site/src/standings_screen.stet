@@ -1,10 +1,15 @@
 // The first screen: the board.
-import ../../src/standings
+import ../../share/tally { total_of }
+import ../../src/standings { Place }
+import ./flaw_list { FlawList }
 import ./layout { Shell }
+import ./rank_chart { RankChart }
 import ./standings_table { StandingsTable }
+import ./wording { hours, kg }
 
 view StandingsScreen() at "/" in Shell {
   live board = await Server.standings.board()
+  live flaws = await Server.standings.common_flaws()
 
   <header>
     <hgroup>
@@ -24,4 +29,28 @@ view StandingsScreen() at "/" in Shell {
   if not @board.unscored.is_empty() {
     <p class="muted">"Yet to score: {@board.unscored.join(", ")}"</p>
   }
+  if not @board.places.is_empty() {
+    <FoundryTotals places={@board.places}/>
+    <div class="columns lessons">
+      <section>
+        <h2>"Who held their lead"</h2>
+        <RankChart places={@board.places}/>
+      </section>
+      <section>
+        <h2>"What the inspectors keep finding"</h2>
+        <FlawList counts={@flaws}/>
+      </section>
+    </div>
+  }
+}
+
+view FoundryTotals(places: List<Place>) {
+  live metal = total_of(places.map(place => place.total.metal))
+
+  <dl class="stats">
+    <div><dt>"Poured by all crews"</dt><dd>{kg(@metal.poured())}</dd></div>
+    <div><dt>"Passed as sound"</dt><dd>{kg(@metal.sound + @metal.repaired)}</dd></div>
+    <div><dt>"Not yet inspected"</dt><dd>{kg(@metal.uninspected)}</dd></div>
+    <div><dt>"Spent on repairs"</dt><dd>{hours(@metal.repair_minutes)}</dd></div>
+  </dl>
 }
