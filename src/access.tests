@@ -20,6 +20,7 @@ test "each route keeps users apart" with scenarios {
   access_test.run(play, set_up_users, [
     :shared("/_calls/account/join"),
     :shared("/_calls/reset/*"),
+    :shared("/_calls/chores/mine"),
     :shared("/_calls/crews/list"),
     :shared("/_calls/ledger/*"),
     :shared("/_calls/standings/*"),

@@ -106,6 +106,6 @@ fn permissions(db: State, actor: Actor, saved: Melt) -> Permissions {
   }
 }
 
-fn crew_name(db: State, saved: Melt) -> Text {
+pub fn crew_name(db: State, saved: Melt) -> Text {
   db.crews.get(saved.crew_id)?.name else panic("a crew is never removed")
 }

@@ -4,6 +4,7 @@ import server/http
 import ./account
 import ./account_mail
 import ./castings
+import ./chores
 import ./corrections
 import ./crews
 import ./inspections
@@ -25,6 +26,7 @@ pub fn config() -> http.Config {
 pub fn add(edit router: backend.Router) {
   account.add_routes(edit router)
   castings.add_routes(edit router)
+  chores.add_routes(edit router)
   corrections.add_routes(edit router)
   crews.add_routes(edit router)
   inspections.add_routes(edit router)

@@ -1,6 +1,8 @@
 // The first screen: the board.
 import ../../share/tally { total_of }
+import ../../src/chores
 import ../../src/standings { Place }
+import ./chore_list { ChoreList }
 import ./flaw_list { FlawList }
 import ./layout { Shell }
 import ./rank_chart { RankChart }
@@ -10,6 +12,7 @@ import ./wording { hours, kg }
 view StandingsScreen() at "/" in Shell {
   live board = await Server.standings.board()
   live flaws = await Server.standings.common_flaws()
+  live waiting = await Server.chores.mine()
 
   <header>
     <hgroup>
@@ -19,6 +22,7 @@ view StandingsScreen() at "/" in Shell {
       </p>
     </hgroup>
   </header>
+  <ChoreList waiting={@waiting}/>
   if @board.places.is_empty() {
     <p class="empty">
       "No crew has a score yet. The technician makes the crews, a furnace lead records a melt, and the first weighed casting puts its crew on the board."
