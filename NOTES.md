@@ -30,7 +30,7 @@ The figures:
 - Until its ingots are weighed, all of a melt counts as poured.
 - Until a melt is signed off, the furnace lead can change its figures and an inspector can change a finding. The crew can change or remove a casting until it's inspected.
 - A melt with no castings that isn't signed off can be discarded, by the technician or by a furnace lead from outside its crew.
-- A casting is shown as poured again when a later melt of the same crew has a piece with the same name.
+- A failed casting is shown as poured again when a later melt of the same crew has a piece with the same name.
 - A failed or repaired casting needs at least one flaw named.
 - Weights are in kilograms, to 10 g, up to 1,000 kg. A casting's repairs are in whole minutes, up to 200 hours.
 - A melt can be dated any day that has begun somewhere in the world.

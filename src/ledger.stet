@@ -10,6 +10,7 @@ import ./access { Actor }
 import ./account
 import ./corrections { ShownCorrection }
 import ./melt { Melt }
+import ./repours
 import ./state { State }
 
 pub type Deed = melt.Deed
@@ -71,6 +72,7 @@ pub data Sheet {
   crew_name: Text,
   figures: Figures,
   is_settled: Bool,
+  repours: Map<Text, Int>,
   log: List<ShownEntry>,
   corrections: List<ShownCorrection>,
   may: Permissions,
@@ -84,6 +86,7 @@ export query sheet(user: User, db: State, number: Int) -> Sheet {
     crew_name: crew_name(db, saved),
     figures: saved.figures,
     is_settled: saved.is_settled,
+    repours: repours.find(db, number, saved),
     log: saved.log.map(entry => ShownEntry {
       author: account.name_of(db, entry.author_id),
       at: entry.at,

@@ -85,6 +85,11 @@ view CastingCard(sheet: Sheet, id: Text, casting: Casting) {
     if casting.finding is some(finding) and not finding.note.is_blank() {
       <p class="muted">"“{finding.note}”"</p>
     }
+    if sheet.repours.get(id) is some(next) {
+      <p class="repour">
+        "Poured again in " <a href="/melts/{next}">"melt {next}"</a> ". This failure still counts."
+      </p>
+    }
     <div class="row buttons">
       <FindingButtons number={sheet.number} id={id} casting={casting} may={sheet.may}/>
       <WeighingButtons number={sheet.number} id={id} casting={casting} may={sheet.may}/>
