@@ -26,7 +26,7 @@ The figures:
 ## Other rules
 - Each person has one role, and may be on any number of crews whatever their role is.
 - Leaving a crew doesn't make someone an outsider to a melt that was recorded while they were on it, or that they weighed.
-- A melt counts toward the standings from its first weighed casting. If the crew weighs nothing, an inspector can sign it off as all loss.
+- A melt counts toward the standings from its first weighed casting. If the crew weighs nothing, an inspector can sign it off as all loss, and is reminded of it after a week.
 - Until its ingots are weighed, all of a melt counts as poured.
 - Until a melt is signed off, the furnace lead can change its figures and an inspector can change a finding. The crew can change or remove a casting until it's inspected.
 - A melt with no castings that isn't signed off can be discarded, by the technician or by a furnace lead from outside its crew.

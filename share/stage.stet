@@ -12,7 +12,7 @@ pub table Stage | label: Str {
 pub fn stage_of(entered: Figures, is_settled: Bool) -> Stage {
   claim (result is :settled) == is_settled
 
-  // A melt counts as soon as it has a casting, so a failure can't be kept off the board.
+  // A melt counts as soon as it has a casting, whatever became of that.
   claim result.counts() == (is_settled or entered.castings.size > 0)
 
   if is_settled { return :settled }

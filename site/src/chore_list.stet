@@ -4,6 +4,7 @@ import ../../src/chores { Chore, ChoreKind }
 table request_for(kind: ChoreKind) -> Str {
   :weigh_ingots   => "Weigh the ingots from"
   :weigh_castings => "Weigh the castings from"
+  :chase_weights  => "Chase the weights for"
   :inspect        => "Inspect"
   :sign_off       => "Sign off"
 }
