@@ -105,3 +105,17 @@ test "the board shows who sank after inspection, the foundry's totals and its co
     expect tab.texts(css(".flaws .cost"))[0] == "in 2 castings · 9 h of repair"
   })
 }
+
+test "the trial pour shows what sprues and repairs cost" {
+  play(() => {
+    tab = joined("bo").open_tab("/scoring")
+    expect shows(tab, "Each hour of repair forfeits 0.60 kg")
+      and tab.texts(css(".points")) == ["60.0"]
+    tab.type("Weight of sprues", "2")
+    expect tab.texts(css(".points")) == ["80.0"]
+    tab.type("Minutes of repair", "360")
+    expect tab.texts(css(".points")) == ["56.0"]
+    tab.click("The casting fails")
+    expect tab.texts(css(".points")) == ["-24.0"]
+  })
+}

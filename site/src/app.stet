@@ -10,6 +10,7 @@ import ./melt_screen
 import ./melts_screen
 import ./people_screen
 import ./reset_screens
+import ./scoring_screen
 import ./sign_in { SignInForm }
 import ./standings_screen
 

@@ -38,6 +38,7 @@ pub view Shell(children: view()) in Layout {
         <NavLink section=""><Icon name={icons.trophy}/>"Standings"</NavLink>
         <NavLink section="melts"><Icon name={icons.anvil}/>"Melts"</NavLink>
         <NavLink section="crews"><Icon name={icons.users}/>"Crews"</NavLink>
+        <NavLink section="scoring"><Icon name={icons.book_open}/>"Scoring"</NavLink>
         if @is_technician {
           <NavLink section="people"><Icon name={icons.id_card}/>"People"</NavLink>
         }

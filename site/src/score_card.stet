@@ -12,11 +12,14 @@ pub view StatusBadge(is_provisional: Bool) {
   }
 }
 
-pub view ScoreCard(metal: Tally, is_provisional: Bool) {
+// `is_provisional` is none for a score that's only an example.
+pub view ScoreCard(metal: Tally, is_provisional: Bool?) {
   <article class="card stack score">
     <div class="row">
       <h2>"Score"</h2>
-      <span class="end"><StatusBadge is_provisional={is_provisional}/></span>
+      if is_provisional is some(status) {
+        <span class="end"><StatusBadge is_provisional={status}/></span>
+      }
     </div>
     if score_of(metal) is some(earned) {
       <p class="points">"{earned.points()}"</p>
