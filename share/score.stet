@@ -37,6 +37,26 @@ pub fn score_of(metal: Tally) -> Score? {
   }
 }
 
+// Of two equal pours, the one with less sound sculpture or longer repairs never scores higher.
+pub proof fn worse_work_never_wins(better: Tally, worse: Tally) {
+  require better.poured() == worse.poured()
+  require 0 <= worse.sculpture() <= better.sculpture()
+  require 0 <= better.repair_minutes <= worse.repair_minutes
+  claim if score_of(better) is some(ahead) and score_of(worse) is some(behind) {
+    behind.points() <= ahead.points()
+  }
+
+  if better.poured() > 0 {
+    percent_keeps_order(worse.sculpture(), better.sculpture(), better.poured())
+    percent_keeps_order(forfeit(better), forfeit(worse), better.poured())
+  }
+}
+
+proof fn percent_keeps_order(less: Kg, more: Kg, whole: Kg) {
+  require 0 <= less <= more and whole > 0
+  claim percent(less, whole) <= percent(more, whole)
+}
+
 // Rounds to the nearest tenth, and a half goes up.
 pub fn percent(part: Kg, whole: Kg) -> Points {
   require whole > 0

@@ -49,6 +49,7 @@ export mutation remove(edit db: State, edit tx: Tx, number: Int, id: Text, seen:
 
   seen.check_unchanged(casting)
   edited.figures.castings.retain((other_id, _) => other_id != id)
+  add_hand(edit edited, tx.user_id)
   melts.save(edit db, tx, permit, edited, :removed(casting.weighing.piece))
 }
 

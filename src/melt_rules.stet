@@ -32,12 +32,14 @@ pub fn furnace_is_by_lead(before: Melt, after: Melt, author: Author) -> Bool {
   after.figures.furnace == before.figures.furnace or author.role is :furnace_lead | :technician
 }
 
+// Whoever enters a weight is remembered, so that they can never inspect it.
 pub fn weights_are_by_crew(before: Melt, after: Melt, author: Author) -> Bool {
   was = before.figures.castings
   now = after.figures.castings
   is_unchanged = was.all((id, _) => now.has(id))
     and now.all((id, casting) => was.get(id)?.weighing == casting.weighing)
-  is_unchanged or author.is_member or is_correction(before, after, author)
+  is_by_crew = author.is_member and after.hand_ids.has(author.id)
+  is_unchanged or is_by_crew or is_correction(before, after, author)
 }
 
 pub fn inspection_is_by_outsider(before: Melt, after: Melt, author: Author) -> Bool {

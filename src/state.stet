@@ -88,6 +88,14 @@ pub State is saved_state.Stored {
     )
     proved require kept_melts
 
+    starts_with_its_crew = melts.all_changes(before.melts, (_, was, now) => {
+      (none, some(saved)) = (was, now) else return true
+      crews.get(saved.crew_id)?.member_ids == saved.hand_ids
+    })
+
+    kept_hands = tx.keeps_rule("a new melt lists who is on its crew", starts_with_its_crew)
+    proved require kept_hands
+
     kept_crew = tx.keeps_rule(
       "a melt keeps its crew",
       all_edits(before, after, tx, melt_rules.keeps_its_crew),

@@ -10,7 +10,8 @@ fn casting(weight: Weight, finding: Finding? = none) -> Casting {
   Casting { weighing: Weighing { piece: "Heron", weight, sprues: 1 }, finding }
 }
 
-// Ann is on the crew, and Hal was when it poured. Of the melt's 20 kg, 3 kg are unaccounted for.
+// Ann and Hal poured the melt. Hal has since left the crew, and Cy has joined it. Of the melt's 20
+// kg, 3 kg are unaccounted for.
 fn sample_state(is_settled: Bool = false) -> State {
   var entered = Figures {
     furnace: Furnace { poured_on: time.date(Moment.epoch()), melted: 20, ingots: 5 },
@@ -21,8 +22,14 @@ fn sample_state(is_settled: Bool = false) -> State {
     casting(5, if is_settled { Finding { verdict: :passed } } else { none })
 
   var sample = State {}
-  sample.crews.put("tongs", Crew { name: "Tongs", member_ids: ["ann"] })
-  sample.melts.put(1, Melt { crew_id: "tongs", hand_ids: ["hal"], figures: entered, is_settled })
+  sample.crews.put("tongs", Crew { name: "Tongs", member_ids: ["ann", "cy"] })
+  sample.melts.put(1, Melt {
+    crew_id: "tongs",
+    hand_ids: ["ann", "hal"],
+    figures: entered,
+    is_settled,
+  })
+
   sample
 }
 
@@ -80,10 +87,24 @@ test "only the technician makes or changes a crew, and nobody removes one" {
 
 test "only a lead adds or removes a melt, and only a blank one" {
   full = sample_state().melts.get(1) else never
-  blank = Melt { ..full, figures: Figures { furnace: full.figures.furnace } }
+  blank = Melt {
+    ..full,
+    hand_ids: ["ann", "cy"],
+    figures: Figures { furnace: full.figures.furnace },
+  }
+
   expect broken_by("lee", :furnace_lead, current => current.melts.put(2, blank)) == ""
   expect broken_by("ivy", :inspector, current => current.melts.put(2, blank)) != ""
-  expect broken_by("lee", :furnace_lead, current => current.melts.put(2, full)) != ""
+  expect broken_by("lee", :furnace_lead, current => current.melts.put(2, Melt {
+    ..blank,
+    figures: full.figures,
+  })) != ""
+
+  expect broken_by("lee", :furnace_lead, current => current.melts.put(2, Melt {
+    ..blank,
+    hand_ids: [],
+  })) == "a new melt lists who is on its crew"
+
   expect broken_by("tess", :technician, current => current.melts.remove(1)) != ""
 }
 
@@ -105,12 +126,17 @@ test "crews enter only their own weights" {
   role = each(Role.all)
   expect not may_edit("hal", role, saved => put(edit saved, "fresh", 1))
   expect not may_edit("hal", role, saved => put(edit saved, "new", 1))
+  expect not may_edit("cy", role, saved => put(edit saved, "new", 1))  // This leaves Cy unlisted.
   expect not may_edit("hal", role, saved => saved.figures.castings.retain((id, _) => id != "fresh"))
 }
 
 test "only an inspector from outside the crew inspects" {
   expect may_edit("ivy", :inspector, saved => put(edit saved, "fresh", 5, failure))
-  expect not may_edit(each("ann", "hal"), :inspector, saved => put(edit saved, "fresh", 5, failure))
+  expect not may_edit(
+    each("ann", "hal", "cy"),
+    :inspector,
+    saved => put(edit saved, "fresh", 5, failure),
+  )
   expect not may_edit("lee", :furnace_lead, saved => put(edit saved, "fresh", 5, failure))
 }
 
