@@ -19,6 +19,7 @@
 .ticks { row-gap: 0.5rem }
 .card.stack > p { margin: 0 }
 .lessons { --column-width: 24rem }
+.members { gap: 0.5rem 1.25rem }
 .short-form { max-width: 28rem }
 
 /* Each fate of the metal has one color, wherever it's drawn. */
@@ -34,6 +35,7 @@
 .plate { margin: 0; padding: 1.25rem; border: 3px double color-mix(in srgb, var(--ink) 55%, transparent); background: var(--paper); color: var(--ink) }
 .plate figcaption { color: inherit; font: italic 0.9rem var(--font-heading); text-align: center }
 .spread { display: grid; gap: 1.25rem; grid-template-columns: minmax(0, 1fr) }
+.spread > .empty { max-width: none; margin: 0; border: 1px dashed var(--border); background: var(--paper) }
 .spread > .stack { align-content: start }
 
 @media (width >= 56rem) {
@@ -46,7 +48,8 @@
 .figures dd { margin: 0; text-align: end; font-variant-numeric: tabular-nums }
 del { color: var(--muted-foreground); text-decoration-color: var(--destructive) }
 
-.sign-in { width: 100%; max-width: 24rem; margin-inline: auto }
+.sign-in { width: 100%; max-width: 24rem; margin-inline: auto; border-top: 4px solid var(--primary) }
+main > .sign-in { margin-top: 12vh }
 .signed-out { visibility: hidden }
 .sign-in-again { width: 26rem; border: 0; background: none; box-shadow: none }
 .sign-in-again[open] { display: grid; gap: 1rem }

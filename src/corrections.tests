@@ -121,7 +121,7 @@ test "the technician adds a casting that was missed" with test_tabs {
     tab.click("Add a missed casting")
     tab.type("Name of the piece", "Hare")
     tab.type("Casting (kg)", "6")
-    tab.type("Sprues, cup and vents (kg)", "2")
+    tab.type("Cut-off sprues (kg)", "2")
     save_with_reason(tab, "Found in the sand pit")
     expect tab.texts(css(".casting h3")) == ["Heron", "Hare"]
     expect tab.texts(css(".correction dd")).last() == "0.0 25.0"

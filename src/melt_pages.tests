@@ -68,7 +68,7 @@ test "a lead discards a melt that was recorded by mistake" {
 fn fill_in_weights(tab: BrowserTab, piece: Str, weight: Str, sprues: Str) {
   tab.type("Name of the piece", piece)
   tab.type("Casting (kg)", weight)
-  tab.type("Sprues, cup and vents (kg)", sprues)
+  tab.type("Cut-off sprues (kg)", sprues)
 }
 
 test "a crew weighs a casting, is told when it can't fit, edits it and removes it" {

@@ -11,7 +11,7 @@ import ./wording { hours, kg }
 pub view Castings(sheet: Sheet) {
   var is_weighing = false
 
-  <section>
+  <section id="castings">
     <header>
       <h2>"Castings"</h2>
       if sheet.may.weigh is :enter {

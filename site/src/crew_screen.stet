@@ -1,5 +1,6 @@
 // What a crew's score opens into.
 import ../../src/standings
+import ./crews_screen { Members }
 import ./cutaway { Cutaway }
 import ./flaw_list { FlawList }
 import ./layout { Shell }
@@ -14,26 +15,28 @@ view CrewScreen(id: Text) at "/crews/{id}" in Shell {
   <header>
     <hgroup>
       <h1>{@report.name}</h1>
-      <p>{@report.member_names.join(", ")}</p>
+      if @report.rank is some(rank) { <p>"Rank {rank} in the standings"</p> }
+      if @report.is_retired { <p>"Retired from the standings"</p> }
     </hgroup>
-    if @report.rank is some(rank) {
-      <a class="button" href="/">"Rank {rank} in the standings"</a>
-    }
-    if @report.is_retired { <span class="badge">"Retired"</span> }
   </header>
-  if @total.melt_count == 0 {
-    <p class="empty">"The cutaway is drawn once this crew has weighed a casting."</p>
-  } else {
-    <div class="spread">
+  <div class="spread">
+    if @total.melt_count > 0 {
       <Cutaway
         metal={@total.metal}
         caption="The bronze from {@total.melt_count.with_noun("melt", "melts")}, in one crucible."
       />
-      <div class="stack">
+    } else {
+      <p class="empty">"The cutaway is drawn once this crew has weighed a casting."</p>
+    }
+    <div class="stack">
+      if @total.melt_count > 0 {
         <ScoreCard metal={@total.metal} is_provisional={@total.is_provisional}/>
-      </div>
+      }
+      <article class="card stack">
+        <h2>"The crew"</h2><Members names={@report.member_names}/>
+      </article>
     </div>
-  }
+  </div>
   <section>
     <h2>"Melts"</h2>
     <MeltTable rows={@report.melts} is_one_crew={true}/>

@@ -47,10 +47,16 @@ view CrewCard(crew: ListedCrew, may_manage: Bool) {
         </button>
       }
     </div>
-    if crew.member_names.is_empty() { <p class="muted">"Nobody is on this crew."</p> }
-    for i, name in crew.member_names key i {
-      <div class="row"><Avatar name={name}/><span class="member">{name}</span></div>
-    }
+    <Members names={crew.member_names}/>
     if @is_editing { <CrewEditor crew={crew} on.close={@is_editing = false}/> }
   </article>
+}
+
+pub view Members(names: List<Text>) {
+  if names.is_empty() { <p class="muted">"Nobody is on this crew."</p> }
+  <div class="row members">
+    for i, name in names key i {
+      <div class="row"><Avatar name={name}/><span class="member">{name}</span></div>
+    }
+  </div>
 }

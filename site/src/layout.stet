@@ -36,7 +36,7 @@ pub view Shell(children: view()) in Layout {
       <a class="brand" href="/"><Icon name={icons.flame}/>"Pour Standings"</a>
       <nav>
         <NavLink section=""><Icon name={icons.trophy}/>"Standings"</NavLink>
-        <NavLink section="melts"><Icon name={icons.anvil}/>"Melts"</NavLink>
+        <NavLink section="melts"><Icon name={icons.flame}/>"Melts"</NavLink>
         <NavLink section="crews"><Icon name={icons.users}/>"Crews"</NavLink>
         <NavLink section="scoring"><Icon name={icons.book_open}/>"Scoring"</NavLink>
         if @is_technician {

@@ -34,7 +34,13 @@ pub view ScoreCard(metal: Tally, is_provisional: Bool?) {
         <div>
           <dt>
             "Repair penalty "
-            <small>"{hours(metal.repair_minutes)} forfeits {kg(forfeit(metal))}"</small>
+            <small>
+              if metal.repair_minutes == 0 {
+                "No repairs"
+              } else {
+                "{hours(metal.repair_minutes)} forfeits {kg(forfeit(metal))}"
+              }
+            </small>
           </dt>
           <dd>"{-earned.penalty}"</dd>
         </div>

@@ -19,6 +19,8 @@ table next_step(reached: Stage) -> Str {
 
 pub view SignOffNotice(sheet: Sheet) {
   live reached = stage_of(sheet.figures, sheet.is_settled)
+  live has_castings_to_do =
+    sheet.may.weigh is :enter or (sheet.may.inspect is :enter and @reached is :inspection)
   live decision = calls.deciding_on(sheet.figures)
 
   fn sign_off() {
@@ -41,6 +43,7 @@ pub view SignOffNotice(sheet: Sheet) {
           " Any ingots count as loss until they're weighed."
         }
       </p>
+      if @has_castings_to_do { <a class="button" href="#castings">"Go to the castings"</a> }
       if sheet.may.sign_off is :enter and sheet.figures.is_complete() {
         <button class.primary={@reached is :sign_off} on.click={await sign_off()}>
           <Icon name={icons.stamp}/>

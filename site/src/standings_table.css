@@ -13,3 +13,7 @@
 i { background: var(--fate); print-color-adjust: exact }
 .legend { justify-content: center; gap: 0.25rem 1rem; margin-block: 0.75rem 0 }
 .legend i { display: inline-block; width: 0.7rem; height: 0.7rem; margin-inline-end: 0.35rem; border-radius: 2px }
+
+/* These only matter on a phone, where a row is a card. */
+.standings :global(td:has(.rank)) { flex: none }
+.standings :global(td:has(.crew-name)) { flex: 1 1 0; min-width: 0; white-space: normal }

@@ -19,9 +19,9 @@ pub view StandingsTable(places: List<Place>) {
     data_table.column("place.rank", "Rank", width: 96, cell_class: "card-top"),
     data_table.column("place.name", "Crew", cell_class: "card-top"),
     data_table.column("metal", "Bronze poured", has_data: false),
-    data_table.column("place.score.share", "Sound"),
+    data_table.column("place.score.share", "Sound", cell_class: "wide-only"),
     data_table.column("place.total.metal.repair_minutes", "Repairs"),
-    data_table.column("points", "Score"),
+    data_table.column("points", "Score", cell_class: "card-top"),
     data_table.column("place.total.is_provisional", "Status"),
   ]
   live table = data_table.table(@rows, row => row.place.crew_id, @columns)
@@ -30,11 +30,11 @@ pub view StandingsTable(places: List<Place>) {
     view cell(row, field) { <Cell place={row.place} field={field}/> }
   </data_table.Table>
   if @table.page_count > 1 { <data_table.Footer table={@table}/> }
-  <p class="row legend">
+  <div class="row legend">
     for fate in Fate.all if fate is not :ingots {
       <small><i class="fate-{fate.name}"></i>{fate.label}</small>
     }
-  </p>
+  </div>
 }
 
 view Cell(place: Place, field: Str) {

@@ -58,6 +58,6 @@ pub view WeighingFields(edit weighing: Draft<Weighing>) {
   <Field label="Name of the piece" value={edit @weighing.piece} required autofocus/>
   <div class="pair">
     <WeightField label="Casting" value={edit @weighing.weight} required/>
-    <WeightField label="Sprues, cup and vents" value={edit @weighing.sprues} required/>
+    <WeightField label="Cut-off sprues" value={edit @weighing.sprues} required/>
   </div>
 }
