@@ -1,5 +1,5 @@
 // Scenes get their users from `joined`, `signed_in` and `join_by_form`, and from people.tests.
-import test_tabs { BrowserTab, open_tab }
+import test_tabs { BrowserTab, css, open_tab }
 import server/scenarios {
   Checkpoint, Reply, TestClient, anonymous, as_user, becomes_true, checkpoint, last_as_reply,
 }
@@ -88,5 +88,15 @@ test "signing out clears every tab" with scenarios, test_tabs {
     expect tab.is_visible("Your account")
     open_tab("/").click("Sign out")
     expect tab.is_visible("Sign in") and not tab.is_visible("Your account")
+  })
+}
+
+test "each link in the header leads to its screen, and is then marked" with scenarios, test_tabs {
+  play(() => {
+    tab = signed_in("admin").open_tab("/account")
+    for link in ["Melts", "Crews", "Scoring", "People", "Standings"] {
+      tab.click(link)
+      expect tab.texts(css(".shell > header [aria-current]")) == [link]
+    }
   })
 }

@@ -35,12 +35,12 @@ pub view Shell(children: view()) in Layout {
     <header>
       <a class="brand" href="/"><Icon name={icons.flame}/>"Pour Standings"</a>
       <nav>
-        <NavLink section=""><Icon name={icons.trophy}/>"Standings"</NavLink>
-        <NavLink section="melts"><Icon name={icons.flame}/>"Melts"</NavLink>
-        <NavLink section="crews"><Icon name={icons.users}/>"Crews"</NavLink>
-        <NavLink section="scoring"><Icon name={icons.book_open}/>"Scoring"</NavLink>
+        <NavLink href="/"><Icon name={icons.trophy}/>"Standings"</NavLink>
+        <NavLink href="/melts"><Icon name={icons.flame}/>"Melts"</NavLink>
+        <NavLink href="/crews"><Icon name={icons.users}/>"Crews"</NavLink>
+        <NavLink href="/scoring"><Icon name={icons.book_open}/>"Scoring"</NavLink>
         if @is_technician {
-          <NavLink section="people"><Icon name={icons.id_card}/>"People"</NavLink>
+          <NavLink href="/people"><Icon name={icons.id_card}/>"People"</NavLink>
         }
       </nav>
       <div class="row">
@@ -58,10 +58,10 @@ pub view Shell(children: view()) in Layout {
   <tooltips.Tooltips/>
 }
 
-view NavLink(section: Literal, children: view()) {
-  live is_current = (router.segments().first() else "") == section
+view NavLink(href: Href, children: view()) {
+  live is_current = "{href}" == "/{router.segments().first() else ""}"
 
-  <a href="/{section}" aria-current={if @is_current { "page" }}>
+  <a href={href} aria-current={if @is_current { "page" }}>
     children()
   </a>
 }
