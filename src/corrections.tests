@@ -110,6 +110,11 @@ test "everyone sees the old figures beside the technician's corrections" with te
       "10.00 kg 16.00 kg", "36.7 61.7",
       "6.00 kg 10.00 kg", "61.7 74.0",
     ]
+    expect crew.texts(css(".score del")) == ["0.0", "36.7", "61.7"]
+    crew.click("Melts")
+    expect crew.is_visible("Settled, corrected")
+    crew.click("Standings")
+    expect crew.texts(css(".points")) == ["74.0"]
   })
 }
 

@@ -25,6 +25,7 @@ pub data MeltRow {
   poured: Kg,
   points: Points?,
   stage: Stage,
+  is_corrected: Bool,
 }
 
 pub MeltRow is fields.Fields
@@ -40,6 +41,7 @@ pub fn row_of(db: State, number: Int, saved: Melt) -> MeltRow {
     poured: metal.poured(),
     points: if reached.counts() { score_of(metal)?.points() } else { none },
     stage: reached,
+    is_corrected: not saved.corrections.is_empty(),
   }
 }
 

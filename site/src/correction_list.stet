@@ -28,7 +28,9 @@ pub view CorrectionList(sheet: Sheet) {
   </section>
 }
 
-fn points_for(entered: Figures) -> Text { points_or_dash(score_of(tally_of(entered))?.points()) }
+pub fn points_for(entered: Figures) -> Text {
+  points_or_dash(score_of(tally_of(entered))?.points())
+}
 
 view CorrectionCard(correction: ShownCorrection) {
   live old_points = points_for(correction.before)

@@ -4,11 +4,12 @@ import ../../share/stage { stage_of }
 import ../../share/tally { tally_of }
 import ../../src/ledger
 import ./casting_cards { Castings }
-import ./correction_list { CorrectionList }
+import ./correction_list { CorrectionList, points_for }
 import ./cutaway { Cutaway }
 import ./furnace_card { FurnaceCard }
 import ./layout { Shell }
 import ./melt_history { Logbook }
+import ./old_figures { replaced }
 import ./score_card { ScoreCard }
 import ./sign_off_notice { SignOffNotice }
 
@@ -40,7 +41,11 @@ view MeltScreen(number: Int) at "/melts/{number}" in Shell {
     }
     <div class="stack">
       if @is_scored {
-        <ScoreCard metal={@metal} is_provisional={not @sheet.is_settled}/>
+        <ScoreCard
+          metal={@metal}
+          is_provisional={not @sheet.is_settled}
+          old_points={replaced(@sheet, it => points_for(it))}
+        />
       }
       <FurnaceCard sheet={@sheet}/>
     </div>

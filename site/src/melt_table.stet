@@ -31,6 +31,7 @@ pub view MeltTable(rows: List<MeltRow>, is_one_crew: Bool = false) {
           class.warning={row.stage is not :settled}
         >
           {row.stage.label}
+          if row.is_corrected { ", corrected" }
         </span>
         else => "{@table.cell_text(row, field)}"
       }

@@ -2,6 +2,7 @@
 import icons { Icon }
 import ../../share/score { forfeit, score_of }
 import ../../share/tally { Tally }
+import ./old_figures { Struck }
 import ./wording { hours, kg }
 
 pub view StatusBadge(is_provisional: Bool) {
@@ -13,7 +14,7 @@ pub view StatusBadge(is_provisional: Bool) {
 }
 
 // `is_provisional` is none for a score that's only an example.
-pub view ScoreCard(metal: Tally, is_provisional: Bool?) {
+pub view ScoreCard(metal: Tally, is_provisional: Bool?, old_points: List<Text> = []) {
   <article class="card stack score">
     <div class="row">
       <h2>"Score"</h2>
@@ -23,6 +24,9 @@ pub view ScoreCard(metal: Tally, is_provisional: Bool?) {
     </div>
     if score_of(metal) is some(earned) {
       <p class="points">"{earned.points()}"</p>
+      if not old_points.is_empty() {
+        <p class="muted">"Corrected from " <Struck values={old_points}/></p>
+      }
       <dl class="figures">
         <div>
           <dt>
