@@ -37,7 +37,15 @@ pub fn check_records_melts(tx: Tx) {
 }
 
 // `weigh` covers adding a casting, and changing or removing one that hasn't been inspected.
-pub type Job = furnace | discard | weigh | reweigh_inspected | inspect | sign_off | add_missed
+pub type Job =
+  | furnace
+  | discard
+  | weigh
+  | reweigh_inspected
+  | inspect
+  | reinspect
+  | sign_off
+  | add_missed
 
 // Someone who may only `correct` has to give a reason, and the old figures are kept.
 pub type Permission = enter | correct | refused(Text)
@@ -53,27 +61,35 @@ const inspected = "That casting has been inspected, so only the technician can c
 const settled = "This melt is settled. It can only be changed by the technician's correction."
 
 // The first row that matches wins.
-table decide(job: Job, is_settled: Bool, role: Role, tie: Tie) -> Permission {
-  :reweigh_inspected      | _     | :technician                  | _                         => :correct
-  :furnace                | true  | :technician                  | _                         => :correct
-  :inspect or :add_missed | true  | :technician                  | :outsider                 => :correct
-  :inspect or :add_missed | true  | :technician                  | _                         => :refused(own_crew)
-  _                       | true  | _                            | _                         => :refused(settled)
-  :furnace                | false | :furnace_lead or :technician | _                         => :enter
-  :discard                | false | :furnace_lead                | :member or :former_member => :refused(own_crew)
-  :discard                | false | :furnace_lead or :technician | _                         => :enter
-  :furnace or :discard    | false | _                            | _                         => :refused(only_lead)
-  :weigh                  | false | _                            | :member                   => :enter
-  :weigh or :add_missed   | false | _                            | _                         => :refused(only_crew)
-  :reweigh_inspected      | false | _                            | _                         => :refused(inspected)
-  :inspect or :sign_off   | false | :inspector or :technician    | :outsider                 => :enter
-  :inspect or :sign_off   | false | :inspector or :technician    | _                         => :refused(own_crew)
-  :inspect or :sign_off   | false | _                            | _                         => :refused(only_inspector)
+table while_provisional(job: Job, role: Role, tie: Tie) -> Permission {
+  :discard               | :furnace_lead                | :member or :former_member => :refused(own_crew)
+  :furnace or :discard   | :furnace_lead or :technician | _                         => :enter
+  :furnace or :discard   | _                            | _                         => :refused(only_lead)
+  :weigh                 | _                            | :member                   => :enter
+  :weigh or :add_missed  | _                            | _                         => :refused(only_crew)
+  :reweigh_inspected     | :technician                  | _                         => :correct
+  :reweigh_inspected     | _                            | _                         => :refused(inspected)
+  _                      | :student or :furnace_lead    | _                         => :refused(only_inspector)
+  :inspect or :reinspect | _                            | :outsider                 => :enter
+  :sign_off              | _                            | :outsider                 => :enter
+  _                      | _                            | _                         => :refused(own_crew)
+}
+
+table once_settled(job: Job, role: Role, tie: Tie) -> Permission {
+  :furnace or :reweigh_inspected | :technician | _         => :correct
+  :reinspect or :add_missed      | :technician | :outsider => :correct
+  :reinspect or :add_missed      | :technician | _         => :refused(own_crew)
+  _                              | _           | _         => :refused(settled)
 }
 
 // Queries ask this too, so the page offers only what the server would allow.
 pub fn permission(db: State, actor: Actor, saved: Melt, job: Job) -> Permission {
-  decide(job, saved.is_settled, actor.role, tie_of(db, actor, saved))
+  tie = tie_of(db, actor, saved)
+  if saved.is_settled {
+    once_settled(job, actor.role, tie)
+  } else {
+    while_provisional(job, actor.role, tie)
+  }
 }
 
 fn tie_of(db: State, actor: Actor, saved: Melt) -> Tie {

@@ -38,7 +38,7 @@ export mutation revise(
   change: Edit<Finding>,
   reason: Reason?,
 ) -> Finding {
-  permit = access.permit(db, tx, number, :inspect, reason)
+  permit = access.permit(db, tx, number, :reinspect, reason)
   var edited = copy permit.melt
   casting = access.casting(db, number, id)
   earlier = casting.finding else fail calls.invalid("That casting hasn't been inspected yet.")

@@ -1,3 +1,4 @@
+import tasks
 import server/scenarios
 import ../share/figures { Weighing }
 import ./castings
@@ -102,5 +103,34 @@ test "a failure or a repair has to name its flaws, once each" {
     unexplained = Edit.of(sound, Finding { ..repaired(30), flaws: [] })
     expect shop.ivy.send(Server.inspections.revise(number, id, unexplained, none)) fails e
       and e.message.contains("at least one flaw")
+  })
+}
+
+test "a technician who is too late with a first finding is told that the melt is settled" {
+  play(() => {
+    shop = open_foundry()
+    id = foundry.weigh(shop.ann, shop.melt(shop.tongs, 30, 6), "Heron", 10, 4)
+    late = Server.inspections.inspect(1, id, Seen.of(shop.casting(1, id)), failed)
+    shop.inspect(shop.ivy, 1, id, sound)
+    shop.sign_off(shop.ivy, 1)
+    expect shop.tess.send(late) fails e and e.message.contains("This melt is settled")
+  })
+}
+
+test "if a sign-off and a last casting arrive together, just one of them is saved" {
+  play(() => {
+    shop = open_foundry()
+    number = shop.melt(shop.tongs, 30, 6)
+    signing = Server.inspections.sign_off(number, Seen.of(shop.figures(number)))
+    weighing = Server.castings.weigh(number, Weighing { piece: "Heron", weight: 10, sprues: 4 })
+    simulate(only: [], () => {
+      replies = tasks.map_index(2, i => {
+        if i == 0 { shop.ivy.post_call(signing) } else { shop.ann.post_call(weighing) }
+      })
+
+      sheet = shop.ann.send(Server.ledger.sheet(number))
+      expect replies.count(reply => reply.status() == 200) == 1
+      expect sheet.is_settled == (sheet.figures.castings.size == 0)
+    })
   })
 }

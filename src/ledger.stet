@@ -61,6 +61,7 @@ pub data Permissions {
   weigh: Permission,
   reweigh_inspected: Permission,
   inspect: Permission,
+  reinspect: Permission,
   sign_off: Permission,
   add_missed: Permission,
 }
@@ -106,6 +107,7 @@ fn permissions(db: State, actor: Actor, saved: Melt) -> Permissions {
     weigh: access.permission(db, actor, saved, :weigh),
     reweigh_inspected: access.permission(db, actor, saved, :reweigh_inspected),
     inspect: access.permission(db, actor, saved, :inspect),
+    reinspect: access.permission(db, actor, saved, :reinspect),
     sign_off: access.permission(db, actor, saved, :sign_off),
     add_missed: access.permission(db, actor, saved, :add_missed),
   }

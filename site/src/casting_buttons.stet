@@ -56,17 +56,16 @@ pub view FindingButtons(number: Int, id: Text, casting: Casting, may: Permission
   var is_inspecting = false
   var is_editing = false
 
-  if may.inspect is not :refused(_) {
-    if casting.finding is none {
-      <button class="primary small" aria-label="Inspect {@piece}" on.click={@is_inspecting = true}>
-        "Inspect"
-      </button>
-    } else {
-      verb = if may.inspect is :correct { "Correct finding" } else { "Edit finding" }
-      <button class="small" aria-label="{verb} for {@piece}" on.click={@is_editing = true}>
-        {verb}
-      </button>
-    }
+  if casting.finding is none and may.inspect is :enter {
+    <button class="primary small" aria-label="Inspect {@piece}" on.click={@is_inspecting = true}>
+      "Inspect"
+    </button>
+  }
+  if casting.finding is not none and may.reinspect is not :refused(_) {
+    verb = if may.reinspect is :correct { "Correct finding" } else { "Edit finding" }
+    <button class="small" aria-label="{verb} for {@piece}" on.click={@is_editing = true}>
+      {verb}
+    </button>
   }
   if @is_inspecting {
     <NewFindingForm
@@ -84,7 +83,7 @@ pub view FindingButtons(number: Int, id: Text, casting: Casting, may: Permission
       id={id}
       piece={@piece}
       finding={finding}
-      permission={may.inspect}
+      permission={may.reinspect}
       on.close={@is_editing = false}
     />
   }
