@@ -21,8 +21,8 @@ test "the board ranks crews after inspection, and a tie shares its rank" {
     expect tab.attribute(css(".rank .danger"), "aria-label") == "Down 3 since pour day"
     expect tab.count(css(".rank .success")) == 3
     expect tab.attribute(css(".metal-bar .fate-failed"), "aria-label") == "Failed, 5.00 kg"
-    expect tab.attribute(css(".metal-bar .fate-failed"), "style")?.contains("flex-grow: 500")
-      == true
+    expect tab.attribute(css(".metal-bar .fate-failed"), "x") == "16.00"
+    expect tab.attribute(css(".metal-bar .fate-failed"), "width") == "5.00"
   })
 }
 

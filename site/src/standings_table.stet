@@ -79,16 +79,18 @@ view CrewName(place: Place) {
 }
 
 view MetalBar(metal: Tally) {
-  <span class="metal-bar">
-    for fate in Fate.all if fate is not :ingots and metal.weight(fate) > 0 {
+  <svg class="metal-bar" viewBox="0 0 {metal.poured()} 1" preserveAspectRatio="none">
+    for i, fate in Fate.all if fate is not :ingots and metal.weight(fate) > 0 key fate {
+      start = Fate.all[..i].sum(earlier => metal.weight(earlier))
       words = "{fate.label}, {kg(metal.weight(fate))}"
-      <i
+      <rect
         class="fate-{fate.name}"
-        style.flex-grow="{metal.weight(fate).units}"
+        x="{start}"
+        width="{metal.weight(fate)}"
+        height="1"
         role="img"
         aria-label={words}
-        data-tip={words}
-      ></i>
+      />
     }
-  </span>
+  </svg>
 }
