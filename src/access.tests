@@ -2,12 +2,12 @@ import calls { Edit, Seen }
 import server/access_test { Customer }
 import server/scenarios { TestClient, anonymous }
 import server/two_worlds
-import ../share/figures { Casting, Figures, Weighing }
+import ../share/figures { Casting, Figures, Finding, Weighing }
 import ./account { joined, signed_in }
 import ./castings
 import ./corrections { MissedCasting }
 import ./crews { CrewDetails }
-import ./foundry { furnace, sound }
+import ./foundry { furnace }
 import ./inspections
 import ./main { play }
 import ./melts
@@ -59,14 +59,13 @@ fn set_up_users(name: Str) -> Customer {
   _ = admin.send(Server.crews.update(crew_id, Edit.of(crew, crew)))
   number = record_melts(lead, crew_id)
   weighing = Weighing { piece: name, weight: 10, sprues: 4 }
+  finding = Finding { verdict: :failed, flaws: [:misrun, :cold_shut] }
   id = weigh_castings(student, number, weighing)
-  inspector.send(Server.inspections.inspect(number, id, Seen.of(Casting { weighing }), sound))
-  _ = inspector.send(Server.inspections.revise(number, id, Edit.of(sound, sound), none))
+  inspector.send(Server.inspections.inspect(number, id, Seen.of(Casting { weighing }), finding))
+  _ = inspector.send(Server.inspections.revise(number, id, Edit.of(finding, finding), none))
   spilled = lead.send(Server.melts.record(crew_id, furnace(30, 6)))
   inspector.send(Server.inspections.sign_off(spilled, Seen.of(Figures { furnace: furnace(30, 6) })))
-  admin.send(
-    Server.corrections.add_missed(spilled, MissedCasting { weighing, finding: sound }, name)
-  )
+  admin.send(Server.corrections.add_missed(spilled, MissedCasting { weighing, finding }, name))
 
   Customer {
     people: [copy lead, copy inspector, copy student],

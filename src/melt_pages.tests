@@ -141,6 +141,9 @@ test "the cutaway and the score show where every kilogram of a melt went" {
     corners = tab.attribute(css(".layer.fate-sound .metal"), "points") else ""
     expect corners.starts_with("-79.40") and corners.ends_with("66,370 -66,370")
 
+    // The poured 25 kg reach a radius of 102.21, which is 241.4 above the floor.
+    expect tab.count(css(`.dimension .thin[d^="M0 128.6"]`)) == 1
+
     expect tab.texts(css(".score dd")) == ["56.0", "-3.6"] and tab.texts(css(".points")) == ["52.4"]
     expect tab.is_visible("Provisional") and tab.is_visible("On pour day it looked like 68.0.")
   })

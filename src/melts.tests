@@ -62,6 +62,8 @@ test "a lead can discard another crew's blank melt, whose number isn't used agai
     seen = Seen.of(shop.figures(own))
     expect shop.lee.send(Server.melts.discard(own, seen)) fails e
       and e.message.contains("outside your crew")
+    shop.change_crew(shop.embers, crew => crew.member_ids.clear())
+    expect shop.lee.send(Server.melts.discard(own, seen)) fails e and e.kind is :forbidden
     expect shop.ann.send(Server.melts.discard(other, seen)) fails e and e.kind is :forbidden
     shop.lee.send(Server.melts.discard(other, seen))
     expect shop.figures(other) fails e and e.kind is :not_found

@@ -58,6 +58,8 @@ test "a retired crew leaves the board, and the others move up" {
     shop = play_term()
     shop.change_crew(shop.embers, crew => { crew.is_retired = true })
     expect shop.ann.open_tab("/").texts(css(".medal")) == ["1", "1", "3"]
+    shop.change_crew(shop.tongs, crew => { crew.is_retired = true })
+    expect shop.ann.open_tab("/").texts(css(".flaws .cost")) == ["in 1 casting · 1 h of repair"]
   })
 }
 
@@ -73,6 +75,7 @@ test "a crew's score opens into its cutaway, its melts and its flaws" {
     tab = play_term().lee.open_tab("/")
     tab.click("Thin Gates")
     expect tab.is_visible("Rank 4 in the standings") and tab.texts(css(".points")) == ["39.2"]
+    expect tab.is_visible("Provisional") and tab.texts(css(".member")) == ["ann"]
     expect tab.texts(css(".dimension text")) == ["38.00 kg melted", "28.00 kg poured"]
     expect tab.texts(css(".key strong"))
       == ["10.00 kg", "1.50 kg", "5.50 kg", "5.00 kg", "5.00 kg", "11.00 kg"]
@@ -86,6 +89,9 @@ test "a crew's score opens into its cutaway, its melts and its flaws" {
       "in 1 casting · 8 h of repair",
       "in 1 casting · 1 failed · 20 min of repair",
     ]
+
+    tab.click("Melt 2")
+    expect tab.is_visible("Settled") and tab.is_visible("“The shoulders needed a riser.”")
 
     tab.click("Crews")
     tab.click("Night Shift")
