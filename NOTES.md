@@ -27,8 +27,11 @@ The figures:
 - Each person has one role, and may be on any number of crews whatever their role is.
 - Leaving a crew doesn't make someone an outsider to a melt that was recorded while they were on it, or that they weighed.
 - A melt counts toward the standings from its first weighed casting. If the crew weighs nothing, an inspector can sign it off as all loss, and is reminded of it after a week.
+- A crew's score is provisional while any of its melts is unsettled, even one that doesn't count yet.
 - Until its ingots are weighed, all of a melt counts as poured.
 - Until a melt is signed off, the furnace lead can change its figures and an inspector can change a finding. The crew can change or remove a casting until it's inspected.
+- The technician can also correct an inspected casting's weights before the sign-off, and add a casting that was missed after it. One that was entered twice is corrected to 0 kg.
+- A technician who is on a crew can correct its weights, but not its findings.
 - A melt with no castings that isn't signed off can be discarded, by the technician or by a furnace lead from outside its crew.
 - A failed casting is shown as poured again when a later melt of the same crew has a piece with the same name.
 - A failed or repaired casting needs at least one flaw named.
