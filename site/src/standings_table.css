@@ -20,3 +20,7 @@ i { background: var(--fate); print-color-adjust: exact }
 /* These only matter on a phone, where a row is a card. */
 .standings :global(td:has(.rank)) { flex: none }
 .standings :global(td:has(.crew-name)) { flex: 1 1 0; min-width: 0; white-space: normal }
+
+@media (width >= 56rem) {
+  .crew-name { min-width: 13rem }
+}
