@@ -58,9 +58,19 @@ pub fn Figures.accounted_for(self) -> Kg {
   on_the_scale + (@furnace.ingots else 0)
 }
 
-pub fn Figures.is_balanced(self) -> Bool { @accounted_for() <= @furnace.melted }
+// The mutations and the store's rules both rely on the next two, so each claims what it means.
+pub fn Figures.is_balanced(self) -> Bool {
+  spec cast = @castings.values().sum(it => it.weighing.weight)
+  spec sprues = @castings.values().sum(it => it.weighing.sprues)
+  claim result == (cast + sprues + (@furnace.ingots else 0) <= @furnace.melted)
+
+  @accounted_for() <= @furnace.melted
+}
 
 // Whether everything is in that a sign-off needs.
 pub fn Figures.is_complete(self) -> Bool {
+  spec awaits_inspection = any _, casting in @castings { casting.finding is none }
+  claim result != (awaits_inspection or @furnace.ingots is none)
+
   @furnace.ingots is not none and @castings.all((_, casting) => casting.finding is not none)
 }

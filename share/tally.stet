@@ -13,6 +13,14 @@ pub table Fate | label: Str {
 }
 
 pub fn fate_of(casting: Casting) -> Fate {
+  // Only an inspector's verdict makes a casting passed or failed.
+  spec verdict = casting.finding?.verdict
+  spec minutes = casting.finding?.repair_minutes else 0
+  claim (result is :uninspected) == (verdict is none)
+  claim (result is :failed) == (verdict == :failed)
+  claim (result is :sound) == (verdict == :passed and minutes == 0)
+  claim (result is :repaired) == (verdict == :passed and minutes > 0)
+
   finding = casting.finding else return :uninspected
   if finding.verdict is :failed { return :failed }
   if finding.repair_minutes > 0 { :repaired } else { :sound }
@@ -46,13 +54,37 @@ pub fn Tally.sculpture(self) -> Kg { @sound + @repaired + @uninspected }
 pub fn Tally.poured(self) -> Kg { @sculpture() + @failed + @sprues + @loss }
 pub fn Tally.melted(self) -> Kg { @poured() + @ingots }
 
+// What one layer of a melt's cutaway should weigh.
+pub spec fn metal_under(entered: Figures, fate: Fate) -> Kg {
+  castings = entered.castings.values()
+  sprues = castings.sum(it => it.weighing.sprues)
+  ingots = entered.furnace.ingots else 0
+  match fate {
+    :sprues => sprues
+    :ingots => ingots
+    :loss => entered.furnace.melted - castings.sum(it => it.weighing.weight) - sprues - ingots
+    else => cast_as(castings, fate)
+  }
+}
+
+spec fn cast_as(castings: [Casting], fate: Fate) -> Kg {
+  castings.sum(it => if fate_of(it) == fate { it.weighing.weight } else { Kg(0) })
+}
+
 pub fn tally_of(entered: Figures) -> Tally {
+  claim every fate: Fate { result.weight(fate) == metal_under(entered, fate) }
+
   // Every gram of the melt goes somewhere, and the loss is just the remainder.
   claim result.melted() == entered.furnace.melted
   claim result.loss == entered.furnace.melted - entered.accounted_for()
 
   // Nothing that a crew enters, or leaves out, changes how much it's held to have poured.
   claim result.poured() == entered.furnace.melted - (entered.furnace.ingots else 0)
+
+  // No metal is shown as passed unless an inspector has passed it.
+  claim result.sound + result.repaired == entered.castings.values().sum(casting => {
+    if casting.finding?.verdict == :passed { casting.weighing.weight } else { Kg(0) }
+  })
 
   // A failed casting earns nothing, and every minute of repair is charged.
   claim result.sculpture() == entered.castings.values().sum(casting => {
@@ -70,6 +102,10 @@ pub fn tally_of(entered: Figures) -> Tally {
   castings = entered.castings.values()
   for done, casting in castings {
     invariant tally.failed == castings[..done].sum(it => it.weighing.weight) - tally.sculpture()
+    invariant tally.sound == cast_as(castings[..done], :sound)
+    invariant tally.repaired == cast_as(castings[..done], :repaired)
+    invariant tally.uninspected == cast_as(castings[..done], :uninspected)
+    invariant tally.failed == cast_as(castings[..done], :failed)
     invariant tally.sprues == castings[..done].sum(it => it.weighing.sprues)
 
     weight = casting.weighing.weight
@@ -87,7 +123,16 @@ pub fn tally_of(entered: Figures) -> Tally {
   tally
 }
 
+// Every saved melt is balanced, so no layer of its cutaway is negative, not even the loss.
+pub proof fn no_layer_is_negative(entered: Figures, fate: Fate) {
+  require entered.is_balanced()
+  claim tally_of(entered).weight(fate) >= 0
+}
+
 pub fn total_of(tallies: [Tally]) -> Tally {
+  claim every fate: Fate { result.weight(fate) == tallies.sum(it => it.weight(fate)) }
+  claim result.repair_minutes == tallies.sum(it => it.repair_minutes)
+
   Tally {
     sound: tallies.sum(it => it.sound),
     repaired: tallies.sum(it => it.repaired),
