@@ -16,9 +16,25 @@ pub fn Score.points(self) -> Points { @share - @penalty }
 
 pub fn forfeit(metal: Tally) -> Kg { forfeit_per_minute * metal.repair_minutes }
 
+// Whether `points` is 100 × part / whole, to the nearest tenth. A half goes up.
+pub spec fn is_percent(points: Points, part: Kg, whole: Kg) -> Bool {
+  -whole.units < 2 * (points.units * whole.units - 1_000 * part.units) <= whole.units
+}
+
 // Returns none if no bronze was poured.
 pub fn score_of(metal: Tally) -> Score? {
   claim (result is none) == (metal.poured() <= 0)
+
+  // This is README.md's formula, in which an hour of repair forfeits 0.6 kg.
+  claim if result is some(score) and metal.is_possible() {
+    is_percent(score.share, metal.sculpture(), metal.poured())
+      and is_percent(score.penalty, Kg(0.6) * metal.repair_minutes, metal.poured() * 60)
+      and is_percent(score.pour_day, metal.sculpture() + metal.failed, metal.poured())
+      and score.points() == score.share - score.penalty
+  }
+
+  // Nobody is credited with more bronze than they poured.
+  claim if result is some(score) and metal.is_possible() { score.pour_day <= 100 }
 
   // Failures and repairs never lift a score above its pour-day figure.
   claim if result is some(score)
@@ -52,17 +68,33 @@ pub proof fn worse_work_never_wins(better: Tally, worse: Tally) {
   }
 }
 
+// Nor does it tie, once the lost sculpture or the extra repairs are worth a tenth of a point.
+pub proof fn worse_work_costs_points(better: Tally, worse: Tally) {
+  require better.poured() == worse.poured()
+  require 0 <= worse.sculpture() <= better.sculpture()
+  require 0 <= better.repair_minutes <= worse.repair_minutes
+  require (better.sculpture() - worse.sculpture()) * 1_000 >= worse.poured()
+    or Kg(10) * (worse.repair_minutes - better.repair_minutes) >= worse.poured()
+  claim if score_of(better) is some(ahead) and score_of(worse) is some(behind) {
+    behind.points() < ahead.points()
+  }
+
+  if better.poured() > 0 {
+    percent_keeps_order(worse.sculpture(), better.sculpture(), better.poured())
+    percent_keeps_order(forfeit(better), forfeit(worse), better.poured())
+  }
+}
+
 proof fn percent_keeps_order(less: Kg, more: Kg, whole: Kg) {
   require 0 <= less <= more and whole > 0
   claim percent(less, whole) <= percent(more, whole)
+  claim if (more - less) * 1_000 >= whole { percent(less, whole) < percent(more, whole) }
 }
 
 // Rounds to the nearest tenth, and a half goes up.
 pub fn percent(part: Kg, whole: Kg) -> Points {
   require whole > 0
-  claim if part >= 0 {
-    -whole.units < 2 * (result.units * whole.units - 1_000 * part.units) <= whole.units
-  }
+  claim if part >= 0 { is_percent(result, part, whole) }
 
   Points.units((part.units * 2_000 + whole.units) / (whole.units * 2))
 }

@@ -54,6 +54,18 @@ pub fn Tally.sculpture(self) -> Kg { @sound + @repaired + @uninspected }
 pub fn Tally.poured(self) -> Kg { @sculpture() + @failed + @sprues + @loss }
 pub fn Tally.melted(self) -> Kg { @poured() + @ingots }
 
+// Whether none of its figures is negative, as is true of any real pour.
+pub spec fn Tally.is_possible(self) -> Bool {
+  @sound >= 0
+    and @repaired >= 0
+    and @uninspected >= 0
+    and @failed >= 0
+    and @sprues >= 0
+    and @loss >= 0
+    and @ingots >= 0
+    and @repair_minutes >= 0
+}
+
 // What one layer of a melt's cutaway should weigh.
 pub spec fn metal_under(entered: Figures, fate: Fate) -> Kg {
   castings = entered.castings.values()
@@ -77,6 +89,9 @@ pub fn tally_of(entered: Figures) -> Tally {
   // Every gram of the melt goes somewhere, and the loss is just the remainder.
   claim result.melted() == entered.furnace.melted
   claim result.loss == entered.furnace.melted - entered.accounted_for()
+
+  // Every saved melt is balanced, so no layer of its cutaway is negative, not even the loss.
+  claim if entered.is_balanced() { result.is_possible() }
 
   // Nothing that a crew enters, or leaves out, changes how much it's held to have poured.
   claim result.poured() == entered.furnace.melted - (entered.furnace.ingots else 0)
@@ -121,12 +136,6 @@ pub fn tally_of(entered: Figures) -> Tally {
   }
 
   tally
-}
-
-// Every saved melt is balanced, so no layer of its cutaway is negative, not even the loss.
-pub proof fn no_layer_is_negative(entered: Figures, fate: Fate) {
-  require entered.is_balanced()
-  claim tally_of(entered).weight(fate) >= 0
 }
 
 pub fn total_of(tallies: [Tally]) -> Tally {
