@@ -83,6 +83,10 @@ spec fn cast_as(castings: [Casting], fate: Fate) -> Kg {
   castings.sum(it => if fate_of(it) == fate { it.weighing.weight } else { Kg(0) })
 }
 
+pub spec fn repairs_in(entered: Figures) -> Int {
+  entered.castings.values().sum(casting => casting.finding?.repair_minutes else 0)
+}
+
 pub fn tally_of(entered: Figures) -> Tally {
   claim every fate: Fate { result.weight(fate) == metal_under(entered, fate) }
 
@@ -106,8 +110,7 @@ pub fn tally_of(entered: Figures) -> Tally {
     if casting.finding?.verdict == :failed { Kg(0) } else { casting.weighing.weight }
   })
 
-  claim result.repair_minutes
-    == entered.castings.values().sum(casting => casting.finding?.repair_minutes else 0)
+  claim result.repair_minutes == repairs_in(entered)
 
   var tally = Tally {
     loss: entered.furnace.melted - entered.accounted_for(),
@@ -141,6 +144,7 @@ pub fn tally_of(entered: Figures) -> Tally {
 pub fn total_of(tallies: [Tally]) -> Tally {
   claim every fate: Fate { result.weight(fate) == tallies.sum(it => it.weight(fate)) }
   claim result.repair_minutes == tallies.sum(it => it.repair_minutes)
+  claim if every tally in tallies { tally.is_possible() } { result.is_possible() }
 
   Tally {
     sound: tallies.sum(it => it.sound),

@@ -1,25 +1,64 @@
 // How melts add up to a crew's score, and how scores become ranks.
 import ../share/score { Points }
 import ../share/stage { stage_of }
-import ../share/tally { Tally, tally_of, total_of }
+import ../share/tally { Fate, Tally, metal_under, repairs_in, tally_of, total_of }
 import ./melt { Melt }
 
 pub data CrewTotal { metal: Tally, melt_count: Int, is_provisional: Bool }
 
+// Whether `total` is what these melts come to. No melt that has a casting is left out, however
+// badly it went, and no melt makes a difference to what another adds.
+pub spec fn is_total_of(total: CrewTotal, melts: [Melt]) -> Bool {
+  counted = melts.filter(saved => saved.is_settled or saved.figures.castings.size > 0)
+  total.melt_count == counted.size
+    and total.is_provisional == (any saved in melts { not saved.is_settled })
+    and total.metal.repair_minutes == counted.sum(saved => repairs_in(saved.figures))
+    and every fate: Fate {
+      total.metal.weight(fate) == counted.sum(saved => metal_under(saved.figures, fate))
+    }
+}
+
 // A crew is scored on all of its bronze together, so a large pour counts for more than a small one.
 pub fn add_up(melts: [Melt]) -> CrewTotal {
-  claim result.is_provisional == (any saved in melts { not saved.is_settled })
+  claim is_total_of(result, melts)
 
-  // No melt that has a casting is left out, however badly it went.
-  claim result.melt_count
-    == melts.count(saved => saved.is_settled or saved.figures.castings.size > 0)
+  // Every failed casting stays a failure, whatever was poured after it.
+  claim result.metal.failed == melts.sum(saved => metal_under(saved.figures, :failed))
+
+  claim if every saved in melts { saved.figures.is_balanced() } { result.metal.is_possible() }
 
   counted = melts.filter(saved => stage_of(saved.figures, saved.is_settled).counts())
+  tallies = counted.map(saved => tally_of(saved.figures))
+  prove identical(
+    counted,
+    melts.filter(saved => saved.is_settled or saved.figures.castings.size > 0),
+  )
+  prove tallies.sum(it => it.repair_minutes) == counted.sum(saved => repairs_in(saved.figures))
+  prove every fate: Fate {
+    tallies.sum(it => it.weight(fate)) == counted.sum(saved => metal_under(saved.figures, fate))
+  }
+
+  prove tallies.sum(it => it.failed) == counted.sum(saved => metal_under(saved.figures, :failed))
+  prove counted.sum(saved => metal_under(saved.figures, :failed))
+    == melts.sum(saved => metal_under(saved.figures, :failed))
   CrewTotal {
-    metal: total_of(counted.map(saved => tally_of(saved.figures))),
+    metal: total_of(tallies),
     melt_count: counted.size,
     is_provisional: not melts.all(saved => saved.is_settled),
   }
+}
+
+// Whatever a crew pours next, its earlier failures, losses and repairs all still count.
+pub proof fn repouring_erases_nothing(
+  earlier: [Melt],
+  repour: Melt,
+  was: CrewTotal,
+  now: CrewTotal,
+) {
+  require is_total_of(was, earlier) and is_total_of(now, earlier + [repour])
+  require repour.figures.is_balanced()
+  claim every fate: Fate { now.metal.weight(fate) >= was.metal.weight(fate) }
+  claim now.metal.repair_minutes >= was.metal.repair_minutes
 }
 
 // Crews that tie share a rank, and the next rank is skipped.
