@@ -3,17 +3,22 @@
 import ./melt { Melt }
 import ./roles { Role }
 
-// The person who made a change. `is_member` says whether they're on the melt's crew.
-pub data Author { id: Text, role: Role, is_member: Bool }
+// The person who made a change, and when. `is_member` says whether they're on the melt's crew.
+pub data Author { id: Text, role: Role, is_member: Bool, at: Moment }
 
-// Whether the technician has added one correction in their own name, which keeps the old figures.
+// Whether the technician has added one correction in their own name, with the figures from just
+// before it and just after. The page shows an old figure where those two differ, and goes by the
+// later castings, so none may be dropped.
 fn is_correction(before: Melt, after: Melt, author: Author) -> Bool {
   count = before.corrections.size
   author.role is :technician
     and after.corrections.size == count + 1
     and after.corrections[..count] == before.corrections
     and after.corrections[count].author_id == author.id
+    and after.corrections[count].at == author.at
     and after.corrections[count].old_figures == before.figures
+    and after.corrections[count].new_figures == after.figures
+    and before.figures.castings.all((id, _) => after.figures.castings.has(id))
 }
 
 // This is for a melt that is being added or removed.

@@ -174,6 +174,11 @@ fn all_edits(
   after.melts.all_changes(before.melts, (_, old_row, new_row) => {
     (some(was), some(now)) = (old_row, new_row) else return true
     is_member = before.crews.get(was.crew_id) is some(crew) and crew.member_ids.has(tx.user_id)
-    rule(was, now, melt_rules.Author { id: tx.user_id, role: roles.with_rank(tx.role), is_member })
+    rule(was, now, melt_rules.Author {
+      id: tx.user_id,
+      role: roles.with_rank(tx.role),
+      is_member,
+      at: tx.now,
+    })
   })
 }

@@ -57,19 +57,25 @@ fn put(edit saved: Melt, id: Str, weight: Weight, finding: Finding? = none) {
   saved.figures.castings[id] = casting(weight, finding)
 }
 
-fn note_correction(edit saved: Melt, author_id: Str) {
+// Makes an edit, and records it as an honest correction.
+fn correct(edit saved: Melt, author_id: Str, make_edit: fn(edit Melt)) {
+  old_figures = copy saved.figures
+  make_edit(edit saved)
   saved.corrections.push(Correction {
     author_id,
     at: Moment.epoch(),
     reason: "Misread",
-    old_figures: saved.figures,
+    old_figures,
     new_figures: saved.figures,
   })
 }
 
+fn note_correction(edit saved: Melt, author_id: Str) {
+  correct(edit saved, author_id, _ => {})
+}
+
 fn correct_weight(edit saved: Melt, author_id: Str) {
-  note_correction(edit saved, author_id)
-  put(edit saved, "failed", 4, failure)
+  correct(edit saved, author_id, edited => put(edit edited, "failed", 4, failure))
 }
 
 test "only the technician can set someone else's name" {
@@ -169,7 +175,7 @@ test "only the technician corrects a settled result, and keeps the old figures" 
 test "a correction is never removed or reworded" {
   var before = sample_state(true).melts.get(1) else never
   correct_weight(edit before, "tess")
-  tess = melt_rules.Author { id: "tess", role: :technician, is_member: false }
+  tess = melt_rules.Author { id: "tess", role: :technician, is_member: false, at: Moment.epoch() }
   expect not melt_rules.corrections_stay(before, Melt { ..before, corrections: [] }, tess)
 
   var reworded = copy before
@@ -177,4 +183,26 @@ test "a correction is never removed or reworded" {
   note_correction(edit reworded, "tess")
   expect not melt_rules.corrections_stay(before, reworded, tess)
   expect not may_edit("ann", :student, saved => note_correction(edit saved, "ann"))
+}
+
+test "a correction can't hide the figure that it replaced" {
+  expect not may_edit("tess", :technician, true, saved => {
+    correct_weight(edit saved, "tess")
+    saved.corrections[0].new_figures = saved.corrections[0].old_figures
+  })
+
+  expect may_edit("tess", :technician, saved => {
+    correct(edit saved, "tess", edited => put(edit edited, "fresh", 0))
+  })
+
+  expect not may_edit("tess", :technician, saved => {
+    correct(edit saved, "tess", edited => edited.figures.castings.retain((id, _) => id != "fresh"))
+  })
+}
+
+test "a correction can't be given another date" {
+  expect not may_edit("tess", :technician, true, saved => {
+    correct_weight(edit saved, "tess")
+    saved.corrections[0].at += 24h
+  })
 }
