@@ -118,6 +118,24 @@ test "everyone sees the old figures beside the technician's corrections" with te
   })
 }
 
+test "a figure that's corrected twice shows both old values, even if it's put back" with test_tabs {
+  play(() => {
+    shop = open_foundry()
+    id = settle_heron(shop)
+    for (was, now) in [(furnace(30, 6), furnace(31, 6)), (furnace(31, 6), furnace(30, 6))] {
+      _ = shop.tess.send(Server.melts.update(1, Edit.of(was, now), "Misread"))
+    }
+
+    fewer_sprues = Edit.of(heron, Weighing { ..heron, sprues: 3 })
+    _ = shop.tess.send(Server.castings.reweigh(1, id, fewer_sprues, "Misread"))
+    _ = shop.tess.send(Server.inspections.revise(1, id, Edit.of(failed, sound), "Wrong tag"))
+
+    tab = shop.ann.open_tab("/melts/1")
+    expect tab.texts(css(".furnace dd")) == ["30.00 kg 31.00 kg 30.00 kg", "6.00 kg"]
+    expect tab.texts(css(".casting dd")) == ["10.00 kg", "4.00 kg 3.00 kg", "Misrun None"]
+  })
+}
+
 test "the technician adds a casting that was missed" with test_tabs {
   play(() => {
     shop = open_foundry()

@@ -82,6 +82,9 @@ pub data Sheet {
 }
 
 export query sheet(user: User, db: State, number: Int) -> Sheet {
+  // Anyone who is signed in is sent the whole record of any melt.
+  claim if db.melts.row(number) is some(row) { succeeds and is_whole_record(db, result, row) }
+
   saved = access.melt_to_read(db, number)
   Sheet {
     number,
@@ -98,6 +101,27 @@ export query sheet(user: User, db: State, number: Int) -> Sheet {
     corrections: corrections.shown(db, saved),
     may: permissions(db, access.reader(user), saved),
   }
+}
+
+spec fn is_whole_record(db: State, shown: Sheet, saved: Melt) -> Bool {
+  corrections_shown = shown.corrections.size == saved.corrections.size
+    and every i in 0..saved.corrections.size {
+      (kept, sent) = (saved.corrections[i], shown.corrections[i])
+      identical(sent.before, kept.old_figures)
+        and identical(sent.after, kept.new_figures)
+        and sent.reason == kept.reason
+        and sent.author == (db.names.row(kept.author_id) else "")
+    }
+
+  log_shown = shown.log.size == saved.log.size and every i in 0..saved.log.size {
+    (kept, sent) = (saved.log[i], shown.log[i])
+    sent.deed == kept.deed and sent.author == (db.names.row(kept.author_id) else "")
+  }
+
+  identical(shown.figures, saved.figures)
+    and shown.is_settled == saved.is_settled
+    and corrections_shown
+    and log_shown
 }
 
 fn permissions(db: State, actor: Actor, saved: Melt) -> Permissions {

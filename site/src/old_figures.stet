@@ -4,6 +4,12 @@ import ../../src/ledger { Sheet }
 
 // Lists what one figure was before each correction that changed it.
 pub fn replaced(sheet: Sheet, figure: fn(Figures) -> Text?) -> List<Text> {
+  claim every correction in sheet.corrections {
+    if figure(correction.before) is some(was) and figure(correction.after) != was {
+      result.has(was)
+    }
+  }
+
   sheet.corrections.filter_map(correction => {
     before = figure(correction.before)
     if before == figure(correction.after) { none } else { before }
