@@ -1,6 +1,6 @@
 // How a saved melt may change. `State.rules` holds every mutation to these. They share no code with
 // access.stet, so a slip in one is caught by the other.
-import ./melt { Melt }
+import ./melt { Deed, Entry, Melt }
 import ./roles { Role }
 
 // The person who made a change, and when. `is_member` says whether they're on the melt's crew.
@@ -72,4 +72,43 @@ pub fn settled_figures_stay(before: Melt, after: Melt, author: Author) -> Bool {
 
 pub fn corrections_stay(before: Melt, after: Melt, author: Author) -> Bool {
   after.corrections == before.corrections or is_correction(before, after, author)
+}
+
+// ## The logbook
+
+pub fn opens_its_logbook(saved: Melt, author: Author) -> Bool {
+  saved.log == [Entry { author_id: author.id, at: author.at, deed: :recorded }]
+}
+
+// A change adds at most one entry, which has the right name and time.
+pub fn logbook_only_grows(before: Melt, after: Melt, author: Author) -> Bool {
+  count = before.log.size
+  if after.log.size != count + 1 { return after.log == before.log }
+  entry = after.log[count]
+  after.log[..count] == before.log and entry.author_id == author.id and entry.at == author.at
+}
+
+pub fn logbook_is_true(before: Melt, after: Melt, author: Author) -> Bool {
+  is_signed_off = after.is_settled and not before.is_settled
+  entry =
+    after.log.get(before.log.size) else return after.figures == before.figures and not is_signed_off
+
+  // A missed casting comes with its finding, and then it's the correction that names the inspector.
+  findings_are_logged = after.figures.castings.all((id, _) => {
+    deed = inspection_of(before, after, id) else return true
+    entry.deed == deed
+      or (not before.figures.castings.has(id) and is_correction(before, after, author))
+  })
+
+  is_made_up = entry.deed is :inspected(_) | :reinspected(_)
+    and not after.figures.castings.any((id, _) => inspection_of(before, after, id) == entry.deed)
+  (entry.deed is :signed_off) == is_signed_off and findings_are_logged and not is_made_up
+}
+
+// What a change did to one casting's finding, if anything.
+fn inspection_of(before: Melt, after: Melt, id: Str) -> Deed? {
+  now = try after.figures.castings.get(id)
+  earlier = copy before.figures.castings.get(id)?.finding
+  if now.finding == earlier { return none }
+  if earlier is none { :inspected(now.weighing.piece) } else { :reinspected(now.weighing.piece) }
 }

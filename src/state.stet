@@ -137,6 +137,27 @@ pub State is saved_state.Stored {
       all_edits(before, after, tx, melt_rules.corrections_stay),
     )
     proved require kept_corrections
+
+    starts_with_one_entry = melts.all_changes(before.melts, (_, was, now) => {
+      (none, some(saved)) = (was, now) else return true
+      melt_rules.opens_its_logbook(saved, author_for(before, tx, saved))
+    })
+
+    kept_first_entry =
+      tx.keeps_rule("a logbook begins with who recorded the melt", starts_with_one_entry)
+    proved require kept_first_entry
+
+    kept_entries = tx.keeps_rule(
+      "a logbook is only added to, in one's own name",
+      all_edits(before, after, tx, melt_rules.logbook_only_grows),
+    )
+    proved require kept_entries
+
+    kept_deeds = tx.keeps_rule(
+      "a logbook has every change, and says who inspected and signed off",
+      all_edits(before, after, tx, melt_rules.logbook_is_true),
+    )
+    proved require kept_deeds
   }
 
   // A release also tests these on the rows that it starts with.
@@ -173,12 +194,11 @@ fn all_edits(
 ) -> Bool {
   after.melts.all_changes(before.melts, (_, old_row, new_row) => {
     (some(was), some(now)) = (old_row, new_row) else return true
-    is_member = before.crews.get(was.crew_id) is some(crew) and crew.member_ids.has(tx.user_id)
-    rule(was, now, melt_rules.Author {
-      id: tx.user_id,
-      role: roles.with_rank(tx.role),
-      is_member,
-      at: tx.now,
-    })
+    rule(was, now, author_for(before, tx, was))
   })
+}
+
+fn author_for(before: State, tx: saved_state.Tx, saved: Melt) -> melt_rules.Author {
+  is_member = before.crews.get(saved.crew_id) is some(crew) and crew.member_ids.has(tx.user_id)
+  melt_rules.Author { id: tx.user_id, role: roles.with_rank(tx.role), is_member, at: tx.now }
 }

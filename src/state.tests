@@ -1,14 +1,16 @@
 // These tests break each rule on purpose. The mutations never do, so nothing else would notice if a
-// rule were weakened or removed.
+// rule were weakened or removed. They name the rule, since another might refuse the same edit.
 import time
 import ../share/figures { Casting, Figures, Finding, Furnace, Weighing, Weight }
-import ./melt { Correction }
+import ./melt { Correction, Deed, Entry }
 
 const failure = Finding { verdict: :failed, flaws: [:misrun] }
 
 fn casting(weight: Weight, finding: Finding? = none) -> Casting {
   Casting { weighing: Weighing { piece: "Heron", weight, sprues: 1 }, finding }
 }
+
+fn entry(author_id: Str, deed: Deed) -> Entry { Entry { author_id, at: Moment.epoch(), deed } }
 
 // Ann and Hal poured the melt. Hal has since left the crew, and Cy has joined it. Of the melt's 20
 // kg, 3 kg are unaccounted for.
@@ -28,6 +30,7 @@ fn sample_state(is_settled: Bool = false) -> State {
     hand_ids: ["ann", "hal"],
     figures: entered,
     is_settled,
+    log: [entry("lee", :recorded), entry("ivy", :inspected("Heron"))],
   })
 
   sample
@@ -47,15 +50,47 @@ fn broken_by(
   if tx.broken_rule is some(rule) { "{rule.text()}" } else { "" }
 }
 
-fn may_edit(user_id: Str, role: Role, is_settled: Bool = false, make_edit: fn(edit Melt)) -> Bool {
+// The same for an edit of the melt. It's logged first, so that it breaks only the rule it's meant
+// to.
+fn broken_by_edit(
+  user_id: Str,
+  role: Role,
+  is_settled: Bool = false,
+  deed: Deed? = Deed.changed_furnace,
+  make_edit: fn(edit Melt),
+) -> Text {
   broken_by(user_id, role, is_settled, current => {
-    _ = current.melts.update(1, saved => make_edit(edit saved))
-  }) == ""
+    _ = current.melts.update(1, saved => {
+      if deed is some(logged) { saved.log.push(entry(user_id, logged)) }
+      make_edit(edit saved)
+    })
+  })
+}
+
+// The same for a new melt, which is fair until it's edited.
+fn broken_by_new(user_id: Str, role: Role, make_edit: fn(edit Melt)) -> Text {
+  var blank = Melt {
+    crew_id: "tongs",
+    hand_ids: ["ann", "cy"],
+    figures: Figures { furnace: Furnace { poured_on: time.date(Moment.epoch()), melted: 20 } },
+    log: [entry(user_id, :recorded)],
+  }
+
+  make_edit(edit blank)
+  broken_by(user_id, role, current => current.melts.put(2, blank))
 }
 
 fn put(edit saved: Melt, id: Str, weight: Weight, finding: Finding? = none) {
   saved.figures.castings[id] = casting(weight, finding)
 }
+
+fn drop_casting(edit saved: Melt, id: Str) {
+  saved.figures.castings.retain((other, _) => other != id)
+}
+
+fn fail_fresh(edit saved: Melt) { put(edit saved, "fresh", 5, failure) }
+fn melt_more(edit saved: Melt) { saved.figures.furnace.melted = 21 }
+fn settle(edit saved: Melt) { saved.is_settled = true }
 
 // Makes an edit, and records it as an honest correction.
 fn correct(edit saved: Melt, author_id: Str, make_edit: fn(edit Melt)) {
@@ -80,7 +115,8 @@ fn correct_weight(edit saved: Melt, author_id: Str) {
 
 test "only the technician can set someone else's name" {
   expect broken_by("ann", :student, current => current.names.put("ann", "Ann")) == ""
-  expect broken_by("bo", :furnace_lead, current => current.names.put("ann", "Ann")) != ""
+  expect broken_by("bo", :furnace_lead, current => current.names.put("ann", "Ann"))
+    == "only the technician can set someone else's name"
   expect broken_by("tess", :technician, current => current.names.put("ann", "Ann")) == ""
 }
 
@@ -92,84 +128,92 @@ test "only the technician makes or changes a crew, and nobody removes one" {
 }
 
 test "only a lead adds or removes a melt, and only a blank one" {
-  full = sample_state().melts.get(1) else never
-  blank = Melt {
-    ..full,
-    hand_ids: ["ann", "cy"],
-    figures: Figures { furnace: full.figures.furnace },
-  }
-
-  expect broken_by("lee", :furnace_lead, current => current.melts.put(2, blank)) == ""
-  expect broken_by("ivy", :inspector, current => current.melts.put(2, blank)) != ""
-  expect broken_by("lee", :furnace_lead, current => current.melts.put(2, Melt {
-    ..blank,
-    figures: full.figures,
-  })) != ""
-
-  expect broken_by("lee", :furnace_lead, current => current.melts.put(2, Melt {
-    ..blank,
-    hand_ids: [],
-  })) == "a new melt lists who is on its crew"
-
-  expect broken_by("tess", :technician, current => current.melts.remove(1)) != ""
+  rule = "only a lead adds or discards a melt, and only a blank one"
+  expect broken_by_new("lee", :furnace_lead, _ => {}) == ""
+  expect broken_by_new("ivy", :inspector, _ => {}) == rule
+  expect broken_by_new("lee", :furnace_lead, saved => put(edit saved, "new", 1)) == rule
+  expect broken_by_new("lee", :furnace_lead, saved => { saved.is_settled = true }) == rule
+  expect broken_by_new("tess", :technician, saved => note_correction(edit saved, "tess")) == rule
+  expect broken_by("tess", :technician, current => current.melts.remove(1)) == rule
+  expect broken_by_new("lee", :furnace_lead, saved => saved.hand_ids.clear())
+    == "a new melt lists who is on its crew"
 }
 
 test "a melt keeps its crew, and only a lead changes its furnace figures" {
-  expect not may_edit("tess", :technician, saved => { saved.crew_id = "embers" })
-  expect not may_edit("tess", :technician, saved => saved.hand_ids.clear())
-  expect may_edit("lee", :furnace_lead, saved => { saved.figures.furnace.ingots = 6 })
-  expect not may_edit("ann", :inspector, saved => { saved.figures.furnace.ingots = 6 })
+  rule = "a melt keeps its crew"
+  expect broken_by_edit("tess", :technician, saved => { saved.crew_id = "embers" }) == rule
+  expect broken_by_edit("tess", :technician, saved => saved.hand_ids.clear()) == rule
+  expect broken_by_edit("lee", :furnace_lead, saved => { saved.figures.furnace.ingots = 6 }) == ""
+  expect broken_by_edit("ann", :inspector, saved => { saved.figures.furnace.ingots = 6 })
+    == "only a lead enters the furnace's figures"
 }
 
 test "nothing outweighs its melt" {
-  expect may_edit("ann", :student, saved => put(edit saved, "fresh", 8))
-  expect not may_edit("ann", :student, saved => put(edit saved, "fresh", 8.01))
-  expect not may_edit("lee", :furnace_lead, saved => { saved.figures.furnace.ingots = 8.01 })
-  expect not may_edit("lee", :furnace_lead, saved => { saved.figures.furnace.melted = 16.99 })
+  rule = "castings, sprues and ingots never outweigh their melt"
+  expect broken_by_edit("ann", :student, saved => put(edit saved, "fresh", 8)) == ""
+  expect broken_by_edit("ann", :student, saved => put(edit saved, "fresh", 8.01)) == rule
+  expect broken_by_edit("lee", :furnace_lead, saved => { saved.figures.furnace.ingots = 8.01 })
+    == rule
+  expect broken_by_edit("lee", :furnace_lead, saved => { saved.figures.furnace.melted = 16.99 })
+    == rule
 }
 
 test "crews enter only their own weights" {
-  role = each(Role.all)
-  expect not may_edit("hal", role, saved => put(edit saved, "fresh", 1))
-  expect not may_edit("hal", role, saved => put(edit saved, "new", 1))
-  expect not may_edit("cy", role, saved => put(edit saved, "new", 1))  // This leaves Cy unlisted.
-  expect not may_edit("hal", role, saved => saved.figures.castings.retain((id, _) => id != "fresh"))
+  (rule, role) = ("crews enter only their own weights", each(Role.all))
+  expect broken_by_edit("hal", role, saved => put(edit saved, "fresh", 1)) == rule
+  expect broken_by_edit("hal", role, saved => put(edit saved, "new", 1)) == rule
+  expect broken_by_edit("hal", role, saved => drop_casting(edit saved, "fresh")) == rule
+
+  // This leaves Cy unlisted.
+  expect broken_by_edit("cy", role, saved => put(edit saved, "new", 1)) == rule
 }
 
 test "only an inspector from outside the crew inspects" {
-  expect may_edit("ivy", :inspector, saved => put(edit saved, "fresh", 5, failure))
-  expect not may_edit(
-    each("ann", "hal", "cy"),
-    :inspector,
-    saved => put(edit saved, "fresh", 5, failure),
+  (rule, deed) = ("only an inspector from outside the crew inspects", Deed.inspected("Heron"))
+  expect broken_by_edit("ivy", :inspector, deed: deed, fail_fresh) == ""
+
+  (user_id, role) = each(
+    ("ann", Role.inspector),
+    ("hal", Role.inspector),
+    ("cy", Role.inspector),
+    ("cy", Role.technician),
+    ("lee", Role.furnace_lead),
   )
-  expect not may_edit("lee", :furnace_lead, saved => put(edit saved, "fresh", 5, failure))
+  expect broken_by_edit(user_id, role, deed: deed, fail_fresh) == rule
+  expect broken_by_edit(user_id, role, deed: :signed_off, settle) == rule
 }
 
 test "a melt isn't settled with a casting uninspected" {
-  expect not may_edit("ivy", :inspector, saved => { saved.is_settled = true })
+  expect broken_by_edit("ivy", :inspector, deed: :signed_off, settle)
+    == "a settled melt has all its figures and findings"
 }
 
 test "an inspected casting stays" {
-  expect not may_edit(
-    "ann",
-    :student,
-    saved => saved.figures.castings.retain((id, _) => id != "failed"),
-  )
-  expect not may_edit("ann", :student, saved => put(edit saved, "failed", 1, failure))
-  expect not may_edit("ivy", :inspector, saved => put(edit saved, "failed", 5))
+  rule = "an inspected casting stays on the record"
+  expect broken_by_edit("ann", :student, saved => drop_casting(edit saved, "failed")) == rule
+  expect broken_by_edit("ann", :student, saved => put(edit saved, "failed", 1, failure)) == rule
+  expect broken_by_edit("ivy", :inspector, saved => put(edit saved, "failed", 5)) == rule
 }
 
 test "only the technician corrects a settled result, and keeps the old figures" {
-  expect may_edit("tess", :technician, true, saved => correct_weight(edit saved, "tess"))
-  expect not may_edit("ann", :furnace_lead, true, saved => correct_weight(edit saved, "ann"))
-  expect not may_edit("tess", :technician, true, saved => correct_weight(edit saved, "ann"))
-  expect not may_edit("tess", :technician, true, saved => { saved.figures.furnace.melted = 21 })
-  expect not may_edit("tess", :technician, true, saved => { saved.is_settled = false })
-  expect not may_edit("tess", :technician, true, saved => {
-    saved.figures.furnace.melted = 21
+  rule = "only the technician corrects a settled result"
+  expect broken_by_edit("tess", :technician, true, saved => correct_weight(edit saved, "tess"))
+    == ""
+  for (user_id, role) in [("ann", Role.furnace_lead), ("tess", Role.technician)] {
+    expect broken_by_edit(user_id, role, true, saved => correct(edit saved, "ann", melt_more))
+      == rule
+  }
+
+  expect broken_by_edit("ann", :furnace_lead, true, saved => correct_weight(edit saved, "ann"))
+    == "an inspected casting stays on the record"
+  expect broken_by_edit("tess", :technician, true, saved => correct_weight(edit saved, "ann"))
+    == "crews enter only their own weights"
+  expect broken_by_edit("tess", :technician, true, melt_more) == rule
+  expect broken_by_edit("tess", :technician, true, saved => { saved.is_settled = false }) == rule
+  expect broken_by_edit("tess", :technician, true, saved => {
+    melt_more(edit saved)
     note_correction(edit saved, "tess")
-  })
+  }) == rule
 }
 
 test "a correction is never removed or reworded" {
@@ -182,27 +226,66 @@ test "a correction is never removed or reworded" {
   reworded.corrections[0].reason = "Nothing to see"
   note_correction(edit reworded, "tess")
   expect not melt_rules.corrections_stay(before, reworded, tess)
-  expect not may_edit("ann", :student, saved => note_correction(edit saved, "ann"))
+  expect broken_by_edit("ann", :student, saved => note_correction(edit saved, "ann"))
+    == "old figures are kept for good"
 }
 
 test "a correction can't hide the figure that it replaced" {
-  expect not may_edit("tess", :technician, true, saved => {
-    correct_weight(edit saved, "tess")
+  expect broken_by_edit("tess", :technician, true, saved => {
+    correct(edit saved, "tess", melt_more)
     saved.corrections[0].new_figures = saved.corrections[0].old_figures
-  })
+  }) == "only the technician corrects a settled result"
 
-  expect may_edit("tess", :technician, saved => {
+  expect broken_by_edit("tess", :technician, saved => {
     correct(edit saved, "tess", edited => put(edit edited, "fresh", 0))
-  })
+  }) == ""
 
-  expect not may_edit("tess", :technician, saved => {
-    correct(edit saved, "tess", edited => edited.figures.castings.retain((id, _) => id != "fresh"))
-  })
+  expect broken_by_edit("tess", :technician, saved => {
+    correct(edit saved, "tess", edited => drop_casting(edit edited, "fresh"))
+  }) == "crews enter only their own weights"
 }
 
 test "a correction can't be given another date" {
-  expect not may_edit("tess", :technician, true, saved => {
-    correct_weight(edit saved, "tess")
+  expect broken_by_edit("tess", :technician, true, saved => {
+    correct(edit saved, "tess", melt_more)
     saved.corrections[0].at += 24h
-  })
+  }) == "only the technician corrects a settled result"
+}
+
+test "a logbook begins with who recorded the melt" {
+  rule = "a logbook begins with who recorded the melt"
+  expect broken_by_new("lee", :furnace_lead, saved => saved.log.clear()) == rule
+  expect broken_by_new("lee", :furnace_lead, saved => { saved.log[0].author_id = "tess" }) == rule
+  expect broken_by_new("lee", :furnace_lead, saved => saved.log.push(entry("ivy", :signed_off)))
+    == rule
+}
+
+test "not even the technician rewrites a logbook, or writes in it as someone else" {
+  rule = "a logbook is only added to, in one's own name"
+  expect broken_by_edit("tess", :technician, saved => { saved.log[2].author_id = "ivy" }) == rule
+  expect broken_by_edit("tess", :technician, saved => { saved.log[2].at += 24h }) == rule
+  expect broken_by_edit("tess", :technician, saved => saved.log.push(entry("ivy", :signed_off)))
+    == rule
+
+  deed = each(none, some(Deed.changed_furnace))
+  expect broken_by_edit("tess", :technician, deed: deed, saved => saved.log.truncate(1)) == rule
+  expect broken_by_edit("tess", :technician, deed: deed, saved => {
+    saved.log[1].author_id = "hal"
+  }) == rule
+}
+
+test "a logbook leaves out no change, and makes up no inspection or sign-off" {
+  rule = "a logbook has every change, and says who inspected and signed off"
+  expect broken_by_edit("lee", :furnace_lead, deed: none, melt_more) == rule
+  expect broken_by_edit("ann", :student, deed: :signed_off, _ => {}) == rule
+  expect broken_by_edit("ann", :student, deed: :inspected("Heron"), _ => {}) == rule
+
+  deed = each(
+    none,
+    some(Deed.weighed("Heron")),
+    some(Deed.inspected("Hare")),
+    some(Deed.reinspected("Heron")),
+  )
+  expect broken_by_edit("ivy", :inspector, deed: deed, fail_fresh) == rule
+  expect broken_by_edit("ivy", :inspector, deed: deed, settle) == rule
 }
