@@ -61,7 +61,7 @@ pub State is saved_state.Stored {
   // This runs after every change, whichever mutation, job or sign-up made it. If a rule is broken,
   // nothing is saved.
   fn rules(before: State, after: State, edit tx: saved_state.Tx) {
-    State { names, crews, melts, last_melt_number: _ } = after
+    State { names, crews, melts, last_melt_number } = after
 
     only_own_name = names.all_changes(before.names, (member_id, _, _) => member_id == tx.user_id)
     tx.guard_rule(
@@ -87,6 +87,14 @@ pub State is saved_state.Stored {
       comes_and_goes_blank,
     )
     proved require kept_melts
+
+    numbers_are_fresh = last_melt_number >= before.last_melt_number
+      and melts.all_changes(
+        before.melts,
+        (number, was, _) => was is not none or number > before.last_melt_number,
+      )
+    kept_numbers = tx.keeps_rule("a melt's number is never used again", numbers_are_fresh)
+    proved require kept_numbers
 
     starts_with_its_crew = melts.all_changes(before.melts, (_, was, now) => {
       (none, some(saved)) = (was, now) else return true
@@ -162,7 +170,7 @@ pub State is saved_state.Stored {
 
   // A release also tests these on the rows that it starts with.
   fn invariants(before: State, after: State, edit checks: saved_state.Checks) {
-    State { crews, melts, .. } = after
+    State { crews, melts, last_melt_number, .. } = after
 
     are_balanced =
       melts.all_changes(before.melts, (_, _, now) => now?.figures.is_balanced() else true)
@@ -178,6 +186,13 @@ pub State is saved_state.Stored {
     kept_complete =
       checks.keeps_rule("a settled melt has all its figures and findings", are_complete)
     proved require kept_complete
+
+    are_counted = melts.all_changes(
+      before.melts,
+      (number, was, _) => was is not none or number <= last_melt_number,
+    )
+    kept_count = checks.keeps_rule("no melt's number is past the last one given out", are_counted)
+    proved require kept_count
 
     crews_stay = crews.all_changes(before.crews, (_, _, now) => now is not none)
     kept_crews = checks.keeps_rule("a crew is never removed", crews_stay)

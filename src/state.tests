@@ -13,7 +13,7 @@ fn casting(weight: Weight, finding: Finding? = none) -> Casting {
 fn entry(author_id: Str, deed: Deed) -> Entry { Entry { author_id, at: Moment.epoch(), deed } }
 
 // Ann and Hal poured the melt. Hal has since left the crew, and Cy has joined it. Of the melt's 20
-// kg, 3 kg are unaccounted for.
+// kg, 3 kg are unaccounted for. Melt 2 was discarded.
 fn sample_state(is_settled: Bool = false) -> State {
   var entered = Figures {
     furnace: Furnace { poured_on: time.date(Moment.epoch()), melted: 20, ingots: 5 },
@@ -23,7 +23,7 @@ fn sample_state(is_settled: Bool = false) -> State {
   entered.castings["fresh"] =
     casting(5, if is_settled { Finding { verdict: :passed } } else { none })
 
-  var sample = State {}
+  var sample = State { last_melt_number: 2 }
   sample.crews.put("tongs", Crew { name: "Tongs", member_ids: ["ann", "cy"] })
   sample.melts.put(1, Melt {
     crew_id: "tongs",
@@ -68,7 +68,7 @@ fn broken_by_edit(
 }
 
 // The same for a new melt, which is fair until it's edited.
-fn broken_by_new(user_id: Str, role: Role, make_edit: fn(edit Melt)) -> Text {
+fn broken_by_new(user_id: Str, role: Role, number: Int = 3, make_edit: fn(edit Melt)) -> Text {
   var blank = Melt {
     crew_id: "tongs",
     hand_ids: ["ann", "cy"],
@@ -77,7 +77,10 @@ fn broken_by_new(user_id: Str, role: Role, make_edit: fn(edit Melt)) -> Text {
   }
 
   make_edit(edit blank)
-  broken_by(user_id, role, current => current.melts.put(2, blank))
+  broken_by(user_id, role, current => {
+    current.melts.put(number, blank)
+    current.last_melt_number = 3
+  })
 }
 
 fn put(edit saved: Melt, id: Str, weight: Weight, finding: Finding? = none) {
@@ -137,6 +140,14 @@ test "only a lead adds or removes a melt, and only a blank one" {
   expect broken_by("tess", :technician, current => current.melts.remove(1)) == rule
   expect broken_by_new("lee", :furnace_lead, saved => saved.hand_ids.clear())
     == "a new melt lists who is on its crew"
+}
+
+test "a melt's number is never used again, even after a discard" {
+  rule = "a melt's number is never used again"
+  expect broken_by_new("lee", :furnace_lead, number: 2, _ => {}) == rule
+  expect broken_by("tess", :technician, current => { current.last_melt_number = 1 }) == rule
+  expect broken_by_new("lee", :furnace_lead, number: 4, _ => {})
+    == "no melt's number is past the last one given out"
 }
 
 test "a melt keeps its crew, and only a lead changes its furnace figures" {
