@@ -29,6 +29,15 @@ pub fn is_blank_and_by_lead(saved: Melt, role: Role) -> Bool {
     and not saved.is_settled
 }
 
+// Otherwise a crew could make a bad pour vanish, by removing its castings and then the melt.
+pub fn is_discarded_by_outsider(saved: Melt, author: Author) -> Bool {
+  author.role is :technician or is_outsider(saved, author)
+}
+
+fn is_outsider(saved: Melt, author: Author) -> Bool {
+  not author.is_member and not saved.hand_ids.has(author.id)
+}
+
 pub fn keeps_its_crew(before: Melt, after: Melt, _author: Author) -> Bool {
   after.crew_id == before.crew_id and before.hand_ids.all(id => after.hand_ids.has(id))
 }
@@ -52,8 +61,7 @@ pub fn inspection_is_by_outsider(before: Melt, after: Melt, author: Author) -> B
     and after.figures.castings.all(
       (id, casting) => casting.finding == before.figures.castings.get(id)?.finding
     )
-  is_outsider = not author.is_member and not before.hand_ids.has(author.id)
-  is_unchanged or (is_outsider and author.role is :inspector | :technician)
+  is_unchanged or (is_outsider(before, author) and author.role is :inspector | :technician)
 }
 
 pub fn inspected_castings_stay(before: Melt, after: Melt, author: Author) -> Bool {

@@ -88,6 +88,14 @@ pub State is saved_state.Stored {
     )
     proved require kept_melts
 
+    goes_by_outsider = melts.all_changes(before.melts, (_, was, now) => {
+      (some(saved), none) = (was, now) else return true
+      melt_rules.is_discarded_by_outsider(saved, author_for(before, tx, saved))
+    })
+
+    kept_discards = tx.keeps_rule("a lead never discards their own crew's melt", goes_by_outsider)
+    proved require kept_discards
+
     numbers_are_fresh = last_melt_number >= before.last_melt_number
       and melts.all_changes(
         before.melts,
@@ -109,6 +117,14 @@ pub State is saved_state.Stored {
       all_edits(before, after, tx, melt_rules.keeps_its_crew),
     )
     proved require kept_crew
+
+    is_for_active_crew = melts.all_new_values(
+      before.melts,
+      saved => saved.crew_id,
+      id => crews.get(id)?.is_retired == false,
+    )
+    kept_retired = tx.keeps_rule("a retired crew gets no new melts", is_for_active_crew)
+    proved require kept_retired
 
     kept_furnace = tx.keeps_rule(
       "only a lead enters the furnace's figures",

@@ -36,6 +36,15 @@ fn sample_state(is_settled: Bool = false) -> State {
   sample
 }
 
+fn blank_melt(user_id: Str) -> Melt {
+  Melt {
+    crew_id: "tongs",
+    hand_ids: ["ann", "cy"],
+    figures: Figures { furnace: Furnace { poured_on: time.date(Moment.epoch()), melted: 20 } },
+    log: [entry(user_id, :recorded)],
+  }
+}
+
 // Returns the name of the rule that the edit breaks, or "".
 fn broken_by(
   user_id: Str,
@@ -43,7 +52,10 @@ fn broken_by(
   is_settled: Bool = false,
   make_edit: fn(edit State),
 ) -> Text {
-  before = sample_state(is_settled)
+  broken_from(sample_state(is_settled), user_id, role, make_edit)
+}
+
+fn broken_from(before: State, user_id: Str, role: Role, make_edit: fn(edit State)) -> Text {
   var after = copy before, tx = saved_state.fake_tx(user_id, Moment.epoch(), role.rank())
   make_edit(edit after)
   saved_state.run_rules(before, after, edit tx)
@@ -69,13 +81,7 @@ fn broken_by_edit(
 
 // The same for a new melt, which is fair until it's edited.
 fn broken_by_new(user_id: Str, role: Role, number: Int = 3, make_edit: fn(edit Melt)) -> Text {
-  var blank = Melt {
-    crew_id: "tongs",
-    hand_ids: ["ann", "cy"],
-    figures: Figures { furnace: Furnace { poured_on: time.date(Moment.epoch()), melted: 20 } },
-    log: [entry(user_id, :recorded)],
-  }
-
+  var blank = blank_melt(user_id)
   make_edit(edit blank)
   broken_by(user_id, role, current => {
     current.melts.put(number, blank)
@@ -140,6 +146,24 @@ test "only a lead adds or removes a melt, and only a blank one" {
   expect broken_by("tess", :technician, current => current.melts.remove(1)) == rule
   expect broken_by_new("lee", :furnace_lead, saved => saved.hand_ids.clear())
     == "a new melt lists who is on its crew"
+}
+
+test "a lead never discards their own crew's melt" {
+  var before = sample_state()
+  before.melts.put(1, Melt { ..blank_melt("lee"), hand_ids: ["ann", "hal"] })
+  expect broken_from(before, "lee", :furnace_lead, current => current.melts.remove(1)) == ""
+  expect broken_from(before, "ann", :technician, current => current.melts.remove(1)) == ""
+  expect broken_from(before, each("hal", "cy"), :furnace_lead, current => current.melts.remove(1))
+    == "a lead never discards their own crew's melt"
+}
+
+test "a retired crew gets no new melts" {
+  var before = sample_state()
+  _ = before.crews.update("tongs", crew => { crew.is_retired = true })
+  expect broken_from(before, "lee", :furnace_lead, current => {
+    current.melts.put(3, blank_melt("lee"))
+    current.last_melt_number = 3
+  }) == "a retired crew gets no new melts"
 }
 
 test "a melt's number is never used again, even after a discard" {
