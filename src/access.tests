@@ -44,6 +44,10 @@ test "only the technician can tell what a member's email address is" with scenar
   })
 }
 
+// Any other route has to refuse a visitor, even one that's added later.
+const open_to_visitors =
+  "/_calls/account/join /_calls/account/sign_in /_calls/reset/* /_calls/session /_calls/sign_out"
+
 // This is called for each of two users, on one server. If the test can't make an export work, it
 // prints a line to add here, and a release waits for that.
 fn set_up_users(name: Str) -> Customer {
@@ -62,7 +66,7 @@ fn set_up_users(name: Str) -> Customer {
   finding = Finding { verdict: :failed, flaws: [:misrun, :cold_shut] }
   id = weigh_castings(student, number, weighing)
   inspector.send(Server.inspections.inspect(number, id, Seen.of(Casting { weighing }), finding))
-  _ = inspector.send(Server.inspections.revise(number, id, Edit.of(finding, finding), none))
+  _ = inspector.send(Server.inspections.revise(number, id, Edit.of(finding, finding), name))
   spilled = lead.send(Server.melts.record(crew_id, furnace(30, 6)))
   inspector.send(Server.inspections.sign_off(spilled, Seen.of(Figures { furnace: furnace(30, 6) })))
   admin.send(Server.corrections.add_missed(spilled, MissedCasting { weighing, finding }, name))
@@ -74,7 +78,7 @@ fn set_up_users(name: Str) -> Customer {
       "/_calls/people/*", "/_calls/corrections/*", "/_calls/crews/add", "/_calls/crews/update",
     ],
     refused: [
-      (signed_out, "/_calls/account/my_name /_calls/crews/* /_calls/ledger/* /_calls/standings/*"),
+      (signed_out, "/_calls/* except {open_to_visitors}"),
       (student, "/_calls/melts/* /_calls/inspections/*"),
       (lead, "/_calls/castings/* /_calls/inspections/*"),
       (inspector, "/_calls/melts/* /_calls/castings/*"),
@@ -95,6 +99,6 @@ fn weigh_castings(student: TestClient, number: Int, weighing: Weighing) -> Text 
   spare = student.send(Server.castings.weigh(number, weighing))
   student.send(Server.castings.remove(number, spare, Seen.of(Casting { weighing })))
   id = student.send(Server.castings.weigh(number, weighing))
-  _ = student.send(Server.castings.reweigh(number, id, Edit.of(weighing, weighing), none))
+  _ = student.send(Server.castings.reweigh(number, id, Edit.of(weighing, weighing), weighing.piece))
   id
 }
