@@ -1,0 +1,239 @@
+// Plays generated terms on both the server and plain_melt.tests, and compares them after each step.
+import calls { Edit, Seen }
+import random
+import sim
+import server/scenarios { TestClient, kill, start }
+import ../share/figures { Casting, Figures, Finding, Kg, Weighing, Weight }
+import ./castings
+import ./corrections { MissedCasting }
+import ./foundry { Foundry, failed, furnace, open_foundry, repaired, sound }
+import ./inspections
+import ./ledger
+import ./main { play }
+import ./melts
+import ./people { id_of }
+import ./plain_melt { Person, PlainMelt, Work }
+import ./standings
+
+with scenarios
+
+test "the server agrees with a plain model, whoever does what" (seed: sim.Seed) {
+  set_time_limit(120s)
+  play(() => {
+    var term = new_term(), rng = random.new(seed)
+    for step in 0..100 {
+      term.take_step(edit rng, "Piece {step}")
+      term.check_board()
+    }
+
+    kill()
+    start([])
+    for number in 1..=term.melts.size { term.check_sheet(number) }
+  })
+}
+
+// Crew 0 is Embers, and 1 is Tongs. A melt's number is one more than its position.
+data Term { shop: Foundry, members: List<List<Person>>, melts: List<PlainMelt> = [] }
+
+fn new_term() -> Term {
+  Term { shop: open_foundry(), members: [[:lee, :ivy], [:ann]] }
+}
+
+// A melt is 12 kg, so these often use it up exactly, or outweigh it.
+const weights: List<Weight> = [0, 2, 3.01, 5]
+
+const findings: List<Finding> = [
+  sound,
+  failed,
+  repaired(45),
+  Finding { ..failed, repair_minutes: 7 },
+]
+
+fn Term.take_step(edit self, edit rng: random.Rng, new_piece: Str) {
+  (who, crew, dice) = (Person.all[rng.below(4)], rng.below(2), rng.below(12))
+  if dice == 0 or @melts.last()?.is_discarded != false { return @record(crew) }
+  if dice == 1 { return @join_or_leave(who, crew) }
+
+  number = @melts.size - rng.below(min(2, @melts.size))
+  pieces = @melts[number - 1].figures.castings.keys()
+  piece = Text(pieces.get(rng.below(max(1, pieces.size))) else "")
+  (weight, finding) = (weights[rng.below(4)], findings[rng.below(4)])
+  weighing = Weighing { piece: new_piece, weight, sprues: 1 }
+  var choices: List<Work> = [
+    :set_ingots(none),
+    :set_ingots(weight),
+    :set_ingots(6),
+    :weigh(Casting { weighing }),
+    :weigh(Casting { weighing }),
+    :sign_off,
+    :discard,
+    :add_missed(Casting { weighing, finding }),
+  ]
+
+  if not pieces.is_empty() {
+    choices.extend([
+      :reweigh(piece, weight),
+      :remove(piece),
+      :inspect(piece, finding),
+      :inspect(piece, finding),
+      :revise(piece, finding),
+      :sign_off,
+    ])
+  }
+
+  @have_everyone_try(number, choices[rng.below(choices.size)], who)
+}
+
+fn Term.record(edit self, crew: Int) {
+  expect @shop.melt(@crew_id(crew), 12, none) == @melts.size + 1
+  entered = Figures { furnace: furnace(12, none) }
+  @melts.push(PlainMelt { crew, hands: @members[crew], figures: entered, authors: [:lee] })
+}
+
+fn Term.join_or_leave(edit self, who: Person, crew: Int) {
+  @members[crew] = Person.all.filter(person => @members[crew].has(person) != (person == who))
+  ids = @members[crew].map(
+    person => id_of(@shop.tess, if person is :tess { "admin" } else { person.name })
+  )
+  @shop.change_crew(@crew_id(crew), details => { details.member_ids = ids })
+}
+
+fn Term.crew_id(self, crew: Int) -> Text {
+  if crew == 0 { @shop.embers } else { @shop.tongs }
+}
+
+// All who have to be refused go first. Then one of the others does the work, `preferred` if they
+// may.
+fn Term.have_everyone_try(edit self, number: Int, work: Work, preferred: Person) {
+  before = copy @melts[number - 1]
+  seen = if before.is_discarded { copy before.figures } else { @shop.figures(number) }
+  var chosen: (Person, PlainMelt)? = none
+  for who in Person.all {
+    if before.after(who, @members[before.crew].has(who), work) is some(after) {
+      if chosen is none or who == preferred { chosen = (who, after) }
+    } else {
+      expect not is_accepted(client(@shop, who), number, seen, work)
+    }
+  }
+
+  if chosen is some((who, after)) {
+    expect is_accepted(client(@shop, who), number, seen, work)
+    @melts[number - 1] = after
+  }
+
+  @check_sheet(number)
+}
+
+fn client(shop: Foundry, who: Person) -> TestClient {
+  match who {
+    :tess => shop.tess
+    :lee => shop.lee
+    :ivy => shop.ivy
+    :ann => shop.ann
+  }
+}
+
+// Sends the work from a screen that shows `seen`.
+fn is_accepted(sender: TestClient, number: Int, seen: Figures, work: Work) -> Bool {
+  reply = match work {
+    :set_ingots(ingots) => sender.post_call(
+      Server.melts.update(number, Edit.of(seen.furnace, furnace(12, ingots)), "Misread")
+    )
+    :weigh(casting) => sender.post_call(Server.castings.weigh(number, casting.weighing))
+    :reweigh(piece, weight) => {
+      (id, casting) = named(seen, piece)
+      change = Edit.of(casting.weighing, Weighing { ..casting.weighing, weight })
+      sender.post_call(Server.castings.reweigh(number, id, change, "Misread"))
+    }
+    :remove(piece) => {
+      (id, casting) = named(seen, piece)
+      sender.post_call(Server.castings.remove(number, id, Seen.of(casting)))
+    }
+    :inspect(piece, finding) => {
+      (id, casting) = named(seen, piece)
+      sender.post_call(Server.inspections.inspect(number, id, Seen.of(casting), finding))
+    }
+    :revise(piece, finding) => {
+      (id, casting) = named(seen, piece)
+      change = Edit.of(casting.finding else sound, finding)
+      sender.post_call(Server.inspections.revise(number, id, change, "Misread"))
+    }
+    :sign_off => sender.post_call(Server.inspections.sign_off(number, Seen.of(seen)))
+    :add_missed(casting) => {
+      missed = MissedCasting { weighing: casting.weighing, finding: casting.finding else never }
+      sender.post_call(Server.corrections.add_missed(number, missed, "Found"))
+    }
+    :discard => sender.post_call(Server.melts.discard(number, Seen.of(seen)))
+  }
+
+  expect reply.status() is 200 | 400 | 403 | 404
+  reply.status() == 200
+}
+
+fn named(seen: Figures, piece: Str) -> (Text, Casting) {
+  for id, casting in seen.castings {
+    if casting.weighing.piece == piece { return (id, casting) }
+  }
+
+  panic("there's no such piece")
+}
+
+// The server chooses the castings' ids, so this keys them by name.
+fn by_piece(entered: Figures) -> Figures {
+  Figures {
+    ..entered,
+    castings: Map.of(entered.castings.values(), it => (Text(it.weighing.piece), copy it)),
+  }
+}
+
+fn Term.check_sheet(self, number: Int) {
+  plain = @melts[number - 1]
+  if plain.is_discarded {
+    expect @shop.figures(number) fails e and e.kind is :not_found
+    return
+  }
+
+  sheet = @shop.ann.send(Server.ledger.sheet(number))
+  expect by_piece(sheet.figures) == plain.figures and sheet.is_settled == plain.is_settled
+  expect sheet.corrections.map(it => by_piece(it.before)) == plain.old_figures
+  expect sheet.log.map(entry => entry.author)
+    == plain.authors.map(who => Text(if who is :tess { "Technician" } else { who.name }))
+}
+
+// One crew's line on the board. Its score is in tenths of a point.
+data Line { crew_id: Text, tenths: Int, is_provisional: Bool, rank: Int = 1 }
+
+fn Term.check_board(self) {
+  var lines = [0, 1].filter_map(crew => @line_for(crew)).sorted_by(line => -line.tenths)
+  if lines.size == 2 and lines[1].tenths < lines[0].tenths { lines[1].rank = 2 }
+  expect lines == @shop.ann.send(Server.standings.board()).places.map(place => Line {
+    crew_id: place.crew_id,
+    tenths: place.score.points().units,
+    is_provisional: place.total.is_provisional,
+    rank: place.rank,
+  })
+}
+
+fn Term.line_for(self, crew: Int) -> Line? {
+  var poured = Kg(0), sculpture = Kg(0), minutes = 0, is_provisional = false
+  for plain in @melts {
+    if plain.crew != crew or plain.is_discarded { continue }
+    if not plain.is_settled { is_provisional = true }
+    if plain.is_settled or plain.figures.castings.size > 0 { poured += plain.poured() }
+    for _, casting in plain.figures.castings {
+      finding = casting.finding else sound
+      if finding.verdict is :passed { sculpture += casting.weighing.weight }
+      minutes += finding.repair_minutes
+    }
+  }
+
+  if poured == 0 { return none }
+
+  // Weights are in units of 10 g, which is what a minute of repair forfeits.
+  tenths = per_thousand(sculpture.units, poured.units) - per_thousand(minutes, poured.units)
+  Line { crew_id: @crew_id(crew), tenths, is_provisional }
+}
+
+fn per_thousand(part: Int, whole: Int) -> Int {
+  (F64(part * 1_000) / F64(whole)).round().to_int() else never
+}

@@ -1,0 +1,97 @@
+// A melt as NOTES.md describes it, for model.tests to compare the server with. It borrows the
+// server's records, but none of its code.
+import ../share/figures { Casting, Figures, Finding, Kg, Weight }
+
+// They have the roles that foundry.tests gives them.
+pub type Person = tess | lee | ivy | ann
+
+// A text is a casting's name, which is also its key here.
+pub type Work =
+  | set_ingots(Weight?)
+  | weigh(Casting)
+  | reweigh(Text, Weight)
+  | remove(Text)
+  | inspect(Text, Finding)
+  | revise(Text, Finding)
+  | sign_off
+  | add_missed(Casting)
+  | discard
+
+pub data PlainMelt {
+  crew: Int,
+  hands: List<Person>,
+  figures: Figures,
+  authors: List<Person>,
+  old_figures: List<Figures> = [],
+  is_settled: Bool = false,
+  is_discarded: Bool = false,
+}
+
+// Returns the melt as it is after the work, or none if that has to be refused.
+pub fn PlainMelt.after(self, who: Person, is_member: Bool, work: Work) -> PlainMelt? {
+  if @is_discarded or not @allows(who, is_member, work) { return none }
+  var next = copy self
+  next.do(work)
+  if next.loss() < 0 or (next.is_settled and next.lacks_a_figure()) { return none }
+  if next == self { return next }
+
+  next.authors.push(who)
+  if @is_settled or (work is :reweigh(piece, _) and @is_inspected(piece)) {
+    next.old_figures.push(@figures)
+  } else if work is :weigh(_) | :reweigh(_, _) | :remove(_) {
+    next.hands.push(who)
+  }
+
+  next
+}
+
+fn PlainMelt.allows(self, who: Person, is_member: Bool, work: Work) -> Bool {
+  is_outsider = not is_member and not @hands.has(who)
+  is_open = not @is_settled
+  may_inspect = is_outsider and (who is :tess or (who is :ivy and is_open))
+  match work {
+    :set_ingots(_) => who is :tess or (who is :lee and is_open)
+    :weigh(_) => is_member and is_open
+    :reweigh(piece, _) if @is_inspected(piece) => who is :tess
+    :reweigh(piece, _) | :remove(piece) => is_member and @awaits_inspection(piece)
+    :inspect(piece, _) => may_inspect and @awaits_inspection(piece)
+    :revise(piece, _) => may_inspect and @is_inspected(piece)
+    :sign_off => may_inspect and is_open
+    :add_missed(_) => may_inspect and @is_settled
+    :discard =>
+      is_open and @figures.castings.size == 0 and (who is :tess or (who is :lee and is_outsider))
+  }
+}
+
+fn PlainMelt.do(edit self, work: Work) {
+  match work {
+    :set_ingots(ingots) => @figures.furnace.ingots = ingots
+    :weigh(casting) | :add_missed(casting) => @figures.castings[casting.weighing.piece] = casting
+    :reweigh(piece, weight) => @figures.castings[piece].weighing.weight = weight
+    :remove(piece) => @figures.castings.retain((other, _) => other != piece)
+    :inspect(piece, finding) | :revise(piece, finding) => @figures.castings[piece].finding = finding
+    :sign_off => @is_settled = true
+    :discard => @is_discarded = true
+  }
+}
+
+fn PlainMelt.is_inspected(self, piece: Str) -> Bool {
+  @figures.castings.get(piece)?.finding is not none
+}
+
+fn PlainMelt.awaits_inspection(self, piece: Str) -> Bool {
+  @figures.castings.has(piece) and not @is_inspected(piece)
+}
+
+fn PlainMelt.lacks_a_figure(self) -> Bool {
+  @figures.furnace.ingots is none or @figures.castings.any((piece, _) => @awaits_inspection(piece))
+}
+
+pub fn PlainMelt.poured(self) -> Kg { @figures.furnace.melted - (@figures.furnace.ingots else 0) }
+
+fn PlainMelt.loss(self) -> Kg {
+  var left = @poured()
+  for _, casting in @figures.castings { left -= casting.weighing.weight + casting.weighing.sprues }
+
+  left
+}
