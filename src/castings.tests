@@ -1,3 +1,4 @@
+import sim
 import tasks
 import server/scenarios
 import ./foundry { furnace, open_foundry }
@@ -52,7 +53,10 @@ test "nothing outweighs the melt, whichever figure comes last" {
   })
 }
 
-test "when castings and ingots race for the same metal, only those that fit are saved" {
+// A scene is long, so `simulate` alone tries few orders. Each seed gets another.
+test "when castings and ingots race for the same metal, only those that fit are saved" (
+  _seed: sim.Seed,
+) {
   play(() => {
     shop = open_foundry()
     number = shop.melt(shop.tongs, 30, none)

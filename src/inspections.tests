@@ -1,3 +1,4 @@
+import sim
 import tasks
 import server/scenarios
 import ../share/figures { Weighing }
@@ -117,7 +118,10 @@ test "a technician who is too late with a first finding is told that the melt is
   })
 }
 
-test "if a sign-off and a last casting arrive together, just one of them is saved" {
+// A scene is long, so `simulate` alone tries few orders. Each seed gets another.
+test "if a sign-off and a last casting arrive together, just one of them is saved" (
+  _seed: sim.Seed,
+) {
   play(() => {
     shop = open_foundry()
     number = shop.melt(shop.tongs, 30, 6)

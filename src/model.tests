@@ -2,6 +2,7 @@
 import calls { Edit, Seen }
 import random
 import sim
+import tasks
 import server/scenarios { TestClient, kill, start }
 import ../share/figures { Casting, Figures, Finding, Kg, Weighing, Weight }
 import ./castings
@@ -32,6 +33,18 @@ test "the server agrees with a plain model, whoever does what" (seed: sim.Seed) 
   })
 }
 
+test "people who work on a melt at once get the results of taking turns" (seed: sim.Seed) {
+  set_time_limit(120s)
+  play(() => {
+    var term = new_term(), rng = random.new(seed)
+    for round in 0..20 {
+      term.take_step(edit rng, "Piece {round}")
+      if term.melts.last()?.is_discarded == false { term.race(edit rng, "Racer {round}") }
+      term.check_board()
+    }
+  })
+}
+
 // Crew 0 is Embers, and 1 is Tongs. A melt's number is one more than its position.
 data Term { shop: Foundry, members: List<List<Person>>, melts: List<PlainMelt> = [] }
 
@@ -55,7 +68,11 @@ fn Term.take_step(edit self, edit rng: random.Rng, new_piece: Str) {
   if dice == 1 { return @join_or_leave(who, crew) }
 
   number = @melts.size - rng.below(min(2, @melts.size))
-  pieces = @melts[number - 1].figures.castings.keys()
+  @have_everyone_try(number, some_work(edit rng, @melts[number - 1], new_piece), who)
+}
+
+fn some_work(edit rng: random.Rng, plain: PlainMelt, new_piece: Str) -> Work {
+  pieces = plain.figures.castings.keys()
   piece = Text(pieces.get(rng.below(max(1, pieces.size))) else "")
   (weight, finding) = (weights[rng.below(4)], findings[rng.below(4)])
   weighing = Weighing { piece: new_piece, weight, sprues: 1 }
@@ -81,7 +98,7 @@ fn Term.take_step(edit self, edit rng: random.Rng, new_piece: Str) {
     ])
   }
 
-  @have_everyone_try(number, choices[rng.below(choices.size)], who)
+  choices[rng.below(choices.size)]
 }
 
 fn Term.record(edit self, crew: Int) {
@@ -124,6 +141,40 @@ fn Term.have_everyone_try(edit self, number: Int, work: Work, preferred: Person)
   @check_sheet(number)
 }
 
+// Sends up to three requests about the latest melt together. Each would be accepted by itself.
+fn Term.race(edit self, edit rng: random.Rng, new_piece: Str) {
+  number = @melts.size
+  (before, seen) = (copy @melts[number - 1], @shop.figures(number))
+  (shop, members) = (copy @shop, copy @members[before.crew])
+  var requests = List.filled_by(
+    40,
+    i => (Person.all[rng.below(4)], some_work(edit rng, before, "{new_piece}.{i}")),
+  )
+  requests.retain(((who, work)) => before.after(who, members.has(who), work) is not none)
+  requests.truncate(3)
+
+  replies = tasks.map(requests, ((who, work)) => is_accepted(client(shop, who), number, seen, work))
+
+  for order in orders {
+    var plain = copy before, expected = copy replies
+    for turn in order.filter(it => it < requests.size) {
+      (who, work) = requests[turn]
+      next = plain.after(who, members.has(who), work)
+      expected[turn] = next is not none and not plain.has_moved_on(before.figures, work)
+      if expected[turn] { plain = next else never }
+    }
+
+    if replies == expected and @shown_record(number) == record_of(plain) {
+      @melts[number - 1] = plain
+      return
+    }
+  }
+
+  panic("no order of the requests explains their replies and what was saved")
+}
+
+const orders = [[0, 1, 2], [0, 2, 1], [1, 0, 2], [1, 2, 0], [2, 0, 1], [2, 1, 0]]
+
 fn client(shop: Foundry, who: Person) -> TestClient {
   match who {
     :tess => shop.tess
@@ -155,7 +206,7 @@ fn is_accepted(sender: TestClient, number: Int, seen: Figures, work: Work) -> Bo
     }
     :revise(piece, finding) => {
       (id, casting) = named(seen, piece)
-      change = Edit.of(casting.finding else sound, finding)
+      change = Edit.of(casting.finding else plain_melt.unseen_finding, finding)
       sender.post_call(Server.inspections.revise(number, id, change, "Misread"))
     }
     :sign_off => sender.post_call(Server.inspections.sign_off(number, Seen.of(seen)))
@@ -186,18 +237,35 @@ fn by_piece(entered: Figures) -> Figures {
   }
 }
 
+// What's compared of a melt. A discarded one has none.
+data Record { figures: Figures, is_settled: Bool, old_figures: List<Figures>, authors: List<Text> }
+
 fn Term.check_sheet(self, number: Int) {
-  plain = @melts[number - 1]
-  if plain.is_discarded {
-    expect @shop.figures(number) fails e and e.kind is :not_found
-    return
+  expect @shown_record(number) == record_of(@melts[number - 1])
+}
+
+fn Term.shown_record(self, number: Int) -> Record? {
+  sheet = @shop.ann.send(Server.ledger.sheet(number)) catch e {
+    expect e.kind is :not_found
+    return none
   }
 
-  sheet = @shop.ann.send(Server.ledger.sheet(number))
-  expect by_piece(sheet.figures) == plain.figures and sheet.is_settled == plain.is_settled
-  expect sheet.corrections.map(it => by_piece(it.before)) == plain.old_figures
-  expect sheet.log.map(entry => entry.author)
-    == plain.authors.map(who => Text(if who is :tess { "Technician" } else { who.name }))
+  Record {
+    figures: by_piece(sheet.figures),
+    is_settled: sheet.is_settled,
+    old_figures: sheet.corrections.map(it => by_piece(it.before)),
+    authors: sheet.log.map(entry => entry.author),
+  }
+}
+
+fn record_of(plain: PlainMelt) -> Record? {
+  if plain.is_discarded { return none }
+  Record {
+    figures: plain.figures,
+    is_settled: plain.is_settled,
+    old_figures: plain.old_figures,
+    authors: plain.authors.map(who => Text(if who is :tess { "Technician" } else { who.name })),
+  }
 }
 
 // One crew's line on the board. Its score is in tenths of a point.

@@ -45,6 +45,22 @@ pub fn PlainMelt.after(self, who: Person, is_member: Bool, work: Work) -> PlainM
   next
 }
 
+// Whether what the work depends on has changed since `seen`, so that it has to be refused.
+pub fn PlainMelt.has_moved_on(self, seen: Figures, work: Work) -> Bool {
+  (was, now) = (seen.castings, @figures.castings)
+  match work {
+    :weigh(_) | :add_missed(_) => false
+    :set_ingots(_) => @figures.furnace != seen.furnace
+    :reweigh(piece, _) => now.get(piece)?.weighing != was.get(piece)?.weighing
+    :revise(piece, _) => now.get(piece)?.finding != (was.get(piece)?.finding else unseen_finding)
+    :remove(piece) | :inspect(piece, _) => now.get(piece) != was.get(piece)
+    :sign_off | :discard => @figures != seen
+  }
+}
+
+// Someone who revises a finding that isn't there yet says that they saw this one.
+pub const unseen_finding = Finding { verdict: :passed, note: "Nobody entered this." }
+
 fn PlainMelt.allows(self, who: Person, is_member: Bool, work: Work) -> Bool {
   is_outsider = not is_member and not @hands.has(who)
   is_open = not @is_settled
