@@ -70,7 +70,18 @@ fn melts_of(db: State, crew_id: Str) -> List<(Int, Melt)> {
 fn total_for(db: State, crew_id: Str) -> CrewTotal {
   claim is_total_of(result, poured_by(db, crew_id).map(row => row.1))
 
-  ranking.add_up(melts_of(db, crew_id).map(row => row.1))
+  ranking.add_up(without_numbers(melts_of(db, crew_id)))
+}
+
+// This moves the melts, where `map` would copy them.
+fn without_numbers(take rows: List<(Int, Melt)>) -> List<Melt> {
+  claim identical(result, (old rows).map(row => row.1))
+
+  var melts = List<Melt>()
+  melts.reserve(rows.size)
+  for (_, saved) in take rows { melts.push(saved) }
+
+  melts
 }
 
 fn put_in_order(edit places: List<Place>) {
