@@ -64,10 +64,11 @@ pub State is saved_state.Stored {
     State { names, crews, melts, last_melt_number } = after
 
     only_own_name = names.all_changes(before.names, (member_id, _, _) => member_id == tx.user_id)
-    tx.guard_rule(
+    kept_names = tx.keeps_rule(
       "only the technician can set someone else's name",
       only_own_name or tx.role >= Role.technician.rank(),
     )
+    proved require kept_names
 
     crews_are_unchanged = crews.all_changes(before.crews, (_, _, _) => false)
     kept_crews = tx.keeps_rule(
