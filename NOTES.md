@@ -22,6 +22,8 @@ The figures:
 - A crew can't change a casting's weights once it has been inspected.
 - Only the technician corrects a settled result. The old figures stay visible for good, with who corrected them and why.
 - A melt never moves to another crew, and a sign-off is never undone.
+- A melt's logbook says who made each change, including who inspected and who signed off. Nobody can rewrite it.
+- A melt's number is never used again, even if it was discarded.
 
 ## Other rules
 - Each person has one role, and may be on any number of crews whatever their role is.
@@ -32,7 +34,7 @@ The figures:
 - Until a melt is signed off, the furnace lead can change its figures and an inspector can change a finding. The crew can change or remove a casting until it's inspected.
 - The technician can also correct an inspected casting's weights before the sign-off, and add a casting that was missed after it. One that was entered twice is corrected to 0 kg.
 - A technician who is on a crew can correct its weights, but not its findings.
-- A melt with no castings that isn't signed off can be discarded, by the technician or by a furnace lead from outside its crew.
+- A melt with no castings that isn't signed off can be discarded, by the technician or by a furnace lead from outside its crew. Its logbook goes with it.
 - A failed casting is shown as poured again when a later melt of the same crew has a piece with the same name.
 - A failed or repaired casting needs at least one flaw named.
 - Weights are in kilograms, to 10 g, up to 1,000 kg. A casting's repairs are in whole minutes, up to 200 hours.

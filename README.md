@@ -15,26 +15,39 @@ So an hour of repair on a 20 kg pour costs three points. A casting counts as sou
 
 ## What's proved
 
-Of every change that the server can make (src/state.stet and src/melt_rules.stet):
-- Castings, sprues and ingots never outweigh their melt. That holds because it's checked on every save.
-- Only the technician changes a crew, and only a furnace lead or the technician enters the furnace's figures.
+Of every change that the server can make (src/state.stet and src/melt_rules.stet). Each of these is also checked on every save:
+- Castings, sprues and ingots never outweigh their melt. That holds because each save tests it, and is refused if they would.
+- Only the technician changes a crew or someone else's name, and only a furnace lead or the technician enters the furnace's figures.
 - Only a crew's members change its weights, apart from the technician's corrections.
 - Findings and sign-offs come only from an inspector or a technician who isn't on the crew, wasn't on it when the melt was recorded, and hasn't weighed the melt for it.
-- A settled melt has its ingots weighed and every casting inspected, and stays settled.
-- An inspected casting is never removed. Its weights, and all of a settled melt's figures, change only by a technician's correction, which keeps the old figures for good.
+- A settled melt stays settled. It has its ingots weighed and every casting inspected, which each save also tests.
+- An inspected casting is never removed. Its weights, and all of a settled melt's figures, change only by a technician's correction.
+- A correction keeps the figures from just before it and just after it for good, with its true author and time. It drops no casting.
+- A melt's logbook is only added to, in the writer's own name and at the true time. Every change of figures gets an entry. The entries for findings and sign-offs are just those that happened, except that a missed casting's finding is recorded by its correction.
+- A melt never changes crew, its number is never used again, and a retired crew gets no new ones.
+- Only an unsettled melt with no castings is ever discarded, and never by a furnace lead from its crew.
 
-Of the arithmetic (share/ and src/ranking.stet):
-- A melt's parts add up to its weight, with the remainder as loss. What the crew enters makes no difference to how much of that melt was poured.
-- In a melt's tally, a failed casting is never sound sculpture, and every minute of repair is included.
-- Of two equal pours, less sculpture or more repair never makes for a higher score. A higher score gets a better rank.
-- A total over melts is provisional just when one of them is unsettled.
+Of the scores (share/tally.stet, share/score.stet and src/ranking.stet):
+- Each layer of a melt's cutaway has the right weight, and none is negative. Only a casting that an inspector has passed is tallied as passed, and the remainder is loss. What the crew enters makes no difference to how much of that melt was poured.
+- A score follows the formula above, with its rounding and its 0.6 kg an hour. It's never above its pour-day figure, or above 100.
+- Of two equal pours, the one with less sculpture and more repair never scores higher. It scores lower if either difference is worth a tenth of a point.
+- A crew's total has every layer and every repair of each of its melts that has a casting or is settled. So pouring a piece again erases no failure. The total is provisional just when one of the melts is unsettled.
+
+Of what the page is given (src/standings.stet, src/ledger.stet, share/differences.stet and site/src/old_figures.stet):
+- The board has just the crews that haven't retired and whose totals have some poured bronze. Each is scored on all of its saved melts and no others, and its own screen gets the same total.
+- The best score comes first. A rank is one more than the number of places with a higher score, and likewise for pour day.
+- Anyone who is signed in and asks for a melt gets its figures, its whole logbook and all of its corrections.
+- The list of what a correction changed has the old and new value of each weight, verdict and repair time that it replaced. The helper that finds a figure's struck-out values misses none.
+
+The proofs trust Stet's store, and its sign-in to say who is calling. They stop at the values that the page is given, and say nothing of a call that panics. Rows that another release saved are only checked at a start, for their weights, their numbers and that settled melts are complete.
 
 ## What's only tested
 
-- That each person can do what they should, and what they're told when they can't.
-- The size of the penalty, finding a crew's melts and adding them up, and the board's order.
-- Everything on the page, including the cutaway and the old figures.
-- That a visitor sees nothing, and that only the technician sees email addresses. No table is private, since everyone who is signed in may read them all.
+- That each person can do what they should, that what's saved is what they sent, and what they're told when they can't. src/model.tests compares the server with a plain model over generated terms.
+- That no crew is on the board twice, and the order of tied crews. Also the rank on a crew's screen, the tables of melts, the counts of flaws, the reminders and the links to a repour.
+- That a failure or a repair names a flaw, that a melt isn't dated ahead, and that crews' names differ.
+- Everything that the page draws, including the cutaway's shapes and the struck-out figures, and what the logbook says of weighings and of the furnace.
+- That a visitor sees nothing, and that only the technician gives out roles and sees email addresses. No table is private, since everyone who is signed in may read them all.
 - Screens that are out of date, people acting at once, lost replies and restarts.
 
 To check it all, run `stet prove --thorough` and `stet test --thorough --scripts`. After changing a saved type, run `stet accept`.

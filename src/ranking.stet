@@ -29,6 +29,9 @@ pub fn add_up(melts: [Melt]) -> CrewTotal {
 
   counted = melts.filter(saved => stage_of(saved.figures, saved.is_settled).counts())
   tallies = counted.map(saved => tally_of(saved.figures))
+
+  // The proof goes from sums over the tallies to sums over the melts. One that isn't counted has no
+  // castings, and so no failures.
   prove identical(
     counted,
     melts.filter(saved => saved.is_settled or saved.figures.castings.size > 0),
@@ -41,6 +44,7 @@ pub fn add_up(melts: [Melt]) -> CrewTotal {
   prove tallies.sum(it => it.failed) == counted.sum(saved => metal_under(saved.figures, :failed))
   prove counted.sum(saved => metal_under(saved.figures, :failed))
     == melts.sum(saved => metal_under(saved.figures, :failed))
+
   CrewTotal {
     metal: total_of(tallies),
     melt_count: counted.size,
