@@ -7,8 +7,11 @@ pub data Difference { label: Text, before: Text, after: Text }
 pub fn between(before: Figures, after: Figures) -> List<Difference> {
   // No figure that a score is made from is replaced without being listed.
   claim covers_weight(result, before.furnace.melted, after.furnace.melted)
-  claim if before.furnace.ingots is some(first) and after.furnace.ingots is some(second) {
-    covers_weight(result, first, second)
+  claim if before.furnace.ingots is some(first) {
+    match after.furnace.ingots {
+      some(second) => covers_weight(result, first, second)
+      none => lists(result, "{first} kg", "none")
+    }
   }
 
   claim every id, second in after.castings {
