@@ -2,7 +2,7 @@
 import test_tabs { css }
 import server/scenarios { anonymous, becomes_true }
 import ./account { joined }
-import ./foundry { failed, open_foundry, shows, sound, table_rows, weigh }
+import ./foundry { failed, open_foundry, repaired, shows, sound, table_rows, weigh }
 import ./main { play }
 import ./term { play_term }
 
@@ -23,6 +23,18 @@ test "the board ranks crews after inspection, and a tie shares its rank" {
     expect tab.attribute(css(".metal-bar .fate-failed"), "aria-label") == "Failed, 5.00 kg"
     expect tab.attribute(css(".metal-bar .fate-failed"), "x") == "16.00"
     expect tab.attribute(css(".metal-bar .fate-failed"), "width") == "5.00"
+  })
+}
+
+// Of 30 kg each, Tongs keeps 14.96 kg after its repairs, and Embers 14.95 kg.
+test "rounding doesn't put the worse crew ahead" {
+  play(() => {
+    shop = open_foundry()
+    heron = weigh(shop.ann, shop.melt(shop.tongs, 30, 0), "Heron", 15.01, 5)
+    bell = weigh(shop.lee, shop.melt(shop.embers, 30, 0), "Bell", 14.99, 5)
+    shop.inspect(shop.tess, 1, heron, repaired(5))
+    shop.inspect(shop.tess, 2, bell, repaired(4))
+    expect shop.ann.open_tab("/").texts(css(".after li")) == ["49.9 Tongs", "49.8 Embers"]
   })
 }
 
