@@ -53,6 +53,18 @@ pub fn score_of(metal: Tally) -> Score? {
   }
 }
 
+// The sculpture that's left once each hour of repair has forfeited 0.6 kg, in units of 10 g.
+spec fn kept(metal: Tally) -> Int { metal.sculpture().units - metal.repair_minutes }
+
+// Whatever the sizes of two pours, rounding never puts the worse one ahead.
+pub proof fn rounding_swaps_nobody(better: Tally, worse: Tally) {
+  require better.is_possible() and worse.is_possible()
+  require kept(better) * worse.poured().units >= kept(worse) * better.poured().units
+  claim if score_of(better) is some(ahead) and score_of(worse) is some(behind) {
+    behind.points() <= ahead.points()
+  }
+}
+
 // Of two equal pours, the one with less sound sculpture or longer repairs never scores higher.
 pub proof fn worse_work_never_wins(better: Tally, worse: Tally) {
   require better.poured() == worse.poured()
