@@ -11,7 +11,7 @@ That needs Node 22.15 or later. Open http://127.0.0.1:8081 and sign in with thos
     poured = melt − ingots
     score  = 100 × (sound sculpture − 0.6 kg for each hour of repair) / poured
 
-So an hour of repair on a 20 kg pour costs three points. A casting counts as sound if it passes, with or without repair, and also until it's inspected. Time spent on one that fails is charged too. A crew is scored on all of its melts together. The share and the penalty are each rounded to a tenth, a score can go below zero, and crews that tie share a rank. NOTES.md has the other rules.
+So an hour of repair on a 20 kg pour costs three points. A casting counts as sound if it passes, with or without repair, and also until it's inspected. Time spent on one that fails is charged too. A crew is scored on all of its melts together. A score is rounded to a tenth, and so is the share, and the penalty that's shown is their difference. A score can go below zero, and crews that tie share a rank. NOTES.md has the other rules.
 
 ## What's proved
 
@@ -30,6 +30,7 @@ Of every change that the server can make (src/state.stet and src/melt_rules.stet
 Of the scores (share/tally.stet, share/score.stet and src/ranking.stet):
 - Each layer of a melt's cutaway has the right weight, and none is negative. Only a casting that an inspector has passed is tallied as passed, and the remainder is loss. What the crew enters makes no difference to how much of that melt was poured.
 - A score follows the formula above, with its rounding and its 0.6 kg an hour. It's never above its pour-day figure, or above 100.
+- Rounding can tie two pours, but never puts the worse one ahead, whatever their sizes.
 - Of two equal pours, the one with less sculpture and more repair never scores higher. It scores lower if either difference is worth a tenth of a point.
 - A crew's total has every layer and every repair of each of its melts that has a casting or is settled. So pouring a piece again erases no failure. The total is provisional just when one of the melts is unsettled.
 

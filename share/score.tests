@@ -1,4 +1,5 @@
 expect percent(1, 3) == 33.3 and percent(2, 3) == 66.7 and percent(0.01, 20) == 0.1
+expect percent(-1, 3) == -33.3 and percent(-2, 3) == -66.7 and percent(-0.01, 20) == 0
 expect score_of(Tally { ingots: 20 }) is none
 
 test "an hour of repair on a 20 kg pour costs three points, and ingots cost nothing" {

@@ -298,10 +298,10 @@ fn Term.line_for(self, crew: Int) -> Line? {
   if poured == 0 { return none }
 
   // Weights are in units of 10 g, which is what a minute of repair forfeits.
-  tenths = per_thousand(sculpture.units, poured.units) - per_thousand(minutes, poured.units)
+  tenths = per_thousand(sculpture.units - minutes, poured.units)
   Line { crew_id: @crew_id(crew), tenths, is_provisional }
 }
 
 fn per_thousand(part: Int, whole: Int) -> Int {
-  (F64(part * 1_000) / F64(whole)).round().to_int() else never
+  (F64(part * 1_000) / F64(whole) + 0.5).floor().to_int() else never
 }

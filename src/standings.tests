@@ -15,7 +15,7 @@ test "the board ranks crews after inspection, and a tie shares its rank" {
       "1 | Lost Wax Legion 25.00 kg in 1 melt |  | 64.0% | 0 min | 64.0 | Settled",
       "1 | Slag Queens 20.00 kg in 1 melt |  | 67.0% | 1 h | 64.0 | Provisional",
       "3 | Patina Club 16.00 kg in 1 melt |  | 57.5% | 0 min | 57.5 | Provisional",
-      "4 | Thin Gates 28.00 kg in 2 melts · Your crew |  | 57.1% | 8 h 20 min | 39.2 | Provisional",
+      "4 | Thin Gates 28.00 kg in 2 melts · Your crew |  | 57.1% | 8 h 20 min | 39.3 | Provisional",
     ]
     expect tab.is_visible("Yet to score: Night Shift")
     expect tab.attribute(css(".rank .danger"), "aria-label") == "Down 3 since pour day"
@@ -86,7 +86,7 @@ test "a crew's score opens into its cutaway, its melts and its flaws" {
   play(() => {
     tab = play_term().lee.open_tab("/")
     tab.click("Thin Gates")
-    expect tab.is_visible("Rank 4 in the standings") and tab.texts(css(".points")) == ["39.2"]
+    expect tab.is_visible("Rank 4 in the standings") and tab.texts(css(".points")) == ["39.3"]
     expect tab.is_visible("Provisional") and tab.texts(css(".member")) == ["ann"]
     expect tab.texts(css(".dimension text")) == ["38.00 kg melted", "28.00 kg poured"]
     expect tab.texts(css(".key strong"))
@@ -117,7 +117,7 @@ test "the board shows who sank after inspection, the foundry's totals and its co
     expect tab.texts(css(".before li"))
       == ["Thin Gates 75.0", "Slag Queens 67.0", "Lost Wax Legion 64.0", "Patina Club 57.5"]
     expect tab.texts(css(".after li"))
-      == ["64.0 Lost Wax Legion", "64.0 Slag Queens", "57.5 Patina Club", "39.2 Thin Gates"]
+      == ["64.0 Lost Wax Legion", "64.0 Slag Queens", "57.5 Patina Club", "39.3 Thin Gates"]
     expect tab.attribute(css(".sank"), "d") == "M0 0 C5 0 5 3 10 3"
     expect tab.texts(css(".stats dd")) == ["89.00 kg", "49.60 kg", "5.00 kg", "9 h 20 min"]
     expect tab.texts(css(".flaws .cost"))[0] == "in 2 castings · 9 h of repair"

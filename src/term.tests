@@ -4,7 +4,7 @@
 //     Lost Wax Legion  25 kg   16 kg      none      64.0    0.0     64.0   64.0
 //     Slag Queens      20 kg   13.4 kg    60 min    67.0    3.0     64.0   67.0
 //     Patina Club      16 kg   9.2 kg     none      57.5    0.0     57.5   57.5
-//     Thin Gates       28 kg   16 kg      500 min   57.1   17.9     39.2   75.0
+//     Thin Gates       28 kg   16 kg      500 min   57.1   17.8     39.3   75.0
 //     Night Shift      nothing
 import server/scenarios { TestClient }
 import ../share/figures { Finding }
