@@ -1,0 +1,37 @@
+// A melt is saved and sent whole, so nobody may make one grow without end.
+import calls { Edit }
+import server/scenarios
+import ../share/figures { Weighing }
+import ./castings
+import ./foundry { failed, open_foundry, weigh }
+import ./main { play }
+
+with scenarios
+
+test "a crew can't bury a melt in castings that weigh nothing" {
+  set_time_limit(120s)
+  play(() => {
+    shop = open_foundry()
+    _ = weigh(shop.ann, shop.melt(shop.tongs, 30, 0), "Heron", 30, 0)
+    for _ in 1..200 { _ = weigh(shop.ann, 1, "Dust", 0, 0) }
+    expect weigh(shop.ann, 1, "Dust", 0, 0) fails e and e.message.contains("200 castings")
+  })
+}
+
+test "someone who floods a logbook is stopped, and the melt can still be settled" {
+  set_time_limit(120s)
+  play(() => {
+    shop = open_foundry()
+    id = weigh(shop.ann, shop.melt(shop.tongs, 30, 0), "Try 1", 10, 4)
+    for attempt in 2..=1_001 {
+      was = Weighing { piece: "Try {attempt - 1}", weight: 10, sprues: 4 }
+      change = Edit.of(was, Weighing { ..was, piece: "Try {attempt}" })
+      reply = shop.ann.post_call(Server.castings.reweigh(1, id, change, none))
+      expect reply.status() == if attempt <= 1_000 { 200 } else { 403 }
+    }
+
+    shop.inspect(shop.ivy, 1, id, failed)
+    shop.sign_off(shop.ivy, 1)
+    _ = weigh(shop.ann, shop.melt(shop.tongs, 30, 0), "Heron", 10, 4)
+  })
+}
