@@ -82,6 +82,14 @@ pub fn corrections_stay(before: Melt, after: Melt, author: Author) -> Bool {
   after.corrections == before.corrections or is_correction(before, after, author)
 }
 
+// A melt that an earlier release let past these limits can still be worked on.
+pub fn stays_small(before: Melt, after: Melt, author: Author) -> Bool {
+  has_room = author.role is :technician
+    or before.log.count(entry => entry.author_id == author.id) < 1_000
+  after.figures.castings.size <= max(before.figures.castings.size, 200)
+    and (after.log.size == before.log.size or has_room)
+}
+
 // ## The logbook
 
 pub fn opens_its_logbook(saved: Melt, author: Author) -> Bool {

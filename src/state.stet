@@ -183,6 +183,12 @@ pub State is saved_state.Stored {
       all_edits(before, after, tx, melt_rules.logbook_is_true),
     )
     proved require kept_deeds
+
+    kept_size = tx.keeps_rule(
+      "nobody but the technician can make a melt grow without end",
+      all_edits(before, after, tx, melt_rules.stays_small),
+    )
+    proved require kept_size
   }
 
   // A release also tests these on the rows that it starts with.

@@ -324,3 +324,26 @@ test "a logbook leaves out no change, and makes up no inspection or sign-off" {
   expect broken_by_edit("ivy", :inspector, deed: deed, fail_fresh) == rule
   expect broken_by_edit("ivy", :inspector, deed: deed, settle) == rule
 }
+
+test "a melt that's over its limits can be worked on, but not made to grow" {
+  rule = "nobody but the technician can make a melt grow without end"
+  var before = sample_state()
+  _ = before.melts.update(1, saved => {
+    saved.figures.furnace.melted = 300
+    for i in 0..199 { put(edit saved, "{i}", 0) }
+    for _ in 1..1_000 { saved.log.push(entry("lee", :changed_furnace)) }
+  })
+
+  (user_id, role, deed, broken) = each(
+    ("ann", Role.student, Deed.weighed("Heron"), rule),
+    ("lee", Role.furnace_lead, Deed.changed_furnace, rule),
+    ("lee", Role.technician, Deed.changed_furnace, ""),
+    ("bo", Role.furnace_lead, Deed.changed_furnace, ""),
+  )
+  expect broken == broken_from(before, user_id, role, current => {
+    _ = current.melts.update(1, saved => {
+      saved.log.push(entry(user_id, deed))
+      if deed is :weighed(_) { put(edit saved, "new", 0) } else { saved.figures.furnace.ingots = 6 }
+    })
+  })
+}
