@@ -38,5 +38,6 @@ The figures:
 - A failed casting is shown as poured again when a later melt of the same crew has a piece with the same name.
 - A failed or repaired casting needs at least one flaw named.
 - Weights are in kilograms, to 10 g, up to 1,000 kg. A casting's repairs are in whole minutes, up to 200 hours.
+- A melt has at most 200 castings, and each person but the technician can change it 1,000 times.
 - A melt can be dated any day that has begun somewhere in the world.
 - No two crews have the same name, whatever its capitals. A retired crew leaves the standings and gets no new melts, but keeps its record.

@@ -116,11 +116,22 @@ pub check Permit { pub readonly number: Int, pub readonly melt: Melt, pub readon
 
 pub fn permit(db: State, tx: Tx, number: Int, job: Job, reason: Reason? = none) -> Permit {
   saved = melt_to_read(db, number)
+  check_has_entries_left(writer(tx), saved)
   match permission(db, writer(tx), saved, job) {
     :refused(why) => fail calls.forbidden(why)
     :enter => Permit { number, melt: saved, reason: none }
     :correct if reason is none =>
       fail calls.invalid("Say why you're correcting this.", field: "reason")
     :correct => Permit { number, melt: saved, reason }
+  }
+}
+
+// This is for each person, so that one who floods a logbook can't shut out the inspector.
+const max_entries = 1_000
+
+fn check_has_entries_left(actor: Actor, saved: Melt) {
+  if actor.role is :technician { return }
+  if saved.log.count(entry => entry.author_id == actor.id) >= max_entries {
+    fail calls.forbidden("You've changed this melt too many times. Someone else has to take over.")
   }
 }

@@ -1,9 +1,11 @@
 // A melt is saved and sent whole, so nobody may make one grow without end.
-import calls { Edit }
+import calls { Edit, Seen }
 import server/scenarios
-import ../share/figures { Weighing }
+import ../share/figures { Casting, Finding, Weighing }
 import ./castings
 import ./foundry { failed, open_foundry, weigh }
+import ./inspections
+import ./ledger
 import ./main { play }
 
 with scenarios
@@ -33,5 +35,26 @@ test "someone who floods a logbook is stopped, and the melt can still be settled
     shop.inspect(shop.ivy, 1, id, failed)
     shop.sign_off(shop.ivy, 1)
     _ = weigh(shop.ann, shop.melt(shop.tongs, 30, 0), "Heron", 10, 4)
+  })
+}
+
+test "the largest melt can be inspected, signed off and corrected" {
+  set_time_limit(120s)
+  play(() => {
+    shop = open_foundry()
+    medal = Weighing { piece: "🏅".repeat(60), weight: 4, sprues: 1 }
+    finding = Finding { ..failed, note: "🔥".repeat(500) }
+    _ = shop.melt(shop.tongs, 1_000, 0)
+    ids = List.filled_by(200, _ => shop.ann.send(Server.castings.weigh(1, medal)))
+    seen = Seen.of(Casting { weighing: medal })
+    for id in ids {
+      shop.ivy.send(Server.inspections.inspect(1, id, seen, finding))
+    }
+
+    shop.sign_off(shop.ivy, 1)
+
+    lighter = Edit.of(medal, Weighing { ..medal, weight: 3 })
+    _ = shop.tess.send(Server.castings.reweigh(1, ids[0], lighter, "Misread"))
+    expect shop.ann.send(Server.ledger.sheet(1)).corrections.size == 1
   })
 }

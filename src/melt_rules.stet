@@ -84,8 +84,8 @@ pub fn corrections_stay(before: Melt, after: Melt, author: Author) -> Bool {
 
 // A melt that an earlier release let past these limits can still be worked on.
 pub fn stays_small(before: Melt, after: Melt, author: Author) -> Bool {
-  has_room = author.role is :technician
-    or before.log.count(entry => entry.author_id == author.id) < 1_000
+  has_room =
+    author.role is :technician or before.log.count(entry => entry.author_id == author.id) < 1_000
   after.figures.castings.size <= max(before.figures.castings.size, 200)
     and (after.log.size == before.log.size or has_room)
 }

@@ -54,12 +54,19 @@ export mutation discard(edit db: State, edit tx: Tx, number: Int, seen: Seen<Fig
   db.melts.remove(number)
 }
 
+// Each casting has to be inspected, and a sign-off sends them all back in one request.
+const max_castings = 200
+
 // Every change to a melt is saved through this, so each is held to the melt's weight and is logged,
 // and each correction keeps the old figures.
 pub fn save(edit db: State, tx: Tx, permit: Permit, take edited: Melt, deed: Deed) {
   check_balance(edited.figures)
   if edited.is_settled and not edited.figures.is_complete() {
     fail calls.invalid("A settled melt needs its ingots weighed, and every casting inspected.")
+  }
+
+  if edited.figures.castings.size > max(permit.melt.figures.castings.size, max_castings) {
+    fail calls.invalid("A melt can have {max_castings} castings. Weigh small pieces together.")
   }
 
   if permit.reason is some(reason) {
