@@ -34,6 +34,11 @@ pub fn is_discarded_by_outsider(saved: Melt, author: Author) -> Bool {
   author.role is :technician or is_outsider(saved, author)
 }
 
+// A crew could also ask another crew's lead. `logbook_is_true` has every removal logged.
+pub fn hides_no_casting(discarded: Melt, role: Role) -> Bool {
+  role is :technician or discarded.log.all(entry => entry.deed is not :removed(_))
+}
+
 fn is_outsider(saved: Melt, author: Author) -> Bool {
   not author.is_member and not saved.hand_ids.has(author.id)
 }
@@ -118,7 +123,10 @@ pub fn logbook_is_true(before: Melt, after: Melt, author: Author) -> Bool {
 
   is_made_up = entry.deed is :inspected(_) | :reinspected(_)
     and not after.figures.castings.any((id, _) => inspection_of(before, after, id) == entry.deed)
-  (entry.deed is :signed_off) == is_signed_off and findings_are_logged and not is_made_up
+  removals_are_logged = before.figures.castings.all(
+    (id, was) => after.figures.castings.has(id) or entry.deed == :removed(was.weighing.piece)
+  )
+  (entry.deed is :signed_off) == is_signed_off and findings_are_logged and removals_are_logged and not is_made_up
 }
 
 // What a change did to one casting's finding, if anything.

@@ -97,6 +97,15 @@ pub State is saved_state.Stored {
     kept_discards = tx.keeps_rule("a lead never discards their own crew's melt", goes_by_outsider)
     proved require kept_discards
 
+    goes_unweighed = melts.all_changes(before.melts, (_, was, now) => {
+      (some(saved), none) = (was, now) else return true
+      melt_rules.hides_no_casting(saved, roles.with_rank(tx.role))
+    })
+
+    kept_pours =
+      tx.keeps_rule("only the technician discards a melt that has had a casting", goes_unweighed)
+    proved require kept_pours
+
     numbers_are_fresh = last_melt_number >= before.last_melt_number
       and melts.all_changes(
         before.melts,

@@ -157,6 +157,23 @@ test "a lead never discards their own crew's melt" {
     == "a lead never discards their own crew's melt"
 }
 
+test "only the technician discards a melt that has had a casting, whose removal is always logged" {
+  var before = sample_state(), emptied = blank_melt("lee")
+  emptied.log.extend([entry("ann", :weighed("Heron")), entry("ann", :removed("Heron"))])
+  before.melts.put(1, emptied)
+  expect broken_from(before, "tess", :technician, current => current.melts.remove(1)) == ""
+  expect broken_from(before, "lee", :furnace_lead, current => current.melts.remove(1))
+    == "only the technician discards a melt that has had a casting"
+
+  deed = each(Deed.removed("Heron"), Deed.removed("Hare"), Deed.reweighed("Heron"))
+  expect broken_by_edit("ann", :student, deed: deed, saved => drop_casting(edit saved, "fresh"))
+    == if deed == :removed("Heron") {
+      ""
+    } else {
+      "a logbook has every change, and says who inspected and signed off"
+    }
+}
+
 test "a retired crew gets no new melts" {
   var before = sample_state()
   _ = before.crews.update("tongs", crew => { crew.is_retired = true })
