@@ -34,7 +34,7 @@ The figures:
 - Until a melt is signed off, the furnace lead can change its figures and an inspector can change a finding. The crew can change or remove a casting until it's inspected.
 - The technician can also correct an inspected casting's weights before the sign-off, and add a casting that was missed after it. One that was entered twice is corrected to 0 kg.
 - A technician who is on a crew can correct its weights, but not its findings.
-- A melt with no castings that isn't signed off can be discarded, by the technician or by a furnace lead from outside its crew. Its logbook goes with it.
+- A melt with no castings that isn't signed off can be discarded, by the technician or by a furnace lead from outside its crew. Once a casting has been removed from it, only the technician can. Its logbook goes with it.
 - A failed casting is shown as poured again when a later melt of the same crew has a piece with the same name.
 - A failed or repaired casting needs at least one flaw named.
 - Weights are in kilograms, to 10 g, up to 1,000 kg. A casting's repairs are in whole minutes, up to 200 hours.

@@ -26,7 +26,7 @@ Of every change that the server can make (src/state.stet and src/melt_rules.stet
 - A melt's logbook is only added to, in the writer's own name and at the true time. Every change of figures gets an entry. The entries for findings and sign-offs are just those that happened, except that a missed casting's finding is recorded by its correction.
 - A melt never changes crew, its number is never used again, and a retired crew gets no new ones.
 - No melt grows past 200 castings, and nobody but the technician adds more than 1,000 entries to its logbook.
-- Only an unsettled melt with no castings is ever discarded, and never by a furnace lead from its crew.
+- Only an unsettled melt with no castings is ever discarded, and never by a furnace lead from its crew. Every removal of a casting is logged, and after one only the technician can discard the melt.
 
 Of the scores (share/tally.stet, share/score.stet and src/ranking.stet):
 - Each layer of a melt's cutaway has the right weight, and none is negative. Only a casting that an inspector has passed is tallied as passed, and the remainder is loss. What the crew enters makes no difference to how much of that melt was poured.

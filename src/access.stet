@@ -40,12 +40,17 @@ pub fn check_records_melts(tx: Tx) {
 pub type Job =
   | furnace
   | discard
+  | discard_emptied
   | weigh
   | reweigh_inspected
   | inspect
   | reinspect
   | sign_off
   | add_missed
+
+pub fn discarding(saved: Melt) -> Job {
+  if saved.log.any(entry => entry.deed is :removed(_)) { :discard_emptied } else { :discard }
+}
 
 // Someone who may only `correct` has to give a reason, and the old figures are kept.
 pub type Permission = enter | correct | refused(Text)
@@ -58,6 +63,7 @@ const only_crew = "Only this crew can enter its weights."
 const only_inspector = "Only an inspector or the technician can inspect."
 const own_crew = "That has to be done by someone from outside your crew."
 const inspected = "That casting has been inspected, so only the technician can correct it."
+const emptied = "A casting has been removed from this melt, so only the technician can discard it."
 const settled = "This melt is settled. It can only be changed by the technician's correction."
 
 // The first row that matches wins.
@@ -65,6 +71,8 @@ table while_provisional(job: Job, role: Role, tie: Tie) -> Permission {
   :discard               | :furnace_lead                | :member or :former_member => :refused(own_crew)
   :furnace or :discard   | :furnace_lead or :technician | _                         => :enter
   :furnace or :discard   | _                            | _                         => :refused(only_lead)
+  :discard_emptied       | :technician                  | _                         => :enter
+  :discard_emptied       | _                            | _                         => :refused(emptied)
   :weigh                 | _                            | :member                   => :enter
   :weigh or :add_missed  | _                            | _                         => :refused(only_crew)
   :reweigh_inspected     | :technician                  | _                         => :correct

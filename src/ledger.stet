@@ -127,7 +127,7 @@ spec fn is_whole_record(db: State, shown: Sheet, saved: Melt) -> Bool {
 fn permissions(db: State, actor: Actor, saved: Melt) -> Permissions {
   Permissions {
     furnace: access.permission(db, actor, saved, :furnace),
-    discard: access.permission(db, actor, saved, :discard),
+    discard: access.permission(db, actor, saved, access.discarding(saved)),
     weigh: access.permission(db, actor, saved, :weigh),
     reweigh_inspected: access.permission(db, actor, saved, :reweigh_inspected),
     inspect: access.permission(db, actor, saved, :inspect),

@@ -95,6 +95,8 @@ test "a crew weighs a casting, is told when it can't fit, edits it and removes i
     tab.click("Remove Heron")
     tab.click("Remove it")
     expect tab.is_visible("Nothing has been weighed from this melt.")
+    expect not shop.lee.open_tab("/melts/1").is_visible("Discard melt")
+    expect shop.tess.open_tab("/melts/1").is_visible("Discard melt")
   })
 }
 

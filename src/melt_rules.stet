@@ -126,7 +126,10 @@ pub fn logbook_is_true(before: Melt, after: Melt, author: Author) -> Bool {
   removals_are_logged = before.figures.castings.all(
     (id, was) => after.figures.castings.has(id) or entry.deed == :removed(was.weighing.piece)
   )
-  (entry.deed is :signed_off) == is_signed_off and findings_are_logged and removals_are_logged and not is_made_up
+  (entry.deed is :signed_off) == is_signed_off
+    and findings_are_logged
+    and removals_are_logged
+    and not is_made_up
 }
 
 // What a change did to one casting's finding, if anything.

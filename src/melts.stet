@@ -45,7 +45,8 @@ export mutation update(
 
 // This is for a melt that was recorded twice, or under the wrong crew.
 export mutation discard(edit db: State, edit tx: Tx, number: Int, seen: Seen<Figures>) {
-  saved = access.permit(db, tx, number, :discard).melt
+  job = access.discarding(access.melt_to_read(db, number))
+  saved = access.permit(db, tx, number, job).melt
   if saved.figures.castings.size > 0 or not saved.corrections.is_empty() {
     fail calls.invalid("Castings have been weighed from this melt, so it has to stay.")
   }

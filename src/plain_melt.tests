@@ -23,6 +23,7 @@ pub data PlainMelt {
   figures: Figures,
   authors: List<Person>,
   old_figures: List<Figures> = [],
+  has_lost_a_casting: Bool = false,
   is_settled: Bool = false,
   is_discarded: Bool = false,
 }
@@ -74,8 +75,9 @@ fn PlainMelt.allows(self, who: Person, is_member: Bool, work: Work) -> Bool {
     :revise(piece, _) => may_inspect and @is_inspected(piece)
     :sign_off => may_inspect and is_open
     :add_missed(_) => may_inspect and @is_settled
-    :discard =>
-      is_open and @figures.castings.size == 0 and (who is :tess or (who is :lee and is_outsider))
+    :discard => is_open
+      and @figures.castings.size == 0
+      and (who is :tess or (who is :lee and is_outsider and not @has_lost_a_casting))
   }
 }
 
@@ -84,7 +86,10 @@ fn PlainMelt.do(edit self, work: Work) {
     :set_ingots(ingots) => @figures.furnace.ingots = ingots
     :weigh(casting) | :add_missed(casting) => @figures.castings[casting.weighing.piece] = casting
     :reweigh(piece, weight) => @figures.castings[piece].weighing.weight = weight
-    :remove(piece) => @figures.castings.retain((other, _) => other != piece)
+    :remove(piece) => {
+      @figures.castings.retain((other, _) => other != piece)
+      @has_lost_a_casting = true
+    }
     :inspect(piece, finding) | :revise(piece, finding) => @figures.castings[piece].finding = finding
     :sign_off => @is_settled = true
     :discard => @is_discarded = true
