@@ -148,6 +148,7 @@ test "the technician adds a casting that was missed" with test_tabs {
     save_with_reason(tab, "Found in the sand pit")
     expect tab.texts(css(".casting h3")) == ["Heron", "Hare"]
     expect tab.texts(css(".correction dd")).last() == "0.0 25.0"
+    expect tab.texts(css(".logbook span")).last() == "Technician inspected Hare"
   })
 }
 
