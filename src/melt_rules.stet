@@ -109,16 +109,14 @@ pub fn logbook_only_grows(before: Melt, after: Melt, author: Author) -> Bool {
   after.log[..count] == before.log and entry.author_id == author.id and entry.at == author.at
 }
 
-pub fn logbook_is_true(before: Melt, after: Melt, author: Author) -> Bool {
+pub fn logbook_is_true(before: Melt, after: Melt, _author: Author) -> Bool {
   is_signed_off = after.is_settled and not before.is_settled
   entry =
     after.log.get(before.log.size) else return after.figures == before.figures and not is_signed_off
 
-  // A missed casting comes with its finding, and then it's the correction that names the inspector.
   findings_are_logged = after.figures.castings.all((id, _) => {
     deed = inspection_of(before, after, id) else return true
     entry.deed == deed
-      or (not before.figures.castings.has(id) and is_correction(before, after, author))
   })
 
   is_made_up = entry.deed is :inspected(_) | :reinspected(_)
