@@ -32,7 +32,7 @@ The figures:
 - A crew's score is provisional while any of its melts is unsettled, even one that doesn't count yet.
 - Until its ingots are weighed, all of a melt counts as poured.
 - Until a melt is signed off, the furnace lead can change its figures and an inspector can change a finding. The crew can change or remove a casting until it's inspected.
-- The technician can also correct an inspected casting's weights before the sign-off, and add a casting that was missed after it. One that was entered twice is corrected to 0 kg.
+- The technician can also correct an inspected casting's weights before the sign-off, and add a casting that was missed after it. The logbook has that as an inspection, and the correction has its weights. A casting that was entered twice is corrected to 0 kg.
 - A technician who is on a crew can correct its weights, but not its findings.
 - A melt with no castings that isn't signed off can be discarded, by the technician or by a furnace lead from outside its crew. Once a casting has been removed from it, only the technician can. Its logbook goes with it.
 - A failed casting is shown as poured again when a later melt of the same crew has a piece with the same name.

@@ -23,7 +23,7 @@ Of every change that the server can make (src/state.stet and src/melt_rules.stet
 - A settled melt stays settled. It has its ingots weighed and every casting inspected, which each save also tests.
 - An inspected casting is never removed. Its weights, and all of a settled melt's figures, change only by a technician's correction.
 - A correction keeps the figures from just before it and just after it for good, with its true author and time. It drops no casting.
-- A melt's logbook is only added to, in the writer's own name and at the true time. Every change of figures gets an entry. The entries for findings and sign-offs are just those that happened, except that a missed casting's finding is recorded by its correction.
+- A melt's logbook is only added to, in the writer's own name and at the true time. Every change of figures gets an entry. The entries for findings and sign-offs are just those that happened.
 - A melt never changes crew, its number is never used again, and a retired crew gets no new ones.
 - No melt grows past 200 castings, and nobody but the technician adds more than 1,000 entries to its logbook.
 - Only an unsettled melt with no castings is ever discarded, and never by a furnace lead from its crew. Every removal of a casting is logged, and after one only the technician can discard the melt.
