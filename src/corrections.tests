@@ -16,9 +16,9 @@ const hare = MissedCasting {
 }
 
 // Settles melt 1, in which Tongs' heron failed, and returns that casting's id.
-fn settle_heron(shop: Foundry) -> Text {
+fn settle_heron(shop: Foundry, finding: Finding = failed) -> Text {
   id = foundry.weigh(shop.ann, shop.melt(shop.tongs, 30, 6), "Heron", 10, 4)
-  shop.inspect(shop.ivy, 1, id, failed)
+  shop.inspect(shop.ivy, 1, id, finding)
   shop.sign_off(shop.ivy, 1)
   id
 }
@@ -149,6 +149,18 @@ test "the technician adds a casting that was missed" with test_tabs {
     expect tab.texts(css(".casting h3")) == ["Heron", "Hare"]
     expect tab.texts(css(".correction dd")).last() == "0.0 25.0"
     expect tab.texts(css(".logbook span")).last() == "Technician inspected Hare"
+  })
+}
+
+test "ticking a flaw off and on again corrects nothing" with test_tabs {
+  play(() => {
+    shop = open_foundry()
+    _ = settle_heron(shop, Finding { ..failed, flaws: [:shrinkage, :misrun] })
+    tab = shop.tess.open_tab("/melts/1")
+    tab.click("Correct finding for Heron")
+    for _ in 0..2 { tab.click("Shrinkage") }
+    save_with_reason(tab, "Looked again")
+    expect tab.texts(css(".correction dd")) == [] and not tab.is_visible("Save")
   })
 }
 
