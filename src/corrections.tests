@@ -1,6 +1,10 @@
 import calls { Edit }
+import random
+import sim
 import test_tabs { BrowserTab, css }
 import server/scenarios { kill, start }
+import ../share/differences
+import ../share/figures { Flaw }
 import ./foundry { Foundry, failed, furnace, open_foundry, sound }
 import ./ledger
 import ./main { play }
@@ -161,6 +165,32 @@ test "ticking a flaw off and on again corrects nothing" with test_tabs {
     for _ in 0..2 { tab.click("Shrinkage") }
     save_with_reason(tab, "Looked again")
     expect tab.texts(css(".correction dd")) == [] and not tab.is_visible("Save")
+  })
+}
+
+test "a finding's correction lists just what differs, in whatever order its flaws are ticked" (
+  seed: sim.Seed,
+) {
+  play(() => {
+    shop = open_foundry()
+    id = settle_heron(shop)
+    var rng = random.new(seed), expected = List<List<Text>>()
+    for _ in 0..12 {
+      was = copy (shop.casting(1, id).finding else never)
+      var flaws: List<Flaw> = [:shrinkage, :porosity, :misrun]
+      rng.shuffle(edit flaws)
+      flaws.truncate(1 + rng.below(3))
+      now = Finding { ..was, flaws, repair_minutes: rng.below(2) }
+      _ = shop.tess.send(Server.inspections.revise(1, id, Edit.of(was, now), "Looked again"))
+
+      var labels = List<Text>()
+      if Flaw.all.any(it => was.flaws.has(it) != now.flaws.has(it)) { labels.push("Heron, flaws") }
+      if was.repair_minutes != now.repair_minutes { labels.push("Heron, repairs") }
+      if not labels.is_empty() { expected.push(labels) }
+    }
+
+    expect expected == shop.ann.send(Server.ledger.sheet(1)).corrections
+      .map(made => differences.between(made.before, made.after).map(it => copy it.label))
   })
 }
 
