@@ -42,10 +42,13 @@ export mutation revise(
   var edited = copy permit.melt
   casting = access.casting(db, number, id)
   earlier = casting.finding else fail calls.invalid("That casting hasn't been inspected yet.")
-  finding = change.over(earlier)
+  var finding = change.over(earlier)
+  check_flaws(finding)
+
+  // The form lists flaws in the order that they were ticked, which means nothing.
+  if Set.of(finding.flaws) == Set.of(earlier.flaws) { finding.flaws = earlier.flaws }
   if finding == earlier { return finding }
 
-  check_flaws(finding)
   edited.figures.castings[id] = Casting { ..casting, finding }
   melts.save(edit db, tx, permit, edited, :reinspected(casting.weighing.piece))
   finding
