@@ -36,9 +36,9 @@ Of the scores (share/tally.stet, share/score.stet and src/ranking.stet):
 - A crew's total has every layer and every repair of each of its melts that has a casting or is settled. So pouring a piece again erases no failure. The total is provisional just when one of the melts is unsettled.
 
 Of what the page is given (src/standings.stet, src/ledger.stet, share/differences.stet and site/src/old_figures.stet):
-- The board has just the crews that haven't retired and whose totals have some poured bronze. Each is scored on all of its saved melts and no others, and its own screen gets the same total.
+- The board has just the crews that haven't retired and whose totals have some poured bronze, once each. Each is scored on all of its saved melts and no others, and its own screen gets the same total.
 - The best score comes first. A rank is one more than the number of places with a higher score, and likewise for pour day.
-- Anyone who is signed in and asks for a melt gets its figures, its whole logbook and all of its corrections.
+- Anyone who is signed in and asks for a melt gets its figures, its whole logbook and all of its corrections, with their authors and times.
 - The list of what a correction changed has the old and new value of each weight, verdict and repair time that it replaced. The helper that finds a figure's struck-out values misses none.
 
 The proofs trust Stet's store, and its sign-in to say who is calling. They stop at the values that the page is given, and say nothing of a call that panics. Rows that another release saved are only checked at a start, for their weights, their numbers and that settled melts are complete.
@@ -46,7 +46,7 @@ The proofs trust Stet's store, and its sign-in to say who is calling. They stop 
 ## What's only tested
 
 - That each person can do what they should, that what's saved is what they sent, and what they're told when they can't. src/model.tests compares the server with a plain model over generated terms.
-- That no crew is on the board twice, and the order of tied crews. Also the rank on a crew's screen, the tables of melts, the counts of flaws, the reminders and the links to a repour.
+- The order of tied crews, the rank on a crew's screen, the tables of melts, the counts of flaws, the reminders and the links to a repour.
 - That a failure or a repair names a flaw, that a melt isn't dated ahead, and that crews' names differ.
 - Everything that the page draws, including the cutaway's shapes and the struck-out figures, and what the logbook says of weighings and of the furnace.
 - That a visitor sees nothing, and that only the technician gives out roles and sees email addresses. No table is private, since everyone who is signed in may read them all.

@@ -110,12 +110,15 @@ spec fn is_whole_record(db: State, shown: Sheet, saved: Melt) -> Bool {
       identical(sent.before, kept.old_figures)
         and identical(sent.after, kept.new_figures)
         and sent.reason == kept.reason
+        and sent.at == kept.at
         and sent.author == (db.names.row(kept.author_id) else "")
     }
 
   log_shown = shown.log.size == saved.log.size and every i in 0..saved.log.size {
     (kept, sent) = (saved.log[i], shown.log[i])
-    sent.deed == kept.deed and sent.author == (db.names.row(kept.author_id) else "")
+    sent.deed == kept.deed
+      and sent.at == kept.at
+      and sent.author == (db.names.row(kept.author_id) else "")
   }
 
   identical(shown.figures, saved.figures)

@@ -1,4 +1,5 @@
 // The board, which is worked out afresh from the melts each time.
+import unicode
 import server/backend { User }
 import ../share/score { Points, Score, score_of }
 import ./access
@@ -33,12 +34,20 @@ export query board(user: User, db: State) -> Board {
 fn board_for(db: State, user_id: Str) -> Board {
   claim is_fair(db, result.places)
 
+  // Unlike the index of names, the table's keys show the prover that each crew comes just once.
+  by_id = db.crews.all().to_list()
+  prove every id: Text { by_id.count(row => row.0 == id) <= 1 }
+  by_name = by_id.sorted_by(((_, crew)) => unicode.name_key(crew.name))
+
   var found = Board {}
-  by_name = db.crews.all_by(it => it.name).to_list()
   for done, (crew_id, crew) in by_name {
     invariant every place in found.places { is_earned(db, place) }
     invariant every (id, _) in by_name[..done] {
       if is_due_a_place(db, id) { found.places.count(place => place.crew_id == id) >= 1 }
+    }
+
+    invariant every id: Text {
+      found.places.count(place => place.crew_id == id) <= by_name[..done].count(row => row.0 == id)
     }
 
     if crew.is_retired { continue }
@@ -150,7 +159,7 @@ export query crew_report(user: User, db: State, id: Text) -> CrewReport {
 
 spec fn is_fair(db: State, places: [Place]) -> Bool {
   has_every_crew = every id: Text {
-    if is_due_a_place(db, id) { places.count(place => place.crew_id == id) >= 1 }
+    if is_due_a_place(db, id) { places.count(place => place.crew_id == id) == 1 }
   }
 
   has_every_crew and is_ranked(places) and every place in places { is_earned(db, place) }
