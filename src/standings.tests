@@ -26,6 +26,16 @@ test "the board ranks crews after inspection, and a tie shares its rank" {
   })
 }
 
+test "tied crews are listed by name, whichever was made first" {
+  play(() => {
+    shop = open_foundry()
+    shop.change_crew(shop.embers, crew => { crew.name = "embers" })
+    _ = weigh(shop.ann, shop.melt(shop.tongs, 30, 0), "Heron", 15, 5)
+    _ = weigh(shop.lee, shop.melt(shop.embers, 20, 0), "Bell", 10, 5)
+    expect shop.ann.open_tab("/").texts(css(".after li")) == ["50.0 embers", "50.0 Tongs"]
+  })
+}
+
 // Of 30 kg each, Tongs keeps 14.96 kg after its repairs, and Embers 14.95 kg.
 test "rounding doesn't put the worse crew ahead" {
   play(() => {
