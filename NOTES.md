@@ -1,11 +1,16 @@
 # Notes
 
 ## Open questions
+The first four let a crew tilt its own score, so they need the owner's answer before a release.
+- **May a furnace lead record and change their own crew's melt?** We allow it, since a small class may have one lead. But until the sign-off they can shrink the melt to hide its loss: changing 30 kg to 10 takes a score of 30 to 90. The inspector sees the new figures and that they changed, but not the old ones. We could keep the old figures in view, or leave such changes to an outsider.
+- **May a crew leave out a casting that took long repairs?** It can today, by not weighing it or by removing it before inspection. Its metal counts as loss, but its repairs go uncharged unless the technician adds it after the sign-off. We could let an inspector add one, or have removals approved.
+- **Should a discarded melt leave a trace?** It leaves only a gap in the numbers. So a failed pour that was never weighed vanishes if another crew's lead agrees to discard it. We could keep it in the book as void, or leave all discards to the technician.
+- **Is someone an outsider if they left the crew before its melt was recorded?** We say yes, even if they were on it on pour day, since a crew's past members aren't kept. So is someone who joined later, weighed nothing and left. We could bar everyone who has ever been on the crew.
 - **Can two crews share a melt?** We assume not. If they share a crucible, the furnace lead records each crew's part as a melt of its own.
-- **Is lost metal "poured"?** We say yes: poured bronze is the melt less its ingots. A crew then gains nothing by leaving sprues or a failed casting off the scale.
+- **Is lost metal "poured"?** We say yes: poured bronze is the melt less its ingots. Once a melt counts, leaving sprues or a failed casting off the scale doesn't raise its share.
 - **Who may inspect?** The brief says "someone outside that crew". We also ask that they are an inspector or a technician.
-- **May a furnace lead record their own crew's melt?** We allow it, since a small class may have one lead. The inspector sees those figures when signing off.
 - **May anyone join?** Anyone who confirms an email address can, and then sees the board. They can change nothing until the technician gives them a crew or a role.
+- **May two people have the same name?** They may, even "Technician", and a name can't be changed once its owner has joined. A logbook shows only names. We could refuse a name that's taken, or let the technician change one.
 
 ## Rules that always hold
 Who may see and do what:

@@ -11,7 +11,7 @@ That needs Node 22.15 or later. Open http://127.0.0.1:8081 and sign in with thos
     poured = melt − ingots
     score  = 100 × (sound sculpture − 0.6 kg for each hour of repair) / poured
 
-So an hour of repair on a 20 kg pour costs three points. A casting counts as sound if it passes, with or without repair, and also until it's inspected. Time spent on one that fails is charged too. A crew is scored on all of its melts together. A score is rounded to a tenth, and so is the share, and the penalty that's shown is their difference. A score can go below zero, and crews that tie share a rank. NOTES.md has the other rules.
+So an hour of repair on a 20 kg pour costs three points. A casting counts as sound if it passes, with or without repair, and also until it's inspected. Time spent on one that fails is charged too. A crew is scored on all of its melts together. A score is rounded to a tenth, and so is the share, and the penalty that's shown is their difference. A score can go below zero, and crews that tie share a rank. NOTES.md has the other rules, and the questions that are open.
 
 ## What's proved
 
@@ -29,7 +29,7 @@ Of every change that the server can make (src/state.stet and src/melt_rules.stet
 - Only an unsettled melt with no castings is ever discarded, and never by a furnace lead from its crew. Every removal of a casting is logged, and after one only the technician can discard the melt.
 
 Of the scores (share/tally.stet, share/score.stet and src/ranking.stet):
-- Each layer of a melt's cutaway has the right weight, and none is negative. Only a casting that an inspector has passed is tallied as passed, and the remainder is loss. What the crew enters makes no difference to how much of that melt was poured.
+- Each layer of a melt's cutaway has the right weight, and none is negative. Only a casting that an inspector has passed is tallied as passed, and the remainder is loss. The weights of castings and sprues make no difference to how much of that melt was poured.
 - A score follows the formula above, with its rounding and its 0.6 kg an hour. It's never above its pour-day figure, or above 100.
 - Rounding can tie two pours, but never puts the worse one ahead, whatever their sizes.
 - Of two equal pours, the one with less sculpture and more repair never scores higher. It scores lower if either difference is worth a tenth of a point.
@@ -48,7 +48,7 @@ The proofs trust Stet's store, and its sign-in to say who is calling. They stop 
 - That each person can do what they should, that what's saved is what they sent, and what they're told when they can't. src/model.tests compares the server with a plain model over generated terms.
 - The order of tied crews, the rank on a crew's screen, the tables of melts, the counts of flaws, the reminders and the links to a repour.
 - That a failure or a repair names a flaw, that a melt isn't dated ahead, and that crews' names differ.
-- Everything that the page draws, including the cutaway's shapes and the struck-out figures, and what the logbook says of weighings and of the furnace.
+- Everything that the page draws, including the cutaway's shapes and the struck-out figures with their labels, and what the logbook says of weighings and of the furnace.
 - That a visitor sees nothing, and that only the technician gives out roles and sees email addresses. No table is private, since everyone who is signed in may read them all.
 - Screens that are out of date, people acting at once, lost replies and restarts.
 

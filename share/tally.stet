@@ -97,7 +97,7 @@ pub fn tally_of(entered: Figures) -> Tally {
   // Every saved melt is balanced, so no layer of its cutaway is negative, not even the loss.
   claim if entered.is_balanced() { result.is_possible() }
 
-  // Nothing that a crew enters, or leaves out, changes how much it's held to have poured.
+  // No casting that a crew weighs, or leaves out, changes how much it has poured.
   claim result.poured() == entered.furnace.melted - (entered.furnace.ingots else 0)
 
   // No metal is shown as passed unless an inspector has passed it.
