@@ -151,6 +151,21 @@ test "the cutaway and the score show where every kilogram of a melt went" {
   })
 }
 
+test "the layers that are shown are numbered from 1, without gaps" {
+  play(() => {
+    shop = open_foundry()
+    torso = foundry.weigh(shop.ann, shop.melt(shop.tongs, 26, 6), "Torso", 11, 1.8)
+    shop.inspect(shop.ivy, 1, torso, foundry.repaired(60))
+    shop.inspect(shop.ivy, 1, foundry.weigh(shop.ann, 1, "Mask", 5, 1.2), foundry.failed)
+
+    tab = shop.ann.open_tab("/melts/1")
+    expect tab.texts(css(".key .name"))
+      == ["Ingots", "Loss", "Sprues", "Failed", "Sound after repair"]
+    expect tab.texts(css(".key .part")) == ["1", "2", "3", "4", "5"]
+    expect tab.texts(css(".balloon text")) == ["5", "4", "3", "2", "1"]  // from the bottom
+  })
+}
+
 test "a melt that all went into ingots has no score" {
   play(() => {
     shop = open_foundry()

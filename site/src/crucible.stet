@@ -13,7 +13,8 @@ const balloon_gap = 28.0
 // A horizontal line across the metal.
 pub data Level { y: F64, radius: F64 }
 
-pub data Layer { key fate: Fate, bottom: Level, top: Level, balloon_y: F64 }
+// `number` is in the layer's balloon and in the key, and counts from the top.
+pub data Layer { key fate: Fate, number: Int, bottom: Level, top: Level, balloon_y: F64 }
 
 // Returns the level that `weight` fills the crucible to. It goes by area and not by height, or else
 // the same weight would look larger near the top.
@@ -27,11 +28,13 @@ pub fn level_of(weight: Kg, melted: Kg) -> Level {
 // Lists a layer for each fate that has any metal, from the bottom up.
 pub fn layers_of(metal: Tally) -> List<Layer> {
   var layers = List<Layer>(), filled = Kg(0)
-  for fate in Fate.all.filter(it => metal.weight(it) > 0) {
+  shown = Fate.all.filter(it => metal.weight(it) > 0)
+  for below, fate in shown {
+    number = shown.size - below
     bottom = level_of(filled, metal.melted())
     filled += metal.weight(fate)
     top = level_of(filled, metal.melted())
-    layers.push(Layer { fate, bottom, top, balloon_y: (bottom.y + top.y) / 2.0 })
+    layers.push(Layer { fate, number, bottom, top, balloon_y: (bottom.y + top.y) / 2.0 })
   }
 
   spread_balloons(edit layers)
@@ -56,6 +59,3 @@ fn spread_balloons(edit layers: List<Layer>) {
 pub fn Layer.middle(self) -> Level {
   Level { y: (@bottom.y + @top.y) / 2.0, radius: (@bottom.radius + @top.radius) / 2.0 }
 }
-
-// The number in a layer's balloon, which counts from the top and is the same in every drawing.
-pub fn part_number(fate: Fate) -> Int { Fate.all.size - Int(fate) }

@@ -22,6 +22,7 @@ test "each layer's area is its share of the melt, and no balloons overlap" (
     share = F64(metal.weight(layer.fate)) / F64(metal.melted())
     expect (area_of(layer) - share * (66.0 + 108.0) * 280.0).abs() < 0.001
     expect 90.0 <= layer.balloon_y <= 370.0
+    expect layer.number == 1 + layers.count(other => other.top.y < layer.top.y)
     if i > 0 {
       expect layer.bottom == layers[i - 1].top
       expect layers[i - 1].balloon_y - layer.balloon_y > 27.999

@@ -2,7 +2,7 @@
 import ../../share/figures { Kg }
 import ../../share/score { percent }
 import ../../share/tally { Fate, Tally }
-import ./crucible { Layer, floor_y, layers_of, level_of, part_number, surface_y }
+import ./crucible { Layer, floor_y, layers_of, level_of, surface_y }
 import ./wording { kg }
 
 pub view Cutaway(metal: Tally, caption: Str) {
@@ -34,6 +34,7 @@ pub view Cutaway(metal: Tally, caption: Str) {
     <ol class="key">
       for layer in @layers.reversed() {
         <KeyLine
+          number={layer.number}
           fate={layer.fate}
           metal={metal}
           on.pointerenter={@pointed_at = layer.fate}
@@ -105,7 +106,7 @@ view Balloon(layer: Layer) {
     <polyline class="thin" points="{x},{y} 140,{y} 160,{layer.balloon_y} 172,{layer.balloon_y}"/>
     <circle class="dot" cx={x} cy={y} r="2.2"/>
     <circle class="ring" cx="184" cy={layer.balloon_y} r="12"/>
-    <text x="184" y={layer.balloon_y}>"{part_number(layer.fate)}"</text>
+    <text x="184" y={layer.balloon_y}>"{layer.number}"</text>
   </g>
 }
 
@@ -119,11 +120,11 @@ view Dimension(x: Int, weight: Kg, top: F64, word: Str) {
   </g>
 }
 
-view KeyLine(fate: Fate, metal: Tally, ...li) {
+view KeyLine(number: Int, fate: Fate, metal: Tally, ...li) {
   live weight = metal.weight(fate)
 
   <li ...>
-    <span class="part">"{part_number(fate)}"</span>
+    <span class="part">"{number}"</span>
     <svg class="fate-{fate.name}" width="26" height="26" aria-hidden="true">
       <rect class="metal" width="26" height="26"/>
       <rect class="texture" width="26" height="26"/>
