@@ -1,6 +1,7 @@
 import test_tabs { css }
-import server/scenarios { TestClient, anonymous, checkpoint }
-import ./account { mailed_code, signed_in }
+import server/scenarios { TestClient, anonymous, checkpoint, kill, start }
+import ./account { joined, mailed_code, signed_in }
+import ./foundry { open_foundry }
 import ./main { play }
 import ./people
 import ./reset
@@ -61,5 +62,68 @@ test "a technician can disable another, even the first, but not themselves" with
     ann.send(Server.people.set_disabled(id_of(ann, "admin"), true))
     expect first.send(Server.people.list()) fails e and e.kind is :signed_out
     expect ann.send(Server.people.set_disabled(ann_id, true)) fails e and e.kind is :forbidden
+  })
+}
+
+test "the technician renames a student, on their crew and on their earlier entries"
+    with scenarios, test_tabs {
+  play(() => {
+    (shop, sam) = (open_foundry(), joined("Technician"))
+    shop.change_crew(shop.tongs, crew => crew.member_ids.push(id_of(shop.tess, "Technician")))
+    _ = foundry.weigh(sam, shop.melt(shop.tongs, 30, 6), "Heron", 10, 4)
+
+    office = shop.tess.open_tab("/people")
+    office.click("Change Technician@example.com")
+    office.click("Rename")
+    for unfit in [Text("  "), "x".repeat(101)] {
+      office.type("New name", unfit)
+      office.click("Save")
+      expect office.is_visible("Enter a name of up to 100 characters.")
+    }
+
+    office.type("New name", "Sam Ortiz")
+    office.click("Save")
+
+    tab = shop.ann.open_tab("/melts/1")
+    expect tab.texts(css(".logbook span")).last() == "Sam Ortiz weighed Heron"
+    tab.click("Tongs")
+    expect tab.texts(css(".member")) == ["ann", "Sam Ortiz"]
+    expect shop.tess.send(Server.account.my_name()) == "Technician"
+  })
+}
+
+test "the technician can rename herself for good, even to a name that's in use"
+    with scenarios, test_tabs {
+  play(() => {
+    shop = open_foundry()
+    office = shop.tess.open_tab("/people")
+    office.click("Change admin@example.com")
+    expect not office.is_visible("Disable") and not office.is_visible("Make student")
+    office.click("Rename")
+    office.type("New name", "ann")
+    office.click("Save")
+    kill()
+    start([])
+    expect shop.tess.send(Server.account.my_name()) == "ann"
+  })
+}
+
+test "the server refuses a renaming by anyone else, a blank or stale one, and one of nobody"
+    with scenarios {
+  play(() => {
+    shop = open_foundry()
+    (ann_id, change) = (id_of(shop.tess, "ann"), Edit<UserName>.of("ann", "Annie"))
+    renaming = Server.people.rename(ann_id, change)
+    for other in [copy shop.lee, copy shop.ivy, copy shop.ann] {
+      expect other.send(renaming) fails e and e.kind is :forbidden
+    }
+
+    var blank = shop.tess.new_call(renaming)
+    blank.body = blank.body.replace("Annie", " ")
+    expect blank.send().status() == 400
+    expect shop.tess.send(Server.people.rename("nobody", change)) fails e and e.kind is :not_found
+
+    _ = shop.tess.send(Server.people.rename(ann_id, Edit.of("ann", "Anne")))
+    expect shop.tess.send(renaming) fails e and e.code == "changed_elsewhere"
   })
 }

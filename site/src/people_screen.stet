@@ -1,9 +1,12 @@
 // The technician's list of accounts. Anyone else is refused, and gets the error page.
+import editing { Draft }
 import icons { Icon }
 import extra/data_table { DataTable }
 import widgets/menus
+import ../../src/account { UserName }
 import ../../src/people { Person }
 import ../../src/roles { Role }
+import ./form_parts { FormButtons, FormDialog }
 import ./layout { Field, Shell }
 
 table title_of(role: Role) -> Str {
@@ -22,6 +25,7 @@ view PeopleScreen() at "/people" in Shell {
     data_table.actions_column("Change"),
   ]
   live table = data_table.table(@everyone, person => person.id, @columns, default_sort: "name")
+  var renaming_id: Text? = none
 
   <title>"People"</title>
   <header>
@@ -34,11 +38,14 @@ view PeopleScreen() at "/people" in Shell {
     view cell(person, field) {
       match field {
         "role" => <RoleCell person={person}/>
-        "actions" => if person.may_change { <PersonMenu person={person}/> }
+        "actions" => <PersonMenu person={person} on.rename={@renaming_id = person.id}/>
         else => "{@table.cell_text(person, field)}"
       }
     }
   </DataTable>
+  if @everyone.first_where(person => person.id == @renaming_id) is some(person) {
+    <NameEditor person={person} on.close={@renaming_id = none}/>
+  }
   <section>
     <h2>"Invite someone"</h2>
     <InviteForm/>
@@ -51,23 +58,47 @@ view RoleCell(person: Person) {
   if person.is_disabled { <span class="badge danger">"Disabled"</span> }
 }
 
-view PersonMenu(person: Person) {
+view PersonMenu(person: Person, on.rename) {
   <menus.Menu class="ghost icon small" aria-label="Change {person.email}">
     view label() { <Icon name={icons.ellipsis}/> }
-    for role in Role.all if role != person.role {
-      <menus.MenuItem on.click={await Server.people.set_role(person.id, role)}>
-        "Make {title_of(role).lower_ascii()}"
-      </menus.MenuItem>
-    }
-    <menus.MenuItem on.click={await Server.people.set_disabled(person.id, not person.is_disabled)}>
-      if person.is_disabled { "Enable" } else { "Disable" }
-    </menus.MenuItem>
-    if person.is_invited {
-      <menus.MenuItem on.click={await Server.people.withdraw(person.id)}>
-        "Withdraw invitation"
-      </menus.MenuItem>
-    }
+    <menus.MenuItem on.click={on.rename()}>"Rename"</menus.MenuItem>
+    if person.may_change { <AccountItems person={person}/> }
   </menus.Menu>
+}
+
+view AccountItems(person: Person) {
+  for role in Role.all if role != person.role {
+    <menus.MenuItem on.click={await Server.people.set_role(person.id, role)}>
+      "Make {title_of(role).lower_ascii()}"
+    </menus.MenuItem>
+  }
+  <menus.MenuItem on.click={await Server.people.set_disabled(person.id, not person.is_disabled)}>
+    if person.is_disabled { "Enable" } else { "Disable" }
+  </menus.MenuItem>
+  if person.is_invited {
+    <menus.MenuItem on.click={await Server.people.withdraw(person.id)}>
+      "Withdraw invitation"
+    </menus.MenuItem>
+  }
+}
+
+view NameEditor(person: Person, on.close) {
+  var draft = Draft<UserName>.of(person.name)
+
+  <FormDialog title="Rename {person.email}" on.close={on.close()}>
+    <form
+      edits={edit @draft}
+      key={person.id}
+      on.submit={
+        await Server.people.rename(person.id, form)
+        on.close()
+      }
+    >
+      <Field label="New name" value={edit @draft} required autofocus autocomplete="off"/>
+      <small class="muted">"It will show everywhere, also on their earlier entries."</small>
+      <FormButtons on.cancel={on.close()}/>
+    </form>
+  </FormDialog>
 }
 
 view InviteForm() {
