@@ -1,0 +1,32 @@
+// Opens the data in test/first_release/, which commit 5de2643 saved in a scene. That played
+// term.tests, and then Lee changed melt 6 from 18 kg with 2 of ingots to 19 kg with 3, weighed
+// Shell from it, reweighed that and removed it. Last, he recorded melt 7 and discarded it.
+import test_tabs { css }
+import server/scenarios
+import ./account { signed_in }
+import ./foundry { table_rows }
+import ./main { play_with_files }
+
+with scenarios, test_tabs
+
+const spare_journal: [u8] = embed "../test/first_release/state.0"
+const journal: [u8] = embed "../test/first_release/state.1"
+const journal_end: [u8] = embed "../test/first_release/state.end"
+
+fn play_on_old_data(scene: fn()) {
+  play_with_files(
+    [("data/state.0", spare_journal), ("data/state.1", journal), ("data/state.end", journal_end)],
+    scene,
+  )
+}
+
+test "the first release's data opens with the same standings" {
+  play_on_old_data(() => {
+    expect table_rows(signed_in("ann").open_tab("/"), 7) == [
+      "1 | Lost Wax Legion 25.00 kg in 1 melt |  | 64.0% | 0 min | 64.0 | Settled",
+      "1 | Slag Queens 20.00 kg in 1 melt |  | 67.0% | 1 h | 64.0 | Provisional",
+      "3 | Patina Club 16.00 kg in 1 melt |  | 57.5% | 0 min | 57.5 | Provisional",
+      "4 | Thin Gates 28.00 kg in 2 melts · Your crew |  | 57.1% | 8 h 20 min | 39.3 | Provisional",
+    ]
+  })
+}
