@@ -3,7 +3,7 @@ import calls { Edit, Seen }
 import server/backend { Tx }
 import ../share/figures { Casting, Reason, Weighing }
 import ./access { Job }
-import ./melt { Melt }
+import ./melt { Melt, Weights }
 import ./melts
 import ./state { State }
 
@@ -13,7 +13,7 @@ export mutation weigh(edit db: State, edit tx: Tx, number: Int, weighing: Weighi
   id = new_casting_id(edit tx, edited)
   edited.figures.castings[id] = Casting { weighing }
   add_hand(edit edited, tx.user_id)
-  melts.save(edit db, tx, permit, edited, :weighed(weighing.piece))
+  melts.save(edit db, tx, permit, edited, :weighed(weighing.piece), :casting(id, none, weighing))
   id
 }
 
@@ -34,7 +34,8 @@ export mutation reweigh(
 
   edited.figures.castings[id] = Casting { ..casting, weighing }
   if job is :weigh { add_hand(edit edited, tx.user_id) }
-  melts.save(edit db, tx, permit, edited, :reweighed(weighing.piece))
+  weights = Weights.casting(id, casting.weighing, weighing)
+  melts.save(edit db, tx, permit, edited, :reweighed(weighing.piece), weights)
   weighing
 }
 
@@ -50,7 +51,8 @@ export mutation remove(edit db: State, edit tx: Tx, number: Int, id: Text, seen:
   seen.check_unchanged(casting)
   edited.figures.castings.retain((other_id, _) => other_id != id)
   add_hand(edit edited, tx.user_id)
-  melts.save(edit db, tx, permit, edited, :removed(casting.weighing.piece))
+  weights = Weights.casting(id, casting.weighing, none)
+  melts.save(edit db, tx, permit, edited, :removed(casting.weighing.piece), weights)
 }
 
 pub fn new_casting_id(edit tx: Tx, saved: Melt) -> Text {

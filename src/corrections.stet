@@ -26,7 +26,7 @@ export mutation add_missed(
   inspections.check_flaws(finding)
   id = castings.new_casting_id(edit tx, edited)
   edited.figures.castings[id] = Casting { weighing, finding }
-  melts.save(edit db, tx, permit, edited, :inspected(weighing.piece))
+  melts.save(edit db, tx, permit, edited, :inspected(weighing.piece), :casting(id, none, weighing))
 }
 
 pub data ShownCorrection { author: Text, at: Moment, reason: Text, before: Figures, after: Figures }

@@ -153,6 +153,7 @@ test "the technician adds a casting that was missed" with test_tabs {
     expect tab.texts(css(".casting h3")) == ["Heron", "Hare"]
     expect tab.texts(css(".correction dd")).last() == "0.0 25.0"
     expect tab.texts(css(".logbook span")).last() == "Technician inspected Hare"
+    expect tab.texts(css(".logbook .weights")).last() == "Casting 6.00 kg · Sprues 2.00 kg"
   })
 }
 

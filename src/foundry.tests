@@ -46,6 +46,10 @@ pub fn Foundry.figures(self, number: Int) -> Figures {
   @tess.send(Server.ledger.sheet(number)).figures
 }
 
+pub fn Foundry.set_furnace(self, lead: TestClient, number: Int, entered: Furnace) {
+  _ = lead.send(Server.melts.update(number, Edit.of(@figures(number).furnace, entered), none))
+}
+
 pub fn Foundry.change_crew(self, id: Str, make_edit: fn(edit CrewDetails)) {
   listed = @tess.send(Server.crews.list()).crews.first_where(crew => crew.id == id) else never
   var edited = copy listed.details
@@ -61,6 +65,15 @@ pub fn Foundry.casting(self, number: Int, id: Str) -> Casting {
 // Returns the new casting's id.
 pub fn weigh(member: TestClient, number: Int, piece: Str, weight: Weight, sprues: Weight) -> Text {
   member.send(Server.castings.weigh(number, Weighing { piece, weight, sprues }))
+}
+
+pub fn Foundry.reweigh(self, member: TestClient, number: Int, id: Str, weighing: Weighing) {
+  change = Edit.of(@casting(number, id).weighing, weighing)
+  _ = member.send(Server.castings.reweigh(number, id, change, none))
+}
+
+pub fn Foundry.remove(self, member: TestClient, number: Int, id: Str) {
+  member.send(Server.castings.remove(number, id, Seen.of(@casting(number, id))))
 }
 
 pub const sound = Finding { verdict: :passed }

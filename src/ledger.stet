@@ -14,6 +14,7 @@ import ./repours
 import ./state { State }
 
 pub type Deed = melt.Deed
+pub type Weights = melt.Weights
 pub type Permission = access.Permission
 
 // One line in a table of melts. `points` is none until there's something to score.
@@ -66,7 +67,7 @@ pub data Permissions {
   add_missed: Permission,
 }
 
-pub data ShownEntry { author: Text, at: Moment, deed: Deed }
+pub data ShownEntry { author: Text, at: Moment, deed: Deed, weights: Weights? }
 
 // All that there is to see about one melt.
 pub data Sheet {
@@ -97,6 +98,7 @@ export query sheet(user: User, db: State, number: Int) -> Sheet {
       author: account.name_of(db, entry.author_id),
       at: entry.at,
       deed: entry.deed,
+      weights: entry.weights,
     }),
     corrections: corrections.shown(db, saved),
     may: permissions(db, access.reader(user), saved),
@@ -117,6 +119,7 @@ spec fn is_whole_record(db: State, shown: Sheet, saved: Melt) -> Bool {
   log_shown = shown.log.size == saved.log.size and every i in 0..saved.log.size {
     (kept, sent) = (saved.log[i], shown.log[i])
     sent.deed == kept.deed
+      and sent.weights == kept.weights
       and sent.at == kept.at
       and sent.author == (db.names.row(kept.author_id) else "")
   }

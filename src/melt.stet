@@ -1,5 +1,5 @@
 // A melt as it's saved. It's one row, so a rule can see all that has been entered about it.
-import ../share/figures { Figures, Reason }
+import ../share/figures { Figures, MeltWeight, Reason, Weighing, Weight }
 
 // What someone did to a melt. A case's text is the name of the piece.
 pub type Deed =
@@ -12,7 +12,17 @@ pub type Deed =
   | reinspected(Text)
   | signed_off
 
-pub data Entry { author_id: Text, at: Moment, deed: Deed }
+pub data FurnaceWeights { melted: MeltWeight, ingots: Weight? }
+
+// The weights that a deed was about, from just before it and just after. A side is none if the melt
+// or the casting wasn't there.
+pub type Weights =
+  | furnace(was: FurnaceWeights?, now: FurnaceWeights)
+  | casting(id: Text, was: Weighing?, now: Weighing?)
+
+// `weights` is none if the deed has nothing to do with them, and in all of the first release's
+// entries.
+pub data Entry { author_id: Text, at: Moment, deed: Deed, weights: Weights? = none }
 
 // This keeps all of the melt's figures, from just before it and just after.
 pub data Correction {

@@ -1,6 +1,6 @@
 // How a saved melt may change. `State.rules` holds every mutation to these. They share no code with
 // access.stet, so a slip in one is caught by the other.
-import ./melt { Deed, Entry, Melt }
+import ./melt { Deed, Entry, FurnaceWeights, Melt, Weights }
 import ./roles { Role }
 
 // The person who made a change, and when. `is_member` says whether they're on the melt's crew.
@@ -98,7 +98,34 @@ pub fn stays_small(before: Melt, after: Melt, author: Author) -> Bool {
 // ## The logbook
 
 pub fn opens_its_logbook(saved: Melt, author: Author) -> Bool {
-  saved.log == [Entry { author_id: author.id, at: author.at, deed: :recorded }]
+  weights = Weights.furnace(none, at_the_furnace(saved))
+  saved.log == [Entry { author_id: author.id, at: author.at, deed: :recorded, weights }]
+}
+
+fn at_the_furnace(saved: Melt) -> FurnaceWeights {
+  FurnaceWeights { melted: saved.figures.furnace.melted, ingots: saved.figures.furnace.ingots }
+}
+
+// A new entry's weights are the saved ones, and no weight changes that isn't among them.
+pub fn logbook_has_the_weights(before: Melt, after: Melt, _author: Author) -> Bool {
+  furnace_is_same = at_the_furnace(after) == at_the_furnace(before)
+  match after.log.get(before.log.size)?.weights {
+    none => furnace_is_same and weighings_are_same(before, after, except: none)
+    some(:furnace(was, now)) => was == at_the_furnace(before)
+      and now == at_the_furnace(after)
+      and weighings_are_same(before, after, except: none)
+    some(:casting(id, was, now)) => was == before.figures.castings.get(id)?.weighing
+      and now == after.figures.castings.get(id)?.weighing
+      and furnace_is_same
+      and weighings_are_same(before, after, except: id)
+  }
+}
+
+fn weighings_are_same(before: Melt, after: Melt, except: Text?) -> Bool {
+  was = before.figures.castings
+  now = after.figures.castings
+  was.all((id, _) => id == except or now.has(id))
+    and now.all((id, casting) => id == except or was.get(id)?.weighing == casting.weighing)
 }
 
 // A change adds at most one entry, which has the right name and time.

@@ -4,7 +4,7 @@ import time
 import server/backend { Tx }
 import ../share/figures { Figures, Furnace, Reason }
 import ./access { Permit }
-import ./melt { Correction, Deed, Entry, Melt }
+import ./melt { Correction, Deed, Entry, FurnaceWeights, Melt, Weights }
 import ./state { State }
 
 export mutation record(edit db: State, edit tx: Tx, crew_id: Text, furnace: Furnace) -> Int {
@@ -20,7 +20,7 @@ export mutation record(edit db: State, edit tx: Tx, crew_id: Text, furnace: Furn
 
   number = db.last_melt_number + 1
   db.last_melt_number = number
-  log: List<Entry> = [entry(tx, :recorded)]
+  log: List<Entry> = [entry(tx, :recorded, :furnace(none, weights_of(furnace)))]
   db.melts.insert(number, Melt { crew_id, hand_ids: crew.member_ids, figures: entered, log })
   number
 }
@@ -38,9 +38,14 @@ export mutation update(
   if furnace == edited.figures.furnace { return furnace }
 
   check_has_begun(furnace.poured_on, tx.now)
+  (was, now) = (weights_of(edited.figures.furnace), weights_of(furnace))
   edited.figures.furnace = furnace
-  save(edit db, tx, permit, edited, :changed_furnace)
+  save(edit db, tx, permit, edited, :changed_furnace, :furnace(was, now))
   furnace
+}
+
+fn weights_of(furnace: Furnace) -> FurnaceWeights {
+  FurnaceWeights { melted: furnace.melted, ingots: furnace.ingots }
 }
 
 // This is for a melt that was recorded twice, or under the wrong crew.
@@ -60,7 +65,14 @@ const max_castings = 200
 
 // Every change to a melt is saved through this, so each is held to the melt's weight and is logged,
 // and each correction keeps the old figures.
-pub fn save(edit db: State, tx: Tx, permit: Permit, take edited: Melt, deed: Deed) {
+pub fn save(
+  edit db: State,
+  tx: Tx,
+  permit: Permit,
+  take edited: Melt,
+  deed: Deed,
+  weights: Weights? = none,
+) {
   check_balance(edited.figures)
   if edited.is_settled and not edited.figures.is_complete() {
     fail calls.invalid("A settled melt needs its ingots weighed, and every casting inspected.")
@@ -80,11 +92,13 @@ pub fn save(edit db: State, tx: Tx, permit: Permit, take edited: Melt, deed: Dee
     })
   }
 
-  edited.log.push(entry(tx, deed))
+  edited.log.push(entry(tx, deed, weights))
   db.melts.put(permit.number, edited)
 }
 
-fn entry(tx: Tx, deed: Deed) -> Entry { Entry { author_id: tx.user_id, at: tx.now, deed } }
+fn entry(tx: Tx, deed: Deed, weights: Weights?) -> Entry {
+  Entry { author_id: tx.user_id, at: tx.now, deed, weights }
+}
 
 fn check_balance(entered: Figures) {
   // Figures that use up the melt exactly are accepted.

@@ -4,12 +4,12 @@ import random
 import sim
 import tasks
 import server/scenarios { TestClient, kill, start }
-import ../share/figures { Casting, Figures, Finding, Kg, Weighing, Weight }
+import ../share/figures { Casting, Figures, Finding, Furnace, Kg, Weighing, Weight }
 import ./castings
 import ./corrections { MissedCasting }
 import ./foundry { Foundry, failed, furnace, open_foundry, repaired, sound }
 import ./inspections
-import ./ledger
+import ./ledger { ShownEntry }
 import ./main { play }
 import ./melts
 import ./people { id_of }
@@ -52,7 +52,7 @@ fn new_term() -> Term {
   Term { shop: open_foundry(), members: [[:lee, :ivy], [:ann]] }
 }
 
-// A melt is 12 kg, so these often use it up exactly, or outweigh it.
+// A melt starts at 12 kg, so these often use it up exactly, or outweigh it.
 const weights: List<Weight> = [0, 2, 3.01, 5]
 
 const findings: List<Finding> = [
@@ -77,6 +77,7 @@ fn some_work(edit rng: random.Rng, plain: PlainMelt, new_piece: Str) -> Work {
   (weight, finding) = (weights[rng.below(4)], findings[rng.below(4)])
   weighing = Weighing { piece: new_piece, weight, sprues: 1 }
   var choices: List<Work> = [
+    :set_melted(weight + 10),
     :set_ingots(none),
     :set_ingots(weight),
     :set_ingots(6),
@@ -104,7 +105,13 @@ fn some_work(edit rng: random.Rng, plain: PlainMelt, new_piece: Str) -> Work {
 fn Term.record(edit self, crew: Int) {
   expect @shop.melt(@crew_id(crew), 12, none) == @melts.size + 1
   entered = Figures { furnace: furnace(12, none) }
-  @melts.push(PlainMelt { crew, hands: @members[crew], figures: entered, authors: [:lee] })
+  @melts.push(PlainMelt {
+    crew,
+    hands: @members[crew],
+    figures: entered,
+    authors: [:lee],
+    weights_logged: [(none, 12)],
+  })
 }
 
 fn Term.join_or_leave(edit self, who: Person, crew: Int) {
@@ -187,9 +194,14 @@ fn client(shop: Foundry, who: Person) -> TestClient {
 // Sends the work from a screen that shows `seen`.
 fn is_accepted(sender: TestClient, number: Int, seen: Figures, work: Work) -> Bool {
   reply = match work {
-    :set_ingots(ingots) => sender.post_call(
-      Server.melts.update(number, Edit.of(seen.furnace, furnace(12, ingots)), "Misread")
-    )
+    :set_melted(melted) => {
+      change = Edit.of(seen.furnace, Furnace { ..seen.furnace, melted })
+      sender.post_call(Server.melts.update(number, change, "Misread"))
+    }
+    :set_ingots(ingots) => {
+      change = Edit.of(seen.furnace, Furnace { ..seen.furnace, ingots })
+      sender.post_call(Server.melts.update(number, change, "Misread"))
+    }
     :weigh(casting) => sender.post_call(Server.castings.weigh(number, casting.weighing))
     :reweigh(piece, weight) => {
       (id, casting) = named(seen, piece)
@@ -238,7 +250,13 @@ fn by_piece(entered: Figures) -> Figures {
 }
 
 // What's compared of a melt. A discarded one has none.
-data Record { figures: Figures, is_settled: Bool, old_figures: List<Figures>, authors: List<Text> }
+data Record {
+  figures: Figures,
+  is_settled: Bool,
+  old_figures: List<Figures>,
+  authors: List<Text>,
+  weights_logged: List<(Kg?, Kg?)>,
+}
 
 fn Term.check_sheet(self, number: Int) {
   expect @shown_record(number) == record_of(@melts[number - 1])
@@ -255,6 +273,15 @@ fn Term.shown_record(self, number: Int) -> Record? {
     is_settled: sheet.is_settled,
     old_figures: sheet.corrections.map(it => by_piece(it.before)),
     authors: sheet.log.map(entry => entry.author),
+    weights_logged: sheet.log.flat_map(weights_in).filter(((was, now)) => was != now),
+  }
+}
+
+fn weights_in(entry: ShownEntry) -> List<(Kg?, Kg?)> {
+  match entry.weights {
+    none => []
+    some(:furnace(was, now)) => [(was?.melted, now.melted), (was?.ingots, now.ingots)]
+    some(:casting(_, was, now)) => [(was?.weight, now?.weight), (was?.sprues, now?.sprues)]
   }
 }
 
@@ -264,6 +291,7 @@ fn record_of(plain: PlainMelt) -> Record? {
     figures: plain.figures,
     is_settled: plain.is_settled,
     old_figures: plain.old_figures,
+    weights_logged: plain.weights_logged,
     authors: plain.authors.map(who => Text(if who is :tess { "Technician" } else { who.name })),
   }
 }

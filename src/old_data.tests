@@ -1,11 +1,13 @@
 // Opens the data in test/first_release/, which commit 5de2643 saved in a scene. That played
 // term.tests, and then Lee changed melt 6 from 18 kg with 2 of ingots to 19 kg with 3, weighed
 // Shell from it, reweighed that and removed it. Last, he recorded melt 7 and discarded it.
+import calls { Edit }
 import test_tabs { css }
 import server/scenarios
 import ./account { signed_in }
-import ./foundry { table_rows }
+import ./foundry { furnace, table_rows }
 import ./main { play_with_files }
+import ./melts
 
 with scenarios, test_tabs
 
@@ -28,5 +30,22 @@ test "the first release's data opens with the same standings" {
       "3 | Patina Club 16.00 kg in 1 melt |  | 57.5% | 0 min | 57.5 | Provisional",
       "4 | Thin Gates 28.00 kg in 2 melts · Your crew |  | 57.1% | 8 h 20 min | 39.3 | Provisional",
     ]
+  })
+}
+
+test "old entries show who and when but no weights, and a new one has the figure that it replaced" {
+  play_on_old_data(() => {
+    tess = signed_in("admin")
+    change = Server.melts.update(6, Edit.of(furnace(19, 3), furnace(20, 3)), none)
+
+    // Every scene's calls get the same keys, so this one's would be taken for an old call's repeat.
+    _ = tess.with_header("idempotency-key", "after-the-upgrade").send(change)
+    tab = tess.open_tab("/melts/6")
+    expect tab.texts(css(".logbook span"))[3..] == [
+      "lee updated the furnace figures", "lee weighed Shell", "lee changed the entry for Shell",
+      "lee removed Shell", "Technician updated the furnace figures",
+    ]
+    expect tab.texts(css(".logbook small")).count(it => it.starts_with("Mar 1, 2027")) == 8
+    expect tab.texts(css(".logbook .weights")) == ["Melted 19.00 kg to 20.00 kg"]
   })
 }

@@ -1,12 +1,13 @@
 // A melt as NOTES.md describes it, for model.tests to compare the server with. It borrows the
 // server's records, but none of its code.
-import ../share/figures { Casting, Figures, Finding, Kg, Weight }
+import ../share/figures { Casting, Figures, Finding, Kg, MeltWeight, Weight }
 
 // They have the roles that foundry.tests gives them.
 pub type Person = tess | lee | ivy | ann
 
 // A text is a casting's name, which is also its key here.
 pub type Work =
+  | set_melted(MeltWeight)
   | set_ingots(Weight?)
   | weigh(Casting)
   | reweigh(Text, Weight)
@@ -22,6 +23,7 @@ pub data PlainMelt {
   hands: List<Person>,
   figures: Figures,
   authors: List<Person>,
+  weights_logged: List<(Kg?, Kg?)>,  // each one's old figure and its new one
   old_figures: List<Figures> = [],
   has_lost_a_casting: Bool = false,
   is_settled: Bool = false,
@@ -37,6 +39,11 @@ pub fn PlainMelt.after(self, who: Person, is_member: Bool, work: Work) -> PlainM
   if next == self { return next }
 
   next.authors.push(who)
+  (was, now) = (@weights_for(work), next.weights_for(work))
+  for i in 0..2 {
+    if was[i] != now[i] { next.weights_logged.push((was[i], now[i])) }
+  }
+
   if @is_settled or (work is :reweigh(piece, _) and @is_inspected(piece)) {
     next.old_figures.push(@figures)
   } else if work is :weigh(_) | :reweigh(_, _) | :remove(_) {
@@ -46,12 +53,23 @@ pub fn PlainMelt.after(self, who: Person, is_member: Bool, work: Work) -> PlainM
   next
 }
 
+// The two weights that some work could change.
+fn PlainMelt.weights_for(self, work: Work) -> List<Kg?> {
+  piece: Text = match work {
+    :weigh(casting) | :add_missed(casting) => casting.weighing.piece
+    :reweigh(name, _) | :remove(name) => name
+    else => return [@figures.furnace.melted, @figures.furnace.ingots]
+  }
+
+  [@figures.castings.get(piece)?.weighing.weight, @figures.castings.get(piece)?.weighing.sprues]
+}
+
 // Whether what the work depends on has changed since `seen`, so that it has to be refused.
 pub fn PlainMelt.has_moved_on(self, seen: Figures, work: Work) -> Bool {
   (was, now) = (seen.castings, @figures.castings)
   match work {
     :weigh(_) | :add_missed(_) => false
-    :set_ingots(_) => @figures.furnace != seen.furnace
+    :set_melted(_) | :set_ingots(_) => @figures.furnace != seen.furnace
     :reweigh(piece, _) => now.get(piece)?.weighing != was.get(piece)?.weighing
     :revise(piece, _) => now.get(piece)?.finding != (was.get(piece)?.finding else unseen_finding)
     :remove(piece) | :inspect(piece, _) => now.get(piece) != was.get(piece)
@@ -67,7 +85,7 @@ fn PlainMelt.allows(self, who: Person, is_member: Bool, work: Work) -> Bool {
   is_open = not @is_settled
   may_inspect = is_outsider and (who is :tess or (who is :ivy and is_open))
   match work {
-    :set_ingots(_) => who is :tess or (who is :lee and is_open)
+    :set_melted(_) | :set_ingots(_) => who is :tess or (who is :lee and is_open)
     :weigh(_) => is_member and is_open
     :reweigh(piece, _) if @is_inspected(piece) => who is :tess
     :reweigh(piece, _) | :remove(piece) => is_member and @awaits_inspection(piece)
@@ -83,6 +101,7 @@ fn PlainMelt.allows(self, who: Person, is_member: Bool, work: Work) -> Bool {
 
 fn PlainMelt.do(edit self, work: Work) {
   match work {
+    :set_melted(melted) => @figures.furnace.melted = melted
     :set_ingots(ingots) => @figures.furnace.ingots = ingots
     :weigh(casting) | :add_missed(casting) => @figures.castings[casting.weighing.piece] = casting
     :reweigh(piece, weight) => @figures.castings[piece].weighing.weight = weight

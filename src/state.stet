@@ -198,6 +198,12 @@ pub State is saved_state.Stored {
       all_edits(before, after, tx, melt_rules.stays_small),
     )
     proved require kept_size
+
+    kept_old_weights = tx.keeps_rule(
+      "a logbook has each weight as it was saved",
+      all_edits(before, after, tx, melt_rules.logbook_has_the_weights),
+    )
+    proved require kept_old_weights
   }
 
   // A release also tests these on the rows that it starts with.

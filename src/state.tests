@@ -1,8 +1,8 @@
 // These tests break each rule on purpose. The mutations never do, so nothing else would notice if a
 // rule were weakened or removed. They name the rule, since another might refuse the same edit.
 import time
-import ../share/figures { Casting, Figures, Finding, Furnace, Weighing, Weight }
-import ./melt { Correction, Deed, Entry }
+import ../share/figures { Casting, Figures, Finding, Furnace, MeltWeight, Weighing, Weight }
+import ./melt { Correction, Deed, Entry, FurnaceWeights, Weights }
 
 const failure = Finding { verdict: :failed, flaws: [:misrun] }
 
@@ -11,6 +11,26 @@ fn casting(weight: Weight, finding: Finding? = none) -> Casting {
 }
 
 fn entry(author_id: Str, deed: Deed) -> Entry { Entry { author_id, at: Moment.epoch(), deed } }
+
+fn on_the_scale(melted: MeltWeight, ingots: Weight?) -> FurnaceWeights {
+  FurnaceWeights { melted, ingots }
+}
+
+// Gives the latest entry the weights that have changed since `was`.
+fn log_weights(edit saved: Melt, was: Figures) {
+  (now, latest) = (copy saved.figures, saved.log.size - 1)
+  if now.furnace != was.furnace {
+    saved.log[latest].weights = :furnace(
+      on_the_scale(was.furnace.melted, was.furnace.ingots),
+      on_the_scale(now.furnace.melted, now.furnace.ingots),
+    )
+  }
+
+  for id in was.castings.keys() + now.castings.keys() {
+    (first, second) = (was.castings.get(id)?.weighing, now.castings.get(id)?.weighing)
+    if first != second { saved.log[latest].weights = :casting(id, first, second) }
+  }
+}
 
 // Ann and Hal poured the melt. Hal has since left the crew, and Cy has joined it. Of the melt's 20
 // kg, 3 kg are unaccounted for. Melt 2 was discarded.
@@ -41,7 +61,7 @@ fn blank_melt(user_id: Str) -> Melt {
     crew_id: "tongs",
     hand_ids: ["ann", "cy"],
     figures: Figures { furnace: Furnace { poured_on: time.date(Moment.epoch()), melted: 20 } },
-    log: [entry(user_id, :recorded)],
+    log: [Entry { ..entry(user_id, :recorded), weights: :furnace(none, on_the_scale(20, none)) }],
   }
 }
 
@@ -74,7 +94,9 @@ fn broken_by_edit(
   broken_by(user_id, role, is_settled, current => {
     _ = current.melts.update(1, saved => {
       if deed is some(logged) { saved.log.push(entry(user_id, logged)) }
+      was = copy saved.figures
       make_edit(edit saved)
+      if deed is not none { log_weights(edit saved, was) }
     })
   })
 }
@@ -342,6 +364,46 @@ test "a logbook leaves out no change, and makes up no inspection or sign-off" {
   expect broken_by_edit("ivy", :inspector, deed: deed, settle) == rule
 }
 
+// The same as `broken_by_edit`, for an entry that has these weights, whatever the edit does.
+fn broken_by_weights(user_id: Str, weights: Weights?, make_edit: fn(edit Melt)) -> Text {
+  broken_by(user_id, :technician, current => {
+    _ = current.melts.update(1, saved => {
+      saved.log.push(Entry { ..entry(user_id, :changed_furnace), weights })
+      make_edit(edit saved)
+    })
+  })
+}
+
+test "an entry can't leave out a weight, or show one that wasn't saved" {
+  rule = "a logbook has each weight as it was saved"
+  (was, now, other) = (on_the_scale(20, 5), on_the_scale(21, 5), on_the_scale(21, 6))
+  expect broken_by_weights("tess", :furnace(was, now), melt_more) == ""
+  for untrue in [none, some(Weights.furnace(none, now)), :furnace(now, now), :furnace(was, other)] {
+    expect broken_by_weights("tess", untrue, melt_more) == rule
+  }
+
+  (heavy, light) = (casting(5).weighing, casting(4).weighing)
+  honest = Weights.casting("fresh", heavy, light)
+  expect broken_by_weights("ann", honest, saved => put(edit saved, "fresh", 4)) == ""
+  for untrue in [
+    none,
+    some(Weights.furnace(was, was)),
+    :casting("fresh", light, light),
+    :casting("fresh", heavy, heavy),
+    :casting("failed", heavy, heavy),
+  ] {
+    expect broken_by_weights("ann", untrue, saved => put(edit saved, "fresh", 4)) == rule
+  }
+
+  expect broken_by_weights("ann", honest, saved => {
+    put(edit saved, "fresh", 4)
+    melt_more(edit saved)
+  }) == rule
+
+  expect broken_by_new("lee", :furnace_lead, melt_more)
+    == "a logbook begins with who recorded the melt"
+}
+
 test "a melt that's over its limits can be worked on, but not made to grow" {
   rule = "nobody but the technician can make a melt grow without end"
   var before = sample_state()
@@ -360,7 +422,9 @@ test "a melt that's over its limits can be worked on, but not made to grow" {
   expect broken == broken_from(before, user_id, role, current => {
     _ = current.melts.update(1, saved => {
       saved.log.push(entry(user_id, deed))
+      was = copy saved.figures
       if deed is :weighed(_) { put(edit saved, "new", 0) } else { saved.figures.furnace.ingots = 6 }
+      log_weights(edit saved, was)
     })
   })
 }

@@ -1,6 +1,8 @@
 // Who has done what to a melt.
 import locale
-import ../../src/ledger { Deed, ShownEntry }
+import ../../share/figures { Kg }
+import ../../src/ledger { Deed, ShownEntry, Weights }
+import ./wording { kg }
 
 fn describe(deed: Deed) -> Text {
   match deed {
@@ -15,6 +17,38 @@ fn describe(deed: Deed) -> Text {
   }
 }
 
+// Has a line for each weight that was entered, changed or removed.
+fn lines_for(weights: Weights) -> List<Text> {
+  lines: List<Text?> = match weights {
+    :furnace(was, now) => [
+      change_of("Melted", was?.melted, now.melted),
+      change_of("Ingots", was?.ingots, now.ingots),
+    ]
+    :casting(_, some(was), none) => ["Casting was {kg(was.weight)}", "Sprues were {kg(was.sprues)}"]
+    :casting(_, was, now) => [
+      // Without this, a casting's earlier entries couldn't be found.
+      if was is some(first) and first.piece != now?.piece {
+        "Renamed from {first.piece}"
+      } else {
+        none
+      },
+      change_of("Casting", was?.weight, now?.weight),
+      change_of("Sprues", was?.sprues, now?.sprues),
+    ]
+  }
+
+  lines.filter_map(line => line)
+}
+
+fn change_of(label: Str, was: Kg?, now: Kg?) -> Text? {
+  match (was, now) {
+    (none, some(second)) => "{label} {kg(second)}"
+    (some(first), none) => "{label} {kg(first)} to unweighed"
+    (some(first), some(second)) if first != second => "{label} {kg(first)} to {kg(second)}"
+    else => none
+  }
+}
+
 pub view Logbook(log: List<ShownEntry>) {
   <section>
     <h2>"Logbook"</h2>
@@ -22,6 +56,9 @@ pub view Logbook(log: List<ShownEntry>) {
       for i, entry in log key i {
         <li>
           <span><strong>{entry.author}</strong> " {describe(entry.deed)}"</span>
+          if entry.weights is some(weights) {
+            <div class="weights">{lines_for(weights).join(" · ")}</div>
+          }
           <small class="muted">{locale.date_time(entry.at)}</small>
         </li>
       }
