@@ -92,7 +92,9 @@ fn record_melts(lead: TestClient, crew_id: Str) -> Int {
   lead.send(Server.melts.discard(spare, Seen.of(Figures { furnace: furnace(30, 6) })))
   number = lead.send(Server.melts.record(crew_id, furnace(900, none)))
   _ = lead.send(Server.melts.update(number, Edit.of(furnace(900, none), furnace(900, 6)), none))
-  number
+
+  // The test makes up small weights for the melt that's updated, so the castings go in another.
+  lead.send(Server.melts.record(crew_id, furnace(900, 6)))
 }
 
 fn weigh_castings(student: TestClient, number: Int, weighing: Weighing) -> Text {
