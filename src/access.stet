@@ -37,8 +37,10 @@ pub fn check_records_melts(tx: Tx) {
 }
 
 // `weigh` covers adding a casting, and changing or removing one that hasn't been inspected.
+// `reweigh_melt` is replacing the melted weight or the ingots of a melt that has had a casting.
 pub type Job =
   | furnace
+  | reweigh_melt
   | discard
   | discard_emptied
   | weigh
@@ -49,8 +51,18 @@ pub type Job =
   | add_missed
 
 pub fn discarding(saved: Melt) -> Job {
-  if saved.log.any(entry => entry.deed is :removed(_)) { :discard_emptied } else { :discard }
+  if has_lost_a_casting(saved) { :discard_emptied } else { :discard }
 }
+
+pub fn replacing_furnace_weights(saved: Melt) -> Job {
+  if saved.figures.castings.size > 0 or has_lost_a_casting(saved) {
+    :reweigh_melt
+  } else {
+    :furnace
+  }
+}
+
+fn has_lost_a_casting(saved: Melt) -> Bool { saved.log.any(entry => entry.deed is :removed(_)) }
 
 // Someone who may only `correct` has to give a reason, and the old figures are kept.
 pub type Permission = enter | correct | refused(Text)
@@ -62,6 +74,7 @@ const only_lead = "Only a furnace lead or the technician can do that."
 const only_crew = "Only this crew can enter its weights."
 const only_inspector = "Only an inspector or the technician can inspect."
 const own_crew = "That has to be done by someone from outside your crew."
+const own_melt = "Your crew's melt has had a casting. Ask an outside lead or the technician to change its melted weight, or ingots already entered."
 const inspected = "That casting has been inspected, so only the technician can correct it."
 const emptied = "A casting has been removed from this melt, so only the technician can discard it."
 const settled = "This melt is settled. It can only be changed by the technician's correction."
@@ -71,6 +84,9 @@ table while_provisional(job: Job, role: Role, tie: Tie) -> Permission {
   :discard               | :furnace_lead                | :member or :former_member => :refused(own_crew)
   :furnace or :discard   | :furnace_lead or :technician | _                         => :enter
   :furnace or :discard   | _                            | _                         => :refused(only_lead)
+  :reweigh_melt          | :furnace_lead                | :member or :former_member => :refused(own_melt)
+  :reweigh_melt          | :furnace_lead or :technician | _                         => :enter
+  :reweigh_melt          | _                            | _                         => :refused(only_lead)
   :discard_emptied       | :technician                  | _                         => :enter
   :discard_emptied       | _                            | _                         => :refused(emptied)
   :weigh                 | _                            | :member                   => :enter
@@ -85,6 +101,7 @@ table while_provisional(job: Job, role: Role, tie: Tie) -> Permission {
 
 table once_settled(job: Job, role: Role, tie: Tie) -> Permission {
   :furnace or :reweigh_inspected | :technician | _         => :correct
+  :reweigh_melt                  | :technician | _         => :correct
   :reinspect or :add_missed      | :technician | :outsider => :correct
   :reinspect or :add_missed      | :technician | _         => :refused(own_crew)
   _                              | _           | _         => :refused(settled)
@@ -132,6 +149,11 @@ pub fn permit(db: State, tx: Tx, number: Int, job: Job, reason: Reason? = none) 
       fail calls.invalid("Say why you're correcting this.", field: "reason")
     :correct => Permit { number, melt: saved, reason }
   }
+}
+
+// For a change that turns out to include a second job.
+pub fn check_also_allowed(db: State, tx: Tx, granted: Permit, job: Job) {
+  if permission(db, writer(tx), granted.melt, job) is :refused(why) { fail calls.forbidden(why) }
 }
 
 // This is for each person, so that one who floods a logbook can't shut out the inspector.

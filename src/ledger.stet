@@ -58,6 +58,7 @@ export query book(user: User, db: State) -> Book {
 // What the person who is looking at a melt may do to it.
 pub data Permissions {
   furnace: Permission,
+  replace_furnace_weights: Permission,
   discard: Permission,
   weigh: Permission,
   reweigh_inspected: Permission,
@@ -133,6 +134,12 @@ spec fn is_whole_record(db: State, shown: Sheet, saved: Melt) -> Bool {
 fn permissions(db: State, actor: Actor, saved: Melt) -> Permissions {
   Permissions {
     furnace: access.permission(db, actor, saved, :furnace),
+    replace_furnace_weights: access.permission(
+      db,
+      actor,
+      saved,
+      access.replacing_furnace_weights(saved),
+    ),
     discard: access.permission(db, actor, saved, access.discarding(saved)),
     weigh: access.permission(db, actor, saved, :weigh),
     reweigh_inspected: access.permission(db, actor, saved, :reweigh_inspected),

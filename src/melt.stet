@@ -14,6 +14,11 @@ pub type Deed =
 
 pub data FurnaceWeights { melted: MeltWeight, ingots: Weight? }
 
+// Entering ingots that were unweighed replaces nothing.
+pub fn FurnaceWeights.replaces(self, was: FurnaceWeights) -> Bool {
+  @melted != was.melted or (was.ingots is not none and @ingots != was.ingots)
+}
+
 // The weights that a deed was about, from just before it and just after. A side is none if the melt
 // or the casting wasn't there.
 pub type Weights =

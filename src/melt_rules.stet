@@ -51,6 +51,15 @@ pub fn furnace_is_by_lead(before: Melt, after: Melt, author: Author) -> Bool {
   after.figures.furnace == before.figures.furnace or author.role is :furnace_lead | :technician
 }
 
+// Otherwise a crew's own lead could shrink its melt, to hide the loss.
+pub fn furnace_weights_stay(before: Melt, after: Melt, author: Author) -> Bool {
+  (was, now) = (before.figures.furnace, after.figures.furnace)
+  is_unchanged = now.melted == was.melted and (was.ingots is none or now.ingots == was.ingots)
+  never_had_a_casting =
+    before.figures.castings.size == 0 and before.log.all(entry => entry.deed is not :removed(_))
+  is_unchanged or never_had_a_casting or author.role is :technician or is_outsider(before, author)
+}
+
 // Whoever enters a weight is remembered, so that they can never inspect it.
 pub fn weights_are_by_crew(before: Melt, after: Melt, author: Author) -> Bool {
   was = before.figures.castings

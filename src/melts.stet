@@ -39,6 +39,10 @@ export mutation update(
 
   check_has_begun(furnace.poured_on, tx.now)
   (was, now) = (weights_of(edited.figures.furnace), weights_of(furnace))
+  if now.replaces(was) {
+    access.check_also_allowed(db, tx, permit, access.replacing_furnace_weights(permit.melt))
+  }
+
   edited.figures.furnace = furnace
   save(edit db, tx, permit, edited, :changed_furnace, :furnace(was, now))
   furnace

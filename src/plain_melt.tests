@@ -84,7 +84,12 @@ fn PlainMelt.allows(self, who: Person, is_member: Bool, work: Work) -> Bool {
   is_outsider = not is_member and not @hands.has(who)
   is_open = not @is_settled
   may_inspect = is_outsider and (who is :tess or (who is :ivy and is_open))
+  is_locked_out = not is_outsider and (@figures.castings.size > 0 or @has_lost_a_casting)
+  entered = @figures.furnace
   match work {
+    :set_melted(melted) if is_locked_out and melted != entered.melted => who is :tess
+    :set_ingots(ingots)
+      if is_locked_out and entered.ingots is not none and ingots != entered.ingots => who is :tess
     :set_melted(_) | :set_ingots(_) => who is :tess or (who is :lee and is_open)
     :weigh(_) => is_member and is_open
     :reweigh(piece, _) if @is_inspected(piece) => who is :tess

@@ -166,6 +166,12 @@ pub State is saved_state.Stored {
     )
     proved require kept_settled
 
+    kept_melted = tx.keeps_rule(
+      "a crew's own lead can't reweigh a melt that has had a casting",
+      all_edits(before, after, tx, melt_rules.furnace_weights_stay),
+    )
+    proved require kept_melted
+
     kept_corrections = tx.keeps_rule(
       "old figures are kept for good",
       all_edits(before, after, tx, melt_rules.corrections_stay),

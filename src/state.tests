@@ -222,6 +222,30 @@ test "a melt keeps its crew, and only a lead changes its furnace figures" {
     == "only a lead enters the furnace's figures"
 }
 
+test "a crew's own lead can't reweigh a melt that has had a casting, even one that's gone" {
+  rule = "a crew's own lead can't reweigh a melt that has had a casting"
+  lead = each("hal", "cy")
+  expect broken_by_edit(lead, :furnace_lead, melt_more) == rule
+  expect broken_by_edit(lead, :technician, melt_more) == ""
+  expect broken_by_edit(lead, :furnace_lead, saved => { saved.figures.furnace.ingots = 6 }) == rule
+  expect broken_by_edit(lead, :furnace_lead, saved => { saved.figures.furnace.ingots = none })
+    == rule
+  expect broken_by_edit(lead, :furnace_lead, saved => { saved.figures.furnace.note = "Hot" }) == ""
+
+  var before = sample_state(), empty = Melt { ..blank_melt("lee"), hand_ids: ["hal"] }
+  had_a_casting = each(false, true)
+  if had_a_casting { empty.log.push(entry("ann", :removed("Heron"))) }
+  before.melts.put(1, empty)
+  expect (if had_a_casting { rule } else { "" })
+    == broken_from(before, lead, :furnace_lead, current => {
+      _ = current.melts.update(1, saved => {
+        saved.log.push(entry(lead, :changed_furnace))
+        melt_more(edit saved)
+        log_weights(edit saved, empty.figures)
+      })
+    })
+}
+
 test "nothing outweighs its melt" {
   rule = "castings, sprues and ingots never outweigh their melt"
   expect broken_by_edit("ann", :student, saved => put(edit saved, "fresh", 8)) == ""

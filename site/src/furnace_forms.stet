@@ -49,6 +49,8 @@ pub view NewMeltForm(on.close) {
 
 pub view FurnaceEditor(sheet: Sheet, on.close) {
   var draft = Draft.of(sheet.figures.furnace)
+  live is_locked = sheet.may.replace_furnace_weights is :refused(_)
+  live ingots_are_locked = @is_locked and sheet.figures.furnace.ingots is not none
 
   <FormDialog title="Furnace figures for melt {sheet.number}" on.close={on.close()}>
     <form
@@ -60,10 +62,23 @@ pub view FurnaceEditor(sheet: Sheet, on.close) {
       }
     >
       <div class="pair">
-        <WeightField label="Bronze melted" value={edit @draft.melted} required/>
-        <WeightField label="Leftover ingots" value={edit @draft.ingots} autofocus/>
+        <WeightField
+          label="Bronze melted"
+          value={edit @draft.melted}
+          readonly={@is_locked}
+          required
+        />
+        <WeightField
+          label="Leftover ingots"
+          value={edit @draft.ingots}
+          readonly={@ingots_are_locked}
+          autofocus
+        />
       </div>
-      if not sheet.is_settled { <small class="muted">{ingots_hint}</small> }
+      if sheet.may.replace_furnace_weights is :refused(why) { <small class="muted">{why}</small> }
+      if not sheet.is_settled and not @ingots_are_locked {
+        <small class="muted">{ingots_hint}</small>
+      }
       <Field label="Poured on" type="date" value={edit @draft.poured_on} required/>
       <Field label="Note" value={edit @draft.note}/>
       <ReasonField permission={sheet.may.furnace}/>
