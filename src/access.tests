@@ -8,7 +8,7 @@ import ./castings
 import ./corrections { MissedCasting }
 import ./crews { CrewDetails }
 import ./foundry { furnace }
-import ./inspections
+import ./inspections { Review }
 import ./main { play }
 import ./melts
 import ./people { invited }
@@ -68,7 +68,8 @@ fn set_up_users(name: Str) -> Customer {
   inspector.send(Server.inspections.inspect(number, id, Seen.of(Casting { weighing }), finding))
   _ = inspector.send(Server.inspections.revise(number, id, Edit.of(finding, finding), name))
   spilled = lead.send(Server.melts.record(crew_id, furnace(30, 6)))
-  inspector.send(Server.inspections.sign_off(spilled, Seen.of(Figures { furnace: furnace(30, 6) })))
+  all_loss = Review { figures: Figures { furnace: furnace(30, 6) }, entries_to_review: 0 }
+  inspector.send(Server.inspections.sign_off(spilled, Seen.of(all_loss)))
   admin.send(Server.corrections.add_missed(spilled, MissedCasting { weighing, finding }, name))
 
   Customer {

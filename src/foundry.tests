@@ -9,7 +9,7 @@ import ../share/figures {
 import ./account { signed_in }
 import ./castings
 import ./crews { CrewDetails }
-import ./inspections
+import ./inspections { Review }
 import ./ledger
 import ./melts
 import ./people { invited }
@@ -87,8 +87,13 @@ pub fn Foundry.inspect(self, inspector: TestClient, number: Int, id: Str, findin
   inspector.send(Server.inspections.inspect(number, id, Seen.of(@casting(number, id)), finding))
 }
 
+pub fn Foundry.review(self, number: Int) -> Review {
+  sheet = @tess.send(Server.ledger.sheet(number))
+  Review { figures: sheet.figures, entries_to_review: sheet.log.count(entry => entry.needs_review) }
+}
+
 pub fn Foundry.sign_off(self, inspector: TestClient, number: Int) {
-  inspector.send(Server.inspections.sign_off(number, Seen.of(@figures(number))))
+  inspector.send(Server.inspections.sign_off(number, Seen.of(@review(number))))
 }
 
 // Reads the table on a screen, as a line for each row.

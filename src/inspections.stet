@@ -54,10 +54,15 @@ export mutation revise(
   finding
 }
 
-export mutation sign_off(edit db: State, edit tx: Tx, number: Int, seen: Seen<Figures>) {
+// What an inspector signs. The figures alone wouldn't show a weight that was changed and put back,
+// or a casting that came and went. A logbook only grows, so its entries can go by their count.
+pub data Review { figures: Figures, entries_to_review: Int }
+
+export mutation sign_off(edit db: State, edit tx: Tx, number: Int, seen: Seen<Review>) {
   permit = access.permit(db, tx, number, :sign_off)
   var edited = copy permit.melt
-  seen.check_unchanged(edited.figures)
+  entries_to_review = edited.log.count(entry => entry.needs_review())
+  seen.check_unchanged(Review { figures: edited.figures, entries_to_review })
   edited.is_settled = true
   melts.save(edit db, tx, permit, edited, :signed_off)
 }

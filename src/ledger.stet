@@ -68,7 +68,7 @@ pub data Permissions {
   add_missed: Permission,
 }
 
-pub data ShownEntry { author: Text, at: Moment, deed: Deed, weights: Weights? }
+pub data ShownEntry { author: Text, at: Moment, deed: Deed, weights: Weights?, needs_review: Bool }
 
 // All that there is to see about one melt.
 pub data Sheet {
@@ -100,6 +100,7 @@ export query sheet(user: User, db: State, number: Int) -> Sheet {
       at: entry.at,
       deed: entry.deed,
       weights: entry.weights,
+      needs_review: entry.needs_review(),
     }),
     corrections: corrections.shown(db, saved),
     may: permissions(db, access.reader(user), saved),
@@ -121,6 +122,7 @@ spec fn is_whole_record(db: State, shown: Sheet, saved: Melt) -> Bool {
     (kept, sent) = (saved.log[i], shown.log[i])
     sent.deed == kept.deed
       and sent.weights == kept.weights
+      and sent.needs_review == could_hide_a_bad_pour(kept)
       and sent.at == kept.at
       and sent.author == (db.names.row(kept.author_id) else "")
   }
@@ -129,6 +131,14 @@ spec fn is_whole_record(db: State, shown: Sheet, saved: Melt) -> Bool {
     and shown.is_settled == saved.is_settled
     and corrections_shown
     and log_shown
+}
+
+// A removal, or what may have been a change to the melted weight or to ingots already entered.
+spec fn could_hide_a_bad_pour(entry: melt.Entry) -> Bool {
+  if entry.deed is :removed(_) { return true }
+  weights = entry.weights else return entry.deed is :changed_furnace
+  :furnace(some(was), now) = weights else return false
+  was.melted != now.melted or (was.ingots is some(ingots) and now.ingots != ingots)
 }
 
 fn permissions(db: State, actor: Actor, saved: Melt) -> Permissions {

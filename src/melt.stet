@@ -29,6 +29,16 @@ pub type Weights =
 // entries.
 pub data Entry { author_id: Text, at: Moment, deed: Deed, weights: Weights? = none }
 
+// Whether a crew could hide a bad pour by this deed, so that the inspector has to be shown it.
+pub fn Entry.needs_review(self) -> Bool {
+  match (@deed, @weights) {
+    (:removed(_), _) => true
+    (_, some(:furnace(some(was), now))) => now.replaces(was)
+    (:changed_furnace, none) => true  // An old entry doesn't say what changed.
+    else => false
+  }
+}
+
 // This keeps all of the melt's figures, from just before it and just after.
 pub data Correction {
   author_id: Text,

@@ -8,7 +8,7 @@ import ../share/figures { Casting, Figures, Finding, Furnace, Kg, Weighing, Weig
 import ./castings
 import ./corrections { MissedCasting }
 import ./foundry { Foundry, failed, furnace, open_foundry, repaired, sound }
-import ./inspections
+import ./inspections { Review }
 import ./ledger { ShownEntry }
 import ./main { play }
 import ./melts
@@ -130,7 +130,12 @@ fn Term.crew_id(self, crew: Int) -> Text {
 // may.
 fn Term.have_everyone_try(edit self, number: Int, work: Work, preferred: Person) {
   before = copy @melts[number - 1]
-  seen = if before.is_discarded { copy before.figures } else { @shop.figures(number) }
+  seen = if before.is_discarded {
+    Review { figures: before.figures, entries_to_review: 0 }
+  } else {
+    @shop.review(number)
+  }
+
   var chosen: (Person, PlainMelt)? = none
   for who in Person.all {
     if before.after(who, @members[before.crew].has(who), work) is some(after) {
@@ -151,7 +156,7 @@ fn Term.have_everyone_try(edit self, number: Int, work: Work, preferred: Person)
 // Sends up to three requests about the latest melt together. Each would be accepted by itself.
 fn Term.race(edit self, edit rng: random.Rng, new_piece: Str) {
   number = @melts.size
-  (before, seen) = (copy @melts[number - 1], @shop.figures(number))
+  (before, seen) = (copy @melts[number - 1], @shop.review(number))
   (shop, members) = (copy @shop, copy @members[before.crew])
   var requests = List.filled_by(
     40,
@@ -167,7 +172,7 @@ fn Term.race(edit self, edit rng: random.Rng, new_piece: Str) {
     for turn in order.filter(it => it < requests.size) {
       (who, work) = requests[turn]
       next = plain.after(who, members.has(who), work)
-      expected[turn] = next is not none and not plain.has_moved_on(before.figures, work)
+      expected[turn] = next is not none and not plain.has_moved_on(before, work)
       if expected[turn] { plain = next else never }
     }
 
@@ -191,8 +196,9 @@ fn client(shop: Foundry, who: Person) -> TestClient {
   }
 }
 
-// Sends the work from a screen that shows `seen`.
-fn is_accepted(sender: TestClient, number: Int, seen: Figures, work: Work) -> Bool {
+// Sends the work from a screen that shows `review`.
+fn is_accepted(sender: TestClient, number: Int, review: Review, work: Work) -> Bool {
+  seen = review.figures
   reply = match work {
     :set_melted(melted) => {
       change = Edit.of(seen.furnace, Furnace { ..seen.furnace, melted })
@@ -221,7 +227,7 @@ fn is_accepted(sender: TestClient, number: Int, seen: Figures, work: Work) -> Bo
       change = Edit.of(casting.finding else plain_melt.unseen_finding, finding)
       sender.post_call(Server.inspections.revise(number, id, change, "Misread"))
     }
-    :sign_off => sender.post_call(Server.inspections.sign_off(number, Seen.of(seen)))
+    :sign_off => sender.post_call(Server.inspections.sign_off(number, Seen.of(review)))
     :add_missed(casting) => {
       missed = MissedCasting { weighing: casting.weighing, finding: casting.finding else never }
       sender.post_call(Server.corrections.add_missed(number, missed, "Found"))
@@ -255,6 +261,7 @@ data Record {
   is_settled: Bool,
   old_figures: List<Figures>,
   authors: List<Text>,
+  changes_to_review: Int,
   weights_logged: List<(Kg?, Kg?)>,
 }
 
@@ -273,6 +280,7 @@ fn Term.shown_record(self, number: Int) -> Record? {
     is_settled: sheet.is_settled,
     old_figures: sheet.corrections.map(it => by_piece(it.before)),
     authors: sheet.log.map(entry => entry.author),
+    changes_to_review: sheet.log.count(entry => entry.needs_review),
     weights_logged: sheet.log.flat_map(weights_in).filter(((was, now)) => was != now),
   }
 }
@@ -291,6 +299,7 @@ fn record_of(plain: PlainMelt) -> Record? {
     figures: plain.figures,
     is_settled: plain.is_settled,
     old_figures: plain.old_figures,
+    changes_to_review: plain.changes_to_review,
     weights_logged: plain.weights_logged,
     authors: plain.authors.map(who => Text(if who is :tess { "Technician" } else { who.name })),
   }

@@ -49,3 +49,15 @@ test "old entries show who and when but no weights, and a new one has the figure
     expect tab.texts(css(".logbook .weights")) == ["Melted 19.00 kg to 20.00 kg"]
   })
 }
+
+test "an old melt's inspector is shown its removed casting by name alone" {
+  play_on_old_data(() => {
+    tab = signed_in("admin").open_tab("/melts/6")
+    tab.click("Sign off")
+    expect tab.texts(css("dialog li span"))
+      == ["lee updated the furnace figures", "lee removed Shell"]
+    expect tab.count(css("dialog .weights")) == 0
+    tab.click("Settle it")
+    expect tab.is_visible("Settled")
+  })
+}

@@ -25,6 +25,7 @@ pub data PlainMelt {
   authors: List<Person>,
   weights_logged: List<(Kg?, Kg?)>,  // each one's old figure and its new one
   old_figures: List<Figures> = [],
+  changes_to_review: Int = 0,
   has_lost_a_casting: Bool = false,
   is_settled: Bool = false,
   is_discarded: Bool = false,
@@ -39,6 +40,7 @@ pub fn PlainMelt.after(self, who: Person, is_member: Bool, work: Work) -> PlainM
   if next == self { return next }
 
   next.authors.push(who)
+  if work is :remove(_) or @alters_furnace_weight(work) { next.changes_to_review += 1 }
   (was, now) = (@weights_for(work), next.weights_for(work))
   for i in 0..2 {
     if was[i] != now[i] { next.weights_logged.push((was[i], now[i])) }
@@ -53,6 +55,14 @@ pub fn PlainMelt.after(self, who: Person, is_member: Bool, work: Work) -> PlainM
   next
 }
 
+fn PlainMelt.alters_furnace_weight(self, work: Work) -> Bool {
+  match work {
+    :set_melted(melted) => melted != @figures.furnace.melted
+    :set_ingots(ingots) => @figures.furnace.ingots is some(entered) and ingots != entered
+    else => false
+  }
+}
+
 // The two weights that some work could change.
 fn PlainMelt.weights_for(self, work: Work) -> List<Kg?> {
   piece: Text = match work {
@@ -64,8 +74,9 @@ fn PlainMelt.weights_for(self, work: Work) -> List<Kg?> {
   [@figures.castings.get(piece)?.weighing.weight, @figures.castings.get(piece)?.weighing.sprues]
 }
 
-// Whether what the work depends on has changed since `seen`, so that it has to be refused.
-pub fn PlainMelt.has_moved_on(self, seen: Figures, work: Work) -> Bool {
+// Whether what the work depends on has changed since `earlier`, so that it has to be refused.
+pub fn PlainMelt.has_moved_on(self, earlier: PlainMelt, work: Work) -> Bool {
+  seen = earlier.figures
   (was, now) = (seen.castings, @figures.castings)
   match work {
     :weigh(_) | :add_missed(_) => false
@@ -73,7 +84,8 @@ pub fn PlainMelt.has_moved_on(self, seen: Figures, work: Work) -> Bool {
     :reweigh(piece, _) => now.get(piece)?.weighing != was.get(piece)?.weighing
     :revise(piece, _) => now.get(piece)?.finding != (was.get(piece)?.finding else unseen_finding)
     :remove(piece) | :inspect(piece, _) => now.get(piece) != was.get(piece)
-    :sign_off | :discard => @figures != seen
+    :sign_off => @figures != seen or @changes_to_review != earlier.changes_to_review
+    :discard => @figures != seen
   }
 }
 
@@ -84,12 +96,9 @@ fn PlainMelt.allows(self, who: Person, is_member: Bool, work: Work) -> Bool {
   is_outsider = not is_member and not @hands.has(who)
   is_open = not @is_settled
   may_inspect = is_outsider and (who is :tess or (who is :ivy and is_open))
-  is_locked_out = not is_outsider and (@figures.castings.size > 0 or @has_lost_a_casting)
-  entered = @figures.furnace
+  has_had_a_casting = @figures.castings.size > 0 or @has_lost_a_casting
+  if has_had_a_casting and not is_outsider and @alters_furnace_weight(work) { return who is :tess }
   match work {
-    :set_melted(melted) if is_locked_out and melted != entered.melted => who is :tess
-    :set_ingots(ingots)
-      if is_locked_out and entered.ingots is not none and ingots != entered.ingots => who is :tess
     :set_melted(_) | :set_ingots(_) => who is :tess or (who is :lee and is_open)
     :weigh(_) => is_member and is_open
     :reweigh(piece, _) if @is_inspected(piece) => who is :tess

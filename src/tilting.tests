@@ -2,7 +2,7 @@
 import test_tabs { css }
 import server/scenarios { TestClient }
 import ../share/figures { Furnace, Weighing }
-import ./foundry { Foundry, furnace, shows, weigh }
+import ./foundry { Foundry, furnace, shows, sound, weigh }
 import ./ledger
 import ./main { play }
 import ./people { id_of, invited }
@@ -52,6 +52,13 @@ test "once their crew has weighed a casting, a lead can't shrink its melt" {
       "Ingots 3.00 kg", "", "Ingots 3.00 kg to 4.00 kg", "Casting 9.00 kg to 9.60 kg",
     ]
     expect tab.texts(css(".logbook strong"))[5] == "olga"
+
+    shop.inspect(shop.ivy, 1, mask, sound)
+    tab.reload()
+    tab.click("Sign off")
+    expect tab.texts(css("dialog li strong")) == ["lee", "olga"]
+    expect tab.texts(css("dialog .weights"))
+      == ["Melted 30.00 kg to 28.00 kg", "Ingots 3.00 kg to 4.00 kg"]
   })
 }
 

@@ -11,10 +11,10 @@ pub view FormDialog(title: Str, on.close, children: view()) {
   </dialog.AlertDialog>
 }
 
-pub view FormButtons(on.cancel) {
+pub view FormButtons(accept: Str = "Save", on.cancel) {
   <footer>
     <button type="button" on.click={on.cancel()}>"Cancel"</button>
-    <button class="primary">"Save"</button>
+    <button class="primary">{accept}</button>
   </footer>
 }
 

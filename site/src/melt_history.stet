@@ -52,16 +52,20 @@ fn change_of(label: Str, was: Kg?, now: Kg?) -> Text? {
 pub view Logbook(log: List<ShownEntry>) {
   <section>
     <h2>"Logbook"</h2>
-    <ol class="logbook">
-      for i, entry in log key i {
-        <li>
-          <span><strong>{entry.author}</strong> " {describe(entry.deed)}"</span>
-          if entry.weights is some(weights) {
-            <div class="weights">{lines_for(weights).join(" · ")}</div>
-          }
-          <small class="muted">{locale.date_time(entry.at)}</small>
-        </li>
-      }
-    </ol>
+    <EntryList entries={log}/>
   </section>
+}
+
+pub view EntryList(entries: List<ShownEntry>) {
+  <ol class="logbook">
+    for i, entry in entries key i {
+      <li>
+        <span><strong>{entry.author}</strong> " {describe(entry.deed)}"</span>
+        if entry.weights is some(weights) {
+          <div class="weights">{lines_for(weights).join(" · ")}</div>
+        }
+        <small class="muted">{locale.date_time(entry.at)}</small>
+      </li>
+    }
+  </ol>
 }

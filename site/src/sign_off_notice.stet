@@ -1,12 +1,13 @@
 // Says why a melt is still provisional, and lets an inspector settle it.
 import calls
 import icons { Icon }
-import widgets/dialog
 import widgets/toasts
 import ../../share/stage { Stage, stage_of }
 import ../../share/tally { tally_of }
-import ../../src/inspections
-import ../../src/ledger { Sheet }
+import ../../src/inspections { Review }
+import ../../src/ledger { Sheet, ShownEntry }
+import ./form_parts { FormButtons, FormDialog }
+import ./melt_history { EntryList }
 import ./wording { kg }
 
 table next_step(reached: Stage) -> Str {
@@ -21,17 +22,14 @@ pub view SignOffNotice(sheet: Sheet) {
   live reached = stage_of(sheet.figures, sheet.is_settled)
   live has_castings_to_do =
     sheet.may.weigh is :enter or (sheet.may.inspect is :enter and @reached is :inspection)
-  live decision = calls.deciding_on(sheet.figures)
+  live to_review = sheet.log.filter(entry => entry.needs_review)
+  live decision =
+    calls.deciding_on(Review { figures: sheet.figures, entries_to_review: @to_review.size })
+  var is_confirming = false
 
   fn sign_off() {
-    count = sheet.figures.castings.size.with_noun("casting", "castings")
-    loss = kg(tally_of(sheet.figures).loss)
-    detail =
-      "It has {count}, and {loss} will stand as loss. Only the technician can correct it afterward."
-    if await dialog.confirm("Settle melt {sheet.number}?", detail, accept: "Settle it") {
-      await Server.inspections.sign_off(sheet.number, @decision.seen)
-      toasts.show("Melt {sheet.number} is settled.", kind: :success)
-    }
+    await Server.inspections.sign_off(sheet.number, @decision.seen)
+    toasts.show("Melt {sheet.number} is settled.", kind: :success)
   }
 
   if not sheet.is_settled {
@@ -45,11 +43,38 @@ pub view SignOffNotice(sheet: Sheet) {
       </p>
       if @has_castings_to_do { <a class="button" href="#castings">"Go to the castings"</a> }
       if sheet.may.sign_off is :enter and sheet.figures.is_complete() {
-        <button class.primary={@reached is :sign_off} on.click={await sign_off()}>
+        <button class.primary={@reached is :sign_off} on.click={@is_confirming = true}>
           <Icon name={icons.stamp}/>
           if @reached is :sign_off { "Sign off" } else { "Sign off as all loss" }
         </button>
       }
     </div>
+    if @is_confirming {
+      <SignOffForm
+        sheet={sheet}
+        to_review={@to_review}
+        on.settle={await sign_off()}
+        on.close={@is_confirming = false}
+      />
+    }
   }
+}
+
+view SignOffForm(sheet: Sheet, to_review: List<ShownEntry>, on.settle, on.close) {
+  live count = sheet.figures.castings.size.with_noun("casting", "castings")
+  live loss = kg(tally_of(sheet.figures).loss)
+
+  <FormDialog title="Settle melt {sheet.number}?" on.close={on.close()}>
+    <form on.submit={await on.settle()}>
+      // If a button had the focus, a long list would open scrolled to its end.
+      <p tabindex="-1" autofocus>
+        "It has {@count}, and {@loss} will stand as loss. Only the technician can correct it afterward."
+      </p>
+      if not to_review.is_empty() {
+        <h3>"Check these changes first"</h3>
+        <EntryList entries={to_review}/>
+      }
+      <FormButtons accept="Settle it" on.cancel={on.close()}/>
+    </form>
+  </FormDialog>
 }
