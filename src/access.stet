@@ -73,6 +73,7 @@ type Tie = member | former_member | outsider
 const only_lead = "Only a furnace lead or the technician can do that."
 const only_crew = "Only this crew can enter its weights."
 const only_inspector = "Only an inspector or the technician can inspect."
+const only_technician = "Only the technician can add a missed casting."
 const own_crew = "That has to be done by someone from outside your crew."
 const own_melt = "Your crew's melt has had a casting. Ask an outside lead or the technician to change its melted weight, or ingots already entered."
 const inspected = "That casting has been inspected, so only the technician can correct it."
@@ -90,7 +91,10 @@ table while_provisional(job: Job, role: Role, tie: Tie) -> Permission {
   :discard_emptied       | :technician                  | _                         => :enter
   :discard_emptied       | _                            | _                         => :refused(emptied)
   :weigh                 | _                            | :member                   => :enter
-  :weigh or :add_missed  | _                            | _                         => :refused(only_crew)
+  :weigh                 | _                            | _                         => :refused(only_crew)
+  :add_missed            | :technician                  | :outsider                 => :correct
+  :add_missed            | :technician                  | _                         => :refused(own_crew)
+  :add_missed            | _                            | _                         => :refused(only_technician)
   :reweigh_inspected     | :technician                  | _                         => :correct
   :reweigh_inspected     | _                            | _                         => :refused(inspected)
   _                      | :student or :furnace_lead    | _                         => :refused(only_inspector)

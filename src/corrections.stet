@@ -10,7 +10,8 @@ import ./melt { Melt }
 import ./melts
 import ./state { State }
 
-// A settled melt has no uninspected castings, so one that was missed comes with its finding.
+// A missed casting comes with its finding, so its crew can't remove it, and a settled melt stays
+// complete.
 pub data MissedCasting { weighing: Weighing, finding: Finding }
 
 export mutation add_missed(

@@ -5,7 +5,7 @@ import test_tabs { BrowserTab, css }
 import server/scenarios { kill, start }
 import ../share/differences
 import ../share/figures { Flaw }
-import ./foundry { Foundry, failed, furnace, open_foundry, sound }
+import ./foundry { Foundry, failed, furnace, open_foundry, shows, sound }
 import ./ledger
 import ./main { play }
 import ./people { id_of }
@@ -154,6 +154,32 @@ test "the technician adds a casting that was missed" with test_tabs {
     expect tab.texts(css(".correction dd")).last() == "0.0 25.0"
     expect tab.texts(css(".logbook span")).last() == "Technician inspected Hare"
     expect tab.texts(css(".logbook .weights")).last() == "Casting 6.00 kg · Sprues 2.00 kg"
+  })
+}
+
+test "a technician who is on the crew can't add a missed casting before the sign-off either" {
+  play(() => {
+    shop = open_foundry()
+    shop.change_crew(shop.tongs, crew => crew.member_ids.push(id_of(shop.tess, "admin")))
+    adding = Server.corrections.add_missed(shop.melt(shop.tongs, 30, 6), hare, "Mine")
+    expect shop.tess.send(adding) fails e and e.message.contains("outside your crew")
+  })
+}
+
+test "a melt whose first casting was missed has an old score only if it had been signed off"
+    with test_tabs {
+  was_settled = each(false, true)
+  play(() => {
+    shop = open_foundry()
+    _ = shop.melt(shop.tongs, 30, 0)
+    if was_settled { shop.sign_off(shop.ivy, 1) }
+    shop.tess.send(Server.corrections.add_missed(1, hare, "Found in the sand pit"))
+    if not was_settled { shop.sign_off(shop.ivy, 1) }
+
+    tab = shop.ann.open_tab("/melts/1")
+    expect tab.texts(css(".correction dd")).last()
+      == if was_settled { "0.0 10.0" } else { "none 10.0" }
+    expect shows(tab, "Corrected from") == was_settled
   })
 }
 

@@ -46,7 +46,9 @@ pub fn PlainMelt.after(self, who: Person, is_member: Bool, work: Work) -> PlainM
     if was[i] != now[i] { next.weights_logged.push((was[i], now[i])) }
   }
 
-  if @is_settled or (work is :reweigh(piece, _) and @is_inspected(piece)) {
+  if @is_settled
+      or work is :add_missed(_)
+      or (work is :reweigh(piece, _) and @is_inspected(piece)) {
     next.old_figures.push(@figures)
   } else if work is :weigh(_) | :reweigh(_, _) | :remove(_) {
     next.hands.push(who)
@@ -106,7 +108,7 @@ fn PlainMelt.allows(self, who: Person, is_member: Bool, work: Work) -> Bool {
     :inspect(piece, _) => may_inspect and @awaits_inspection(piece)
     :revise(piece, _) => may_inspect and @is_inspected(piece)
     :sign_off => may_inspect and is_open
-    :add_missed(_) => may_inspect and @is_settled
+    :add_missed(_) => who is :tess and is_outsider
     :discard => is_open
       and @figures.castings.size == 0
       and (who is :tess or (who is :lee and is_outsider and not @has_lost_a_casting))

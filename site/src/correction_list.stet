@@ -18,7 +18,9 @@ pub view CorrectionList(sheet: Sheet) {
   <section>
     <h2>"Corrections"</h2>
     if sheet.corrections.is_empty() { <p class="muted">"Nothing has been corrected."</p> }
-    for i, correction in sheet.corrections key i { <CorrectionCard correction={correction}/> }
+    for i, correction in sheet.corrections key i {
+      <CorrectionCard sheet={sheet} correction={correction}/>
+    }
     if sheet.may.add_missed is :correct {
       <div><button class="small" on.click={@is_adding = true}>"Add a missed casting"</button></div>
     }
@@ -28,13 +30,17 @@ pub view CorrectionList(sheet: Sheet) {
   </section>
 }
 
-pub fn points_for(entered: Figures) -> Text {
+// The score that this melt had with these figures. It's none if the melt wasn't scored yet, as when
+// the technician adds its first casting before the sign-off.
+pub fn points_for(sheet: Sheet, entered: Figures) -> Text? {
+  first_verdict = sheet.log.first_where(entry => entry.deed is :inspected(_) | :signed_off)
+  if entered.castings.size == 0 and first_verdict?.deed != :signed_off { return none }
   points_or_dash(score_of(tally_of(entered))?.points())
 }
 
-view CorrectionCard(correction: ShownCorrection) {
-  live old_points = points_for(correction.before)
-  live new_points = points_for(correction.after)
+view CorrectionCard(sheet: Sheet, correction: ShownCorrection) {
+  live old_points = points_for(sheet, correction.before) else "none"
+  live new_points = points_for(sheet, correction.after) else "none"
 
   <article class="card stack correction">
     <p>"“{correction.reason}”"</p>

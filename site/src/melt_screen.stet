@@ -44,7 +44,7 @@ view MeltScreen(number: Int) at "/melts/{number}" in Shell {
         <ScoreCard
           metal={@metal}
           is_provisional={not @sheet.is_settled}
-          old_points={replaced(@sheet, it => points_for(it))}
+          old_points={replaced(@sheet, it => points_for(@sheet, it))}
         />
       }
       <FurnaceCard sheet={@sheet}/>
