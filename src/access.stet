@@ -78,6 +78,7 @@ const own_crew = "That has to be done by someone from outside your crew."
 const own_melt = "Your crew's melt has had a casting. Ask an outside lead or the technician to change its melted weight, or ingots already entered."
 const inspected = "That casting has been inspected, so only the technician can correct it."
 const emptied = "A casting has been removed from this melt, so only the technician can discard it."
+const void = "This melt is void, so it can't be changed. Record it afresh if that was a mistake."
 const settled = "This melt is settled. It can only be changed by the technician's correction."
 
 // The first row that matches wins.
@@ -113,6 +114,7 @@ table once_settled(job: Job, role: Role, tie: Tie) -> Permission {
 
 // Queries ask this too, so the page offers only what the server would allow.
 pub fn permission(db: State, actor: Actor, saved: Melt, job: Job) -> Permission {
+  if saved.is_void { return :refused(void) }
   tie = tie_of(db, actor, saved)
   if saved.is_settled {
     once_settled(job, actor.role, tie)

@@ -90,7 +90,7 @@ fn set_up_users(name: Str) -> Customer {
 
 fn record_melts(lead: TestClient, crew_id: Str) -> Int {
   spare = lead.send(Server.melts.record(crew_id, furnace(30, 6)))
-  lead.send(Server.melts.discard(spare, Seen.of(Figures { furnace: furnace(30, 6) })))
+  lead.send(Server.melts.discard(spare, Seen.of(Figures { furnace: furnace(30, 6) }), "Twice"))
   number = lead.send(Server.melts.record(crew_id, furnace(900, none)))
   _ = lead.send(Server.melts.update(number, Edit.of(furnace(900, none), furnace(900, 6)), none))
 

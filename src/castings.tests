@@ -92,8 +92,9 @@ test "a melt can't be discarded once it has a casting" {
     shop = open_foundry()
     number = shop.melt(shop.tongs, 30, 6)
     _ = shop.ann.send(Server.castings.weigh(number, heron))
-    expect shop.tess.send(Server.melts.discard(number, Seen.of(shop.figures(number)))) fails e
-      and e.message.contains("it has to stay")
+    expect shop.tess.send(
+      Server.melts.discard(number, Seen.of(shop.figures(number)), "Twice")
+    ) fails e and e.message.contains("it has to stay")
   })
 }
 
@@ -102,7 +103,7 @@ test "a pour can't vanish by its crew removing a casting and a lead discarding t
     shop = open_foundry()
     id = shop.ann.send(Server.castings.weigh(shop.melt(shop.tongs, 30, 6), heron))
     shop.ann.send(Server.castings.remove(1, id, Seen.of(Casting { weighing: heron })))
-    discarding = Server.melts.discard(1, Seen.of(shop.figures(1)))
+    discarding = Server.melts.discard(1, Seen.of(shop.figures(1)), "Twice")
     expect shop.lee.send(discarding) fails e and e.message.contains("only the technician")
 
     // The crew may just have weighed it under the wrong melt.

@@ -32,7 +32,7 @@ fn waiting_for(db: State, actor: Actor, saved: Melt, today: time.Date) -> List<C
 }
 
 fn is_due(kind: ChoreKind, saved: Melt, today: time.Date) -> Bool {
-  reached = stage_of(saved.figures, saved.is_settled)
+  reached = stage_of(saved.figures, saved.is_settled, saved.is_void)
   match kind {
     :weigh_ingots => saved.figures.furnace.ingots is none
     :weigh_castings => reached is :weighing

@@ -33,7 +33,7 @@ pub MeltRow is fields.Fields
 
 pub fn row_of(db: State, number: Int, saved: Melt) -> MeltRow {
   metal = tally_of(saved.figures)
-  reached = stage_of(saved.figures, saved.is_settled)
+  reached = stage_of(saved.figures, saved.is_settled, saved.is_void)
   MeltRow {
     number,
     crew: crew_name(db, saved),
@@ -77,6 +77,7 @@ pub data Sheet {
   crew_name: Text,
   figures: Figures,
   is_settled: Bool,
+  is_void: Bool,
   repours: Map<Text, Int>,
   log: List<ShownEntry>,
   corrections: List<ShownCorrection>,
@@ -94,6 +95,7 @@ export query sheet(user: User, db: State, number: Int) -> Sheet {
     crew_name: crew_name(db, saved),
     figures: saved.figures,
     is_settled: saved.is_settled,
+    is_void: saved.is_void,
     repours: repours.find(db, number, saved),
     log: saved.log.map(entry => ShownEntry {
       author: account.name_of(db, entry.author_id),
@@ -129,6 +131,7 @@ spec fn is_whole_record(db: State, shown: Sheet, saved: Melt) -> Bool {
 
   identical(shown.figures, saved.figures)
     and shown.is_settled == saved.is_settled
+    and shown.is_void == saved.is_void
     and corrections_shown
     and log_shown
 }

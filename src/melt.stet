@@ -1,7 +1,7 @@
 // A melt as it's saved. It's one row, so a rule can see all that has been entered about it.
 import ../share/figures { Figures, MeltWeight, Reason, Weighing, Weight }
 
-// What someone did to a melt. A case's text is the name of the piece.
+// What someone did to a melt. A case's `Text` is the name of the piece.
 pub type Deed =
   | recorded
   | changed_furnace
@@ -11,6 +11,7 @@ pub type Deed =
   | inspected(Text)
   | reinspected(Text)
   | signed_off
+  | discarded(Reason)
 
 pub data FurnaceWeights { melted: MeltWeight, ingots: Weight? }
 
@@ -54,6 +55,7 @@ pub data Melt {
   hand_ids: List<Text>,
   figures: Figures,
   is_settled: Bool = false,
+  is_void: Bool = false,  // Its last entry says who discarded it, when and why.
   log: List<Entry> = [],
   corrections: List<Correction> = [],
 }

@@ -60,8 +60,13 @@ test "a lead discards a melt that was recorded by mistake" {
     shop = open_foundry()
     tab = shop.lee.open_tab("/melts/{shop.melt(shop.tongs, 30, 6)}")
     tab.click("Discard melt")
+    tab.type("Reason for discarding it", " ")
     tab.click("Discard")
-    expect tab.address() == "/melts" and tab.is_visible("No melts have been recorded yet.")
+    expect tab.is_visible("Say why, in up to 300 characters.") and tab.count(css(".void")) == 0
+    tab.type("Reason for discarding it", "Recorded twice")
+    tab.click("Discard")
+    expect tab.texts(css(".logbook span")).last() == "lee discarded the melt: “Recorded twice”"
+    expect tab.count(css("main button")) == 0
   })
 }
 

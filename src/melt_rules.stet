@@ -21,22 +21,41 @@ fn is_correction(before: Melt, after: Melt, author: Author) -> Bool {
     and before.figures.castings.all((id, _) => after.figures.castings.has(id))
 }
 
-// This is for a melt that is being added or removed.
-pub fn is_blank_and_by_lead(saved: Melt, role: Role) -> Bool {
+pub fn is_recorded_blank(saved: Melt, role: Role) -> Bool {
+  is_blank_and_by_lead(saved, role) and not saved.is_void
+}
+
+pub fn is_discarded_blank(before: Melt, after: Melt, author: Author) -> Bool {
+  not is_discard(before, after)
+    or (is_blank_and_by_lead(after, author.role) and after.figures == before.figures)
+}
+
+fn is_discard(before: Melt, after: Melt) -> Bool { after.is_void and not before.is_void }
+
+fn is_blank_and_by_lead(saved: Melt, role: Role) -> Bool {
   role is :furnace_lead | :technician
     and saved.figures.castings.size == 0
     and saved.corrections.is_empty()
     and not saved.is_settled
 }
 
-// Otherwise a crew could make a bad pour vanish, by removing its castings and then the melt.
-pub fn is_discarded_by_outsider(saved: Melt, author: Author) -> Bool {
-  author.role is :technician or is_outsider(saved, author)
+// Otherwise a crew could void a bad pour, by removing its castings and then discarding the melt.
+pub fn is_discarded_by_outsider(before: Melt, after: Melt, author: Author) -> Bool {
+  not is_discard(before, after) or author.role is :technician or is_outsider(before, author)
 }
 
-// A crew could also ask another crew's lead. `logbook_is_true` has every removal logged.
-pub fn hides_no_casting(discarded: Melt, role: Role) -> Bool {
-  role is :technician or discarded.log.all(entry => entry.deed is not :removed(_))
+// A crew could also ask another crew's lead.
+pub fn hides_no_casting(before: Melt, after: Melt, author: Author) -> Bool {
+  not is_discard(before, after) or author.role is :technician or never_had_a_casting(before)
+}
+
+pub fn void_melt_stays(before: Melt, after: Melt, _author: Author) -> Bool {
+  not before.is_void or after == before
+}
+
+// `logbook_is_true` has every removal logged.
+fn never_had_a_casting(saved: Melt) -> Bool {
+  saved.figures.castings.size == 0 and saved.log.all(entry => entry.deed is not :removed(_))
 }
 
 fn is_outsider(saved: Melt, author: Author) -> Bool {
@@ -55,9 +74,10 @@ pub fn furnace_is_by_lead(before: Melt, after: Melt, author: Author) -> Bool {
 pub fn furnace_weights_stay(before: Melt, after: Melt, author: Author) -> Bool {
   (was, now) = (before.figures.furnace, after.figures.furnace)
   is_unchanged = now.melted == was.melted and (was.ingots is none or now.ingots == was.ingots)
-  never_had_a_casting =
-    before.figures.castings.size == 0 and before.log.all(entry => entry.deed is not :removed(_))
-  is_unchanged or never_had_a_casting or author.role is :technician or is_outsider(before, author)
+  is_unchanged
+    or never_had_a_casting(before)
+    or author.role is :technician
+    or is_outsider(before, author)
 }
 
 // Whoever enters a weight is remembered, so that they can never inspect it.
@@ -147,8 +167,10 @@ pub fn logbook_only_grows(before: Melt, after: Melt, author: Author) -> Bool {
 
 pub fn logbook_is_true(before: Melt, after: Melt, _author: Author) -> Bool {
   is_signed_off = after.is_settled and not before.is_settled
-  entry =
-    after.log.get(before.log.size) else return after.figures == before.figures and not is_signed_off
+  entry = after.log.get(before.log.size)
+    else return after.figures == before.figures
+      and not is_signed_off
+      and not is_discard(before, after)
 
   findings_are_logged = after.figures.castings.all((id, _) => {
     deed = inspection_of(before, after, id) else return true
@@ -161,6 +183,7 @@ pub fn logbook_is_true(before: Melt, after: Melt, _author: Author) -> Bool {
     (id, was) => after.figures.castings.has(id) or entry.deed == :removed(was.weighing.piece)
   )
   (entry.deed is :signed_off) == is_signed_off
+    and (entry.deed is :discarded(_)) == is_discard(before, after)
     and findings_are_logged
     and removals_are_logged
     and not is_made_up

@@ -52,16 +52,24 @@ fn weights_of(furnace: Furnace) -> FurnaceWeights {
   FurnaceWeights { melted: furnace.melted, ingots: furnace.ingots }
 }
 
-// This is for a melt that was recorded twice, or under the wrong crew.
-export mutation discard(edit db: State, edit tx: Tx, number: Int, seen: Seen<Figures>) {
+// This is for a melt that was recorded twice, or under the wrong crew. It stays, as void.
+export mutation discard(
+  edit db: State,
+  edit tx: Tx,
+  number: Int,
+  seen: Seen<Figures>,
+  reason: Reason,
+) {
   job = access.discarding(access.melt_to_read(db, number))
-  saved = access.permit(db, tx, number, job).melt
-  if saved.figures.castings.size > 0 or not saved.corrections.is_empty() {
+  permit = access.permit(db, tx, number, job)
+  var edited = copy permit.melt
+  if edited.figures.castings.size > 0 or not edited.corrections.is_empty() {
     fail calls.invalid("Castings have been weighed from this melt, so it has to stay.")
   }
 
-  seen.check_unchanged(saved.figures)
-  db.melts.remove(number)
+  seen.check_unchanged(edited.figures)
+  edited.is_void = true
+  save(edit db, tx, permit, edited, :discarded(reason))
 }
 
 // Each casting has to be inspected, and a sign-off sends them all back in one request.

@@ -130,12 +130,7 @@ fn Term.crew_id(self, crew: Int) -> Text {
 // may.
 fn Term.have_everyone_try(edit self, number: Int, work: Work, preferred: Person) {
   before = copy @melts[number - 1]
-  seen = if before.is_discarded {
-    Review { figures: before.figures, entries_to_review: 0 }
-  } else {
-    @shop.review(number)
-  }
-
+  seen = @shop.review(number)
   var chosen: (Person, PlainMelt)? = none
   for who in Person.all {
     if before.after(who, @members[before.crew].has(who), work) is some(after) {
@@ -232,7 +227,7 @@ fn is_accepted(sender: TestClient, number: Int, review: Review, work: Work) -> B
       missed = MissedCasting { weighing: casting.weighing, finding: casting.finding else never }
       sender.post_call(Server.corrections.add_missed(number, missed, "Found"))
     }
-    :discard => sender.post_call(Server.melts.discard(number, Seen.of(seen)))
+    :discard => sender.post_call(Server.melts.discard(number, Seen.of(seen), "Twice"))
   }
 
   expect reply.status() is 200 | 400 | 403 | 404
@@ -255,10 +250,11 @@ fn by_piece(entered: Figures) -> Figures {
   }
 }
 
-// What's compared of a melt. A discarded one has none.
+// What's compared of a melt.
 data Record {
   figures: Figures,
   is_settled: Bool,
+  is_void: Bool,
   old_figures: List<Figures>,
   authors: List<Text>,
   changes_to_review: Int,
@@ -269,15 +265,12 @@ fn Term.check_sheet(self, number: Int) {
   expect @shown_record(number) == record_of(@melts[number - 1])
 }
 
-fn Term.shown_record(self, number: Int) -> Record? {
-  sheet = @shop.ann.send(Server.ledger.sheet(number)) catch e {
-    expect e.kind is :not_found
-    return none
-  }
-
+fn Term.shown_record(self, number: Int) -> Record {
+  sheet = @shop.ann.send(Server.ledger.sheet(number))
   Record {
     figures: by_piece(sheet.figures),
     is_settled: sheet.is_settled,
+    is_void: sheet.is_void,
     old_figures: sheet.corrections.map(it => by_piece(it.before)),
     authors: sheet.log.map(entry => entry.author),
     changes_to_review: sheet.log.count(entry => entry.needs_review),
@@ -293,11 +286,11 @@ fn weights_in(entry: ShownEntry) -> List<(Kg?, Kg?)> {
   }
 }
 
-fn record_of(plain: PlainMelt) -> Record? {
-  if plain.is_discarded { return none }
+fn record_of(plain: PlainMelt) -> Record {
   Record {
     figures: plain.figures,
     is_settled: plain.is_settled,
+    is_void: plain.is_discarded,
     old_figures: plain.old_figures,
     changes_to_review: plain.changes_to_review,
     weights_logged: plain.weights_logged,

@@ -6,6 +6,7 @@ import test_tabs { css }
 import server/scenarios
 import ./account { signed_in }
 import ./foundry { furnace, table_rows }
+import ./ledger
 import ./main { play_with_files }
 import ./melts
 
@@ -59,5 +60,12 @@ test "an old melt's inspector is shown its removed casting by name alone" {
     expect tab.count(css("dialog .weights")) == 0
     tab.click("Settle it")
     expect tab.is_visible("Settled")
+  })
+}
+
+test "a melt that the first release discarded stays gone" {
+  play_on_old_data(() => {
+    expect signed_in("ann").send(Server.ledger.book()).melts.map(row => row.number)
+      == [1, 2, 3, 4, 5, 6]
   })
 }

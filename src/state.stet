@@ -77,33 +77,37 @@ pub State is saved_state.Stored {
     )
     proved require kept_crews
 
-    comes_and_goes_blank = melts.all_changes(before.melts, (_, was, now) => match (was, now) {
-      (none, some(saved)) | (some(saved), none) =>
-        melt_rules.is_blank_and_by_lead(saved, roles.with_rank(tx.role))
-      else => true
+    melts_stay = melts.all_changes(before.melts, (_, _, now) => now is not none)
+    kept_rows = tx.keeps_rule("a melt is never removed", melts_stay)
+    proved require kept_rows
+
+    kept_void = tx.keeps_rule(
+      "a void melt never changes",
+      all_edits(before, after, tx, melt_rules.void_melt_stays),
+    )
+    proved require kept_void
+
+    starts_blank = melts.all_changes(before.melts, (_, was, now) => {
+      (none, some(saved)) = (was, now) else return true
+      melt_rules.is_recorded_blank(saved, roles.with_rank(tx.role))
     })
 
     kept_melts = tx.keeps_rule(
       "only a lead adds or discards a melt, and only a blank one",
-      comes_and_goes_blank,
+      starts_blank and all_edits(before, after, tx, melt_rules.is_discarded_blank),
     )
     proved require kept_melts
 
-    goes_by_outsider = melts.all_changes(before.melts, (_, was, now) => {
-      (some(saved), none) = (was, now) else return true
-      melt_rules.is_discarded_by_outsider(saved, author_for(before, tx, saved))
-    })
-
-    kept_discards = tx.keeps_rule("a lead never discards their own crew's melt", goes_by_outsider)
+    kept_discards = tx.keeps_rule(
+      "a lead never discards their own crew's melt",
+      all_edits(before, after, tx, melt_rules.is_discarded_by_outsider),
+    )
     proved require kept_discards
 
-    goes_unweighed = melts.all_changes(before.melts, (_, was, now) => {
-      (some(saved), none) = (was, now) else return true
-      melt_rules.hides_no_casting(saved, roles.with_rank(tx.role))
-    })
-
-    kept_pours =
-      tx.keeps_rule("only the technician discards a melt that has had a casting", goes_unweighed)
+    kept_pours = tx.keeps_rule(
+      "only the technician discards a melt that has had a casting",
+      all_edits(before, after, tx, melt_rules.hides_no_casting),
+    )
     proved require kept_pours
 
     numbers_are_fresh = last_melt_number >= before.last_melt_number

@@ -158,33 +158,67 @@ test "only the technician makes or changes a crew, and nobody removes one" {
   expect broken_by("ann", role, current => current.crews.remove("tongs")) != ""
 }
 
-test "only a lead adds or removes a melt, and only a blank one" {
+test "only a lead adds or discards a melt, and only a blank one" {
   rule = "only a lead adds or discards a melt, and only a blank one"
   expect broken_by_new("lee", :furnace_lead, _ => {}) == ""
   expect broken_by_new("ivy", :inspector, _ => {}) == rule
   expect broken_by_new("lee", :furnace_lead, saved => put(edit saved, "new", 1)) == rule
   expect broken_by_new("lee", :furnace_lead, saved => { saved.is_settled = true }) == rule
   expect broken_by_new("tess", :technician, saved => note_correction(edit saved, "tess")) == rule
-  expect broken_by("tess", :technician, current => current.melts.remove(1)) == rule
+  expect broken_by_new("lee", :furnace_lead, saved => { saved.is_void = true }) == rule
+  expect broken_by_discard(sample_state().melts.get(1) else never, "tess", :technician) == rule
+  expect broken_by_discard(blank_melt("lee"), "ivy", :inspector) == rule
   expect broken_by_new("lee", :furnace_lead, saved => saved.hand_ids.clear())
     == "a new melt lists who is on its crew"
 }
 
-test "a lead never discards their own crew's melt" {
+// The same as `broken_by_edit`, for a melt that starts as `saved`.
+fn broken_on(saved: Melt, user_id: Str, role: Role, make_edit: fn(edit Melt)) -> Text {
   var before = sample_state()
-  before.melts.put(1, Melt { ..blank_melt("lee"), hand_ids: ["ann", "hal"] })
-  expect broken_from(before, "lee", :furnace_lead, current => current.melts.remove(1)) == ""
-  expect broken_from(before, "ann", :technician, current => current.melts.remove(1)) == ""
-  expect broken_from(before, each("hal", "cy"), :furnace_lead, current => current.melts.remove(1))
+  before.melts.put(1, saved)
+  broken_from(before, user_id, role, current => { _ = current.melts.update(1, make_edit) })
+}
+
+fn broken_by_discard(saved: Melt, user_id: Str, role: Role) -> Text {
+  broken_on(saved, user_id, role, edited => {
+    edited.is_void = true
+    edited.log.push(entry(user_id, :discarded("Twice")))
+  })
+}
+
+test "a lead never discards their own crew's melt" {
+  blank = Melt { ..blank_melt("lee"), hand_ids: ["ann", "hal"] }
+  expect broken_by_discard(blank, "lee", :furnace_lead) == ""
+  expect broken_by_discard(blank, "ann", :technician) == ""
+  expect broken_by_discard(blank, each("hal", "cy"), :furnace_lead)
     == "a lead never discards their own crew's melt"
 }
 
+test "not even the technician removes a melt, or changes a void one" {
+  var before = sample_state()
+  before.melts.put(1, Melt { ..blank_melt("lee"), is_void: each(false, true) })
+  expect broken_from(before, "tess", :technician, current => current.melts.remove(1))
+    == "a melt is never removed"
+
+  (rule, void) = ("a void melt never changes", Melt { ..blank_melt("lee"), is_void: true })
+  expect broken_on(void, "tess", :technician, melt_more) == rule
+  expect broken_on(void, "tess", :technician, saved => { saved.is_void = false }) == rule
+  expect broken_by_discard(void, "tess", :technician) == rule
+}
+
+test "a logbook has a discard just if there was one" {
+  (rule, blank) =
+    ("a logbook has every change, and says who inspected and signed off", blank_melt("lee"))
+  expect broken_on(blank, "tess", :technician, saved => { saved.is_void = true }) == rule
+  made_up = entry("tess", :discarded("Twice"))
+  expect broken_on(blank, "tess", :technician, saved => saved.log.push(made_up)) == rule
+}
+
 test "only the technician discards a melt that has had a casting, whose removal is always logged" {
-  var before = sample_state(), emptied = blank_melt("lee")
+  var emptied = blank_melt("lee")
   emptied.log.extend([entry("ann", :weighed("Heron")), entry("ann", :removed("Heron"))])
-  before.melts.put(1, emptied)
-  expect broken_from(before, "tess", :technician, current => current.melts.remove(1)) == ""
-  expect broken_from(before, "lee", :furnace_lead, current => current.melts.remove(1))
+  expect broken_by_discard(emptied, "tess", :technician) == ""
+  expect broken_by_discard(emptied, "lee", :furnace_lead)
     == "only the technician discards a melt that has had a casting"
 
   deed = each(Deed.removed("Heron"), Deed.removed("Hare"), Deed.reweighed("Heron"))
@@ -232,18 +266,14 @@ test "a crew's own lead can't reweigh a melt that has had a casting, even one th
     == rule
   expect broken_by_edit(lead, :furnace_lead, saved => { saved.figures.furnace.note = "Hot" }) == ""
 
-  var before = sample_state(), empty = Melt { ..blank_melt("lee"), hand_ids: ["hal"] }
+  var empty = Melt { ..blank_melt("lee"), hand_ids: ["hal"] }
   had_a_casting = each(false, true)
   if had_a_casting { empty.log.push(entry("ann", :removed("Heron"))) }
-  before.melts.put(1, empty)
-  expect (if had_a_casting { rule } else { "" })
-    == broken_from(before, lead, :furnace_lead, current => {
-      _ = current.melts.update(1, saved => {
-        saved.log.push(entry(lead, :changed_furnace))
-        melt_more(edit saved)
-        log_weights(edit saved, empty.figures)
-      })
-    })
+  expect broken_on(empty, lead, :furnace_lead, saved => {
+    saved.log.push(entry(lead, :changed_furnace))
+    melt_more(edit saved)
+    log_weights(edit saved, empty.figures)
+  }) == if had_a_casting { rule } else { "" }
 }
 
 test "nothing outweighs its melt" {

@@ -11,10 +11,12 @@ pub view FormDialog(title: Str, on.close, children: view()) {
   </dialog.AlertDialog>
 }
 
-pub view FormButtons(accept: Str = "Save", on.cancel) {
+pub view FormButtons(accept: Str = "Save", is_destructive: Bool = false, on.cancel) {
   <footer>
     <button type="button" on.click={on.cancel()}>"Cancel"</button>
-    <button class="primary">{accept}</button>
+    <button class={if is_destructive { "danger" } else { "primary" }}>
+      {accept}
+    </button>
   </footer>
 }
 

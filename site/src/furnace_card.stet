@@ -1,11 +1,9 @@
 // The furnace lead's figures for one melt.
 import calls
-import router
-import widgets/dialog
 import ../../share/figures { Figures }
 import ../../src/ledger { Sheet }
 import ../../src/melts
-import ./furnace_forms { FurnaceEditor }
+import ./furnace_forms { DiscardForm, FurnaceEditor }
 import ./old_figures { Figure, replaced }
 import ./wording { kg }
 
@@ -55,22 +53,14 @@ pub view FurnaceCard(sheet: Sheet) {
 
 view DiscardButton(sheet: Sheet) {
   live decision = calls.deciding_on(sheet.figures)
+  var is_asking = false
 
-  <button
-    class="ghost small"
-    on.click={
-      detail = "Do this only if it was recorded by mistake."
-      if await dialog.confirm(
-        "Discard melt {sheet.number}?",
-        detail,
-        accept: "Discard",
-        is_destructive: true,
-      ) {
-        await Server.melts.discard(sheet.number, @decision.seen)
-        router.replace("/melts")
-      }
-    }
-  >
-    "Discard melt"
-  </button>
+  <button class="ghost small" on.click={@is_asking = true}>"Discard melt"</button>
+  if @is_asking {
+    <DiscardForm
+      number={sheet.number}
+      on.discard={await Server.melts.discard(sheet.number, @decision.seen, value)}
+      on.close={@is_asking = false}
+    />
+  }
 }

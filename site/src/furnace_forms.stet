@@ -2,6 +2,7 @@
 import editing { Draft }
 import locale
 import router
+import ../../share/figures { Reason }
 import ../../src/crews
 import ../../src/ledger { Sheet }
 import ../../src/melts
@@ -83,6 +84,20 @@ pub view FurnaceEditor(sheet: Sheet, on.close) {
       <Field label="Note" value={edit @draft.note}/>
       <ReasonField permission={sheet.may.furnace}/>
       <FormButtons on.cancel={on.close()}/>
+    </form>
+  </FormDialog>
+}
+
+pub view DiscardForm(number: Int, on.discard: Reason, on.close) {
+  fn discard(reason: Reason) { await on.discard(reason) }
+
+  <FormDialog title="Discard melt {number}?" on.close={on.close()}>
+    <form on.submit={await discard(form)}>
+      <p>
+        "Do this only if it was recorded by mistake. It will stay in the book as void, with your name and your reason, and nobody can bring it back."
+      </p>
+      <Field label="Reason for discarding it" name="reason" required autofocus autocomplete="off"/>
+      <FormButtons accept="Discard" is_destructive={true} on.cancel={on.close()}/>
     </form>
   </FormDialog>
 }

@@ -14,6 +14,7 @@ fn describe(deed: Deed) -> Text {
     :inspected(piece) => "inspected {piece}"
     :reinspected(piece) => "changed the finding for {piece}"
     :signed_off => "signed it off"
+    :discarded(reason) => "discarded the melt: “{reason}”"
   }
 }
 
@@ -46,6 +47,17 @@ fn change_of(label: Str, was: Kg?, now: Kg?) -> Text? {
     (some(first), none) => "{label} {kg(first)} to unweighed"
     (some(first), some(second)) if first != second => "{label} {kg(first)} to {kg(second)}"
     else => none
+  }
+}
+
+pub view VoidNotice(log: List<ShownEntry>) {
+  if log.last() is some(entry) and entry.deed is :discarded(reason) {
+    <div class="alert void">
+      <p>
+        <strong>"Void. "</strong>
+        "{entry.author} discarded this melt on {locale.date_time(entry.at)}: “{reason}”"
+      </p>
+    </div>
   }
 }
 

@@ -8,7 +8,7 @@ import ./correction_list { CorrectionList, points_for }
 import ./cutaway { Cutaway }
 import ./furnace_card { FurnaceCard }
 import ./layout { Shell }
-import ./melt_history { Logbook }
+import ./melt_history { Logbook, VoidNotice }
 import ./old_figures { replaced }
 import ./score_card { ScoreCard }
 import ./sign_off_notice { SignOffNotice }
@@ -16,7 +16,7 @@ import ./sign_off_notice { SignOffNotice }
 view MeltScreen(number: Int) at "/melts/{number}" in Shell {
   live sheet = await Server.ledger.sheet(number)
   live metal = tally_of(@sheet.figures)
-  live is_scored = stage_of(@sheet.figures, @sheet.is_settled).counts()
+  live is_scored = stage_of(@sheet.figures, @sheet.is_settled, @sheet.is_void).counts()
 
   <title>"Melt {number}"</title>
   <header>
@@ -29,13 +29,15 @@ view MeltScreen(number: Int) at "/melts/{number}" in Shell {
       </p>
     </hgroup>
   </header>
-  <SignOffNotice sheet={@sheet}/>
+  if @sheet.is_void { <VoidNotice log={@sheet.log}/> } else { <SignOffNotice sheet={@sheet}/> }
   <div class="spread">
     if @is_scored {
       <Cutaway
         metal={@metal}
         caption="Section through the crucible, showing where the metal went."
       />
+    } else if @sheet.is_void {
+      <p class="empty">"A void melt has no score, and isn't in the standings."</p>
     } else {
       <p class="empty">"The cutaway is drawn once the first casting has been weighed."</p>
     }

@@ -28,7 +28,7 @@ pub view MeltTable(rows: List<MeltRow>, is_one_crew: Bool = false) {
         "stage" => <span
           class="status"
           class.success={row.stage is :settled}
-          class.warning={row.stage is not :settled}
+          class.warning={row.stage is not :settled | :void}
         >
           {row.stage.label}
           if row.is_corrected { ", corrected" }

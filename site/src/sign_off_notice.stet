@@ -11,15 +11,15 @@ import ./melt_history { EntryList }
 import ./wording { kg }
 
 table next_step(reached: Stage) -> Str {
-  :weighing   => "The crew has yet to weigh its castings, so this melt isn't in the standings."
-  :inspection => "Each casting counts as sound until someone from outside the crew inspects it."
-  :ingots     => "The furnace lead has yet to weigh the ingots."
-  :sign_off   => "Every figure is in. An inspector from outside the crew can sign it off."
-  :settled    => ""
+  :weighing         => "The crew has yet to weigh its castings, so this melt isn't in the standings."
+  :inspection       => "Each casting counts as sound until someone from outside the crew inspects it."
+  :ingots           => "The furnace lead has yet to weigh the ingots."
+  :sign_off         => "Every figure is in. An inspector from outside the crew can sign it off."
+  :settled or :void => ""
 }
 
 pub view SignOffNotice(sheet: Sheet) {
-  live reached = stage_of(sheet.figures, sheet.is_settled)
+  live reached = stage_of(sheet.figures, sheet.is_settled, sheet.is_void)
   live has_castings_to_do =
     sheet.may.weigh is :enter or (sheet.may.inspect is :enter and @reached is :inspection)
   live to_review = sheet.log.filter(entry => entry.needs_review)
