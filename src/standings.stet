@@ -72,6 +72,7 @@ fn melts_of(db: State, crew_id: Str) -> List<(Int, Melt)> {
     every j in 0..i { found[j].0 < found[i].0 }
   }
 
+  proof filter_is(db.melts.entries(), row => row.1.crew_id == crew_id)
   proof same_members_sorted(found, poured_by(db, crew_id), (a, b) => a.0 < b.0)
   found
 }

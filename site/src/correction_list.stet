@@ -9,6 +9,7 @@ import ../../src/corrections { MissedCasting, ShownCorrection }
 import ../../src/ledger { Sheet }
 import ./finding_forms { FindingFields }
 import ./form_parts { FormButtons, FormDialog, ReasonField }
+import ./old_figures { replaced }
 import ./weighing_forms { WeighingFields }
 import ./wording { points_or_dash }
 
@@ -30,9 +31,11 @@ pub view CorrectionList(sheet: Sheet) {
   </section>
 }
 
+pub fn replaced_points(sheet: Sheet) -> List<Text> { replaced(sheet, it => points_for(sheet, it)) }
+
 // The score that this melt had with these figures. It's none if the melt wasn't scored yet, as when
 // the technician adds its first casting before the sign-off.
-pub fn points_for(sheet: Sheet, entered: Figures) -> Text? {
+fn points_for(sheet: Sheet, entered: Figures) -> Text? {
   first_verdict = sheet.log.first_where(entry => entry.deed is :inspected(_) | :signed_off)
   if entered.castings.size == 0 and first_verdict?.deed != :signed_off { return none }
   points_or_dash(score_of(tally_of(entered))?.points())

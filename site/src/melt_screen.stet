@@ -4,12 +4,11 @@ import ../../share/stage { stage_of }
 import ../../share/tally { tally_of }
 import ../../src/ledger
 import ./casting_cards { Castings }
-import ./correction_list { CorrectionList, points_for }
+import ./correction_list { CorrectionList, replaced_points }
 import ./cutaway { Cutaway }
 import ./furnace_card { FurnaceCard }
 import ./layout { Shell }
 import ./melt_history { Logbook, VoidNotice }
-import ./old_figures { replaced }
 import ./score_card { ScoreCard }
 import ./sign_off_notice { SignOffNotice }
 
@@ -46,7 +45,7 @@ view MeltScreen(number: Int) at "/melts/{number}" in Shell {
         <ScoreCard
           metal={@metal}
           is_provisional={not @sheet.is_settled}
-          old_points={replaced(@sheet, it => points_for(@sheet, it))}
+          old_points={replaced_points(@sheet)}
         />
       }
       <FurnaceCard sheet={@sheet}/>
