@@ -102,6 +102,24 @@ test "a crew's own lead is offered only the furnace figures that they may change
   })
 }
 
+test "a lead whose form was open at the first casting is refused, and can still enter ingots" {
+  play(() => {
+    (shop, _) = open_with_olga()
+    tab = shop.lee.open_tab("/melts/{shop.melt(shop.embers, 28, none)}")
+    tab.click("Enter ingots")
+    tab.type("Bronze melted (kg)", "10")
+    _ = weigh(shop.lee, 1, "Mask", 9, 1)
+    tab.click("Save")
+    expect shows(tab, ask_an_outsider) and shop.figures(1).furnace.melted == 28
+
+    tab.click("Cancel")
+    tab.click("Enter ingots")
+    tab.type("Leftover ingots (kg)", "3")
+    tab.click("Save")
+    expect shop.figures(1).furnace == furnace(28, 3)
+  })
+}
+
 test "the inspector sees that a casting was left out, and the technician puts it back" {
   play(() => {
     (shop, _) = open_with_olga()
