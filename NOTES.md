@@ -32,6 +32,7 @@ The figures:
 - An outsider to a melt isn't on its crew, wasn't on it when the melt was recorded, and hasn't weighed the melt for it. So someone who left before it was recorded is one, and so is someone who joined later and left without weighing.
 - A melt has one crew. If two share a crucible, the furnace lead records each crew's part as a melt of its own.
 - Poured bronze is the melt less its ingots, so lost metal is poured.
+- A score is rounded once, to a tenth, after its repairs are taken off.
 - A melt counts toward the standings from its first weighed casting. If the crew weighs nothing, an inspector can sign it off as all loss, and is reminded of it after a week.
 - A crew's score is provisional while any of its melts is unsettled, even one that doesn't count yet, unless that melt is void.
 - Until its ingots are weighed, all of a melt counts as poured.

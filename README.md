@@ -4,7 +4,7 @@ A shared scoreboard for a teaching foundry. A furnace lead records each melt and
 
     ADMIN_EMAIL=you@example.com ADMIN_PASSWORD=… stet run --watch
 
-That needs Node 22.15 or later. Open http://127.0.0.1:8081 and sign in with those details, which are the technician's. Students join with a code that's mailed to them, and `stet run` prints the mail. Then choose furnace leads and inspectors under People, and make crews under Crews. Technicians can demote or disable each other.
+That needs Node 22.15 or later. Open http://127.0.0.1:8081 and sign in with those details, which are the technician's. Students join with a code that's mailed to them, and `stet run` prints the mail. Then choose furnace leads and inspectors under People, where you can also rename anyone, and make crews under Crews. Technicians can demote or disable each other.
 
 ## The score
 
@@ -13,32 +13,43 @@ That needs Node 22.15 or later. Open http://127.0.0.1:8081 and sign in with thos
 
 So an hour of repair on a 20 kg pour costs three points. A casting counts as sound if it passes, with or without repair, and also until it's inspected. Time spent on one that fails is charged too. A crew is scored on all of its melts together. A score is rounded to a tenth, and so is the share, and the penalty that's shown is their difference. A score can go below zero, and crews that tie share a rank. NOTES.md has the other rules, and the questions that are open.
 
+## What a crew can't hide
+
+The logbook shows each weight that's entered, changed or removed, and a discarded melt stays in the book as void. Once a melt has had a casting, its crew's own lead can't change its melted weight or ingots already entered. Before a sign-off, the inspector is shown each such change and each removed casting.
+
+An outsider to a melt isn't on its crew, wasn't on it when the melt was recorded, and hasn't weighed the melt for it. That has a limit: someone who left the crew before the melt was recorded is an outsider, even if they helped pour it, and so is someone who joined later and left without weighing. Only the technician moves people, so that's left to her.
+
 ## What's proved
 
 Of every change that the server can make (src/state.stet and src/melt_rules.stet). Each of these is also checked on every save:
 - Castings, sprues and ingots never outweigh their melt. That holds because each save tests it, and is refused if they would.
 - Only the technician changes a crew or someone else's name, and only a furnace lead or the technician enters the furnace's figures.
+- Once a melt has had a casting, even one since removed, only an outsider or the technician changes its melted weight, or changes or clears ingots already entered.
 - Only a crew's members change its weights, apart from the technician's corrections.
-- Findings and sign-offs come only from an inspector or a technician who isn't on the crew, wasn't on it when the melt was recorded, and hasn't weighed the melt for it.
+- Findings and sign-offs come only from an inspector or a technician who is an outsider.
 - A settled melt stays settled. It has its ingots weighed and every casting inspected, which each save also tests.
 - An inspected casting is never removed. Its weights, and all of a settled melt's figures, change only by a technician's correction.
 - A correction keeps the figures from just before it and just after it for good, with its true author and time. It drops no casting.
 - A melt's logbook is only added to, in the writer's own name and at the true time. Every change of figures gets an entry. The entries for findings and sign-offs are just those that happened.
-- A melt never changes crew, its number is never used again, and a retired crew gets no new ones.
+- Each weight that's entered, changed or removed is in that change's entry, whose old and new figures are the saved ones. The first release's entries have no weights.
+- A melt is never removed and never changes crew, its number is never used again, and a retired crew gets no new ones.
 - No melt grows past 200 castings, and nobody but the technician adds more than 1,000 entries to its logbook.
 - Only an unsettled melt with no castings is ever discarded, and never by a furnace lead from its crew. Every removal of a casting is logged, and after one only the technician can discard the melt.
+- A discard is logged with its reason, and leaves the figures as they were. The melt is then void, and never changes again.
 
 Of the scores (share/tally.stet, share/score.stet and src/ranking.stet):
 - Each layer of a melt's cutaway has the right weight, and none is negative. Only a casting that an inspector has passed is tallied as passed, and the remainder is loss. The weights of castings and sprues make no difference to how much of that melt was poured.
 - A score follows the formula above, with its rounding and its 0.6 kg an hour. It's never above its pour-day figure, or above 100.
 - Rounding can tie two pours, but never puts the worse one ahead, whatever their sizes.
 - Of two equal pours, the one with less sculpture and more repair never scores higher. It scores lower if either difference is worth a tenth of a point.
-- A crew's total has every layer and every repair of each of its melts that has a casting or is settled. So pouring a piece again erases no failure. The total is provisional just when one of the melts is unsettled.
+- A crew's total has every layer and every repair of each of its melts that has a casting or is settled. So pouring a piece again erases no failure. The total is provisional just when one of the melts is neither settled nor void.
+- A void melt makes no difference to its crew's total or count of melts, and so none to the board.
 
 Of what the page is given (src/standings.stet, src/ledger.stet, share/differences.stet and site/src/old_figures.stet):
 - The board has just the crews that haven't retired and whose totals have some poured bronze, once each. Each is scored on all of its saved melts and no others, and its own screen gets the same total.
 - The best score comes first. A rank is one more than the number of places with a higher score, and likewise for pour day.
-- Anyone who is signed in and asks for a melt gets its figures, its whole logbook and all of its corrections, with their authors and times.
+- Anyone who is signed in and asks for a melt gets its figures, whether it's void, its whole logbook with its weights, and all of its corrections, with their authors and times.
+- The entries that are marked for the inspector are just the removals, the changes to the melted weight or to ingots already entered, and the first release's changes at the furnace. Listing them at the sign-off is only tested.
 - The list of what a correction changed has the old and new value of each weight, verdict and repair time that it replaced. The helper that finds a figure's struck-out values misses none.
 
 The proofs trust Stet's store, and its sign-in to say who is calling. They stop at the values that the page is given, and say nothing of a call that panics. Rows that another release saved are only checked at a start, for their weights, their numbers and that settled melts are complete.
@@ -46,9 +57,11 @@ The proofs trust Stet's store, and its sign-in to say who is calling. They stop 
 ## What's only tested
 
 - That each person can do what they should, that what's saved is what they sent, and what they're told when they can't. src/model.tests compares the server with a plain model over generated terms.
-- The order of tied crews, the rank on a crew's screen, the tables of melts, the counts of flaws, the reminders and the links to a repour.
+- The order of tied crews, the rank on a crew's screen, the tables of melts, the counts of flaws, the reminders and the links to a repour. So it's only tested that a void melt is in the tables, and in no reminder.
 - That a failure or a repair names a flaw, that a melt isn't dated ahead, and that crews' names differ.
-- Everything that the page draws, including the cutaway's shapes and the struck-out figures with their labels, and what the logbook says of weighings and of the furnace.
+- Everything that the page draws, including the cutaway's shapes and the struck-out figures with their labels, and how the logbook words an entry and its weights.
+- That a sign-off is refused if there's a change that the inspector wasn't shown.
+- That the first release's data opens with the same standings. test/first_release/ has a sample.
 - That a visitor sees nothing, and that only the technician gives out roles and sees email addresses. No table is private, since everyone who is signed in may read them all.
 - Screens that are out of date, people acting at once, lost replies and restarts.
 
@@ -66,6 +79,6 @@ Stet's pages are experimental, and `stet doc KNOWN.pages` lists their known bugs
 For a hosting service, run `stet release --verify --target x86_64-linux-gnu` and then `stet deploy docker`, which adds a Dockerfile and out/backup. Ship everything in out/, and give it these settings. `stet doc DEPLOY BACKUPS` has the rest.
 - HOST=0.0.0.0 serves other machines, and PORT is 8080 by default. HOSTS lists the names that people call it by, separated by commas, such as notes.example.com or a router's nas.lan or nas.fritz.box. The server refuses any other, apart from an address or a local name such as localhost.
 - STET_BEHIND_PROXY=https says that a proxy in front of it handles TLS. With no proxy, as on a local network, set it to `none`. Passwords and cookies then travel unencrypted.
-- DATA is the folder that it saves in, which has to be on a disk that lasts. After the first start, set DATA_THERE=1, so that it won't start empty if that disk is missing. Back it up with `out/backup --from FOLDER --to NEW_FOLDER`, and never with cp.
+- DATA is the folder that it saves in, which has to be on a disk that lasts. After the first start, set DATA_THERE=1, so that it won't start empty if that disk is missing. Back it up with `out/backup --from FOLDER --to NEW_FOLDER`, and never with cp. Do that before you upgrade from the first release, which won't start on data that this one has added to.
 - ADMIN_EMAIL and ADMIN_PASSWORD add the first technician. Use an address that's yours, since its mail can reset the password. If no technician can sign in, a new address adds another.
 - SMTP is the mail relay's HOST:PORT, and SMTP_LOGIN is user:password@HOST if it needs a login. MAIL_FROM is the sender's address, and SITE_URL is where a mail's links lead.
