@@ -134,6 +134,25 @@ test "the board shows who sank after inspection, the foundry's totals and its co
   })
 }
 
+test "the chart's lines agree with the board's arrows when crews tie" {
+  // Embers is listed first in a tie, whether it was ahead on pour day or behind.
+  tongs_led = each(false, true)
+  play(() => {
+    shop = open_foundry()
+    _ = weigh(shop.ann, shop.melt(shop.tongs, 20, 0), "Heron", 10, 5)
+    _ = weigh(shop.lee, shop.melt(shop.embers, 20, 0), "Bell", 10, 5)
+    (leader, number) = if tongs_led { (shop.ann, 1) } else { (shop.lee, 2) }
+    shop.inspect(shop.tess, number, weigh(leader, number, "Hare", 2, 1), failed)
+
+    tab = shop.ann.open_tab("/")
+    expect tab.texts(css(".medal")) == ["1", "1"] and tab.count(css(".rank [data-tip]")) == 1
+    expect tab.attribute(css(".rank .success"), "aria-label") == "Up 1 since pour day"
+    expect tab.attribute(css(".rose"), "d") == "M0 1 C5 1 5 0 10 0"
+    expect tab.count(css(`.plate path[d="M0 0 C5 0 5 0 10 0"]`)) == 1
+    expect tab.attribute(css(".tie"), "points") == "10.6,-0.3 10,-0.3 10,1.3 10.6,1.3"
+  })
+}
+
 test "the trial pour shows what sprues and repairs cost" {
   play(() => {
     tab = joined("bo").open_tab("/scoring")

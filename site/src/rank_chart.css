@@ -11,8 +11,8 @@ li span { max-height: 2.4em; overflow: hidden; line-height: 1.2 }
 .before li { justify-content: end }
 b { font-variant-numeric: tabular-nums }
 
-svg { width: 100% }
-path { fill: none; stroke: var(--muted-foreground); stroke-width: 2; vector-effect: non-scaling-stroke }
+svg { width: 100%; overflow: visible }
+path, .tie { fill: none; stroke: var(--muted-foreground); stroke-width: 2; vector-effect: non-scaling-stroke }
 .rose { stroke: #4b947c }
 .sank { stroke: #cf6150; stroke-width: 3.5 }
 

@@ -18,14 +18,17 @@ pub view RankChart(places: List<Place>) {
       aria-hidden="true"
       style.height="{places.size * 3}rem"
     >
-      for end, place in places {
-        start = @on_pour_day.find_where(other => other.crew_id == place.crew_id) else continue
+      // A rank is level with the first row that has it, so the lines of crews that tie meet there.
+      for place in places {
+        (start, end) = (place.pour_day_rank - 1, place.rank - 1)
         <path
           d="M0 {start} C5 {start} 5 {end} 10 {end}"
-          class.sank={place.rank > place.pour_day_rank}
-          class.rose={place.rank < place.pour_day_rank}
+          class.sank={end > start}
+          class.rose={end < start}
         />
       }
+      <TieBrackets x={0} ranks={@on_pour_day.map(place => place.pour_day_rank)}/>
+      <TieBrackets x={10} ranks={places.map(place => place.rank)}/>
     </svg>
     <ol class="after">
       for place in places {
@@ -33,7 +36,19 @@ pub view RankChart(places: List<Place>) {
       }
     </ol>
     <figcaption>
-      "On pour day every casting counts as sound. Failures and repairs come later."
+      "On pour day every casting counts as sound. Failures and repairs come later. A bracket joins crews that tie."
     </figcaption>
   </figure>
+}
+
+view TieBrackets(x: Int, ranks: List<Int>) {
+  live tip = if x == 0 { -0.6 } else { 10.6 }
+
+  for row, rank in ranks if rank == row + 1 key row {
+    tied = ranks.count(other => other == rank)
+    (top, bottom) = (F64(row) - 0.3, F64(row + tied) - 0.7)
+    if tied > 1 {
+      <polyline class="tie" points="{@tip},{top} {x},{top} {x},{bottom} {@tip},{bottom}"/>
+    }
+  }
 }
