@@ -14,6 +14,7 @@ import ./repours
 import ./state { State }
 
 pub type Deed = melt.Deed
+pub type FurnaceWeights = melt.FurnaceWeights
 pub type Weights = melt.Weights
 pub type Permission = access.Permission
 

@@ -58,6 +58,7 @@ test "an old melt's inspector is shown its removed casting by name alone" {
     expect tab.texts(css("dialog li span"))
       == ["lee updated the furnace figures", "lee removed Shell"]
     expect tab.count(css("dialog .weights")) == 0
+    expect tab.texts(css("dialog dt")) == ["Melted, entered by lee", "Ingots, entered by lee"]
     tab.click("Settle it")
     expect tab.is_visible("Settled")
   })

@@ -1,6 +1,6 @@
 // Who has done what to a melt.
 import locale
-import ../../share/figures { Kg }
+import ../../share/figures { Kg, Weighing }
 import ../../src/ledger { Deed, ShownEntry, Weights }
 import ./wording { kg }
 
@@ -68,13 +68,18 @@ pub view Logbook(log: List<ShownEntry>) {
   </section>
 }
 
-pub view EntryList(entries: List<ShownEntry>) {
+// A removal also shows what `earlier` has under its casting's id.
+pub view EntryList(entries: List<ShownEntry>, earlier: Map<Text, List<Weighing>> = Map()) {
   <ol class="logbook">
     for i, entry in entries key i {
       <li>
         <span><strong>{entry.author}</strong> " {describe(entry.deed)}"</span>
         if entry.weights is some(weights) {
           <div class="weights">{lines_for(weights).join(" · ")}</div>
+        }
+        if entry.weights is some(:casting(id, _, none)) and earlier.get(id) is some(weighings) {
+          each_one = weighings.map(it => "{kg(it.weight)} with {kg(it.sprues)} of sprues")
+          <div class="earlier">"It had been {each_one.join(", then ")}"</div>
         }
         <small class="muted">{locale.date_time(entry.at)}</small>
       </li>

@@ -8,6 +8,8 @@ import ../../src/inspections { Review }
 import ../../src/ledger { Sheet, ShownEntry }
 import ./form_parts { FormButtons, FormDialog }
 import ./melt_history { EntryList }
+import ./old_figures { Figure }
+import ./weight_history { earlier_weights, entered_by }
 import ./wording { kg }
 
 table next_step(reached: Stage) -> Str {
@@ -70,11 +72,26 @@ view SignOffForm(sheet: Sheet, to_review: List<ShownEntry>, on.settle, on.close)
       <p tabindex="-1" autofocus>
         "It has {@count}, and {@loss} will stand as loss. Only the technician can correct it afterward."
       </p>
+      <FurnaceFacts sheet={sheet}/>
       if not to_review.is_empty() {
         <h3>"Check these changes first"</h3>
-        <EntryList entries={to_review}/>
+        <EntryList entries={to_review} earlier={earlier_weights(sheet.log)}/>
       }
       <FormButtons accept="Settle it" on.cancel={on.close()}/>
     </form>
   </FormDialog>
+}
+
+view FurnaceFacts(sheet: Sheet) {
+  live furnace = sheet.figures.furnace
+
+  <dl class="figures furnace-facts">
+    <Figure
+      label="Melted, entered by {entered_by(sheet.log, it => it?.melted)}"
+      value={kg(@furnace.melted)}
+    />
+    if @furnace.ingots is some(ingots) {
+      <Figure label="Ingots, entered by {entered_by(sheet.log, it => it?.ingots)}" value={kg(ingots)}/>
+    }
+  </dl>
 }
