@@ -28,7 +28,8 @@ test "no change goes unlisted" (
   other: Casting,
 ) {
   before = with_casting(furnace, casting)
-  expect between(before, with_casting(furnace, other)).is_empty() == (other == casting)
+  is_same = other.weighing == casting.weighing and other.finding == casting.finding
+  expect between(before, with_casting(furnace, other)).is_empty() == is_same
   expect between(before, with_casting(other_furnace, casting)).is_empty()
     == (other_furnace == furnace)
 }

@@ -46,7 +46,8 @@ pub data Finding {
   note: Note = "",
 }
 
-pub data Casting { weighing: Weighing, finding: Finding? = none }
+// `part` says whose it is, by that crew's position among its melt's crews.
+pub data Casting { weighing: Weighing, finding: Finding? = none, part: Int = 0 }
 
 // The castings are by id, in the order that they were weighed.
 pub data Figures { furnace: Furnace, castings: Map<Text, Casting> = Map() }
@@ -67,10 +68,17 @@ pub fn Figures.is_balanced(self) -> Bool {
   @accounted_for() <= @furnace.melted
 }
 
-// Whether everything is in that a sign-off needs.
-pub fn Figures.is_complete(self) -> Bool {
-  spec awaits_inspection = any _, casting in @castings { casting.finding is none }
-  claim result != (awaits_inspection or @furnace.ingots is none)
+// Whether everything is in that one part's sign-off needs.
+pub fn Figures.is_complete(self, part: Int) -> Bool {
+  spec is_inspected = every _, casting in @castings {
+    casting.part != part or casting.finding is not none
+  }
 
-  @furnace.ingots is not none and @castings.all((_, casting) => casting.finding is not none)
+  claim result == (is_inspected and @furnace.ingots is not none)
+
+  @furnace.ingots is not none and not @awaits_inspection(part)
+}
+
+pub fn Figures.awaits_inspection(self, part: Int) -> Bool {
+  @castings.any((_, casting) => casting.part == part and casting.finding is none)
 }

@@ -2,7 +2,7 @@
 import calls
 import server/backend { Tx, User }
 import ../share/figures { Casting, Reason }
-import ./melt { Correction, Melt }
+import ./melt { Melt, Part }
 import ./roles { Role }
 import ./state { Crew, State }
 
@@ -67,7 +67,7 @@ fn has_lost_a_casting(saved: Melt) -> Bool { saved.log.any(entry => entry.deed i
 // Someone who may only `correct` has to give a reason, and the old figures are kept.
 pub type Permission = enter | correct | refused(Text)
 
-// How a person stands to a melt's crew.
+// How a person stands to one of a melt's crews.
 type Tie = member | former_member | outsider
 
 const only_lead = "Only a furnace lead or the technician can do that."
@@ -112,23 +112,33 @@ table once_settled(job: Job, role: Role, tie: Tie) -> Permission {
   _                              | _           | _         => :refused(settled)
 }
 
-// Queries ask this too, so the page offers only what the server would allow.
-pub fn permission(db: State, actor: Actor, saved: Melt, job: Job) -> Permission {
+// Queries ask this too, so the page offers only what the server would allow. `part` is none for a
+// job that's done to the whole melt.
+pub fn permission(db: State, actor: Actor, saved: Melt, part: Int?, job: Job) -> Permission {
   if saved.is_void { return :refused(void) }
-  tie = tie_of(db, actor, saved)
-  if saved.is_settled {
+  (tie, is_settled) = match part {
+    some(i) => (tie_to(db, actor, saved.parts[i]), saved.parts[i].is_settled)
+    none => (closest_tie(db, actor, saved), saved.is_settled())
+  }
+
+  if is_settled {
     once_settled(job, actor.role, tie)
   } else {
     while_provisional(job, actor.role, tie)
   }
 }
 
-fn tie_of(db: State, actor: Actor, saved: Melt) -> Tie {
-  if db.crews.get(saved.crew_id) is some(owners) and owners.member_ids.has(actor.id) {
+fn tie_to(db: State, actor: Actor, part: Part) -> Tie {
+  if db.crews.get(part.crew_id) is some(owners) and owners.member_ids.has(actor.id) {
     return :member
   }
 
-  if saved.hand_ids.has(actor.id) { :former_member } else { :outsider }
+  if part.hand_ids.has(actor.id) { :former_member } else { :outsider }
+}
+
+fn closest_tie(db: State, actor: Actor, saved: Melt) -> Tie {
+  if saved.parts.all(part => tie_to(db, actor, part) is :outsider) { return :outsider }
+  if saved.parts.any(part => tie_to(db, actor, part) is :member) { :member } else { :former_member }
 }
 
 pub fn melt_to_read(db: State, number: Int) -> Melt {
@@ -141,25 +151,44 @@ pub fn casting(db: State, number: Int, id: Str) -> Casting {
   saved.figures.castings.get(id) else fail calls.not_found("That casting has been removed.")
 }
 
-// Leave to change one melt. Only this module can make one, and saving a change takes one, so no
-// mutation can skip the check. It has a `reason` just when the change has to be a correction.
-pub check Permit { pub readonly number: Int, pub readonly melt: Melt, pub readonly reason: Reason? }
+// Leave to change one melt, or one part. Only this module can make one, and saving a change takes
+// one, so no mutation can skip the check. It has a `reason` just when the change has to be a
+// correction.
+pub check Permit {
+  pub readonly number: Int,
+  pub readonly part: Int?,
+  pub readonly melt: Melt,
+  pub readonly reason: Reason?,
+}
 
-pub fn permit(db: State, tx: Tx, number: Int, job: Job, reason: Reason? = none) -> Permit {
+pub fn permit(
+  db: State,
+  tx: Tx,
+  number: Int,
+  part: Int?,
+  job: Job,
+  reason: Reason? = none,
+) -> Permit {
   saved = melt_to_read(db, number)
+  if part is some(i) and not (0 <= i < saved.parts.size) {
+    fail calls.not_found("That crew has no part in this melt.")
+  }
+
   check_has_entries_left(writer(tx), saved)
-  match permission(db, writer(tx), saved, job) {
+  match permission(db, writer(tx), saved, part, job) {
     :refused(why) => fail calls.forbidden(why)
-    :enter => Permit { number, melt: saved, reason: none }
+    :enter => Permit { number, part, melt: saved, reason: none }
     :correct if reason is none =>
       fail calls.invalid("Say why you're correcting this.", field: "reason")
-    :correct => Permit { number, melt: saved, reason }
+    :correct => Permit { number, part, melt: saved, reason }
   }
 }
 
 // For a change that turns out to include a second job.
 pub fn check_also_allowed(db: State, tx: Tx, granted: Permit, job: Job) {
-  if permission(db, writer(tx), granted.melt, job) is :refused(why) { fail calls.forbidden(why) }
+  if permission(db, writer(tx), granted.melt, granted.part, job) is :refused(why) {
+    fail calls.forbidden(why)
+  }
 }
 
 // This is for each person, so that one who floods a logbook can't shut out the inspector.

@@ -69,8 +69,8 @@ fn set_up_users(name: Str) -> Customer {
   _ = inspector.send(Server.inspections.revise(number, id, Edit.of(finding, finding), name))
   spilled = lead.send(Server.melts.record(crew_id, furnace(30, 6)))
   all_loss = Review { figures: Figures { furnace: furnace(30, 6) }, entries_to_review: 0 }
-  inspector.send(Server.inspections.sign_off(spilled, Seen.of(all_loss)))
-  admin.send(Server.corrections.add_missed(spilled, MissedCasting { weighing, finding }, name))
+  inspector.send(Server.inspections.sign_off(spilled, 0, Seen.of(all_loss)))
+  admin.send(Server.corrections.add_missed(spilled, 0, MissedCasting { weighing, finding }, name))
 
   Customer {
     people: [copy lead, copy inspector, copy student],
@@ -99,9 +99,9 @@ fn record_melts(lead: TestClient, crew_id: Str) -> Int {
 }
 
 fn weigh_castings(student: TestClient, number: Int, weighing: Weighing) -> Text {
-  spare = student.send(Server.castings.weigh(number, weighing))
+  spare = student.send(Server.castings.weigh(number, 0, weighing))
   student.send(Server.castings.remove(number, spare, Seen.of(Casting { weighing })))
-  id = student.send(Server.castings.weigh(number, weighing))
+  id = student.send(Server.castings.weigh(number, 0, weighing))
   _ = student.send(Server.castings.reweigh(number, id, Edit.of(weighing, weighing), weighing.piece))
   id
 }

@@ -1,18 +1,24 @@
-// The crew's part: weighing each casting and its cut-off sprues.
+// The crew's job: weighing each casting and its cut-off sprues.
 import calls { Edit, Seen }
 import server/backend { Tx }
 import ../share/figures { Casting, Reason, Weighing }
 import ./access { Job }
-import ./melt { Melt, Weights }
+import ./melt { Melt, Part, Weights }
 import ./melts
 import ./state { State }
 
-export mutation weigh(edit db: State, edit tx: Tx, number: Int, weighing: Weighing) -> Text {
-  permit = access.permit(db, tx, number, :weigh)
+export mutation weigh(
+  edit db: State,
+  edit tx: Tx,
+  number: Int,
+  part: Int,
+  weighing: Weighing,
+) -> Text {
+  permit = access.permit(db, tx, number, part, :weigh)
   var edited = copy permit.melt
   id = new_casting_id(edit tx, edited)
-  edited.figures.castings[id] = Casting { weighing }
-  add_hand(edit edited, tx.user_id)
+  edited.figures.castings[id] = Casting { weighing, part }
+  add_hand(edit edited.parts[part], tx.user_id)
   melts.save(edit db, tx, permit, edited, :weighed(weighing.piece), :casting(id, none, weighing))
   id
 }
@@ -27,13 +33,13 @@ export mutation reweigh(
 ) -> Weighing {
   casting = access.casting(db, number, id)
   job: Job = if casting.finding is none { :weigh } else { :reweigh_inspected }
-  permit = access.permit(db, tx, number, job, reason)
+  permit = access.permit(db, tx, number, casting.part, job, reason)
   var edited = copy permit.melt
   weighing = change.over(casting.weighing)
   if weighing == casting.weighing { return weighing }
 
   edited.figures.castings[id] = Casting { ..casting, weighing }
-  if job is :weigh { add_hand(edit edited, tx.user_id) }
+  if job is :weigh { add_hand(edit edited.parts[casting.part], tx.user_id) }
   weights = Weights.casting(id, casting.weighing, weighing)
   melts.save(edit db, tx, permit, edited, :reweighed(weighing.piece), weights)
   weighing
@@ -41,16 +47,16 @@ export mutation reweigh(
 
 // This is for a casting that was entered by mistake.
 export mutation remove(edit db: State, edit tx: Tx, number: Int, id: Text, seen: Seen<Casting>) {
-  permit = access.permit(db, tx, number, :weigh)
-  var edited = copy permit.melt
   casting = access.casting(db, number, id)
+  permit = access.permit(db, tx, number, casting.part, :weigh)
+  var edited = copy permit.melt
   if casting.finding is not none {
     fail calls.forbidden("That casting has been inspected, so it stays on the record.")
   }
 
   seen.check_unchanged(casting)
   edited.figures.castings.retain((other_id, _) => other_id != id)
-  add_hand(edit edited, tx.user_id)
+  add_hand(edit edited.parts[casting.part], tx.user_id)
   weights = Weights.casting(id, casting.weighing, none)
   melts.save(edit db, tx, permit, edited, :removed(casting.weighing.piece), weights)
 }
@@ -62,6 +68,6 @@ pub fn new_casting_id(edit tx: Tx, saved: Melt) -> Text {
 }
 
 // Someone who joined the crew after the pour mustn't inspect their own weights if they leave again.
-fn add_hand(edit edited: Melt, user_id: Str) {
+fn add_hand(edit edited: Part, user_id: Str) {
   if not edited.hand_ids.has(user_id) { edited.hand_ids.push(user_id) }
 }

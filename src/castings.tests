@@ -12,12 +12,12 @@ test "a crew weighs, reweighs and removes its own castings, and nobody else can"
   play(() => {
     shop = open_foundry()
     number = shop.melt(shop.tongs, 30, 6)
-    id = shop.ann.send(Server.castings.weigh(number, heron))
+    id = shop.ann.send(Server.castings.weigh(number, 0, heron))
     lighter = Weighing { ..heron, weight: 9 }
     reweighing = Server.castings.reweigh(number, id, Edit.of(heron, lighter), "A reason")
     removing = Server.castings.remove(number, id, Seen.of(Casting { weighing: lighter }))
     for other in [copy shop.lee, copy shop.ivy, copy shop.tess] {
-      expect other.send(Server.castings.weigh(number, heron)) fails e
+      expect other.send(Server.castings.weigh(number, 0, heron)) fails e
         and e.message == "Only this crew can enter its weights."
       expect other.send(reweighing) fails e and e.kind is :forbidden
       expect other.send(removing) fails e and e.kind is :forbidden
@@ -36,7 +36,7 @@ test "nothing outweighs the melt, whichever figure comes last" {
   play(() => {
     shop = open_foundry()
     number = shop.melt(shop.tongs, 20, none)
-    id = shop.ann.send(Server.castings.weigh(number, heron))
+    id = shop.ann.send(Server.castings.weigh(number, 0, heron))
     for wrong in [furnace(20, 6.01), furnace(13.99, none)] {
       expect shop.lee.send(
         Server.melts.update(number, Edit.of(furnace(20, none), wrong), none)
@@ -45,7 +45,7 @@ test "nothing outweighs the melt, whichever figure comes last" {
 
     _ = shop.lee.send(Server.melts.update(number, Edit.of(furnace(20, none), furnace(20, 6)), none))
     crumb = Weighing { piece: "Crumb", weight: 0.01, sprues: 0 }
-    expect shop.ann.send(Server.castings.weigh(number, crumb)) fails e
+    expect shop.ann.send(Server.castings.weigh(number, 0, crumb)) fails e
       and e.message.contains("0.01 kg more")
     heavier = Edit.of(heron, Weighing { ..heron, sprues: 4.01 })
     expect shop.ann.send(Server.castings.reweigh(number, id, heavier, none)) fails e
@@ -66,7 +66,7 @@ test "when castings and ingots race for the same metal, only those that fit are 
         if i == 0 {
           shop.lee.post_call(adding_ingots)
         } else {
-          shop.ann.post_call(Server.castings.weigh(number, heron))
+          shop.ann.post_call(Server.castings.weigh(number, 0, heron))
         }
       })
 
@@ -81,8 +81,8 @@ test "a casting is saved once, even if the server crashes or its disk fails" {
     shop = open_foundry()
     number = shop.melt(shop.tongs, 30, none)
     same_call = shop.ann.with_header("idempotency-key", "heron")
-    _ = simulate(() => same_call.post_call(Server.castings.weigh(number, heron)))
-    _ = same_call.send(Server.castings.weigh(number, heron))
+    _ = simulate(() => same_call.post_call(Server.castings.weigh(number, 0, heron)))
+    _ = same_call.send(Server.castings.weigh(number, 0, heron))
     expect shop.figures(number).castings.size == 1
   })
 }
@@ -91,7 +91,7 @@ test "a melt can't be discarded once it has a casting" {
   play(() => {
     shop = open_foundry()
     number = shop.melt(shop.tongs, 30, 6)
-    _ = shop.ann.send(Server.castings.weigh(number, heron))
+    _ = shop.ann.send(Server.castings.weigh(number, 0, heron))
     expect shop.tess.send(
       Server.melts.discard(number, Seen.of(shop.figures(number)), "Twice")
     ) fails e and e.message.contains("it has to stay")
@@ -101,7 +101,7 @@ test "a melt can't be discarded once it has a casting" {
 test "a pour can't vanish by its crew removing a casting and a lead discarding the melt" {
   play(() => {
     shop = open_foundry()
-    id = shop.ann.send(Server.castings.weigh(shop.melt(shop.tongs, 30, 6), heron))
+    id = shop.ann.send(Server.castings.weigh(shop.melt(shop.tongs, 30, 6), 0, heron))
     shop.ann.send(Server.castings.remove(1, id, Seen.of(Casting { weighing: heron })))
     discarding = Server.melts.discard(1, Seen.of(shop.figures(1)), "Twice")
     expect shop.lee.send(discarding) fails e and e.message.contains("only the technician")

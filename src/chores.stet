@@ -17,7 +17,11 @@ export query mine(user: User, now: Now, db: State) -> List<Chore> {
   for row in db.melts.all() {
     saved = row.value()
     for kind in waiting_for(db, access.reader(user), saved, time.date(now)) {
-      chores.push(Chore { number: row.key(), crew_name: ledger.crew_name(db, saved), kind })
+      chores.push(Chore {
+        number: row.key(),
+        crew_name: ledger.crew_name(db, saved.parts[0]),
+        kind,
+      })
     }
   }
 
@@ -27,12 +31,12 @@ export query mine(user: User, now: Now, db: State) -> List<Chore> {
 fn waiting_for(db: State, actor: Actor, saved: Melt, today: time.Date) -> List<ChoreKind> {
   ChoreKind.all.filter(
     kind => is_due(kind, saved, today)
-      and access.permission(db, actor, saved, job_for(kind)) is :enter
+      and access.permission(db, actor, saved, 0, job_for(kind)) is :enter
   )
 }
 
 fn is_due(kind: ChoreKind, saved: Melt, today: time.Date) -> Bool {
-  reached = stage_of(saved.figures, saved.is_settled, saved.is_void)
+  reached = stage_of(saved.figures, saved.is_settled(), saved.is_void)
   match kind {
     :weigh_ingots => saved.figures.furnace.ingots is none
     :weigh_castings => reached is :weighing

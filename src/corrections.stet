@@ -10,7 +10,7 @@ import ./melt { Melt }
 import ./melts
 import ./state { State }
 
-// A missed casting comes with its finding, so its crew can't remove it, and a settled melt stays
+// A missed casting comes with its finding, so its crew can't remove it, and a settled part stays
 // complete.
 pub data MissedCasting { weighing: Weighing, finding: Finding }
 
@@ -18,15 +18,16 @@ export mutation add_missed(
   edit db: State,
   edit tx: Tx,
   number: Int,
+  part: Int,
   missed: MissedCasting,
   reason: Reason,
 ) {
-  permit = access.permit(db, tx, number, :add_missed, reason)
+  permit = access.permit(db, tx, number, part, :add_missed, reason)
   var edited = copy permit.melt
   MissedCasting { weighing, finding } = missed
   inspections.check_flaws(finding)
   id = castings.new_casting_id(edit tx, edited)
-  edited.figures.castings[id] = Casting { weighing, finding }
+  edited.figures.castings[id] = Casting { weighing, finding, part }
   melts.save(edit db, tx, permit, edited, :inspected(weighing.piece), :casting(id, none, weighing))
 }
 

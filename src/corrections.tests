@@ -33,10 +33,10 @@ test "those who entered a result can't change it once it's settled" {
     id = settle_heron(shop)
     replies = [
       shop.lee.post_call(Server.melts.update(1, Edit.of(furnace(30, 6), furnace(30, 7)), "Oops")),
-      shop.ann.post_call(Server.castings.weigh(1, hare.weighing)),
+      shop.ann.post_call(Server.castings.weigh(1, 0, hare.weighing)),
       shop.ann.post_call(Server.castings.reweigh(1, id, Edit.of(heron, hare.weighing), "Oops")),
       shop.ivy.post_call(Server.inspections.revise(1, id, Edit.of(failed, sound), "Oops")),
-      shop.ivy.post_call(Server.corrections.add_missed(1, hare, "Oops")),
+      shop.ivy.post_call(Server.corrections.add_missed(1, 0, hare, "Oops")),
     ]
     expect replies.all(reply => reply.status() == 403 and reply.contains("This melt is settled"))
   })
@@ -49,7 +49,7 @@ test "each correction keeps the figures from before it, through a restart" {
     first = shop.figures(1)
     _ = shop.tess.send(Server.inspections.revise(1, id, Edit.of(failed, sound), "Wrong tag"))
     second = shop.figures(1)
-    shop.tess.send(Server.corrections.add_missed(1, hare, "Found in the sand pit"))
+    shop.tess.send(Server.corrections.add_missed(1, 0, hare, "Found in the sand pit"))
     kill()
     start([])
 
@@ -84,7 +84,7 @@ test "a technician who is on the crew can't overturn its findings" {
     shop.change_crew(shop.tongs, crew => crew.member_ids.push(id_of(shop.tess, "admin")))
     expect shop.tess.send(Server.inspections.revise(1, id, Edit.of(failed, sound), "Mine")) fails e
       and e.message.contains("outside your crew")
-    expect shop.tess.send(Server.corrections.add_missed(1, hare, "Mine")) fails e
+    expect shop.tess.send(Server.corrections.add_missed(1, 0, hare, "Mine")) fails e
       and e.message.contains("outside your crew")
   })
 }
@@ -161,7 +161,7 @@ test "a technician who is on the crew can't add a missed casting before the sign
   play(() => {
     shop = open_foundry()
     shop.change_crew(shop.tongs, crew => crew.member_ids.push(id_of(shop.tess, "admin")))
-    adding = Server.corrections.add_missed(shop.melt(shop.tongs, 30, 6), hare, "Mine")
+    adding = Server.corrections.add_missed(shop.melt(shop.tongs, 30, 6), 0, hare, "Mine")
     expect shop.tess.send(adding) fails e and e.message.contains("outside your crew")
   })
 }
@@ -173,7 +173,7 @@ test "a melt whose first casting was missed has an old score only if it had been
     shop = open_foundry()
     _ = shop.melt(shop.tongs, 30, 0)
     if was_settled { shop.sign_off(shop.ivy, 1) }
-    shop.tess.send(Server.corrections.add_missed(1, hare, "Found in the sand pit"))
+    shop.tess.send(Server.corrections.add_missed(1, 0, hare, "Found in the sand pit"))
     if not was_settled { shop.sign_off(shop.ivy, 1) }
 
     tab = shop.ann.open_tab("/melts/1")

@@ -4,9 +4,15 @@ import ./melt { Melt }
 
 pub data FlawCount { key flaw: Flaw, castings: Int, failures: Int, repair_minutes: Int }
 
-// Lists the commonest first. A casting that has several flaws counts in full under each.
-pub fn count_in(melts: [Melt]) -> List<FlawCount> {
-  findings = melts.flat_map(saved => saved.figures.castings.values().filter_map(it => it.finding))
+// Lists the flaws in the chosen crews' parts, commonest first. A casting that has several flaws
+// counts in full under each.
+pub fn count_in(melts: [Melt], is_chosen: fn(Str) -> Bool) -> List<FlawCount> {
+  findings = melts.flat_map(saved => {
+    chosen = saved.parts.map(part => is_chosen(part.crew_id))
+    saved.figures.castings.values()
+      .filter_map(it => if chosen[it.part] { it.finding } else { none })
+  })
+
   Flaw.all
     .map(flaw => count(flaw, findings))
     .filter(it => it.castings > 0)

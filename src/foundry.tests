@@ -64,7 +64,7 @@ pub fn Foundry.casting(self, number: Int, id: Str) -> Casting {
 
 // Returns the new casting's id.
 pub fn weigh(member: TestClient, number: Int, piece: Str, weight: Weight, sprues: Weight) -> Text {
-  member.send(Server.castings.weigh(number, Weighing { piece, weight, sprues }))
+  member.send(Server.castings.weigh(number, 0, Weighing { piece, weight, sprues }))
 }
 
 pub fn Foundry.reweigh(self, member: TestClient, number: Int, id: Str, weighing: Weighing) {
@@ -93,7 +93,7 @@ pub fn Foundry.review(self, number: Int) -> Review {
 }
 
 pub fn Foundry.sign_off(self, inspector: TestClient, number: Int) {
-  inspector.send(Server.inspections.sign_off(number, Seen.of(@review(number))))
+  inspector.send(Server.inspections.sign_off(number, 0, Seen.of(@review(number))))
 }
 
 // Reads the table on a screen, as a line for each row.

@@ -89,7 +89,7 @@ test "an inspector is stopped once if a casting comes and goes while they're sig
     tab = shop.ivy.open_tab("/melts/{shop.melt(shop.tongs, 30, 6)}")
     tab.click("Sign off as all loss")
     expect not shows(tab, "Check these changes first")
-    unaware = Server.inspections.sign_off(1, Seen.of(shop.review(1)))
+    unaware = Server.inspections.sign_off(1, 0, Seen.of(shop.review(1)))
 
     shop.remove(shop.ann, 1, weigh(shop.ann, 1, "Hare", 2, 1))
     expect shop.ivy.send(unaware) fails e and e.code == "changed_elsewhere"

@@ -1,4 +1,4 @@
-// The inspector's part: a finding for each casting, and then the sign-off that settles the melt.
+// The inspector's job: a finding for each casting, and then the sign-off that settles its part.
 import calls { Edit, Seen }
 import server/backend { Tx }
 import ../share/figures { Casting, Figures, Finding, Reason }
@@ -15,9 +15,9 @@ export mutation inspect(
   seen: Seen<Casting>,
   finding: Finding,
 ) {
-  permit = access.permit(db, tx, number, :inspect)
-  var edited = copy permit.melt
   casting = access.casting(db, number, id)
+  permit = access.permit(db, tx, number, casting.part, :inspect)
+  var edited = copy permit.melt
   if casting.finding is not none {
     fail calls.invalid("Someone has just inspected that casting.")
   }
@@ -38,9 +38,9 @@ export mutation revise(
   change: Edit<Finding>,
   reason: Reason?,
 ) -> Finding {
-  permit = access.permit(db, tx, number, :reinspect, reason)
-  var edited = copy permit.melt
   casting = access.casting(db, number, id)
+  permit = access.permit(db, tx, number, casting.part, :reinspect, reason)
+  var edited = copy permit.melt
   earlier = casting.finding else fail calls.invalid("That casting hasn't been inspected yet.")
   var finding = change.over(earlier)
   check_flaws(finding)
@@ -58,12 +58,12 @@ export mutation revise(
 // or a casting that came and went. A logbook only grows, so its entries can go by their count.
 pub data Review { figures: Figures, entries_to_review: Int }
 
-export mutation sign_off(edit db: State, edit tx: Tx, number: Int, seen: Seen<Review>) {
-  permit = access.permit(db, tx, number, :sign_off)
+export mutation sign_off(edit db: State, edit tx: Tx, number: Int, part: Int, seen: Seen<Review>) {
+  permit = access.permit(db, tx, number, part, :sign_off)
   var edited = copy permit.melt
   entries_to_review = edited.log.count(entry => entry.needs_review())
   seen.check_unchanged(Review { figures: edited.figures, entries_to_review })
-  edited.is_settled = true
+  edited.parts[part].is_settled = true
   melts.save(edit db, tx, permit, edited, :signed_off)
 }
 

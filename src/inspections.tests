@@ -68,7 +68,7 @@ test "an inspector can't approve figures that they haven't seen" {
     inspecting = Server.inspections.inspect(number, id, Seen.of(seen), sound)
     expect shop.ivy.send(inspecting) fails e and e.code == "changed_elsewhere"
 
-    signing = Server.inspections.sign_off(number, Seen.of(shop.review(number)))
+    signing = Server.inspections.sign_off(number, 0, Seen.of(shop.review(number)))
     shop.inspect(shop.tess, number, id, failed)
     expect shop.ivy.send(inspecting) fails e and e.message.contains("Someone has just inspected")
     expect shop.ivy.send(signing) fails e and e.code == "changed_elsewhere"
@@ -125,8 +125,8 @@ test "if a sign-off and a last casting arrive together, just one of them is save
   play(() => {
     shop = open_foundry()
     number = shop.melt(shop.tongs, 30, 6)
-    signing = Server.inspections.sign_off(number, Seen.of(shop.review(number)))
-    weighing = Server.castings.weigh(number, Weighing { piece: "Heron", weight: 10, sprues: 4 })
+    signing = Server.inspections.sign_off(number, 0, Seen.of(shop.review(number)))
+    weighing = Server.castings.weigh(number, 0, Weighing { piece: "Heron", weight: 10, sprues: 4 })
     simulate(only: [], () => {
       replies = tasks.map_index(2, i => {
         if i == 0 { shop.ivy.post_call(signing) } else { shop.ann.post_call(weighing) }

@@ -9,7 +9,7 @@ import ../share/tally { tally_of }
 import ./access { Actor }
 import ./account
 import ./corrections { ShownCorrection }
-import ./melt { Melt }
+import ./melt { Melt, Part }
 import ./repours
 import ./state { State }
 
@@ -34,10 +34,10 @@ pub MeltRow is fields.Fields
 
 pub fn row_of(db: State, number: Int, saved: Melt) -> MeltRow {
   metal = tally_of(saved.figures)
-  reached = stage_of(saved.figures, saved.is_settled, saved.is_void)
+  reached = stage_of(saved.figures, saved.is_settled(), saved.is_void)
   MeltRow {
     number,
-    crew: crew_name(db, saved),
+    crew: crew_name(db, saved.parts[0]),
     poured_on: saved.figures.furnace.poured_on,
     pieces: saved.figures.castings.values().map(casting => casting.weighing.piece).join(", "),
     poured: metal.poured(),
@@ -61,6 +61,10 @@ pub data Permissions {
   furnace: Permission,
   replace_furnace_weights: Permission,
   discard: Permission,
+}
+
+// What they may do to one part of it.
+pub data PartPermissions {
   weigh: Permission,
   reweigh_inspected: Permission,
   inspect: Permission,
@@ -69,13 +73,28 @@ pub data Permissions {
   add_missed: Permission,
 }
 
-pub data ShownEntry { author: Text, at: Moment, deed: Deed, weights: Weights?, needs_review: Bool }
+// `index` is the position that a casting's or an entry's `part` gives.
+pub data ShownPart {
+  key index: Int,
+  crew_id: Text,
+  crew_name: Text,
+  is_settled: Bool,
+  may: PartPermissions,
+}
+
+pub data ShownEntry {
+  author: Text,
+  at: Moment,
+  deed: Deed,
+  weights: Weights?,
+  part: Int?,
+  needs_review: Bool,
+}
 
 // All that there is to see about one melt.
 pub data Sheet {
   number: Int,
-  crew_id: Text,
-  crew_name: Text,
+  parts: List<ShownPart>,
   figures: Figures,
   is_settled: Bool,
   is_void: Bool,
@@ -92,10 +111,9 @@ export query sheet(user: User, db: State, number: Int) -> Sheet {
   saved = access.melt_to_read(db, number)
   Sheet {
     number,
-    crew_id: saved.crew_id,
-    crew_name: crew_name(db, saved),
+    parts: List.filled_by(saved.parts.size, i => shown_part(db, access.reader(user), saved, i)),
     figures: saved.figures,
-    is_settled: saved.is_settled,
+    is_settled: saved.is_settled(),
     is_void: saved.is_void,
     repours: repours.find(db, number, saved),
     log: saved.log.map(entry => ShownEntry {
@@ -103,6 +121,7 @@ export query sheet(user: User, db: State, number: Int) -> Sheet {
       at: entry.at,
       deed: entry.deed,
       weights: entry.weights,
+      part: entry.part,
       needs_review: entry.needs_review(),
     }),
     corrections: corrections.shown(db, saved),
@@ -125,13 +144,20 @@ spec fn is_whole_record(db: State, shown: Sheet, saved: Melt) -> Bool {
     (kept, sent) = (saved.log[i], shown.log[i])
     sent.deed == kept.deed
       and sent.weights == kept.weights
+      and sent.part == kept.part
       and sent.needs_review == could_hide_a_bad_pour(kept)
       and sent.at == kept.at
       and sent.author == (db.names.row(kept.author_id) else "")
   }
 
+  parts_shown = shown.parts.size == saved.parts.size and every i in 0..saved.parts.size {
+    (kept, sent) = (saved.parts[i], shown.parts[i])
+    sent.index == i and sent.crew_id == kept.crew_id and sent.is_settled == kept.is_settled
+  }
+
   identical(shown.figures, saved.figures)
-    and shown.is_settled == saved.is_settled
+    and shown.is_settled == (every part in saved.parts { part.is_settled })
+    and parts_shown
     and shown.is_void == saved.is_void
     and corrections_shown
     and log_shown
@@ -146,24 +172,32 @@ spec fn could_hide_a_bad_pour(entry: melt.Entry) -> Bool {
 }
 
 fn permissions(db: State, actor: Actor, saved: Melt) -> Permissions {
+  replacing = access.replacing_furnace_weights(saved)
   Permissions {
-    furnace: access.permission(db, actor, saved, :furnace),
-    replace_furnace_weights: access.permission(
-      db,
-      actor,
-      saved,
-      access.replacing_furnace_weights(saved),
-    ),
-    discard: access.permission(db, actor, saved, access.discarding(saved)),
-    weigh: access.permission(db, actor, saved, :weigh),
-    reweigh_inspected: access.permission(db, actor, saved, :reweigh_inspected),
-    inspect: access.permission(db, actor, saved, :inspect),
-    reinspect: access.permission(db, actor, saved, :reinspect),
-    sign_off: access.permission(db, actor, saved, :sign_off),
-    add_missed: access.permission(db, actor, saved, :add_missed),
+    furnace: access.permission(db, actor, saved, none, :furnace),
+    replace_furnace_weights: access.permission(db, actor, saved, none, replacing),
+    discard: access.permission(db, actor, saved, none, access.discarding(saved)),
   }
 }
 
-pub fn crew_name(db: State, saved: Melt) -> Text {
-  db.crews.get(saved.crew_id)?.name else panic("a crew is never removed")
+fn shown_part(db: State, actor: Actor, saved: Melt, index: Int) -> ShownPart {
+  part = saved.parts[index]
+  ShownPart {
+    index,
+    crew_id: part.crew_id,
+    crew_name: crew_name(db, part),
+    is_settled: part.is_settled,
+    may: PartPermissions {
+      weigh: access.permission(db, actor, saved, index, :weigh),
+      reweigh_inspected: access.permission(db, actor, saved, index, :reweigh_inspected),
+      inspect: access.permission(db, actor, saved, index, :inspect),
+      reinspect: access.permission(db, actor, saved, index, :reinspect),
+      sign_off: access.permission(db, actor, saved, index, :sign_off),
+      add_missed: access.permission(db, actor, saved, index, :add_missed),
+    },
+  }
+}
+
+pub fn crew_name(db: State, part: Part) -> Text {
+  db.crews.get(part.crew_id)?.name else panic("a crew is never removed")
 }

@@ -1,4 +1,5 @@
 // A melt as it's saved. It's one row, so a rule can see all that has been entered about it.
+import server/store
 import ../share/figures { Figures, MeltWeight, Reason, Weighing, Weight }
 
 // What someone did to a melt. A case's `Text` is the name of the piece.
@@ -27,8 +28,14 @@ pub type Weights =
   | casting(id: Text, was: Weighing?, now: Weighing?)
 
 // `weights` is none if the deed has nothing to do with them, and in all of the first release's
-// entries.
-pub data Entry { author_id: Text, at: Moment, deed: Deed, weights: Weights? = none }
+// entries. `part` is none if the deed was to the whole melt, and in entries from before parts.
+pub data Entry {
+  author_id: Text,
+  at: Moment,
+  deed: Deed,
+  weights: Weights? = none,
+  part: Int? = none,
+}
 
 // Whether a crew could hide a bad pour by this deed, so that the inspector has to be shown it.
 pub fn Entry.needs_review(self) -> Bool {
@@ -49,13 +56,51 @@ pub data Correction {
   new_figures: Figures,
 }
 
-pub data Melt {
+// One crew's part in a melt.
+pub data Part {
   crew_id: Text,
-  // Whoever was on the crew when this was recorded, or has weighed its castings since.
+  // Whoever was on the crew when the melt was recorded, or has weighed for it since.
   hand_ids: List<Text>,
-  figures: Figures,
   is_settled: Bool = false,
+}
+
+pub data Melt {
+  parts: List<Part>,  // in the order that their crews were picked
+  figures: Figures,
   is_void: Bool = false,  // Its last entry says who discarded it, when and why.
   log: List<Entry> = [],
   corrections: List<Correction> = [],
 }
+
+pub fn Melt.is_settled(self) -> Bool { @parts.all(part => part.is_settled) }
+
+pub fn Melt.part_of(self, crew_id: Str) -> Int? {
+  @parts.find_where(part => part.crew_id == crew_id)
+}
+
+pub Melt is store.Row {
+  version = 2
+
+  fn upgrade(take old: MeltV1) -> Melt {
+    Melt {
+      parts: [Part { crew_id: old.crew_id, hand_ids: old.hand_ids, is_settled: old.is_settled }],
+      figures: old.figures,
+      is_void: old.is_void,
+      log: old.log,
+      corrections: old.corrections,
+    }
+  }
+}
+
+// A melt as the first two releases saved it, with one crew.
+data MeltV1 {
+  crew_id: Text,
+  hand_ids: List<Text>,
+  figures: Figures,
+  is_settled: Bool = false,
+  is_void: Bool = false,
+  log: List<Entry> = [],
+  corrections: List<Correction> = [],
+}
+
+pub MeltV1 is store.Row

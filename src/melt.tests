@@ -45,7 +45,7 @@ test "the largest melt can be inspected, signed off and corrected" {
     medal = Weighing { piece: "🏅".repeat(60), weight: 4, sprues: 1 }
     finding = Finding { ..failed, note: "🔥".repeat(500) }
     _ = shop.melt(shop.tongs, 1_000, 0)
-    ids = List.filled_by(200, _ => shop.ann.send(Server.castings.weigh(1, medal)))
+    ids = List.filled_by(200, _ => shop.ann.send(Server.castings.weigh(1, 0, medal)))
     seen = Seen.of(Casting { weighing: medal })
     for id in ids {
       shop.ivy.send(Server.inspections.inspect(1, id, seen, finding))

@@ -3,8 +3,8 @@
 import ./melt { Deed, Entry, FurnaceWeights, Melt, Weights }
 import ./roles { Role }
 
-// The person who made a change, and when. `is_member` says whether they're on the melt's crew.
-pub data Author { id: Text, role: Role, is_member: Bool, at: Moment }
+// The person who made a change, and when. `is_member` says whether they're on each part's crew.
+pub data Author { id: Text, role: Role, is_member: List<Bool>, at: Moment }
 
 // Whether the technician has added one correction in their own name, with the figures from just
 // before it and just after. The page shows an old figure where those two differ, and goes by the
@@ -36,12 +36,14 @@ fn is_blank_and_by_lead(saved: Melt, role: Role) -> Bool {
   role is :furnace_lead | :technician
     and saved.figures.castings.size == 0
     and saved.corrections.is_empty()
-    and not saved.is_settled
+    and not has_a_sign_off(saved)
 }
+
+fn has_a_sign_off(saved: Melt) -> Bool { saved.parts.any(part => part.is_settled) }
 
 // Otherwise a crew could void a bad pour, by removing its castings and then discarding the melt.
 pub fn is_discarded_by_outsider(before: Melt, after: Melt, author: Author) -> Bool {
-  not is_discard(before, after) or author.role is :technician or is_outsider(before, author)
+  not is_discard(before, after) or author.role is :technician or is_outsider_to_all(before, author)
 }
 
 // A crew could also ask another crew's lead.
@@ -58,12 +60,29 @@ fn never_had_a_casting(saved: Melt) -> Bool {
   saved.figures.castings.size == 0 and saved.log.all(entry => entry.deed is not :removed(_))
 }
 
-fn is_outsider(saved: Melt, author: Author) -> Bool {
-  not author.is_member and not saved.hand_ids.has(author.id)
+fn is_outsider(saved: Melt, part: Int, author: Author) -> Bool {
+  author.is_member.get(part) == false and saved.parts.get(part)?.hand_ids.has(author.id) == false
 }
 
-pub fn keeps_its_crew(before: Melt, after: Melt, _author: Author) -> Bool {
-  after.crew_id == before.crew_id and before.hand_ids.all(id => after.hand_ids.has(id))
+fn is_outsider_to_all(saved: Melt, author: Author) -> Bool {
+  every part in 0..saved.parts.size { is_outsider(saved, part, author) }
+}
+
+fn is_outside_inspector(saved: Melt, part: Int, author: Author) -> Bool {
+  author.role is :inspector | :technician and is_outsider(saved, part, author)
+}
+
+pub fn keeps_its_crews(before: Melt, after: Melt, _author: Author) -> Bool {
+  after.parts.size == before.parts.size and every i, was in before.parts {
+    now = after.parts[i]
+    now.crew_id == was.crew_id and was.hand_ids.all(id => now.hand_ids.has(id))
+  }
+}
+
+pub fn castings_keep_their_crew(before: Melt, after: Melt, _author: Author) -> Bool {
+  every id, now in after.figures.castings {
+    (before.figures.castings.get(id)?.part else now.part) == now.part
+  }
 }
 
 pub fn furnace_is_by_lead(before: Melt, after: Melt, author: Author) -> Bool {
@@ -77,25 +96,39 @@ pub fn furnace_weights_stay(before: Melt, after: Melt, author: Author) -> Bool {
   is_unchanged
     or never_had_a_casting(before)
     or author.role is :technician
-    or is_outsider(before, author)
+    or is_outsider_to_all(before, author)
 }
 
 // Whoever enters a weight is remembered, so that they can never inspect it.
 pub fn weights_are_by_crew(before: Melt, after: Melt, author: Author) -> Bool {
+  is_correction(before, after, author) or all_reweighed(before, after, part => {
+    author.is_member.get(part) == true and after.parts.get(part)?.hand_ids.has(author.id) == true
+  })
+}
+
+// Whether `test` is true of each part in which a casting was added, reweighed or removed.
+fn all_reweighed(before: Melt, after: Melt, test: fn(Int) -> Bool) -> Bool {
   was = before.figures.castings
   now = after.figures.castings
-  is_unchanged = was.all((id, _) => now.has(id))
-    and now.all((id, casting) => was.get(id)?.weighing == casting.weighing)
-  is_by_crew = author.is_member and after.hand_ids.has(author.id)
-  is_unchanged or is_by_crew or is_correction(before, after, author)
+  was.all((id, casting) => now.has(id) or test(casting.part))
+    and now.all((id, casting) => was.get(id)?.weighing == casting.weighing or test(casting.part))
 }
 
 pub fn inspection_is_by_outsider(before: Melt, after: Melt, author: Author) -> Bool {
-  is_unchanged = after.is_settled == before.is_settled
-    and after.figures.castings.all(
-      (id, casting) => casting.finding == before.figures.castings.get(id)?.finding
-    )
-  is_unchanged or (is_outsider(before, author) and author.role is :inspector | :technician)
+  findings_are_fair = every id, casting in after.figures.castings {
+    casting.finding == before.figures.castings.get(id)?.finding
+      or is_outside_inspector(before, casting.part, author)
+  }
+
+  findings_are_fair and every part in 0..after.parts.size {
+    not is_signed_off(before, after, part) or is_outside_inspector(before, part, author)
+  }
+}
+
+fn is_settled(saved: Melt, part: Int) -> Bool { saved.parts.get(part)?.is_settled == true }
+
+fn is_signed_off(before: Melt, after: Melt, part: Int) -> Bool {
+  is_settled(after, part) and not is_settled(before, part)
 }
 
 pub fn inspected_castings_stay(before: Melt, after: Melt, author: Author) -> Bool {
@@ -108,8 +141,11 @@ pub fn inspected_castings_stay(before: Melt, after: Melt, author: Author) -> Boo
 }
 
 pub fn settled_figures_stay(before: Melt, after: Melt, author: Author) -> Bool {
-  if not before.is_settled { return true }
-  after.is_settled and (after.figures == before.figures or is_correction(before, after, author))
+  every part in 0..before.parts.size {
+    not is_settled(before, part)
+      or (is_settled(after, part)
+        and (after.figures == before.figures or is_correction(before, after, author)))
+  }
 }
 
 pub fn corrections_stay(before: Melt, after: Melt, author: Author) -> Bool {
@@ -166,10 +202,10 @@ pub fn logbook_only_grows(before: Melt, after: Melt, author: Author) -> Bool {
 }
 
 pub fn logbook_is_true(before: Melt, after: Melt, _author: Author) -> Bool {
-  is_signed_off = after.is_settled and not before.is_settled
+  is_sign_off = any part in 0..after.parts.size { is_signed_off(before, after, part) }
   entry = after.log.get(before.log.size)
     else return after.figures == before.figures
-      and not is_signed_off
+      and not is_sign_off
       and not is_discard(before, after)
 
   findings_are_logged = after.figures.castings.all((id, _) => {
@@ -182,11 +218,23 @@ pub fn logbook_is_true(before: Melt, after: Melt, _author: Author) -> Bool {
   removals_are_logged = before.figures.castings.all(
     (id, was) => after.figures.castings.has(id) or entry.deed == :removed(was.weighing.piece)
   )
-  (entry.deed is :signed_off) == is_signed_off
+  (entry.deed is :signed_off) == is_sign_off
     and (entry.deed is :discarded(_)) == is_discard(before, after)
     and findings_are_logged
     and removals_are_logged
     and not is_made_up
+}
+
+// A change is to one part at most, and its entry says which.
+pub fn logbook_names_the_part(before: Melt, after: Melt, _author: Author) -> Bool {
+  named = after.log.get(before.log.size)?.part
+  was = before.figures.castings
+  now = after.figures.castings
+  was.all((id, casting) => casting.part == named or now.has(id))
+    and now.all((id, casting) => casting.part == named or was.get(id) == casting)
+    and every part in 0..after.parts.size {
+      part == named or not is_signed_off(before, after, part)
+    }
 }
 
 // What a change did to one casting's finding, if anything.

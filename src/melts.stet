@@ -1,10 +1,10 @@
-// The furnace lead's part: recording a melt, and later its ingots.
+// The furnace lead's job: recording a melt, and later its ingots.
 import calls { Edit, Seen }
 import time
 import server/backend { Tx }
 import ../share/figures { Figures, Furnace, Reason }
 import ./access { Permit }
-import ./melt { Correction, Deed, Entry, FurnaceWeights, Melt, Weights }
+import ./melt { Correction, Deed, Entry, FurnaceWeights, Melt, Part, Weights }
 import ./state { State }
 
 export mutation record(edit db: State, edit tx: Tx, crew_id: Text, furnace: Furnace) -> Int {
@@ -20,8 +20,9 @@ export mutation record(edit db: State, edit tx: Tx, crew_id: Text, furnace: Furn
 
   number = db.last_melt_number + 1
   db.last_melt_number = number
-  log: List<Entry> = [entry(tx, :recorded, :furnace(none, weights_of(furnace)))]
-  db.melts.insert(number, Melt { crew_id, hand_ids: crew.member_ids, figures: entered, log })
+  log: List<Entry> = [entry(tx, none, :recorded, :furnace(none, weights_of(furnace)))]
+  parts: List<Part> = [Part { crew_id, hand_ids: crew.member_ids }]
+  db.melts.insert(number, Melt { parts, figures: entered, log })
   number
 }
 
@@ -32,7 +33,7 @@ export mutation update(
   change: Edit<Furnace>,
   reason: Reason?,
 ) -> Furnace {
-  permit = access.permit(db, tx, number, :furnace, reason)
+  permit = access.permit(db, tx, number, none, :furnace, reason)
   var edited = copy permit.melt
   furnace = change.over(edited.figures.furnace)
   if furnace == edited.figures.furnace { return furnace }
@@ -61,7 +62,7 @@ export mutation discard(
   reason: Reason,
 ) {
   job = access.discarding(access.melt_to_read(db, number))
-  permit = access.permit(db, tx, number, job)
+  permit = access.permit(db, tx, number, none, job)
   var edited = copy permit.melt
   if edited.figures.castings.size > 0 or not edited.corrections.is_empty() {
     fail calls.invalid("Castings have been weighed from this melt, so it has to stay.")
@@ -86,7 +87,7 @@ pub fn save(
   weights: Weights? = none,
 ) {
   check_balance(edited.figures)
-  if edited.is_settled and not edited.figures.is_complete() {
+  if any i, part in edited.parts { part.is_settled and not edited.figures.is_complete(i) } {
     fail calls.invalid("A settled melt needs its ingots weighed, and every casting inspected.")
   }
 
@@ -104,12 +105,12 @@ pub fn save(
     })
   }
 
-  edited.log.push(entry(tx, deed, weights))
+  edited.log.push(entry(tx, permit.part, deed, weights))
   db.melts.put(permit.number, edited)
 }
 
-fn entry(tx: Tx, deed: Deed, weights: Weights?) -> Entry {
-  Entry { author_id: tx.user_id, at: tx.now, deed, weights }
+fn entry(tx: Tx, part: Int?, deed: Deed, weights: Weights?) -> Entry {
+  Entry { author_id: tx.user_id, at: tx.now, deed, weights, part }
 }
 
 fn check_balance(entered: Figures) {

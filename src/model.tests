@@ -203,7 +203,7 @@ fn is_accepted(sender: TestClient, number: Int, review: Review, work: Work) -> B
       change = Edit.of(seen.furnace, Furnace { ..seen.furnace, ingots })
       sender.post_call(Server.melts.update(number, change, "Misread"))
     }
-    :weigh(casting) => sender.post_call(Server.castings.weigh(number, casting.weighing))
+    :weigh(casting) => sender.post_call(Server.castings.weigh(number, 0, casting.weighing))
     :reweigh(piece, weight) => {
       (id, casting) = named(seen, piece)
       change = Edit.of(casting.weighing, Weighing { ..casting.weighing, weight })
@@ -222,10 +222,10 @@ fn is_accepted(sender: TestClient, number: Int, review: Review, work: Work) -> B
       change = Edit.of(casting.finding else plain_melt.unseen_finding, finding)
       sender.post_call(Server.inspections.revise(number, id, change, "Misread"))
     }
-    :sign_off => sender.post_call(Server.inspections.sign_off(number, Seen.of(review)))
+    :sign_off => sender.post_call(Server.inspections.sign_off(number, 0, Seen.of(review)))
     :add_missed(casting) => {
       missed = MissedCasting { weighing: casting.weighing, finding: casting.finding else never }
-      sender.post_call(Server.corrections.add_missed(number, missed, "Found"))
+      sender.post_call(Server.corrections.add_missed(number, 0, missed, "Found"))
     }
     :discard => sender.post_call(Server.melts.discard(number, Seen.of(seen), "Twice"))
   }

@@ -12,7 +12,8 @@ pub data CrewTotal { metal: Tally, melt_count: Int, is_provisional: Bool }
 pub spec fn is_total_of(total: CrewTotal, melts: [Melt]) -> Bool {
   counted = melts.filter(is_counted)
   total.melt_count == counted.size
-    and total.is_provisional == (any saved in melts { not saved.is_settled and not saved.is_void })
+    and total.is_provisional
+      == (any saved in melts { not saved.is_settled() and not saved.is_void })
     and total.metal.repair_minutes == counted.sum(saved => repairs_in(saved.figures))
     and every fate: Fate {
       total.metal.weight(fate) == counted.sum(saved => metal_under(saved.figures, fate))
@@ -20,7 +21,7 @@ pub spec fn is_total_of(total: CrewTotal, melts: [Melt]) -> Bool {
 }
 
 spec fn is_counted(saved: Melt) -> Bool {
-  not saved.is_void and (saved.is_settled or saved.figures.castings.size > 0)
+  not saved.is_void and (saved.is_settled() or saved.figures.castings.size > 0)
 }
 
 // The store lets no melt be void that has a casting.
@@ -37,7 +38,8 @@ pub fn add_up(melts: [Melt]) -> CrewTotal {
 
   claim if every saved in melts { saved.figures.is_balanced() } { result.metal.is_possible() }
 
-  counted = melts.filter(saved => stage_of(saved.figures, saved.is_settled, saved.is_void).counts())
+  counted =
+    melts.filter(saved => stage_of(saved.figures, saved.is_settled(), saved.is_void).counts())
   tallies = counted.map(saved => tally_of(saved.figures))
 
   // The proof goes from sums over the tallies to sums over the melts. One that isn't counted has no
@@ -54,7 +56,7 @@ pub fn add_up(melts: [Melt]) -> CrewTotal {
   CrewTotal {
     metal: total_of(tallies),
     melt_count: counted.size,
-    is_provisional: not melts.all(saved => saved.is_settled or saved.is_void),
+    is_provisional: not melts.all(saved => saved.is_settled() or saved.is_void),
   }
 }
 

@@ -8,7 +8,7 @@ import ./state { State }
 pub fn find(db: State, number: Int, saved: Melt) -> Map<Text, Int> {
   // A melt may be recorded late, so the pour day counts before the number.
   later = db.melts
-    .all_with_key(it => it.crew, saved.crew_id)
+    .all_with_key(it => it.crew, saved.parts[0].crew_id)
     .to_list()
     .filter(
       ((other_number, other)) => (other.figures.furnace.poured_on, other_number)

@@ -72,7 +72,7 @@ fn melts_of(db: State, crew_id: Str) -> List<(Int, Melt)> {
     every j in 0..i { found[j].0 < found[i].0 }
   }
 
-  proof filter_is(db.melts.entries(), row => row.1.crew_id == crew_id)
+  proof filter_is(db.melts.entries(), row => row.1.part_of(crew_id) is not none)
   proof same_members_sorted(found, poured_by(db, crew_id), (a, b) => a.0 < b.0)
   found
 }
@@ -122,7 +122,7 @@ fn put_in_order(edit places: List<Place>) {
 // The flaws of all the crews that haven't retired.
 export query common_flaws(db: State) -> List<FlawCount> {
   melts = db.melts.all().values()
-  flaws.count_in(melts.filter(saved => db.crews.get(saved.crew_id)?.is_retired == false))
+  flaws.count_in(melts, crew_id => db.crews.get(crew_id)?.is_retired == false)
 }
 
 // `rank` is none for a crew that isn't on the board.
@@ -152,7 +152,7 @@ export query crew_report(user: User, db: State, id: Text) -> CrewReport {
     rank: board_for(db, user.id).places.first_where(place => place.crew_id == id)?.rank,
     total: ranking.add_up(melts),
     melts: rows.map(((number, saved)) => ledger.row_of(db, number, saved)),
-    flaws: flaws.count_in(melts),
+    flaws: flaws.count_in(melts, crew_id => crew_id == id),
   }
 }
 
@@ -168,7 +168,7 @@ spec fn is_fair(db: State, places: [Place]) -> Bool {
 
 // Every saved melt that a crew has poured. This goes by the rows, where the code uses an index.
 spec fn poured_by(db: State, crew_id: Str) -> [(Int, Melt)] {
-  db.melts.entries().filter(row => row.1.crew_id == crew_id)
+  db.melts.entries().filter(row => row.1.part_of(crew_id) is not none)
 }
 
 // Whether a place is an active crew's, and is scored on all of that crew's melts and no others.

@@ -26,7 +26,9 @@ pub CrewIndexes is store.Indexes<Text, Crew> {
 pub data MeltIndexes { crew: store.Index<Text> }
 
 pub MeltIndexes is store.Indexes<Int, Melt> {
-  fn add_keys(edit self, _number: Int, saved: Melt) { @crew.add(saved.crew_id) }
+  fn add_keys(edit self, _number: Int, saved: Melt) {
+    for part in saved.parts { @crew.add(part.crew_id) }
+  }
 }
 
 // Everyone who is signed in may see all of these rows, so no table is private.
@@ -120,7 +122,7 @@ pub State is saved_state.Stored {
 
     starts_with_its_crew = melts.all_changes(before.melts, (_, was, now) => {
       (none, some(saved)) = (was, now) else return true
-      crews.get(saved.crew_id)?.member_ids == saved.hand_ids
+      saved.parts.all(part => crews.get(part.crew_id)?.member_ids == part.hand_ids)
     })
 
     kept_hands = tx.keeps_rule("a new melt lists who is on its crew", starts_with_its_crew)
@@ -128,15 +130,21 @@ pub State is saved_state.Stored {
 
     kept_crew = tx.keeps_rule(
       "a melt keeps its crew",
-      all_edits(before, after, tx, melt_rules.keeps_its_crew),
+      all_edits(before, after, tx, melt_rules.keeps_its_crews),
     )
     proved require kept_crew
 
-    is_for_active_crew = melts.all_new_values(
-      before.melts,
-      saved => saved.crew_id,
-      id => crews.get(id)?.is_retired == false,
+    kept_owners = tx.keeps_rule(
+      "a casting never moves to another crew",
+      all_edits(before, after, tx, melt_rules.castings_keep_their_crew),
     )
+    proved require kept_owners
+
+    is_for_active_crew = melts.all_changes(before.melts, (_, was, now) => {
+      (none, some(saved)) = (was, now) else return true
+      saved.parts.all(part => crews.get(part.crew_id)?.is_retired == false)
+    })
+
     kept_retired = tx.keeps_rule("a retired crew gets no new melts", is_for_active_crew)
     proved require kept_retired
 
@@ -214,6 +222,12 @@ pub State is saved_state.Stored {
       all_edits(before, after, tx, melt_rules.logbook_has_the_weights),
     )
     proved require kept_old_weights
+
+    kept_part_names = tx.keeps_rule(
+      "a logbook says whose part was changed",
+      all_edits(before, after, tx, melt_rules.logbook_names_the_part),
+    )
+    proved require kept_part_names
   }
 
   // A release also tests these on the rows that it starts with.
@@ -228,7 +242,7 @@ pub State is saved_state.Stored {
 
     are_complete = melts.all_changes(before.melts, (_, _, now) => {
       saved = now else return true
-      not saved.is_settled or saved.figures.is_complete()
+      every i, part in saved.parts { not part.is_settled or saved.figures.is_complete(i) }
     })
 
     kept_complete =
@@ -262,6 +276,7 @@ fn all_edits(
 }
 
 fn author_for(before: State, tx: saved_state.Tx, saved: Melt) -> melt_rules.Author {
-  is_member = before.crews.get(saved.crew_id) is some(crew) and crew.member_ids.has(tx.user_id)
+  is_member =
+    saved.parts.map(part => before.crews.get(part.crew_id)?.member_ids.has(tx.user_id) == true)
   melt_rules.Author { id: tx.user_id, role: roles.with_rank(tx.role), is_member, at: tx.now }
 }

@@ -2,7 +2,7 @@
 // rule were weakened or removed. They name the rule, since another might refuse the same edit.
 import time
 import ../share/figures { Casting, Figures, Finding, Furnace, MeltWeight, Weighing, Weight }
-import ./melt { Correction, Deed, Entry, FurnaceWeights, Weights }
+import ./melt { Correction, Deed, Entry, FurnaceWeights, Part, Weights }
 
 const failure = Finding { verdict: :failed, flaws: [:misrun] }
 
@@ -10,7 +10,9 @@ fn casting(weight: Weight, finding: Finding? = none) -> Casting {
   Casting { weighing: Weighing { piece: "Heron", weight, sprues: 1 }, finding }
 }
 
-fn entry(author_id: Str, deed: Deed) -> Entry { Entry { author_id, at: Moment.epoch(), deed } }
+fn entry(author_id: Str, deed: Deed) -> Entry {
+  Entry { author_id, at: Moment.epoch(), deed, part: if deed is :recorded { none } else { 0 } }
+}
 
 fn on_the_scale(melted: MeltWeight, ingots: Weight?) -> FurnaceWeights {
   FurnaceWeights { melted, ingots }
@@ -46,20 +48,17 @@ fn sample_state(is_settled: Bool = false) -> State {
   var sample = State { last_melt_number: 2 }
   sample.crews.put("tongs", Crew { name: "Tongs", member_ids: ["ann", "cy"] })
   sample.melts.put(1, Melt {
-    crew_id: "tongs",
-    hand_ids: ["ann", "hal"],
+    parts: [Part { crew_id: "tongs", hand_ids: ["ann", "hal"], is_settled }],
     figures: entered,
-    is_settled,
     log: [entry("lee", :recorded), entry("ivy", :inspected("Heron"))],
   })
 
   sample
 }
 
-fn blank_melt(user_id: Str) -> Melt {
+fn blank_melt(user_id: Str, hand_ids: List<Text> = ["ann", "cy"]) -> Melt {
   Melt {
-    crew_id: "tongs",
-    hand_ids: ["ann", "cy"],
+    parts: [Part { crew_id: "tongs", hand_ids }],
     figures: Figures { furnace: Furnace { poured_on: time.date(Moment.epoch()), melted: 20 } },
     log: [Entry { ..entry(user_id, :recorded), weights: :furnace(none, on_the_scale(20, none)) }],
   }
@@ -121,7 +120,7 @@ fn drop_casting(edit saved: Melt, id: Str) {
 
 fn fail_fresh(edit saved: Melt) { put(edit saved, "fresh", 5, failure) }
 fn melt_more(edit saved: Melt) { saved.figures.furnace.melted = 21 }
-fn settle(edit saved: Melt) { saved.is_settled = true }
+fn settle(edit saved: Melt) { saved.parts[0].is_settled = true }
 
 // Makes an edit, and records it as an honest correction.
 fn correct(edit saved: Melt, author_id: Str, make_edit: fn(edit Melt)) {
@@ -163,12 +162,12 @@ test "only a lead adds or discards a melt, and only a blank one" {
   expect broken_by_new("lee", :furnace_lead, _ => {}) == ""
   expect broken_by_new("ivy", :inspector, _ => {}) == rule
   expect broken_by_new("lee", :furnace_lead, saved => put(edit saved, "new", 1)) == rule
-  expect broken_by_new("lee", :furnace_lead, saved => { saved.is_settled = true }) == rule
+  expect broken_by_new("lee", :furnace_lead, saved => { saved.parts[0].is_settled = true }) == rule
   expect broken_by_new("tess", :technician, saved => note_correction(edit saved, "tess")) == rule
   expect broken_by_new("lee", :furnace_lead, saved => { saved.is_void = true }) == rule
   expect broken_by_discard(sample_state().melts.get(1) else never, "tess", :technician) == rule
   expect broken_by_discard(blank_melt("lee"), "ivy", :inspector) == rule
-  expect broken_by_new("lee", :furnace_lead, saved => saved.hand_ids.clear())
+  expect broken_by_new("lee", :furnace_lead, saved => saved.parts[0].hand_ids.clear())
     == "a new melt lists who is on its crew"
 }
 
@@ -187,7 +186,7 @@ fn broken_by_discard(saved: Melt, user_id: Str, role: Role) -> Text {
 }
 
 test "a lead never discards their own crew's melt" {
-  blank = Melt { ..blank_melt("lee"), hand_ids: ["ann", "hal"] }
+  blank = blank_melt("lee", ["ann", "hal"])
   expect broken_by_discard(blank, "lee", :furnace_lead) == ""
   expect broken_by_discard(blank, "ann", :technician) == ""
   expect broken_by_discard(blank, each("hal", "cy"), :furnace_lead)
@@ -249,8 +248,8 @@ test "a melt's number is never used again, even after a discard" {
 
 test "a melt keeps its crew, and only a lead changes its furnace figures" {
   rule = "a melt keeps its crew"
-  expect broken_by_edit("tess", :technician, saved => { saved.crew_id = "embers" }) == rule
-  expect broken_by_edit("tess", :technician, saved => saved.hand_ids.clear()) == rule
+  expect broken_by_edit("tess", :technician, saved => { saved.parts[0].crew_id = "embers" }) == rule
+  expect broken_by_edit("tess", :technician, saved => saved.parts[0].hand_ids.clear()) == rule
   expect broken_by_edit("lee", :furnace_lead, saved => { saved.figures.furnace.ingots = 6 }) == ""
   expect broken_by_edit("ann", :inspector, saved => { saved.figures.furnace.ingots = 6 })
     == "only a lead enters the furnace's figures"
@@ -266,7 +265,7 @@ test "a crew's own lead can't reweigh a melt that has had a casting, even one th
     == rule
   expect broken_by_edit(lead, :furnace_lead, saved => { saved.figures.furnace.note = "Hot" }) == ""
 
-  var empty = Melt { ..blank_melt("lee"), hand_ids: ["hal"] }
+  var empty = blank_melt("lee", ["hal"])
   had_a_casting = each(false, true)
   if had_a_casting { empty.log.push(entry("ann", :removed("Heron"))) }
   expect broken_on(empty, lead, :furnace_lead, saved => {
@@ -337,7 +336,8 @@ test "only the technician corrects a settled result, and keeps the old figures" 
   expect broken_by_edit("tess", :technician, true, saved => correct_weight(edit saved, "ann"))
     == "crews enter only their own weights"
   expect broken_by_edit("tess", :technician, true, melt_more) == rule
-  expect broken_by_edit("tess", :technician, true, saved => { saved.is_settled = false }) == rule
+  expect broken_by_edit("tess", :technician, true, saved => { saved.parts[0].is_settled = false })
+    == rule
   expect broken_by_edit("tess", :technician, true, saved => {
     melt_more(edit saved)
     note_correction(edit saved, "tess")
@@ -347,7 +347,7 @@ test "only the technician corrects a settled result, and keeps the old figures" 
 test "a correction is never removed or reworded" {
   var before = sample_state(true).melts.get(1) else never
   correct_weight(edit before, "tess")
-  tess = melt_rules.Author { id: "tess", role: :technician, is_member: false, at: Moment.epoch() }
+  tess = melt_rules.Author { id: "tess", role: :technician, is_member: [false], at: Moment.epoch() }
   expect not melt_rules.corrections_stay(before, Melt { ..before, corrections: [] }, tess)
 
   var reworded = copy before

@@ -140,7 +140,7 @@ test "the inspector sees that a casting was left out, and the technician puts it
       finding: repaired(480),
     }
 
-    expect shop.ivy.send(Server.corrections.add_missed(1, hare, "Left out")) fails e
+    expect shop.ivy.send(Server.corrections.add_missed(1, 0, hare, "Left out")) fails e
       and e.message == "Only the technician can add a missed casting."
 
     office = shop.tess.open_tab("/melts/1")
@@ -270,10 +270,10 @@ test "nobody is reminded of a void melt, and not even the technician can change 
     for person in [copy shop.tess, copy shop.ivy, copy shop.ann, olga] {
       expect person.send(Server.chores.mine()).is_empty()
       replies = [
-        person.post_call(Server.castings.weigh(1, hare.weighing)),
+        person.post_call(Server.castings.weigh(1, 0, hare.weighing)),
         person.post_call(Server.melts.update(1, Edit.of(entered, furnace(30, 3)), "Oops")),
-        person.post_call(Server.inspections.sign_off(1, Seen.of(shop.review(1)))),
-        person.post_call(Server.corrections.add_missed(1, hare, "Oops")),
+        person.post_call(Server.inspections.sign_off(1, 0, Seen.of(shop.review(1)))),
+        person.post_call(Server.corrections.add_missed(1, 0, hare, "Oops")),
         person.post_call(Server.melts.discard(1, Seen.of(before.figures), "Again")),
       ]
       expect replies.all(reply => reply.status() == 403 and reply.contains("This melt is void"))

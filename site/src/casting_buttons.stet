@@ -4,11 +4,11 @@ import widgets/dialog
 import ../../share/figures { Casting }
 import ../../src/castings
 import ../../src/inspections
-import ../../src/ledger { Permissions }
+import ../../src/ledger { PartPermissions }
 import ./finding_forms { FindingEditor, NewFindingForm }
 import ./weighing_forms { WeighingEditor }
 
-pub view WeighingButtons(number: Int, id: Text, casting: Casting, may: Permissions) {
+pub view WeighingButtons(number: Int, id: Text, casting: Casting, may: PartPermissions) {
   live piece = casting.weighing.piece
   live permission = if casting.finding is none { may.weigh } else { may.reweigh_inspected }
   live decision = calls.deciding_on(casting)
@@ -50,7 +50,7 @@ pub view WeighingButtons(number: Int, id: Text, casting: Casting, may: Permissio
   }
 }
 
-pub view FindingButtons(number: Int, id: Text, casting: Casting, may: Permissions) {
+pub view FindingButtons(number: Int, id: Text, casting: Casting, may: PartPermissions) {
   live piece = casting.weighing.piece
   live decision = calls.deciding_on(casting)
   var is_inspecting = false

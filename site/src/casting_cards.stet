@@ -14,7 +14,7 @@ pub view Castings(sheet: Sheet) {
   <section id="castings">
     <header>
       <h2>"Castings"</h2>
-      if sheet.may.weigh is :enter {
+      if sheet.parts[0].may.weigh is :enter {
         <button class="primary" on.click={@is_weighing = true}>
           <Icon name={icons.weight}/>"Weigh a casting"
         </button>
@@ -62,6 +62,7 @@ table tone_of(fate: Fate) -> Literal {
 
 view CastingCard(sheet: Sheet, id: Text, casting: Casting) {
   live fate = fate_of(casting)
+  live may = sheet.parts[casting.part].may
 
   <article class="card stack casting">
     <div class="row">
@@ -91,8 +92,8 @@ view CastingCard(sheet: Sheet, id: Text, casting: Casting) {
       </p>
     }
     <div class="row buttons">
-      <FindingButtons number={sheet.number} id={id} casting={casting} may={sheet.may}/>
-      <WeighingButtons number={sheet.number} id={id} casting={casting} may={sheet.may}/>
+      <FindingButtons number={sheet.number} id={id} casting={casting} may={@may}/>
+      <WeighingButtons number={sheet.number} id={id} casting={casting} may={@may}/>
     </div>
   </article>
 }

@@ -22,7 +22,7 @@ pub view CorrectionList(sheet: Sheet) {
     for i, correction in sheet.corrections key i {
       <CorrectionCard sheet={sheet} correction={correction}/>
     }
-    if sheet.may.add_missed is :correct {
+    if sheet.parts[0].may.add_missed is :correct {
       <div><button class="small" on.click={@is_adding = true}>"Add a missed casting"</button></div>
     }
     if @is_adding {
@@ -72,7 +72,7 @@ view MissedCastingForm(number: Int, on.close) {
       edits={edit @draft}
       key={number}
       on.submit={
-        await Server.corrections.add_missed(number, form)
+        await Server.corrections.add_missed(number, 0, form)
         on.close()
       }
     >

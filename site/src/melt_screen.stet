@@ -23,12 +23,16 @@ view MeltScreen(number: Int) at "/melts/{number}" in Shell {
       <h1>"Melt {number}"</h1>
       <p>
         "Poured by "
-        <a href="/crews/{@sheet.crew_id}">{@sheet.crew_name}</a>
+        <a href="/crews/{@sheet.parts[0].crew_id}">{@sheet.parts[0].crew_name}</a>
         " on {locale.date(@sheet.figures.furnace.poured_on, :full)}"
       </p>
     </hgroup>
   </header>
-  if @sheet.is_void { <VoidNotice log={@sheet.log}/> } else { <SignOffNotice sheet={@sheet}/> }
+  if @sheet.is_void {
+    <VoidNotice log={@sheet.log}/>
+  } else {
+    <SignOffNotice sheet={@sheet} part={@sheet.parts[0]}/>
+  }
   <div class="spread">
     if @is_scored {
       <Cutaway

@@ -5,7 +5,7 @@ import widgets/toasts
 import ../../share/stage { Stage, stage_of }
 import ../../share/tally { tally_of }
 import ../../src/inspections { Review }
-import ../../src/ledger { Sheet, ShownEntry }
+import ../../src/ledger { Sheet, ShownEntry, ShownPart }
 import ./form_parts { FormButtons, FormDialog }
 import ./melt_history { EntryList }
 import ./old_figures { Figure }
@@ -20,17 +20,17 @@ table next_step(reached: Stage) -> Str {
   :settled or :void => ""
 }
 
-pub view SignOffNotice(sheet: Sheet) {
+pub view SignOffNotice(sheet: Sheet, part: ShownPart) {
   live reached = stage_of(sheet.figures, sheet.is_settled, sheet.is_void)
   live has_castings_to_do =
-    sheet.may.weigh is :enter or (sheet.may.inspect is :enter and @reached is :inspection)
+    part.may.weigh is :enter or (part.may.inspect is :enter and @reached is :inspection)
   live to_review = sheet.log.filter(entry => entry.needs_review)
   live decision =
     calls.deciding_on(Review { figures: sheet.figures, entries_to_review: @to_review.size })
   var is_confirming = false
 
   fn sign_off() {
-    await Server.inspections.sign_off(sheet.number, @decision.seen)
+    await Server.inspections.sign_off(sheet.number, part.index, @decision.seen)
     toasts.show("Melt {sheet.number} is settled.", kind: :success)
   }
 
@@ -44,7 +44,7 @@ pub view SignOffNotice(sheet: Sheet) {
         }
       </p>
       if @has_castings_to_do { <a class="button" href="#castings">"Go to the castings"</a> }
-      if sheet.may.sign_off is :enter and sheet.figures.is_complete() {
+      if part.may.sign_off is :enter and sheet.figures.is_complete(part.index) {
         <button class.primary={@reached is :sign_off} on.click={@is_confirming = true}>
           <Icon name={icons.stamp}/>
           if @reached is :sign_off { "Sign off" } else { "Sign off as all loss" }
@@ -91,7 +91,10 @@ view FurnaceFacts(sheet: Sheet) {
       value={kg(@furnace.melted)}
     />
     if @furnace.ingots is some(ingots) {
-      <Figure label="Ingots, entered by {entered_by(sheet.log, it => it?.ingots)}" value={kg(ingots)}/>
+      <Figure
+        label="Ingots, entered by {entered_by(sheet.log, it => it?.ingots)}"
+        value={kg(ingots)}
+      />
     }
   </dl>
 }

@@ -16,7 +16,7 @@ pub view NewCastingForm(sheet: Sheet, on.close) {
       edits={edit @draft}
       key={sheet.number}
       on.submit={
-        _ = await Server.castings.weigh(sheet.number, form)
+        _ = await Server.castings.weigh(sheet.number, 0, form)
         on.close()
       }
     >

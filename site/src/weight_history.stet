@@ -10,7 +10,8 @@ pub fn entered_by(log: [ShownEntry], weight: fn(FurnaceWeights?) -> Kg?) -> Text
   if latest is some(entry) { return entry.author }
 
   // The first release's entries have no weights, so it could have been any of those.
-  unclear = log.filter(entry => entry.weights is none and entry.deed is :recorded | :changed_furnace)
+  unclear =
+    log.filter(entry => entry.weights is none and entry.deed is :recorded | :changed_furnace)
   unclear.group_by(entry => copy entry.author).keys().join(" or ")
 }
 
@@ -19,7 +20,9 @@ pub fn earlier_weights(log: [ShownEntry]) -> Map<Text, List<Weighing>> {
   var found = Map<Text, List<Weighing>>()
   for entry in log {
     some(:casting(id, some(was), some(now))) = entry.weights else continue
-    if (was.weight, was.sprues) != (now.weight, now.sprues) { found.get_or_insert(id, []).push(was) }
+    if (was.weight, was.sprues) != (now.weight, now.sprues) {
+      found.get_or_insert(id, []).push(was)
+    }
   }
 
   found
