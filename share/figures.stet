@@ -49,8 +49,33 @@ pub data Finding {
 // `part` says whose it is, by that crew's position among its melt's crews.
 pub data Casting { weighing: Weighing, finding: Finding? = none, part: Int = 0 }
 
-// The castings are by id, in the order that they were weighed.
-pub data Figures { furnace: Furnace, castings: Map<Text, Casting> = Map() }
+pub data Figures {
+  furnace: Furnace,
+  castings: Map<Text, Casting> = Map(),  // by id, in the order that they were weighed
+  // Whether each part's crew has finished weighing. A crew that pours alone never says so.
+  finished: List<Bool> = [false],
+}
+
+pub fn Figures.is_shared(self) -> Bool { @finished.size > 1 }
+pub fn Figures.all_have_finished(self) -> Bool { not @finished.has(false) }
+
+pub fn Figures.has_casting(self, part: Int) -> Bool {
+  @castings.any((_, casting) => casting.part == part)
+}
+
+pub fn Figures.castings_of(self, part: Int) -> List<Casting> {
+  claim identical(result, @castings.values().filter(casting => casting.part == part))
+
+  var found = @castings.values()
+  found.retain(casting => casting.part == part)
+  found
+}
+
+// What one crew's castings and sprues weigh together, whether or not they failed.
+pub fn Figures.metal_of(self, part: Int) -> Kg {
+  @castings.values()
+    .sum(it => if it.part == part { it.weighing.weight + it.weighing.sprues } else { Kg(0) })
+}
 
 // What the castings, sprues and ingots weigh together.
 pub fn Figures.accounted_for(self) -> Kg {
@@ -58,6 +83,8 @@ pub fn Figures.accounted_for(self) -> Kg {
     @castings.values().sum(casting => casting.weighing.weight + casting.weighing.sprues)
   on_the_scale + (@furnace.ingots else 0)
 }
+
+pub fn Figures.loss(self) -> Kg { @furnace.melted - @accounted_for() }
 
 // The mutations and the store's rules both rely on the next two, so each claims what it means.
 pub fn Figures.is_balanced(self) -> Bool {
@@ -74,9 +101,12 @@ pub fn Figures.is_complete(self, part: Int) -> Bool {
     casting.part != part or casting.finding is not none
   }
 
-  claim result == (is_inspected and @furnace.ingots is not none)
+  spec is_weighed = @finished.size <= 1 or every is_finished in @finished { is_finished }
+  claim result == (is_inspected and is_weighed and @furnace.ingots is not none)
 
-  @furnace.ingots is not none and not @awaits_inspection(part)
+  @furnace.ingots is not none
+    and not @awaits_inspection(part)
+    and (not @is_shared() or @all_have_finished())
 }
 
 pub fn Figures.awaits_inspection(self, part: Int) -> Bool {

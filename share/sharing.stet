@@ -1,9 +1,20 @@
 // How the crews that poured from one crucible share its loss.
-import ./figures { Kg }
+import ./figures { Figures, Kg }
+
+// The loss that one part bears.
+pub fn share_of(entered: Figures, part: Int) -> Kg {
+  if not entered.is_shared() { return entered.loss() }
+  if not entered.all_have_finished() { return 0 }
+  share_out(entered.loss(), metals_in(entered))[part]
+}
+
+fn metals_in(entered: Figures) -> List<Kg> {
+  List.filled_by(entered.finished.size, part => entered.metal_of(part))
+}
 
 // Gives each crew's share, from each crew's metal. Both are in the order that the crews were
 // picked.
-pub fn share_out(loss: Kg, metals: [Kg]) -> List<Kg> {
+fn share_out(loss: Kg, metals: [Kg]) -> List<Kg> {
   require loss >= 0 and metals.size > 0 and metals.all(metal => metal >= 0)
   claim result.size == metals.size and result.sum() == loss
   claim every share in result { share >= 0 }

@@ -1,28 +1,31 @@
-// What a melt is waiting for.
+// What a part of a melt is waiting for.
 import ./figures { Figures }
 
+// These are in order, from the furthest behind.
 pub table Stage | label: Str {
   weighing      | "Awaiting weights"
   inspection    | "Awaiting inspection"
+  other_crews   | "Awaiting other crews"
   ingots        | "Awaiting ingots"
   sign_off      | "Awaiting sign-off"
   settled       | "Settled"
   void          | "Void"
 }
 
-pub fn stage_of(entered: Figures, is_settled: Bool, is_void: Bool) -> Stage {
+pub fn stage_of(entered: Figures, part: Int, is_settled: Bool, is_void: Bool) -> Stage {
   claim (result is :void) == is_void
   claim (result is :settled) == (is_settled and not is_void)
 
-  // A melt counts as soon as it has a casting, whatever became of that.
-  claim result.counts() == (not is_void and (is_settled or entered.castings.size > 0))
-
   if is_void { return :void }
   if is_settled { return :settled }
-  if entered.castings.size == 0 { return :weighing }
-  if entered.castings.any((_, casting) => casting.finding is none) { return :inspection }
+  has_weighed = if entered.is_shared() { entered.finished[part] } else { entered.has_casting(part) }
+  if not has_weighed { return :weighing }
+  if entered.awaits_inspection(part) { return :inspection }
+  if entered.is_shared() and not entered.all_have_finished() { return :other_crews }
   if entered.furnace.ingots is none { :ingots } else { :sign_off }
 }
 
-// A melt whose molds are still cooling would look like all loss, so it isn't scored yet.
-pub fn Stage.counts(self) -> Bool { self is not :weighing | :void }
+// A part whose molds are still cooling would look like all loss, so it isn't scored yet.
+pub fn is_scored(entered: Figures, part: Int, is_settled: Bool, is_void: Bool) -> Bool {
+  not is_void and (is_settled or entered.has_casting(part) or entered.all_have_finished())
+}

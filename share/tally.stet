@@ -1,5 +1,6 @@
-// Where the metal went, for one melt or for several together.
+// Where the metal went, for one melt, for one part of it, or for several parts together.
 import ./figures { Casting, Figures, Kg }
+import ./sharing { share_of }
 
 // These are in the order that the cutaway stacks them, from the bottom.
 pub table Fate | label: Str {
@@ -112,12 +113,39 @@ pub fn tally_of(entered: Figures) -> Tally {
 
   claim result.repair_minutes == repairs_in(entered)
 
-  var tally = Tally {
-    loss: entered.furnace.melted - entered.accounted_for(),
-    ingots: entered.furnace.ingots else 0,
-  }
+  tally_castings(entered.castings.values(), entered.loss(), entered.furnace.ingots else 0)
+}
 
-  castings = entered.castings.values()
+// What one layer of a part's cutaway should weigh. Shared ingots belong to no crew.
+pub spec fn metal_in_part(entered: Figures, part: Int, fate: Fate) -> Kg {
+  castings = entered.castings.values().filter(it => it.part == part)
+  match fate {
+    :sprues => castings.sum(it => it.weighing.sprues)
+    :ingots => if entered.finished.size > 1 { Kg(0) } else { entered.furnace.ingots else 0 }
+    :loss => share_of(entered, part)
+    else => cast_as(castings, fate)
+  }
+}
+
+pub spec fn repairs_in_part(entered: Figures, part: Int) -> Int {
+  entered.castings.values()
+    .filter(it => it.part == part)
+    .sum(it => it.finding?.repair_minutes else 0)
+}
+
+// What one crew is scored on.
+pub fn tally_of_part(entered: Figures, part: Int) -> Tally {
+  claim every fate: Fate { result.weight(fate) == metal_in_part(entered, part, fate) }
+  claim result.repair_minutes == repairs_in_part(entered, part)
+  claim result.poured() == entered.metal_of(part) + share_of(entered, part)
+  claim if entered.is_balanced() { result.is_possible() }
+
+  ingots = if entered.is_shared() { Kg(0) } else { entered.furnace.ingots else 0 }
+  tally_castings(entered.castings_of(part), share_of(entered, part), ingots)
+}
+
+fn tally_castings(castings: [Casting], loss: Kg, ingots: Kg) -> Tally {
+  var tally = Tally { loss, ingots }
   for done, casting in castings {
     invariant tally.failed == castings[..done].sum(it => it.weighing.weight) - tally.sculpture()
     invariant tally.sound == cast_as(castings[..done], :sound)

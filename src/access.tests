@@ -67,7 +67,7 @@ fn set_up_users(name: Str) -> Customer {
   id = weigh_castings(student, number, weighing)
   inspector.send(Server.inspections.inspect(number, id, Seen.of(Casting { weighing }), finding))
   _ = inspector.send(Server.inspections.revise(number, id, Edit.of(finding, finding), name))
-  spilled = lead.send(Server.melts.record(crew_id, furnace(30, 6)))
+  spilled = lead.send(Server.melts.record([crew_id], furnace(30, 6)))
   all_loss = Review { figures: Figures { furnace: furnace(30, 6) }, entries_to_review: 0 }
   inspector.send(Server.inspections.sign_off(spilled, 0, Seen.of(all_loss)))
   admin.send(Server.corrections.add_missed(spilled, 0, MissedCasting { weighing, finding }, name))
@@ -89,13 +89,13 @@ fn set_up_users(name: Str) -> Customer {
 }
 
 fn record_melts(lead: TestClient, crew_id: Str) -> Int {
-  spare = lead.send(Server.melts.record(crew_id, furnace(30, 6)))
+  spare = lead.send(Server.melts.record([crew_id], furnace(30, 6)))
   lead.send(Server.melts.discard(spare, Seen.of(Figures { furnace: furnace(30, 6) }), "Twice"))
-  number = lead.send(Server.melts.record(crew_id, furnace(900, none)))
+  number = lead.send(Server.melts.record([crew_id], furnace(900, none)))
   _ = lead.send(Server.melts.update(number, Edit.of(furnace(900, none), furnace(900, 6)), none))
 
   // The test makes up small weights for the melt that's updated, so the castings go in another.
-  lead.send(Server.melts.record(crew_id, furnace(900, 6)))
+  lead.send(Server.melts.record([crew_id], furnace(900, 6)))
 }
 
 fn weigh_castings(student: TestClient, number: Int, weighing: Weighing) -> Text {

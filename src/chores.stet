@@ -1,7 +1,6 @@
 // Results come in over a week from different people, so each is shown what's waiting for them.
 import time
 import server/backend { Now, User }
-import ../share/stage { stage_of }
 import ./access { Actor, Job }
 import ./ledger
 import ./melt { Melt }
@@ -36,7 +35,7 @@ fn waiting_for(db: State, actor: Actor, saved: Melt, today: time.Date) -> List<C
 }
 
 fn is_due(kind: ChoreKind, saved: Melt, today: time.Date) -> Bool {
-  reached = stage_of(saved.figures, saved.is_settled(), saved.is_void)
+  reached = saved.stage_of(0)
   match kind {
     :weigh_ingots => saved.figures.furnace.ingots is none
     :weigh_castings => reached is :weighing

@@ -39,7 +39,7 @@ pub fn furnace(melted: MeltWeight, ingots: Weight?, day: Str = "2027-02-22") -> 
 
 // Records a melt, and returns its number.
 pub fn Foundry.melt(self, crew_id: Str, melted: MeltWeight, ingots: Weight?) -> Int {
-  @lee.send(Server.melts.record(crew_id, furnace(melted, ingots)))
+  @lee.send(Server.melts.record([crew_id], furnace(melted, ingots)))
 }
 
 pub fn Foundry.figures(self, number: Int) -> Figures {
@@ -63,8 +63,15 @@ pub fn Foundry.casting(self, number: Int, id: Str) -> Casting {
 }
 
 // Returns the new casting's id.
-pub fn weigh(member: TestClient, number: Int, piece: Str, weight: Weight, sprues: Weight) -> Text {
-  member.send(Server.castings.weigh(number, 0, Weighing { piece, weight, sprues }))
+pub fn weigh(
+  member: TestClient,
+  number: Int,
+  piece: Str,
+  weight: Weight,
+  sprues: Weight,
+  part: Int = 0,
+) -> Text {
+  member.send(Server.castings.weigh(number, part, Weighing { piece, weight, sprues }))
 }
 
 pub fn Foundry.reweigh(self, member: TestClient, number: Int, id: Str, weighing: Weighing) {

@@ -2,14 +2,15 @@
 import fields
 import time
 import server/backend { User }
-import ../share/figures { Figures, Kg }
+import ../share/figures { Casting, Figures, Kg }
 import ../share/score { Points, score_of }
-import ../share/stage { Stage, stage_of }
-import ../share/tally { tally_of }
+import ../share/sharing { share_of }
+import ../share/stage { Stage, is_scored }
+import ../share/tally { tally_of, tally_of_part }
 import ./access { Actor }
 import ./account
 import ./corrections { ShownCorrection }
-import ./melt { Melt, Part }
+import ./melt { Correction, Melt, Part }
 import ./repours
 import ./state { State }
 
@@ -21,7 +22,7 @@ pub type Permission = access.Permission
 // One line in a table of melts. `points` is none until there's something to score.
 pub data MeltRow {
   key number: Int,
-  crew: Text,
+  crews: List<Text>,
   poured_on: time.Date,
   pieces: Text,
   poured: Kg,
@@ -32,26 +33,55 @@ pub data MeltRow {
 
 pub MeltRow is fields.Fields
 
-pub fn row_of(db: State, number: Int, saved: Melt) -> MeltRow {
-  metal = tally_of(saved.figures)
-  reached = stage_of(saved.figures, saved.is_settled(), saved.is_void)
+// The line for one part, or for the whole melt if `part` is none.
+pub fn row_of(db: State, number: Int, saved: Melt, part: Int?) -> MeltRow {
+  if part is none and saved.figures.is_shared() { return shared_row(db, number, saved) }
+  entered = saved.figures
+  index = part else 0
+  metal = tally_of_part(entered, index)
+  is_settled = saved.parts[index].is_settled
+  has_score = is_scored(entered, index, is_settled, saved.is_void)
   MeltRow {
     number,
-    crew: crew_name(db, saved.parts[0]),
-    poured_on: saved.figures.furnace.poured_on,
-    pieces: saved.figures.castings.values().map(casting => casting.weighing.piece).join(", "),
+    crews: [crew_name(db, saved.parts[index])],
+    poured_on: entered.furnace.poured_on,
+    pieces: names_of(entered.castings_of(index)),
     poured: metal.poured(),
-    points: if reached.counts() { score_of(metal)?.points() } else { none },
-    stage: reached,
+    points: if has_score { score_of(metal)?.points() } else { none },
+    stage: saved.stage_of(index),
+    is_corrected: saved.corrections.any(correction => touches(correction, index)),
+  }
+}
+
+fn shared_row(db: State, number: Int, saved: Melt) -> MeltRow {
+  stages = List.filled_by(saved.parts.size, part => saved.stage_of(part))
+  MeltRow {
+    number,
+    crews: saved.parts.map(part => crew_name(db, part)),
+    poured_on: saved.figures.furnace.poured_on,
+    pieces: names_of(saved.figures.castings.values()),
+    poured: tally_of(saved.figures).poured(),
+    points: none,
+    stage: stages.min_by(it => Int(it)) else panic("a melt has at least one part"),
     is_corrected: not saved.corrections.is_empty(),
   }
+}
+
+fn names_of(castings: [Casting]) -> Text { castings.map(it => it.weighing.piece).join(", ") }
+
+fn touches(correction: Correction, part: Int) -> Bool {
+  was = correction.old_figures
+  now = correction.new_figures
+  not now.is_shared()
+    or share_of(was, part) != share_of(now, part)
+    or was.castings_of(part) != now.castings_of(part)
 }
 
 pub data Book { melts: List<MeltRow>, may_record: Bool }
 
 export query book(user: User, db: State) -> Book {
   Book {
-    melts: db.melts.all().map(row => row_of(db, row.key(), row.value())),
+    melts: db.melts.all().map(row => row_of(db, row.key(), row.value(), none)),
     may_record: access.reader(user).may_record_melts(),
   }
 }

@@ -1,6 +1,7 @@
 // A melt as it's saved. It's one row, so a rule can see all that has been entered about it.
 import server/store
 import ../share/figures { Figures, MeltWeight, Reason, Weighing, Weight }
+import ../share/stage { Stage }
 
 // What someone did to a melt. A case's `Text` is the name of the piece.
 pub type Deed =
@@ -76,6 +77,10 @@ pub fn Melt.is_settled(self) -> Bool { @parts.all(part => part.is_settled) }
 
 pub fn Melt.part_of(self, crew_id: Str) -> Int? {
   @parts.find_where(part => part.crew_id == crew_id)
+}
+
+pub fn Melt.stage_of(self, part: Int) -> Stage {
+  stage.stage_of(@figures, part, @parts[part].is_settled, @is_void)
 }
 
 pub Melt is store.Row {

@@ -21,8 +21,21 @@ fn is_correction(before: Melt, after: Melt, author: Author) -> Bool {
     and before.figures.castings.all((id, _) => after.figures.castings.has(id))
 }
 
+// Whether a melt has one to eight different crews, and its figures are about just those.
+pub fn has_whole_parts(saved: Melt) -> Bool {
+  count = saved.parts.size
+  crews_differ = every i in 0..count {
+    every j in 0..i { saved.parts[j].crew_id != saved.parts[i].crew_id }
+  }
+
+  1 <= count <= 8
+    and crews_differ
+    and saved.figures.finished.size == count
+    and saved.figures.castings.all((_, casting) => 0 <= casting.part < count)
+}
+
 pub fn is_recorded_blank(saved: Melt, role: Role) -> Bool {
-  is_blank_and_by_lead(saved, role) and not saved.is_void
+  is_blank_and_by_lead(saved, role) and not saved.is_void and not saved.figures.finished.has(true)
 }
 
 pub fn is_discarded_blank(before: Melt, after: Melt, author: Author) -> Bool {

@@ -7,23 +7,37 @@ import ./access { Permit }
 import ./melt { Correction, Deed, Entry, FurnaceWeights, Melt, Part, Weights }
 import ./state { State }
 
-export mutation record(edit db: State, edit tx: Tx, crew_id: Text, furnace: Furnace) -> Int {
+const max_crews = 8
+
+export mutation record(edit db: State, edit tx: Tx, crew_ids: List<Text>, furnace: Furnace) -> Int {
   access.check_records_melts(tx)
-  crew = access.crew(db, crew_id)
-  if crew.is_retired {
-    fail calls.invalid("That crew has retired.", field: "crew_id")
+  if not (1 <= crew_ids.size <= max_crews) {
+    fail calls.invalid("Pick from 1 to {max_crews} crews.", field: "crew_ids")
   }
 
+  if any i, id in crew_ids { crew_ids[..i].has(id) } {
+    fail calls.invalid("A crew is listed twice.", field: "crew_ids")
+  }
+
+  parts = crew_ids.map(id => new_part(db, id))
   check_has_begun(furnace.poured_on, tx.now)
-  entered = Figures { furnace }
+  entered = Figures { furnace, finished: List.filled(parts.size, false) }
   check_balance(entered)
 
   number = db.last_melt_number + 1
   db.last_melt_number = number
   log: List<Entry> = [entry(tx, none, :recorded, :furnace(none, weights_of(furnace)))]
-  parts: List<Part> = [Part { crew_id, hand_ids: crew.member_ids }]
   db.melts.insert(number, Melt { parts, figures: entered, log })
   number
+}
+
+fn new_part(db: State, crew_id: Str) -> Part {
+  crew = access.crew(db, crew_id)
+  if crew.is_retired {
+    fail calls.invalid("That crew has retired.", field: "crew_ids")
+  }
+
+  Part { crew_id, hand_ids: crew.member_ids }
 }
 
 export mutation update(

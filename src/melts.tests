@@ -8,7 +8,7 @@ with scenarios
 test "only a furnace lead or the technician records a melt or its ingots" {
   play(() => {
     shop = open_foundry()
-    recording = Server.melts.record(shop.tongs, furnace(30, none))
+    recording = Server.melts.record([shop.tongs], furnace(30, none))
     expect shop.lee.send(recording) == 1 and shop.tess.send(recording) == 2
 
     adding_ingots = Server.melts.update(1, Edit.of(furnace(30, none), furnace(30, 6)), none)
@@ -36,8 +36,8 @@ test "a melt can be recorded late, but not ahead of its day" {
   play(() => {
     shop = open_foundry()
     (long_ago, tomorrow) = (furnace(30, 6, "2026-09-14"), furnace(30, 6, "2027-03-02"))
-    number = shop.lee.send(Server.melts.record(shop.tongs, long_ago))
-    expect shop.lee.send(Server.melts.record(shop.tongs, tomorrow)) fails e
+    number = shop.lee.send(Server.melts.record([shop.tongs], long_ago))
+    expect shop.lee.send(Server.melts.record([shop.tongs], tomorrow)) fails e
       and e.message == "That day hasn't come yet."
 
     moving = Server.melts.update(number, Edit.of(long_ago, tomorrow), none)

@@ -1,69 +1,74 @@
 // How melts add up to a crew's score, and how scores become ranks.
-import ../share/figures { Kg }
+import ../share/figures { Figures, Kg }
 import ../share/score { Points }
-import ../share/stage { stage_of }
-import ../share/tally { Fate, Tally, metal_under, repairs_in, tally_of, total_of }
-import ./melt { Melt }
+import ../share/stage { is_scored }
+import ../share/tally { Fate, Tally, metal_in_part, repairs_in_part, tally_of_part, total_of }
+
+// One crew's part of a melt, with the whole melt's figures.
+pub data Pour { figures: Figures, part: Int, is_settled: Bool, is_void: Bool }
 
 pub data CrewTotal { metal: Tally, melt_count: Int, is_provisional: Bool }
 
-// Whether `total` is what these melts come to. No melt that has a casting is left out, however
-// badly it went, and no melt makes a difference to what another adds. A void one adds nothing.
-pub spec fn is_total_of(total: CrewTotal, melts: [Melt]) -> Bool {
-  counted = melts.filter(is_counted)
+// Whether `total` is what these pours come to. No pour that has a casting is left out, however
+// badly it went, and no pour makes a difference to what another adds. A void one adds nothing.
+pub spec fn is_total_of(total: CrewTotal, pours: [Pour]) -> Bool {
+  counted = pours.filter(is_counted)
   total.melt_count == counted.size
-    and total.is_provisional
-      == (any saved in melts { not saved.is_settled() and not saved.is_void })
-    and total.metal.repair_minutes == counted.sum(saved => repairs_in(saved.figures))
+    and total.is_provisional == (any pour in pours { not pour.is_settled and not pour.is_void })
+    and total.metal.repair_minutes == counted.sum(repairs_in)
     and every fate: Fate {
-      total.metal.weight(fate) == counted.sum(saved => metal_under(saved.figures, fate))
+      total.metal.weight(fate) == counted.sum(pour => metal_in(pour, fate))
     }
 }
 
-spec fn is_counted(saved: Melt) -> Bool {
-  not saved.is_void and (saved.is_settled() or saved.figures.castings.size > 0)
+spec fn is_counted(pour: Pour) -> Bool {
+  has_casting = any _, casting in pour.figures.castings { casting.part == pour.part }
+  all_have_finished = every is_finished in pour.figures.finished { is_finished }
+  not pour.is_void and (pour.is_settled or has_casting or all_have_finished)
 }
 
+spec fn metal_in(pour: Pour, fate: Fate) -> Kg { metal_in_part(pour.figures, pour.part, fate) }
+spec fn repairs_in(pour: Pour) -> Int { repairs_in_part(pour.figures, pour.part) }
+
 // The store lets no melt be void that has a casting.
-spec fn failed_in(saved: Melt) -> Kg {
-  if saved.is_void { Kg(0) } else { metal_under(saved.figures, :failed) }
+spec fn failed_in(pour: Pour) -> Kg {
+  if pour.is_void { Kg(0) } else { metal_in(pour, :failed) }
 }
 
 // A crew is scored on all of its bronze together, so a large pour counts for more than a small one.
-pub fn add_up(melts: [Melt]) -> CrewTotal {
-  claim is_total_of(result, melts)
+pub fn add_up(pours: [Pour]) -> CrewTotal {
+  claim is_total_of(result, pours)
 
   // Every failed casting stays a failure, whatever was poured after it.
-  claim result.metal.failed == melts.sum(failed_in)
+  claim result.metal.failed == pours.sum(failed_in)
 
-  claim if every saved in melts { saved.figures.is_balanced() } { result.metal.is_possible() }
+  claim if every pour in pours { pour.figures.is_balanced() } { result.metal.is_possible() }
 
-  counted =
-    melts.filter(saved => stage_of(saved.figures, saved.is_settled(), saved.is_void).counts())
-  tallies = counted.map(saved => tally_of(saved.figures))
+  counted = pours.filter(pour => is_scored(pour.figures, pour.part, pour.is_settled, pour.is_void))
+  tallies = counted.map(pour => tally_of_part(pour.figures, pour.part))
 
-  // The proof goes from sums over the tallies to sums over the melts. One that isn't counted has no
+  // The proof goes from sums over the tallies to sums over the pours. One that isn't counted has no
   // castings, and so no failures.
-  prove identical(counted, melts.filter(is_counted))
-  prove tallies.sum(it => it.repair_minutes) == counted.sum(saved => repairs_in(saved.figures))
+  prove identical(counted, pours.filter(is_counted))
+  prove tallies.sum(it => it.repair_minutes) == counted.sum(repairs_in)
   prove every fate: Fate {
-    tallies.sum(it => it.weight(fate)) == counted.sum(saved => metal_under(saved.figures, fate))
+    tallies.sum(it => it.weight(fate)) == counted.sum(pour => metal_in(pour, fate))
   }
 
-  prove tallies.sum(it => it.failed) == counted.sum(saved => metal_under(saved.figures, :failed))
-  prove counted.sum(saved => metal_under(saved.figures, :failed)) == melts.sum(failed_in)
+  prove tallies.sum(it => it.failed) == counted.sum(pour => metal_in(pour, :failed))
+  prove counted.sum(pour => metal_in(pour, :failed)) == pours.sum(failed_in)
 
   CrewTotal {
     metal: total_of(tallies),
     melt_count: counted.size,
-    is_provisional: not melts.all(saved => saved.is_settled() or saved.is_void),
+    is_provisional: not pours.all(pour => pour.is_settled or pour.is_void),
   }
 }
 
 // Whatever a crew pours next, its earlier failures, losses and repairs all still count.
 pub proof fn repouring_erases_nothing(
-  earlier: [Melt],
-  repour: Melt,
+  earlier: [Pour],
+  repour: Pour,
   was: CrewTotal,
   now: CrewTotal,
 ) {
@@ -75,9 +80,9 @@ pub proof fn repouring_erases_nothing(
 
 // A crew's total is just what it would be if a void melt had never been recorded.
 pub proof fn void_melt_changes_no_total(
-  earlier: [Melt],
-  void: Melt,
-  later: [Melt],
+  earlier: [Pour],
+  void: Pour,
+  later: [Pour],
   total: CrewTotal,
 ) {
   require void.is_void

@@ -10,7 +10,7 @@ test "a failed casting links to its own crew's next try at the piece" with scena
     shop.inspect(shop.ivy, 1, weigh(shop.ann, shop.melt(shop.tongs, 30, 6), "Mask", 5, 1), failed)
     shop.inspect(shop.ivy, 1, weigh(shop.ann, 1, "Bell", 5, 1), sound)
     _ = weigh(shop.lee, shop.melt(shop.embers, 30, 6), "Mask", 5, 1)
-    recorded_late = shop.lee.send(Server.melts.record(shop.tongs, furnace(30, 6, "2027-01-11")))
+    recorded_late = shop.lee.send(Server.melts.record([shop.tongs], furnace(30, 6, "2027-01-11")))
     _ = weigh(shop.ann, recorded_late, "Mask", 5, 1)
     _ = weigh(shop.ann, shop.melt(shop.tongs, 30, 6), "mask ", 5, 2)
     _ = weigh(shop.ann, 4, "Bell", 5, 1)

@@ -7,7 +7,7 @@ import ./crews
 import ./flaws
 import ./ledger { MeltRow }
 import ./melt { Melt }
-import ./ranking { CrewTotal, is_total_of, rank_among }
+import ./ranking { CrewTotal, Pour, is_total_of, rank_among }
 import ./state { State }
 
 pub type FlawCount = flaws.FlawCount
@@ -78,20 +78,28 @@ fn melts_of(db: State, crew_id: Str) -> List<(Int, Melt)> {
 }
 
 fn total_for(db: State, crew_id: Str) -> CrewTotal {
-  claim is_total_of(result, poured_by(db, crew_id).map(row => row.1))
+  claim is_total_of(result, pours_by(db, crew_id))
 
-  ranking.add_up(without_numbers(melts_of(db, crew_id)))
+  ranking.add_up(pours_in(melts_of(db, crew_id), crew_id))
 }
 
-// This moves the melts, where `map` would copy them.
-fn without_numbers(take rows: List<(Int, Melt)>) -> List<Melt> {
-  claim identical(result, (old rows).map(row => row.1))
+// This moves the figures, where `map` would copy them.
+fn pours_in(take rows: List<(Int, Melt)>, crew_id: Str) -> List<Pour> {
+  claim identical(result, (old rows).filter_map(row => pour_of(row.1, crew_id)))
 
-  var melts = List<Melt>()
-  melts.reserve(rows.size)
-  for (_, saved) in take rows { melts.push(saved) }
+  var pours = List<Pour>()
+  pours.reserve(rows.size)
+  for (_, saved) in take rows {
+    if pour_of(saved, crew_id) is some(pour) { pours.push(pour) }
+  }
 
-  melts
+  pours
+}
+
+fn pour_of(take saved: Melt, crew_id: Str) -> Pour? {
+  part = try saved.part_of(crew_id)
+  Melt { parts, figures, is_void, .. } = take saved
+  Pour { figures, part, is_settled: parts[part].is_settled, is_void }
 }
 
 fn put_in_order(edit places: List<Place>) {
@@ -138,9 +146,7 @@ pub data CrewReport {
 
 export query crew_report(user: User, db: State, id: Text) -> CrewReport {
   claim succeeds == (db.crews.row(id) is not none)
-  claim if succeeds {
-    is_total_of(result.total, poured_by(db, id).map(row => row.1))
-  }
+  claim if succeeds { is_total_of(result.total, pours_by(db, id)) }
 
   crew = access.crew(db, id)
   rows = melts_of(db, id)
@@ -150,8 +156,8 @@ export query crew_report(user: User, db: State, id: Text) -> CrewReport {
     member_names: crews.member_names(db, crew),
     is_retired: crew.is_retired,
     rank: board_for(db, user.id).places.first_where(place => place.crew_id == id)?.rank,
-    total: ranking.add_up(melts),
-    melts: rows.map(((number, saved)) => ledger.row_of(db, number, saved)),
+    total: total_for(db, id),
+    melts: rows.map(((number, saved)) => ledger.row_of(db, number, saved, saved.part_of(id))),
     flaws: flaws.count_in(melts, crew_id => crew_id == id),
   }
 }
@@ -171,12 +177,16 @@ spec fn poured_by(db: State, crew_id: Str) -> [(Int, Melt)] {
   db.melts.entries().filter(row => row.1.part_of(crew_id) is not none)
 }
 
-// Whether a place is an active crew's, and is scored on all of that crew's melts and no others.
+spec fn pours_by(db: State, crew_id: Str) -> [Pour] {
+  poured_by(db, crew_id).filter_map(row => pour_of(row.1, crew_id))
+}
+
+// Whether a place is an active crew's, and is scored on all of that crew's parts and no others.
 spec fn is_earned(db: State, place: Place) -> Bool {
   crew = db.crews.row(place.crew_id) else return false
   not crew.is_retired
     and place.name == crew.name
-    and is_total_of(place.total, poured_by(db, place.crew_id).map(row => row.1))
+    and is_total_of(place.total, pours_by(db, place.crew_id))
     and score_of(place.total.metal) == place.score
 }
 

@@ -240,6 +240,18 @@ pub State is saved_state.Stored {
       checks.keeps_rule("castings, sprues and ingots never outweigh their melt", are_balanced)
     proved require kept_balance
 
+    have_whole_parts = melts.all_changes(before.melts, (_, was, now) => {
+      saved = now else return true
+      melt_rules.has_whole_parts(saved)
+        or (was is some(earlier) and not melt_rules.has_whole_parts(earlier))
+    })
+
+    kept_parts = checks.keeps_rule(
+      "a melt has one to eight crews, and each casting is one's",
+      have_whole_parts,
+    )
+    proved require kept_parts
+
     are_complete = melts.all_changes(before.melts, (_, _, now) => {
       saved = now else return true
       every i, part in saved.parts { not part.is_settled or saved.figures.is_complete(i) }

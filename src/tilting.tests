@@ -230,7 +230,7 @@ test "a void melt stays in the book but not in the standings, through a restart"
     (shop, olga) = open_with_olga()
     shop.inspect(shop.ivy, 1, weigh(shop.ann, shop.melt(shop.tongs, 10, 0), "Mask", 8, 2), sound)
     shop.sign_off(shop.ivy, 1)
-    _ = olga.send(Server.melts.record(shop.tongs, furnace(30, 2)))
+    _ = olga.send(Server.melts.record([shop.tongs], furnace(30, 2)))
     expect standing(shop) == "80.0 Provisional"
     scenarios.wait(1h)
     discard(shop, olga, 2)
@@ -258,7 +258,7 @@ test "nobody is reminded of a void melt, and not even the technician can change 
   play(() => {
     (shop, olga) = open_with_olga()
     entered = furnace(30, each(none, some(2)))
-    discard(shop, olga, olga.send(Server.melts.record(shop.tongs, entered)))
+    discard(shop, olga, olga.send(Server.melts.record([shop.tongs], entered)))
     before = shop.ann.send(Server.ledger.sheet(1))
     scenarios.wait(24h * 8)
 

@@ -31,7 +31,7 @@ pub view NewMeltForm(on.close) {
         <div>
           <label>
             "Poured by"
-            <select name="crew_id" required autofocus>
+            <select name="crew_ids" required autofocus>
               <option value="">"Choose a crew"</option>
               for crew in @active { <option value={crew.id}>{crew.details.name}</option> }
             </select>

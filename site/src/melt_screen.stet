@@ -1,6 +1,6 @@
 // One melt. Everyone who has a part in it does that here.
 import locale
-import ../../share/stage { stage_of }
+import ../../share/stage { is_scored }
 import ../../share/tally { tally_of }
 import ../../src/ledger
 import ./casting_cards { Castings }
@@ -15,7 +15,7 @@ import ./sign_off_notice { SignOffNotice }
 view MeltScreen(number: Int) at "/melts/{number}" in Shell {
   live sheet = await Server.ledger.sheet(number)
   live metal = tally_of(@sheet.figures)
-  live is_scored = stage_of(@sheet.figures, @sheet.is_settled, @sheet.is_void).counts()
+  live has_score = is_scored(@sheet.figures, 0, @sheet.is_settled, @sheet.is_void)
 
   <title>"Melt {number}"</title>
   <header>
@@ -34,7 +34,7 @@ view MeltScreen(number: Int) at "/melts/{number}" in Shell {
     <SignOffNotice sheet={@sheet} part={@sheet.parts[0]}/>
   }
   <div class="spread">
-    if @is_scored {
+    if @has_score {
       <Cutaway
         metal={@metal}
         caption="Section through the crucible, showing where the metal went."
@@ -45,7 +45,7 @@ view MeltScreen(number: Int) at "/melts/{number}" in Shell {
       <p class="empty">"The cutaway is drawn once the first casting has been weighed."</p>
     }
     <div class="stack">
-      if @is_scored {
+      if @has_score {
         <ScoreCard
           metal={@metal}
           is_provisional={not @sheet.is_settled}

@@ -9,7 +9,7 @@ pub view MeltTable(rows: List<MeltRow>, is_one_crew: Bool = false) {
   live stages = Stage.all.map(it => FilterOption { value: it.name, label: it.label })
   live columns = [
     data_table.column("number", "Melt", width: 88),
-    data_table.column("crew", "Crew", filter: not is_one_crew, hidden: is_one_crew),
+    data_table.column("crews", "Crew", filter: not is_one_crew, hidden: is_one_crew),
     data_table.column("poured_on", "Pour day"),
     data_table.column("pieces", "Pieces", cell_class: "wrap"),
     data_table.column("poured", "Poured"),
@@ -22,6 +22,7 @@ pub view MeltTable(rows: List<MeltRow>, is_one_crew: Bool = false) {
     view cell(row, field) {
       match field {
         "number" => <a class="row-link" href="/melts/{row.number}">"Melt {row.number}"</a>
+        "crews" => "{row.crews.join(", ")}"
         "poured_on" => "{locale.date(row.poured_on)}"
         "poured" => "{kg(row.poured)}"
         "points" => <strong>{points_or_dash(row.points)}</strong>

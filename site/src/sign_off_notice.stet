@@ -15,13 +15,14 @@ import ./wording { kg }
 table next_step(reached: Stage) -> Str {
   :weighing         => "The crew has yet to weigh its castings, so this melt isn't in the standings."
   :inspection       => "Each casting counts as sound until someone from outside the crew inspects it."
+  :other_crews      => "It bears none of the loss until every crew has finished."
   :ingots           => "The furnace lead has yet to weigh the ingots."
   :sign_off         => "Every figure is in. An inspector from outside the crew can sign it off."
   :settled or :void => ""
 }
 
 pub view SignOffNotice(sheet: Sheet, part: ShownPart) {
-  live reached = stage_of(sheet.figures, sheet.is_settled, sheet.is_void)
+  live reached = stage_of(sheet.figures, part.index, part.is_settled, sheet.is_void)
   live has_castings_to_do =
     part.may.weigh is :enter or (part.may.inspect is :enter and @reached is :inspection)
   live to_review = sheet.log.filter(entry => entry.needs_review)
@@ -39,7 +40,7 @@ pub view SignOffNotice(sheet: Sheet, part: ShownPart) {
       <p>
         <strong>"{@reached.label}. "</strong>
         {next_step(@reached)}
-        if @reached.counts() and sheet.figures.furnace.ingots is none {
+        if @reached is not :weighing and sheet.figures.furnace.ingots is none {
           " Any ingots count as loss until they're weighed."
         }
       </p>

@@ -1,0 +1,50 @@
+// The class that shares a crucible in the scenes.
+import server/scenarios { TestClient }
+import ../share/figures { MeltWeight, Weight }
+import ./account { signed_in }
+import ./crews { CrewDetails }
+import ./foundry { Foundry, furnace }
+import ./melts
+import ./people { invited }
+import ./standings
+
+// `shop` has the technician, Ann and Lee, who are on Ash, and Ivy, who is on Birch.
+pub data Class {
+  shop: Foundry,
+  bo: TestClient,    // a student, who is on Birch
+  cy: TestClient,    // a student, who is on Cedar
+  olga: TestClient,  // a furnace lead, who is on no crew
+  ash: Text,         // the ids of the three crews
+  birch: Text,
+  cedar: Text,
+}
+
+pub fn open_class() -> Class {
+  tess = signed_in("admin")
+  ((lee, lee_id), (ivy, ivy_id)) = (invited("lee", :furnace_lead), invited("ivy", :inspector))
+  ((ann, ann_id), (bo, bo_id), (cy, cy_id)) = (invited("ann"), invited("bo"), invited("cy"))
+  ash = add_crew(tess, "Ash", [ann_id, lee_id])
+  birch = add_crew(tess, "Birch", [bo_id, ivy_id])
+  cedar = add_crew(tess, "Cedar", [cy_id])
+  shop = Foundry { tess, lee, ivy, ann, tongs: ash, embers: birch }
+  Class { shop, bo, cy, olga: invited("olga", :furnace_lead).0, ash, birch, cedar }
+}
+
+pub fn add_crew(tess: TestClient, name: Str, member_ids: List<Text>) -> Text {
+  tess.send(Server.crews.add(CrewDetails { name, member_ids }))
+}
+
+// Olga records a melt that was poured a week ago. This returns its number.
+pub fn Class.melt(self, crew_ids: List<Text>, melted: MeltWeight, ingots: Weight?) -> Int {
+  @olga.send(Server.melts.record(crew_ids, furnace(melted, ingots)))
+}
+
+// Has a line for each crew on the board, by name.
+pub fn Class.scores(self) -> List<Text> {
+  lines = @cy.send(Server.standings.board()).places.map(place => {
+    status = if place.total.is_provisional { "" } else { " settled" }
+    "{place.name} {place.score.points()}{status}"
+  })
+
+  lines.sorted()
+}

@@ -1,0 +1,115 @@
+// Scenes in which several crews pour from one crucible.
+import calls { Seen }
+import test_tabs { css }
+import server/scenarios { TestClient }
+import ../share/figures { Weighing }
+import ./class { Class, add_crew, open_class }
+import ./foundry { failed, furnace, table_rows, weigh }
+import ./main { play }
+import ./melts
+
+with scenarios, test_tabs
+
+fn discard(lab: Class, lead: TestClient, number: Int) {
+  lead.send(Server.melts.discard(number, Seen.of(lab.shop.figures(number)), "Recorded twice"))
+}
+
+test "a melt has one to eight different crews, none of them retired" {
+  play(() => {
+    lab = open_class()
+    nine = List.filled_by(9, i => add_crew(lab.shop.tess, "Crew {i}", []))
+    lab.shop.change_crew(lab.cedar, crew => { crew.is_retired = true })
+    expect lab.melt([], 50, 6) fails e and e.message == "Pick from 1 to 8 crews."
+    expect lab.melt(nine, 50, 6) fails e and e.message == "Pick from 1 to 8 crews."
+    expect lab.melt([lab.ash, lab.birch, lab.ash], 50, 6) fails e and e.message.contains("twice")
+    expect lab.melt([lab.ash, lab.cedar], 50, 6) fails e and e.message.contains("retired")
+    expect lab.melt([lab.ash, "nobody"], 50, 6) fails e and e.kind is :not_found
+    expect lab.melt(nine[..8], 50, 6) == 1
+  })
+}
+
+test "only a lead from outside all of its crews discards a shared melt" {
+  play(() => {
+    lab = open_class()
+    _ = lab.melt([lab.birch, lab.ash], 50, 6)
+    expect discard(lab, lab.shop.lee, 1) fails e and e.message.contains("outside your crew")
+    discard(lab, lab.olga, 1)
+    for id in [copy lab.ash, copy lab.birch] {
+      expect lab.cy.open_tab("/crews/{id}").texts(css("tbody .status")) == ["Void"]
+    }
+  })
+}
+
+test "no crew weighs for another, and any crew's casting stops every crew's lead reweighing" {
+  play(() => {
+    lab = open_class()
+    shop = lab.shop
+    mask = weigh(lab.bo, lab.melt([lab.birch, lab.ash], 50, none), "Mask", 9, 3)
+    lighter = Weighing { piece: "Mask", weight: 1, sprues: 3 }
+    expect shop.reweigh(shop.ann, 1, mask, lighter) fails e and e.kind is :forbidden
+    expect shop.remove(shop.ann, 1, mask) fails e and e.kind is :forbidden
+    expect weigh(shop.ann, 1, "Hare", 1, 1, part: 0) fails e and e.kind is :forbidden
+    for part in 0..2 {
+      expect weigh(lab.cy, 1, "Hare", 1, 1, part) fails e and e.kind is :forbidden
+    }
+
+    for part in [-1, 2] {
+      expect weigh(lab.cy, 1, "Hare", 1, 1, part) fails e and e.kind is :not_found
+    }
+
+    expect shop.set_furnace(shop.lee, 1, furnace(40, none)) fails e and e.kind is :forbidden
+    shop.set_furnace(shop.lee, 1, furnace(50, 6))
+    expect shop.set_furnace(shop.lee, 1, furnace(50, 7)) fails e and e.kind is :forbidden
+    shop.set_furnace(lab.olga, 1, furnace(40, 6))
+    expect lab.scores() == ["Birch 75.0"]
+  })
+}
+
+test "a crew's screen, flaws and repours go by its own part" {
+  play(() => {
+    lab = open_class()
+    shop = lab.shop
+    shop.inspect(
+      shop.tess,
+      1,
+      weigh(lab.bo, lab.melt([lab.birch, lab.ash], 50, 6), "Mask", 9, 3),
+      failed,
+    )
+    _ = weigh(shop.ann, 1, "Bell", 3, 1, part: 1)
+    _ = weigh(shop.ann, lab.melt([lab.ash, lab.birch], 50, 6), "Mask", 8, 2)
+    tab = lab.cy.open_tab("/melts/1")
+    expect tab.count(css(".repour")) == 0
+    _ = weigh(lab.bo, lab.melt([lab.ash, lab.birch], 50, 6), "Mask", 9, 3, part: 1)
+    tab.reload()
+    expect tab.texts(css(".repour a")) == ["melt 3"]
+
+    tab.visit("/crews/{lab.ash}")
+    expect table_rows(tab, 6) == [
+      "Melt 3 | Feb 22, 2027 |  | 0.00 kg | – | Awaiting weights",
+      "Melt 2 | Feb 22, 2027 | Mask | 10.00 kg | 80.0 | Awaiting weights",
+      "Melt 1 | Feb 22, 2027 | Bell | 4.00 kg | 75.0 | Awaiting weights",
+    ]
+    expect tab.count(css(".flaws li")) == 0
+    tab.visit("/crews/{lab.birch}")
+    expect tab.texts(css(".flaws .cost")) == ["in 1 casting · 1 failed"]
+    tab.visit("/")
+    expect tab.texts(css(".flaws .cost")) == ["in 1 casting · 1 failed"]
+    shop.change_crew(lab.birch, crew => { crew.is_retired = true })
+    tab.reload()
+    expect tab.count(css(".flaws li")) == 0
+  })
+}
+
+test "the book lists a shared melt once, and finds it under each of its crews" {
+  play(() => {
+    lab = open_class()
+    _ = weigh(lab.bo, lab.melt([lab.birch, lab.ash], 50, 6), "Bell", 9, 3)
+    for id in [copy lab.ash, copy lab.cedar] { _ = lab.melt([id], 20, 0) }
+    tab = lab.cy.open_tab("/melts")
+    expect table_rows(tab, 7)[2..]
+      == ["Melt 1 | Birch, Ash | Feb 22, 2027 | Bell | 44.00 kg | – | Awaiting weights"]
+    tab.click("Filter by Crew")
+    tab.click("Ash")
+    expect tab.texts(css("tbody a")) == ["Melt 2", "Melt 1"]
+  })
+}
