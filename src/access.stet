@@ -44,6 +44,9 @@ pub type Job =
   | discard
   | discard_emptied
   | weigh
+  | finish
+  | finish_overdue
+  | reopen
   | reweigh_inspected
   | inspect
   | reinspect
@@ -62,6 +65,10 @@ pub fn replacing_furnace_weights(saved: Melt) -> Job {
   }
 }
 
+pub fn finishing(saved: Melt, now: Moment) -> Job {
+  if saved.is_overdue(now) { :finish_overdue } else { :finish }
+}
+
 fn has_lost_a_casting(saved: Melt) -> Bool { saved.log.any(entry => entry.deed is :removed(_)) }
 
 // Someone who may only `correct` has to give a reason, and the old figures are kept.
@@ -72,36 +79,45 @@ type Tie = member | former_member | outsider
 
 const only_lead = "Only a furnace lead or the technician can do that."
 const only_crew = "Only this crew can enter its weights."
+const only_crew_finishes = "Only this crew can finish its weighing, or an outside inspector or technician once the pour is over seven days old."
+const only_crew_reopens = "Only this crew can reopen its weighing."
 const only_inspector = "Only an inspector or the technician can inspect."
 const only_technician = "Only the technician can add a missed casting."
 const own_crew = "That has to be done by someone from outside your crew."
 const own_melt = "Your crew's melt has had a casting. Ask an outside lead or the technician to change its melted weight, or ingots already entered."
 const inspected = "That casting has been inspected, so only the technician can correct it."
 const emptied = "A casting has been removed from this melt, so only the technician can discard it."
+const finished = "Your crew has finished weighing. Reopen its weighing to change its castings."
+const not_shared = "A crew that pours alone doesn't finish or reopen its weighing."
 const void = "This melt is void, so it can't be changed. Record it afresh if that was a mistake."
 const settled = "This melt is settled. It can only be changed by the technician's correction."
 
 // The first row that matches wins.
 table while_provisional(job: Job, role: Role, tie: Tie) -> Permission {
-  :discard               | :furnace_lead                | :member or :former_member => :refused(own_crew)
-  :furnace or :discard   | :furnace_lead or :technician | _                         => :enter
-  :furnace or :discard   | _                            | _                         => :refused(only_lead)
-  :reweigh_melt          | :furnace_lead                | :member or :former_member => :refused(own_melt)
-  :reweigh_melt          | :furnace_lead or :technician | _                         => :enter
-  :reweigh_melt          | _                            | _                         => :refused(only_lead)
-  :discard_emptied       | :technician                  | _                         => :enter
-  :discard_emptied       | _                            | _                         => :refused(emptied)
-  :weigh                 | _                            | :member                   => :enter
-  :weigh                 | _                            | _                         => :refused(only_crew)
-  :add_missed            | :technician                  | :outsider                 => :correct
-  :add_missed            | :technician                  | _                         => :refused(own_crew)
-  :add_missed            | _                            | _                         => :refused(only_technician)
-  :reweigh_inspected     | :technician                  | _                         => :correct
-  :reweigh_inspected     | _                            | _                         => :refused(inspected)
-  _                      | :student or :furnace_lead    | _                         => :refused(only_inspector)
-  :inspect or :reinspect | _                            | :outsider                 => :enter
-  :sign_off              | _                            | :outsider                 => :enter
-  _                      | _                            | _                         => :refused(own_crew)
+  :discard                   | :furnace_lead                | :member or :former_member => :refused(own_crew)
+  :furnace or :discard       | :furnace_lead or :technician | _                         => :enter
+  :furnace or :discard       | _                            | _                         => :refused(only_lead)
+  :reweigh_melt              | :furnace_lead                | :member or :former_member => :refused(own_melt)
+  :reweigh_melt              | :furnace_lead or :technician | _                         => :enter
+  :reweigh_melt              | _                            | _                         => :refused(only_lead)
+  :discard_emptied           | :technician                  | _                         => :enter
+  :discard_emptied           | _                            | _                         => :refused(emptied)
+  :weigh                     | _                            | :member                   => :enter
+  :weigh                     | _                            | _                         => :refused(only_crew)
+  :finish or :finish_overdue | _                            | :member                   => :enter
+  :finish_overdue            | :inspector or :technician    | :outsider                 => :enter
+  :finish or :finish_overdue | _                            | _                         => :refused(only_crew_finishes)
+  :reopen                    | _                            | :member                   => :enter
+  :reopen                    | _                            | _                         => :refused(only_crew_reopens)
+  :add_missed                | :technician                  | :outsider                 => :correct
+  :add_missed                | :technician                  | _                         => :refused(own_crew)
+  :add_missed                | _                            | _                         => :refused(only_technician)
+  :reweigh_inspected         | :technician                  | _                         => :correct
+  :reweigh_inspected         | _                            | _                         => :refused(inspected)
+  _                          | :student or :furnace_lead    | _                         => :refused(only_inspector)
+  :inspect or :reinspect     | _                            | :outsider                 => :enter
+  :sign_off                  | _                            | :outsider                 => :enter
+  _                          | _                            | _                         => :refused(own_crew)
 }
 
 table once_settled(job: Job, role: Role, tie: Tie) -> Permission {
@@ -110,6 +126,15 @@ table once_settled(job: Job, role: Role, tie: Tie) -> Permission {
   :reinspect or :add_missed      | :technician | :outsider => :correct
   :reinspect or :add_missed      | :technician | _         => :refused(own_crew)
   _                              | _           | _         => :refused(settled)
+}
+
+// Whether a part is ready for a job that the person may otherwise do.
+table in_its_turn(job: Job, is_shared: Bool, is_finished: Bool) -> Permission {
+  :weigh                                | _     | true  => :refused(finished)
+  :finish or :finish_overdue or :reopen | false | _     => :refused(not_shared)
+  :finish or :finish_overdue            | _     | true  => :refused("That crew has already finished.")
+  :reopen                               | _     | false => :refused("That crew is still weighing.")
+  _                                     | _     | _     => :enter
 }
 
 // Queries ask this too, so the page offers only what the server would allow. `part` is none for a
@@ -121,11 +146,13 @@ pub fn permission(db: State, actor: Actor, saved: Melt, part: Int?, job: Job) ->
     none => (closest_tie(db, actor, saved), saved.is_settled())
   }
 
-  if is_settled {
-    once_settled(job, actor.role, tie)
-  } else {
-    while_provisional(job, actor.role, tie)
+  if is_settled { return once_settled(job, actor.role, tie) }
+  granted = while_provisional(job, actor.role, tie)
+  if granted is :enter and part is some(i) {
+    return in_its_turn(job, saved.figures.is_shared(), saved.figures.finished[i])
   }
+
+  granted
 }
 
 fn tie_to(db: State, actor: Actor, part: Part) -> Tie {

@@ -71,6 +71,7 @@ fn set_up_users(name: Str) -> Customer {
   all_loss = Review { figures: Figures { furnace: furnace(30, 6) }, entries_to_review: 0 }
   inspector.send(Server.inspections.sign_off(spilled, 0, Seen.of(all_loss)))
   admin.send(Server.corrections.add_missed(spilled, 0, MissedCasting { weighing, finding }, name))
+  finish_a_shared_melt(admin, lead, student, name, crew_id)
 
   Customer {
     people: [copy lead, copy inspector, copy student],
@@ -104,4 +105,17 @@ fn weigh_castings(student: TestClient, number: Int, weighing: Weighing) -> Text 
   id = student.send(Server.castings.weigh(number, 0, weighing))
   _ = student.send(Server.castings.reweigh(number, id, Edit.of(weighing, weighing), weighing.piece))
   id
+}
+
+fn finish_a_shared_melt(
+  admin: TestClient,
+  lead: TestClient,
+  student: TestClient,
+  name: Str,
+  crew_id: Str,
+) {
+  other_id = admin.send(Server.crews.add(CrewDetails { name: "beside-{name}" }))
+  number = lead.send(Server.melts.record([crew_id, other_id], furnace(30, 6)))
+  student.send(Server.castings.finish(number, 0, Seen.of(0)))
+  student.send(Server.castings.reopen(number, 0))
 }

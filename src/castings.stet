@@ -1,7 +1,7 @@
 // The crew's job: weighing each casting and its cut-off sprues.
 import calls { Edit, Seen }
 import server/backend { Tx }
-import ../share/figures { Casting, Reason, Weighing }
+import ../share/figures { Casting, Kg, Reason, Weighing }
 import ./access { Job }
 import ./melt { Melt, Part, Weights }
 import ./melts
@@ -59,6 +59,23 @@ export mutation remove(edit db: State, edit tx: Tx, number: Int, id: Text, seen:
   add_hand(edit edited.parts[casting.part], tx.user_id)
   weights = Weights.casting(id, casting.weighing, none)
   melts.save(edit db, tx, permit, edited, :removed(casting.weighing.piece), weights)
+}
+
+// A crew's share of the loss goes by its metal, so this is refused if that isn't what was seen.
+export mutation finish(edit db: State, edit tx: Tx, number: Int, part: Int, metal: Seen<Kg>) {
+  job = access.finishing(access.melt_to_read(db, number), tx.now)
+  permit = access.permit(db, tx, number, part, job)
+  var edited = copy permit.melt
+  metal.check_unchanged(edited.figures.metal_of(part))
+  edited.figures.finished[part] = true
+  melts.save(edit db, tx, permit, edited, :finished)
+}
+
+export mutation reopen(edit db: State, edit tx: Tx, number: Int, part: Int) {
+  permit = access.permit(db, tx, number, part, :reopen)
+  var edited = copy permit.melt
+  edited.figures.finished[part] = false
+  melts.save(edit db, tx, permit, edited, :reopened)
 }
 
 pub fn new_casting_id(edit tx: Tx, saved: Melt) -> Text {

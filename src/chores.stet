@@ -1,55 +1,62 @@
 // Results come in over a week from different people, so each is shown what's waiting for them.
-import time
 import server/backend { Now, User }
 import ./access { Actor, Job }
 import ./ledger
 import ./melt { Melt }
 import ./state { State }
 
-pub type ChoreKind = weigh_ingots | weigh_castings | chase_weights | inspect | sign_off
+pub type ChoreKind =
+  | weigh_ingots
+  | weigh_castings
+  | finish_weighing
+  | chase_weights
+  | finish_for_crew
+  | inspect
+  | sign_off
 
+// `crew_name` lists all of the melt's crews, if the chore isn't for one part.
 pub data Chore { number: Int, crew_name: Text, kind: ChoreKind }
 
 // Lists the oldest melt's first.
 export query mine(user: User, now: Now, db: State) -> List<Chore> {
+  actor = access.reader(user)
   var chores = List<Chore>()
   for row in db.melts.all() {
     saved = row.value()
-    for kind in waiting_for(db, access.reader(user), saved, time.date(now)) {
-      chores.push(Chore {
-        number: row.key(),
-        crew_name: ledger.crew_name(db, saved.parts[0]),
-        kind,
-      })
+    if saved.is_settled() { continue }
+    if saved.figures.furnace.ingots is none
+        and access.permission(db, actor, saved, none, :furnace) is :enter {
+      crew_name = saved.parts.map(part => ledger.crew_name(db, part)).join(", ")
+      chores.push(Chore { number: row.key(), crew_name, kind: :weigh_ingots })
+    }
+
+    for index, part in saved.parts {
+      for (kind, job) in due_for(saved, index, now) {
+        if access.permission(db, actor, saved, index, job) is :enter {
+          chores.push(Chore { number: row.key(), crew_name: ledger.crew_name(db, part), kind })
+        }
+      }
     }
   }
 
   chores
 }
 
-fn waiting_for(db: State, actor: Actor, saved: Melt, today: time.Date) -> List<ChoreKind> {
-  ChoreKind.all.filter(
-    kind => is_due(kind, saved, today)
-      and access.permission(db, actor, saved, 0, job_for(kind)) is :enter
-  )
-}
+// Lists what one part is waiting for. Each chore goes to whoever may do the job that's beside it.
+fn due_for(saved: Melt, part: Int, now: Moment) -> List<(ChoreKind, Job)> {
+  (reached, is_shared) = (saved.stage_of(part), saved.figures.is_shared())
+  var due = List<(ChoreKind, Job)>()
+  if reached is :weighing {
+    has_begun = saved.figures.has_casting(part)
+    due.push((if has_begun { :finish_weighing } else { :weigh_castings }, :weigh))
 
-fn is_due(kind: ChoreKind, saved: Melt, today: time.Date) -> Bool {
-  reached = saved.stage_of(0)
-  match kind {
-    :weigh_ingots => saved.figures.furnace.ingots is none
-    :weigh_castings => reached is :weighing
     // Otherwise a crew could keep a bad pour out of its score by never weighing it.
-    :chase_weights =>
-      reached is :weighing and time.days_between(saved.figures.furnace.poured_on, today) > 7
-    :inspect => reached is :inspection
-    :sign_off => reached is :sign_off
+    if saved.is_overdue(now) {
+      due.push((if is_shared { :finish_for_crew } else { :chase_weights }, :sign_off))
+    }
   }
-}
 
-table job_for(kind: ChoreKind) -> Job {
-  :weigh_ingots               => :furnace
-  :weigh_castings             => :weigh
-  :inspect                    => :inspect
-  :chase_weights or :sign_off => :sign_off
+  if saved.figures.awaits_inspection(part) { due.push((:inspect, :inspect)) }
+  if reached is :sign_off { due.push((:sign_off, :sign_off)) }
+  due
 }

@@ -1,9 +1,10 @@
 // The class that shares a crucible in the scenes.
 import server/scenarios { TestClient }
-import ../share/figures { MeltWeight, Weight }
+import ../share/figures { Kg, MeltWeight, Weight }
+import ../share/sharing { share_of }
 import ./account { signed_in }
 import ./crews { CrewDetails }
-import ./foundry { Foundry, furnace }
+import ./foundry { Foundry, furnace, weigh }
 import ./melts
 import ./people { invited }
 import ./standings
@@ -47,4 +48,24 @@ pub fn Class.scores(self) -> List<Text> {
   })
 
   lines.sorted()
+}
+
+pub fn Class.shares(self, number: Int) -> List<Kg> {
+  entered = @shop.figures(number)
+  List.filled_by(entered.finished.size, part => share_of(entered, part))
+}
+
+// All three crews weigh a casting from melt 1, and finish. This returns the castings' ids.
+//
+//     Crew   Casting     Metal  Share of the 4 kg lost  Score
+//     Ash    Mask 16 kg  20 kg  2.0 kg                  72.7
+//     Birch  Bell  9 kg  12 kg  1.2 kg                  68.2
+//     Cedar  Hare  7 kg   8 kg  0.8 kg                  79.5
+pub fn Class.pour_together(self) -> (Text, Text, Text) {
+  _ = @shop.lee.send(Server.melts.record([@ash, @birch, @cedar], furnace(50, 6)))
+  mask = weigh(@shop.ann, 1, "Mask", 16, 4)
+  bell = weigh(@bo, 1, "Bell", 9, 3, part: 1)
+  hare = weigh(@cy, 1, "Hare", 7, 1, part: 2)
+  for part, member in [copy @shop.ann, copy @bo, copy @cy] { @shop.finish(member, 1, part) }
+  (mask, bell, hare)
 }

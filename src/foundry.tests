@@ -83,6 +83,10 @@ pub fn Foundry.remove(self, member: TestClient, number: Int, id: Str) {
   member.send(Server.castings.remove(number, id, Seen.of(@casting(number, id))))
 }
 
+pub fn Foundry.finish(self, person: TestClient, number: Int, part: Int) {
+  person.send(Server.castings.finish(number, part, Seen.of(@figures(number).metal_of(part))))
+}
+
 pub const sound = Finding { verdict: :passed }
 pub const failed = Finding { verdict: :failed, flaws: [:misrun] }
 

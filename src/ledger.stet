@@ -1,7 +1,7 @@
 // The melts as the page shows them.
 import fields
 import time
-import server/backend { User }
+import server/backend { Now, User }
 import ../share/figures { Casting, Figures, Kg }
 import ../share/score { Points, score_of }
 import ../share/sharing { share_of }
@@ -96,6 +96,8 @@ pub data Permissions {
 // What they may do to one part of it.
 pub data PartPermissions {
   weigh: Permission,
+  finish: Permission,
+  reopen: Permission,
   reweigh_inspected: Permission,
   inspect: Permission,
   reinspect: Permission,
@@ -134,14 +136,14 @@ pub data Sheet {
   may: Permissions,
 }
 
-export query sheet(user: User, db: State, number: Int) -> Sheet {
+export query sheet(user: User, now: Now, db: State, number: Int) -> Sheet {
   // Anyone who is signed in is sent the whole record of any melt.
   claim if db.melts.row(number) is some(row) { succeeds and is_whole_record(db, result, row) }
 
   saved = access.melt_to_read(db, number)
   Sheet {
     number,
-    parts: List.filled_by(saved.parts.size, i => shown_part(db, access.reader(user), saved, i)),
+    parts: List.filled_by(saved.parts.size, i => shown_part(db, access.reader(user), now, saved, i)),
     figures: saved.figures,
     is_settled: saved.is_settled(),
     is_void: saved.is_void,
@@ -210,7 +212,7 @@ fn permissions(db: State, actor: Actor, saved: Melt) -> Permissions {
   }
 }
 
-fn shown_part(db: State, actor: Actor, saved: Melt, index: Int) -> ShownPart {
+fn shown_part(db: State, actor: Actor, now: Moment, saved: Melt, index: Int) -> ShownPart {
   part = saved.parts[index]
   ShownPart {
     index,
@@ -219,6 +221,8 @@ fn shown_part(db: State, actor: Actor, saved: Melt, index: Int) -> ShownPart {
     is_settled: part.is_settled,
     may: PartPermissions {
       weigh: access.permission(db, actor, saved, index, :weigh),
+      finish: access.permission(db, actor, saved, index, access.finishing(saved, now)),
+      reopen: access.permission(db, actor, saved, index, :reopen),
       reweigh_inspected: access.permission(db, actor, saved, index, :reweigh_inspected),
       inspect: access.permission(db, actor, saved, index, :inspect),
       reinspect: access.permission(db, actor, saved, index, :reinspect),

@@ -1,4 +1,5 @@
 // A melt as it's saved. It's one row, so a rule can see all that has been entered about it.
+import time
 import server/store
 import ../share/figures { Figures, MeltWeight, Reason, Weighing, Weight }
 import ../share/stage { Stage }
@@ -14,6 +15,8 @@ pub type Deed =
   | reinspected(Text)
   | signed_off
   | discarded(Reason)
+  | finished
+  | reopened
 
 pub data FurnaceWeights { melted: MeltWeight, ingots: Weight? }
 
@@ -81,6 +84,10 @@ pub fn Melt.part_of(self, crew_id: Str) -> Int? {
 
 pub fn Melt.stage_of(self, part: Int) -> Stage {
   stage.stage_of(@figures, part, @parts[part].is_settled, @is_void)
+}
+
+pub fn Melt.is_overdue(self, now: Moment) -> Bool {
+  time.days_between(@figures.furnace.poured_on, time.date(now)) > 7
 }
 
 pub Melt is store.Row {

@@ -1,5 +1,6 @@
 // How a saved melt may change. `State.rules` holds every mutation to these. They share no code with
 // access.stet, so a slip in one is caught by the other.
+import time
 import ./melt { Deed, Entry, FurnaceWeights, Melt, Weights }
 import ./roles { Role }
 
@@ -117,6 +118,22 @@ pub fn weights_are_by_crew(before: Melt, after: Melt, author: Author) -> Bool {
   is_correction(before, after, author) or all_reweighed(before, after, part => {
     author.is_member.get(part) == true and after.parts.get(part)?.hand_ids.has(author.id) == true
   })
+}
+
+pub fn finished_weights_stay(before: Melt, after: Melt, author: Author) -> Bool {
+  is_correction(before, after, author)
+    or all_reweighed(before, after, part => not has_finished(before, part))
+}
+
+fn has_finished(saved: Melt, part: Int) -> Bool { saved.figures.finished.get(part) == true }
+
+pub fn finishing_is_by_crew(before: Melt, after: Melt, author: Author) -> Bool {
+  is_overdue = time.days_between(before.figures.furnace.poured_on, time.date(author.at)) > 7
+  every part, is_finished in after.figures.finished {
+    is_by_outsider = is_finished and is_overdue and is_outside_inspector(before, part, author)
+    is_allowed = author.is_member.get(part) == true or is_by_outsider
+    is_finished == has_finished(before, part) or (before.figures.finished.size > 1 and is_allowed)
+  }
 }
 
 // Whether `test` is true of each part in which a casting was added, reweighed or removed.
@@ -248,6 +265,15 @@ pub fn logbook_names_the_part(before: Melt, after: Melt, _author: Author) -> Boo
     and every part in 0..after.parts.size {
       part == named or not is_signed_off(before, after, part)
     }
+}
+
+pub fn logbook_has_each_finish(before: Melt, after: Melt, _author: Author) -> Bool {
+  entry = after.log.get(before.log.size) else return after.figures.finished == before.figures.finished
+  every part, is_finished in after.figures.finished {
+    (was_finished, is_named) = (has_finished(before, part), entry.part == part)
+    (is_named and entry.deed is :finished) == (is_finished and not was_finished)
+      and (is_named and entry.deed is :reopened) == (was_finished and not is_finished)
+  }
 }
 
 // What a change did to one casting's finding, if anything.

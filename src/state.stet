@@ -228,6 +228,24 @@ pub State is saved_state.Stored {
       all_edits(before, after, tx, melt_rules.logbook_names_the_part),
     )
     proved require kept_part_names
+
+    kept_finishers = tx.keeps_rule(
+      "only a crew finishes or reopens its weighing, unless an outsider finishes it late",
+      all_edits(before, after, tx, melt_rules.finishing_is_by_crew),
+    )
+    proved require kept_finishers
+
+    kept_finished = tx.keeps_rule(
+      "a crew that has finished can't change its castings",
+      all_edits(before, after, tx, melt_rules.finished_weights_stay),
+    )
+    proved require kept_finished
+
+    kept_finishes = tx.keeps_rule(
+      "a logbook says who finished and reopened",
+      all_edits(before, after, tx, melt_rules.logbook_has_each_finish),
+    )
+    proved require kept_finishes
   }
 
   // A release also tests these on the rows that it starts with.

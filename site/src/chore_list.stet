@@ -5,6 +5,8 @@ table request_for(kind: ChoreKind) -> Str {
   :weigh_ingots   => "Weigh the ingots from"
   :weigh_castings => "Weigh the castings from"
   :chase_weights  => "Chase the weights for"
+  :finish_weighing => "Finish weighing"
+  :finish_for_crew => "Finish the overdue weighing of"
   :inspect        => "Inspect"
   :sign_off       => "Sign off"
 }

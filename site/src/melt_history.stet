@@ -13,6 +13,8 @@ fn describe(deed: Deed) -> Text {
     :removed(piece) => "removed {piece}"
     :inspected(piece) => "inspected {piece}"
     :reinspected(piece) => "changed the finding for {piece}"
+    :finished => "finished weighing"
+    :reopened => "reopened the weighing"
     :signed_off => "signed it off"
     :discarded(reason) => "discarded the melt: “{reason}”"
   }
