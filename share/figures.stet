@@ -112,3 +112,13 @@ pub fn Figures.is_complete(self, part: Int) -> Bool {
 pub fn Figures.awaits_inspection(self, part: Int) -> Bool {
   @castings.any((_, casting) => casting.part == part and casting.finding is none)
 }
+
+// The figures that one part's sign-off rests on, which leave out the other parts' findings.
+pub fn Figures.bearing_on(self, part: Int) -> Figures {
+  var kept = copy self
+  for _, edit casting in kept.castings {
+    if casting.part != part { casting.finding = none }
+  }
+
+  kept
+}

@@ -38,6 +38,7 @@ pub fn check_records_melts(tx: Tx) {
 
 // `weigh` covers adding a casting, and changing or removing one that hasn't been inspected.
 // `reweigh_melt` is replacing the melted weight or the ingots of a melt that has had a casting.
+// `reweigh_locked` is changing a casting once it has been inspected, or any part is signed off.
 pub type Job =
   | furnace
   | reweigh_melt
@@ -47,7 +48,7 @@ pub type Job =
   | finish
   | finish_overdue
   | reopen
-  | reweigh_inspected
+  | reweigh_locked
   | inspect
   | reinspect
   | sign_off
@@ -63,6 +64,10 @@ pub fn replacing_furnace_weights(saved: Melt) -> Job {
   } else {
     :furnace
   }
+}
+
+pub fn reweighing_uninspected(saved: Melt) -> Job {
+  if saved.is_locked() { :reweigh_locked } else { :weigh }
 }
 
 pub fn finishing(saved: Melt, now: Moment) -> Job {
@@ -91,6 +96,8 @@ const finished = "Your crew has finished weighing. Reopen its weighing to change
 const not_shared = "A crew that pours alone doesn't finish or reopen its weighing."
 const void = "This melt is void, so it can't be changed. Record it afresh if that was a mistake."
 const settled = "This melt is settled. It can only be changed by the technician's correction."
+const part_settled = "This crew's part is settled. It can only be changed by the technician's correction."
+const locked = "A part of this melt has been signed off, so only the technician's correction can change its figures."
 
 // The first row that matches wins.
 table while_provisional(job: Job, role: Role, tie: Tie) -> Permission {
@@ -112,20 +119,21 @@ table while_provisional(job: Job, role: Role, tie: Tie) -> Permission {
   :add_missed                | :technician                  | :outsider                 => :correct
   :add_missed                | :technician                  | _                         => :refused(own_crew)
   :add_missed                | _                            | _                         => :refused(only_technician)
-  :reweigh_inspected         | :technician                  | _                         => :correct
-  :reweigh_inspected         | _                            | _                         => :refused(inspected)
+  :reweigh_locked         | :technician                  | _                         => :correct
+  :reweigh_locked         | _                            | _                         => :refused(inspected)
   _                          | :student or :furnace_lead    | _                         => :refused(only_inspector)
   :inspect or :reinspect     | _                            | :outsider                 => :enter
   :sign_off                  | _                            | :outsider                 => :enter
   _                          | _                            | _                         => :refused(own_crew)
 }
 
-table once_settled(job: Job, role: Role, tie: Tie) -> Permission {
-  :furnace or :reweigh_inspected | :technician | _         => :correct
-  :reweigh_melt                  | :technician | _         => :correct
-  :reinspect or :add_missed      | :technician | :outsider => :correct
-  :reinspect or :add_missed      | :technician | _         => :refused(own_crew)
-  _                              | _           | _         => :refused(settled)
+// This is none for what nobody but the technician may do by now, or nobody at all.
+table once_locked(job: Job, role: Role, tie: Tie) -> Permission? {
+  :furnace or :reweigh_locked | :technician | _         => Permission.correct
+  :reweigh_melt                  | :technician | _         => Permission.correct
+  :reinspect or :add_missed      | :technician | :outsider => Permission.correct
+  :reinspect or :add_missed      | :technician | _         => Permission.refused(own_crew)
+  _                              | _           | _         => none
 }
 
 // Whether a part is ready for a job that the person may otherwise do.
@@ -146,7 +154,12 @@ pub fn permission(db: State, actor: Actor, saved: Melt, part: Int?, job: Job) ->
     none => (closest_tie(db, actor, saved), saved.is_settled())
   }
 
-  if is_settled { return once_settled(job, actor.role, tie) }
+  // The first sign-off locks everything but the inspection of the other parts.
+  if is_settled or (saved.is_locked() and job is not :inspect | :reinspect | :sign_off) {
+    why: Str = if saved.is_settled() { settled } else if is_settled { part_settled } else { locked }
+    return once_locked(job, actor.role, tie) else :refused(why)
+  }
+
   granted = while_provisional(job, actor.role, tie)
   if granted is :enter and part is some(i) {
     return in_its_turn(job, saved.figures.is_shared(), saved.figures.finished[i])

@@ -4,7 +4,7 @@ import ../share/figures { Kg, MeltWeight, Weight }
 import ../share/sharing { share_of }
 import ./account { signed_in }
 import ./crews { CrewDetails }
-import ./foundry { Foundry, furnace, weigh }
+import ./foundry { Foundry, furnace, repaired, sound, weigh }
 import ./melts
 import ./people { invited }
 import ./standings
@@ -68,4 +68,11 @@ pub fn Class.pour_together(self) -> (Text, Text, Text) {
   hare = weigh(@cy, 1, "Hare", 7, 1, part: 2)
   for part, member in [copy @shop.ann, copy @bo, copy @cy] { @shop.finish(member, 1, part) }
   (mask, bell, hare)
+}
+
+// After `pour_together`, Ivy settles Ash, and finds repairs that take Cedar down to 52.3.
+pub fn Class.settle_ash(self, mask: Str, hare: Str) {
+  @shop.inspect(@shop.ivy, 1, mask, sound)
+  @shop.sign_off(@shop.ivy, 1)
+  @shop.inspect(@shop.ivy, 1, hare, repaired(240))
 }

@@ -98,13 +98,13 @@ pub fn Foundry.inspect(self, inspector: TestClient, number: Int, id: Str, findin
   inspector.send(Server.inspections.inspect(number, id, Seen.of(@casting(number, id)), finding))
 }
 
-pub fn Foundry.review(self, number: Int) -> Review {
+pub fn Foundry.review(self, number: Int, part: Int = 0) -> Review {
   sheet = @tess.send(Server.ledger.sheet(number))
-  Review { figures: sheet.figures, entries_to_review: sheet.log.count(entry => entry.needs_review) }
+  Review { figures: sheet.figures.bearing_on(part), entries_to_review: sheet.log.count(entry => entry.needs_review) }
 }
 
-pub fn Foundry.sign_off(self, inspector: TestClient, number: Int) {
-  inspector.send(Server.inspections.sign_off(number, 0, Seen.of(@review(number))))
+pub fn Foundry.sign_off(self, inspector: TestClient, number: Int, part: Int = 0) {
+  inspector.send(Server.inspections.sign_off(number, part, Seen.of(@review(number, part))))
 }
 
 // Reads the table on a screen, as a line for each row.

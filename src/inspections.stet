@@ -62,7 +62,7 @@ export mutation sign_off(edit db: State, edit tx: Tx, number: Int, part: Int, se
   permit = access.permit(db, tx, number, part, :sign_off)
   var edited = copy permit.melt
   entries_to_review = edited.log.count(entry => entry.needs_review())
-  seen.check_unchanged(Review { figures: edited.figures, entries_to_review })
+  seen.check_unchanged(Review { figures: edited.figures.bearing_on(part), entries_to_review })
   edited.parts[part].is_settled = true
   melts.save(edit db, tx, permit, edited, :signed_off)
 }

@@ -98,6 +98,7 @@ pub data PartPermissions {
   weigh: Permission,
   finish: Permission,
   reopen: Permission,
+  reweigh_uninspected: Permission,
   reweigh_inspected: Permission,
   inspect: Permission,
   reinspect: Permission,
@@ -214,6 +215,7 @@ fn permissions(db: State, actor: Actor, saved: Melt) -> Permissions {
 
 fn shown_part(db: State, actor: Actor, now: Moment, saved: Melt, index: Int) -> ShownPart {
   part = saved.parts[index]
+  reweighing = access.reweighing_uninspected(saved)
   ShownPart {
     index,
     crew_id: part.crew_id,
@@ -223,7 +225,8 @@ fn shown_part(db: State, actor: Actor, now: Moment, saved: Melt, index: Int) -> 
       weigh: access.permission(db, actor, saved, index, :weigh),
       finish: access.permission(db, actor, saved, index, access.finishing(saved, now)),
       reopen: access.permission(db, actor, saved, index, :reopen),
-      reweigh_inspected: access.permission(db, actor, saved, index, :reweigh_inspected),
+      reweigh_uninspected: access.permission(db, actor, saved, index, reweighing),
+      reweigh_inspected: access.permission(db, actor, saved, index, :reweigh_locked),
       inspect: access.permission(db, actor, saved, index, :inspect),
       reinspect: access.permission(db, actor, saved, index, :reinspect),
       sign_off: access.permission(db, actor, saved, index, :sign_off),

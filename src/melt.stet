@@ -78,6 +78,9 @@ pub data Melt {
 
 pub fn Melt.is_settled(self) -> Bool { @parts.all(part => part.is_settled) }
 
+// One part's score rests on every weight in the melt, so its sign-off locks them all.
+pub fn Melt.is_locked(self) -> Bool { @parts.any(part => part.is_settled) }
+
 pub fn Melt.part_of(self, crew_id: Str) -> Int? {
   @parts.find_where(part => part.crew_id == crew_id)
 }

@@ -171,11 +171,19 @@ pub fn inspected_castings_stay(before: Melt, after: Melt, author: Author) -> Boo
 }
 
 pub fn settled_figures_stay(before: Melt, after: Melt, author: Author) -> Bool {
+  is_corrected = is_correction(before, after, author)
   every part in 0..before.parts.size {
     not is_settled(before, part)
-      or (is_settled(after, part)
-        and (after.figures == before.figures or is_correction(before, after, author)))
+      or (is_settled(after, part) and (is_corrected or keeps_figures_of(before, after, part)))
   }
+}
+
+// Only the other parts' findings may differ.
+fn keeps_figures_of(before: Melt, after: Melt, part: Int) -> Bool {
+  after.figures.furnace == before.figures.furnace
+    and after.figures.finished == before.figures.finished
+    and weighings_are_same(before, after, except: none)
+    and after.figures.castings.all((id, now) => now.part != part or before.figures.castings.get(id) == now)
 }
 
 pub fn corrections_stay(before: Melt, after: Melt, author: Author) -> Bool {

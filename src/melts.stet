@@ -101,6 +101,10 @@ pub fn save(
   weights: Weights? = none,
 ) {
   check_balance(edited.figures)
+  if edited.is_locked() and edited.figures.is_shared() and not edited.figures.all_have_finished() {
+    fail calls.invalid("No part can be signed off until every crew has finished weighing.")
+  }
+
   if any i, part in edited.parts { part.is_settled and not edited.figures.is_complete(i) } {
     fail calls.invalid("A settled melt needs its ingots weighed, and every casting inspected.")
   }

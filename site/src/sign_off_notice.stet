@@ -27,7 +27,7 @@ pub view SignOffNotice(sheet: Sheet, part: ShownPart) {
     part.may.weigh is :enter or (part.may.inspect is :enter and @reached is :inspection)
   live to_review = sheet.log.filter(entry => entry.needs_review)
   live decision =
-    calls.deciding_on(Review { figures: sheet.figures, entries_to_review: @to_review.size })
+    calls.deciding_on(Review { figures: sheet.figures.bearing_on(part.index), entries_to_review: @to_review.size })
   var is_confirming = false
 
   fn sign_off() {
