@@ -20,6 +20,8 @@
 .card.stack > p { margin: 0 }
 .lessons { --column-width: 24rem }
 .members { gap: 0.5rem 1.25rem }
+.next-step { display: flex; flex-wrap: wrap; align-items: center }
+.next-step p { flex: 1 1 16rem; max-width: none }
 .short-form { max-width: 28rem }
 
 /* Each fate of the metal has one color, wherever it's drawn. */

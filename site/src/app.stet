@@ -8,6 +8,7 @@ import ./crew_screen
 import ./crews_screen
 import ./melt_screen
 import ./melts_screen
+import ./part_screen
 import ./people_screen
 import ./reset_screens
 import ./scoring_screen

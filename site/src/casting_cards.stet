@@ -8,30 +8,26 @@ import ./old_figures { Figure, Struck, replaced }
 import ./weighing_forms { NewCastingForm }
 import ./wording { hours, kg }
 
-pub view Castings(sheet: Sheet) {
+pub view WeighButton(sheet: Sheet) {
+  live own_parts = sheet.parts.filter(part => part.may.weigh is :enter)
   var is_weighing = false
 
-  <section id="castings">
-    <header>
-      <h2>"Castings"</h2>
-      if sheet.parts[0].may.weigh is :enter {
-        <button class="primary" on.click={@is_weighing = true}>
-          <Icon name={icons.weight}/>"Weigh a casting"
-        </button>
-      }
-    </header>
-    if sheet.figures.castings.size == 0 {
-      <p class="empty">"Nothing has been weighed from this melt."</p>
+  if not @own_parts.is_empty() {
+    <button class="primary" on.click={@is_weighing = true}>
+      <Icon name={icons.weight}/>"Weigh a casting"
+    </button>
+  }
+  if @is_weighing {
+    <NewCastingForm sheet={sheet} parts={@own_parts} on.close={@is_weighing = false}/>
+  }
+}
+
+pub view CastingCards(sheet: Sheet, part: Int) {
+  <div class="cards">
+    for id, casting in sheet.figures.castings if casting.part == part key id {
+      <CastingCard sheet={sheet} id={id} casting={casting}/>
     }
-    <div class="cards">
-      for id, casting in sheet.figures.castings key id {
-        <CastingCard sheet={sheet} id={id} casting={casting}/>
-      }
-    </div>
-    if @is_weighing {
-      <NewCastingForm sheet={sheet} on.close={@is_weighing = false}/>
-    }
-  </section>
+  </div>
 }
 
 table Line | label: Str {

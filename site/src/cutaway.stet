@@ -5,7 +5,8 @@ import ../../share/tally { Fate, Tally }
 import ./crucible { Layer, floor_y, layers_of, level_of, surface_y }
 import ./wording { kg }
 
-pub view Cutaway(metal: Tally, caption: Str) {
+// A part of a shared melt was never melted by itself, so only its poured weight is marked.
+pub view Cutaway(metal: Tally, caption: Str, is_part: Bool = false) {
   live layers = layers_of(metal)
   var pointed_at: Fate? = none
 
@@ -20,7 +21,7 @@ pub view Cutaway(metal: Tally, caption: Str) {
         <Metal layer={layer} is_faded={@pointed_at is some(fate) and fate != layer.fate}/>
       }
       <CutWall/>
-      <Dimension x={-188} weight={metal.melted()} top={surface_y} word="melted"/>
+      if not is_part { <Dimension x={-188} weight={metal.melted()} top={surface_y} word="melted"/> }
       if metal.poured() > 0 {
         <Dimension
           x={-160}

@@ -1,6 +1,6 @@
 // What the forms share. Each opens in a dialog, over the figures that it's about.
 import widgets/dialog
-import ../../src/ledger { Permission }
+import ../../src/ledger { Permission, ShownPart }
 import ./layout { Field }
 
 // A stray click outside doesn't close this, since that would hide what has been typed.
@@ -29,5 +29,26 @@ pub view ReasonField(permission: Permission) {
   if permission is :correct {
     <Field label="Reason for the correction" name="reason" required autocomplete="off"/>
     <small class="muted">"Everyone will see this beside the old figures."</small>
+  }
+}
+
+// Asks whose casting it is, unless there's only one answer.
+pub view PartField(parts: List<ShownPart>, is_shared: Bool) {
+  // If these followed `parts`, a casting could change crew when the chosen one finished.
+  var offered = parts
+
+  if @offered is [only] {
+    <input type="hidden" name="part" value="{only.index}"/>
+    if is_shared { <p>"This casting is for " <strong>{only.crew_name}</strong> "."</p> }
+  } else {
+    <div>
+      <label>
+        "Whose casting is it?"
+        <select name="part" required autofocus>
+          <option value="">"Choose a crew"</option>
+          for part in @offered { <option value="{part.index}">{part.crew_name}</option> }
+        </select>
+      </label>
+    </div>
   }
 }

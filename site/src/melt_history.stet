@@ -1,7 +1,7 @@
 // Who has done what to a melt.
 import locale
 import ../../share/figures { Kg, Weighing }
-import ../../src/ledger { Deed, ShownEntry, Weights }
+import ../../src/ledger { Deed, Sheet, ShownEntry, Weights }
 import ./wording { kg }
 
 fn describe(deed: Deed) -> Text {
@@ -18,6 +18,10 @@ fn describe(deed: Deed) -> Text {
     :signed_off => "signed it off"
     :discarded(reason) => "discarded the melt: “{reason}”"
   }
+}
+
+fn for_whom(sheet: Sheet, entry: ShownEntry) -> Text {
+  if sheet.figures.is_shared() and entry.part is some(part) { " for {sheet.parts[part].crew_name}" } else { "" }
 }
 
 // Has a line for each weight that was entered, changed or removed.
@@ -63,19 +67,19 @@ pub view VoidNotice(log: List<ShownEntry>) {
   }
 }
 
-pub view Logbook(log: List<ShownEntry>) {
+pub view Logbook(sheet: Sheet) {
   <section>
     <h2>"Logbook"</h2>
-    <EntryList entries={log}/>
+    <EntryList sheet={sheet} entries={sheet.log}/>
   </section>
 }
 
 // A removal also shows what `earlier` has under its casting's id.
-pub view EntryList(entries: List<ShownEntry>, earlier: Map<Text, List<Weighing>> = Map()) {
+pub view EntryList(sheet: Sheet, entries: List<ShownEntry>, earlier: Map<Text, List<Weighing>> = Map()) {
   <ol class="logbook">
     for i, entry in entries key i {
       <li>
-        <span><strong>{entry.author}</strong> " {describe(entry.deed)}"</span>
+        <span><strong>{entry.author}</strong> " {describe(entry.deed)}{for_whom(sheet, entry)}"</span>
         if entry.weights is some(weights) {
           <div class="weights">{lines_for(weights).join(" · ")}</div>
         }

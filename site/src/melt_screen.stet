@@ -3,19 +3,21 @@ import locale
 import ../../share/stage { is_scored }
 import ../../share/tally { tally_of }
 import ../../src/ledger
-import ./casting_cards { Castings }
+import ./casting_cards { CastingCards, WeighButton }
 import ./correction_list { CorrectionList, replaced_points }
 import ./cutaway { Cutaway }
 import ./furnace_card { FurnaceCard }
 import ./layout { Shell }
 import ./melt_history { Logbook, VoidNotice }
+import ./part_sections { PartSection, WaitingNotice }
 import ./score_card { ScoreCard }
 import ./sign_off_notice { SignOffNotice }
 
 view MeltScreen(number: Int) at "/melts/{number}" in Shell {
   live sheet = await Server.ledger.sheet(number)
   live metal = tally_of(@sheet.figures)
-  live has_score = is_scored(@sheet.figures, 0, @sheet.is_settled, @sheet.is_void)
+  live is_shared = @sheet.figures.is_shared()
+  live has_score = @sheet.parts.any(part => is_scored(@sheet.figures, part.index, part.is_settled, @sheet.is_void))
 
   <title>"Melt {number}"</title>
   <header>
@@ -23,13 +25,19 @@ view MeltScreen(number: Int) at "/melts/{number}" in Shell {
       <h1>"Melt {number}"</h1>
       <p>
         "Poured by "
-        <a href="/crews/{@sheet.parts[0].crew_id}">{@sheet.parts[0].crew_name}</a>
+        for part in @sheet.parts {
+          if part.index > 0 { ", " }
+          <a href="/crews/{part.crew_id}">{part.crew_name}</a>
+        }
         " on {locale.date(@sheet.figures.furnace.poured_on, :full)}"
       </p>
     </hgroup>
+    if @is_shared { <WeighButton sheet={@sheet}/> }
   </header>
   if @sheet.is_void {
     <VoidNotice log={@sheet.log}/>
+  } else if @is_shared {
+    <WaitingNotice sheet={@sheet}/>
   } else {
     <SignOffNotice sheet={@sheet} part={@sheet.parts[0]}/>
   }
@@ -45,7 +53,7 @@ view MeltScreen(number: Int) at "/melts/{number}" in Shell {
       <p class="empty">"The cutaway is drawn once the first casting has been weighed."</p>
     }
     <div class="stack">
-      if @has_score {
+      if @has_score and not @is_shared {
         <ScoreCard
           metal={@metal}
           is_provisional={not @sheet.is_settled}
@@ -55,9 +63,19 @@ view MeltScreen(number: Int) at "/melts/{number}" in Shell {
       <FurnaceCard sheet={@sheet}/>
     </div>
   </div>
-  <Castings sheet={@sheet}/>
+  if @is_shared {
+    for part in @sheet.parts { <PartSection sheet={@sheet} part={part}/> }
+  } else {
+    <section id="castings">
+      <header><h2>"Castings"</h2><WeighButton sheet={@sheet}/></header>
+      if @sheet.figures.castings.size == 0 {
+        <p class="empty">"Nothing has been weighed from this melt."</p>
+      }
+      <CastingCards sheet={@sheet} part={0}/>
+    </section>
+  }
   <div class="columns">
     <CorrectionList sheet={@sheet}/>
-    <Logbook log={@sheet.log}/>
+    <Logbook sheet={@sheet}/>
   </div>
 }

@@ -26,16 +26,16 @@ pub view MeltTable(rows: List<MeltRow>, is_one_crew: Bool = false) {
         "poured_on" => "{locale.date(row.poured_on)}"
         "poured" => "{kg(row.poured)}"
         "points" => <strong>{points_or_dash(row.points)}</strong>
-        "stage" => <span
-          class="status"
-          class.success={row.stage is :settled}
-          class.warning={row.stage is not :settled | :void}
-        >
-          {row.stage.label}
-          if row.is_corrected { ", corrected" }
-        </span>
+        "stage" => <Status reached={row.stage} is_corrected={row.is_corrected}/>
         else => "{@table.cell_text(row, field)}"
       }
     }
   </DataTable>
+}
+
+pub view Status(reached: Stage, is_corrected: Bool = false) {
+  <span class="status" class.success={reached is :settled} class.warning={reached is not :settled | :void}>
+    {reached.label}
+    if is_corrected { ", corrected" }
+  </span>
 }

@@ -76,7 +76,7 @@ view SignOffForm(sheet: Sheet, to_review: List<ShownEntry>, on.settle, on.close)
       <FurnaceFacts sheet={sheet}/>
       if not to_review.is_empty() {
         <h3>"Check these changes first"</h3>
-        <EntryList entries={to_review} earlier={earlier_weights(sheet.log)}/>
+        <EntryList sheet={sheet} entries={to_review} earlier={earlier_weights(sheet.log)}/>
       }
       <FormButtons accept="Settle it" on.cancel={on.close()}/>
     </form>

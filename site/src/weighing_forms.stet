@@ -3,26 +3,31 @@ import editing { Draft }
 import ../../share/figures { Weighing }
 import ../../share/tally { tally_of }
 import ../../src/castings
-import ../../src/ledger { Permission, Sheet }
-import ./form_parts { FormButtons, FormDialog, ReasonField, WeightField }
+import ../../src/ledger { Permission, Sheet, ShownPart }
+import ./form_parts { FormButtons, FormDialog, PartField, ReasonField, WeightField }
 import ./layout { Field }
 import ./wording { kg }
 
-pub view NewCastingForm(sheet: Sheet, on.close) {
+pub view NewCastingForm(sheet: Sheet, parts: List<ShownPart>, on.close) {
   var draft = Draft<Weighing>.blank()
+
+  fn weigh(weighing: Weighing, part: Int) {
+    _ = await Server.castings.weigh(sheet.number, part, weighing)
+  }
 
   <FormDialog title="New casting" on.close={on.close()}>
     <form
       edits={edit @draft}
       key={sheet.number}
       on.submit={
-        _ = await Server.castings.weigh(sheet.number, 0, form)
+        await weigh(form)
         on.close()
       }
     >
       <p class="muted">
         "{kg(tally_of(sheet.figures).loss)} of this melt is unaccounted for. Weigh every casting, even one that failed."
       </p>
+      <PartField parts={parts} is_shared={sheet.figures.is_shared()}/>
       <WeighingFields weighing={edit @draft}/>
       <FormButtons on.cancel={on.close()}/>
     </form>

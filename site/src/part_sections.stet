@@ -1,0 +1,73 @@
+// What a shared melt is waiting for, and each crew's part of it.
+import ../../share/score { score_of }
+import ../../share/stage { is_scored, stage_of }
+import ../../share/tally { tally_of_part }
+import ../../src/ledger { Sheet, ShownPart }
+import ./casting_cards { CastingCards }
+import ./melt_table { Status }
+import ./score_card { StatusBadge }
+import ./wording { kg, points_or_dash }
+
+fn names_of(parts: [ShownPart]) -> Text { parts.map(part => part.crew_name).join(", ") }
+
+pub view WaitingNotice(sheet: Sheet) {
+  live unfinished = sheet.parts.filter(part => not sheet.figures.finished[part.index])
+  live unsettled = sheet.parts.filter(part => not part.is_settled)
+
+  if not sheet.is_settled {
+    <div class="alert warning row next-step">
+      <p>
+        if not @unfinished.is_empty() {
+          <strong>"Waiting for {names_of(@unfinished)} to finish weighing. "</strong>
+          "Until then nobody bears the loss, and each crew is scored on its own metal."
+        } else if sheet.figures.furnace.ingots is none {
+          <strong>"Waiting for a furnace lead to weigh the ingots. "</strong>
+          "Until then they're shared as loss."
+        } else {
+          <strong>"Waiting for an inspector to sign off {names_of(@unsettled)}. "</strong>
+          "The first sign-off locks every crew's weights."
+        }
+      </p>
+    </div>
+  }
+}
+
+pub view PartSection(sheet: Sheet, part: ShownPart) {
+  <section id="part-{part.index}" class="crew-part">
+    <header>
+      <hgroup>
+        <h2>{part.crew_name}</h2>
+        <p><Status reached={stage_of(sheet.figures, part.index, part.is_settled, sheet.is_void)}/></p>
+      </hgroup>
+    </header>
+    if is_scored(sheet.figures, part.index, part.is_settled, sheet.is_void) {
+      <PartFigures sheet={sheet} part={part}/>
+    }
+    if sheet.figures.has_casting(part.index) {
+      <CastingCards sheet={sheet} part={part.index}/>
+    } else {
+      <p class="muted">"This crew has weighed nothing."</p>
+    }
+  </section>
+}
+
+view PartFigures(sheet: Sheet, part: ShownPart) {
+  live metal = tally_of_part(sheet.figures, part.index)
+  live points = points_or_dash(score_of(@metal)?.points())
+
+  <dl class="stats">
+    <div>
+      <dt>"Score"</dt>
+      <dd class="part-score">
+        <a href="/melts/{sheet.number}/crews/{part.crew_id}" data-tip="Open this part's cutaway">{@points}</a>
+      </dd>
+      <dd><StatusBadge is_provisional={not part.is_settled}/></dd>
+    </div>
+    <div><dt>"Castings and sprues"</dt><dd>{kg(sheet.figures.metal_of(part.index))}</dd></div>
+    <div>
+      <dt>"Share of the loss"</dt>
+      <dd class="share">if sheet.figures.all_have_finished() { {kg(@metal.loss)} } else { "None yet" }</dd>
+    </div>
+    <div><dt>"Poured"</dt><dd>{kg(@metal.poured())}</dd></div>
+  </dl>
+}
