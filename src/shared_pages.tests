@@ -2,7 +2,7 @@
 import test_tabs { BrowserTab, css }
 import server/scenarios { becomes_true }
 import ./class { open_class }
-import ./foundry { shows }
+import ./foundry { shows, sound, weigh }
 import ./main { play }
 import ./people { id_of }
 
@@ -73,5 +73,58 @@ test "a casting doesn't go to someone's other crew if the chosen one finishes me
     expect becomes_true(15s, () => shows(tab, "Waiting for Ash to finish weighing."))
     tab.click("Save")
     expect shows(tab, "Your crew has finished weighing.") and lab.shop.figures(1).castings.size == 0
+  })
+}
+
+test "a crew finishes and reopens its weighing, and the page says whom it's waiting for" {
+  play(() => {
+    lab = open_class()
+    _ = weigh(lab.shop.ann, lab.melt([lab.ash, lab.birch], 30, none), "Mask", 12, 3)
+    tab = lab.shop.ann.open_tab("/melts/1")
+    expect shows(tab, "Waiting for Ash, Birch to finish weighing.")
+    tab.click("Finish weighing for Ash")
+    tab.click("Finish")
+    expect shows(tab, "Waiting for Birch to finish weighing.")
+    expect tab.texts(css("main button")) == ["Reopen weighing for Ash"]
+
+    burst = lab.bo.open_tab("/melts/1")
+    burst.click("Finish weighing for Birch")
+    expect shows(burst, "It has weighed no metal")
+    burst.click("Finish")
+    expect shows(burst, "Waiting for a furnace lead to weigh the ingots.")
+    expect burst.texts(css(".share")) == ["0.00 kg", "15.00 kg"]
+    burst.click("Reopen weighing for Birch")
+    expect burst.texts(css(".part-score")) == ["80.0"]
+    expect burst.texts(css(".logbook span")).last() == "bo reopened the weighing for Birch"
+  })
+}
+
+test "a part's sign-off shows every crew's metal, share and removals" {
+  play(() => {
+    lab = open_class()
+    shop = lab.shop
+    shop.inspect(shop.ivy, 1, lab.pour_together().0, sound)
+    lab.cy.open_tab("/melts/1").click("Reopen weighing for Cedar")
+    shop.remove(lab.cy, 1, weigh(lab.cy, 1, "Ear", 2, 1, part: 2))
+    tab = shop.ivy.open_tab("/melts/1")
+    expect tab.texts(css("#part-0 .status")) == ["Awaiting other crews"]
+    expect not tab.is_visible("Sign off Ash") and not tab.is_visible("Inspect Bell")
+
+    shop.finish(lab.cy, 1, 2)
+    tab.reload()
+    tab.click("Sign off Ash")
+    expect shows(tab, "It has 1 casting, and 2.00 kg will stand as loss.")
+    expect tab.texts(css("dialog dt"))
+      == ["Melted, entered by lee", "Ingots, entered by lee", "Ash", "Birch", "Cedar"]
+    expect tab.texts(css(".shares dd")) == [
+      "20.00 kg of metal, 2.00 kg of loss",
+      "12.00 kg of metal, 1.20 kg of loss",
+      "8.00 kg of metal, 0.80 kg of loss",
+    ]
+    expect tab.texts(css("dialog li span")) == ["cy removed Ear for Cedar"]
+    tab.click("Settle it")
+    expect shows(tab, "Melt 1 is settled for Ash.")
+    expect tab.texts(css(".stats .badge")) == ["Settled", "Provisional", "Provisional"]
+    expect shows(tab, "Waiting for an inspector to sign off Birch, Cedar.")
   })
 }

@@ -4,8 +4,10 @@ import ../../share/stage { is_scored, stage_of }
 import ../../share/tally { tally_of_part }
 import ../../src/ledger { Sheet, ShownPart }
 import ./casting_cards { CastingCards }
+import ./finish_buttons { FinishButtons }
 import ./melt_table { Status }
 import ./score_card { StatusBadge }
+import ./sign_off { SignOffButton, SignOffDialog }
 import ./wording { kg, points_or_dash }
 
 fn names_of(parts: [ShownPart]) -> Text { parts.map(part => part.crew_name).join(", ") }
@@ -28,17 +30,33 @@ pub view WaitingNotice(sheet: Sheet) {
           "The first sign-off locks every crew's weights."
         }
       </p>
+      if sheet.parts.first_where(part => has_work(sheet, part)) is some(next) {
+        <a class="button" href="#part-{next.index}">"Go to {next.crew_name}"</a>
+      }
     </div>
   }
 }
 
+// Whether a part is waiting for something that the reader can do.
+fn has_work(sheet: Sheet, part: ShownPart) -> Bool {
+  part.may.finish is :enter
+    or (part.may.inspect is :enter and sheet.figures.awaits_inspection(part.index))
+    or (part.may.sign_off is :enter and sheet.figures.is_complete(part.index))
+}
+
 pub view PartSection(sheet: Sheet, part: ShownPart) {
+  var is_confirming = false
+
   <section id="part-{part.index}" class="crew-part">
     <header>
       <hgroup>
         <h2>{part.crew_name}</h2>
         <p><Status reached={stage_of(sheet.figures, part.index, part.is_settled, sheet.is_void)}/></p>
       </hgroup>
+      <div class="row">
+        <FinishButtons sheet={sheet} part={part}/>
+        <SignOffButton sheet={sheet} part={part} on.click={@is_confirming = true}/>
+      </div>
     </header>
     if is_scored(sheet.figures, part.index, part.is_settled, sheet.is_void) {
       <PartFigures sheet={sheet} part={part}/>
@@ -48,6 +66,7 @@ pub view PartSection(sheet: Sheet, part: ShownPart) {
     } else {
       <p class="muted">"This crew has weighed nothing."</p>
     }
+    <SignOffDialog sheet={sheet} part={part} is_open={edit @is_confirming}/>
   </section>
 }
 
