@@ -96,7 +96,10 @@ const finished = "Your crew has finished weighing. Reopen its weighing to change
 const not_shared = "A crew that pours alone doesn't finish or reopen its weighing."
 const void = "This melt is void, so it can't be changed. Record it afresh if that was a mistake."
 const settled = "This melt is settled. It can only be changed by the technician's correction."
-const part_settled = "This crew's part is settled. It can only be changed by the technician's correction."
+
+const part_settled =
+  "This crew's part is settled. It can only be changed by the technician's correction."
+
 const locked = "A part of this melt has been signed off, so only the technician's correction can change its figures."
 
 // The first row that matches wins.
@@ -119,8 +122,8 @@ table while_provisional(job: Job, role: Role, tie: Tie) -> Permission {
   :add_missed                | :technician                  | :outsider                 => :correct
   :add_missed                | :technician                  | _                         => :refused(own_crew)
   :add_missed                | _                            | _                         => :refused(only_technician)
-  :reweigh_locked         | :technician                  | _                         => :correct
-  :reweigh_locked         | _                            | _                         => :refused(inspected)
+  :reweigh_locked            | :technician                  | _                         => :correct
+  :reweigh_locked            | _                            | _                         => :refused(inspected)
   _                          | :student or :furnace_lead    | _                         => :refused(only_inspector)
   :inspect or :reinspect     | _                            | :outsider                 => :enter
   :sign_off                  | _                            | :outsider                 => :enter
@@ -130,10 +133,10 @@ table while_provisional(job: Job, role: Role, tie: Tie) -> Permission {
 // This is none for what nobody but the technician may do by now, or nobody at all.
 table once_locked(job: Job, role: Role, tie: Tie) -> Permission? {
   :furnace or :reweigh_locked | :technician | _         => Permission.correct
-  :reweigh_melt                  | :technician | _         => Permission.correct
-  :reinspect or :add_missed      | :technician | :outsider => Permission.correct
-  :reinspect or :add_missed      | :technician | _         => Permission.refused(own_crew)
-  _                              | _           | _         => none
+  :reweigh_melt               | :technician | _         => Permission.correct
+  :reinspect or :add_missed   | :technician | :outsider => Permission.correct
+  :reinspect or :add_missed   | :technician | _         => Permission.refused(own_crew)
+  _                           | _           | _         => none
 }
 
 // Whether a part is ready for a job that the person may otherwise do.

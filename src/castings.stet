@@ -32,7 +32,12 @@ export mutation reweigh(
   reason: Reason?,
 ) -> Weighing {
   casting = access.casting(db, number, id)
-  job: Job = if casting.finding is none { access.reweighing_uninspected(access.melt_to_read(db, number)) } else { :reweigh_locked }
+  job: Job = if casting.finding is none {
+    access.reweighing_uninspected(access.melt_to_read(db, number))
+  } else {
+    :reweigh_locked
+  }
+
   permit = access.permit(db, tx, number, casting.part, job, reason)
   var edited = copy permit.melt
   weighing = change.over(casting.weighing)

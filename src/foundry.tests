@@ -100,7 +100,10 @@ pub fn Foundry.inspect(self, inspector: TestClient, number: Int, id: Str, findin
 
 pub fn Foundry.review(self, number: Int, part: Int = 0) -> Review {
   sheet = @tess.send(Server.ledger.sheet(number))
-  Review { figures: sheet.figures.bearing_on(part), entries_to_review: sheet.log.count(entry => entry.needs_review) }
+  Review {
+    figures: sheet.figures.bearing_on(part),
+    entries_to_review: sheet.log.count(entry => entry.needs_review),
+  }
 }
 
 pub fn Foundry.sign_off(self, inspector: TestClient, number: Int, part: Int = 0) {

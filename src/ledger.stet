@@ -144,7 +144,10 @@ export query sheet(user: User, now: Now, db: State, number: Int) -> Sheet {
   saved = access.melt_to_read(db, number)
   Sheet {
     number,
-    parts: List.filled_by(saved.parts.size, i => shown_part(db, access.reader(user), now, saved, i)),
+    parts: List.filled_by(
+      saved.parts.size,
+      i => shown_part(db, access.reader(user), now, saved, i),
+    ),
     figures: saved.figures,
     is_settled: saved.is_settled(),
     is_void: saved.is_void,

@@ -183,7 +183,9 @@ fn keeps_figures_of(before: Melt, after: Melt, part: Int) -> Bool {
   after.figures.furnace == before.figures.furnace
     and after.figures.finished == before.figures.finished
     and weighings_are_same(before, after, except: none)
-    and after.figures.castings.all((id, now) => now.part != part or before.figures.castings.get(id) == now)
+    and after.figures.castings.all(
+      (id, now) => now.part != part or before.figures.castings.get(id) == now
+    )
 }
 
 pub fn corrections_stay(before: Melt, after: Melt, author: Author) -> Bool {
@@ -276,7 +278,8 @@ pub fn logbook_names_the_part(before: Melt, after: Melt, _author: Author) -> Boo
 }
 
 pub fn logbook_has_each_finish(before: Melt, after: Melt, _author: Author) -> Bool {
-  entry = after.log.get(before.log.size) else return after.figures.finished == before.figures.finished
+  entry =
+    after.log.get(before.log.size) else return after.figures.finished == before.figures.finished
   every part, is_finished in after.figures.finished {
     (was_finished, is_named) = (has_finished(before, part), entry.part == part)
     (is_named and entry.deed is :finished) == (is_finished and not was_finished)

@@ -10,7 +10,12 @@ import ./weighing_forms { WeighingEditor }
 
 pub view WeighingButtons(number: Int, id: Text, casting: Casting, may: PartPermissions) {
   live piece = casting.weighing.piece
-  live permission = if casting.finding is none { may.reweigh_uninspected } else { may.reweigh_inspected }
+  live permission = if casting.finding is none {
+    may.reweigh_uninspected
+  } else {
+    may.reweigh_inspected
+  }
+
   live decision = calls.deciding_on(casting)
   var is_editing = false
 

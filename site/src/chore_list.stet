@@ -2,13 +2,13 @@
 import ../../src/chores { Chore, ChoreKind }
 
 table request_for(kind: ChoreKind) -> Str {
-  :weigh_ingots   => "Weigh the ingots from"
-  :weigh_castings => "Weigh the castings from"
-  :chase_weights  => "Chase the weights for"
+  :weigh_ingots    => "Weigh the ingots from"
+  :weigh_castings  => "Weigh the castings from"
+  :chase_weights   => "Chase the weights for"
   :finish_weighing => "Finish weighing"
   :finish_for_crew => "Finish the overdue weighing of"
-  :inspect        => "Inspect"
-  :sign_off       => "Sign off"
+  :inspect         => "Inspect"
+  :sign_off        => "Sign off"
 }
 
 pub view ChoreList(waiting: List<Chore>) {

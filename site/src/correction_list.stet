@@ -2,18 +2,21 @@
 import editing { Draft }
 import locale
 import ../../share/differences
-import ../../share/figures { Figures, Finding }
+import ../../share/figures { Figures, Finding, Reason }
 import ../../share/score { score_of }
-import ../../share/tally { tally_of }
+import ../../share/sharing { share_of }
+import ../../share/stage { is_scored }
+import ../../share/tally { tally_of_part }
 import ../../src/corrections { MissedCasting, ShownCorrection }
-import ../../src/ledger { Sheet }
+import ../../src/ledger { Sheet, ShownPart }
 import ./finding_forms { FindingFields }
-import ./form_parts { FormButtons, FormDialog, ReasonField }
-import ./old_figures { replaced }
+import ./form_parts { FormButtons, FormDialog, PartField, ReasonField }
+import ./old_figures { Figure, replaced }
 import ./weighing_forms { WeighingFields }
-import ./wording { points_or_dash }
+import ./wording { kg, points_or_dash }
 
 pub view CorrectionList(sheet: Sheet) {
+  live open_to_adding = sheet.parts.filter(part => part.may.add_missed is :correct)
   var is_adding = false
 
   <section>
@@ -22,60 +25,95 @@ pub view CorrectionList(sheet: Sheet) {
     for i, correction in sheet.corrections key i {
       <CorrectionCard sheet={sheet} correction={correction}/>
     }
-    if sheet.parts[0].may.add_missed is :correct {
+    if not @open_to_adding.is_empty() {
       <div><button class="small" on.click={@is_adding = true}>"Add a missed casting"</button></div>
     }
     if @is_adding {
-      <MissedCastingForm number={sheet.number} on.close={@is_adding = false}/>
+      <MissedCastingForm sheet={sheet} parts={@open_to_adding} on.close={@is_adding = false}/>
     }
   </section>
 }
 
-pub fn replaced_points(sheet: Sheet) -> List<Text> { replaced(sheet, it => points_for(sheet, it)) }
+pub fn replaced_points(sheet: Sheet, part: Int) -> List<Text> {
+  replaced(sheet, it => points_for(sheet, it, part))
+}
 
-// The score that this melt had with these figures. It's none if the melt wasn't scored yet, as when
+// The score that a part had with these figures. It's none if the part wasn't scored yet, as when
 // the technician adds its first casting before the sign-off.
-fn points_for(sheet: Sheet, entered: Figures) -> Text? {
+fn points_for(sheet: Sheet, entered: Figures, part: Int) -> Text? {
   first_verdict = sheet.log.first_where(entry => entry.deed is :inspected(_) | :signed_off)
-  if entered.castings.size == 0 and first_verdict?.deed != :signed_off { return none }
-  points_or_dash(score_of(tally_of(entered))?.points())
+  was_settled_empty = not entered.is_shared() and first_verdict?.deed == :signed_off
+  if not is_scored(entered, part, was_settled_empty, sheet.is_void) { return none }
+  points_or_dash(score_of(tally_of_part(entered, part))?.points())
 }
 
 view CorrectionCard(sheet: Sheet, correction: ShownCorrection) {
-  live old_points = points_for(sheet, correction.before) else "none"
-  live new_points = points_for(sheet, correction.after) else "none"
-
   <article class="card stack correction">
+    if sheet.figures.is_shared() {
+      for id, casting in correction.after.castings
+          if correction.before.castings.get(id) != casting
+          key id {
+        <h3>"For {sheet.parts[casting.part].crew_name}"</h3>
+      }
+    }
     <p>"“{correction.reason}”"</p>
     <dl class="figures">
       for i, difference in differences.between(correction.before, correction.after) key i {
         <Change label={difference.label} before={difference.before} after={difference.after}/>
       }
-      if @old_points != @new_points {
-        <Change label="Score" before={@old_points} after={@new_points}/>
+      for part in sheet.parts {
+        <Effect sheet={sheet} correction={correction} part={part}/>
       }
     </dl>
     <small class="muted">"{correction.author}, {locale.date_time(correction.at)}"</small>
   </article>
 }
 
+// What a correction did to one part's share of the loss, and to its score.
+view Effect(sheet: Sheet, correction: ShownCorrection, part: ShownPart) {
+  live old_points = points_for(sheet, correction.before, part.index) else "none"
+  live new_points = points_for(sheet, correction.after, part.index) else "none"
+  live old_share = share_of(correction.before, part.index)
+  live new_share = share_of(correction.after, part.index)
+  live share_moved = sheet.figures.is_shared() and @old_share != @new_share
+  live label = if sheet.figures.is_shared() { "{part.crew_name}, score" } else { "Score" }
+
+  if @share_moved {
+    <Change
+      label="{part.crew_name}, share of the loss"
+      before={kg(@old_share)}
+      after={kg(@new_share)}
+    />
+  }
+  if @old_points != @new_points {
+    <Change label={@label} before={@old_points} after={@new_points}/>
+  } else if @share_moved {
+    <Figure label={@label} value="still {@new_points}"/>
+  }
+}
+
 view Change(label: Str, before: Str, after: Str) {
   <div><dt>{label}</dt><dd><del>{before}</del> " {after}"</dd></div>
 }
 
-view MissedCastingForm(number: Int, on.close) {
+view MissedCastingForm(sheet: Sheet, parts: List<ShownPart>, on.close) {
   var draft =
     Draft<MissedCasting>.blank().preset((edit new) => new.finding.set(Finding { verdict: :passed }))
+
+  fn add(missed: MissedCasting, part: Int, reason: Reason) {
+    await Server.corrections.add_missed(sheet.number, part, missed, reason)
+  }
 
   <FormDialog title="Missed casting" on.close={on.close()}>
     <form
       edits={edit @draft}
-      key={number}
+      key={sheet.number}
       on.submit={
-        await Server.corrections.add_missed(number, 0, form)
+        await add(form)
         on.close()
       }
     >
+      <PartField parts={parts} is_shared={sheet.figures.is_shared()}/>
       <WeighingFields weighing={edit @draft.weighing}/>
       <FindingFields finding={edit @draft.finding}/>
       <ReasonField permission={:correct}/>

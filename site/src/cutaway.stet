@@ -21,7 +21,9 @@ pub view Cutaway(metal: Tally, caption: Str, is_part: Bool = false) {
         <Metal layer={layer} is_faded={@pointed_at is some(fate) and fate != layer.fate}/>
       }
       <CutWall/>
-      if not is_part { <Dimension x={-188} weight={metal.melted()} top={surface_y} word="melted"/> }
+      if not is_part {
+        <Dimension x={-188} weight={metal.melted()} top={surface_y} word="melted"/>
+      }
       if metal.poured() > 0 {
         <Dimension
           x={-160}

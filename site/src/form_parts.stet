@@ -39,7 +39,9 @@ pub view PartField(parts: List<ShownPart>, is_shared: Bool) {
 
   if @offered is [only] {
     <input type="hidden" name="part" value="{only.index}"/>
-    if is_shared { <p>"This casting is for " <strong>{only.crew_name}</strong> "."</p> }
+    if is_shared {
+      <p>"This casting is for " <strong>{only.crew_name}</strong> "."</p>
+    }
   } else {
     <div>
       <label>

@@ -21,7 +21,11 @@ fn describe(deed: Deed) -> Text {
 }
 
 fn for_whom(sheet: Sheet, entry: ShownEntry) -> Text {
-  if sheet.figures.is_shared() and entry.part is some(part) { " for {sheet.parts[part].crew_name}" } else { "" }
+  if sheet.figures.is_shared() and entry.part is some(part) {
+    " for {sheet.parts[part].crew_name}"
+  } else {
+    ""
+  }
 }
 
 // Has a line for each weight that was entered, changed or removed.
@@ -75,11 +79,17 @@ pub view Logbook(sheet: Sheet) {
 }
 
 // A removal also shows what `earlier` has under its casting's id.
-pub view EntryList(sheet: Sheet, entries: List<ShownEntry>, earlier: Map<Text, List<Weighing>> = Map()) {
+pub view EntryList(
+  sheet: Sheet,
+  entries: List<ShownEntry>,
+  earlier: Map<Text, List<Weighing>> = Map(),
+) {
   <ol class="logbook">
     for i, entry in entries key i {
       <li>
-        <span><strong>{entry.author}</strong> " {describe(entry.deed)}{for_whom(sheet, entry)}"</span>
+        <span>
+          <strong>{entry.author}</strong> " {describe(entry.deed)}{for_whom(sheet, entry)}"
+        </span>
         if entry.weights is some(weights) {
           <div class="weights">{lines_for(weights).join(" · ")}</div>
         }

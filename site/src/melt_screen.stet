@@ -17,7 +17,8 @@ view MeltScreen(number: Int) at "/melts/{number}" in Shell {
   live sheet = await Server.ledger.sheet(number)
   live metal = tally_of(@sheet.figures)
   live is_shared = @sheet.figures.is_shared()
-  live has_score = @sheet.parts.any(part => is_scored(@sheet.figures, part.index, part.is_settled, @sheet.is_void))
+  live has_score =
+    @sheet.parts.any(part => is_scored(@sheet.figures, part.index, part.is_settled, @sheet.is_void))
 
   <title>"Melt {number}"</title>
   <header>
@@ -57,7 +58,7 @@ view MeltScreen(number: Int) at "/melts/{number}" in Shell {
         <ScoreCard
           metal={@metal}
           is_provisional={not @sheet.is_settled}
-          old_points={replaced_points(@sheet)}
+          old_points={replaced_points(@sheet, 0)}
         />
       }
       <FurnaceCard sheet={@sheet}/>

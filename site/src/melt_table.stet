@@ -34,7 +34,11 @@ pub view MeltTable(rows: List<MeltRow>, is_one_crew: Bool = false) {
 }
 
 pub view Status(reached: Stage, is_corrected: Bool = false) {
-  <span class="status" class.success={reached is :settled} class.warning={reached is not :settled | :void}>
+  <span
+    class="status"
+    class.success={reached is :settled}
+    class.warning={reached is not :settled | :void}
+  >
     {reached.label}
     if is_corrected { ", corrected" }
   </span>

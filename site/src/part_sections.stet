@@ -1,11 +1,14 @@
 // What a shared melt is waiting for, and each crew's part of it.
 import ../../share/score { score_of }
+import ../../share/sharing { share_of }
 import ../../share/stage { is_scored, stage_of }
 import ../../share/tally { tally_of_part }
 import ../../src/ledger { Sheet, ShownPart }
 import ./casting_cards { CastingCards }
+import ./correction_list { replaced_points }
 import ./finish_buttons { FinishButtons }
 import ./melt_table { Status }
+import ./old_figures { Struck, replaced }
 import ./score_card { StatusBadge }
 import ./sign_off { SignOffButton, SignOffDialog }
 import ./wording { kg, points_or_dash }
@@ -51,7 +54,9 @@ pub view PartSection(sheet: Sheet, part: ShownPart) {
     <header>
       <hgroup>
         <h2>{part.crew_name}</h2>
-        <p><Status reached={stage_of(sheet.figures, part.index, part.is_settled, sheet.is_void)}/></p>
+        <p>
+          <Status reached={stage_of(sheet.figures, part.index, part.is_settled, sheet.is_void)}/>
+        </p>
       </hgroup>
       <div class="row">
         <FinishButtons sheet={sheet} part={part}/>
@@ -78,15 +83,25 @@ view PartFigures(sheet: Sheet, part: ShownPart) {
     <div>
       <dt>"Score"</dt>
       <dd class="part-score">
-        <a href="/melts/{sheet.number}/crews/{part.crew_id}" data-tip="Open this part's cutaway">{@points}</a>
+        <a href="/melts/{sheet.number}/crews/{part.crew_id}" data-tip="Open this part's cutaway">
+          {@points}
+        </a>
       </dd>
+      <CorrectedFrom values={replaced_points(sheet, part.index)}/>
       <dd><StatusBadge is_provisional={not part.is_settled}/></dd>
     </div>
     <div><dt>"Castings and sprues"</dt><dd>{kg(sheet.figures.metal_of(part.index))}</dd></div>
     <div>
       <dt>"Share of the loss"</dt>
-      <dd class="share">if sheet.figures.all_have_finished() { {kg(@metal.loss)} } else { "None yet" }</dd>
+      <dd class="share">
+        if sheet.figures.all_have_finished() { {kg(@metal.loss)} } else { "None yet" }
+      </dd>
+      <CorrectedFrom values={replaced(sheet, it => kg(share_of(it, part.index)))}/>
     </div>
     <div><dt>"Poured"</dt><dd>{kg(@metal.poured())}</dd></div>
   </dl>
+}
+
+view CorrectedFrom(values: List<Text>) {
+  if not values.is_empty() { <dd>"Corrected from " <Struck values={values}/></dd> }
 }

@@ -34,6 +34,7 @@ pub view SignOffDialog(sheet: Sheet, part: ShownPart, edit is_open: Bool) {
     figures: sheet.figures.bearing_on(part.index),
     entries_to_review: @to_review.size,
   })
+
   live for_whom = if sheet.figures.is_shared() { " for {part.crew_name}" } else { "" }
 
   fn sign_off() {
