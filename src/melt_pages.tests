@@ -12,6 +12,7 @@ test "a lead records a melt, and comes back with its ingots" {
     expect tab.is_visible("No melts have been recorded yet.")
     tab.click("Record a melt")
     tab.type("Poured by", "Tongs")
+    tab.click("Tongs")
     tab.type("Bronze melted (kg)", "30500")
     tab.click("Save")
     expect tab.is_visible("Enter kilograms, above 0 and up to 1,000.")

@@ -12,11 +12,11 @@ const max_crews = 8
 export mutation record(edit db: State, edit tx: Tx, crew_ids: List<Text>, furnace: Furnace) -> Int {
   access.check_records_melts(tx)
   if not (1 <= crew_ids.size <= max_crews) {
-    fail calls.invalid("Pick from 1 to {max_crews} crews.", field: "crew_ids")
+    fail calls.invalid("Pick from 1 to {max_crews} crews.")
   }
 
   if any i, id in crew_ids { crew_ids[..i].has(id) } {
-    fail calls.invalid("A crew is listed twice.", field: "crew_ids")
+    fail calls.invalid("A crew is listed twice.")
   }
 
   parts = crew_ids.map(id => new_part(db, id))
@@ -33,9 +33,7 @@ export mutation record(edit db: State, edit tx: Tx, crew_ids: List<Text>, furnac
 
 fn new_part(db: State, crew_id: Str) -> Part {
   crew = access.crew(db, crew_id)
-  if crew.is_retired {
-    fail calls.invalid("That crew has retired.", field: "crew_ids")
-  }
+  if crew.is_retired { fail calls.invalid("That crew has retired.") }
 
   Part { crew_id, hand_ids: crew.member_ids }
 }

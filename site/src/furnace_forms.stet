@@ -2,8 +2,10 @@
 import editing { Draft }
 import locale
 import router
+import text_search
+import widgets/combobox
 import ../../share/figures { Reason }
-import ../../src/crews
+import ../../src/crews { ListedCrew }
 import ../../src/ledger { Sheet }
 import ../../src/melts
 import ./form_parts { FormButtons, FormDialog, ReasonField, WeightField }
@@ -27,17 +29,9 @@ pub view NewMeltForm(on.close) {
       if @list is not none and @active.is_empty() {
         <p class="alert">"The technician has to make a crew first."</p>
       }
+      <CrewPicker active={@active}/>
+      <Field label="Poured on" name="poured_on" type="date" value={@today} required/>
       <div class="pair">
-        <div>
-          <label>
-            "Poured by"
-            <select name="crew_ids" required autofocus>
-              <option value="">"Choose a crew"</option>
-              for crew in @active { <option value={crew.id}>{crew.details.name}</option> }
-            </select>
-          </label>
-        </div>
-        <Field label="Poured on" name="poured_on" type="date" value={@today} required/>
         <WeightField label="Bronze melted" name="melted" required/>
         <WeightField label="Leftover ingots" name="ingots"/>
       </div>
@@ -46,6 +40,29 @@ pub view NewMeltForm(on.close) {
       <FormButtons on.cancel={on.close()}/>
     </form>
   </FormDialog>
+}
+
+view CrewPicker(active: List<ListedCrew>) {
+  var search = ""
+  var chosen: List<combobox.Option> = []
+  live options = active.map(crew => combobox.Option { value: crew.id, label: crew.details.name })
+
+  <div>
+    <label for="crews">"Poured by"</label>
+    <combobox.MultiSelect
+      id="crews"
+      name="crew_ids"
+      chosen={@chosen}
+      options={@options.filter(option => text_search.contains(option.label, @search))}
+      no_options="No active crew has that name."
+      autofocus
+      on.search={@search = value}
+      on.change={@chosen = value}
+    />
+    <small class="muted">
+      "Pick each crew that shares the crucible, up to eight. They can't be changed later."
+    </small>
+  </div>
 }
 
 pub view FurnaceEditor(sheet: Sheet, on.close) {

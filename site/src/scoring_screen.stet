@@ -30,6 +30,20 @@ view ScoringScreen() at "/scoring" in Shell {
     <h2>"Try a pour"</h2>
     <TrialPour/>
   </section>
+  <section>
+    <h2>"When crews share a crucible"</h2>
+    <div class="cards">
+      <Step title="Each crew has a part">
+        "Your metal is your own castings and sprues. Your poured bronze is that metal plus your share of the loss. The ingots belong to no crew. Say when you've finished weighing: until every crew has, nobody bears the loss. Once the pour is over seven days old, an outside inspector can finish for you."
+      </Step>
+      <Step title="The loss is shared by metal">
+        "Crews with 20, 12 and 8 kg of metal share 4 kg of loss as 2, 1.2 and 0.8 kg. Failed castings count as metal. If any crews have no metal, as when a mold bursts, they bear it all, equally. Shares are rounded down to 10 g, and the rest goes to the largest remainders, or in a tie to the crew picked first."
+      </Step>
+      <Step title="Each part is settled by itself">
+        "An inspector from outside your crew signs off your part, once every crew has finished and the ingots are weighed. The first sign-off locks everyone's weights. If the technician corrects one, the loss is shared afresh, and the old shares and scores stay visible."
+      </Step>
+    </div>
+  </section>
 }
 
 view Step(title: Str, children: view()) {
