@@ -22,6 +22,9 @@
 .members { gap: 0.5rem 1.25rem }
 .next-step { display: flex; flex-wrap: wrap; align-items: center }
 .next-step p { flex: 1 1 16rem; max-width: none }
+.next-step a { height: auto; white-space: normal }
+.poured-by, .next-step, .crew-part, .figures dt { overflow-wrap: anywhere }
+.shares dd { white-space: nowrap }
 .short-form { max-width: 28rem }
 
 /* Each fate of the metal has one color, wherever it's drawn. */

@@ -108,6 +108,11 @@ test "the book lists a shared melt once, and finds it under each of its crews" {
     tab = lab.cy.open_tab("/melts")
     expect table_rows(tab, 7)[2..]
       == ["Melt 1 | Birch, Ash | Feb 22, 2027 | Bell | 44.00 kg | – | Awaiting weights"]
+    tab.click(css("th button", text: "Crew"))
+    expect tab.texts(css("tbody a")) == ["Melt 2", "Melt 1", "Melt 3"]
+    tab.type("Search", "birch")
+    expect scenarios.becomes_true(5s, () => tab.texts(css("tbody a")) == ["Melt 1"])
+    tab.type("Search", "")
     tab.click("Filter by Crew")
     tab.click("Ash")
     expect tab.texts(css("tbody a")) == ["Melt 2", "Melt 1"]

@@ -105,7 +105,7 @@ test "a crew finishes and reopens its weighing, and the page says whom it's wait
     tab.click("Finish weighing for Ash")
     tab.click("Finish")
     expect shows(tab, "Waiting for Birch to finish weighing.")
-    expect tab.texts(css("main button")) == ["Reopen weighing for Ash"]
+    expect tab.texts(css("main button")) == ["Reopen weighing"]
 
     burst = lab.bo.open_tab("/melts/1")
     burst.click("Finish weighing for Birch")

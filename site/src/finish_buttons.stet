@@ -22,6 +22,7 @@ pub view FinishButtons(sheet: Sheet, part: ShownPart) {
 
   if part.may.finish is :enter {
     <button
+      aria-label="Finish weighing for {part.crew_name}"
       on.click={
         question = "Finish weighing for {part.crew_name}?"
         if await dialog.confirm(question, warning_for(@metal), accept: "Finish") {
@@ -29,12 +30,15 @@ pub view FinishButtons(sheet: Sheet, part: ShownPart) {
         }
       }
     >
-      "Finish weighing for {part.crew_name}"
+      "Finish weighing"
     </button>
   }
   if part.may.reopen is :enter {
-    <button on.click={await Server.castings.reopen(sheet.number, part.index)}>
-      "Reopen weighing for {part.crew_name}"
+    <button
+      aria-label="Reopen weighing for {part.crew_name}"
+      on.click={await Server.castings.reopen(sheet.number, part.index)}
+    >
+      "Reopen weighing"
     </button>
   }
 }

@@ -46,7 +46,7 @@ pub view PartField(parts: List<ShownPart>, is_shared: Bool) {
     <div>
       <label>
         "Whose casting is it?"
-        <select name="part" required autofocus>
+        <select name="part" required>
           <option value="">"Choose a crew"</option>
           for part in @offered { <option value="{part.index}">{part.crew_name}</option> }
         </select>

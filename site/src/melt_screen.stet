@@ -24,7 +24,7 @@ view MeltScreen(number: Int) at "/melts/{number}" in Shell {
   <header>
     <hgroup>
       <h1>"Melt {number}"</h1>
-      <p>
+      <p class="poured-by">
         "Poured by "
         for part in @sheet.parts {
           if part.index > 0 { ", " }

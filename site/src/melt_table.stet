@@ -9,7 +9,13 @@ pub view MeltTable(rows: List<MeltRow>, is_one_crew: Bool = false) {
   live stages = Stage.all.map(it => FilterOption { value: it.name, label: it.label })
   live columns = [
     data_table.column("number", "Melt", width: 88),
-    data_table.column("crews", "Crew", filter: not is_one_crew, hidden: is_one_crew),
+    data_table.column(
+      "crews",
+      "Crew",
+      filter: not is_one_crew,
+      hidden: is_one_crew,
+      cell_class: "wrap",
+    ),
     data_table.column("poured_on", "Pour day"),
     data_table.column("pieces", "Pieces", cell_class: "wrap"),
     data_table.column("poured", "Poured"),

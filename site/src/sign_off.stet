@@ -13,17 +13,16 @@ import ./wording { kg }
 
 pub view SignOffButton(sheet: Sheet, part: ShownPart, ...button) {
   live has_casting = sheet.figures.has_casting(part.index)
+  live is_shared = sheet.figures.is_shared()
 
   if part.may.sign_off is :enter and sheet.figures.is_complete(part.index) {
-    <button class.primary={@has_casting} ...>
+    <button
+      class.primary={@has_casting}
+      aria-label={if @is_shared { "Sign off {part.crew_name}" }}
+      ...
+    >
       <Icon name={icons.stamp}/>
-      if sheet.figures.is_shared() {
-        "Sign off {part.crew_name}"
-      } else if @has_casting {
-        "Sign off"
-      } else {
-        "Sign off as all loss"
-      }
+      if @is_shared or @has_casting { "Sign off" } else { "Sign off as all loss" }
     </button>
   }
 }
@@ -62,7 +61,7 @@ view Evidence(sheet: Sheet, part: Int, to_review: List<ShownEntry>) {
   </p>
   <FurnaceFacts sheet={sheet}/>
   if sheet.figures.is_shared() {
-    <h3>"Every crew's weights will be locked"</h3>
+    <h3>"Every crew's metal, and its share of the loss"</h3>
     <dl class="figures shares">
       for other in sheet.parts {
         (metal, share) = (sheet.figures.metal_of(other.index), share_of(sheet.figures, other.index))
