@@ -2,13 +2,35 @@
 import ./figures { Figures, Kg }
 
 // The loss that one part bears.
-pub fn share_of(entered: Figures, part: Int) -> Kg {
-  if not entered.is_shared() { return entered.loss() }
-  if not entered.all_have_finished() { return 0 }
-  share_out(entered.loss(), metals_in(entered))[part]
+pub fn share_of(entered: Figures, part: Int) -> Kg { shares_in(entered)[part] }
+
+pub fn shares_in(entered: Figures) -> List<Kg> {
+  spec count = entered.finished.size
+  spec loss = entered.furnace.melted - entered.accounted_for()
+  spec is_weighing = count > 1 and any is_finished in entered.finished { not is_finished }
+  claim if count >= 1 { result.size == count }
+  claim if is_weighing {
+    every share in result { share == 0 }
+  } else {
+    result.sum() == loss
+  }
+
+  claim if entered.is_balanced() {
+    every share in result { share >= 0 }
+  }
+
+  claim if count > 1 and not is_weighing {
+    is_apportioned(loss.units, stakes_of(metals_in(entered)), result)
+  }
+
+  if not entered.is_shared() { return [entered.loss()] }
+  if not entered.all_have_finished() { return List.filled(entered.finished.size, Kg(0)) }
+  share_out(entered.loss(), metals_in(entered))
 }
 
 fn metals_in(entered: Figures) -> List<Kg> {
+  claim result == range_list(0, entered.finished.size).map(part => entered.metal_of(part))
+
   List.filled_by(entered.finished.size, part => entered.metal_of(part))
 }
 

@@ -144,6 +144,46 @@ pub fn tally_of_part(entered: Figures, part: Int) -> Tally {
   tally_castings(entered.castings_of(part), share_of(entered, part), ingots)
 }
 
+spec fn all_but_ingots(metal: Tally) -> Kg {
+  metal.sound + metal.repaired + metal.uninspected + metal.failed + metal.sprues + metal.loss
+}
+
+// No bronze is charged to two crews, or to none.
+pub proof fn parts_add_up(entered: Figures, parts: [Tally]) {
+  require parts.size == entered.finished.size and parts.size >= 1
+  require every i in 0..parts.size { tally_of_part(entered, i) returns _ }
+  require every i in 0..parts.size { tally_of_part(entered, i) == parts[i] }
+  require parts.size == 1 or every is_finished in entered.finished { is_finished }
+  require every _, casting in entered.castings { 0 <= casting.part < parts.size }
+  claim parts.sum(all_but_ingots) + (entered.furnace.ingots else 0) == entered.furnace.melted
+
+  prove tally_of_part(entered, 0) == parts[0]
+
+  shares = sharing.shares_in(entered)
+  prove every i in 0..parts.size { all_but_ingots(parts[i]) == entered.metal_of(i) + shares[i] }
+  poured_adds_up(entered, parts, shares)
+  metals_add_up(entered, parts.size)
+}
+
+proof fn poured_adds_up(entered: Figures, parts: [Tally], shares: [Kg]) {
+  require parts.size == shares.size
+  require every i in 0..parts.size { all_but_ingots(parts[i]) == entered.metal_of(i) + shares[i] }
+  claim parts.sum(all_but_ingots)
+    == range_list(0, parts.size).sum(part => entered.metal_of(part)) + shares.sum()
+
+  if parts.size > 0 {
+    poured_adds_up(entered, parts[..parts.size - 1], shares[..parts.size - 1])
+  }
+}
+
+proof fn metals_add_up(entered: Figures, count: Size) {
+  claim range_list(0, count).sum(part => entered.metal_of(part))
+    == entered.castings.values()
+      .sum(it => if 0 <= it.part < count { it.weighing.weight + it.weighing.sprues } else { Kg(0) })
+
+  if count > 0 { metals_add_up(entered, count - 1) }
+}
+
 fn tally_castings(castings: [Casting], loss: Kg, ingots: Kg) -> Tally {
   var tally = Tally { loss, ingots }
   for done, casting in castings {

@@ -1,7 +1,7 @@
 // The class that shares a crucible in the scenes.
 import server/scenarios { TestClient }
 import ../share/figures { Kg, MeltWeight, Weight }
-import ../share/sharing { share_of }
+import ../share/sharing { shares_in }
 import ./account { signed_in }
 import ./crews { CrewDetails }
 import ./foundry { Foundry, furnace, repaired, sound, weigh }
@@ -50,10 +50,7 @@ pub fn Class.scores(self) -> List<Text> {
   lines.sorted()
 }
 
-pub fn Class.shares(self, number: Int) -> List<Kg> {
-  entered = @shop.figures(number)
-  List.filled_by(entered.finished.size, part => share_of(entered, part))
-}
+pub fn Class.shares(self, number: Int) -> List<Kg> { shares_in(@shop.figures(number)) }
 
 // All three crews weigh a casting from melt 1, and finish. This returns the castings' ids.
 //

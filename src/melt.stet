@@ -82,6 +82,9 @@ pub fn Melt.is_settled(self) -> Bool { @parts.all(part => part.is_settled) }
 pub fn Melt.is_locked(self) -> Bool { @parts.any(part => part.is_settled) }
 
 pub fn Melt.part_of(self, crew_id: Str) -> Int? {
+  claim (result is none) == (every part in @parts { part.crew_id != crew_id })
+  claim if result is some(i) { @parts.get(i)?.crew_id == crew_id }
+
   @parts.find_where(part => part.crew_id == crew_id)
 }
 

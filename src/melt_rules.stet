@@ -1,6 +1,7 @@
 // How a saved melt may change. `State.rules` holds every mutation to these. They share no code with
 // access.stet, so a slip in one is caught by the other.
 import time
+import ../share/tally { tally_of_part }
 import ./melt { Deed, Entry, FurnaceWeights, Melt, Weights }
 import ./roles { Role }
 
@@ -186,6 +187,15 @@ fn keeps_figures_of(before: Melt, after: Melt, part: Int) -> Bool {
     and after.figures.castings.all(
       (id, now) => now.part != part or before.figures.castings.get(id) == now
     )
+}
+
+// This goes by what a crew is scored on, in case that rests on more than the rule above holds
+// still.
+pub fn settled_scores_stay(before: Melt, after: Melt, author: Author) -> Bool {
+  is_correction(before, after, author) or every part in 0..before.parts.size {
+    not is_settled(before, part)
+      or tally_of_part(after.figures, part) == tally_of_part(before.figures, part)
+  }
 }
 
 pub fn corrections_stay(before: Melt, after: Melt, author: Author) -> Bool {

@@ -72,6 +72,7 @@ fn melts_of(db: State, crew_id: Str) -> List<(Int, Melt)> {
     every j in 0..i { found[j].0 < found[i].0 }
   }
 
+  prove every row in found { row.1.part_of(crew_id) is not none }
   proof filter_is(db.melts.entries(), row => row.1.part_of(crew_id) is not none)
   proof same_members_sorted(found, poured_by(db, crew_id), (a, b) => a.0 < b.0)
   found
@@ -97,6 +98,13 @@ fn pours_in(take rows: List<(Int, Melt)>, crew_id: Str) -> List<Pour> {
 }
 
 fn pour_of(take saved: Melt, crew_id: Str) -> Pour? {
+  claim result?.part == (old saved).part_of(crew_id)
+  claim if result is some(pour) {
+    identical(pour.figures, (old saved).figures)
+      and pour.is_settled == (old saved).parts[pour.part].is_settled
+      and pour.is_void == (old saved).is_void
+  }
+
   part = try saved.part_of(crew_id)
   Melt { parts, figures, is_void, .. } = take saved
   Pour { figures, part, is_settled: parts[part].is_settled, is_void }

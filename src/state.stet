@@ -27,6 +27,10 @@ pub data MeltIndexes { crew: store.Index<Text> }
 
 pub MeltIndexes is store.Indexes<Int, Melt> {
   fn add_keys(edit self, _number: Int, saved: Melt) {
+    claim every id: Text {
+      @crew.has(id) == ((old @crew).has(id) or any part in saved.parts { part.crew_id == id })
+    }
+
     for part in saved.parts { @crew.add(part.crew_id) }
   }
 }
@@ -246,6 +250,12 @@ pub State is saved_state.Stored {
       all_edits(before, after, tx, melt_rules.logbook_has_each_finish),
     )
     proved require kept_finishes
+
+    // That the figures behind the score stay is proved above. This is checked on every save.
+    tx.guard_rule(
+      "nothing but a correction moves a settled score",
+      all_edits(before, after, tx, melt_rules.settled_scores_stay),
+    )
   }
 
   // A release also tests these on the rows that it starts with.
