@@ -482,3 +482,104 @@ test "a melt that's over its limits can be worked on, but not made to grow" {
     })
   })
 }
+
+// Tongs, which is part 0, shares this melt with Embers, which Bo was on. Each has one casting.
+fn shared_melt(finished: List<Bool>, is_settled: Bool = false) -> Melt {
+  var saved = blank_melt("lee")
+  saved.parts[0].is_settled = is_settled
+  saved.parts.push(Part { crew_id: "embers", hand_ids: ["bo"] })
+  saved.figures.finished = finished
+  saved.figures.furnace.ingots = 5
+  put(edit saved, "ours", 5, if is_settled { failure } else { none })
+  saved.figures.castings["theirs"] = Casting { ..casting(5), part: 1 }
+  saved
+}
+
+// The same as `broken_on`, for an edit that's logged as a deed to one part.
+fn broken_in_part(
+  start: Melt,
+  user_id: Str,
+  role: Role,
+  deed: Deed,
+  part: Int,
+  make_edit: fn(edit Melt),
+) -> Text {
+  broken_on(start, user_id, role, saved => {
+    saved.log.push(Entry { ..entry(user_id, deed), part })
+    make_edit(edit saved)
+    log_weights(edit saved, start.figures)
+  })
+}
+
+fn lighten_ours(edit saved: Melt) { saved.figures.castings["ours"].weighing.weight = 4 }
+fn lighten_theirs(edit saved: Melt) { saved.figures.castings["theirs"].weighing.weight = 4 }
+fn fail_theirs(edit saved: Melt) { saved.figures.castings["theirs"].finding = failure }
+fn toggle_ours(edit saved: Melt) { saved.figures.finished[0] = not saved.figures.finished[0] }
+
+test "no crew changes or takes another's casting, or changes its own once it has finished" {
+  (open, deed) = (shared_melt([false, false]), Deed.reweighed("Heron"))
+  expect broken_in_part(open, "ann", :student, deed, 0, lighten_ours) == ""
+  expect broken_in_part(open, "ann", :student, deed, 1, lighten_ours)
+    == "a logbook says whose part was changed"
+  expect broken_in_part(open, "ann", :student, deed, 1, lighten_theirs)
+    == "crews enter only their own weights"
+  expect broken_in_part(open, "ann", :student, deed, 0, saved => {
+    saved.figures.castings["theirs"].part = 0
+  }) == "a casting never moves to another crew"
+
+  expect broken_in_part(shared_melt([true, false]), "ann", :student, deed, 0, lighten_ours)
+    == "a crew that has finished can't change its castings"
+}
+
+test "a settled part holds every weight still, but not another part's findings" {
+  (locked, deed) = (shared_melt([true, true], is_settled: true), Deed.inspected("Heron"))
+  expect broken_in_part(locked, "ann", :inspector, deed, 1, fail_theirs) == ""
+  expect broken_in_part(locked, "bo", :inspector, deed, 1, fail_theirs)
+    == "only an inspector from outside the crew inspects"
+
+  var theirs_settled = shared_melt([true, true])
+  fail_theirs(edit theirs_settled)
+  theirs_settled.parts[1].is_settled = true
+  rule = "only the technician corrects a settled result"
+  expect broken_in_part(theirs_settled, "ann", :student, :reweighed("Heron"), 0, lighten_ours)
+    == rule
+  expect broken_in_part(theirs_settled, "ann", :student, :reopened, 0, toggle_ours) == rule
+
+  var moved = copy locked
+  lighten_theirs(edit moved)
+  bo = melt_rules.Author { id: "bo", role: :student, is_member: [false, true], at: Moment.epoch() }
+  expect not melt_rules.settled_scores_stay(locked, moved, bo)
+}
+
+test "an outside inspector finishes for a crew only after seven days, and never reopens" {
+  rule = "only a crew finishes or reopens its weighing, unless an outsider finishes it late"
+  var open = shared_melt([false, false])
+  open.figures.furnace.poured_on = time.date(Moment.epoch() - 24h * 7)
+  expect broken_in_part(open, "ann", :student, :finished, 0, toggle_ours) == ""
+  expect broken_in_part(open, "ann", :student, :finished, 1, toggle_ours)
+    == "a logbook says who finished and reopened"
+  expect broken_in_part(open, "ivy", :inspector, :finished, 0, toggle_ours) == rule
+  expect broken_in_part(blank_melt("lee"), "ann", :student, :finished, 0, toggle_ours) == rule
+
+  open.figures.furnace.poured_on = time.date(Moment.epoch() - 24h * 8)
+  expect broken_in_part(open, "ivy", :inspector, :finished, 0, toggle_ours) == ""
+  expect broken_in_part(open, "lee", :furnace_lead, :finished, 0, toggle_ours) == rule
+  toggle_ours(edit open)
+  expect broken_in_part(open, "tess", :technician, :reopened, 0, toggle_ours) == rule
+}
+
+test "a melt has one to eight different crews, and no casting is nobody's" {
+  rule = "a melt has one to eight crews, and each casting is one's"
+  count = each(0, 2)
+  expect broken_by_new("lee", :furnace_lead, saved => {
+    saved.parts = saved.parts.repeat(count)
+    saved.figures.finished = List.filled(count, false)
+  }) == rule
+
+  var saved = shared_melt(List.filled(9, false))
+  saved.parts = List.filled_by(9, i => Part { crew_id: "{i}", hand_ids: [] })
+  expect not melt_rules.has_whole_parts(saved)
+  saved = shared_melt([false, false])
+  saved.figures.castings["theirs"].part = 2
+  expect not melt_rules.has_whole_parts(saved)
+}
