@@ -99,7 +99,10 @@ pub fn Foundry.inspect(self, inspector: TestClient, number: Int, id: Str, findin
 }
 
 pub fn Foundry.review(self, number: Int, part: Int = 0) -> Review {
-  sheet = @tess.send(Server.ledger.sheet(number))
+  review_of(@tess.send(Server.ledger.sheet(number)), part)
+}
+
+pub fn review_of(sheet: ledger.Sheet, part: Int) -> Review {
   Review {
     figures: sheet.figures.bearing_on(part),
     entries_to_review: sheet.log.count(entry => entry.needs_review),

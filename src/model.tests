@@ -6,10 +6,11 @@ import tasks
 import server/scenarios { TestClient, kill, start }
 import ../share/figures { Casting, Figures, Finding, Furnace, Kg, Weighing, Weight }
 import ./castings
+import ./class { add_crew }
 import ./corrections { MissedCasting }
 import ./foundry { Foundry, failed, furnace, open_foundry, repaired, sound }
-import ./inspections { Review }
-import ./ledger { ShownEntry }
+import ./inspections
+import ./ledger { Sheet, ShownEntry }
 import ./main { play }
 import ./melts
 import ./people { id_of }
@@ -20,8 +21,9 @@ with scenarios
 
 test "the server agrees with a plain model, whoever does what" (seed: sim.Seed) {
   set_time_limit(120s)
+  shares_melts = each(false, true)
   play(() => {
-    var term = new_term(), rng = random.new(seed)
+    var term = new_term(shares_melts), rng = random.new(seed)
     for step in 0..100 {
       term.take_step(edit rng, "Piece {step}")
       term.check_board()
@@ -35,8 +37,9 @@ test "the server agrees with a plain model, whoever does what" (seed: sim.Seed) 
 
 test "people who work on a melt at once get the results of taking turns" (seed: sim.Seed) {
   set_time_limit(120s)
+  shares_melts = each(false, true)
   play(() => {
-    var term = new_term(), rng = random.new(seed)
+    var term = new_term(shares_melts), rng = random.new(seed)
     for round in 0..20 {
       term.take_step(edit rng, "Piece {round}")
       if term.melts.last()?.is_discarded == false { term.race(edit rng, "Racer {round}") }
@@ -45,11 +48,20 @@ test "people who work on a melt at once get the results of taking turns" (seed: 
   })
 }
 
-// Crew 0 is Embers, and 1 is Tongs. A melt's number is one more than its position.
-data Term { shop: Foundry, members: List<List<Person>>, melts: List<PlainMelt> = [] }
+// Crew 0 is Embers, 1 is Tongs and 2 is Wax. A melt's number is one more than its position.
+data Term {
+  shop: Foundry,
+  shares_melts: Bool,
+  crew_ids: List<Text>,
+  members: List<List<Person>>,
+  melts: List<PlainMelt> = [],
+}
 
-fn new_term() -> Term {
-  Term { shop: open_foundry(), members: [[:lee, :ivy], [:ann]] }
+fn new_term(shares_melts: Bool) -> Term {
+  shop = open_foundry()
+  wax = add_crew(shop.tess, "Wax", [id_of(shop.tess, "ann")])
+  crew_ids: List<Text> = [shop.embers, shop.tongs, wax]
+  Term { shop, shares_melts, crew_ids, members: [[:lee, :ivy], [:ann], [:ann]] }
 }
 
 // A melt starts at 12 kg, so these often use it up exactly, or outweigh it.
@@ -63,8 +75,9 @@ const findings: List<Finding> = [
 ]
 
 fn Term.take_step(edit self, edit rng: random.Rng, new_piece: Str) {
-  (who, crew, dice) = (Person.all[rng.below(4)], rng.below(2), rng.below(12))
-  if dice == 0 or @melts.last()?.is_discarded != false { return @record(crew) }
+  steps_per_melt = if @shares_melts { 30 } else { 12 }
+  (who, crew, dice) = (Person.all[rng.below(4)], rng.below(3), rng.below(steps_per_melt))
+  if dice == 0 or @melts.last()?.is_discarded != false { return @record(edit rng) }
   if dice == 1 { return @join_or_leave(who, crew) }
 
   number = @melts.size - rng.below(min(2, @melts.size))
@@ -76,17 +89,24 @@ fn some_work(edit rng: random.Rng, plain: PlainMelt, new_piece: Str) -> Work {
   piece = Text(pieces.get(rng.below(max(1, pieces.size))) else "")
   (weight, finding) = (weights[rng.below(4)], findings[rng.below(4)])
   weighing = Weighing { piece: new_piece, weight, sprues: 1 }
+  part = rng.below(plain.crews.size)
   var choices: List<Work> = [
     :set_melted(weight + 10),
     :set_ingots(none),
     :set_ingots(weight),
     :set_ingots(6),
-    :weigh(Casting { weighing }),
-    :weigh(Casting { weighing }),
-    :sign_off,
+    :weigh(Casting { weighing, part }),
+    :weigh(Casting { weighing, part }),
+    :sign_off(part),
     :discard,
-    :add_missed(Casting { weighing, finding }),
+    :add_missed(Casting { weighing, finding, part }),
+    :finish(part),
+    :reopen(part),
   ]
+
+  if plain.crews.size > 1 and plain.figures.finished.find(false) is some(next) {
+    choices.extend([:finish(next), :finish(next), :finish(next)])
+  }
 
   if not pieces.is_empty() {
     choices.extend([
@@ -95,22 +115,30 @@ fn some_work(edit rng: random.Rng, plain: PlainMelt, new_piece: Str) -> Work {
       :inspect(piece, finding),
       :inspect(piece, finding),
       :revise(piece, finding),
-      :sign_off,
+      :sign_off(part),
     ])
   }
 
   choices[rng.below(choices.size)]
 }
 
-fn Term.record(edit self, crew: Int) {
-  expect @shop.melt(@crew_id(crew), 12, none) == @melts.size + 1
-  entered = Figures { furnace: furnace(12, none) }
+// A shared melt may start with its ingots, or few would get as far as a sign-off.
+fn Term.record(edit self, edit rng: random.Rng) {
+  var crews: List<Int> = [0, 1, 2]
+  rng.shuffle(edit crews)
+  crews.truncate(if @shares_melts { 2 + rng.below(2) } else { 1 })
+  ingots: Weight? = if @shares_melts and rng.below(3) > 0 { some(1) } else { none }
+  is_overdue = rng.below(2) == 0
+  poured = furnace(12, ingots, if is_overdue { "2027-02-21" } else { "2027-02-22" })
+  recording = Server.melts.record(crews.map(crew => copy @crew_ids[crew]), poured)
+  expect @shop.lee.send(recording) == @melts.size + 1
   @melts.push(PlainMelt {
-    crew,
-    hands: @members[crew],
-    figures: entered,
+    crews,
+    hands: crews.map(crew => copy @members[crew]),
+    is_overdue,
+    figures: Figures { furnace: poured, finished: crews.map(_ => false) },
     authors: [:lee],
-    weights_logged: [(none, 12)],
+    weights_logged: if ingots is none { [(none, 12)] } else { [(none, 12), (none, 1)] },
   })
 }
 
@@ -119,21 +147,17 @@ fn Term.join_or_leave(edit self, who: Person, crew: Int) {
   ids = @members[crew].map(
     person => id_of(@shop.tess, if person is :tess { "admin" } else { person.name })
   )
-  @shop.change_crew(@crew_id(crew), details => { details.member_ids = ids })
-}
-
-fn Term.crew_id(self, crew: Int) -> Text {
-  if crew == 0 { @shop.embers } else { @shop.tongs }
+  @shop.change_crew(@crew_ids[crew], details => { details.member_ids = ids })
 }
 
 // All who have to be refused go first. Then one of the others does the work, `preferred` if they
 // may.
 fn Term.have_everyone_try(edit self, number: Int, work: Work, preferred: Person) {
   before = copy @melts[number - 1]
-  seen = @shop.review(number)
+  seen = @shop.tess.send(Server.ledger.sheet(number))
   var chosen: (Person, PlainMelt)? = none
   for who in Person.all {
-    if before.after(who, @members[before.crew].has(who), work) is some(after) {
+    if before.after(who, @members, work) is some(after) {
       if chosen is none or who == preferred { chosen = (who, after) }
     } else {
       expect not is_accepted(client(@shop, who), number, seen, work)
@@ -151,13 +175,13 @@ fn Term.have_everyone_try(edit self, number: Int, work: Work, preferred: Person)
 // Sends up to three requests about the latest melt together. Each would be accepted by itself.
 fn Term.race(edit self, edit rng: random.Rng, new_piece: Str) {
   number = @melts.size
-  (before, seen) = (copy @melts[number - 1], @shop.review(number))
-  (shop, members) = (copy @shop, copy @members[before.crew])
+  (before, seen) = (copy @melts[number - 1], @shop.tess.send(Server.ledger.sheet(number)))
+  (shop, members) = (copy @shop, copy @members)
   var requests = List.filled_by(
     40,
     i => (Person.all[rng.below(4)], some_work(edit rng, before, "{new_piece}.{i}")),
   )
-  requests.retain(((who, work)) => before.after(who, members.has(who), work) is not none)
+  requests.retain(((who, work)) => before.after(who, members, work) is not none)
   requests.truncate(3)
 
   replies = tasks.map(requests, ((who, work)) => is_accepted(client(shop, who), number, seen, work))
@@ -166,7 +190,7 @@ fn Term.race(edit self, edit rng: random.Rng, new_piece: Str) {
     var plain = copy before, expected = copy replies
     for turn in order.filter(it => it < requests.size) {
       (who, work) = requests[turn]
-      next = plain.after(who, members.has(who), work)
+      next = plain.after(who, members, work)
       expected[turn] = next is not none and not plain.has_moved_on(before, work)
       if expected[turn] { plain = next else never }
     }
@@ -191,9 +215,9 @@ fn client(shop: Foundry, who: Person) -> TestClient {
   }
 }
 
-// Sends the work from a screen that shows `review`.
-fn is_accepted(sender: TestClient, number: Int, review: Review, work: Work) -> Bool {
-  seen = review.figures
+// Sends the work from a screen that shows `sheet`.
+fn is_accepted(sender: TestClient, number: Int, sheet: Sheet, work: Work) -> Bool {
+  seen = sheet.figures
   reply = match work {
     :set_melted(melted) => {
       change = Edit.of(seen.furnace, Furnace { ..seen.furnace, melted })
@@ -203,7 +227,8 @@ fn is_accepted(sender: TestClient, number: Int, review: Review, work: Work) -> B
       change = Edit.of(seen.furnace, Furnace { ..seen.furnace, ingots })
       sender.post_call(Server.melts.update(number, change, "Misread"))
     }
-    :weigh(casting) => sender.post_call(Server.castings.weigh(number, 0, casting.weighing))
+    :weigh(casting) =>
+      sender.post_call(Server.castings.weigh(number, casting.part, casting.weighing))
     :reweigh(piece, weight) => {
       (id, casting) = named(seen, piece)
       change = Edit.of(casting.weighing, Weighing { ..casting.weighing, weight })
@@ -222,10 +247,15 @@ fn is_accepted(sender: TestClient, number: Int, review: Review, work: Work) -> B
       change = Edit.of(casting.finding else plain_melt.unseen_finding, finding)
       sender.post_call(Server.inspections.revise(number, id, change, "Misread"))
     }
-    :sign_off => sender.post_call(Server.inspections.sign_off(number, 0, Seen.of(review)))
+    :finish(part) =>
+      sender.post_call(Server.castings.finish(number, part, Seen.of(seen.metal_of(part))))
+    :reopen(part) => sender.post_call(Server.castings.reopen(number, part))
+    :sign_off(part) => sender.post_call(
+      Server.inspections.sign_off(number, part, Seen.of(foundry.review_of(sheet, part)))
+    )
     :add_missed(casting) => {
       missed = MissedCasting { weighing: casting.weighing, finding: casting.finding else never }
-      sender.post_call(Server.corrections.add_missed(number, 0, missed, "Found"))
+      sender.post_call(Server.corrections.add_missed(number, casting.part, missed, "Found"))
     }
     :discard => sender.post_call(Server.melts.discard(number, Seen.of(seen), "Twice"))
   }
@@ -253,7 +283,7 @@ fn by_piece(entered: Figures) -> Figures {
 // What's compared of a melt.
 data Record {
   figures: Figures,
-  is_settled: Bool,
+  settled_parts: List<Int>,
   is_void: Bool,
   old_figures: List<Figures>,
   authors: List<Text>,
@@ -269,7 +299,7 @@ fn Term.shown_record(self, number: Int) -> Record {
   sheet = @shop.ann.send(Server.ledger.sheet(number))
   Record {
     figures: by_piece(sheet.figures),
-    is_settled: sheet.is_settled,
+    settled_parts: sheet.parts.filter(part => part.is_settled).map(part => part.index),
     is_void: sheet.is_void,
     old_figures: sheet.corrections.map(it => by_piece(it.before)),
     authors: sheet.log.map(entry => entry.author),
@@ -289,7 +319,7 @@ fn weights_in(entry: ShownEntry) -> List<(Kg?, Kg?)> {
 fn record_of(plain: PlainMelt) -> Record {
   Record {
     figures: plain.figures,
-    is_settled: plain.is_settled,
+    settled_parts: plain.settled_parts.sorted(),
     is_void: plain.is_discarded,
     old_figures: plain.old_figures,
     changes_to_review: plain.changes_to_review,
@@ -299,13 +329,17 @@ fn record_of(plain: PlainMelt) -> Record {
 }
 
 // One crew's line on the board. Its score is in tenths of a point.
-data Line { crew_id: Text, tenths: Int, is_provisional: Bool, rank: Int = 1 }
+data Line { crew_id: Text, poured: Kg, tenths: Int, is_provisional: Bool, rank: Int = 1 }
 
 fn Term.check_board(self) {
-  var lines = [0, 1].filter_map(crew => @line_for(crew)).sorted_by(line => -line.tenths)
-  if lines.size == 2 and lines[1].tenths < lines[0].tenths { lines[1].rank = 2 }
+  var lines = [0, 1, 2].filter_map(crew => @line_for(crew)).sorted_by(line => -line.tenths)
+  for i in 1..lines.size {
+    lines[i].rank = if lines[i].tenths < lines[i - 1].tenths { i + 1 } else { lines[i - 1].rank }
+  }
+
   expect lines == @shop.ann.send(Server.standings.board()).places.map(place => Line {
     crew_id: place.crew_id,
+    poured: place.total.metal.poured(),
     tenths: place.score.points().units,
     is_provisional: place.total.is_provisional,
     rank: place.rank,
@@ -315,10 +349,15 @@ fn Term.check_board(self) {
 fn Term.line_for(self, crew: Int) -> Line? {
   var poured = Kg(0), sculpture = Kg(0), minutes = 0, is_provisional = false
   for plain in @melts {
-    if plain.crew != crew or plain.is_discarded { continue }
-    if not plain.is_settled { is_provisional = true }
-    if plain.is_settled or plain.figures.castings.size > 0 { poured += plain.poured() }
-    for _, casting in plain.figures.castings {
+    part = plain.crews.find(crew) else continue
+    if plain.is_discarded { continue }
+    (own, is_settled) = (plain.castings(part), plain.settled_parts.has(part))
+    if not is_settled { is_provisional = true }
+    if is_settled or own.size > 0 or not plain.figures.finished.has(false) {
+      poured += plain.poured(part)
+    }
+
+    for casting in own {
       finding = casting.finding else sound
       if finding.verdict is :passed { sculpture += casting.weighing.weight }
       minutes += finding.repair_minutes
@@ -329,7 +368,7 @@ fn Term.line_for(self, crew: Int) -> Line? {
 
   // Weights are in units of 10 g, which is what a minute of repair forfeits.
   tenths = per_thousand(sculpture.units - minutes, poured.units)
-  Line { crew_id: @crew_id(crew), tenths, is_provisional }
+  Line { crew_id: @crew_ids[crew], poured, tenths, is_provisional }
 }
 
 fn per_thousand(part: Int, whole: Int) -> Int {
