@@ -8,60 +8,70 @@ That needs Node 22.15 or later. Open http://127.0.0.1:8081 and sign in with thos
 
 ## The score
 
-    poured = melt − ingots
+    poured = melt − ingots, or in a shared melt, the crew's metal + its share of the loss
     score  = 100 × (sound sculpture − 0.6 kg for each hour of repair) / poured
 
 So an hour of repair on a 20 kg pour costs three points. A casting counts as sound if it passes, with or without repair, and also until it's inspected. Time spent on one that fails is charged too. A crew is scored on all of its melts together. A score is rounded to a tenth, and so is the share, and the penalty that's shown is their difference. A score can go below zero, and crews that tie share a rank. NOTES.md has the other rules, and the questions that are open.
 
+## Sharing a crucible
+
+Up to eight crews can pour from one melt. Each has a part: its castings and sprues, which are its metal, and its share of the loss. Nobody bears the loss until every crew has finished weighing. It's then shared in proportion to their metal, unless some crews have none, in which case those bear it all, equally. Each part is inspected and signed off by itself, and the first sign-off locks everyone's weights.
+
+That has a limit: metal that one crew leaves unweighed can become the others' loss, until the technician corrects it.
+
 ## What a crew can't hide
 
-The logbook shows each weight that's entered, changed or removed, and a discarded melt stays in the book as void. Once a melt has had a casting, its crew's own lead can't change its melted weight or ingots already entered. Before a sign-off, the inspector is shown each such change and each removed casting.
+The logbook shows each weight that's entered, changed or removed, and a discarded melt stays in the book as void. Once a melt has had a casting, a lead from any of its crews can't change its melted weight or ingots already entered. Before a sign-off, the inspector is shown each such change, each removed casting with its earlier weights, and who entered the melted weight and the ingots.
 
-An outsider to a melt isn't on its crew, wasn't on it when the melt was recorded, and hasn't weighed the melt for it. That has a limit: someone who left the crew before the melt was recorded is an outsider, even if they helped pour it, and so is someone who joined later and left without weighing. Only the technician moves people, so that's left to her.
+An outsider to one of a melt's crews isn't on it, wasn't on it when the melt was recorded, and hasn't weighed the melt for it. That has a limit: someone who left the crew before the melt was recorded is an outsider, even if they helped pour it, and so is someone who joined later and left without weighing. Only the technician moves people, so that's left to her.
 
 ## What's proved
 
 Of every change that the server can make (src/state.stet and src/melt_rules.stet). Each of these is also checked on every save:
 - Castings, sprues and ingots never outweigh their melt. That holds because each save tests it, and is refused if they would.
 - Only the technician changes a crew or someone else's name, and only a furnace lead or the technician enters the furnace's figures.
-- Once a melt has had a casting, even one since removed, only an outsider or the technician changes its melted weight, or changes or clears ingots already entered.
-- Only a crew's members change its weights, apart from the technician's corrections.
-- Findings and sign-offs come only from an inspector or a technician who is an outsider.
-- A settled melt stays settled. It has its ingots weighed and every casting inspected, which each save also tests.
-- An inspected casting is never removed. Its weights, and all of a settled melt's figures, change only by a technician's correction.
+- Once a melt has had a casting, even one since removed, only an outsider to all of its crews or the technician changes its melted weight, or changes or clears ingots already entered.
+- Only a crew's members add, change or remove its castings' weights, and not while it has finished, apart from the technician's corrections. A casting never moves to another crew.
+- Only a member finishes or reopens a crew's weighing, except that an outside inspector or technician can finish it once the pour is over seven days old.
+- Findings and sign-offs come only from an inspector or a technician who is an outsider to that part's crew.
+- A settled part stays settled. Its castings are inspected, the ingots are weighed and, in a shared melt, every crew has finished, which each save also tests.
+- An inspected casting is never removed. Its weights change only by a technician's correction.
+- Once a part is settled, nothing but a technician's correction changes its findings, the furnace's figures, any crew's weights or who has finished. That its score then stays the same is checked on every save, and not proved.
 - A correction keeps the figures from just before it and just after it for good, with its true author and time. It drops no casting.
-- A melt's logbook is only added to, in the writer's own name and at the true time. Every change of figures gets an entry. The entries for findings and sign-offs are just those that happened.
+- A melt's logbook is only added to, in the writer's own name and at the true time. Every change of figures gets an entry. The entries for findings and sign-offs are just those that happened. Each finish and reopening is logged, and a change to a part is logged under that part.
 - Each weight that's entered, changed or removed is in that change's entry, whose old and new figures are the saved ones. The first release's entries have no weights.
-- A melt is never removed and never changes crew, its number is never used again, and a retired crew gets no new ones.
-- No melt grows past 200 castings, and nobody but the technician adds more than 1,000 entries to its logbook.
-- Only an unsettled melt with no castings is ever discarded, and never by a furnace lead from its crew. Every removal of a casting is logged, and after one only the technician can discard the melt.
+- A melt is never removed and never changes its crews or their order, its number is never used again, and a retired crew gets no new ones.
+- A melt has one to eight different crews. It never grows past 200 castings, and nobody but the technician adds more than 1,000 entries to its logbook.
+- Only a melt with no castings and no sign-off is ever discarded, and never by a furnace lead from any of its crews. Every removal of a casting is logged, and after one only the technician can discard the melt.
 - A discard is logged with its reason, and leaves the figures as they were. The melt is then void, and never changes again.
 
-Of the scores (share/tally.stet, share/score.stet and src/ranking.stet):
+Of the scores (share/sharing.stet, share/tally.stet, share/score.stet and src/ranking.stet):
 - Each layer of a melt's cutaway has the right weight, and none is negative. Only a casting that an inspector has passed is tallied as passed, and the remainder is loss. The weights of castings and sprues make no difference to how much of that melt was poured.
+- Nobody bears a shared melt's loss while a crew is unfinished. Then each share is its exact figure rounded down or up to 10 g, and those that go up have the largest remainders, or were picked first in a tie. A crew with metal bears nothing if another has none.
+- A part's poured bronze is its metal plus its share, and it has no shared ingots. Once all have finished, the parts and ingots add up to exactly the melt, and no share is negative.
 - A score follows the formula above, with its rounding and its 0.6 kg an hour. It's never above its pour-day figure, or above 100.
 - Rounding can tie two pours, but never puts the worse one ahead, whatever their sizes.
 - Of two equal pours, the one with less sculpture and more repair never scores higher. It scores lower if either difference is worth a tenth of a point.
-- A crew's total has every layer and every repair of each of its melts that has a casting or is settled. So pouring a piece again erases no failure. The total is provisional just when one of the melts is neither settled nor void.
+- A crew's total has every layer and every repair of each of its parts that has a casting, is settled, or is in a melt whose crews have all finished. So pouring a piece again erases no failure. The total is provisional just when one of its own parts is neither settled nor void.
 - A void melt makes no difference to its crew's total or count of melts, and so none to the board.
 
 Of what the page is given (src/standings.stet, src/ledger.stet, share/differences.stet and site/src/old_figures.stet):
-- The board has just the crews that haven't retired and whose totals have some poured bronze, once each. Each is scored on all of its saved melts and no others, and its own screen gets the same total.
+- The board has just the crews that haven't retired and whose totals have some poured bronze, once each. Each is scored on its own part of all of its saved melts and nothing else, and its own screen gets the same total.
 - The best score comes first. A rank is one more than the number of places with a higher score, and likewise for pour day.
-- Anyone who is signed in and asks for a melt gets its figures, whether it's void, its whole logbook with its weights, and all of its corrections, with their authors and times.
+- Anyone who is signed in and asks for a melt gets its figures, its crews in order, which parts are settled, whether it's void, its whole logbook with its weights, and all of its corrections, with their authors and times.
 - The entries that are marked for the inspector are just the removals, the changes to the melted weight or to ingots already entered, and the first release's changes at the furnace. Listing them at the sign-off is only tested.
 - The list of what a correction changed has the old and new value of each weight, verdict and repair time that it replaced. The helper that finds a figure's struck-out values misses none.
 
-The proofs trust Stet's store, and its sign-in to say who is calling. They stop at the values that the page is given, and say nothing of a call that panics. Rows that another release saved are only checked at a start, for their weights, their numbers and that settled melts are complete.
+The proofs trust Stet's store, and its sign-in to say who is calling. They stop at the values that the page is given, and say nothing of a call that panics. Rows that another release saved are only checked at a start, for their weights, their numbers, their crews and that settled parts are complete.
 
 ## What's only tested
 
 - That each person can do what they should, that what's saved is what they sent, and what they're told when they can't. src/model.tests compares the server with a plain model over generated terms.
 - The order of tied crews, the rank on a crew's screen, the tables of melts, the counts of flaws, the reminders and the links to a repour. So it's only tested that a void melt is in the tables, and in no reminder.
 - That a failure or a repair names a flaw, that a melt isn't dated ahead, and that crews' names differ.
-- Everything that the page draws, including the cutaway's shapes and the struck-out figures with their labels, and how the logbook words an entry and its weights.
+- Everything that the page draws, including the cutaway's shapes and the struck-out figures, shares and scores with their labels, who is named at a sign-off, and how the logbook words an entry and its weights.
 - That a sign-off is refused if there's a change that the inspector wasn't shown.
-- That the first release's data opens with the same standings. test/first_release/ has a sample.
+- That earlier releases' data opens with the same standings, logbooks and corrections. test/first_release/ and test/second_release/ have samples.
 - That a visitor sees nothing, and that only the technician gives out roles and sees email addresses. No table is private, since everyone who is signed in may read them all.
 - Screens that are out of date, people acting at once, lost replies and restarts.
 
@@ -79,6 +89,6 @@ Stet's pages are experimental, and `stet doc KNOWN.pages` lists their known bugs
 For a hosting service, run `stet release --verify --target x86_64-linux-gnu` and then `stet deploy docker`, which adds a Dockerfile and out/backup. Ship everything in out/, and give it these settings. `stet doc DEPLOY BACKUPS` has the rest.
 - HOST=0.0.0.0 serves other machines, and PORT is 8080 by default. HOSTS lists the names that people call it by, separated by commas, such as notes.example.com or a router's nas.lan or nas.fritz.box. The server refuses any other, apart from an address or a local name such as localhost.
 - STET_BEHIND_PROXY=https says that a proxy in front of it handles TLS. With no proxy, as on a local network, set it to `none`. Passwords and cookies then travel unencrypted.
-- DATA is the folder that it saves in, which has to be on a disk that lasts. After the first start, set DATA_THERE=1, so that it won't start empty if that disk is missing. Back it up with `out/backup --from FOLDER --to NEW_FOLDER`, and never with cp. Do that before you upgrade from the first release, which won't start on data that this one has added to.
+- DATA is the folder that it saves in, which has to be on a disk that lasts. After the first start, set DATA_THERE=1, so that it won't start empty if that disk is missing. Back it up with `out/backup --from FOLDER --to NEW_FOLDER`, and never with cp. Do that before you upgrade from an earlier release, which won't start on data that this one has added to.
 - ADMIN_EMAIL and ADMIN_PASSWORD add the first technician. Use an address that's yours, since its mail can reset the password. If no technician can sign in, a new address adds another.
 - SMTP is the mail relay's HOST:PORT, and SMTP_LOGIN is user:password@HOST if it needs a login. MAIL_FROM is the sender's address, and SITE_URL is where a mail's links lead.
