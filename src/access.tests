@@ -41,6 +41,12 @@ test "only the technician can tell what a member's email address is" with scenar
       () => admin.post_call(Server.people.invite("Ann", "ann@example.com", :student)),
       () => admin.post_call(Server.people.invite("Ann", "amy@example.com", :student)),
     )
+
+    // The test can't make up a sign-off's figures by itself.
+    seen = Seen.of(Review { figures: Figures { furnace: furnace(30, 6) }, entries_to_review: 0 })
+    for outsider in [bo, anonymous()] {
+      _ = outsider.post_call(Server.inspections.sign_off(1, 0, seen))
+    }
   })
 }
 

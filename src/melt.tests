@@ -3,10 +3,12 @@ import calls { Edit, Seen }
 import server/scenarios
 import ../share/figures { Casting, Finding, Weighing }
 import ./castings
+import ./class { add_crew, open_class }
 import ./foundry { failed, open_foundry, weigh }
 import ./inspections
 import ./ledger
 import ./main { play }
+import ./people { id_of }
 
 with scenarios
 
@@ -56,5 +58,28 @@ test "the largest melt can be inspected, signed off and corrected" {
     lighter = Edit.of(medal, Weighing { ..medal, weight: 3 })
     _ = shop.tess.send(Server.castings.reweigh(1, ids[0], lighter, "Misread"))
     expect shop.ann.send(Server.ledger.sheet(1)).corrections.size == 1
+  })
+}
+
+test "the largest shared melt can be settled part by part, and corrected" {
+  set_time_limit(120s)
+  play(() => {
+    lab = open_class()
+    shop = lab.shop
+    cy_id = id_of(shop.tess, "cy")
+    _ = lab.melt(List.filled_by(8, i => add_crew(shop.tess, "Crew {i}", [cy_id])), 1_000, 0)
+    medal = Weighing { piece: "🏅".repeat(60), weight: 3, sprues: 1 }
+    finding = Finding { ..failed, note: "🔥".repeat(500) }
+    ids = List.filled_by(200, i => lab.cy.send(Server.castings.weigh(1, i / 25, medal)))
+    for part in 0..8 { shop.finish(lab.cy, 1, part) }
+    for i, id in ids {
+      seen = Seen.of(Casting { weighing: medal, part: i / 25 })
+      shop.ivy.send(Server.inspections.inspect(1, id, seen, finding))
+      if i % 25 == 24 { shop.sign_off(shop.ivy, 1, i / 25) }
+    }
+
+    lighter = Edit.of(medal, Weighing { ..medal, weight: 0 })
+    _ = shop.tess.send(Server.castings.reweigh(1, ids[0], lighter, "Misread"))
+    expect lab.shares(1) == [24.71, 25.47, 25.47, 25.47, 25.47, 25.47, 25.47, 25.47]
   })
 }
