@@ -27,5 +27,10 @@ pub fn stage_of(entered: Figures, part: Int, is_settled: Bool, is_void: Bool) ->
 
 // A part whose molds are still cooling would look like all loss, so it isn't scored yet.
 pub fn is_scored(entered: Figures, part: Int, is_settled: Bool, is_void: Bool) -> Bool {
+  // A part counts as soon as it has a casting, whatever became of that.
+  spec has_casting = any _, casting in entered.castings { casting.part == part }
+  spec all_have_finished = every is_finished in entered.finished { is_finished }
+  claim result == (not is_void and (is_settled or has_casting or all_have_finished))
+
   not is_void and (is_settled or entered.has_casting(part) or entered.all_have_finished())
 }
