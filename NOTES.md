@@ -1,8 +1,8 @@
 # Notes
 
 ## Open questions
-- **Should a scrap of metal spare a crew from the whole loss?** It does, since only a crew with no metal bears it all. If Birch's mold bursts and 11 kg is lost, it can weigh 10 g of sprue, and nearly all of that falls on Ash. The sign-off shows each crew's metal and share, and the technician can correct the scrap to 0 kg.
-- **Should a crew be able to reopen after an outsider has finished for it?** We say yes, until the first sign-off, as after any finish. So a crew can hold up the others by reopening, and so can a lead who moves the pour's date later. Both are logged.
+- **Should a crew that's only missed after a sign-off be added?** We say no, even by the technician. The new crew would be unfinished, which would take the loss off a settled score, and its weighing would move that score again. A sign-off needs every crew finished, and is never undone. So that crew's bronze stays the others' loss, unless the technician corrects the melted weight.
+- **Is someone an outsider to an added crew if they left it after the melt was recorded, but before it was added?** We say yes, since nothing keeps who was on a crew in the past.
 
 ## Rules that always hold
 Who may see and do what:
@@ -10,6 +10,7 @@ Who may see and do what:
 - Only the technician sees email addresses, gives out roles, and makes or changes crews.
 - Only a furnace lead or the technician records a melt and its ingots.
 - Once a melt has had a casting, even one since removed, no furnace lead but an outsider to all of its crews can change its melted weight, or change or clear ingots already entered.
+- Only a furnace lead or the technician adds a crew to a melt. Once it has had a casting, even one since removed, a lead has to be an outsider to the crews already in it.
 - Crews enter only their own weights, and no crew changes another's castings.
 - Only an inspector or the technician marks flaws and repairs or signs a part off, and never their own crew's part.
 
@@ -20,8 +21,9 @@ The figures:
 - An inspected casting is never removed, so a failed one counts even when the piece is poured again.
 - A crew can't change a casting's weights once it has been inspected.
 - A settled part's figures and score change only by the technician's correction, whatever other crews do. The old figures stay visible for good, with who corrected them and why.
-- A melt's crews and their order never change, a casting never moves to another crew, and a sign-off is never undone.
-- A melt's logbook says who made each change, including who finished, reopened, inspected and signed off, and for which crew. Nobody can rewrite it.
+- No crew leaves a melt or loses its place in the order, a casting never moves to another crew, and a sign-off is never undone.
+- Adding a crew changes no weight or finding already entered.
+- A melt's logbook says who made each change, including who finished, reopened, inspected and signed off, and for which crew. It says who added which crew, and when. Nobody can rewrite it.
 - No melt, and no weight once entered, disappears. An entry that enters, changes or removes a weight shows the saved figures, old and new, to everyone who is signed in.
 - A void melt never changes, and never affects the standings.
 - A melt's number is never used again, even if it was discarded.
@@ -30,7 +32,7 @@ The figures:
 - Anyone who confirms an email address may join and read. They can change nothing until the technician gives them a crew or a role.
 - Two people may have the same name. The technician can change anyone's, their own included, to any that could be given on joining. The new name shows everywhere, also on earlier entries.
 - Each person has one role, and may be on any number of crews whatever their role is.
-- An outsider to one of a melt's crews isn't on it, wasn't on it when the melt was recorded, and hasn't weighed the melt for it. So someone who left before it was recorded is one, and so is someone who joined later and left without weighing. Finishing or reopening isn't weighing. They may be on another of the melt's crews.
+- An outsider to one of a melt's crews isn't on it, wasn't on it when it was recorded for the melt or added to it, and hasn't weighed the melt for it. So someone who left before then is one, and so is someone who joined later and left without weighing. Finishing or reopening isn't weighing. They may be on another of the melt's crews.
 - A melt has one to eight different active crews, and each has a part. The next section has the rules for two or more.
 - A lone crew's poured bronze is the melt less its ingots, so lost metal is poured. It has no finishing or reopening.
 - A score is rounded once, to a tenth, after its repairs are taken off.
@@ -52,7 +54,7 @@ The figures:
 - Weights are in kilograms, to 10 g, up to 1,000 kg. A casting's repairs are in whole minutes, up to 200 hours.
 - A melt has at most 200 castings, among all of its crews, and each person but the technician can change it 1,000 times.
 - A melt can be dated any day that has begun somewhere in the world.
-- No two crews have the same name, whatever its capitals. A retired crew leaves the standings and gets no new melts, but keeps its record.
+- No two crews have the same name, whatever its capitals. A retired crew leaves the standings and is put in no more melts, but keeps its record.
 - In “Who held their lead”, a line runs from rank to rank, so it rises or falls just when the board has an arrow. Tied crews' lines meet, and a bracket joins their names.
 
 ## Other rules, for a shared melt
@@ -67,4 +69,12 @@ The figures:
 - The first sign-off locks every crew's weights and all of the furnace's figures, the date and note too. The technician can then correct even an uninspected casting.
 - A correction shares the loss afresh, and each part that it moves keeps its old share and score visible. It finishes and reopens nothing.
 - The book lists the melt once, with all that was poured and no score. Its status is that of the part that's furthest behind.
+- Once every crew has finished and the ingots are weighed, the melt's notice says which crews await a sign-off, and which inspection.
 - A crew's screen has only its own part's pieces, bronze, score, status and flaws. There it's marked as corrected if a correction changed its castings or its share.
+
+## Other rules, for a crew that was left off
+- One active crew that isn't in the melt is added at a time, up to eight in all, until the first sign-off. A void melt takes none. A refusal says why.
+- A lead may add a crew that they're on. A technician may add one even if they're on one of the melt's crews.
+- The new crew comes last in the order, also for ties, and is unfinished, with nothing weighed. The seven days still run from the pour, so it may be overdue at once.
+- Crews that had finished stay finished. A one-crew melt becomes a shared one, in which both crews have yet to finish, and its earlier entries are shown as the first crew's.
+- Adding a crew isn't a correction, and strikes out no score. An earlier correction keeps the figures that it had, and shows nothing for a crew that was added after it.
