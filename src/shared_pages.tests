@@ -40,7 +40,7 @@ test "the page shows the whole crucible and each part, whose score opens into it
     _ = lab.pour_together()
     tab = lab.olga.open_tab("/melts/1")
     expect shows(tab, "Poured by Ash, Birch, Cedar on") and tab.count(css(".score")) == 0
-    expect shows(tab, "Waiting for an inspector to sign off Ash, Birch, Cedar.")
+    expect tab.texts(css(".next-step strong")) == ["Awaiting inspection: Ash, Birch, Cedar."]
     expect tab.texts(css(".key strong")) == ["6.00 kg", "4.00 kg", "8.00 kg", "32.00 kg"]
     expect tab.texts(css(".part-score")) == ["72.7", "68.2", "79.5"]
     expect tab.texts(css("#part-1 .stats dd"))
@@ -119,6 +119,24 @@ test "a crew finishes and reopens its weighing, and the page says whom it's wait
   })
 }
 
+test "the notice says which crews await a sign-off, and which inspection" {
+  play(() => {
+    lab = open_class()
+    shop = lab.shop
+    mask = weigh(shop.ann, lab.melt([lab.ash, lab.birch], 30, 4), "Mask", 12, 3)
+    shop.finish(shop.ann, 1, 0)
+    shop.finish(lab.bo, 1, 1)
+
+    // Birch has no casting to inspect.
+    tab = lab.cy.open_tab("/melts/1")
+    expect tab.texts(css(".next-step strong"))
+      == ["Awaiting sign-off: Birch.", "Awaiting inspection: Ash."]
+    shop.inspect(shop.ivy, 1, mask, sound)
+    tab.reload()
+    expect tab.texts(css(".next-step strong")) == ["Awaiting sign-off: Ash, Birch."]
+  })
+}
+
 test "a part's sign-off shows every crew's metal, share and removals" {
   play(() => {
     lab = open_class()
@@ -145,7 +163,7 @@ test "a part's sign-off shows every crew's metal, share and removals" {
     tab.click("Settle it")
     expect shows(tab, "Melt 1 is settled for Ash.")
     expect tab.texts(css(".stats .badge")) == ["Settled", "Provisional", "Provisional"]
-    expect shows(tab, "Waiting for an inspector to sign off Birch, Cedar.")
+    expect tab.texts(css(".next-step strong")) == ["Awaiting inspection: Birch, Cedar."]
   })
 }
 

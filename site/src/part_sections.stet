@@ -1,7 +1,7 @@
 // What a shared melt is waiting for, and each crew's part of it.
 import ../../share/score { score_of }
 import ../../share/sharing { share_of }
-import ../../share/stage { is_scored, stage_of }
+import ../../share/stage { Stage, is_scored, stage_of }
 import ../../share/tally { tally_of_part }
 import ../../src/ledger { Sheet, ShownPart }
 import ./casting_cards { CastingCards }
@@ -17,7 +17,6 @@ fn names_of(parts: [ShownPart]) -> Text { parts.map(part => part.crew_name).join
 
 pub view WaitingNotice(sheet: Sheet) {
   live unfinished = sheet.parts.filter(part => not sheet.figures.finished[part.index])
-  live unsettled = sheet.parts.filter(part => not part.is_settled)
 
   if not sheet.is_settled {
     <div class="alert warning row next-step">
@@ -29,7 +28,8 @@ pub view WaitingNotice(sheet: Sheet) {
           <strong>"Waiting for a furnace lead to weigh the ingots. "</strong>
           "Until then they're shared as loss."
         } else {
-          <strong>"Waiting for an inspector to sign off {names_of(@unsettled)}. "</strong>
+          <PartsAt sheet={sheet} reached={:sign_off}/>
+          <PartsAt sheet={sheet} reached={:inspection}/>
           "The first sign-off locks every crew's weights."
         }
       </p>
@@ -38,6 +38,14 @@ pub view WaitingNotice(sheet: Sheet) {
       }
     </div>
   }
+}
+
+view PartsAt(sheet: Sheet, reached: Stage) {
+  live parts = sheet.parts.filter(
+    part => stage_of(sheet.figures, part.index, part.is_settled, sheet.is_void) == reached
+  )
+
+  if not @parts.is_empty() { <strong>"{reached.label}: {names_of(@parts)}. "</strong> }
 }
 
 // Whether a part is waiting for something that the reader can do.
