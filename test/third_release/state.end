@@ -1,0 +1,2 @@
+
+3130574003 43525 60 2 5350
