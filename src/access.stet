@@ -38,10 +38,13 @@ pub fn check_records_melts(tx: Tx) {
 
 // `weigh` covers adding a casting, and changing or removing one that hasn't been inspected.
 // `reweigh_melt` is replacing the melted weight or the ingots of a melt that has had a casting.
+// `add_crew_late` is adding a crew to such a melt.
 // `reweigh_locked` is changing a casting once it has been inspected, or any part is signed off.
 pub type Job =
   | furnace
   | reweigh_melt
+  | add_crew
+  | add_crew_late
   | discard
   | discard_emptied
   | weigh
@@ -59,11 +62,11 @@ pub fn discarding(saved: Melt) -> Job {
 }
 
 pub fn replacing_furnace_weights(saved: Melt) -> Job {
-  if saved.figures.castings.size > 0 or has_lost_a_casting(saved) {
-    :reweigh_melt
-  } else {
-    :furnace
-  }
+  if has_had_a_casting(saved) { :reweigh_melt } else { :furnace }
+}
+
+pub fn adding_a_crew(saved: Melt) -> Job {
+  if has_had_a_casting(saved) { :add_crew_late } else { :add_crew }
 }
 
 pub fn reweighing_uninspected(saved: Melt) -> Job {
@@ -72,6 +75,10 @@ pub fn reweighing_uninspected(saved: Melt) -> Job {
 
 pub fn finishing(saved: Melt, now: Moment) -> Job {
   if saved.is_overdue(now) { :finish_overdue } else { :finish }
+}
+
+fn has_had_a_casting(saved: Melt) -> Bool {
+  saved.figures.castings.size > 0 or has_lost_a_casting(saved)
 }
 
 fn has_lost_a_casting(saved: Melt) -> Bool { saved.log.any(entry => entry.deed is :removed(_)) }
@@ -90,6 +97,13 @@ const only_inspector = "Only an inspector or the technician can inspect."
 const only_technician = "Only the technician can add a missed casting."
 const own_crew = "That has to be done by someone from outside your crew."
 const own_melt = "Your crew's melt has had a casting. Ask an outside lead or the technician to change its melted weight, or ingots already entered."
+
+const own_melt_adding =
+  "Your crew's melt has had a casting. Ask an outside lead or the technician to add a crew to it."
+
+const too_late_to_add =
+  "No crew can be added after a sign-off, since that would change a settled score."
+
 const inspected = "That casting has been inspected, so only the technician can correct it."
 const emptied = "A casting has been removed from this melt, so only the technician can discard it."
 const finished = "Your crew has finished weighing. Reopen its weighing to change its castings."
@@ -104,30 +118,33 @@ const locked = "A part of this melt has been signed off, so only the technician'
 
 // The first row that matches wins.
 table while_provisional(job: Job, role: Role, tie: Tie) -> Permission {
-  :discard                   | :furnace_lead                | :member or :former_member => :refused(own_crew)
-  :furnace or :discard       | :furnace_lead or :technician | _                         => :enter
-  :furnace or :discard       | _                            | _                         => :refused(only_lead)
-  :reweigh_melt              | :furnace_lead                | :member or :former_member => :refused(own_melt)
-  :reweigh_melt              | :furnace_lead or :technician | _                         => :enter
-  :reweigh_melt              | _                            | _                         => :refused(only_lead)
-  :discard_emptied           | :technician                  | _                         => :enter
-  :discard_emptied           | _                            | _                         => :refused(emptied)
-  :weigh                     | _                            | :member                   => :enter
-  :weigh                     | _                            | _                         => :refused(only_crew)
-  :finish or :finish_overdue | _                            | :member                   => :enter
-  :finish_overdue            | :inspector or :technician    | :outsider                 => :enter
-  :finish or :finish_overdue | _                            | _                         => :refused(only_crew_finishes)
-  :reopen                    | _                            | :member                   => :enter
-  :reopen                    | _                            | _                         => :refused(only_crew_reopens)
-  :add_missed                | :technician                  | :outsider                 => :correct
-  :add_missed                | :technician                  | _                         => :refused(own_crew)
-  :add_missed                | _                            | _                         => :refused(only_technician)
-  :reweigh_locked            | :technician                  | _                         => :correct
-  :reweigh_locked            | _                            | _                         => :refused(inspected)
-  _                          | :student or :furnace_lead    | _                         => :refused(only_inspector)
-  :inspect or :reinspect     | _                            | :outsider                 => :enter
-  :sign_off                  | _                            | :outsider                 => :enter
-  _                          | _                            | _                         => :refused(own_crew)
+  :discard                    | :furnace_lead                | :member or :former_member => :refused(own_crew)
+  :furnace or :discard        | :furnace_lead or :technician | _                         => :enter
+  :furnace or :discard        | _                            | _                         => :refused(only_lead)
+  :reweigh_melt               | :furnace_lead                | :member or :former_member => :refused(own_melt)
+  :reweigh_melt               | :furnace_lead or :technician | _                         => :enter
+  :reweigh_melt               | _                            | _                         => :refused(only_lead)
+  :add_crew_late              | :furnace_lead                | :member or :former_member => :refused(own_melt_adding)
+  :add_crew or :add_crew_late | :furnace_lead or :technician | _                         => :enter
+  :add_crew or :add_crew_late | _                            | _                         => :refused(only_lead)
+  :discard_emptied            | :technician                  | _                         => :enter
+  :discard_emptied            | _                            | _                         => :refused(emptied)
+  :weigh                      | _                            | :member                   => :enter
+  :weigh                      | _                            | _                         => :refused(only_crew)
+  :finish or :finish_overdue  | _                            | :member                   => :enter
+  :finish_overdue             | :inspector or :technician    | :outsider                 => :enter
+  :finish or :finish_overdue  | _                            | _                         => :refused(only_crew_finishes)
+  :reopen                     | _                            | :member                   => :enter
+  :reopen                     | _                            | _                         => :refused(only_crew_reopens)
+  :add_missed                 | :technician                  | :outsider                 => :correct
+  :add_missed                 | :technician                  | _                         => :refused(own_crew)
+  :add_missed                 | _                            | _                         => :refused(only_technician)
+  :reweigh_locked             | :technician                  | _                         => :correct
+  :reweigh_locked             | _                            | _                         => :refused(inspected)
+  _                           | :student or :furnace_lead    | _                         => :refused(only_inspector)
+  :inspect or :reinspect      | _                            | :outsider                 => :enter
+  :sign_off                   | _                            | :outsider                 => :enter
+  _                           | _                            | _                         => :refused(own_crew)
 }
 
 // This is none for what nobody but the technician may do by now, or nobody at all.
@@ -136,6 +153,7 @@ table once_locked(job: Job, role: Role, tie: Tie) -> Permission? {
   :reweigh_melt               | :technician | _         => Permission.correct
   :reinspect or :add_missed   | :technician | :outsider => Permission.correct
   :reinspect or :add_missed   | :technician | _         => Permission.refused(own_crew)
+  :add_crew or :add_crew_late | _           | _         => Permission.refused(too_late_to_add)
   _                           | _           | _         => none
 }
 

@@ -122,6 +122,8 @@ fn finish_a_shared_melt(
 ) {
   other_id = admin.send(Server.crews.add(CrewDetails { name: "beside-{name}" }))
   number = lead.send(Server.melts.record([crew_id, other_id], furnace(30, 6)))
+  late_id = admin.send(Server.crews.add(CrewDetails { name: "after-{name}" }))
+  lead.send(Server.melts.add_crew(number, late_id))
   student.send(Server.castings.finish(number, 0, Seen.of(0)))
   student.send(Server.castings.reopen(number, 0))
 }

@@ -40,6 +40,10 @@ pub fn Class.melt(self, crew_ids: List<Text>, melted: MeltWeight, ingots: Weight
   @olga.send(Server.melts.record(crew_ids, furnace(melted, ingots)))
 }
 
+pub fn add_to_melt(lead: TestClient, number: Int, crew_id: Str) {
+  lead.send(Server.melts.add_crew(number, crew_id))
+}
+
 // Has a line for each crew on the board, by name.
 pub fn Class.scores(self) -> List<Text> {
   lines = @cy.send(Server.standings.board()).places.map(place => {

@@ -1,17 +1,15 @@
 // Scenes in which the crews of a shared melt finish weighing, and the loss is shared.
 import calls { Seen }
 import test_tabs { css }
-import server/scenarios { TestClient }
+import server/scenarios
 import ../share/figures { Weighing }
 import ./castings
 import ./class { open_class }
-import ./foundry { weigh }
+import ./foundry { chores_of, weigh }
 import ./main { play }
 import ./melts
 
 with scenarios, test_tabs
-
-fn chores_of(person: TestClient) -> List<Text> { person.open_tab("/").texts(css(".chores a")) }
 
 test "each crew is scored on its own metal until all have finished, and then bears its share" {
   play(() => {

@@ -121,3 +121,5 @@ pub fn table_rows(tab: BrowserTab, column_count: Int) -> List<Text> {
 }
 
 pub fn shows(tab: BrowserTab, text: Str) -> Bool { tab.has_text(css("body"), text) }
+
+pub fn chores_of(person: TestClient) -> List<Text> { person.open_tab("/").texts(css(".chores a")) }

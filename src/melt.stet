@@ -17,6 +17,7 @@ pub type Deed =
   | discarded(Reason)
   | finished
   | reopened
+  | added_crew(part: Int)
 
 pub data FurnaceWeights { melted: MeltWeight, ingots: Weight? }
 
@@ -63,13 +64,13 @@ pub data Correction {
 // One crew's part in a melt.
 pub data Part {
   crew_id: Text,
-  // Whoever was on the crew when the melt was recorded, or has weighed for it since.
+  // Whoever was on the crew when it was put in the melt, or has weighed for it since.
   hand_ids: List<Text>,
   is_settled: Bool = false,
 }
 
 pub data Melt {
-  parts: List<Part>,  // in the order that their crews were picked
+  parts: List<Part>,  // in the order that their crews were picked or added
   figures: Figures,
   is_void: Bool = false,  // Its last entry says who discarded it, when and why.
   log: List<Entry> = [],

@@ -88,10 +88,33 @@ fn is_outside_inspector(saved: Melt, part: Int, author: Author) -> Bool {
 }
 
 pub fn keeps_its_crews(before: Melt, after: Melt, _author: Author) -> Bool {
-  after.parts.size == before.parts.size and every i, was in before.parts {
+  after.parts.size >= before.parts.size and every i, was in before.parts {
     now = after.parts[i]
     now.crew_id == was.crew_id and was.hand_ids.all(id => now.hand_ids.has(id))
   }
+}
+
+fn gains_a_crew(before: Melt, after: Melt) -> Bool { after.parts.size > before.parts.size }
+
+// Otherwise a crew's own lead could hand its loss to a crew that poured nothing.
+pub fn crew_is_added_by_lead(before: Melt, after: Melt, author: Author) -> Bool {
+  is_impartial = never_had_a_casting(before) or is_outsider_to_all(before, author)
+  not gains_a_crew(before, after)
+    or author.role is :technician
+    or (author.role is :furnace_lead and is_impartial)
+}
+
+// The new crew is unfinished, which would take the loss off a settled score.
+pub fn crew_is_added_before_sign_off(before: Melt, after: Melt, _author: Author) -> Bool {
+  not gains_a_crew(before, after) or not has_a_sign_off(after)
+}
+
+pub fn adding_changes_no_figure(before: Melt, after: Melt, _author: Author) -> Bool {
+  (was, now) = (before.figures, after.figures)
+  not gains_a_crew(before, after)
+    or (now.furnace == was.furnace
+      and now.castings == was.castings
+      and now.finished == was.finished + [false])
 }
 
 pub fn castings_keep_their_crew(before: Melt, after: Melt, _author: Author) -> Bool {
@@ -294,6 +317,16 @@ pub fn logbook_has_each_finish(before: Melt, after: Melt, _author: Author) -> Bo
     (was_finished, is_named) = (has_finished(before, part), entry.part == part)
     (is_named and entry.deed is :finished) == (is_finished and not was_finished)
       and (is_named and entry.deed is :reopened) == (was_finished and not is_finished)
+  }
+}
+
+// `logbook_only_grows` has the entry in its author's name.
+pub fn logbook_has_each_added_crew(before: Melt, after: Melt, _author: Author) -> Bool {
+  count = before.parts.size
+  if after.log.get(before.log.size)?.deed is some(:added_crew(part)) {
+    part == count and after.parts.size == count + 1
+  } else {
+    not gains_a_crew(before, after)
   }
 }
 

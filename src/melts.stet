@@ -31,6 +31,20 @@ export mutation record(edit db: State, edit tx: Tx, crew_ids: List<Text>, furnac
   number
 }
 
+// This is for a crew that was left off when the melt was recorded. It can't be taken off again.
+export mutation add_crew(edit db: State, edit tx: Tx, number: Int, crew_id: Text) {
+  job = access.adding_a_crew(access.melt_to_read(db, number))
+  permit = access.permit(db, tx, number, none, job)
+  var edited = copy permit.melt
+  if edited.part_of(crew_id) is not none { fail calls.invalid("That crew is already in this melt.") }
+
+  count = edited.parts.size
+  if count >= max_crews { fail calls.invalid("A melt can't have more than {max_crews} crews.") }
+  edited.parts.push(new_part(db, crew_id))
+  edited.figures.finished.push(false)
+  save(edit db, tx, permit, edited, :added_crew(count))
+}
+
 fn new_part(db: State, crew_id: Str) -> Part {
   crew = access.crew(db, crew_id)
   if crew.is_retired { fail calls.invalid("That crew has retired.") }

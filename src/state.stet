@@ -4,7 +4,7 @@ import unicode
 import server/members
 import server/saved_state
 import server/store
-import ./melt { Melt }
+import ./melt { Melt, Part }
 import ./melt_rules
 import ./roles { Role }
 
@@ -124,12 +124,9 @@ pub State is saved_state.Stored {
     kept_numbers = tx.keeps_rule("a melt's number is never used again", numbers_are_fresh)
     proved require kept_numbers
 
-    starts_with_its_crew = melts.all_changes(before.melts, (_, was, now) => {
-      (none, some(saved)) = (was, now) else return true
-      saved.parts.all(part => crews.get(part.crew_id)?.member_ids == part.hand_ids)
-    })
-
-    kept_hands = tx.keeps_rule("a new melt lists who is on its crew", starts_with_its_crew)
+    starts_with_its_crew =
+      all_new_parts(before, after, part => crews.get(part.crew_id)?.member_ids == part.hand_ids)
+    kept_hands = tx.keeps_rule("a new part lists who is on its crew", starts_with_its_crew)
     proved require kept_hands
 
     kept_crew = tx.keeps_rule(
@@ -144,11 +141,8 @@ pub State is saved_state.Stored {
     )
     proved require kept_owners
 
-    is_for_active_crew = melts.all_changes(before.melts, (_, was, now) => {
-      (none, some(saved)) = (was, now) else return true
-      saved.parts.all(part => crews.get(part.crew_id)?.is_retired == false)
-    })
-
+    is_for_active_crew =
+      all_new_parts(before, after, part => crews.get(part.crew_id)?.is_retired == false)
     kept_retired = tx.keeps_rule("a retired crew gets no new melts", is_for_active_crew)
     proved require kept_retired
 
@@ -251,6 +245,30 @@ pub State is saved_state.Stored {
     )
     proved require kept_finishes
 
+    kept_adders = tx.keeps_rule(
+      "only a lead adds a crew, and not to their own crew's melt once it has had a casting",
+      all_edits(before, after, tx, melt_rules.crew_is_added_by_lead),
+    )
+    proved require kept_adders
+
+    kept_sign_offs = tx.keeps_rule(
+      "no crew is added after a sign-off",
+      all_edits(before, after, tx, melt_rules.crew_is_added_before_sign_off),
+    )
+    proved require kept_sign_offs
+
+    kept_figures = tx.keeps_rule(
+      "an added crew is unfinished, and changes no figure",
+      all_edits(before, after, tx, melt_rules.adding_changes_no_figure),
+    )
+    proved require kept_figures
+
+    kept_additions = tx.keeps_rule(
+      "a logbook says who added each crew",
+      all_edits(before, after, tx, melt_rules.logbook_has_each_added_crew),
+    )
+    proved require kept_additions
+
     // That the figures behind the score stay is proved above. This is checked on every save.
     tx.guard_rule(
       "nothing but a correction moves a settled score",
@@ -312,6 +330,15 @@ fn all_edits(
   after.melts.all_changes(before.melts, (_, old_row, new_row) => {
     (some(was), some(now)) = (old_row, new_row) else return true
     rule(was, now, author_for(before, tx, was))
+  })
+}
+
+// Whether `test` is true of each part of a new melt, and each that this change has added to one.
+fn all_new_parts(before: State, after: State, test: fn(Part) -> Bool) -> Bool {
+  after.melts.all_changes(before.melts, (_, was, now) => {
+    saved = now else return true
+    count = was?.parts.size else 0
+    every i, part in saved.parts { i < count or test(part) }
   })
 }
 

@@ -168,7 +168,7 @@ test "only a lead adds or discards a melt, and only a blank one" {
   expect broken_by_discard(sample_state().melts.get(1) else never, "tess", :technician) == rule
   expect broken_by_discard(blank_melt("lee"), "ivy", :inspector) == rule
   expect broken_by_new("lee", :furnace_lead, saved => saved.parts[0].hand_ids.clear())
-    == "a new melt lists who is on its crew"
+    == "a new part lists who is on its crew"
 }
 
 // The same as `broken_by_edit`, for a melt that starts as `saved`.

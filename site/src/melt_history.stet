@@ -4,9 +4,10 @@ import ../../share/figures { Kg, Weighing }
 import ../../src/ledger { Deed, Sheet, ShownEntry, Weights }
 import ./wording { kg }
 
-fn describe(deed: Deed) -> Text {
+fn describe(sheet: Sheet, deed: Deed) -> Text {
   match deed {
     :recorded => "recorded the melt"
+    :added_crew(part) => "added {sheet.parts[part].crew_name}"
     :changed_furnace => "updated the furnace figures"
     :weighed(piece) => "weighed {piece}"
     :reweighed(piece) => "changed the entry for {piece}"
@@ -88,7 +89,7 @@ pub view EntryList(
     for i, entry in entries key i {
       <li>
         <span>
-          <strong>{entry.author}</strong> " {describe(entry.deed)}{for_whom(sheet, entry)}"
+          <strong>{entry.author}</strong> " {describe(sheet, entry.deed)}{for_whom(sheet, entry)}"
         </span>
         if entry.weights is some(weights) {
           <div class="weights">{lines_for(weights).join(" · ")}</div>
