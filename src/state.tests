@@ -583,3 +583,101 @@ test "a melt has one to eight different crews, and no casting is nobody's" {
   saved.figures.castings["theirs"].part = 2
   expect not melt_rules.has_whole_parts(saved)
 }
+
+// The same as `broken_on`, for adding Wax, which Di is on. That's done fairly, and then edited.
+fn broken_by_adding(
+  start: Melt,
+  user_id: Str,
+  role: Role,
+  has_retired: Bool = false,
+  make_edit: fn(edit Melt),
+) -> Text {
+  var before = sample_state()
+  before.crews.put("wax", Crew { name: "Wax", member_ids: ["di"], is_retired: has_retired })
+  before.melts.put(1, start)
+  broken_from(before, user_id, role, current => {
+    _ = current.melts.update(1, saved => {
+      saved.log.push(Entry { ..entry(user_id, :added_crew(saved.parts.size)), part: none })
+      saved.parts.push(Part { crew_id: "wax", hand_ids: ["di"] })
+      saved.figures.finished.push(false)
+      make_edit(edit saved)
+    })
+  })
+}
+
+test "only a lead adds a crew, and not to their own crew's melt once it has had a casting" {
+  rule = "only a lead adds a crew, and not to their own crew's melt once it has had a casting"
+  var start = blank_melt("lee", ["hal"])
+  insider = each("hal", "cy")
+  expect broken_by_adding(start, insider, :furnace_lead, _ => {}) == ""
+  expect broken_by_adding(start, "ivy", each(Role.student, Role.inspector), _ => {}) == rule
+
+  if each(false, true) {
+    put(edit start, "ours", 5)
+  } else {
+    start.log.push(entry("ann", :removed("Heron")))
+  }
+
+  expect broken_by_adding(start, insider, :furnace_lead, _ => {}) == rule
+  expect broken_by_adding(start, insider, :technician, _ => {}) == ""
+  expect broken_by_adding(start, "di", :furnace_lead, _ => {}) == ""
+}
+
+test "an added crew is active, lists who is on it, and comes last" {
+  start = blank_melt("lee")
+  expect broken_by_adding(start, "tess", :technician, has_retired: true, _ => {})
+    == "a retired crew gets no new melts"
+  expect broken_by_adding(start, "tess", :technician, saved => saved.parts[1].hand_ids.clear())
+    == "a new part lists who is on its crew"
+
+  rule = "a melt keeps its crew"
+  shared = shared_melt([false, false])
+  expect broken_by_adding(shared, "tess", :technician, saved => saved.parts.swap(0, 1)) == rule
+  expect broken_on(shared, "tess", :technician, saved => saved.parts.truncate(1)) == rule
+}
+
+test "not even the technician's correction adds a crew after a sign-off" {
+  locked = shared_melt([true, true], is_settled: true)
+  expect broken_by_adding(locked, "tess", :technician, saved => {
+    note_correction(edit saved, "tess")
+    saved.corrections[0].old_figures = locked.figures
+  }) == "no crew is added after a sign-off"
+}
+
+test "adding a crew changes no weight or finding, and finishes or reopens nothing" {
+  start = shared_melt([true, false])
+  change = each(0..4)
+  expect broken_by_adding(start, "ann", :technician, saved => {
+    latest = saved.log.size - 1
+    match change {
+      0 => melt_more(edit saved)
+      1 => lighten_ours(edit saved)
+      2 => saved.figures.furnace.ingots = none
+      else => saved.figures.finished.truncate(2)
+    }
+
+    log_weights(edit saved, start.figures)
+    saved.log[latest].part = 0
+    note_correction(edit saved, "ann")
+    saved.corrections[0].old_figures = start.figures
+  }) == "an added crew is unfinished, and changes no figure"
+
+  // Other rules refuse these first.
+  tess = melt_rules.Author { id: "tess", role: :technician, is_member: [], at: Moment.epoch() }
+  var grown = shared_melt([true, false, false])
+  grown.parts.push(Part { crew_id: "wax", hand_ids: [] })
+  expect melt_rules.adding_changes_no_figure(start, grown, tess)
+  if change == 3 { fail_theirs(edit grown) } else { grown.figures.finished[change] = change > 0 }
+  expect not melt_rules.adding_changes_no_figure(start, grown, tess)
+}
+
+test "a logbook says who added which crew, and makes none up" {
+  (rule, start) = ("a logbook says who added each crew", blank_melt("lee"))
+  deed = each(Deed.changed_furnace, Deed.added_crew(0), Deed.added_crew(2))
+  expect broken_by_adding(start, "tess", :technician, saved => { saved.log[1].deed = deed }) == rule
+  expect broken_by_adding(start, "tess", :technician, saved => { saved.log[1].author_id = "lee" })
+    == "a logbook is only added to, in one's own name"
+  expect broken_by_adding(start, "tess", :technician, saved => saved.log.truncate(1))
+    == "a logbook has every change, and says who inspected and signed off"
+  expect broken_by_edit("tess", :technician, deed: :added_crew(1), _ => {}) == rule
+}
