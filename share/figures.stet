@@ -59,6 +59,9 @@ pub data Figures {
 pub fn Figures.is_shared(self) -> Bool { @finished.size > 1 }
 pub fn Figures.all_have_finished(self) -> Bool { not @finished.has(false) }
 
+// A correction's figures have no part for a crew that was added after it.
+pub fn Figures.has_part(self, part: Int) -> Bool { part < @finished.size }
+
 pub fn Figures.has_casting(self, part: Int) -> Bool {
   @castings.any((_, casting) => casting.part == part)
 }

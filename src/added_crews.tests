@@ -2,7 +2,9 @@
 import calls { Seen }
 import test_tabs { css }
 import server/scenarios { kill, start }
+import ../share/figures { Weighing }
 import ./class { add_crew, add_to_melt, open_class }
+import ./corrections { MissedCasting }
 import ./foundry { chores_of, furnace, shows, sound, table_rows, weigh }
 import ./main { play }
 import ./melts
@@ -165,5 +167,33 @@ test "nobody adds a crew once any part is signed off" {
         expect add_to_melt(lead, number, dune) fails e and e.message.contains("after a sign-off")
       }
     }
+  })
+}
+
+test "an earlier correction keeps its old shares and scores, and has nothing for the added crew" {
+  play(() => {
+    lab = open_class()
+    shop = lab.shop
+    _ = weigh(shop.ann, lab.melt([lab.ash, lab.birch], 50, 6), "Mask", 16, 4)
+    shop.finish(shop.ann, 1, 0)
+    shop.finish(lab.bo, 1, 1)
+    bell = Weighing { piece: "Bell", weight: 9, sprues: 3 }
+    missed = MissedCasting { weighing: bell, finding: sound }
+    shop.tess.send(Server.corrections.add_missed(1, 1, missed, "Found"))
+    add_to_melt(lab.olga, 1, lab.cedar)
+    _ = weigh(lab.cy, 1, "Hare", 7, 1, part: 2)
+
+    tab = lab.cy.open_tab("/melts/1")
+    expect tab.texts(css(".correction dd"))[4..]
+      == ["0.00 kg 7.50 kg", "80.0 58.2", "24.00 kg 4.50 kg", "0.0 54.5"]
+    expect tab.texts(css(".stats del")) == ["80.0", "0.00 kg", "0.0", "24.00 kg"]
+    expect tab.texts(css("#part-2 .stats dd"))
+      == ["87.5", "Provisional", "8.00 kg", "None yet", "8.00 kg"]
+    tab.click("87.5")
+    expect tab.texts(css(".points")) == ["87.5"] and tab.count(css("del")) == 0
+    tab.visit("/crews/{lab.cedar}")
+    expect tab.texts(css("tbody .status")) == ["Awaiting weights"]
+    tab.visit("/crews/{lab.ash}")
+    expect tab.texts(css("tbody .status")) == ["Awaiting inspection, corrected"]
   })
 }

@@ -72,6 +72,7 @@ fn names_of(castings: [Casting]) -> Text { castings.map(it => it.weighing.piece)
 fn touches(correction: Correction, part: Int) -> Bool {
   was = correction.old_figures
   now = correction.new_figures
+  if not now.has_part(part) { return false }
   not now.is_shared()
     or share_of(was, part) != share_of(now, part)
     or was.castings_of(part) != now.castings_of(part)

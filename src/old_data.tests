@@ -5,6 +5,7 @@ import calls { Edit }
 import test_tabs { css }
 import server/scenarios
 import ./account { signed_in }
+import ./crews
 import ./foundry { furnace, table_rows }
 import ./ledger
 import ./main { play_with_files }
@@ -68,5 +69,23 @@ test "a melt that the first release discarded stays gone" {
   play_on_old_data(() => {
     expect signed_in("ann").send(Server.ledger.book()).melts.map(row => row.number)
       == [1, 2, 3, 4, 5, 6]
+  })
+}
+
+test "once a crew is added to an old melt, its old entries are shown as the first crew's" {
+  play_on_old_data(() => {
+    tess = signed_in("admin")
+    adding = Server.melts.add_crew(6, tess.send(Server.crews.list()).crews[0].id)
+    tess.with_header("idempotency-key", "after-the-upgrade").send(adding)
+    expect tess.open_tab("/melts/6").texts(css(".logbook span")) == [
+      "lee recorded the melt",
+      "lee weighed Kelp for Patina Club",
+      "Technician inspected Kelp for Patina Club",
+      "lee updated the furnace figures",
+      "lee weighed Shell for Patina Club",
+      "lee changed the entry for Shell for Patina Club",
+      "lee removed Shell for Patina Club",
+      "Technician added Lost Wax Legion",
+    ]
   })
 }

@@ -5,8 +5,10 @@
 import test_tabs { css }
 import server/scenarios
 import ./account { signed_in }
+import ./crews
 import ./foundry { table_rows }
 import ./main { play_with_files }
+import ./melts
 
 with scenarios, test_tabs
 
@@ -54,5 +56,22 @@ test "the third release's data opens with the same standings, logbooks and corre
       == ["olga recorded the melt", "ann weighed Torso", "Technician inspected Ear"]
     expect tab.texts(css(".correction dd"))
       == ["none “Ear”", "none 1.00 kg", "none 1.00 kg", "none passed", "46.2 50.0"]
+  })
+}
+
+test "a lone crew's correction stays its own once another crew is added" {
+  play_on_old_data(() => {
+    tess = signed_in("admin")
+    birch = tess.send(Server.crews.list()).crews[1].id
+
+    // Every scene's calls get the same keys, so this one's would be taken for an old call's repeat.
+    tess.with_header("idempotency-key", "after-the-upgrade").send(Server.melts.add_crew(2, birch))
+    tab = tess.open_tab("/melts/2")
+    expect tab.texts(css(".correction h3")) == ["For Ash"]
+    expect tab.texts(css(".correction dt"))[4..] == ["Ash, score"]
+    expect tab.texts(css(".correction dd"))[4..] == ["46.2 50.0"]
+    expect tab.texts(css(".stats del")) == ["46.2"]
+    tab.visit("/crews/{birch}")
+    expect tab.texts(css("tbody .status")) == ["Awaiting weights", "Awaiting inspection, corrected"]
   })
 }

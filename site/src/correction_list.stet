@@ -38,9 +38,20 @@ pub fn replaced_points(sheet: Sheet, part: Int) -> List<Text> {
   replaced(sheet, it => points_for(sheet, it, part))
 }
 
+pub fn replaced_shares(sheet: Sheet, part: Int) -> List<Text> {
+  replaced(sheet, it => share_for(it, part))
+}
+
+// The share of the loss that a part had with these figures. It's none if the part wasn't there yet,
+// or its crew was still alone.
+fn share_for(entered: Figures, part: Int) -> Text? {
+  if entered.is_shared() and entered.has_part(part) { kg(share_of(entered, part)) } else { none }
+}
+
 // The score that a part had with these figures. It's none if the part wasn't scored yet, as when
 // the technician adds its first casting before the sign-off.
 fn points_for(sheet: Sheet, entered: Figures, part: Int) -> Text? {
+  if not entered.has_part(part) { return none }
   first_verdict = sheet.log.first_where(entry => entry.deed is :inspected(_) | :signed_off)
   was_settled_empty = not entered.is_shared() and first_verdict?.deed == :signed_off
   if not is_scored(entered, part, was_settled_empty, sheet.is_void) { return none }
@@ -73,17 +84,13 @@ view CorrectionCard(sheet: Sheet, correction: ShownCorrection) {
 view Effect(sheet: Sheet, correction: ShownCorrection, part: ShownPart) {
   live old_points = points_for(sheet, correction.before, part.index) else "none"
   live new_points = points_for(sheet, correction.after, part.index) else "none"
-  live old_share = share_of(correction.before, part.index)
-  live new_share = share_of(correction.after, part.index)
-  live share_moved = sheet.figures.is_shared() and @old_share != @new_share
+  live old_share = share_for(correction.before, part.index) else "none"
+  live new_share = share_for(correction.after, part.index) else "none"
+  live share_moved = @old_share != @new_share
   live label = if sheet.figures.is_shared() { "{part.crew_name}, score" } else { "Score" }
 
   if @share_moved {
-    <Change
-      label="{part.crew_name}, share of the loss"
-      before={kg(@old_share)}
-      after={kg(@new_share)}
-    />
+    <Change label="{part.crew_name}, share of the loss" before={@old_share} after={@new_share}/>
   }
   if @old_points != @new_points {
     <Change label={@label} before={@old_points} after={@new_points}/>

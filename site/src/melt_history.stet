@@ -22,11 +22,11 @@ fn describe(sheet: Sheet, deed: Deed) -> Text {
 }
 
 fn for_whom(sheet: Sheet, entry: ShownEntry) -> Text {
-  if sheet.figures.is_shared() and entry.part is some(part) {
-    " for {sheet.parts[part].crew_name}"
-  } else {
-    ""
-  }
+  is_for_whole_melt = entry.deed is :recorded | :changed_furnace | :added_crew(_) | :discarded(_)
+  if is_for_whole_melt or not sheet.figures.is_shared() { return "" }
+
+  // An entry from before melts had parts names none, and was for the only crew that there was.
+  " for {sheet.parts[entry.part else 0].crew_name}"
 }
 
 // Has a line for each weight that was entered, changed or removed.

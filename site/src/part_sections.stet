@@ -1,14 +1,13 @@
 // What a shared melt is waiting for, and each crew's part of it.
 import ../../share/score { score_of }
-import ../../share/sharing { share_of }
 import ../../share/stage { Stage, is_scored, stage_of }
 import ../../share/tally { tally_of_part }
 import ../../src/ledger { Sheet, ShownPart }
 import ./casting_cards { CastingCards }
-import ./correction_list { replaced_points }
+import ./correction_list { replaced_points, replaced_shares }
 import ./finish_buttons { FinishButtons }
 import ./melt_table { Status }
-import ./old_figures { Struck, replaced }
+import ./old_figures { Struck }
 import ./score_card { StatusBadge }
 import ./sign_off { SignOffButton, SignOffDialog }
 import ./wording { kg, points_or_dash }
@@ -104,7 +103,7 @@ view PartFigures(sheet: Sheet, part: ShownPart) {
       <dd class="share">
         if sheet.figures.all_have_finished() { {kg(@metal.loss)} } else { "None yet" }
       </dd>
-      <CorrectedFrom values={replaced(sheet, it => kg(share_of(it, part.index)))}/>
+      <CorrectedFrom values={replaced_shares(sheet, part.index)}/>
     </div>
     <div><dt>"Poured"</dt><dd>{kg(@metal.poured())}</dd></div>
   </dl>
