@@ -25,6 +25,7 @@
 .next-step a { height: auto; white-space: normal }
 .poured-by, .next-step, .crew-part, .figures dt { overflow-wrap: anywhere }
 .shares dd { white-space: nowrap }
+#added-crew { width: 100% }
 .short-form { max-width: 28rem }
 
 /* Each fate of the metal has one color, wherever it's drawn. */

@@ -92,6 +92,7 @@ pub data Permissions {
   furnace: Permission,
   replace_furnace_weights: Permission,
   discard: Permission,
+  add_crew: Permission?,  // none for anyone but a furnace lead or the technician
 }
 
 // What they may do to one part of it.
@@ -210,10 +211,12 @@ spec fn could_hide_a_bad_pour(entry: melt.Entry) -> Bool {
 
 fn permissions(db: State, actor: Actor, saved: Melt) -> Permissions {
   replacing = access.replacing_furnace_weights(saved)
+  adding = access.permission(db, actor, saved, none, access.adding_a_crew(saved))
   Permissions {
     furnace: access.permission(db, actor, saved, none, :furnace),
     replace_furnace_weights: access.permission(db, actor, saved, none, replacing),
     discard: access.permission(db, actor, saved, none, access.discarding(saved)),
+    add_crew: if actor.may_record_melts() { adding } else { none },
   }
 }
 

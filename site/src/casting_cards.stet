@@ -5,20 +5,11 @@ import ../../share/tally { Fate, fate_of }
 import ../../src/ledger { Sheet }
 import ./casting_buttons { FindingButtons, WeighingButtons }
 import ./old_figures { Figure, Struck, replaced }
-import ./weighing_forms { NewCastingForm }
 import ./wording { hours, kg }
 
-pub view WeighButton(sheet: Sheet) {
-  live own_parts = sheet.parts.filter(part => part.may.weigh is :enter)
-  var is_weighing = false
-
-  if not @own_parts.is_empty() {
-    <button class="primary" on.click={@is_weighing = true}>
-      <Icon name={icons.weight}/>"Weigh a casting"
-    </button>
-  }
-  if @is_weighing {
-    <NewCastingForm sheet={sheet} parts={@own_parts} on.close={@is_weighing = false}/>
+pub view WeighButton(sheet: Sheet, ...button) {
+  if sheet.parts.any(part => part.may.weigh is :enter) {
+    <button class="primary" ...><Icon name={icons.weight}/>"Weigh a casting"</button>
   }
 }
 

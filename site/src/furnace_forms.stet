@@ -60,7 +60,7 @@ view CrewPicker(active: List<ListedCrew>) {
       on.change={@chosen = value}
     />
     <small class="muted">
-      "Pick each crew that shares the crucible, up to eight. They can't be changed later."
+      "Pick each crew that shares the crucible, up to eight. One can be added later, but none can be taken off."
     </small>
   </div>
 }

@@ -3,6 +3,7 @@ import locale
 import ../../share/stage { is_scored }
 import ../../share/tally { tally_of }
 import ../../src/ledger
+import ./add_crew { AddCrewButton }
 import ./casting_cards { CastingCards, WeighButton }
 import ./correction_list { CorrectionList, replaced_points }
 import ./cutaway { Cutaway }
@@ -12,6 +13,7 @@ import ./melt_history { Logbook, VoidNotice }
 import ./part_sections { PartSection, WaitingNotice }
 import ./score_card { ScoreCard }
 import ./sign_off_notice { SignOffNotice }
+import ./weighing_forms { NewCastingForm }
 
 view MeltScreen(number: Int) at "/melts/{number}" in Shell {
   live sheet = await Server.ledger.sheet(number)
@@ -19,6 +21,9 @@ view MeltScreen(number: Int) at "/melts/{number}" in Shell {
   live is_shared = @sheet.figures.is_shared()
   live has_score =
     @sheet.parts.any(part => is_scored(@sheet.figures, part.index, part.is_settled, @sheet.is_void))
+
+  // The form is drawn here, since its button moves when a one-crew melt gains a crew.
+  var is_weighing = false
 
   <title>"Melt {number}"</title>
   <header>
@@ -33,8 +38,10 @@ view MeltScreen(number: Int) at "/melts/{number}" in Shell {
         " on {locale.date(@sheet.figures.furnace.poured_on, :full)}"
       </p>
     </hgroup>
-    if @is_shared { <WeighButton sheet={@sheet}/> }
+    <AddCrewButton sheet={@sheet}/>
+    if @is_shared { <WeighButton sheet={@sheet} on.click={@is_weighing = true}/> }
   </header>
+  if @is_weighing { <NewCastingForm sheet={@sheet} on.close={@is_weighing = false}/> }
   if @sheet.is_void {
     <VoidNotice log={@sheet.log}/>
   } else if @is_shared {
@@ -68,7 +75,9 @@ view MeltScreen(number: Int) at "/melts/{number}" in Shell {
     for part in @sheet.parts { <PartSection sheet={@sheet} part={part}/> }
   } else {
     <section id="castings">
-      <header><h2>"Castings"</h2><WeighButton sheet={@sheet}/></header>
+      <header>
+        <h2>"Castings"</h2><WeighButton sheet={@sheet} on.click={@is_weighing = true}/>
+      </header>
       if @sheet.figures.castings.size == 0 {
         <p class="empty">"Nothing has been weighed from this melt."</p>
       }

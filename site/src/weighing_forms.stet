@@ -3,12 +3,13 @@ import editing { Draft }
 import ../../share/figures { Weighing }
 import ../../share/tally { tally_of }
 import ../../src/castings
-import ../../src/ledger { Permission, Sheet, ShownPart }
+import ../../src/ledger { Permission, Sheet }
 import ./form_parts { FormButtons, FormDialog, PartField, ReasonField, WeightField }
 import ./layout { Field }
 import ./wording { kg }
 
-pub view NewCastingForm(sheet: Sheet, parts: List<ShownPart>, on.close) {
+pub view NewCastingForm(sheet: Sheet, on.close) {
+  live own_parts = sheet.parts.filter(part => part.may.weigh is :enter)
   var draft = Draft<Weighing>.blank()
 
   fn weigh(weighing: Weighing, part: Int) {
@@ -27,7 +28,7 @@ pub view NewCastingForm(sheet: Sheet, parts: List<ShownPart>, on.close) {
       <p class="muted">
         "{kg(tally_of(sheet.figures).loss)} of this melt is unaccounted for. Weigh every casting, even one that failed."
       </p>
-      <PartField parts={parts} is_shared={sheet.figures.is_shared()}/>
+      <PartField parts={@own_parts} is_shared={sheet.figures.is_shared()}/>
       <WeighingFields weighing={edit @draft}/>
       <FormButtons on.cancel={on.close()}/>
     </form>
