@@ -1,11 +1,14 @@
 // Scenes in which a crew that was left off a melt is added to it.
 import calls { Seen }
+import sim
+import tasks
 import test_tabs { css }
 import server/scenarios { kill, start }
 import ../share/figures { Weighing }
 import ./class { add_crew, add_to_melt, open_class }
 import ./corrections { MissedCasting }
 import ./foundry { chores_of, furnace, shows, sound, table_rows, weigh }
+import ./inspections
 import ./main { play }
 import ./melts
 import ./people { id_of }
@@ -195,5 +198,29 @@ test "an earlier correction keeps its old shares and scores, and has nothing for
     expect tab.texts(css("tbody .status")) == ["Awaiting weights"]
     tab.visit("/crews/{lab.ash}")
     expect tab.texts(css("tbody .status")) == ["Awaiting inspection, corrected"]
+  })
+}
+
+// A scene is long, so `simulate` alone tries few orders. Each seed gets another.
+test "if a sign-off and two additions of one crew arrive together, just one is saved" (
+  _seed: sim.Seed,
+) {
+  play(() => {
+    lab = open_class()
+    shop = lab.shop
+    shop.inspect(shop.ivy, 1, weigh(shop.ann, lab.melt([lab.ash], 30, 4), "Mask", 12, 3), sound)
+    signing = Server.inspections.sign_off(1, 0, Seen.of(shop.review(1)))
+    adding = Server.melts.add_crew(1, lab.birch)
+    simulate(only: [], () => {
+      replies = tasks.map_index(3, i => match i {
+        0 => shop.ivy.post_call(signing)
+        1 => lab.olga.post_call(adding)
+        else => shop.tess.post_call(adding)
+      })
+
+      expect replies.count(reply => reply.status() == 200) == 1
+      expect lab.scores()
+        == [if replies[0].status() == 200 { "Ash 46.2 settled" } else { "Ash 80.0" }]
+    })
   })
 }

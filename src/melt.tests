@@ -3,7 +3,7 @@ import calls { Edit, Seen }
 import server/scenarios
 import ../share/figures { Casting, Finding, Weighing }
 import ./castings
-import ./class { add_crew, open_class }
+import ./class { add_crew, add_to_melt, open_class }
 import ./foundry { failed, open_foundry, weigh }
 import ./inspections
 import ./ledger
@@ -81,5 +81,18 @@ test "the largest shared melt can be settled part by part, and corrected" {
     lighter = Edit.of(medal, Weighing { ..medal, weight: 0 })
     _ = shop.tess.send(Server.castings.reweigh(1, ids[0], lighter, "Misread"))
     expect lab.shares(1) == [24.71, 25.47, 25.47, 25.47, 25.47, 25.47, 25.47, 25.47]
+  })
+}
+
+test "a melt that's full of castings can still gain its eighth crew" {
+  set_time_limit(120s)
+  play(() => {
+    lab = open_class()
+    cy_id = id_of(lab.shop.tess, "cy")
+    _ = lab.melt(List.filled_by(7, i => add_crew(lab.shop.tess, "Crew {i}", [cy_id])), 1_000, 0)
+    for i in 0..200 { _ = weigh(lab.cy, 1, "🏅".repeat(60), 3, 1, part: i % 7) }
+    add_to_melt(lab.olga, 1, lab.birch)
+    expect lab.shop.figures(1).finished.size == 8
+    expect weigh(lab.bo, 1, "Bell", 9, 3, part: 7) fails e and e.message.contains("200 castings")
   })
 }

@@ -108,6 +108,9 @@ fn some_work(edit rng: random.Rng, plain: PlainMelt, new_piece: Str) -> Work {
     choices.extend([:finish(next), :finish(next), :finish(next)])
   }
 
+  // This is rarer, so that most one-crew melts stay so.
+  if rng.below(2) == 0 { choices.push(:add_crew(rng.below(3))) }
+
   if not pieces.is_empty() {
     choices.extend([
       :reweigh(piece, weight),
@@ -160,12 +163,12 @@ fn Term.have_everyone_try(edit self, number: Int, work: Work, preferred: Person)
     if before.after(who, @members, work) is some(after) {
       if chosen is none or who == preferred { chosen = (who, after) }
     } else {
-      expect not is_accepted(client(@shop, who), number, seen, work)
+      expect not is_accepted(client(@shop, who), @crew_ids, number, seen, work)
     }
   }
 
   if chosen is some((who, after)) {
-    expect is_accepted(client(@shop, who), number, seen, work)
+    expect is_accepted(client(@shop, who), @crew_ids, number, seen, work)
     @melts[number - 1] = after
   }
 
@@ -176,7 +179,7 @@ fn Term.have_everyone_try(edit self, number: Int, work: Work, preferred: Person)
 fn Term.race(edit self, edit rng: random.Rng, new_piece: Str) {
   number = @melts.size
   (before, seen) = (copy @melts[number - 1], @shop.tess.send(Server.ledger.sheet(number)))
-  (shop, members) = (copy @shop, copy @members)
+  (shop, crew_ids, members) = (copy @shop, copy @crew_ids, copy @members)
   var requests = List.filled_by(
     40,
     i => (Person.all[rng.below(4)], some_work(edit rng, before, "{new_piece}.{i}")),
@@ -184,7 +187,10 @@ fn Term.race(edit self, edit rng: random.Rng, new_piece: Str) {
   requests.retain(((who, work)) => before.after(who, members, work) is not none)
   requests.truncate(3)
 
-  replies = tasks.map(requests, ((who, work)) => is_accepted(client(shop, who), number, seen, work))
+  replies = tasks.map(
+    requests,
+    ((who, work)) => is_accepted(client(shop, who), crew_ids, number, seen, work),
+  )
 
   for order in orders {
     var plain = copy before, expected = copy replies
@@ -195,7 +201,7 @@ fn Term.race(edit self, edit rng: random.Rng, new_piece: Str) {
       if expected[turn] { plain = next else never }
     }
 
-    if replies == expected and @shown_record(number) == record_of(plain) {
+    if replies == expected and @shown_record(number) == @record_of(plain) {
       @melts[number - 1] = plain
       return
     }
@@ -216,7 +222,13 @@ fn client(shop: Foundry, who: Person) -> TestClient {
 }
 
 // Sends the work from a screen that shows `sheet`.
-fn is_accepted(sender: TestClient, number: Int, sheet: Sheet, work: Work) -> Bool {
+fn is_accepted(
+  sender: TestClient,
+  crew_ids: [Text],
+  number: Int,
+  sheet: Sheet,
+  work: Work,
+) -> Bool {
   seen = sheet.figures
   reply = match work {
     :set_melted(melted) => {
@@ -257,6 +269,7 @@ fn is_accepted(sender: TestClient, number: Int, sheet: Sheet, work: Work) -> Boo
       missed = MissedCasting { weighing: casting.weighing, finding: casting.finding else never }
       sender.post_call(Server.corrections.add_missed(number, casting.part, missed, "Found"))
     }
+    :add_crew(crew) => sender.post_call(Server.melts.add_crew(number, crew_ids[crew]))
     :discard => sender.post_call(Server.melts.discard(number, Seen.of(seen), "Twice"))
   }
 
@@ -282,6 +295,7 @@ fn by_piece(entered: Figures) -> Figures {
 
 // What's compared of a melt.
 data Record {
+  crew_ids: List<Text>,
   figures: Figures,
   settled_parts: List<Int>,
   is_void: Bool,
@@ -292,12 +306,13 @@ data Record {
 }
 
 fn Term.check_sheet(self, number: Int) {
-  expect @shown_record(number) == record_of(@melts[number - 1])
+  expect @shown_record(number) == @record_of(@melts[number - 1])
 }
 
 fn Term.shown_record(self, number: Int) -> Record {
   sheet = @shop.ann.send(Server.ledger.sheet(number))
   Record {
+    crew_ids: sheet.parts.map(part => part.crew_id),
     figures: by_piece(sheet.figures),
     settled_parts: sheet.parts.filter(part => part.is_settled).map(part => part.index),
     is_void: sheet.is_void,
@@ -316,8 +331,9 @@ fn weights_in(entry: ShownEntry) -> List<(Kg?, Kg?)> {
   }
 }
 
-fn record_of(plain: PlainMelt) -> Record {
+fn Term.record_of(self, plain: PlainMelt) -> Record {
   Record {
+    crew_ids: plain.crews.map(crew => copy @crew_ids[crew]),
     figures: plain.figures,
     settled_parts: plain.settled_parts.sorted(),
     is_void: plain.is_discarded,

@@ -5,7 +5,8 @@ import ../share/figures { Casting, Figures, Finding, Kg, MeltWeight, Weight }
 // They have the roles that foundry.tests gives them.
 pub type Person = tess | lee | ivy | ann
 
-// A text is a casting's name, which is also its key here. A number is a part.
+// A text is a casting's name, which is also its key here. A number is a part, except that
+// `add_crew` has one of the foundry's crews.
 pub type Work =
   | set_melted(MeltWeight)
   | set_ingots(Weight?)
@@ -18,6 +19,7 @@ pub type Work =
   | reopen(Int)
   | sign_off(Int)
   | add_missed(Casting)
+  | add_crew(Int)
   | discard
 
 pub data PlainMelt {
@@ -39,7 +41,7 @@ pub data PlainMelt {
 pub fn PlainMelt.after(self, who: Person, members: [List<Person>], work: Work) -> PlainMelt? {
   if @is_discarded or not @allows(who, members, work) { return none }
   var next = copy self
-  next.do(work)
+  next.do(members, work)
   if next.loss() < 0 or next.settled_parts.any(part => next.lacks_a_figure(part)) { return none }
   if next == self { return next }
 
@@ -97,7 +99,7 @@ pub fn PlainMelt.has_moved_on(self, earlier: PlainMelt, work: Work) -> Bool {
   seen = earlier.figures
   (was, now) = (seen.castings, @figures.castings)
   match work {
-    :weigh(_) | :add_missed(_) | :reopen(_) => false
+    :weigh(_) | :add_missed(_) | :reopen(_) | :add_crew(_) => false
     :finish(part) => @metal(part) != earlier.metal(part)
     :set_melted(_) | :set_ingots(_) => @figures.furnace != seen.furnace
     :reweigh(piece, _) => now.get(piece)?.weighing != was.get(piece)?.weighing
@@ -142,13 +144,16 @@ fn PlainMelt.allows(self, who: Person, members: [List<Person>], work: Work) -> B
     :reopen(_) => is_member and is_open and not is_weighing
     :sign_off(_) => may_inspect and part_is_open
     :add_missed(_) => who is :tess and is_outsider
+    :add_crew(crew) => is_open
+      and not @crews.has(crew)
+      and (who is :tess or (who is :lee and (is_outsider_to_all or not has_had_a_casting)))
     :discard => is_open
       and @figures.castings.size == 0
       and (who is :tess or (who is :lee and is_outsider_to_all and not @has_lost_a_casting))
   }
 }
 
-fn PlainMelt.do(edit self, work: Work) {
+fn PlainMelt.do(edit self, members: [List<Person>], work: Work) {
   match work {
     :set_melted(melted) => @figures.furnace.melted = melted
     :set_ingots(ingots) => @figures.furnace.ingots = ingots
@@ -162,6 +167,11 @@ fn PlainMelt.do(edit self, work: Work) {
     :finish(part) => @figures.finished[part] = true
     :reopen(part) => @figures.finished[part] = false
     :sign_off(part) => @settled_parts.push(part)
+    :add_crew(crew) => {
+      @crews.push(crew)
+      @hands.push(members[crew])
+      @figures.finished.push(false)
+    }
     :discard => @is_discarded = true
   }
 }
