@@ -36,10 +36,15 @@ export mutation add_crew(edit db: State, edit tx: Tx, number: Int, crew_id: Text
   job = access.adding_a_crew(access.melt_to_read(db, number))
   permit = access.permit(db, tx, number, none, job)
   var edited = copy permit.melt
-  if edited.part_of(crew_id) is not none { fail calls.invalid("That crew is already in this melt.") }
+  if edited.part_of(crew_id) is not none {
+    fail calls.invalid("That crew is already in this melt.")
+  }
 
   count = edited.parts.size
-  if count >= max_crews { fail calls.invalid("A melt can't have more than {max_crews} crews.") }
+  if count >= max_crews {
+    fail calls.invalid("A melt can't have more than {max_crews} crews.")
+  }
+
   edited.parts.push(new_part(db, crew_id))
   edited.figures.finished.push(false)
   save(edit db, tx, permit, edited, :added_crew(count))

@@ -36,11 +36,14 @@ view AddCrewForm(sheet: Sheet, on.close) {
 
   <form
     on.submit={
+      // allow(unchecked-edit): this only adds a crew, and its field starts blank.
       await Server.melts.add_crew(sheet.number, form)
       on.close()
     }
   >
-    <div class="alert warning">"A crew can't be taken off again, so check that it's the right one."</div>
+    <div class="alert warning">
+      "A crew can't be taken off again, so check that it's the right one."
+    </div>
     <div>
       <label for="added-crew">"Crew that was left off"</label>
       <combobox.SearchableSelect

@@ -39,9 +39,13 @@ view MeltScreen(number: Int) at "/melts/{number}" in Shell {
       </p>
     </hgroup>
     <AddCrewButton sheet={@sheet}/>
-    if @is_shared { <WeighButton sheet={@sheet} on.click={@is_weighing = true}/> }
+    if @is_shared {
+      <WeighButton sheet={@sheet} on.click={@is_weighing = true}/>
+    }
   </header>
-  if @is_weighing { <NewCastingForm sheet={@sheet} on.close={@is_weighing = false}/> }
+  if @is_weighing {
+    <NewCastingForm sheet={@sheet} on.close={@is_weighing = false}/>
+  }
   if @sheet.is_void {
     <VoidNotice log={@sheet.log}/>
   } else if @is_shared {
