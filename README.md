@@ -17,13 +17,24 @@ So an hour of repair on a 20 kg pour costs three points. A casting counts as sou
 
 Up to eight crews can pour from one melt. Each has a part: its castings and sprues, which are its metal, and its share of the loss. Nobody bears the loss until every crew has finished weighing. It's then shared in proportion to their metal, unless some crews have none, in which case those bear it all, equally. Each part is inspected and signed off by itself, and the first sign-off locks everyone's weights.
 
-That has a limit: metal that one crew leaves unweighed can become the others' loss, until the technician corrects it.
+That has limits:
+- Metal that one crew leaves unweighed can become the others' loss, until the technician corrects it.
+- A scrap of metal counts as metal. So a crew whose mold bursts can weigh 10 g of sprue, and nearly all of the loss falls on the others. The sign-off shows each crew's metal and share.
+- Until the first sign-off, a crew can reopen after an outsider has finished for it, and a lead can move the pour's date later. Either holds up the other crews, and both are logged.
+
+## A crew that was left off
+
+A furnace lead or the technician can choose “Add a crew” on the melt's page. Once the melt has had a casting, the lead has to be an outsider to the crews already in it. The new crew comes last and has yet to finish, so nobody bears the loss until it has. The seven days in which to finish still run from the pour.
+
+That has limits too:
+- A crew can't be taken off again. One that was added by mistake has no metal, so it bears the loss once everyone has finished.
+- No crew can be added after the melt's first sign-off, even by the technician, since that would move a settled score.
 
 ## What a crew can't hide
 
 The logbook shows each weight that's entered, changed or removed, and a discarded melt stays in the book as void. Once a melt has had a casting, a lead from any of its crews can't change its melted weight or ingots already entered. Before a sign-off, the inspector is shown each such change, each removed casting with its earlier weights, and who entered the melted weight and the ingots.
 
-An outsider to one of a melt's crews isn't on it, wasn't on it when the melt was recorded, and hasn't weighed the melt for it. That has a limit: someone who left the crew before the melt was recorded is an outsider, even if they helped pour it, and so is someone who joined later and left without weighing. Only the technician moves people, so that's left to her.
+An outsider to one of a melt's crews isn't on it, wasn't on it when it was recorded for the melt or added to it, and hasn't weighed the melt for it. That has a limit: someone who left the crew before then is an outsider, even if they helped pour it, and so is someone who joined later and left without weighing. Only the technician moves people, so that's left to her.
 
 ## What's proved
 
@@ -40,7 +51,10 @@ Of every change that the server can make (src/state.stet and src/melt_rules.stet
 - A correction keeps the figures from just before it and just after it for good, with its true author and time. It drops no casting.
 - A melt's logbook is only added to, in the writer's own name and at the true time. Every change of figures gets an entry. The entries for findings and sign-offs are just those that happened. Each finish and reopening is logged, and a change to a part is logged under that part.
 - Each weight that's entered, changed or removed is in that change's entry, whose old and new figures are the saved ones. The first release's entries have no weights.
-- A melt is never removed and never changes its crews or their order, its number is never used again, and a retired crew gets no new ones.
+- A melt is never removed, and its number is never used again. No crew leaves a melt or loses its place in the order, and a retired crew is put in no more melts.
+- Only a furnace lead or the technician adds a crew to a melt, and never after a sign-off. Once the melt has had a casting, the lead is an outsider to the crews already in it.
+- Adding a crew changes no weight or finding, and finishes or reopens no crew. The new crew is last and unfinished, with nothing weighed, and whoever is on it then is never an outsider to its part.
+- The logbook has an entry for each added crew, with who added it and when, and none for a crew that wasn't added.
 - A melt has one to eight different crews. It never grows past 200 castings, and nobody but the technician adds more than 1,000 entries to its logbook.
 - Only a melt with no castings and no sign-off is ever discarded, and never by a furnace lead from any of its crews. Every removal of a casting is logged, and after one only the technician can discard the melt.
 - A discard is logged with its reason, and leaves the figures as they were. The melt is then void, and never changes again.
@@ -70,8 +84,9 @@ The proofs trust Stet's store, and its sign-in to say who is calling. They stop 
 - The order of tied crews, the rank on a crew's screen, the tables of melts, the counts of flaws, the reminders and the links to a repour. So it's only tested that a void melt is in the tables, and in no reminder.
 - That a failure or a repair names a flaw, that a melt isn't dated ahead, and that crews' names differ.
 - Everything that the page draws, including the cutaway's shapes and the struck-out figures, shares and scores with their labels, who is named at a sign-off, and how the logbook words an entry and its weights.
+- That a correction shows nothing for a crew that was added after it.
 - That a sign-off is refused if there's a change that the inspector wasn't shown.
-- That earlier releases' data opens with the same standings, logbooks and corrections. test/first_release/ and test/second_release/ have samples.
+- That earlier releases' data opens with the same standings, logbooks and corrections. test/first_release/, test/second_release/ and test/third_release/ have samples.
 - That a visitor sees nothing, and that only the technician gives out roles and sees email addresses. No table is private, since everyone who is signed in may read them all.
 - Screens that are out of date, people acting at once, lost replies and restarts.
 
@@ -81,7 +96,7 @@ To check it all, run `stet prove --thorough` and `stet test --thorough --scripts
 
 src/ is the server. Start with state.stet for the data, and access.stet for who may do what. site/src/ is the page, and share/ has the figures and the scoring, which both sides use.
 
-The page uses Stet's look, data tables, dialogs, menus, toasts, tooltips and MultiSelect. It leaves out extra/diff_view, which compares texts and not figures, and extra/zoomable, since the cutaway and its key fit a phone. Stet has no chart part here, so the drawings are plain SVG.
+The page uses Stet's look, data tables, dialogs, menus, toasts, tooltips, MultiSelect and SearchableSelect. It leaves out extra/diff_view, which compares texts and not figures, and extra/zoomable, since the cutaway and its key fit a phone. Stet has no chart part here, so the drawings are plain SVG.
 
 ## Putting it online
 Stet's pages are experimental, and `stet doc KNOWN.pages` lists their known bugs.
