@@ -82,6 +82,19 @@ pub fn Melt.is_settled(self) -> Bool { @parts.all(part => part.is_settled) }
 // One part's score rests on every weight in the melt, so its sign-off locks them all.
 pub fn Melt.is_locked(self) -> Bool { @parts.any(part => part.is_settled) }
 
+// The mutations and the store's rules both rely on this, so it claims what it means.
+pub fn Melt.settled_parts_are_complete(self) -> Bool {
+  claim result == (every i, part in @parts {
+    if part.is_settled { @figures.is_complete(i) }
+  })
+
+  for i, part in @parts {
+    if part.is_settled and not @figures.is_complete(i) { return false }
+  }
+
+  true
+}
+
 pub fn Melt.part_of(self, crew_id: Str) -> Int? {
   claim (result is none) == (every part in @parts { part.crew_id != crew_id })
   claim if result is some(i) { @parts.get(i)?.crew_id == crew_id }

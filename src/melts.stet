@@ -122,7 +122,7 @@ pub fn save(
     fail calls.invalid("No part can be signed off until every crew has finished weighing.")
   }
 
-  if any i, part in edited.parts { part.is_settled and not edited.figures.is_complete(i) } {
+  if not edited.settled_parts_are_complete() {
     fail calls.invalid("A settled melt needs its ingots weighed, and every casting inspected.")
   }
 

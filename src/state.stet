@@ -298,11 +298,8 @@ pub State is saved_state.Stored {
     )
     proved require kept_parts
 
-    are_complete = melts.all_changes(before.melts, (_, _, now) => {
-      saved = now else return true
-      every i, part in saved.parts { not part.is_settled or saved.figures.is_complete(i) }
-    })
-
+    are_complete =
+      melts.all_changes(before.melts, (_, _, now) => now?.settled_parts_are_complete() else true)
     kept_complete =
       checks.keeps_rule("a settled melt has all its figures and findings", are_complete)
     proved require kept_complete
