@@ -20,7 +20,8 @@ Up to eight crews can pour from one melt. Each has a part: its castings and spru
 That has limits:
 - Metal that one crew leaves unweighed can become the others' loss, until the technician corrects it.
 - A scrap of metal counts as metal. So a crew whose mold bursts can weigh 10 g of sprue, and nearly all of the loss falls on the others. The sign-off shows each crew's metal and share.
-- Until the first sign-off, a crew can reopen after an outsider has finished for it, and a lead can move the pour's date later. Either holds up the other crews, and both are logged.
+- Until the first sign-off, a crew can reopen after an outsider has finished for it. That holds up the other crews, and is logged.
+- Until then any lead can also move the pour's date. A later date holds up the other crews, and an earlier one lets an outsider finish for a crew at once. The logbook says who updated the furnace's figures, but not that the date moved.
 
 ## A crew that was left off
 
@@ -32,25 +33,26 @@ That has limits too:
 
 ## What a crew can't hide
 
-The logbook shows each weight that's entered, changed or removed, and a discarded melt stays in the book as void. Once a melt has had a casting, a lead from any of its crews can't change its melted weight or ingots already entered. Before a sign-off, the inspector is shown each such change, each removed casting with its earlier weights, and who entered the melted weight and the ingots.
+The logbook shows each weight that's entered, changed or removed, and a discarded melt stays in the book as void. Once a melt has had a casting, a lead from any of its crews can't change its melted weight or ingots already entered. Before a sign-off, the inspector is shown each such change, each removed casting with its earlier weights, and who entered the melted weight and the ingots. A casting that was only reweighed, even to 0 kg, isn't in that list, so its old weights are just in the logbook.
 
 An outsider to one of a melt's crews isn't on it, wasn't on it when it was recorded for the melt or added to it, and hasn't weighed the melt for it. That has a limit: someone who left the crew before then is an outsider, even if they helped pour it, and so is someone who joined later and left without weighing. Only the technician moves people, so that's left to her.
 
 ## What's proved
 
-Of every change that the server can make (src/state.stet and src/melt_rules.stet). Each of these is also checked on every save:
-- Castings, sprues and ingots never outweigh their melt. That holds because each save tests it, and is refused if they would.
+These hold for every change that the server can make, and are also checked on every save (src/state.stet and src/melt_rules.stet). They go by the melt as it stands at the time. So a lead can change a melt as an outsider, and add their own crew to it afterward.
+- Castings, sprues and ingots never outweigh their melt, because each save checks that and is refused if they would.
 - Only the technician changes a crew or someone else's name, and only a furnace lead or the technician enters the furnace's figures.
-- Once a melt has had a casting, even one since removed, only an outsider to all of its crews or the technician changes its melted weight, or changes or clears ingots already entered.
-- Only a crew's members add, change or remove its castings' weights, and not while it has finished, apart from the technician's corrections. A casting never moves to another crew.
-- Only a member finishes or reopens a crew's weighing, except that an outside inspector or technician can finish it once the pour is over seven days old.
+- Once a melt has had a casting, even one since removed, only the technician or a lead from outside all of its crews changes its melted weight, or ingots already entered.
+- Apart from the technician's corrections, only a crew's members add, change or remove its castings, and only while it's still weighing. A casting never moves to another crew.
+- Only a member finishes or reopens a crew's weighing, except that an outside inspector or technician can finish it over seven days after the pour's date. A lead can move that date, so a crew isn't sure of seven days.
 - Findings and sign-offs come only from an inspector or a technician who is an outsider to that part's crew.
-- A settled part stays settled. Its castings are inspected, the ingots are weighed and, in a shared melt, every crew has finished, which each save also tests.
+- A settled part stays settled. Each save checks that its castings are inspected, the ingots are weighed and, in a shared melt, every crew has finished.
 - An inspected casting is never removed. Its weights change only by a technician's correction.
 - Once a part is settled, nothing but a technician's correction changes its findings, the furnace's figures, any crew's weights or who has finished. That its score then stays the same is checked on every save, and not proved.
 - A correction keeps the figures from just before it and just after it for good, with its true author and time. It drops no casting.
-- A melt's logbook is only added to, in the writer's own name and at the true time. Every change of figures gets an entry. The entries for findings and sign-offs are just those that happened. Each finish and reopening is logged, and a change to a part is logged under that part.
-- Each weight that's entered, changed or removed is in that change's entry, whose old and new figures are the saved ones. The first release's entries have no weights.
+- A melt's logbook is only added to, in the writer's own name and at the true time. Every change of figures gets an entry, which says whose part it was, if any.
+- Every finding, sign-off, finish and reopening is logged. No entry for a finding or a sign-off is made up.
+- The logbook has the true old and new figure of each weight that's entered, changed or removed, except in the first release's entries. It doesn't keep an old date, note or finding.
 - A melt is never removed, and its number is never used again. No crew leaves a melt or loses its place in the order, and a retired crew is put in no more melts.
 - Only a furnace lead or the technician adds a crew to a melt, and never after a sign-off. Once the melt has had a casting, the lead is an outsider to the crews already in it.
 - Adding a crew changes no weight or finding, and finishes or reopens no crew. The new crew is last and unfinished, with nothing weighed, and whoever is on it then is never an outsider to its part.
@@ -59,29 +61,30 @@ Of every change that the server can make (src/state.stet and src/melt_rules.stet
 - Only a melt with no castings and no sign-off is ever discarded, and never by a furnace lead from any of its crews. Every removal of a casting is logged, and after one only the technician can discard the melt.
 - A discard is logged with its reason, and leaves the figures as they were. The melt is then void, and never changes again.
 
-Of the scores (share/sharing.stet, share/tally.stet, share/score.stet and src/ranking.stet):
-- Each layer of a melt's cutaway has the right weight, and none is negative. Only a casting that an inspector has passed is tallied as passed, and the remainder is loss. The weights of castings and sprues make no difference to how much of that melt was poured.
+These hold for the scores (share/sharing.stet, share/tally.stet, share/score.stet and src/ranking.stet):
+- Each layer of a melt's cutaway has the right weight, and none is negative. Only a casting that an inspector has passed counts as passed. Metal that nobody has weighed is loss, so leaving a casting out doesn't shrink the melt's poured bronze. In a shared melt it can move bronze from one crew to the others.
 - Nobody bears a shared melt's loss while a crew is unfinished. Then each share is its exact figure rounded down or up to 10 g, and those that go up have the largest remainders, or were picked first in a tie. A crew with metal bears nothing if another has none.
 - A part's poured bronze is its metal plus its share, and it has no shared ingots. Once all have finished, the parts and ingots add up to exactly the melt, and no share is negative.
 - A score follows the formula above, with its rounding and its 0.6 kg an hour. It's never above its pour-day figure, or above 100.
 - Rounding can tie two pours, but never puts the worse one ahead, whatever their sizes.
 - Of two equal pours, the one with less sculpture and more repair never scores higher. It scores lower if either difference is worth a tenth of a point.
-- A crew's total has every layer and every repair of each of its parts that has a casting, is settled, or is in a melt whose crews have all finished. So pouring a piece again erases no failure. The total is provisional just when one of its own parts is neither settled nor void.
+- A part counts once it has a casting, is settled, or every crew in its melt has finished. A crew's total has all the metal and repairs of every part that counts, so pouring a piece again erases no failure.
+- A crew's total is provisional just when one of its own parts is neither settled nor void.
 - A void melt makes no difference to its crew's total or count of melts, and so none to the board.
 
-Of what the page is given (src/standings.stet, src/ledger.stet, share/differences.stet and site/src/old_figures.stet):
-- The board has just the crews that haven't retired and whose totals have some poured bronze, once each. Each is scored on its own part of all of its saved melts and nothing else, and its own screen gets the same total.
+These hold for what the page is given (src/standings.stet, src/ledger.stet, share/differences.stet and site/src/old_figures.stet):
+- The board lists each active crew that has some poured bronze, once, and no other. A crew is scored on its own parts of all of its melts and nothing else, and its own screen gets the same total.
 - The best score comes first. A rank is one more than the number of places with a higher score, and likewise for pour day.
 - Anyone who is signed in and asks for a melt gets its figures, its crews in order, which parts are settled, whether it's void, its whole logbook with its weights, and all of its corrections, with their authors and times.
-- The entries that are marked for the inspector are just the removals, the changes to the melted weight or to ingots already entered, and the first release's changes at the furnace. Listing them at the sign-off is only tested.
-- The list of what a correction changed has the old and new value of each weight, verdict and repair time that it replaced. The helper that finds a figure's struck-out values misses none.
+- Every removal, and every change to the melted weight or to ingots already entered, is marked for the inspector. So is any furnace change from the first release, and nothing else is. Listing them at the sign-off is only tested.
+- The list of what a correction changed has the old and new value of each weight, verdict and repair time that it replaced. No value that a correction replaced is missed when a figure's old values are looked up. Showing them beside the right figure is only tested.
 
-The proofs trust Stet's store, and its sign-in to say who is calling. They stop at the values that the page is given, and say nothing of a call that panics. Rows that another release saved are only checked at a start, for their weights, their numbers, their crews and that settled parts are complete.
+The proofs trust Stet's store, and its sign-in to say who is calling. They stop at the values that the page is given, and say nothing of a call that panics. Melts that an earlier release saved aren't proved to have followed these rules. At a start, the server checks just their weights, numbers and crews, and that settled parts are complete.
 
 ## What's only tested
 
 - That each person can do what they should, that what's saved is what they sent, and what they're told when they can't. src/model.tests compares the server with a plain model over generated terms.
-- The order of tied crews, the rank on a crew's screen, the tables of melts, the counts of flaws, the reminders and the links to a repour. So it's only tested that a void melt is in the tables, and in no reminder.
+- The crews' names on a melt's page, the order of tied crews, the rank on a crew's screen, the tables of melts, the counts of flaws, the reminders and the links to a repour. So it's only tested that a void melt is in the tables, and in no reminder.
 - That a failure or a repair names a flaw, that a melt isn't dated ahead, and that crews' names differ.
 - Everything that the page draws, including the cutaway's shapes and the struck-out figures, shares and scores with their labels, who is named at a sign-off, and how the logbook words an entry and its weights.
 - That a correction shows nothing for a crew that was added after it.
