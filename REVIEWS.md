@@ -37,3 +37,41 @@ These follow the rules as written, but each can hurt a crew. I saw each one.
 9. **A crew's own lead can enter the ingots as all that's left.** That took Ash from 40.0 to 80.0. The sign-off names who entered them.
 
 The limits that the last ticket settled work as README.md says: a scrap of metal counts, and a crew can reopen after an outsider has finished for it.
+
+## 2027-01-08, second review, of commit 4a7af4d
+
+I looked where the review above didn't, and found three small bugs, all in how the page reads on a phone. I found none in the scores, the permissions or the saved data. The code hasn't changed since that review, so its bugs are still open. The people are the same.
+
+### What I tried
+- Upgrades: I built each of the three earlier releases, made about 180 random changes to 24 melts in it, and opened its data with today's server. The board, the book, the crews and every melt read the same, apart from new wording and the cutaway's numbering. A form left open through the upgrade either saved or asked for a reload. The first two releases refuse data that today's has added to.
+- Storage: a data file that's cut short, damaged or missing is refused, and so is a missing folder with DATA_THERE. A second server on the same folder waits.
+- Size: with 3,000 melts and 60 crews, the board, the book and the reminders each came in under 0.1 s. I also tried a second page of standings, and 200 corrections to one melt.
+- Accounts: two technicians demoting each other at once, 200 times, which always left one. Also inviting or withdrawing someone who has an account, ADMIN_EMAIL set to a student's, and a session that ends under an open form.
+- In the page: German and French decimals, a time zone far from UTC, Back with a form or a confirmation open, a sign-off under an open finding, a board left open as a melt falls overdue, and random clicks and keys as three people. In Chromium, I looked at the main screens at a phone's width, with long names and notes.
+- I didn't try `stet release`, out/backup or a real mail relay.
+
+### Bugs, worst first
+Each is in Chromium, 390 px wide.
+1. **The advice on how to sprue against a flaw is cut off.**
+   - Input: pass a casting with Shrinkage ticked. Open the standings, or "What to sprue against next time" on the crew's screen.
+   - Right answer: the whole sentence, as at 768 px. It's what teaches a student to sprue better, and no other screen has it.
+   - What it did: "Feed each thick section with a gate or a riser that will freez…". Pressing it shows no more. Gas porosity, Cold shut, Inclusions and Hot tear are cut off too.
+2. **"Who held their lead" drops the end of a crew's name, with no sign that it has.**
+   - Input: "Wednesday Evening Crew 1" and "Wednesday Evening Crew 2" each have a score.
+   - Right answer: names that tell the two apart, as in the table above the chart. These have 24 of the 40 characters allowed.
+   - What it did: both are "Wednesday Evening Crew", on both sides of the chart.
+3. **A label beside a long value is broken into scraps.**
+   - Input: Mask is settled with the note "The gate to the chin was too thin, so it froze before the face did." The technician corrects that to another note of about the same length.
+   - Right answer: the correction's label reads "Mask, note", since that's what says which figure was corrected.
+   - What it did: "Ma", "sk,", "not" and "e", on four lines. A casting with six flaws likewise has "Fla" and "ws". With a web address in the note it's about a letter to a line, and the old and new figures run out of the card.
+
+### For the owner to decide
+These follow the rules as written. I saw each one.
+1. **A crew that pours alone can be signed off as all loss on pour day.** Olga records today's melt for Cedar, 30 kg with 4 kg of ingots. Ivy, of a rival crew, signs it off at once. Cedar is settled at 0.0 and Cy's weights are refused, so only the technician can add its castings. A crew in a shared melt gets seven days. Should a lone one too?
+2. **An inspector can overturn someone else's finding and settle it, and the first finding is kept nowhere.** The technician passes Ash's Mask, 20 + 3 of 26 kg poured, for 76.9. Ivy changes that to failed and signs off, for 0.0. She needs no reason. The logbook says "ivy changed the finding for Mask", but not from what, and the technician's note is gone. Should it keep old findings, as it does old weights?
+3. **Someone can finish a crew's weighing as a member, and then inspect and settle it as an outsider.** Ivy joins Cedar after the melt is recorded, finishes its weighing while Cy enters the weights, and is taken off. She then passes its casting and signs it off. README.md names this limit, and the review above hadn't tried it. Should finishing count as weighing does?
+4. **A casting that was entered twice still costs its repairs once it's corrected to 0 kg,** which is the cure that NOTES.md gives. From 40 kg with no ingots, Mask, 16 + 4, is entered twice, and each is passed with 2 hours of repair. After the correction Ash scores 34.0 and not 37.0, and the flaw is still "in 2 castings". The technician has to know to correct the finding too.
+5. **One crew's entries can keep another from weighing.** From 50 kg with 6 kg of ingots, Ann types 16 + 24 for 16 + 2.4. Bo's 9 + 3 is then refused, and the technician can't correct Ann's slip until that casting has a finding. Or Ash uses all 200 of the melt's castings. Birch can then weigh nothing, and the technician can't add its missed casting either.
+6. **Anyone with an email address can join and read the students' names and crews,** and may call themselves "Technician". Should joining take an invitation once the app is online?
+7. **In "Poured by", Enter picks the first crew that contains what was typed, even if another has just that name.** "Crew 1" picked "Alpha Crew 1". The form does show it, but once saved it can't be taken off. "Add a crew" picks the exact name.
+8. **Each correction makes a melt with many castings slower.** Correcting every casting of 200 made the melt's data 18 MB, or 55 MB with the longest notes. With those, each save took about 2 s, during which nobody else could save. With 20 castings it's 0.2 MB and no delay.
