@@ -1,0 +1,2 @@
+
+2597158332 43561 62 2 5391
