@@ -1,6 +1,8 @@
 // Scenes in which crews or members are picked from a list.
+import random
+import sim
 import test_tabs { BrowserTab, css }
-import server/scenarios
+import server/scenarios { TestClient }
 import ./class { open_class }
 import ./crews
 import ./foundry { shows, weigh }
@@ -57,4 +59,74 @@ test "a crew isn't saved while a member is typed but not picked" {
     expect tab.count(css("dialog")) == 0
     expect tab.texts(css(".member")) == ["ann", "lee", "bo", "ivy", "cy"]
   })
+}
+
+// Does a few of the things that a person might do in a field for picking several of `labels`.
+fn fumble(tab: BrowserTab, field: Str, labels: [Text], edit rng: random.Rng) {
+  for _ in 0..1 + rng.below(5) {
+    label = labels[rng.below(labels.size)]
+    match rng.below(6) {
+      0 | 1 if tab.is_visible("Remove: {label}") => tab.click("Remove: {label}")
+      0 | 1 => pick(tab, field, label)
+      2 => tab.type(field, label.first_bytes(rng.below(label.size + 1)))
+      3 => tab.paste(field, label)
+      4 => tab.type(field, ["", " ", "Nobody"][rng.below(3)])
+      else => tab.press_in(field, "backspace")
+    }
+  }
+
+  tab.press_in(field, "tab")
+}
+
+type PickingForm = new_melt | new_crew | changed_crew
+
+test "a form saves just the crews or members that it shows, or else stays as it is" (
+  seed: sim.Seed,
+) {
+  set_time_limit(120s)
+  opened = each(PickingForm.all)
+  play(() => {
+    tess = open_class().shop.tess
+    var rng = random.new(seed)
+    tab = tess.open_tab(if opened is :new_melt { "/melts" } else { "/crews" })
+    match opened {
+      :new_melt => {
+        tab.click("Record a melt")
+        tab.type("Bronze melted (kg)", "50")
+      }
+      :new_crew => {
+        tab.click("New crew")
+        tab.type("Crew name", "Alder")
+      }
+      :changed_crew => tab.click("Edit Ash")
+    }
+
+    field: Str = if opened is :new_melt { "Poured by" } else { "Members" }
+    labels = if opened is :new_melt { crew_names } else { ["ann", "ivy", "lee"].map(with_address) }
+    fumble(tab, field, labels, edit rng)
+    (typed, shown) = (tab.value(field), labels.filter(it => tab.is_visible("Remove: {it}")))
+    before = saved_labels(tess, opened)
+    tab.click("Save")
+
+    if typed.is_blank() and not (opened is :new_melt and shown.is_empty()) {
+      expect tab.count(css("dialog")) == 0 and saved_labels(tess, opened) == shown
+    } else {
+      expect saved_labels(tess, opened) == before and tab.value(field) == typed
+      expect labels.filter(it => tab.is_visible("Remove: {it}")) == shown
+      expect shows(tab, "hasn't been picked") == not typed.is_blank()
+    }
+  })
+}
+
+const crew_names: List<Text> = ["Ash", "Birch", "Cedar"]
+
+fn with_address(name: Str) -> Text { "{name} ({name}@example.com)" }
+
+// The first melt's crews, or the first crew's members.
+fn saved_labels(tess: TestClient, opened: PickingForm) -> List<Text> {
+  if opened is :new_melt {
+    return tess.send(Server.ledger.book()).melts.flat_map(row => row.crews).sorted()
+  }
+
+  tess.send(Server.crews.list()).crews[0].member_names.map(with_address).sorted()
 }
