@@ -28,12 +28,16 @@ The figures:
 - A void melt never changes, and never affects the standings.
 - A melt's number is never used again, even if it was discarded.
 
+The page:
+- A form never saves fewer crews or members than it shows.
+
 ## Other rules
 - Anyone who confirms an email address may join and read. They can change nothing until the technician gives them a crew or a role.
 - Two people may have the same name. The technician can change anyone's, their own included, to any that could be given on joining. The new name shows everywhere, also on earlier entries.
 - Each person has one role, and may be on any number of crews whatever their role is.
 - An outsider to one of a melt's crews isn't on it, wasn't on it when it was recorded for the melt or added to it, and hasn't weighed the melt for it. So someone who left before then is one, and so is someone who joined later and left without weighing. Finishing or reopening isn't weighing. They may be on another of the melt's crews.
 - A melt has one to eight different active crews, and each has a part. The next section has the rules for two or more.
+- While “Poured by” or “Members” holds text that hasn't been picked, saving is refused with a message beside it, and the form stays as it is. Spaces alone aren't text.
 - A lone crew's poured bronze is the melt less its ingots, so lost metal is poured. It has no finishing or reopening.
 - A score is rounded once, to a tenth, after its repairs are taken off.
 - A one-crew melt counts toward the standings from its first weighed casting. If the crew weighs nothing, an inspector can sign it off as all loss, and is reminded of it after a week.

@@ -1,6 +1,5 @@
 // Scenes in which crews or members are picked from a list.
 import random
-import sim
 import test_tabs { BrowserTab, css }
 import server/scenarios { TestClient }
 import ./class { open_class }
@@ -61,6 +60,26 @@ test "a crew isn't saved while a member is typed but not picked" {
   })
 }
 
+test "a crew can be picked by keyboard, and taken out again if it retires meanwhile" {
+  play(() => {
+    lab = open_class()
+    tab = lab.olga.open_tab("/melts")
+    tab.click("Record a melt")
+    tab.type("Bronze melted (kg)", "50")
+    pick(tab, "Poured by", "Ash")
+    tab.type("Poured by", "bir")
+    tab.press("down")
+    tab.press("enter")
+    lab.shop.change_crew(lab.ash, crew => { crew.is_retired = true })
+    tab.click("Save")
+    expect tab.is_visible("That crew has retired.")
+    tab.click("Remove: Ash")
+    tab.press_in("Poured by", "tab")
+    tab.click("Save")
+    expect shows(tab, "Poured by Birch on")
+  })
+}
+
 // Does a few of the things that a person might do in a field for picking several of `labels`.
 fn fumble(tab: BrowserTab, field: Str, labels: [Text], edit rng: random.Rng) {
   for _ in 0..1 + rng.below(5) {
@@ -80,11 +99,10 @@ fn fumble(tab: BrowserTab, field: Str, labels: [Text], edit rng: random.Rng) {
 
 type PickingForm = new_melt | new_crew | changed_crew
 
-test "a form saves just the crews or members that it shows, or else stays as it is" (
-  seed: sim.Seed,
-) {
+// This runs in Chromium, so it has few seeds.
+test "a form saves just the crews or members that it shows, or else stays as it is" {
   set_time_limit(120s)
-  opened = each(PickingForm.all)
+  (opened, seed) = (each(PickingForm.all), each(0..6))
   play(() => {
     tess = open_class().shop.tess
     var rng = random.new(seed)

@@ -1,10 +1,9 @@
 // The technician's forms for a crew.
 import editing { Draft }
-import text_search
 import widgets/combobox
 import ../../src/crews { CrewDetails, ListedCrew }
 import ../../src/people
-import ./form_parts { FormButtons, FormDialog }
+import ./form_parts { FormButtons, FormDialog, PickList }
 import ./layout { Field }
 
 pub view NewCrewForm(on.close) {
@@ -47,7 +46,6 @@ pub view CrewEditor(crew: ListedCrew, on.close) {
 }
 
 view CrewFields(edit crew: Draft<CrewDetails>) {
-  var search = ""
   live accounts = Server.people.list()
 
   // Two students may share a name, so each is offered with their address.
@@ -56,20 +54,14 @@ view CrewFields(edit crew: Draft<CrewDetails>) {
     label: "{person.name} ({person.email})",
   })
 
-  live chosen = (@crew.member_ids.value() else []).filter_map(
-    id => @everyone.first_where(option => option.value == id)
-  )
-
   <Field label="Crew name" value={edit @crew.name} required autofocus/>
   <div>
     <label for="members">"Members"</label>
-    <combobox.MultiSelect
+    <PickList
       id="members"
-      chosen={@chosen}
-      options={@everyone.filter(option => text_search.contains(option.label, @search))}
+      picked={edit @crew.member_ids}
+      options={@everyone}
       no_options="Nobody by that name has joined."
-      on.search={@search = value}
-      on.change={@crew.member_ids.set(value.map(option => option.value))}
     />
   </div>
 }

@@ -1,4 +1,7 @@
 // What the forms share. Each opens in a dialog, over the figures that it's about.
+import editing { Draft }
+import text_search
+import widgets/combobox
 import widgets/dialog
 import ../../src/ledger { Permission, ShownPart }
 import ./layout { Field }
@@ -22,6 +25,31 @@ pub view FormButtons(accept: Str = "Save", is_destructive: Bool = false, on.canc
 
 pub view WeightField(label: Str, ...input) {
   <div><label>"{label} (kg)" <input inputmode="decimal" autocomplete="off" .../></label></div>
+}
+
+// A field for picking several of `options`. The form can't be sent while it holds text that hasn't
+// been picked, since that looks as if it would be saved.
+pub view PickList(
+  edit picked: Draft<List<Text>>,
+  options: List<combobox.Option>,
+  no_options: Str,
+  ...combobox.MultiSelect,
+) {
+  var search = ""
+  live problem = "“{@search.trim()}” hasn't been picked. Pick it from the list, or clear it."
+  live chosen =
+    (@picked.value() else []).filter_map(id => options.first_where(option => option.value == id))
+
+  <combobox.MultiSelect
+    chosen={@chosen}
+    options={options.filter(option => text_search.contains(option.label, @search))}
+    no_options={no_options}
+    form-part={edit @picked}
+    form-problem={if not @search.is_blank() { @problem }}
+    on.search={@search = value}
+    on.change={@picked.set(value.map(option => option.value))}
+    ...
+  />
 }
 
 // Turns a form into a correction, if that's all that the person may make.

@@ -2,34 +2,35 @@
 import editing { Draft }
 import locale
 import router
-import text_search
 import widgets/combobox
 import ../../share/figures { Reason }
 import ../../src/crews { ListedCrew }
 import ../../src/ledger { Sheet }
 import ../../src/melts
-import ./form_parts { FormButtons, FormDialog, ReasonField, WeightField }
+import ./form_parts { FormButtons, FormDialog, PickList, ReasonField, WeightField }
 import ./layout { Field }
 
 const ingots_hint = "Leave the ingots blank until they're weighed, or enter 0 if nothing was left."
 
 pub view NewMeltForm(on.close) {
   var today = locale.local_date(Clock.now())
+  var crew_ids = Draft<List<Text>>.blank()
   live list = Server.crews.list()
-  live active = (@list?.crews else []).filter(crew => not crew.details.is_retired)
 
   <FormDialog title="New melt" on.close={on.close()}>
     <form
+      edits={edit @crew_ids}
+      key={1}
       on.submit={
         // allow(unchecked-edit): this only adds a melt, and suggests today's date.
         number = await Server.melts.record(form)
         router.push("/melts/{number}")
       }
     >
-      if @list is not none and @active.is_empty() {
+      if @list is some(list) and list.crews.all(crew => crew.details.is_retired) {
         <p class="alert">"The technician has to make a crew first."</p>
       }
-      <CrewPicker active={@active}/>
+      <CrewPicker crew_ids={edit @crew_ids} listed={@list?.crews else []}/>
       <Field label="Poured on" name="poured_on" type="date" value={@today} required/>
       <div class="pair">
         <WeightField label="Bronze melted" name="melted" required/>
@@ -42,22 +43,20 @@ pub view NewMeltForm(on.close) {
   </FormDialog>
 }
 
-view CrewPicker(active: List<ListedCrew>) {
-  var search = ""
-  var chosen: List<combobox.Option> = []
-  live options = active.map(crew => combobox.Option { value: crew.id, label: crew.details.name })
+view CrewPicker(edit crew_ids: Draft<List<Text>>, listed: List<ListedCrew>) {
+  // A crew that retires after it's picked stays in the field, so that it can be taken out.
+  live options = listed
+    .filter(crew => not crew.details.is_retired or (@crew_ids.value() else []).has(crew.id))
+    .map(crew => combobox.Option { value: crew.id, label: crew.details.name })
 
   <div>
     <label for="crews">"Poured by"</label>
-    <combobox.MultiSelect
+    <PickList
       id="crews"
-      name="crew_ids"
-      chosen={@chosen}
-      options={@options.filter(option => text_search.contains(option.label, @search))}
+      picked={edit @crew_ids}
+      options={@options}
       no_options="No active crew has that name."
       autofocus
-      on.search={@search = value}
-      on.change={@chosen = value}
     />
     <small class="muted">
       "Pick each crew that shares the crucible, up to eight. One can be added later, but none can be taken off."
