@@ -151,8 +151,12 @@ pub fn finished_weights_stay(before: Melt, after: Melt, author: Author) -> Bool 
 
 fn has_finished(saved: Melt, part: Int) -> Bool { saved.figures.finished.get(part) == true }
 
+fn is_over_a_week_old(saved: Melt, author: Author) -> Bool {
+  time.days_between(saved.figures.furnace.poured_on, time.date(author.at)) > 7
+}
+
 pub fn finishing_is_by_crew(before: Melt, after: Melt, author: Author) -> Bool {
-  is_overdue = time.days_between(before.figures.furnace.poured_on, time.date(author.at)) > 7
+  is_overdue = is_over_a_week_old(before, author)
   every part, is_finished in after.figures.finished {
     is_by_outsider = is_finished and is_overdue and is_outside_inspector(before, part, author)
     is_allowed = author.is_member.get(part) == true or is_by_outsider
@@ -183,6 +187,12 @@ fn is_settled(saved: Melt, part: Int) -> Bool { saved.parts.get(part)?.is_settle
 
 fn is_signed_off(before: Melt, after: Melt, part: Int) -> Bool {
   is_settled(after, part) and not is_settled(before, part)
+}
+
+// Otherwise a rival could settle a crew's melt as all loss while its molds were still cooling.
+pub fn lone_crew_has_its_week(before: Melt, after: Melt, author: Author) -> Bool {
+  is_lone_and_empty = after.parts.size == 1 and after.figures.castings.size == 0
+  not (is_lone_and_empty and is_signed_off(before, after, 0)) or is_over_a_week_old(after, author)
 }
 
 pub fn inspected_castings_stay(before: Melt, after: Melt, author: Author) -> Bool {

@@ -269,6 +269,12 @@ pub State is saved_state.Stored {
     )
     proved require kept_additions
 
+    kept_week = tx.keeps_rule(
+      "a lone crew with no casting isn't signed off for seven days",
+      all_edits(before, after, tx, melt_rules.lone_crew_has_its_week),
+    )
+    proved require kept_week
+
     // That the figures behind the score stay is proved above. This is checked on every save.
     tx.guard_rule(
       "nothing but a correction moves a settled score",

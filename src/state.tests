@@ -568,6 +568,22 @@ test "an outside inspector finishes for a crew only after seven days, and never 
   expect broken_in_part(open, "tess", :technician, :reopened, 0, toggle_ours) == rule
 }
 
+test "a lone crew with no casting is signed off only after seven days, even by the technician" {
+  rule = "a lone crew with no casting isn't signed off for seven days"
+  role = each(Role.inspector, Role.technician)
+  var start = blank_melt("lee")
+  start.figures.furnace.ingots = 5
+  for days in [-1, 0, 7, 8] {
+    start.figures.furnace.poured_on = time.date(Moment.epoch() - 24h * days)
+    expect broken_in_part(start, "ivy", role, :signed_off, 0, settle)
+      == if days < 8 { rule } else { "" }
+  }
+
+  start.figures.furnace.poured_on = time.date(Moment.epoch())
+  put(edit start, "ours", 5, failure)
+  expect broken_in_part(start, "ivy", role, :signed_off, 0, settle) == ""
+}
+
 test "a melt has one to eight different crews, and no casting is nobody's" {
   rule = "a melt has one to eight crews, and each casting is one's"
   count = each(0, 2)
