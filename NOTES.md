@@ -18,6 +18,7 @@ The figures:
 - Castings, sprues and ingots never outweigh the melt that they came from. The remainder shows as loss.
 - Once every crew of a shared melt has finished, its parts and ingots add up to exactly the melt, and no share of the loss is negative.
 - A part's score is provisional until someone outside its crew has signed it off. That takes weighed ingots, a finding for each of its castings and, in a shared melt, every crew finished.
+- A one-crew melt with no casting is never signed off until the pour's date is over seven days past, even by the technician.
 - An inspected casting is never removed, so a failed one counts even when the piece is poured again.
 - A crew can't change a casting's weights once it has been inspected.
 - A settled part's figures and score change only by the technician's correction, whatever other crews do. The old figures stay visible for good, with who corrected them and why.
@@ -40,7 +41,7 @@ The page:
 - While “Poured by” or “Members” holds text that hasn't been picked, saving is refused with a message beside it, and the form stays as it is. Spaces alone aren't text.
 - A lone crew's poured bronze is the melt less its ingots, so lost metal is poured. It has no finishing or reopening.
 - A score is rounded once, to a tenth, after its repairs are taken off.
-- A one-crew melt counts toward the standings from its first weighed casting. If the crew weighs nothing, an inspector can sign it off as all loss, and is reminded of it after a week.
+- A one-crew melt counts toward the standings from its first weighed casting. While it has none, an inspector can sign it off as all loss from the eighth day after the pour, by the date in UTC, and is then reminded of it. Until then its page gives that day to inspectors and technicians. A removed casting doesn't count, and one of 0 kg does.
 - A crew's score is provisional while any of its own parts is unsettled, even one that doesn't count yet, unless that melt is void.
 - Ingots are loss until they're weighed.
 - Until a melt's first sign-off, an outside lead or the technician can change its furnace figures, even a technician who is on one of its crews. An inspector can change a finding until its part is signed off. A crew that's still weighing can change or remove a casting until it's inspected.

@@ -32,6 +32,8 @@ pub fn crew(db: State, id: Str) -> Crew {
 
 pub fn Actor.may_record_melts(self) -> Bool { @role is :furnace_lead | :technician }
 
+pub fn Actor.may_inspect(self) -> Bool { @role is :inspector | :technician }
+
 pub fn check_records_melts(tx: Tx) {
   if not writer(tx).may_record_melts() { fail calls.forbidden(only_lead) }
 }
@@ -40,6 +42,7 @@ pub fn check_records_melts(tx: Tx) {
 // `reweigh_melt` is replacing the melted weight or the ingots of a melt that has had a casting.
 // `add_crew_late` is adding a crew to such a melt.
 // `reweigh_locked` is changing a casting once it has been inspected, or any part is signed off.
+// `sign_off_early` is settling a lone crew's melt as all loss while it still has time to weigh.
 pub type Job =
   | furnace
   | reweigh_melt
@@ -55,6 +58,7 @@ pub type Job =
   | inspect
   | reinspect
   | sign_off
+  | sign_off_early
   | add_missed
 
 pub fn discarding(saved: Melt) -> Job {
@@ -75,6 +79,11 @@ pub fn reweighing_uninspected(saved: Melt) -> Job {
 
 pub fn finishing(saved: Melt, now: Moment) -> Job {
   if saved.is_overdue(now) { :finish_overdue } else { :finish }
+}
+
+pub fn signing_off(saved: Melt, now: Moment) -> Job {
+  is_lone_and_empty = saved.parts.size == 1 and saved.figures.castings.size == 0
+  if is_lone_and_empty and not saved.is_overdue(now) { :sign_off_early } else { :sign_off }
 }
 
 fn has_had_a_casting(saved: Melt) -> Bool {
@@ -104,6 +113,7 @@ const own_melt_adding =
 const too_late_to_add =
   "No crew can be added after a sign-off, since that would change a settled score."
 
+const too_early = "This crew has no casting yet, so its melt can't be signed off until the pour is over seven days old."
 const inspected = "That casting has been inspected, so only the technician can correct it."
 const emptied = "A casting has been removed from this melt, so only the technician can discard it."
 const finished = "Your crew has finished weighing. Reopen its weighing to change its castings."
@@ -144,6 +154,7 @@ table while_provisional(job: Job, role: Role, tie: Tie) -> Permission {
   _                           | :student or :furnace_lead    | _                         => :refused(only_inspector)
   :inspect or :reinspect      | _                            | :outsider                 => :enter
   :sign_off                   | _                            | :outsider                 => :enter
+  :sign_off_early             | _                            | :outsider                 => :refused(too_early)
   _                           | _                            | _                         => :refused(own_crew)
 }
 

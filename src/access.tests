@@ -73,8 +73,9 @@ fn set_up_users(name: Str) -> Customer {
   id = weigh_castings(student, number, weighing)
   inspector.send(Server.inspections.inspect(number, id, Seen.of(Casting { weighing }), finding))
   _ = inspector.send(Server.inspections.revise(number, id, Edit.of(finding, finding), name))
-  spilled = lead.send(Server.melts.record([crew_id], furnace(30, 6)))
-  all_loss = Review { figures: Figures { furnace: furnace(30, 6) }, entries_to_review: 0 }
+  overdue = furnace(30, 6, "2027-02-21")
+  spilled = lead.send(Server.melts.record([crew_id], overdue))
+  all_loss = Review { figures: Figures { furnace: overdue }, entries_to_review: 0 }
   inspector.send(Server.inspections.sign_off(spilled, 0, Seen.of(all_loss)))
   admin.send(Server.corrections.add_missed(spilled, 0, MissedCasting { weighing, finding }, name))
   finish_a_shared_melt(admin, lead, student, name, crew_id)

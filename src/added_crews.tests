@@ -163,7 +163,7 @@ test "nobody adds a crew once any part is signed off" {
     shop = lab.shop
     (mask, _, hare) = lab.pour_together()
     lab.settle_ash(mask, hare)
-    shop.sign_off(shop.ivy, lab.melt([lab.ash], 30, 4))
+    shop.sign_off(shop.ivy, shop.overdue_melt(lab.ash, 30, 4))
     dune = add_crew(shop.tess, "Dune", [])
     for number in 1..=2 {
       for lead in [copy lab.olga, copy shop.tess] {

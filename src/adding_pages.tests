@@ -53,7 +53,7 @@ test "the page says why a lead can't add a crew" {
     expect shows(insider, "Ask an outside lead or the technician to add a crew to it.")
     expect insider.texts(css("dialog button")) == ["Close"]
 
-    tab = lab.olga.open_tab("/melts/{lab.melt([lab.ash], 30, 4)}")
+    tab = lab.olga.open_tab("/melts/{shop.overdue_melt(lab.ash, 30, 4)}")
     tab.click("Add a crew")
     shop.sign_off(shop.ivy, 2)
     expect becomes_true(15s, () => shows(tab, "No crew can be added after a sign-off"))

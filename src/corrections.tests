@@ -171,7 +171,7 @@ test "a melt whose first casting was missed has an old score only if it had been
   was_settled = each(false, true)
   play(() => {
     shop = open_foundry()
-    _ = shop.melt(shop.tongs, 30, 0)
+    _ = shop.overdue_melt(shop.tongs, 30, 0)
     if was_settled { shop.sign_off(shop.ivy, 1) }
     shop.tess.send(Server.corrections.add_missed(1, 0, hare, "Found in the sand pit"))
     if not was_settled { shop.sign_off(shop.ivy, 1) }

@@ -42,6 +42,11 @@ pub fn Foundry.melt(self, crew_id: Str, melted: MeltWeight, ingots: Weight?) -> 
   @lee.send(Server.melts.record([crew_id], furnace(melted, ingots)))
 }
 
+// The same for a melt that's old enough to be signed off with no casting.
+pub fn Foundry.overdue_melt(self, crew_id: Str, melted: MeltWeight, ingots: Weight?) -> Int {
+  @lee.send(Server.melts.record([crew_id], furnace(melted, ingots, "2027-02-21")))
+}
+
 pub fn Foundry.figures(self, number: Int) -> Figures {
   @tess.send(Server.ledger.sheet(number)).figures
 }

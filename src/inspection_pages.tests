@@ -86,7 +86,7 @@ test "a crew whose form was open during the inspection is told that it's too lat
 test "an inspector is stopped once if a casting comes and goes while they're signing off" {
   play(() => {
     shop = open_foundry()
-    tab = shop.ivy.open_tab("/melts/{shop.melt(shop.tongs, 30, 6)}")
+    tab = shop.ivy.open_tab("/melts/{shop.overdue_melt(shop.tongs, 30, 6)}")
     tab.click("Sign off as all loss")
     expect not shows(tab, "Check these changes first")
     unaware = Server.inspections.sign_off(1, 0, Seen.of(shop.review(1)))

@@ -59,7 +59,8 @@ export mutation revise(
 pub data Review { figures: Figures, entries_to_review: Int }
 
 export mutation sign_off(edit db: State, edit tx: Tx, number: Int, part: Int, seen: Seen<Review>) {
-  permit = access.permit(db, tx, number, part, :sign_off)
+  job = access.signing_off(access.melt_to_read(db, number), tx.now)
+  permit = access.permit(db, tx, number, part, job)
   var edited = copy permit.melt
   entries_to_review = edited.log.count(entry => entry.needs_review())
   seen.check_unchanged(Review { figures: edited.figures.bearing_on(part), entries_to_review })

@@ -35,20 +35,21 @@ test "leaving a crew doesn't let someone inspect a melt that they poured or weig
     shop = open_foundry()
     (ivy_id, weighed) = (id_of(shop.tess, "ivy"), shop.melt(shop.tongs, 30, 6))
     shop.change_crew(shop.tongs, crew => crew.member_ids.push(ivy_id))
-    poured = shop.melt(shop.tongs, 30, 6)
+    poured = shop.overdue_melt(shop.tongs, 30, 6)
     id = foundry.weigh(shop.ivy, weighed, "Heron", 10, 4)
     shop.change_crew(shop.tongs, crew => crew.member_ids.clear())
 
     expect shop.inspect(shop.ivy, weighed, id, sound) fails e and e.kind is :forbidden
     expect shop.sign_off(shop.ivy, poured) fails e and e.kind is :forbidden
-    shop.sign_off(shop.ivy, shop.melt(shop.tongs, 30, 6))
+    shop.sign_off(shop.ivy, shop.overdue_melt(shop.tongs, 30, 6))
   })
 }
 
 test "a sign-off waits for the ingots and for every finding" {
   play(() => {
     shop = open_foundry()
-    (no_ingots, no_finding) = (shop.melt(shop.tongs, 30, none), shop.melt(shop.tongs, 30, 6))
+    (no_ingots, no_finding) =
+      (shop.overdue_melt(shop.tongs, 30, none), shop.melt(shop.tongs, 30, 6))
     _ = foundry.weigh(shop.ann, no_finding, "Heron", 10, 4)
     for number in [no_ingots, no_finding] {
       expect shop.sign_off(shop.ivy, number) fails e
@@ -124,7 +125,7 @@ test "if a sign-off and a last casting arrive together, just one of them is save
 ) {
   play(() => {
     shop = open_foundry()
-    number = shop.melt(shop.tongs, 30, 6)
+    number = shop.overdue_melt(shop.tongs, 30, 6)
     signing = Server.inspections.sign_off(number, 0, Seen.of(shop.review(number)))
     weighing = Server.castings.weigh(number, 0, Weighing { piece: "Heron", weight: 10, sprues: 4 })
     simulate(only: [], () => {

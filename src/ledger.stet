@@ -93,6 +93,8 @@ pub data Permissions {
   replace_furnace_weights: Permission,
   discard: Permission,
   add_crew: Permission?,  // none for anyone but a furnace lead or the technician
+  // The day that a sign-off has to wait for, if any. It's none for anyone who can't inspect.
+  sign_off_from: time.Date?,
 }
 
 // What they may do to one part of it.
@@ -163,7 +165,7 @@ export query sheet(user: User, now: Now, db: State, number: Int) -> Sheet {
       needs_review: entry.needs_review(),
     }),
     corrections: corrections.shown(db, saved),
-    may: permissions(db, access.reader(user), saved),
+    may: permissions(db, access.reader(user), now, saved),
   }
 }
 
@@ -209,14 +211,16 @@ spec fn could_hide_a_bad_pour(entry: melt.Entry) -> Bool {
   was.melted != now.melted or (was.ingots is some(ingots) and now.ingots != ingots)
 }
 
-fn permissions(db: State, actor: Actor, saved: Melt) -> Permissions {
+fn permissions(db: State, actor: Actor, now: Moment, saved: Melt) -> Permissions {
   replacing = access.replacing_furnace_weights(saved)
   adding = access.permission(db, actor, saved, none, access.adding_a_crew(saved))
+  has_to_wait = actor.may_inspect() and access.signing_off(saved, now) is :sign_off_early
   Permissions {
     furnace: access.permission(db, actor, saved, none, :furnace),
     replace_furnace_weights: access.permission(db, actor, saved, none, replacing),
     discard: access.permission(db, actor, saved, none, access.discarding(saved)),
     add_crew: if actor.may_record_melts() { adding } else { none },
+    sign_off_from: if has_to_wait { saved.first_overdue_day() } else { none },
   }
 }
 
@@ -236,7 +240,7 @@ fn shown_part(db: State, actor: Actor, now: Moment, saved: Melt, index: Int) -> 
       reweigh_inspected: access.permission(db, actor, saved, index, :reweigh_locked),
       inspect: access.permission(db, actor, saved, index, :inspect),
       reinspect: access.permission(db, actor, saved, index, :reinspect),
-      sign_off: access.permission(db, actor, saved, index, :sign_off),
+      sign_off: access.permission(db, actor, saved, index, access.signing_off(saved, now)),
       add_missed: access.permission(db, actor, saved, index, :add_missed),
     },
   }

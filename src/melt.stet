@@ -110,6 +110,10 @@ pub fn Melt.is_overdue(self, now: Moment) -> Bool {
   time.days_between(@figures.furnace.poured_on, time.date(now)) > 7
 }
 
+pub fn Melt.first_overdue_day(self) -> time.Date {
+  @figures.furnace.poured_on.plus_days(8) else panic("a melt is never dated far ahead")
+}
+
 pub Melt is store.Row {
   version = 2
 

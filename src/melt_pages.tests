@@ -175,7 +175,7 @@ test "the layers that are shown are numbered from 1, without gaps" {
 test "a melt that all went into ingots has no score" {
   play(() => {
     shop = open_foundry()
-    shop.sign_off(shop.ivy, shop.melt(shop.tongs, 30, 30))
+    shop.sign_off(shop.ivy, shop.overdue_melt(shop.tongs, 30, 30))
     tab = shop.ann.open_tab("/melts/1")
     expect shows(tab, "No bronze was poured") and tab.texts(css(".key .name")) == ["Ingots"]
   })

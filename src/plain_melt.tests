@@ -142,7 +142,9 @@ fn PlainMelt.allows(self, who: Person, members: [List<Person>], work: Work) -> B
     :revise(piece, _) => may_inspect and @is_inspected(piece)
     :finish(_) => @crews.size > 1 and is_weighing and (is_member or (may_inspect and @is_overdue))
     :reopen(_) => is_member and is_open and not is_weighing
-    :sign_off(_) => may_inspect and part_is_open
+    :sign_off(_) => may_inspect
+      and part_is_open
+      and (@crews.size > 1 or @figures.castings.size > 0 or @is_overdue)
     :add_missed(_) => who is :tess and is_outsider
     :add_crew(crew) => is_open
       and not @crews.has(crew)

@@ -70,7 +70,7 @@ test "a melt that the crew never weighs counts as loss once it's signed off" {
   play(() => {
     shop = open_foundry()
     _ = weigh(shop.ann, shop.melt(shop.tongs, 10, 0), "Mask", 8, 2)
-    shop.sign_off(shop.ivy, shop.melt(shop.tongs, 30, 0))
+    shop.sign_off(shop.ivy, shop.overdue_melt(shop.tongs, 30, 0))
     expect shop.ann.open_tab("/").texts(css(".points")) == ["20.0"]
   })
 }

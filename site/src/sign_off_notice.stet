@@ -1,4 +1,5 @@
 // Says why a one-crew melt is still provisional, and lets an inspector settle it.
+import locale
 import ../../share/stage { Stage, stage_of }
 import ../../src/ledger { Sheet, ShownPart }
 import ./sign_off { SignOffButton, SignOffDialog }
@@ -24,6 +25,9 @@ pub view SignOffNotice(sheet: Sheet, part: ShownPart) {
         {next_step(@reached)}
         if @reached is not :weighing and sheet.figures.furnace.ingots is none {
           " Any ingots count as loss until they're weighed."
+        }
+        if sheet.may.sign_off_from is some(day) {
+          " It can be signed off as all loss from {locale.date(day, :long)}, by the date in UTC."
         }
       </p>
       if @has_castings_to_do { <a class="button" href="#castings">"Go to the castings"</a> }
