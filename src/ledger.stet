@@ -203,10 +203,14 @@ spec fn is_whole_record(db: State, shown: Sheet, saved: Melt) -> Bool {
     and log_shown
 }
 
-// A removal, or what may have been a change to the melted weight or to ingots already entered.
+// A removal, or what may have been a change to a weight that was already entered.
 spec fn could_hide_a_bad_pour(entry: melt.Entry) -> Bool {
   if entry.deed is :removed(_) { return true }
-  weights = entry.weights else return entry.deed is :changed_furnace
+  weights = entry.weights else return entry.deed is :changed_furnace | :reweighed(_)
+  if weights is :casting(_, some(first), some(second)) {
+    return first.weight != second.weight or first.sprues != second.sprues
+  }
+
   :furnace(some(was), now) = weights else return false
   was.melted != now.melted or (was.ingots is some(ingots) and now.ingots != ingots)
 }

@@ -276,6 +276,15 @@ fn weighings_are_same(before: Melt, after: Melt, except: Text?) -> Bool {
     and now.all((id, casting) => id == except or was.get(id)?.weighing == casting.weighing)
 }
 
+// Otherwise a crew could hide a bad casting, and pass its metal to the other crews as loss.
+pub fn changed_weights_are_marked(before: Melt, after: Melt, _author: Author) -> Bool {
+  after.log.get(before.log.size)?.needs_review() == true
+    or before.figures.castings.all((id, was) => {
+      now = after.figures.castings.get(id) else return false
+      now.weighing.weight == was.weighing.weight and now.weighing.sprues == was.weighing.sprues
+    })
+}
+
 // A change adds at most one entry, which has the right name and time.
 pub fn logbook_only_grows(before: Melt, after: Melt, author: Author) -> Bool {
   count = before.log.size

@@ -46,7 +46,10 @@ pub fn PlainMelt.after(self, who: Person, members: [List<Person>], work: Work) -
   if next == self { return next }
 
   next.authors.push(who)
-  if work is :remove(_) or @alters_furnace_weight(work) { next.changes_to_review += 1 }
+  if work is :remove(_) | :reweigh(_, _) or @alters_furnace_weight(work) {
+    next.changes_to_review += 1
+  }
+
   (was, now) = (@weights_for(work), next.weights_for(work))
   for i in 0..2 {
     if was[i] != now[i] { next.weights_logged.push((was[i], now[i])) }

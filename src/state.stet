@@ -275,6 +275,12 @@ pub State is saved_state.Stored {
     )
     proved require kept_week
 
+    kept_marks = tx.keeps_rule(
+      "every change to a casting's weights is marked for the inspector",
+      all_edits(before, after, tx, melt_rules.changed_weights_are_marked),
+    )
+    proved require kept_marks
+
     // That the figures behind the score stay is proved above. This is checked on every save.
     tx.guard_rule(
       "nothing but a correction moves a settled score",

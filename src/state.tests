@@ -458,6 +458,21 @@ test "an entry can't leave out a weight, or show one that wasn't saved" {
     == "a logbook begins with who recorded the melt"
 }
 
+test "a change to a casting's weight or sprues has to be marked for the inspector" {
+  before = shared_melt([false, false])
+  var after = copy before
+  match each(0..3) {
+    0 => lighten_ours(edit after)
+    1 => after.figures.castings["theirs"].weighing.sprues = 0
+    else => drop_casting(edit after, "ours")
+  }
+
+  // Other rules refuse this first.
+  after.log.push(entry("ann", :finished))
+  ann = melt_rules.Author { id: "ann", role: :student, is_member: [true], at: Moment.epoch() }
+  expect not melt_rules.changed_weights_are_marked(before, after, ann)
+}
+
 test "a melt that's over its limits can be worked on, but not made to grow" {
   rule = "nobody but the technician can make a melt grow without end"
   var before = sample_state()
