@@ -21,6 +21,7 @@ The figures:
 - A one-crew melt with no casting is never signed off until the pour's date is over seven days past, even by the technician.
 - An inspected casting is never removed, so a failed one counts even when the piece is poured again.
 - A crew can't change a casting's weights once it has been inspected.
+- No casting's weights change before a sign-off without the inspector being shown it.
 - A settled part's figures and score change only by the technician's correction, whatever other crews do. The old figures stay visible for good, with who corrected them and why.
 - No crew leaves a melt or loses its place in the order, a casting never moves to another crew, and a sign-off is never undone.
 - Adding a crew changes no weight or finding already entered.
@@ -46,8 +47,8 @@ The page:
 - Ingots are loss until they're weighed.
 - Until a melt's first sign-off, an outside lead or the technician can change its furnace figures, even a technician who is on one of its crews. An inspector can change a finding until its part is signed off. A crew that's still weighing can change or remove a casting until it's inspected.
 - A lead may record their own crew's melt, and change it until its first casting. After that they can still enter unweighed ingots and change the date and note. For the rest they're told to ask an outside lead or the technician.
-- Before confirming a sign-off, the inspector is shown the melted weight and the ingots, with who entered each as it now stands. They're also shown each removed casting with any earlier weights, and each change to the melted weight or to ingots already entered, with the figures and who did it. If another is made meanwhile, they have to confirm again.
-- Entries from before the logbook kept weights show none. The inspector is shown such a removal by name, and every such change at the furnace, since it may have been to a weight. If such entries leave it open who entered a weight, all who may have are named.
+- Before confirming a sign-off, the inspector is shown the melted weight and the ingots, with who entered each as it now stands. They're also shown each removed casting with any earlier weights, and each change to the melted weight, to ingots already entered, or to the weight or sprues of any crew's casting, with the old and new figures and who did it. That includes the technician's corrections. A new name alone isn't listed. If another is made meanwhile, they have to confirm again.
+- Entries from before the logbook kept weights show none. The inspector is shown such a removal by name, and every such change to a casting or at the furnace, since it may have been to a weight. If such entries leave it open who entered a weight, all who may have are named.
 - The technician can also correct an inspected casting's weights before the sign-off. A casting that was entered twice is corrected to 0 kg.
 - A technician can add a missed casting to the part of a crew that they're an outsider to, before the sign-off or after it, as a correction with its finding and a reason. That settles nothing. The logbook has it as an inspection, with its weights. An inspector can't add one.
 - A technician who is on a crew can correct its weights, but not its findings.

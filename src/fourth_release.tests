@@ -52,6 +52,17 @@ test "the fourth release's data opens with the same standings, logbooks and corr
   })
 }
 
+test "a sign-off lists the old changes to any crew's castings, the technician's too" {
+  play_on_old_data(() => {
+    tab = signed_in("ivy").open_tab("/melts/2")
+    tab.click("Sign off Ash")
+    expect tab.texts(css("dialog li span")) == [
+      "ann changed the entry for Bust for Ash",
+      "Technician changed the entry for Hare for Cedar",
+    ]
+  })
+}
+
 test "either of two old crews whose names look the same can have its members changed" {
   name = each("Own lead", "Own  lead")
   play_on_old_data(() => {

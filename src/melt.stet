@@ -47,7 +47,9 @@ pub fn Entry.needs_review(self) -> Bool {
   match (@deed, @weights) {
     (:removed(_), _) => true
     (_, some(:furnace(some(was), now))) => now.replaces(was)
-    (:changed_furnace, none) => true  // An old entry doesn't say what changed.
+    (_, some(:casting(_, some(was), some(now)))) =>
+      was.weight != now.weight or was.sprues != now.sprues
+    (:changed_furnace | :reweighed(_), none) => true  // An old entry doesn't say what changed.
     else => false
   }
 }

@@ -52,12 +52,12 @@ test "old entries show who and when but no weights, and a new one has the figure
   })
 }
 
-test "an old melt's inspector is shown its removed casting by name alone" {
+test "an old melt's inspector is shown its changed and removed casting by name alone" {
   play_on_old_data(() => {
     tab = signed_in("admin").open_tab("/melts/6")
     tab.click("Sign off")
     expect tab.texts(css("dialog li span"))
-      == ["lee updated the furnace figures", "lee removed Shell"]
+      == ["lee updated the furnace figures", "lee changed the entry for Shell", "lee removed Shell"]
     expect tab.count(css("dialog .weights")) == 0
     expect tab.texts(css("dialog dt")) == ["Melted, entered by lee", "Ingots, entered by lee"]
     tab.click("Settle it")

@@ -63,9 +63,9 @@ test "once their crew has weighed a casting, a lead can't shrink its melt" {
     shop.inspect(shop.ivy, 1, mask, sound)
     tab.reload()
     tab.click("Sign off")
-    expect tab.texts(css("dialog li strong")) == ["lee", "olga"]
+    expect tab.texts(css("dialog li strong")) == ["lee", "olga", "lee"]
     expect tab.texts(css("dialog .weights"))
-      == ["Melted 30.00 kg to 28.00 kg", "Ingots 3.00 kg to 4.00 kg"]
+      == ["Melted 30.00 kg to 28.00 kg", "Ingots 3.00 kg to 4.00 kg", "Casting 9.00 kg to 9.60 kg"]
   })
 }
 
@@ -182,7 +182,8 @@ test "the inspector is shown who entered the ingots, and what a removed casting 
     tab.click("Sign off")
     expect tab.texts(css("dialog dt")) == ["Melted, entered by lee", "Ingots, entered by lee"]
     expect tab.texts(css("dialog dd")) == ["28.00 kg", "18.00 kg"]
-    expect tab.texts(css("dialog li span")) == ["ann removed Hare"]
+    expect tab.texts(css("dialog li span"))
+      == ["ann changed the entry for Hare", "ann removed Hare"]
     expect tab.texts(css(".earlier")) == ["It had been 2.00 kg with 1.00 kg of sprues"]
     tab.click("Settle it")
     expect standing(shop) == "90.0 Settled"
