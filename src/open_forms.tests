@@ -2,7 +2,7 @@
 import test_tabs { css }
 import server/scenarios { becomes_true }
 import ./class { add_to_melt, open_class }
-import ./foundry { shows, weigh }
+import ./foundry { furnace, shows, sound, weigh }
 import ./main { play }
 
 with scenarios, test_tabs
@@ -39,5 +39,65 @@ test "a half-typed change to a casting's weights survives its melt becoming shar
     tab.press("5")
     tab.click("Save")
     expect tab.texts(css(".casting dd")) == ["15.50 kg", "4.00 kg"]
+  })
+}
+
+// Each form about a casting: the button that opens it, the field that's typed in, if any, the
+// button that sends it, and the logbook's entry once it's saved.
+table CastingForm | opener: Str                | field: Str          | sender: Str | entry: Str {
+  weigh           | "Weigh a casting"          | "Casting (kg)"      | "Save"      | "ann weighed Ear"
+  reweigh         | "Edit weights for Mask"    | "Casting (kg)"      | "Save"      | "ann changed the entry for Mask"
+  remove          | "Remove Mask"              | ""                  | "Remove it" | "ann removed Mask"
+  inspect         | "Inspect Mask"             | "Note for the crew" | "Save"      | "ivy inspected Mask"
+  revise          | "Edit finding for Bell"    | "Note for the crew" | "Save"      | "ivy changed the finding for Bell"
+  correct         | "Correct weights for Bell" | "Casting (kg)"      | "Save"      | "Technician changed the entry for Bell"
+  add_missed      | "Add a missed casting"     | "Casting (kg)"      | "Save"      | "Technician inspected Ear"
+}
+
+test "a form on a casting stays as it was left and still saves, whatever else happens to its melt" {
+  opened = each(CastingForm.all)
+  play(() => {
+    lab = open_class()
+    shop = lab.shop
+    (scrap, _) = (
+      weigh(shop.ann, lab.melt([lab.ash], 60, none), "Scrap", 1, 1),
+      weigh(shop.ann, 1, "Mask", 16, 4),
+    )
+    shop.inspect(shop.ivy, 1, weigh(shop.ann, 1, "Bell", 9, 3), sound)
+    person = match opened {
+      :weigh | :reweigh | :remove => shop.ann
+      :inspect | :revise => shop.ivy
+      :correct | :add_missed => shop.tess
+    }
+
+    tab = person.open_tab("/melts/1")
+    tab.click(opened.opener)
+    if opened is not :remove { tab.type(opened.field, "7") }
+    if opened is :correct | :add_missed { tab.type("Reason for the correction", "Misread") }
+    if opened is :weigh | :add_missed {
+      tab.type("Name of the piece", "Ear")
+      tab.type("Cut-off sprues (kg)", "1")
+    }
+
+    for change in 0..8 {
+      match change {
+        0 => shop.remove(shop.lee, 1, scrap)
+        1 => shop.set_furnace(lab.olga, 1, furnace(60, 4))
+        2 => add_to_melt(lab.olga, 1, lab.birch)
+        3 => add_to_melt(lab.olga, 1, lab.cedar)
+        4 => shop.inspect(shop.tess, 1, weigh(lab.cy, 1, "Hare", 7, 1, part: 2), sound)
+        5 => shop.finish(lab.bo, 1, 1)
+        6 => shop.change_crew(lab.birch, crew => { crew.name = "Beech" })
+        else => _ = weigh(shop.lee, 1, "Foot", 1, 1)
+      }
+
+      scenarios.wait(5s)
+      expect tab.is_visible(opened.sender)
+      expect opened is :remove or tab.value(opened.field) == "7"
+    }
+
+    expect shows(tab, "lee weighed Foot")
+    tab.click(opened.sender)
+    expect tab.texts(css(".logbook span")).last() == "{opened.entry} for Ash"
   })
 }
