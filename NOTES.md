@@ -82,5 +82,6 @@ The page:
 - One active crew that isn't in the melt is added at a time, up to eight in all, until the first sign-off. A void melt takes none. A refusal says why.
 - A lead may add a crew that they're on. A technician may add one even if they're on one of the melt's crews.
 - The new crew comes last in the order, also for ties, and is unfinished, with nothing weighed. The seven days still run from the pour, so it may be overdue at once.
+- A form that's open on a casting stays as it was left, and still saves.
 - Crews that had finished stay finished. A one-crew melt becomes a shared one, in which both crews have yet to finish, and its earlier entries are shown as the first crew's.
 - Adding a crew isn't a correction, and strikes out no score. An earlier correction keeps the figures that it had, and shows nothing for a crew that was added after it.

@@ -4,7 +4,7 @@ import ../../share/stage { is_scored }
 import ../../share/tally { tally_of }
 import ../../src/ledger
 import ./add_crew { AddCrewButton }
-import ./casting_cards { CastingCards, WeighButton }
+import ./casting_cards { WeighButton }
 import ./correction_list { CorrectionList, replaced_points }
 import ./cutaway { Cutaway }
 import ./furnace_card { FurnaceCard }
@@ -75,18 +75,8 @@ view MeltScreen(number: Int) at "/melts/{number}" in Shell {
       <FurnaceCard sheet={@sheet}/>
     </div>
   </div>
-  if @is_shared {
-    for part in @sheet.parts { <PartSection sheet={@sheet} part={part}/> }
-  } else {
-    <section id="castings">
-      <header>
-        <h2>"Castings"</h2><WeighButton sheet={@sheet} on.click={@is_weighing = true}/>
-      </header>
-      if @sheet.figures.castings.size == 0 {
-        <p class="empty">"Nothing has been weighed from this melt."</p>
-      }
-      <CastingCards sheet={@sheet} part={0}/>
-    </section>
+  for part in @sheet.parts {
+    <PartSection sheet={@sheet} part={part} on.weigh={@is_weighing = true}/>
   }
   <div class="columns">
     <CorrectionList sheet={@sheet}/>

@@ -1,9 +1,9 @@
-// What a shared melt is waiting for, and each crew's part of it.
+// What a shared melt is waiting for, and each crew's part of a melt.
 import ../../share/score { score_of }
 import ../../share/stage { Stage, is_scored, stage_of }
 import ../../share/tally { tally_of_part }
 import ../../src/ledger { Sheet, ShownPart }
-import ./casting_cards { CastingCards }
+import ./casting_cards { CastingCards, WeighButton }
 import ./correction_list { replaced_points, replaced_shares }
 import ./finish_buttons { FinishButtons }
 import ./melt_table { Status }
@@ -54,32 +54,49 @@ fn has_work(sheet: Sheet, part: ShownPart) -> Bool {
     or (part.may.sign_off is :enter and sheet.figures.is_complete(part.index))
 }
 
-pub view PartSection(sheet: Sheet, part: ShownPart) {
-  var is_confirming = false
+// A lone crew's part is drawn by this too, so that its castings' cards, and any form that's open on
+// one, stay when the melt gains a crew.
+pub view PartSection(sheet: Sheet, part: ShownPart, on.weigh) {
+  live is_shared = sheet.figures.is_shared()
 
-  <section id="part-{part.index}" class="crew-part">
-    <header>
-      <hgroup>
-        <h2>{part.crew_name}</h2>
-        <p>
-          <Status reached={stage_of(sheet.figures, part.index, part.is_settled, sheet.is_void)}/>
-        </p>
-      </hgroup>
-      <div class="row">
-        <FinishButtons sheet={sheet} part={part}/>
-        <SignOffButton sheet={sheet} part={part} on.click={@is_confirming = true}/>
-      </div>
-    </header>
-    if is_scored(sheet.figures, part.index, part.is_settled, sheet.is_void) {
-      <PartFigures sheet={sheet} part={part}/>
+  <section
+    id={if @is_shared { "part-{part.index}" } else { "castings" }}
+    class.crew-part={@is_shared}
+  >
+    if @is_shared {
+      <PartSummary sheet={sheet} part={part}/>
+    } else {
+      <header><h2>"Castings"</h2><WeighButton sheet={sheet} on.click={on.weigh()}/></header>
     }
     if sheet.figures.has_casting(part.index) {
       <CastingCards sheet={sheet} part={part.index}/>
-    } else {
+    } else if @is_shared {
       <p class="muted">"This crew has weighed nothing."</p>
+    } else {
+      <p class="empty">"Nothing has been weighed from this melt."</p>
     }
-    <SignOffDialog sheet={sheet} part={part} is_open={edit @is_confirming}/>
   </section>
+}
+
+view PartSummary(sheet: Sheet, part: ShownPart) {
+  var is_confirming = false
+
+  <header>
+    <hgroup>
+      <h2>{part.crew_name}</h2>
+      <p>
+        <Status reached={stage_of(sheet.figures, part.index, part.is_settled, sheet.is_void)}/>
+      </p>
+    </hgroup>
+    <div class="row">
+      <FinishButtons sheet={sheet} part={part}/>
+      <SignOffButton sheet={sheet} part={part} on.click={@is_confirming = true}/>
+    </div>
+  </header>
+  if is_scored(sheet.figures, part.index, part.is_settled, sheet.is_void) {
+    <PartFigures sheet={sheet} part={part}/>
+  }
+  <SignOffDialog sheet={sheet} part={part} is_open={edit @is_confirming}/>
 }
 
 view PartFigures(sheet: Sheet, part: ShownPart) {
