@@ -21,6 +21,24 @@ test "the technician adds crews, which can't share a name" with scenarios, test_
   })
 }
 
+test "a new or renamed crew can't have a name that looks like another's" with scenarios {
+  play(() => {
+    (tess, spare) = (signed_in("admin"), CrewDetails { name: "Spare" })
+    _ = tess.send(Server.crews.add(CrewDetails { name: "Own lead" }))
+    id = tess.send(Server.crews.add(spare))
+    for name in ["own  LEAD", "Own\u{200b} lead"] {
+      expect tess.send(Server.crews.add(CrewDetails { name })) fails e
+        and e.message == name_is_taken
+      renaming = Server.crews.update(id, Edit.of(spare, CrewDetails { name }))
+      expect tess.send(renaming) fails e and e.message == name_is_taken
+    }
+
+    _ = tess.send(Server.crews.add(CrewDetails { name: "Ownlead" }))
+  })
+}
+
+const name_is_taken = "Another crew has that name."
+
 test "the technician puts a student on a crew, and retires it" with scenarios, test_tabs {
   play(() => {
     (tess, ann) = (signed_in("admin"), joined("ann"))
