@@ -1,5 +1,8 @@
+import random
+import sim
 import test_tabs { css }
-import server/scenarios { anonymous }
+import unicode
+import server/scenarios { TestClient, anonymous }
 import ./account { joined, signed_in }
 import ./main { play }
 import ./people { id_of, invited }
@@ -38,6 +41,67 @@ test "a new or renamed crew can't have a name that looks like another's" with sc
 }
 
 const name_is_taken = "Another crew has that name."
+
+// No two of these read the same.
+const plain_names: List<Text> = ["own lead", "ownlead", "ow nlead", "own léad", "own lead 2"]
+
+const spaces: List<Text> = [" ", "\t", "\u{a0}", "\u{2009}", "\u{2800}", "\u{3000}"]
+
+const invisibles: List<Text> = [
+  "\u{1}",
+  "\u{7f}",
+  "\u{ad}",
+  "\u{200b}",
+  "\u{200d}",
+  "\u{200e}",
+  "\u{2060}",
+  "\u{fe0f}",
+  "\u{feff}",
+  "\u{e0041}",
+]
+
+// Writes a name in another way that reads the same.
+fn disguised(plain: Str, edit rng: random.Rng) -> CrewName {
+  var name = ""
+  for c in " {unicode.nfd(plain)} ".chars {
+    if rng.below(4) == 0 { name += invisibles[rng.below(invisibles.size)] }
+    if c == ' ' {
+      for _ in 0..=rng.below(2) { name += spaces[rng.below(spaces.size)] }
+    } else {
+      name.push_char(if rng.below(2) == 0 { c } else { unicode.upper_char(c) })
+    }
+  }
+
+  if rng.below(2) == 0 { unicode.nfc(name) } else { name }
+}
+
+test "a crew's name is refused just when another's reads the same, however each is typed" (
+  seed: sim.Seed,
+) with scenarios {
+  play(() => {
+    tess = signed_in("admin")
+    var rng = random.new(seed), reads_as = Map<Text, Text>()  // by the crew's id
+    for _ in 0..20 {
+      plain = plain_names[rng.below(plain_names.size)]
+      details = CrewDetails { name: disguised(plain, edit rng) }
+      crews = tess.send(Server.crews.list()).crews
+      renamed = crews.get(rng.below(2 * crews.size + 1))
+      is_taken = reads_as.any((id, other) => other == plain and id != renamed?.id)
+      if is_taken {
+        expect name_crew(tess, renamed, details) fails e and e.message == name_is_taken
+      } else {
+        reads_as[name_crew(tess, renamed, details)] = plain
+      }
+    }
+  })
+}
+
+// Renames a crew, or adds one. This returns its id.
+fn name_crew(tess: TestClient, renamed: ListedCrew?, details: CrewDetails) -> Text {
+  crew = renamed else return tess.send(Server.crews.add(details))
+  _ = tess.send(Server.crews.update(crew.id, Edit.of(crew.details, details)))
+  crew.id
+}
 
 test "the technician puts a student on a crew, and retires it" with scenarios, test_tabs {
   play(() => {
