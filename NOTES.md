@@ -60,7 +60,8 @@ The page:
 - Weights are in kilograms, to 10 g, up to 1,000 kg. A casting's repairs are in whole minutes, up to 200 hours.
 - A melt has at most 200 castings, among all of its crews, and each person but the technician can change it 1,000 times.
 - A melt can be dated any day that has begun somewhere in the world.
-- No two crews have the same name, whatever its capitals. A retired crew leaves the standings and is put in no more melts, but keeps its record.
+- A new or changed crew's name is refused if it differs from another's, even a retired crew's, only in capitals, in repeated or outer spaces, in the kind of space, or in invisible characters. Either of such a pair that's already saved can still be changed, so long as its name stays just as it is or becomes a free one.
+- A retired crew leaves the standings and is put in no more melts, but keeps its record.
 - In “Who held their lead”, a line runs from rank to rank, so it rises or falls just when the board has an arrow. Tied crews' lines meet, and a bracket joins their names.
 
 ## Other rules, for a shared melt

@@ -56,8 +56,10 @@ export mutation update(
 
 fn save(edit db: State, id: Str, details: CrewDetails) {
   CrewDetails { name, member_ids, is_retired } = details
-  if db.crews.find(it => it.name, unicode.name_key(name)) is some((other_id, _))
-      and other_id != id {
+
+  // An earlier release may have saved two names that read the same, so a crew can always keep its
+  // own.
+  if db.crews.get(id)?.name != name and is_taken(db, id, name) {
     fail calls.invalid("Another crew has that name.", field: "name")
   }
 
@@ -67,6 +69,33 @@ fn save(edit db: State, id: Str, details: CrewDetails) {
 
   if Set.of(member_ids).size < member_ids.size { fail calls.invalid("Someone is listed twice.") }
   db.crews.put(id, Crew { name, member_ids, is_retired })
+}
+
+fn is_taken(db: State, own_id: Str, name: Str) -> Bool {
+  wanted = reading_of(name)
+  for row in db.crews.all() {
+    if row.key() != own_id and reading_of(row.value().name) == wanted { return true }
+  }
+
+  false
+}
+
+// Unicode doesn't count this as a space, though it's drawn as one.
+const blank_braille = '\u{2800}'
+
+// What's left of a name without its capitals, its extra spaces and its invisible characters.
+fn reading_of(name: Str) -> Text {
+  var visible = ""
+  for c in name.chars {
+    is_invisible = unicode.is_default_ignorable(c) or unicode.category(c) is :control | :format
+    if c.is_space() or c == blank_braille {
+      visible.push(' ')
+    } else if not is_invisible {
+      visible.push_char(c)
+    }
+  }
+
+  unicode.name_key(unicode.words(visible).join(" "))
 }
 
 pub fn remove_from_all(edit db: State, member_id: Str) {

@@ -74,3 +74,16 @@ test "either of two old crews whose names look the same can have its members cha
     expect tess.send(Server.crews.update(crew.id, Edit.of(crew.details, with_cy))) == with_cy
   })
 }
+
+test "one of those crews can be renamed, but not to another name that reads like its twin's" {
+  play_on_old_data(() => {
+    tab = signed_in("admin").open_tab("/crews")
+    tab.click(css(".crew:last-child button"))
+    tab.type("Crew name", "OWN   lead")
+    tab.click("Save")
+    expect tab.is_visible("Another crew has that name.")
+    tab.type("Crew name", "Second lead")
+    tab.click("Save")
+    expect tab.texts(css(".crew h2"))[3..] == ["Own lead", "Second lead"]
+  })
+}

@@ -17,6 +17,7 @@ pub type CrewName = Text
 
 pub data Crew { name: CrewName, member_ids: List<Text> = [], is_retired: Bool = false }
 
+// crews.stet refuses more new names than this does, but an earlier release's have to fit here.
 pub data CrewIndexes { name: store.Index<Text> }
 
 pub CrewIndexes is store.Indexes<Text, Crew> {
