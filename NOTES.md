@@ -63,6 +63,7 @@ The page:
 - A new or changed crew's name is refused if it differs from another's, even a retired crew's, only in capitals, in repeated or outer spaces, in the kind of space, or in invisible characters. Either of such a pair that's already saved can still be changed, so long as its name stays just as it is or becomes a free one.
 - A retired crew leaves the standings and is put in no more melts, but keeps its record.
 - In “Who held their lead”, a line runs from rank to rank, so it rises or falls just when the board has an arrow. Tied crews' lines meet, and a bracket joins their names.
+- Text is shown whole, on a phone too. It wraps between words, and within one only if that's wider than its line.
 
 ## Other rules, for a shared melt
 - A crew's metal is its castings and sprues, failed ones included. Its poured bronze is its metal plus its share of the loss. The ingots belong to no crew.

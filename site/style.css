@@ -22,11 +22,13 @@
 .members { gap: 0.5rem 1.25rem }
 .next-step { display: flex; flex-wrap: wrap; align-items: center }
 .next-step p { flex: 1 1 16rem; max-width: none }
-.next-step a { height: auto; white-space: normal }
-.poured-by, .next-step, .crew-part, .figures dt { overflow-wrap: anywhere }
-.shares dd { white-space: nowrap }
 #added-crew { width: 100% }
 .short-form { max-width: 28rem }
+
+/* Text is shown whole. It wraps between words, and within one only if that's wider than a line. */
+h1, h2, h3, p, .member, .figures, .button, .field-error { overflow-wrap: anywhere }
+.button { height: auto; max-width: 100%; padding-block: 0.25rem; white-space: normal }
+.list small { white-space: normal }
 
 /* Each fate of the metal has one color, wherever it's drawn. */
 .fate-sound { --fate: #c47f2c }
@@ -50,8 +52,8 @@
 
 /* Labels and figures, as in a ledger. */
 .figures { display: grid; gap: 0.4rem; margin: 0 }
-.figures > div { display: flex; justify-content: space-between; align-items: baseline; gap: 1rem }
-.figures dd { margin: 0; text-align: end; font-variant-numeric: tabular-nums }
+.figures > div { display: flex; flex-wrap: wrap; align-items: baseline; column-gap: 1rem }
+.figures dd { margin: 0; margin-inline-start: auto; text-align: end; font-variant-numeric: tabular-nums }
 del { color: var(--muted-foreground); text-decoration-color: var(--destructive) }
 
 .sign-in { width: 100%; max-width: 24rem; margin-inline: auto; border-top: 4px solid var(--primary) }

@@ -1,2 +1,1 @@
 .chores { padding: 0.6rem 1rem; border: 1px solid var(--border); border-radius: var(--radius); background: var(--paper) }
-.chores a { height: auto; white-space: normal }

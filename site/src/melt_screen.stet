@@ -29,7 +29,7 @@ view MeltScreen(number: Int) at "/melts/{number}" in Shell {
   <header>
     <hgroup>
       <h1>"Melt {number}"</h1>
-      <p class="poured-by">
+      <p>
         "Poured by "
         for part in @sheet.parts {
           if part.index > 0 { ", " }

@@ -12,12 +12,7 @@ pub view RankChart(places: List<Place>) {
         <li><span>{place.name}</span> <b>" {place.score.pour_day}"</b></li>
       }
     </ol>
-    <svg
-      viewBox="0 -0.5 10 {places.size}"
-      preserveAspectRatio="none"
-      aria-hidden="true"
-      style.height="{places.size * 3}rem"
-    >
+    <svg viewBox="0 -0.5 10 {places.size}" preserveAspectRatio="none" aria-hidden="true">
       // A rank is level with the first row that has it, so the lines of crews that tie meet there.
       for place in places {
         (start, end) = (place.pour_day_rank - 1, place.rank - 1)
