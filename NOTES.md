@@ -1,8 +1,7 @@
 # Notes
 
 ## Open questions
-- **Should a crew that's only missed after a sign-off be added?** We say no, even by the technician. The new crew would be unfinished, which would take the loss off a settled score, and its weighing would move that score again. A sign-off needs every crew finished, and is never undone. So that crew's bronze stays the others' loss, unless the technician corrects the melted weight.
-- **Is someone an outsider to an added crew if they left it after the melt was recorded, but before it was added?** We say yes, since nothing keeps who was on a crew in the past.
+None.
 
 ## Rules that always hold
 Who may see and do what:

@@ -11,7 +11,13 @@ That needs Node 22.15 or later. Open http://127.0.0.1:8081 and sign in with thos
     poured = melt − ingots, or in a shared melt, the crew's metal + its share of the loss
     score  = 100 × (sound sculpture − 0.6 kg for each hour of repair) / poured
 
-So an hour of repair on a 20 kg pour costs three points. A casting counts as sound if it passes, with or without repair, and also until it's inspected. Time spent on one that fails is charged too. A crew is scored on all of its melts together. A score is rounded to a tenth, and so is the share, and the penalty that's shown is their difference. A score can go below zero, and crews that tie share a rank. NOTES.md has the other rules, and the questions that are open.
+So an hour of repair on a 20 kg pour costs three points. A casting counts as sound if it passes, with or without repair, and also until it's inspected. Time spent on one that fails is charged too. A crew is scored on all of its melts together. A score is rounded to a tenth, and so is the share, and the penalty that's shown is their difference. A score can go below zero, and crews that tie share a rank. NOTES.md has the other rules.
+
+## Pouring alone
+
+A one-crew melt with no casting can be signed off as all loss only from the eighth day after the pour, by the date in UTC. That has limits:
+- Once the crew has one casting, the melt can be inspected and signed off at once, though it may have more to weigh. Only the technician can then add the rest.
+- A lead can move the pour's date earlier, and so take the seven days away.
 
 ## Sharing a crucible
 
@@ -28,14 +34,27 @@ That has limits:
 A furnace lead or the technician can choose “Add a crew” on the melt's page. Once the melt has had a casting, the lead has to be an outsider to the crews already in it. The new crew comes last and has yet to finish, so nobody bears the loss until it has. The seven days in which to finish still run from the pour.
 
 That has limits too:
-- A crew can't be taken off again. One that was added by mistake has no metal, so it bears the loss once everyone has finished.
+- A crew can't be taken off again. One that was added by mistake has no metal, so it bears the loss once everyone has finished. Before the first casting, a lead can pass on their own crew's loss in that way.
+- A crew that's added after the seventh day is overdue at once, so an outsider can finish for it before it has weighed.
+- “Corrected from” can show a score from before a crew was added, so the correction seems to have done what the new crew did.
 - No crew can be added after the melt's first sign-off, even by the technician, since that would move a settled score.
 
 ## What a crew can't hide
 
-The logbook shows each weight that's entered, changed or removed, and a discarded melt stays in the book as void. Once a melt has had a casting, a lead from any of its crews can't change its melted weight or ingots already entered. Before a sign-off, the inspector is shown each such change, each removed casting with its earlier weights, and who entered the melted weight and the ingots. A casting that was only reweighed, even to 0 kg, isn't in that list, so its old weights are just in the logbook.
+The logbook shows each weight that's entered, changed or removed, and a discarded melt stays in the book as void. Once a melt has had a casting, a lead from any of its crews can't change its melted weight or ingots already entered. Before a sign-off, the inspector is shown each such change, each change to the weight or sprues of any crew's casting, each removed casting with its earlier weights, and who entered the melted weight and the ingots.
 
-An outsider to one of a melt's crews isn't on it, wasn't on it when it was recorded for the melt or added to it, and hasn't weighed the melt for it. That has a limit: someone who left the crew before then is an outsider, even if they helped pour it, and so is someone who joined later and left without weighing. Only the technician moves people, so that's left to her.
+An outsider to one of a melt's crews isn't on it, wasn't on it when it was recorded for the melt or added to it, and hasn't weighed the melt for it. That has a limit: someone who left the crew before then is an outsider, even if they helped pour it, and so is someone who joined later and left without weighing, even if they finished its weighing. Only the technician moves people, so that's left to her.
+
+## Other limits
+- A crew's own lead can enter unweighed ingots as all that's left, which hides its loss. A lead whose crew was left off can change the melted weight, and then add that crew. The sign-off names who entered each.
+- Until the sign-off, an inspector can overturn anyone's finding with no reason, and the old one isn't kept.
+- A casting that was entered twice still costs its repairs once it's corrected to 0 kg, until its finding is corrected too.
+- One crew's entries can use up a melt's bronze or its 200 castings, and so keep another crew from weighing.
+- Crews' names that differ only in capitals, repeated spaces or invisible characters count as one. Lookalike letters from other alphabets, such as a Cyrillic “А” in “Аsh”, still make a different name.
+- In “Poured by”, Enter picks the first crew that contains what was typed, even if another has just that name.
+- Searching the melts finds one by its number, as in “2”, but not by “Melt 2”.
+- Anyone with an email address can join under any name, and read the students' names and crews.
+- Each correction keeps all of its melt's figures. Correcting every one of 200 castings can make a save take about 2 s, during which nobody else can save.
 
 ## What's proved
 
@@ -46,6 +65,7 @@ These hold for every change that the server can make, and are also checked on ev
 - Apart from the technician's corrections, only a crew's members add, change or remove its castings, and only while it's still weighing. A casting never moves to another crew.
 - Only a member finishes or reopens a crew's weighing, except that an outside inspector or technician can finish it over seven days after the pour's date. A lead can move that date, so a crew isn't sure of seven days.
 - Findings and sign-offs come only from an inspector or a technician who is an outsider to that part's crew.
+- A one-crew melt with no casting is signed off only when the pour's date is over seven days past, in UTC. That goes for the technician too.
 - A settled part stays settled. Each save checks that its castings are inspected, the ingots are weighed and, in a shared melt, every crew has finished.
 - An inspected casting is never removed. Its weights change only by a technician's correction.
 - Once a part is settled, nothing but a technician's correction changes its findings, the furnace's figures, any crew's weights or who has finished. That its score then stays the same is checked on every save, and not proved.
@@ -53,6 +73,7 @@ These hold for every change that the server can make, and are also checked on ev
 - A melt's logbook is only added to, in the writer's own name and at the true time. Every change of figures gets an entry, which says whose part it was, if any.
 - Every finding, sign-off, finish and reopening is logged. No entry for a finding or a sign-off is made up.
 - The logbook has the true old and new figure of each weight that's entered, changed or removed, except in the first release's entries. It doesn't keep an old date, note or finding.
+- Whenever a casting is removed, or its weight or sprues change, the logbook gets an entry that's marked for the inspector.
 - A melt is never removed, and its number is never used again. No crew leaves a melt or loses its place in the order, and a retired crew is put in no more melts.
 - Only a furnace lead or the technician adds a crew to a melt, and never after a sign-off. Once the melt has had a casting, the lead is an outsider to the crews already in it.
 - Adding a crew changes no weight or finding, and finishes or reopens no crew. The new crew is last and unfinished, with nothing weighed, and whoever is on it then is never an outsider to its part.
@@ -76,7 +97,7 @@ These hold for what the page is given (src/standings.stet, src/ledger.stet, shar
 - The board lists each active crew that has some poured bronze, once, and no other. A crew is scored on its own parts of all of its melts and nothing else, and its own screen gets the same total.
 - The best score comes first. A rank is one more than the number of places with a higher score, and likewise for pour day.
 - Anyone who is signed in and asks for a melt gets its figures, its crews in order, which parts are settled, whether it's void, its whole logbook with its weights, and all of its corrections, with their authors and times.
-- Every removal, and every change to the melted weight or to ingots already entered, is marked for the inspector. So is any furnace change from the first release, and nothing else is. Listing them at the sign-off is only tested.
+- Every removal, and every change to a casting's weight or sprues, to the melted weight or to ingots already entered, is marked for the inspector. So is any change to a casting's entry or at the furnace from the first release, and nothing else is. Listing them at the sign-off is only tested.
 - The list of what a correction changed has the old and new value of each weight, verdict and repair time that it replaced. No value that a correction replaced is missed when a figure's old values are looked up. Showing them beside the right figure is only tested.
 
 The proofs trust Stet's store, and its sign-in to say who is calling. They stop at the values that the page is given, and say nothing of a call that panics. Melts that an earlier release saved aren't proved to have followed these rules. At a start, the server checks just their weights, numbers and crews, and that settled parts are complete.
@@ -85,15 +106,17 @@ The proofs trust Stet's store, and its sign-in to say who is calling. They stop 
 
 - That each person can do what they should, that what's saved is what they sent, and what they're told when they can't. src/model.tests compares the server with a plain model over generated terms.
 - The crews' names on a melt's page, the order of tied crews, the rank on a crew's screen, the tables of melts, the counts of flaws, the reminders and the links to a repour. So it's only tested that a void melt is in the tables, and in no reminder.
-- That a failure or a repair names a flaw, that a melt isn't dated ahead, and that crews' names differ.
+- That a failure or a repair names a flaw, that a melt isn't dated ahead, and that a new name doesn't read the same as another crew's.
+- That a form saves just the crews or members that it shows, and that a form on a casting outlives other people's changes.
+- That text is shown whole at 390 px, and the day that a melt's page gives for its sign-off.
 - Everything that the page draws, including the cutaway's shapes and the struck-out figures, shares and scores with their labels, who is named at a sign-off, and how the logbook words an entry and its weights.
 - That a correction shows nothing for a crew that was added after it.
 - That a sign-off is refused if there's a change that the inspector wasn't shown.
-- That earlier releases' data opens with the same standings, logbooks and corrections. test/first_release/, test/second_release/ and test/third_release/ have samples.
+- That earlier releases' data opens with the same standings, logbooks and corrections. The folders in test/ have a sample from each of the four.
 - That a visitor sees nothing, and that only the technician gives out roles and sees email addresses. No table is private, since everyone who is signed in may read them all.
 - Screens that are out of date, people acting at once, lost replies and restarts.
 
-To check it all, run `stet prove --thorough` and `stet test --thorough --scripts`. After changing a saved type, run `stet accept`.
+To check it all, run `stet prove --thorough` and `stet test --thorough --scripts`. Some of the tests need Chromium. After changing a saved type, run `stet accept`.
 
 ## The code
 
