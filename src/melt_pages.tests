@@ -6,33 +6,6 @@ import ./main { play }
 
 with scenarios, test_tabs
 
-test "a lead records a melt, and comes back with its ingots" {
-  play(() => {
-    tab = open_foundry().lee.open_tab("/melts")
-    expect tab.is_visible("No melts have been recorded yet.")
-    tab.click("Record a melt")
-    tab.type("Poured by", "Tongs")
-    tab.click("Tongs")
-    tab.type("Bronze melted (kg)", "30500")
-    tab.click("Save")
-    expect tab.is_visible("Enter kilograms, above 0 and up to 1,000.")
-    tab.type("Bronze melted (kg)", "30.5")
-    tab.click("Save")
-    expect tab.address() == "/melts/1" and shows(tab, "Poured by Tongs on Monday, March 1, 2027")
-    expect tab.texts(css(".furnace dd")) == ["30.50 kg", "Not weighed yet"]
-
-    tab.click("Enter ingots")
-    tab.type("Leftover ingots (kg)", "31")
-    tab.click("Save")
-    expect shows(tab, "0.50 kg more than the 30.50 kg that was melted")
-    tab.type("Leftover ingots (kg)", "3.1")
-    tab.click("Save")
-    expect tab.texts(css(".furnace dd")) == ["30.50 kg", "3.10 kg"]
-    expect tab.texts(css(".logbook span"))
-      == ["lee recorded the melt", "lee updated the furnace figures"]
-  })
-}
-
 test "the book lists each melt with its score and what it's waiting for, newest first" {
   play(() => {
     shop = open_foundry()

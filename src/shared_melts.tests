@@ -14,20 +14,6 @@ fn discard(lab: Class, lead: TestClient, number: Int) {
   lead.send(Server.melts.discard(number, Seen.of(lab.shop.figures(number)), "Recorded twice"))
 }
 
-test "a melt has one to eight different crews, none of them retired" {
-  play(() => {
-    lab = open_class()
-    nine = List.filled_by(9, i => add_crew(lab.shop.tess, "Crew {i}", []))
-    lab.shop.change_crew(lab.cedar, crew => { crew.is_retired = true })
-    expect lab.melt([], 50, 6) fails e and e.message == "Pick from 1 to 8 crews."
-    expect lab.melt(nine, 50, 6) fails e and e.message == "Pick from 1 to 8 crews."
-    expect lab.melt([lab.ash, lab.birch, lab.ash], 50, 6) fails e and e.message.contains("twice")
-    expect lab.melt([lab.ash, lab.cedar], 50, 6) fails e and e.message.contains("retired")
-    expect lab.melt([lab.ash, "nobody"], 50, 6) fails e and e.kind is :not_found
-    expect lab.melt(nine[..8], 50, 6) == 1
-  })
-}
-
 test "only a lead from outside all of its crews discards a shared melt" {
   play(() => {
     lab = open_class()

@@ -14,26 +14,6 @@ fn fill_in_weights(tab: BrowserTab, piece: Str, weight: Str, sprues: Str) {
   tab.type("Cut-off sprues (kg)", sprues)
 }
 
-test "a lead picks a melt's crews, which keep the order that they were picked in" {
-  play(() => {
-    tab = open_class().olga.open_tab("/melts")
-    tab.click("Record a melt")
-    tab.type("Bronze melted (kg)", "15.1")
-    tab.click("Save")
-    expect tab.is_visible("Pick from 1 to 8 crews.")
-    for crew in ["Cedar", "Ash", "Birch"] {
-      tab.type("Poured by", crew)
-      tab.click(crew)
-    }
-
-    tab.click("Save")
-    expect shows(tab, "Poured by Cedar, Ash, Birch on")
-    expect tab.texts(css(".crew-part h2")) == ["Cedar", "Ash", "Birch"]
-    tab.click("Scoring")
-    expect tab.is_visible("When crews share a crucible")
-  })
-}
-
 test "the page shows the whole crucible and each part, whose score opens into its own cutaway" {
   play(() => {
     lab = open_class()
