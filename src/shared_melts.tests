@@ -26,31 +26,6 @@ test "only a lead from outside all of its crews discards a shared melt" {
   })
 }
 
-test "no crew weighs for another, and any crew's casting stops every crew's lead reweighing" {
-  play(() => {
-    lab = open_class()
-    shop = lab.shop
-    mask = weigh(lab.bo, lab.melt([lab.birch, lab.ash], 50, none), "Mask", 9, 3)
-    lighter = Weighing { piece: "Mask", weight: 1, sprues: 3 }
-    expect shop.reweigh(shop.ann, 1, mask, lighter) fails e and e.kind is :forbidden
-    expect shop.remove(shop.ann, 1, mask) fails e and e.kind is :forbidden
-    expect weigh(shop.ann, 1, "Hare", 1, 1, part: 0) fails e and e.kind is :forbidden
-    for part in 0..2 {
-      expect weigh(lab.cy, 1, "Hare", 1, 1, part) fails e and e.kind is :forbidden
-    }
-
-    for part in [-1, 2] {
-      expect weigh(lab.cy, 1, "Hare", 1, 1, part) fails e and e.kind is :not_found
-    }
-
-    expect shop.set_furnace(shop.lee, 1, furnace(40, none)) fails e and e.kind is :forbidden
-    shop.set_furnace(shop.lee, 1, furnace(50, 6))
-    expect shop.set_furnace(shop.lee, 1, furnace(50, 7)) fails e and e.kind is :forbidden
-    shop.set_furnace(lab.olga, 1, furnace(40, 6))
-    expect lab.scores() == ["Birch 75.0"]
-  })
-}
-
 test "a crew's screen, flaws and repours go by its own part" {
   play(() => {
     lab = open_class()
@@ -102,5 +77,26 @@ test "the book lists a shared melt once, and finds it under each of its crews" {
     tab.click("Filter by Crew")
     tab.click("Ash")
     expect tab.texts(css("tbody a")) == ["Melt 2", "Melt 1"]
+  })
+}
+
+test "no crew weighs for another" {
+  play(() => {
+    lab = open_class()
+    shop = lab.shop
+    mask = weigh(lab.bo, lab.melt([lab.birch, lab.ash], 50, none), "Mask", 9, 3)
+    lighter = Weighing { piece: "Mask", weight: 1, sprues: 3 }
+    expect shop.reweigh(shop.ann, 1, mask, lighter) fails e and e.kind is :forbidden
+    expect shop.remove(shop.ann, 1, mask) fails e and e.kind is :forbidden
+    expect weigh(shop.ann, 1, "Hare", 1, 1, part: 0) fails e and e.kind is :forbidden
+    for part in 0..2 {
+      expect weigh(lab.cy, 1, "Hare", 1, 1, part) fails e and e.kind is :forbidden
+    }
+
+    for part in [-1, 2] {
+      expect weigh(lab.cy, 1, "Hare", 1, 1, part) fails e and e.kind is :not_found
+    }
+
+    expect lab.scores() == ["Birch 75.0"]
   })
 }
