@@ -86,27 +86,3 @@ test "a casting is saved once, even if the server crashes or its disk fails" {
     expect shop.figures(number).castings.size == 1
   })
 }
-
-test "a melt can't be discarded once it has a casting" {
-  play(() => {
-    shop = open_foundry()
-    number = shop.melt(shop.tongs, 30, 6)
-    _ = shop.ann.send(Server.castings.weigh(number, 0, heron))
-    expect shop.tess.send(
-      Server.melts.discard(number, Seen.of(shop.figures(number)), "Twice")
-    ) fails e and e.message.contains("it has to stay")
-  })
-}
-
-test "a pour can't vanish by its crew removing a casting and a lead discarding the melt" {
-  play(() => {
-    shop = open_foundry()
-    id = shop.ann.send(Server.castings.weigh(shop.melt(shop.tongs, 30, 6), 0, heron))
-    shop.ann.send(Server.castings.remove(1, id, Seen.of(Casting { weighing: heron })))
-    discarding = Server.melts.discard(1, Seen.of(shop.figures(1)), "Twice")
-    expect shop.lee.send(discarding) fails e and e.message.contains("only the technician")
-
-    // The crew may just have weighed it under the wrong melt.
-    shop.tess.send(discarding)
-  })
-}

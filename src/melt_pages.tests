@@ -29,21 +29,6 @@ test "the book lists each melt with its score and what it's waiting for, newest 
   })
 }
 
-test "a lead discards a melt that was recorded by mistake" {
-  play(() => {
-    shop = open_foundry()
-    tab = shop.lee.open_tab("/melts/{shop.melt(shop.tongs, 30, 6)}")
-    tab.click("Discard melt")
-    tab.type("Reason for discarding it", " ")
-    tab.click("Discard")
-    expect tab.is_visible("Say why, in up to 300 characters.") and tab.count(css(".void")) == 0
-    tab.type("Reason for discarding it", "Recorded twice")
-    tab.click("Discard")
-    expect tab.texts(css(".logbook span")).last() == "lee discarded the melt: “Recorded twice”"
-    expect tab.count(css("main button")) == 0
-  })
-}
-
 fn fill_in_weights(tab: BrowserTab, piece: Str, weight: Str, sprues: Str) {
   tab.type("Name of the piece", piece)
   tab.type("Casting (kg)", weight)

@@ -1,30 +1,12 @@
 // Scenes in which several crews pour from one crucible.
-import calls { Seen }
 import test_tabs { css }
 import server/scenarios { TestClient }
 import ../share/figures { Weighing }
 import ./class { Class, add_crew, open_class }
 import ./foundry { failed, furnace, table_rows, weigh }
 import ./main { play }
-import ./melts
 
 with scenarios, test_tabs
-
-fn discard(lab: Class, lead: TestClient, number: Int) {
-  lead.send(Server.melts.discard(number, Seen.of(lab.shop.figures(number)), "Recorded twice"))
-}
-
-test "only a lead from outside all of its crews discards a shared melt" {
-  play(() => {
-    lab = open_class()
-    _ = lab.melt([lab.birch, lab.ash], 50, 6)
-    expect discard(lab, lab.shop.lee, 1) fails e and e.message.contains("outside your crew")
-    discard(lab, lab.olga, 1)
-    for id in [copy lab.ash, copy lab.birch] {
-      expect lab.cy.open_tab("/crews/{id}").texts(css("tbody .status")) == ["Void"]
-    }
-  })
-}
 
 test "a crew's screen, flaws and repours go by its own part" {
   play(() => {

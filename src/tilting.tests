@@ -3,15 +3,9 @@ import calls { Edit, Seen }
 import test_tabs { css }
 import server/scenarios { TestClient, kill, start }
 import ../share/figures { Furnace, Weighing }
-import ./account { joined }
-import ./castings
-import ./chores
 import ./corrections { MissedCasting }
 import ./foundry { Foundry, furnace, repaired, shows, sound, table_rows, weigh }
-import ./inspections
-import ./ledger
 import ./main { play }
-import ./melts
 import ./people { id_of, invited }
 
 with scenarios, test_tabs
@@ -117,78 +111,5 @@ test "a sign-off names whoever last changed each weight, and takes no renaming f
     expect tab.texts(css("dialog dt")) == ["Melted, entered by lee", "Ingots, entered by olga"]
     expect tab.texts(css(".earlier"))
       == ["It had been 2.00 kg with 1.00 kg of sprues, then 2.00 kg with 0.00 kg of sprues"]
-  })
-}
-
-fn discard(shop: Foundry, lead: TestClient, number: Int) {
-  lead.send(Server.melts.discard(number, Seen.of(shop.figures(number)), "Recorded twice"))
-}
-
-test "a void melt's logbook still has its removed casting's weights" {
-  play(() => {
-    (shop, olga) = open_with_olga()
-    shop.remove(shop.lee, 1, weigh(shop.lee, shop.melt(shop.embers, 30, 0), "Mask", 9, 1))
-    expect discard(shop, olga, 1) fails e and e.message.contains("only the technician")
-    discard(shop, shop.tess, 1)
-    tab = shop.ann.open_tab("/melts/1")
-    expect shows(tab, "Void.") and tab.is_visible("Casting was 9.00 kg · Sprues were 1.00 kg")
-  })
-}
-
-test "a void melt stays in the book but not in the standings, through a restart" {
-  play(() => {
-    (shop, olga) = open_with_olga()
-    shop.inspect(shop.ivy, 1, weigh(shop.ann, shop.melt(shop.tongs, 10, 0), "Mask", 8, 2), sound)
-    shop.sign_off(shop.ivy, 1)
-    _ = olga.send(Server.melts.record([shop.tongs], furnace(30, 2)))
-    expect standing(shop) == "80.0 Provisional"
-    scenarios.wait(1h)
-    discard(shop, olga, 2)
-    kill()
-    start([])
-
-    tab = joined("bo").open_tab("/")
-    expect table_rows(tab, 7)
-      == ["1 | Tongs 10.00 kg in 1 melt |  | 80.0% | 0 min | 80.0 | Settled"]
-    tab.click("Tongs")
-    expect table_rows(tab, 6)[0] == "Melt 2 | Feb 22, 2027 |  | 28.00 kg | – | Void"
-    expect tab.texts(css(".dimension text")) == ["10.00 kg melted", "10.00 kg poured"]
-    tab.click("Melts")
-    expect table_rows(tab, 7)[0] == "Melt 2 | Tongs | Feb 22, 2027 |  | 28.00 kg | – | Void"
-    tab.click("Melt 2")
-    expect tab.texts(css(".void"))
-      == ["Void. olga discarded this melt on Mar 1, 2027, 10:00 AM: “Recorded twice”"]
-    expect tab.texts(css(".furnace dd")) == ["30.00 kg", "2.00 kg"]
-    expect tab.count(css(".score")) == 0 and not shows(tab, "Awaiting")
-    expect shop.melt(shop.tongs, 30, 2) == 3
-  })
-}
-
-test "nobody is reminded of a void melt, and not even the technician can change it" {
-  play(() => {
-    (shop, olga) = open_with_olga()
-    entered = furnace(30, each(none, some(2)))
-    discard(shop, olga, olga.send(Server.melts.record([shop.tongs], entered)))
-    before = shop.ann.send(Server.ledger.sheet(1))
-    scenarios.wait(24h * 8)
-
-    hare = MissedCasting {
-      weighing: Weighing { piece: "Hare", weight: 2, sprues: 1 },
-      finding: sound,
-    }
-
-    for person in [copy shop.tess, copy shop.ivy, copy shop.ann, olga] {
-      expect person.send(Server.chores.mine()).is_empty()
-      replies = [
-        person.post_call(Server.castings.weigh(1, 0, hare.weighing)),
-        person.post_call(Server.melts.update(1, Edit.of(entered, furnace(30, 3)), "Oops")),
-        person.post_call(Server.inspections.sign_off(1, 0, Seen.of(shop.review(1)))),
-        person.post_call(Server.corrections.add_missed(1, 0, hare, "Oops")),
-        person.post_call(Server.melts.discard(1, Seen.of(before.figures), "Again")),
-      ]
-      expect replies.all(reply => reply.status() == 403 and reply.contains("This melt is void"))
-    }
-
-    expect shop.ann.send(Server.ledger.sheet(1)) == before
   })
 }
