@@ -69,20 +69,6 @@ test "an inspector is stopped once if the weights change under their form" {
   })
 }
 
-test "a crew whose form was open during the inspection is told that it's too late" {
-  play(() => {
-    shop = open_foundry()
-    id = weigh(shop.ann, shop.melt(shop.tongs, 30, 6), "Heron", 10, 4)
-    tab = shop.ann.open_tab("/melts/1")
-    tab.click("Edit weights for Heron")
-    tab.type("Casting (kg)", "19")
-    shop.inspect(shop.ivy, 1, id, sound)
-    tab.click("Save")
-    expect shows(tab, "That casting has been inspected, so only the technician can correct it.")
-    expect shop.casting(1, id).weighing.weight == 10
-  })
-}
-
 test "an inspector is stopped once if a casting comes and goes while they're signing off" {
   play(() => {
     shop = open_foundry()

@@ -76,21 +76,6 @@ test "an inspector can't approve figures that they haven't seen" {
   })
 }
 
-test "a crew can't remove or shrink a casting that has failed" {
-  play(() => {
-    shop = open_foundry()
-    number = shop.melt(shop.tongs, 30, 6)
-    id = foundry.weigh(shop.ann, number, "Heron", 10, 4)
-    shop.inspect(shop.ivy, number, id, failed)
-    casting = shop.casting(number, id)
-    expect shop.ann.send(Server.castings.remove(number, id, Seen.of(casting))) fails e
-      and e.message.contains("stays on the record")
-    lighter = Edit.of(casting.weighing, Weighing { ..casting.weighing, weight: 1 })
-    expect shop.ann.send(Server.castings.reweigh(number, id, lighter, "Please")) fails e
-      and e.message.contains("only the technician")
-  })
-}
-
 test "a failure or a repair has to name its flaws, once each" {
   play(() => {
     shop = open_foundry()

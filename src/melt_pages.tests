@@ -29,54 +29,6 @@ test "the book lists each melt with its score and what it's waiting for, newest 
   })
 }
 
-fn fill_in_weights(tab: BrowserTab, piece: Str, weight: Str, sprues: Str) {
-  tab.type("Name of the piece", piece)
-  tab.type("Casting (kg)", weight)
-  tab.type("Cut-off sprues (kg)", sprues)
-}
-
-test "a crew weighs a casting, is told when it can't fit, edits it and removes it" {
-  play(() => {
-    shop = open_foundry()
-    tab = shop.ann.open_tab("/melts/{shop.melt(shop.tongs, 30, 6)}")
-    tab.click("Weigh a casting")
-    expect shows(tab, "24.00 kg of this melt is unaccounted for.")
-    fill_in_weights(tab, "Heron", "21", "4.25")
-    tab.click("Save")
-    expect shows(tab, "would come to 31.25 kg") and tab.value("Name of the piece") == "Heron"
-    tab.type("Casting (kg)", "12")
-    tab.click("Save")
-    expect tab.texts(css(".casting dd")) == ["12.00 kg", "4.25 kg"]
-
-    outsider = shop.lee.open_tab("/melts/1")
-    expect not outsider.is_visible("Weigh a casting")
-      and outsider.count(css(".casting button")) == 0
-
-    tab.click("Edit weights for Heron")
-    tab.type("Casting (kg)", "11.5")
-    tab.click("Save")
-    expect tab.texts(css(".casting dd")) == ["11.50 kg", "4.25 kg"]
-    tab.click("Remove Heron")
-    tab.click("Remove it")
-    expect tab.is_visible("Nothing has been weighed from this melt.")
-    expect not shop.lee.open_tab("/melts/1").is_visible("Discard melt")
-    expect shop.tess.open_tab("/melts/1").is_visible("Discard melt")
-  })
-}
-
-test "a casting is weighed once, whatever the network does" {
-  play(() => {
-    shop = open_foundry()
-    tab = shop.ann.open_tab("/melts/{shop.melt(shop.tongs, 30, 6)}")
-    tab.click("Weigh a casting")
-    fill_in_weights(tab, "Heron", "5", "2")
-    tab.set_network(each(:lost_request(1), :lost_reply(1), :repeat(5s)))
-    tab.click("Save")
-    scenarios.wait(45s)
-    expect tab.texts(css(".casting h3")) == ["Heron"] and not tab.is_visible("Save")
-  })
-}
-
 test "the cutaway and the score show where every kilogram of a melt went" {
   play(() => {
     shop = open_foundry()

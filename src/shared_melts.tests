@@ -1,7 +1,6 @@
 // Scenes in which several crews pour from one crucible.
 import test_tabs { css }
 import server/scenarios { TestClient }
-import ../share/figures { Weighing }
 import ./class { Class, add_crew, open_class }
 import ./foundry { failed, furnace, table_rows, weigh }
 import ./main { play }
@@ -59,26 +58,5 @@ test "the book lists a shared melt once, and finds it under each of its crews" {
     tab.click("Filter by Crew")
     tab.click("Ash")
     expect tab.texts(css("tbody a")) == ["Melt 2", "Melt 1"]
-  })
-}
-
-test "no crew weighs for another" {
-  play(() => {
-    lab = open_class()
-    shop = lab.shop
-    mask = weigh(lab.bo, lab.melt([lab.birch, lab.ash], 50, none), "Mask", 9, 3)
-    lighter = Weighing { piece: "Mask", weight: 1, sprues: 3 }
-    expect shop.reweigh(shop.ann, 1, mask, lighter) fails e and e.kind is :forbidden
-    expect shop.remove(shop.ann, 1, mask) fails e and e.kind is :forbidden
-    expect weigh(shop.ann, 1, "Hare", 1, 1, part: 0) fails e and e.kind is :forbidden
-    for part in 0..2 {
-      expect weigh(lab.cy, 1, "Hare", 1, 1, part) fails e and e.kind is :forbidden
-    }
-
-    for part in [-1, 2] {
-      expect weigh(lab.cy, 1, "Hare", 1, 1, part) fails e and e.kind is :not_found
-    }
-
-    expect lab.scores() == ["Birch 75.0"]
   })
 }

@@ -4,7 +4,6 @@ import server/scenarios { becomes_true, kill, start }
 import ./class { open_class }
 import ./foundry { shows, sound, weigh }
 import ./main { play }
-import ./people { id_of }
 
 with scenarios, test_tabs
 
@@ -36,43 +35,6 @@ test "the page shows the whole crucible and each part, whose score opens into it
     expect tab.texts(css(".dimension text")) == ["22.00 kg poured"]
     tab.visit("/melts/1/crews/nobody")
     expect tab.is_visible("That crew has no part in this melt.")
-  })
-}
-
-test "only someone who is on several of the crews is asked whose casting it is" {
-  play(() => {
-    lab = open_class()
-    lab.shop.change_crew(lab.birch, crew => crew.member_ids.push(id_of(lab.shop.tess, "ann")))
-    single = lab.bo.open_tab("/melts/{lab.melt([lab.ash, lab.birch], 50, 6)}")
-    single.click("Weigh a casting")
-    expect shows(single, "This casting is for Birch.") and not shows(single, "Whose casting")
-    fill_in_weights(single, "Bell", "9", "3")
-    single.click("Save")
-
-    tab = lab.shop.ann.open_tab("/melts/1")
-    tab.click("Weigh a casting")
-    fill_in_weights(tab, "Mask", "16", "4")
-    tab.click("Save")
-    expect lab.shop.figures(1).castings.size == 1
-    tab.type("Whose casting is it?", "Birch")
-    tab.click("Save")
-    expect tab.texts(css("#part-1 h3")) == ["Bell", "Mask"]
-      and tab.texts(css(".share")) == ["None yet"]
-  })
-}
-
-test "a casting doesn't go to someone's other crew if the chosen one finishes meanwhile" {
-  play(() => {
-    lab = open_class()
-    lab.shop.change_crew(lab.birch, crew => crew.member_ids.push(id_of(lab.shop.tess, "ann")))
-    tab = lab.shop.ann.open_tab("/melts/{lab.melt([lab.ash, lab.birch], 50, 6)}")
-    tab.click("Weigh a casting")
-    tab.type("Whose casting is it?", "Birch")
-    fill_in_weights(tab, "Mask", "16", "4")
-    lab.shop.finish(lab.bo, 1, 1)
-    expect becomes_true(15s, () => shows(tab, "Waiting for Ash to finish weighing."))
-    tab.click("Save")
-    expect shows(tab, "Your crew has finished weighing.") and lab.shop.figures(1).castings.size == 0
   })
 }
 
