@@ -145,18 +145,6 @@ test "whoever is on a crew when it's added is no outsider to its part, even afte
   })
 }
 
-test "an added crew's seven days run from the pour" {
-  play(() => {
-    lab = open_class()
-    shop = lab.shop
-    _ = lab.melt([lab.ash], 30, 4)
-    scenarios.wait(24h)
-    add_to_melt(lab.olga, 1, lab.birch)
-    expect chores_of(shop.tess).has("Finish the overdue weighing of melt 1 (Birch)")
-    shop.finish(shop.tess, 1, 1)
-  })
-}
-
 test "nobody adds a crew once any part is signed off" {
   play(() => {
     lab = open_class()

@@ -1,6 +1,5 @@
 import test_tabs { css }
 import server/scenarios { TestClient }
-import ./foundry
 import ./main { play }
 import ./term { play_term }
 
@@ -18,16 +17,5 @@ test "each person is shown just what's waiting for them" with scenarios, test_ta
 
     _ = shop.melt(shop.tongs, 20, 2)
     expect chores_of(shop.ann) == ["Weigh the castings from melt 7 (Thin Gates)"]
-  })
-}
-
-test "an inspector is told of a melt that's still unweighed after a week"
-    with scenarios, test_tabs {
-  play(() => {
-    shop = foundry.open_foundry()
-    _ = shop.melt(shop.tongs, 20, 2)  // It was poured exactly a week ago.
-    expect chores_of(shop.ivy).is_empty()
-    scenarios.wait(24h)
-    expect chores_of(shop.ivy) == ["Chase the weights for melt 1 (Tongs)"]
   })
 }

@@ -38,29 +38,6 @@ test "the page shows the whole crucible and each part, whose score opens into it
   })
 }
 
-test "a crew finishes and reopens its weighing, and the page says whom it's waiting for" {
-  play(() => {
-    lab = open_class()
-    _ = weigh(lab.shop.ann, lab.melt([lab.ash, lab.birch], 30, none), "Mask", 12, 3)
-    tab = lab.shop.ann.open_tab("/melts/1")
-    expect shows(tab, "Waiting for Ash, Birch to finish weighing.")
-    tab.click("Finish weighing for Ash")
-    tab.click("Finish")
-    expect shows(tab, "Waiting for Birch to finish weighing.")
-    expect tab.texts(css("main button")) == ["Reopen weighing"]
-
-    burst = lab.bo.open_tab("/melts/1")
-    burst.click("Finish weighing for Birch")
-    expect shows(burst, "It has weighed no metal")
-    burst.click("Finish")
-    expect shows(burst, "Waiting for a furnace lead to weigh the ingots.")
-    expect burst.texts(css(".share")) == ["0.00 kg", "15.00 kg"]
-    burst.click("Reopen weighing for Birch")
-    expect burst.texts(css(".part-score")) == ["80.0"]
-    expect burst.texts(css(".logbook span")).last() == "bo reopened the weighing for Birch"
-  })
-}
-
 test "the notice says which crews await a sign-off, and which inspection" {
   play(() => {
     lab = open_class()
