@@ -1,22 +1,37 @@
-// Scenes in which a melt changes while someone has a form open on it.
+// A melt changing while someone has a form open on one of its castings.
 import test_tabs { css }
 import server/scenarios { becomes_true }
-import ./class { add_to_melt, open_class }
-import ./foundry { furnace, shows, sound, weigh }
-import ./main { play }
+import ../main { play }
+import ./foundry { add_to_melt, furnace, open_foundry, sound, weigh }
+import ./screens { shows }
 
 with scenarios, test_tabs
 
+test "a casting that's being typed in survives its melt becoming shared" {
+  play(() => {
+    shop = open_foundry()
+    tab = shop.ann.open_tab("/melts/{shop.melt([shop.ash], 30, 4)}")
+    tab.click("Weigh a casting")
+    tab.type("Name of the piece", "Mask")
+    add_to_melt(shop.olga, 1, shop.birch)
+    expect becomes_true(15s, () => shows(tab, "Waiting for Ash, Birch to finish weighing."))
+    tab.type("Casting (kg)", "12")
+    tab.type("Cut-off sprues (kg)", "3")
+    tab.click("Save")
+    expect tab.texts(css("#part-0 h3")) == ["Mask"]
+  })
+}
+
 test "a finding that's being entered survives its melt becoming shared" {
   play(() => {
-    lab = open_class()
-    _ = weigh(lab.shop.ann, lab.melt([lab.ash], 30, 4), "Mask", 16, 4)
-    tab = lab.shop.ivy.open_tab("/melts/1")
+    shop = open_foundry()
+    _ = weigh(shop.ann, shop.melt([shop.ash], 30, 4), "Mask", 16, 4)
+    tab = shop.ivy.open_tab("/melts/1")
     tab.click("Inspect Mask")
     tab.click("Beyond repair")
     tab.click("Misrun")
     tab.type("Minutes of repair", "95")
-    add_to_melt(lab.olga, 1, lab.birch)
+    add_to_melt(shop.olga, 1, shop.birch)
     expect becomes_true(15s, () => shows(tab, "Waiting for Ash, Birch to finish weighing."))
     expect tab.is_visible("Finding for Mask") and tab.value("Minutes of repair") == "95"
     expect tab.is_checked("Beyond repair") and tab.is_checked("Misrun")
@@ -28,12 +43,12 @@ test "a finding that's being entered survives its melt becoming shared" {
 
 test "a half-typed change to a casting's weights survives its melt becoming shared" {
   play(() => {
-    lab = open_class()
-    _ = weigh(lab.shop.ann, lab.melt([lab.ash], 30, 4), "Mask", 16, 4)
-    tab = lab.shop.ann.open_tab("/melts/1")
+    shop = open_foundry()
+    _ = weigh(shop.ann, shop.melt([shop.ash], 30, 4), "Mask", 16, 4)
+    tab = shop.ann.open_tab("/melts/1")
     tab.click("Edit weights for Mask")
     tab.type("Casting (kg)", "15.")
-    add_to_melt(lab.olga, 1, lab.birch)
+    add_to_melt(shop.olga, 1, shop.birch)
     expect becomes_true(15s, () => shows(tab, "Waiting for Ash, Birch to finish weighing."))
     expect tab.is_visible("Weights for Mask") and tab.value("Casting (kg)") == "15."
     tab.press("5")
@@ -57,10 +72,9 @@ table CastingForm | opener: Str                | field: Str          | sender: S
 test "a form on a casting stays as it was left and still saves, whatever else happens to its melt" {
   opened = each(CastingForm.all)
   play(() => {
-    lab = open_class()
-    shop = lab.shop
+    shop = open_foundry()
     (scrap, _) = (
-      weigh(shop.ann, lab.melt([lab.ash], 60, none), "Scrap", 1, 1),
+      weigh(shop.ann, shop.melt([shop.ash], 60, none), "Scrap", 1, 1),
       weigh(shop.ann, 1, "Mask", 16, 4),
     )
     shop.inspect(shop.ivy, 1, weigh(shop.ann, 1, "Bell", 9, 3), sound)
@@ -82,12 +96,12 @@ test "a form on a casting stays as it was left and still saves, whatever else ha
     for change in 0..8 {
       match change {
         0 => shop.remove(shop.lee, 1, scrap)
-        1 => shop.set_furnace(lab.olga, 1, furnace(60, 4))
-        2 => add_to_melt(lab.olga, 1, lab.birch)
-        3 => add_to_melt(lab.olga, 1, lab.cedar)
-        4 => shop.inspect(shop.tess, 1, weigh(lab.cy, 1, "Hare", 7, 1, part: 2), sound)
-        5 => shop.finish(lab.bo, 1, 1)
-        6 => shop.change_crew(lab.birch, crew => { crew.name = "Beech" })
+        1 => shop.set_furnace(shop.olga, 1, furnace(60, 4))
+        2 => add_to_melt(shop.olga, 1, shop.birch)
+        3 => add_to_melt(shop.olga, 1, shop.cedar)
+        4 => shop.inspect(shop.tess, 1, weigh(shop.cy, 1, "Hare", 7, 1, part: 2), sound)
+        5 => shop.finish(shop.bo, 1, 1)
+        6 => shop.change_crew(shop.birch, crew => { crew.name = "Beech" })
         else => _ = weigh(shop.lee, 1, "Foot", 1, 1)
       }
 

@@ -1,24 +1,19 @@
-// Scenes in which crews or members are picked from a list.
+// The fields in which crews or members are picked from a list.
 import random
 import test_tabs { BrowserTab, css }
 import server/scenarios { TestClient }
-import ./class { open_class }
-import ./crews
-import ./foundry { shows, weigh }
-import ./ledger
-import ./main { play }
+import ../crews
+import ../ledger
+import ../main { play }
+import ./foundry { open_foundry, weigh }
+import ./screens { pick, shows }
 
 with scenarios, test_tabs
 
-fn pick(tab: BrowserTab, field: Str, label: Str) {
-  tab.type(field, label)
-  tab.click(css("[role=option]", text: label))
-}
-
 test "a melt isn't recorded while a crew is typed but not picked" {
   play(() => {
-    lab = open_class()
-    tab = lab.olga.open_tab("/melts")
+    shop = open_foundry()
+    tab = shop.olga.open_tab("/melts")
     tab.click("Record a melt")
     tab.type("Bronze melted (kg)", "50")
     tab.type("Leftover ingots (kg)", "6")
@@ -26,7 +21,7 @@ test "a melt isn't recorded while a crew is typed but not picked" {
     tab.type("Poured by", "Birch")
     tab.press("tab")
     tab.click("Save")
-    expect lab.olga.send(Server.ledger.book()).melts.is_empty()
+    expect shop.olga.send(Server.ledger.book()).melts.is_empty()
     expect tab.texts(css(".field-error"))
       == ["“Birch” hasn't been picked. Pick it from the list, or clear it."]
     expect ["Poured by", "Bronze melted (kg)", "Leftover ingots (kg)"].map(it => tab.value(it))
@@ -36,14 +31,14 @@ test "a melt isn't recorded while a crew is typed but not picked" {
     expect tab.count(css(".field-error")) == 0
     tab.click("Save")
     expect shows(tab, "Poured by Ash, Birch on")
-    _ = weigh(lab.shop.ann, 1, "Mask", 16, 4)
-    expect lab.scores() == ["Ash 80.0"]
+    _ = weigh(shop.ann, 1, "Mask", 16, 4)
+    expect shop.scores() == ["Ash 80.0"]
   })
 }
 
 test "a crew isn't saved while a member is typed but not picked" {
   play(() => {
-    tab = open_class().shop.tess.open_tab("/crews")
+    tab = open_foundry().tess.open_tab("/crews")
     tab.click("Edit Ash")
     tab.type("Members", "ivy")
     tab.press("tab")
@@ -62,15 +57,15 @@ test "a crew isn't saved while a member is typed but not picked" {
 
 test "a crew can be picked by keyboard, and taken out again if it retires meanwhile" {
   play(() => {
-    lab = open_class()
-    tab = lab.olga.open_tab("/melts")
+    shop = open_foundry()
+    tab = shop.olga.open_tab("/melts")
     tab.click("Record a melt")
     tab.type("Bronze melted (kg)", "50")
     pick(tab, "Poured by", "Ash")
     tab.type("Poured by", "bir")
     tab.press("down")
     tab.press("enter")
-    lab.shop.change_crew(lab.ash, crew => { crew.is_retired = true })
+    shop.change_crew(shop.ash, crew => { crew.is_retired = true })
     tab.click("Save")
     expect tab.is_visible("That crew has retired.")
     tab.click("Remove: Ash")
@@ -104,7 +99,7 @@ test "a form saves just the crews or members that it shows, or else stays as it 
   set_time_limit(120s)
   (opened, seed) = (each(PickingForm.all), each(0..6))
   play(() => {
-    tess = open_class().shop.tess
+    tess = open_foundry().tess
     var rng = random.new(seed)
     tab = tess.open_tab(if opened is :new_melt { "/melts" } else { "/crews" })
     match opened {
