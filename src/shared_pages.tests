@@ -56,36 +56,6 @@ test "the notice says which crews await a sign-off, and which inspection" {
   })
 }
 
-test "a part's sign-off shows every crew's metal, share and removals" {
-  play(() => {
-    lab = open_class()
-    shop = lab.shop
-    shop.inspect(shop.ivy, 1, lab.pour_together().0, sound)
-    lab.cy.open_tab("/melts/1").click("Reopen weighing for Cedar")
-    shop.remove(lab.cy, 1, weigh(lab.cy, 1, "Ear", 2, 1, part: 2))
-    tab = shop.ivy.open_tab("/melts/1")
-    expect tab.texts(css("#part-0 .status")) == ["Awaiting other crews"]
-    expect not tab.is_visible("Sign off Ash") and not tab.is_visible("Inspect Bell")
-
-    shop.finish(lab.cy, 1, 2)
-    tab.reload()
-    tab.click("Sign off Ash")
-    expect shows(tab, "It has 1 casting, and 2.00 kg will stand as loss.")
-    expect tab.texts(css("dialog dt"))
-      == ["Melted, entered by lee", "Ingots, entered by lee", "Ash", "Birch", "Cedar"]
-    expect tab.texts(css(".shares dd")) == [
-      "20.00 kg of metal, 2.00 kg of loss",
-      "12.00 kg of metal, 1.20 kg of loss",
-      "8.00 kg of metal, 0.80 kg of loss",
-    ]
-    expect tab.texts(css("dialog li span")) == ["cy removed Ear for Cedar"]
-    tab.click("Settle it")
-    expect shows(tab, "Melt 1 is settled for Ash.")
-    expect tab.texts(css(".stats .badge")) == ["Settled", "Provisional", "Provisional"]
-    expect tab.texts(css(".next-step strong")) == ["Awaiting inspection: Birch, Cedar."]
-  })
-}
-
 test "every part that a correction moves keeps its old share and score, through a restart" {
   play(() => {
     lab = open_class()

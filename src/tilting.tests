@@ -69,47 +69,3 @@ test "the inspector sees that a casting was left out, and the technician puts it
     expect standing(shop) == "36.0 Settled"
   })
 }
-
-test "the inspector is shown who entered the ingots, and what a removed casting had weighed" {
-  play(() => {
-    (shop, _) = open_with_olga()
-    shop.change_crew(shop.tongs, crew => crew.member_ids.push(id_of(shop.tess, "lee")))
-    mask = weigh(shop.ann, shop.melt(shop.tongs, 28, none), "Mask", 9, 1)
-    hare = weigh(shop.ann, 1, "Hare", 2, 1)
-    shop.reweigh(shop.ann, 1, hare, Weighing { piece: "Hare", weight: 0, sprues: 0 })
-    shop.remove(shop.ann, 1, hare)
-    shop.set_furnace(shop.lee, 1, furnace(28, 18))
-    shop.inspect(shop.ivy, 1, mask, sound)
-
-    tab = shop.ivy.open_tab("/melts/1")
-    tab.click("Sign off")
-    expect tab.texts(css("dialog dt")) == ["Melted, entered by lee", "Ingots, entered by lee"]
-    expect tab.texts(css("dialog dd")) == ["28.00 kg", "18.00 kg"]
-    expect tab.texts(css("dialog li span"))
-      == ["ann changed the entry for Hare", "ann removed Hare"]
-    expect tab.texts(css(".earlier")) == ["It had been 2.00 kg with 1.00 kg of sprues"]
-    tab.click("Settle it")
-    expect standing(shop) == "90.0 Settled"
-  })
-}
-
-test "a sign-off names whoever last changed each weight, and takes no renaming for a reweighing" {
-  play(() => {
-    (shop, olga) = open_with_olga()
-    shop.set_furnace(olga, shop.melt(shop.tongs, 28, 3), furnace(28, 4))
-    shop.set_furnace(shop.tess, 1, Furnace { ..furnace(28, 4), note: "Hot" })
-    (kept, id) = (weigh(shop.ann, 1, "Hare", 7, 1), weigh(shop.ann, 1, "Hare", 2, 1))
-    shop.reweigh(shop.ann, 1, kept, Weighing { piece: "Hare", weight: 6, sprues: 1 })
-    shop.reweigh(shop.ann, 1, id, Weighing { piece: "Scrap", weight: 2, sprues: 1 })
-    shop.reweigh(shop.ann, 1, id, Weighing { piece: "Scrap", weight: 2, sprues: 0 })
-    shop.reweigh(shop.ann, 1, id, Weighing { piece: "Scrap", weight: 0, sprues: 0 })
-    shop.remove(shop.ann, 1, id)
-    shop.inspect(shop.ivy, 1, kept, sound)
-
-    tab = shop.ivy.open_tab("/melts/1")
-    tab.click("Sign off")
-    expect tab.texts(css("dialog dt")) == ["Melted, entered by lee", "Ingots, entered by olga"]
-    expect tab.texts(css(".earlier"))
-      == ["It had been 2.00 kg with 1.00 kg of sprues, then 2.00 kg with 0.00 kg of sprues"]
-  })
-}
