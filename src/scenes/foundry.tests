@@ -8,6 +8,7 @@ import ../../share/figures {
 import ../../share/sharing { shares_in }
 import ../account { signed_in }
 import ../castings
+import ../corrections { MissedCasting }
 import ../crews { CrewDetails }
 import ../inspections { Review }
 import ../ledger
@@ -170,7 +171,20 @@ pub fn Foundry.scores(self) -> List<Text> {
   lines.sorted()
 }
 
-// ## A shared melt to start from
+// ## Melts to start from
+
+// Settles melt 1, in which Ash's heron failed, and returns that casting's id.
+pub fn Foundry.settle_heron(self, finding: Finding = failed) -> Text {
+  id = weigh(@ann, @melt([@ash], 30, 6), "Heron", 10, 4)
+  @inspect(@ivy, 1, id, finding)
+  @sign_off(@ivy, 1)
+  id
+}
+
+pub const missed_hare = MissedCasting {
+  weighing: Weighing { piece: "Hare", weight: 3, sprues: 1 },
+  finding: sound,
+}
 
 // Lee records melt 1. All three crews weigh a casting, and finish. This returns the castings' ids.
 //

@@ -1,42 +1,36 @@
+// The technician's corrections, and the old figures that they leave visible.
 import calls { Edit }
 import random
 import sim
-import test_tabs { BrowserTab, css }
+import test_tabs { css }
 import server/scenarios { kill, start }
-import ../share/differences
-import ../share/figures { Flaw }
-import ./foundry { Foundry, failed, furnace, open_foundry, shows, sound }
-import ./ledger
-import ./main { play }
-import ./people { id_of }
+import ../../share/differences
+import ../../share/figures { Finding, Flaw, Weighing }
+import ../castings
+import ../corrections
+import ../inspections
+import ../ledger
+import ../main { play }
+import ../melts
+import ./foundry { failed, furnace, missed_hare, open_foundry, sound, weigh }
+import ./screens { save_with_reason }
 
-with scenarios
+with scenarios, test_tabs
 
 const heron = Weighing { piece: "Heron", weight: 10, sprues: 4 }
-
-const hare = MissedCasting {
-  weighing: Weighing { piece: "Hare", weight: 3, sprues: 1 },
-  finding: sound,
-}
-
-// Settles melt 1, in which Tongs' heron failed, and returns that casting's id.
-fn settle_heron(shop: Foundry, finding: Finding = failed) -> Text {
-  id = foundry.weigh(shop.ann, shop.melt(shop.tongs, 30, 6), "Heron", 10, 4)
-  shop.inspect(shop.ivy, 1, id, finding)
-  shop.sign_off(shop.ivy, 1)
-  id
-}
 
 test "those who entered a result can't change it once it's settled" {
   play(() => {
     shop = open_foundry()
-    id = settle_heron(shop)
+    id = shop.settle_heron()
     replies = [
-      shop.lee.post_call(Server.melts.update(1, Edit.of(furnace(30, 6), furnace(30, 7)), "Oops")),
-      shop.ann.post_call(Server.castings.weigh(1, 0, hare.weighing)),
-      shop.ann.post_call(Server.castings.reweigh(1, id, Edit.of(heron, hare.weighing), "Oops")),
+      shop.olga.post_call(Server.melts.update(1, Edit.of(furnace(30, 6), furnace(30, 7)), "Oops")),
+      shop.ann.post_call(Server.castings.weigh(1, 0, missed_hare.weighing)),
+      shop.ann.post_call(
+        Server.castings.reweigh(1, id, Edit.of(heron, missed_hare.weighing), "Oops")
+      ),
       shop.ivy.post_call(Server.inspections.revise(1, id, Edit.of(failed, sound), "Oops")),
-      shop.ivy.post_call(Server.corrections.add_missed(1, 0, hare, "Oops")),
+      shop.ivy.post_call(Server.corrections.add_missed(1, 0, missed_hare, "Oops")),
     ]
     expect replies.all(reply => reply.status() == 403 and reply.contains("This melt is settled"))
   })
@@ -45,11 +39,11 @@ test "those who entered a result can't change it once it's settled" {
 test "each correction keeps the figures from before it, through a restart" {
   play(() => {
     shop = open_foundry()
-    id = settle_heron(shop)
+    id = shop.settle_heron()
     first = shop.figures(1)
     _ = shop.tess.send(Server.inspections.revise(1, id, Edit.of(failed, sound), "Wrong tag"))
     second = shop.figures(1)
-    shop.tess.send(Server.corrections.add_missed(1, 0, hare, "Found in the sand pit"))
+    shop.tess.send(Server.corrections.add_missed(1, 0, missed_hare, "Found in the sand pit"))
     kill()
     start([])
 
@@ -64,7 +58,7 @@ test "each correction keeps the figures from before it, through a restart" {
 test "a correction needs a reason and a change, and can't outweigh the melt" {
   play(() => {
     shop = open_foundry()
-    _ = settle_heron(shop)
+    _ = shop.settle_heron()
     was = furnace(30, 6)
     expect shop.tess.send(Server.melts.update(1, Edit.of(was, furnace(30, 7)), none)) fails e
       and e.message.contains("Say why")
@@ -80,19 +74,19 @@ test "a correction needs a reason and a change, and can't outweigh the melt" {
 test "a technician who is on the crew can't overturn its findings" {
   play(() => {
     shop = open_foundry()
-    id = settle_heron(shop)
-    shop.change_crew(shop.tongs, crew => crew.member_ids.push(id_of(shop.tess, "admin")))
+    id = shop.settle_heron()
+    shop.put_on_crew("admin", shop.ash)
     expect shop.tess.send(Server.inspections.revise(1, id, Edit.of(failed, sound), "Mine")) fails e
       and e.message.contains("outside your crew")
-    expect shop.tess.send(Server.corrections.add_missed(1, 0, hare, "Mine")) fails e
+    expect shop.tess.send(Server.corrections.add_missed(1, 0, missed_hare, "Mine")) fails e
       and e.message.contains("outside your crew")
   })
 }
 
-test "everyone sees the old figures beside the technician's corrections" with test_tabs {
+test "everyone sees the old figures beside the technician's corrections" {
   play(() => {
     shop = open_foundry()
-    _ = settle_heron(shop)
+    _ = shop.settle_heron()
     tab = shop.tess.open_tab("/melts/1")
     tab.click("Correct finding for Heron")
     tab.click("Sound, or repaired")
@@ -122,10 +116,10 @@ test "everyone sees the old figures beside the technician's corrections" with te
   })
 }
 
-test "a figure that's corrected twice shows both old values, even if it's put back" with test_tabs {
+test "a figure that's corrected twice shows both old values, even if it's put back" {
   play(() => {
     shop = open_foundry()
-    id = settle_heron(shop)
+    id = shop.settle_heron()
     for (was, now) in [(furnace(30, 6), furnace(31, 6)), (furnace(31, 6), furnace(30, 6))] {
       _ = shop.tess.send(Server.melts.update(1, Edit.of(was, now), "Misread"))
     }
@@ -140,53 +134,10 @@ test "a figure that's corrected twice shows both old values, even if it's put ba
   })
 }
 
-test "the technician adds a casting that was missed" with test_tabs {
+test "ticking a flaw off and on again corrects nothing" {
   play(() => {
     shop = open_foundry()
-    _ = settle_heron(shop)
-    tab = shop.tess.open_tab("/melts/1")
-    tab.click("Add a missed casting")
-    tab.type("Name of the piece", "Hare")
-    tab.type("Casting (kg)", "6")
-    tab.type("Cut-off sprues (kg)", "2")
-    save_with_reason(tab, "Found in the sand pit")
-    expect tab.texts(css(".casting h3")) == ["Heron", "Hare"]
-    expect tab.texts(css(".correction dd")).last() == "0.0 25.0"
-    expect tab.texts(css(".logbook span")).last() == "Technician inspected Hare"
-    expect tab.texts(css(".logbook .weights")).last() == "Casting 6.00 kg · Sprues 2.00 kg"
-  })
-}
-
-test "a technician who is on the crew can't add a missed casting before the sign-off either" {
-  play(() => {
-    shop = open_foundry()
-    shop.change_crew(shop.tongs, crew => crew.member_ids.push(id_of(shop.tess, "admin")))
-    adding = Server.corrections.add_missed(shop.melt(shop.tongs, 30, 6), 0, hare, "Mine")
-    expect shop.tess.send(adding) fails e and e.message.contains("outside your crew")
-  })
-}
-
-test "a melt whose first casting was missed has an old score only if it had been signed off"
-    with test_tabs {
-  was_settled = each(false, true)
-  play(() => {
-    shop = open_foundry()
-    _ = shop.overdue_melt(shop.tongs, 30, 0)
-    if was_settled { shop.sign_off(shop.ivy, 1) }
-    shop.tess.send(Server.corrections.add_missed(1, 0, hare, "Found in the sand pit"))
-    if not was_settled { shop.sign_off(shop.ivy, 1) }
-
-    tab = shop.ann.open_tab("/melts/1")
-    expect tab.texts(css(".correction dd")).last()
-      == if was_settled { "0.0 10.0" } else { "none 10.0" }
-    expect shows(tab, "Corrected from") == was_settled
-  })
-}
-
-test "ticking a flaw off and on again corrects nothing" with test_tabs {
-  play(() => {
-    shop = open_foundry()
-    _ = settle_heron(shop, Finding { ..failed, flaws: [:shrinkage, :misrun] })
+    _ = shop.settle_heron(Finding { ..failed, flaws: [:shrinkage, :misrun] })
     tab = shop.tess.open_tab("/melts/1")
     tab.click("Correct finding for Heron")
     for _ in 0..2 { tab.click("Shrinkage") }
@@ -200,7 +151,7 @@ test "a finding's correction lists just what differs, in whatever order its flaw
 ) {
   play(() => {
     shop = open_foundry()
-    id = settle_heron(shop)
+    id = shop.settle_heron()
     var rng = random.new(seed), expected = List<List<Text>>()
     for _ in 0..12 {
       was = copy (shop.casting(1, id).finding else never)
@@ -221,7 +172,54 @@ test "a finding's correction lists just what differs, in whatever order its flaw
   })
 }
 
-fn save_with_reason(tab: BrowserTab, reason: Str) {
-  tab.type("Reason for the correction", reason)
-  tab.click("Save")
+// ## In a shared melt
+
+test "the technician's correction of an uninspected casting shares the loss afresh" {
+  play(() => {
+    shop = open_foundry()
+    (mask, bell, hare) = shop.pour_together()
+    shop.settle_ash(mask, hare)
+    light_bell = Weighing { piece: "Bell", weight: 9, sprues: 3 }
+    heavy_bell = Weighing { ..light_bell, weight: 11 }
+    expect shop.reweigh(shop.tess, 1, bell, heavy_bell) fails e and e.message.contains("Say why")
+    _ = shop.tess.send(Server.castings.reweigh(1, bell, Edit.of(light_bell, heavy_bell), "Misread"))
+    kill()
+    start([])
+    expect shop.shares(1) == [0.95, 0.67, 0.38]
+    expect shop.scores() == ["Ash 76.4 settled", "Birch 75.0", "Cedar 54.9"]
+  })
+}
+
+test "every part that a correction moves keeps its old share and score, through a restart" {
+  play(() => {
+    shop = open_foundry()
+    (mask, _, hare) = shop.pour_together()
+    shop.settle_ash(mask, hare)
+    office = shop.tess.open_tab("/melts/1")
+    office.click("Correct weights for Bell")
+    office.type("Casting (kg)", "11")
+    save_with_reason(office, "Misread")
+    kill()
+    start([])
+
+    tab = shop.bo.open_tab("/melts/1")
+    expect tab.texts(css(".part-score")) == ["76.4", "75.0", "54.9"]
+    expect tab.texts(css(".stats .badge")) == ["Settled", "Provisional", "Provisional"]
+    expect tab.texts(css(".stats del")) == ["72.7", "2.00 kg", "68.2", "1.20 kg", "52.3", "0.80 kg"]
+    expect tab.texts(css(".correction h3")) == ["For Birch"] and tab.is_visible("“Misread”")
+    expect tab.texts(css(".correction dt"))[..3]
+      == ["Bell, casting", "Ash, share of the loss", "Ash, score"]
+    expect tab.texts(css(".correction dd")) == [
+      "9.00 kg 11.00 kg",
+      "2.00 kg 0.95 kg", "72.7 76.4",
+      "1.20 kg 0.67 kg", "68.2 75.0",
+      "0.80 kg 0.38 kg", "52.3 54.9",
+    ]
+    expect tab.has_text(css(".correction small"), "Technician")
+      and tab.count(css("main button")) == 0
+    tab.click("76.4")
+    expect tab.texts(css(".score del")) == ["72.7"]
+    tab.visit("/crews/{shop.ash}")
+    expect tab.texts(css("tbody .status")) == ["Settled, corrected"]
+  })
 }
