@@ -1,19 +1,19 @@
-// These read the logbook back from the page.
+// The weights in a melt's logbook, read back from the page.
 import test_tabs { css }
 import server/scenarios { kill, start }
-import ../share/figures { Furnace, Weighing }
+import ../../share/figures { Furnace, Weighing }
+import ../main { play }
 import ./foundry { furnace, open_foundry, weigh }
-import ./main { play }
 
 with scenarios, test_tabs
 
 test "the logbook shows each furnace weight that was entered, changed or cleared" {
   play(() => {
     shop = open_foundry()
-    _ = shop.melt(shop.tongs, 30, none)
+    _ = shop.melt([shop.ash], 30, none)
     noted = Furnace { ..furnace(29, none), note: "Hot" }
     for entered in [furnace(28, none), furnace(28, 0), furnace(29, 4), furnace(29, none), noted] {
-      shop.set_furnace(shop.lee, 1, entered)
+      shop.set_furnace(shop.olga, 1, entered)
     }
 
     expect shop.ann.open_tab("/melts/1").texts(css(".logbook .weights")) == [
@@ -30,14 +30,14 @@ test "the logbook shows each furnace weight that was entered, changed or cleared
 test "the logbook keeps all of a removed casting's weights, through a restart" {
   play(() => {
     shop = open_foundry()
-    id = weigh(shop.ann, shop.melt(shop.tongs, 30, 6), "Mask", 9, 1)
+    id = weigh(shop.ann, shop.melt([shop.ash], 30, 6), "Mask", 9, 1)
     shop.reweigh(shop.ann, 1, id, Weighing { piece: "Mask", weight: 9.6, sprues: 1 })
     shop.reweigh(shop.ann, 1, id, Weighing { piece: "Scrap", weight: 9.6, sprues: 2 })
     shop.remove(shop.ann, 1, id)
     kill()
     start([])
 
-    expect shop.lee.open_tab("/melts/1").texts(css(".logbook .weights")) == [
+    expect shop.olga.open_tab("/melts/1").texts(css(".logbook .weights")) == [
       "Melted 30.00 kg · Ingots 6.00 kg",
       "Casting 9.00 kg · Sprues 1.00 kg",
       "Casting 9.00 kg to 9.60 kg",
