@@ -7,11 +7,11 @@ import ./account { joined, signed_in }
 import ./castings
 import ./corrections { MissedCasting }
 import ./crews { CrewDetails }
-import ./foundry { furnace }
 import ./inspections { Review }
 import ./main { play }
 import ./melts
 import ./people { invited }
+import ./scenes/foundry { eight_days_ago, furnace }
 
 // This finds each export by itself, and fails if one lets a user at what's another's or the
 // technician's. What everyone is meant to share is listed.
@@ -73,7 +73,7 @@ fn set_up_users(name: Str) -> Customer {
   id = weigh_castings(student, number, weighing)
   inspector.send(Server.inspections.inspect(number, id, Seen.of(Casting { weighing }), finding))
   _ = inspector.send(Server.inspections.revise(number, id, Edit.of(finding, finding), name))
-  overdue = furnace(30, 6, "2027-02-21")
+  overdue = furnace(30, 6, eight_days_ago)
   spilled = lead.send(Server.melts.record([crew_id], overdue))
   all_loss = Review { figures: Figures { furnace: overdue }, entries_to_review: 0 }
   inspector.send(Server.inspections.sign_off(spilled, 0, Seen.of(all_loss)))

@@ -6,15 +6,17 @@ import tasks
 import server/scenarios { TestClient, kill, start }
 import ../share/figures { Casting, Figures, Finding, Furnace, Kg, Weighing, Weight }
 import ./castings
-import ./class { add_crew }
 import ./corrections { MissedCasting }
-import ./foundry { Foundry, failed, furnace, open_foundry, repaired, sound }
 import ./inspections
 import ./ledger { Sheet, ShownEntry }
 import ./main { play }
 import ./melts
 import ./people { id_of }
 import ./plain_melt { Person, PlainMelt, Work }
+import ./scenes/foundry {
+  Foundry, eight_days_ago, failed, furnace, open_foundry, repaired, review_of, seven_days_ago,
+  sound,
+}
 import ./standings
 
 with scenarios
@@ -48,7 +50,7 @@ test "people who work on a melt at once get the results of taking turns" (seed: 
   })
 }
 
-// Crew 0 is Embers, 1 is Tongs and 2 is Wax. A melt's number is one more than its position.
+// Crew 0 is Ash, 1 is Birch and 2 is Cedar. A melt's number is one more than its position.
 data Term {
   shop: Foundry,
   shares_melts: Bool,
@@ -57,11 +59,14 @@ data Term {
   melts: List<PlainMelt> = [],
 }
 
+// A term has one person in each role, and keeps moving them between crews. Its first moves put the
+// lead and the inspector on one crew, and the student on two.
 fn new_term(shares_melts: Bool) -> Term {
   shop = open_foundry()
-  wax = add_crew(shop.tess, "Wax", [id_of(shop.tess, "ann")])
-  crew_ids: List<Text> = [shop.embers, shop.tongs, wax]
-  Term { shop, shares_melts, crew_ids, members: [[:lee, :ivy], [:ann], [:ann]] }
+  crew_ids: List<Text> = [shop.ash, shop.birch, shop.cedar]
+  term = Term { shop, shares_melts, crew_ids, members: [[:lee, :ivy], [:ann], [:ann]] }
+  for crew in 0..3 { term.save_members(crew) }
+  term
 }
 
 // A melt starts at 12 kg, so these often use it up exactly, or outweigh it.
@@ -132,7 +137,7 @@ fn Term.record(edit self, edit rng: random.Rng) {
   crews.truncate(if @shares_melts { 2 + rng.below(2) } else { 1 })
   ingots: Weight? = if @shares_melts and rng.below(3) > 0 { some(1) } else { none }
   is_overdue = rng.below(2) == 0
-  poured = furnace(12, ingots, if is_overdue { "2027-02-21" } else { "2027-02-22" })
+  poured = furnace(12, ingots, if is_overdue { eight_days_ago } else { seven_days_ago })
   recording = Server.melts.record(crews.map(crew => copy @crew_ids[crew]), poured)
   expect @shop.lee.send(recording) == @melts.size + 1
   @melts.push(PlainMelt {
@@ -147,6 +152,10 @@ fn Term.record(edit self, edit rng: random.Rng) {
 
 fn Term.join_or_leave(edit self, who: Person, crew: Int) {
   @members[crew] = Person.all.filter(person => @members[crew].has(person) != (person == who))
+  @save_members(crew)
+}
+
+fn Term.save_members(self, crew: Int) {
   ids = @members[crew].map(
     person => id_of(@shop.tess, if person is :tess { "admin" } else { person.name })
   )
@@ -262,9 +271,8 @@ fn is_accepted(
     :finish(part) =>
       sender.post_call(Server.castings.finish(number, part, Seen.of(seen.metal_of(part))))
     :reopen(part) => sender.post_call(Server.castings.reopen(number, part))
-    :sign_off(part) => sender.post_call(
-      Server.inspections.sign_off(number, part, Seen.of(foundry.review_of(sheet, part)))
-    )
+    :sign_off(part) =>
+      sender.post_call(Server.inspections.sign_off(number, part, Seen.of(review_of(sheet, part))))
     :add_missed(casting) => {
       missed = MissedCasting { weighing: casting.weighing, finding: casting.finding else never }
       sender.post_call(Server.corrections.add_missed(number, casting.part, missed, "Found"))

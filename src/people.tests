@@ -1,11 +1,11 @@
 import test_tabs { css }
 import server/scenarios { TestClient, anonymous, checkpoint, kill, start }
 import ./account { joined, mailed_code, signed_in }
-import ./foundry { open_foundry }
 import ./main { play }
 import ./people
 import ./reset
 import ./roles { Role }
+import ./scenes/foundry { open_foundry, weigh }
 
 // Returns someone whom the technician has invited, and their account's id.
 pub fn invited(name: Str, role: Role = :student) -> (TestClient, Text) {
@@ -69,8 +69,8 @@ test "the technician renames a student, on their crew and on their earlier entri
     with scenarios, test_tabs {
   play(() => {
     (shop, sam) = (open_foundry(), joined("Technician"))
-    shop.change_crew(shop.tongs, crew => crew.member_ids.push(id_of(shop.tess, "Technician")))
-    _ = foundry.weigh(sam, shop.melt(shop.tongs, 30, 6), "Heron", 10, 4)
+    shop.put_on_crew("Technician", shop.ash)
+    _ = weigh(sam, shop.melt([shop.ash], 30, 6), "Heron", 10, 4)
 
     office = shop.tess.open_tab("/people")
     office.click("Change Technician@example.com")
@@ -86,8 +86,8 @@ test "the technician renames a student, on their crew and on their earlier entri
 
     tab = shop.ann.open_tab("/melts/1")
     expect tab.texts(css(".logbook span")).last() == "Sam Ortiz weighed Heron"
-    tab.click("Tongs")
-    expect tab.texts(css(".member")) == ["ann", "Sam Ortiz"]
+    tab.click("Ash")
+    expect tab.texts(css(".member")) == ["ann", "lee", "Sam Ortiz"]
     expect shop.tess.send(Server.account.my_name()) == "Technician"
   })
 }

@@ -2,7 +2,7 @@
 // server's records, but none of its code.
 import ../share/figures { Casting, Figures, Finding, Kg, MeltWeight, Weight }
 
-// They have the roles that foundry.tests gives them.
+// They have the roles that scenes/foundry.tests gives them.
 pub type Person = tess | lee | ivy | ann
 
 // A text is a casting's name, which is also its key here. A number is a part, except that

@@ -1,14 +1,13 @@
-// Scenes on a phone. They need layout, so they run in Chromium.
+// Every screen at a phone's width. These need layout, so they run in Chromium.
 import calls { Edit }
 import test_tabs { BrowserTab, css }
 import server/scenarios { TestClient }
-import ../share/figures { Finding, Flaw, Furnace, Weighing }
-import ./class { Class, add_crew, open_class }
-import ./foundry { furnace, sound, weigh }
-import ./inspections
-import ./main { play }
-import ./melts
-import ./people { id_of }
+import ../../share/figures { Finding, Flaw, Furnace, Weighing }
+import ../inspections
+import ../main { play }
+import ../melts
+import ../people { id_of }
+import ./foundry { Foundry, add_crew, furnace, open_foundry, sound, weigh }
 
 with scenarios, test_tabs
 
@@ -21,11 +20,11 @@ fn open_phone(person: TestClient, address: Str) -> BrowserTab {
 test "the advice on each flaw is shown to its last word" {
   set_time_limit(120s)
   play(() => {
-    lab = open_class()
-    mask = weigh(lab.shop.ann, lab.melt([lab.ash], 30, 4), "Mask", 16, 4)
-    lab.shop.inspect(lab.shop.ivy, 1, mask, Finding { verdict: :passed, flaws: Flaw.all })
-    tab = open_phone(lab.cy, "/")
-    for address in ["/", "/crews/{lab.ash}"] {
+    shop = open_foundry()
+    mask = weigh(shop.ann, shop.melt([shop.ash], 30, 4), "Mask", 16, 4)
+    shop.inspect(shop.ivy, 1, mask, Finding { verdict: :passed, flaws: Flaw.all })
+    tab = open_phone(shop.cy, "/")
+    for address in ["/", "/crews/{shop.ash}"] {
       tab.visit(address)
       expect tab.texts(css(".flaws small")).map(advice => Text(advice.cut_last(' ').1 else ""))
         == ["does.", "clean.", "tips.", "pause.", "pour.", "shrinks.", "saw."]
@@ -35,25 +34,25 @@ test "the advice on each flaw is shown to its last word" {
   })
 }
 
-// Fills the class with the longest text that it takes, made by repeating `word`. Melt 1 is shared,
-// with a settled and corrected part. Melt 2 awaits its sign-off. This returns a crew's id.
-fn fill_with(lab: Class, word: Str) -> Text {
-  (shop, long) = (lab.shop, word.repeat(100))
+// Fills the foundry with the longest text that it takes, made by repeating `word`. Melt 1 is
+// shared, with a settled and corrected part. Melt 2 awaits its sign-off. This returns a crew's id.
+fn fill_with(shop: Foundry, word: Str) -> Text {
+  long = word.repeat(100)
   cy_id = id_of(shop.tess, "cy")
   _ = shop.tess.send(Server.people.rename(cy_id, Edit.of("cy", long[..100])))
   crew_ids = List.filled_by(2, i => add_crew(shop.tess, "{long[..39]}{i}", [cy_id]))
   poured = Furnace { ..furnace(50, 6), note: long[..500] }
   finding = Finding { verdict: :passed, flaws: Flaw.all, repair_minutes: 95, note: long[..500] }
   for crews in [copy crew_ids, [copy crew_ids[0]]] {
-    number = lab.olga.send(Server.melts.record(crews, poured))
-    id = weigh(lab.cy, number, "Mask", 16, 4)
+    number = shop.olga.send(Server.melts.record(crews, poured))
+    id = weigh(shop.cy, number, "Mask", 16, 4)
     shop.inspect(shop.ivy, number, id, finding)
-    id_2 = weigh(lab.cy, number, long[..60], 8, 2, part: crews.size - 1)
-    shop.reweigh(lab.cy, number, id_2, Weighing { piece: long[..60], weight: 7, sprues: 1 })
+    id_2 = weigh(shop.cy, number, long[..60], 8, 2, part: crews.size - 1)
+    shop.reweigh(shop.cy, number, id_2, Weighing { piece: long[..60], weight: 7, sprues: 1 })
     shop.inspect(shop.ivy, number, id_2, sound)
   }
 
-  for part in 0..2 { shop.finish(lab.cy, 1, part) }
+  for part in 0..2 { shop.finish(shop.cy, 1, part) }
   shop.sign_off(shop.ivy, 1)
   change = Edit.of(finding, Finding { ..finding, note: long[..499] })
   _ = shop.tess.send(
@@ -78,9 +77,9 @@ test "every screen shows its text whole, however long that is" {
   set_time_limit(120s)
   word = each("Wednesday Evening ", "Unbroken")
   play(() => {
-    lab = open_class()
-    crew_id = fill_with(lab, word)
-    tab = open_phone(lab.shop.tess, "/")
+    shop = open_foundry()
+    crew_id = fill_with(shop, word)
+    tab = open_phone(shop.tess, "/")
     check_text_is_whole(tab)
 
     // Each name in the chart has room for 40 letters of 6 by 16 px, and its line is level with it.
