@@ -5,14 +5,14 @@ import sim
 import test_tabs { css }
 import server/scenarios { kill, start }
 import ../../share/differences
-import ../../share/figures { Finding, Flaw, Weighing }
+import ../../share/figures { Finding, Flaw, Furnace, Weighing }
 import ../castings
 import ../corrections
 import ../inspections
 import ../ledger
 import ../main { play }
 import ../melts
-import ./foundry { failed, furnace, missed_hare, open_foundry, sound, weigh }
+import ./foundry { Foundry, failed, furnace, missed_hare, open_foundry, sound, weigh }
 import ./screens { save_with_reason }
 
 with scenarios, test_tabs
@@ -221,5 +221,64 @@ test "every part that a correction moves keeps its old share and score, through 
     expect tab.texts(css(".score del")) == ["72.7"]
     tab.visit("/crews/{shop.ash}")
     expect tab.texts(css("tbody .status")) == ["Settled, corrected"]
+  })
+}
+
+// Ash and Cedar share melt 1, which is so large that a small correction moves neither's score.
+fn settle_ash_in_a_large_melt(shop: Foundry) {
+  bell = weigh(shop.ann, shop.melt([shop.ash, shop.cedar], 1_000, 90), "Bell", 400, 100)
+  _ = weigh(shop.cy, 1, "Horse", 300, 100, part: 1)
+  shop.finish(shop.ann, 1, 0)
+  shop.finish(shop.cy, 1, 1)
+  shop.inspect(shop.ivy, 1, bell, sound)
+  shop.sign_off(shop.ivy, 1)
+}
+
+fn correct_furnace(shop: Foundry, number: Int, entered: Furnace) {
+  change = Edit.of(shop.figures(number).furnace, entered)
+  _ = shop.tess.send(Server.melts.update(number, change, "Misread"))
+}
+
+test "a correction that moves the shares but no score strikes out just the shares" {
+  play(() => {
+    shop = open_foundry()
+    settle_ash_in_a_large_melt(shop)
+    correct_furnace(shop, 1, furnace(1_000, 90.1))
+
+    tab = shop.bo.open_tab("/melts/1")
+    expect tab.texts(css(".correction dt")) == [
+      "Ingots",
+      "Ash, share of the loss",
+      "Ash, score",
+      "Cedar, share of the loss",
+      "Cedar, score",
+    ]
+    expect tab.texts(css(".correction dd"))
+      == ["90.00 kg 90.10 kg", "5.56 kg 5.50 kg", "still 79.1", "4.44 kg 4.40 kg", "still 74.2"]
+    expect tab.texts(css(".correction del")) == ["90.00 kg", "5.56 kg", "4.44 kg"]
+    expect tab.texts(css(".stats del")) == ["5.56 kg", "4.44 kg"]
+  })
+}
+
+test "correcting a note marks a melt as corrected, and a crew's part only if it poured alone" {
+  play(() => {
+    shop = open_foundry()
+    settle_ash_in_a_large_melt(shop)
+    correct_furnace(shop, 1, Furnace { ..furnace(1_000, 90), note: "Hot" })
+
+    tab = shop.bo.open_tab("/melts/1")
+    expect tab.texts(css(".correction dt")) == ["Furnace note"]
+    tab.visit("/melts")
+    expect tab.texts(css("tbody .status")) == ["Awaiting inspection, corrected"]
+    tab.visit("/crews/{shop.ash}")
+    expect tab.texts(css("tbody .status")) == ["Settled"]
+    tab.visit("/crews/{shop.cedar}")
+    expect tab.texts(css("tbody .status")) == ["Awaiting inspection"]
+
+    shop.inspect(shop.ivy, 2, weigh(shop.ann, shop.melt([shop.ash], 30, 4), "Mask", 12, 3), sound)
+    shop.sign_off(shop.ivy, 2)
+    correct_furnace(shop, 2, Furnace { ..furnace(30, 4), note: "Hot" })
+    tab.visit("/crews/{shop.ash}")
+    expect tab.texts(css("tbody .status")) == ["Settled, corrected", "Settled"]
   })
 }

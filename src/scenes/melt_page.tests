@@ -1,8 +1,8 @@
 // What a melt's page shows: its cutaway, its parts, its notice and its links to a repour.
 import test_tabs { css }
-import server/scenarios
+import server/scenarios { TestClient }
 import ../main { play }
-import ./foundry { eight_days_ago, failed, open_foundry, repaired, sound, weigh }
+import ./foundry { eight_days_ago, failed, furnace, open_foundry, repaired, sound, weigh }
 import ./screens { shows }
 
 with scenarios, test_tabs
@@ -106,6 +106,44 @@ test "a failed casting links to its own crew's next try at the piece" {
 }
 
 // ## The notice
+
+fn notice_for(reader: TestClient) -> Text {
+  reader.open_tab("/melts/1").texts(css(".next-step p")).join("")
+}
+
+fn links_for(reader: TestClient) -> List<Text> {
+  reader.open_tab("/melts/1").texts(css(".next-step a"))
+}
+
+test "a lone crew's notice says what comes next, and leads those who can do it to the castings" {
+  play(() => {
+    shop = open_foundry()
+    mask = weigh(shop.ann, shop.melt([shop.ash], 30, none), "Mask", 12, 3)
+    expect shop.scores() == ["Ash 40.0"]
+    expect notice_for(shop.ann).starts_with("Awaiting inspection.")
+    expect notice_for(shop.ann).contains("Any ingots count as loss until they're weighed.")
+    expect links_for(shop.ann) == ["Go to the castings"]
+    expect links_for(shop.ivy) == ["Go to the castings"] and links_for(shop.olga).is_empty()
+
+    shop.inspect(shop.ivy, 1, mask, sound)
+    expect notice_for(shop.ann).starts_with("Awaiting ingots.")
+    shop.set_furnace(shop.olga, 1, furnace(30, 4))
+    expect shop.scores() == ["Ash 46.2"]
+    expect notice_for(shop.ann).starts_with("Awaiting sign-off. Every figure is in.")
+  })
+}
+
+test "a shared melt's notice leads each person to the first part that they can work on" {
+  play(() => {
+    shop = open_foundry()
+    (mask, _, hare) = shop.pour_together()
+    expect links_for(shop.ivy) == ["Go to Ash"] and links_for(shop.olga).is_empty()
+    shop.inspect(shop.ivy, 1, mask, sound)
+    shop.sign_off(shop.ivy, 1)
+    shop.inspect(shop.ivy, 1, hare, sound)
+    expect links_for(shop.ivy) == ["Go to Cedar"] and links_for(shop.tess) == ["Go to Birch"]
+  })
+}
 
 test "the notice says which crews await a sign-off, and which inspection" {
   play(() => {

@@ -40,6 +40,18 @@ test "an added crew's seven days run from the pour" {
   })
 }
 
+test "a crew that's joined by another can finish with nothing, and be signed off on pour day" {
+  play(() => {
+    shop = open_foundry()
+    add_to_melt(shop.olga, shop.melt([shop.ash], 30, 4, today), shop.cedar)
+    shop.finish(shop.ann, 1, 0)
+    shop.finish(shop.cy, 1, 1)
+    expect shop.shares(1) == [13, 13]
+    shop.sign_off(shop.ivy, 1)
+    expect shop.scores() == ["Ash 0.0 settled", "Cedar 0.0"]
+  })
+}
+
 // ## A crew that pours alone
 
 test "an inspector is told of a melt that's still unweighed after a week" {
@@ -90,5 +102,28 @@ test "a removed casting doesn't let a melt be signed off early, but one that's t
     expect not shows(shop.ivy.open_tab("/melts/1"), first_day)
     shop.sign_off(shop.ivy, 1)
     expect shop.scores() == ["Cedar 46.2 settled"]
+  })
+}
+
+test "a casting that weighs nothing lets a melt be signed off on pour day" {
+  play(() => {
+    shop = open_foundry()
+    hare = weigh(shop.cy, shop.melt([shop.cedar], 30, 4, today), "Hare", 0, 0)
+    shop.inspect(shop.ivy, 1, hare, sound)
+    shop.sign_off(shop.ivy, 1)
+    expect shop.scores() == ["Cedar 0.0 settled"]
+  })
+}
+
+test "every inspector is given the day, but someone who can never sign off is told that instead" {
+  play(() => {
+    shop = open_foundry()
+    _ = shop.melt([shop.birch], 30, 4, today)
+    people = [copy shop.ivy, copy shop.tess, copy shop.bo, copy shop.olga]
+    expect people.map(it => shows(it.open_tab("/melts/1"), first_day)) == [true, true, false, false]
+    expect shop.sign_off(shop.ivy, 1) fails e
+      and e.message == "That has to be done by someone from outside your crew."
+    expect shop.sign_off(shop.olga, 1) fails e
+      and e.message == "Only an inspector or the technician can inspect."
   })
 }
