@@ -30,60 +30,191 @@ pub fn crew(db: State, id: Str) -> Crew {
 
 // ## Melts
 
-pub fn Actor.may_record_melts(self) -> Bool { @role is :furnace_lead | :technician }
+fn records_melts(role: Role) -> Bool { role is :furnace_lead | :technician }
+fn inspects(role: Role) -> Bool { role is :inspector | :technician }
 
-pub fn Actor.may_inspect(self) -> Bool { @role is :inspector | :technician }
+pub fn Actor.may_record_melts(self) -> Bool { records_melts(@role) }
+pub fn Actor.may_inspect(self) -> Bool { inspects(@role) }
 
 pub fn check_records_melts(tx: Tx) {
   if not writer(tx).may_record_melts() { fail calls.forbidden(only_lead) }
 }
 
-// `weigh` covers adding a casting, and changing or removing one that hasn't been inspected.
-// `reweigh_melt` is replacing the melted weight or the ingots of a melt that has had a casting.
-// `add_crew_late` is adding a crew to such a melt.
-// `reweigh_locked` is changing a casting once it has been inspected, or any part is signed off.
-// `sign_off_early` is settling a lone crew's melt as all loss while it still has time to weigh.
+// What someone asks to do to a melt, whatever state that's in.
 pub type Job =
-  | furnace
-  | reweigh_melt
+  | change_furnace
+  | replace_furnace_weights  // the melted weight, or ingots that were already entered
   | add_crew
-  | add_crew_late
   | discard
-  | discard_emptied
-  | weigh
-  | finish
-  | finish_overdue
-  | reopen
-  | reweigh_locked
-  | inspect
-  | reinspect
-  | sign_off
-  | sign_off_early
-  | add_missed
+  | weigh(part: Int)  // adding a casting, or removing one
+  | reweigh(read Casting)
+  | finish(part: Int)
+  | reopen(part: Int)
+  | inspect(part: Int)
+  | reinspect(part: Int)
+  | sign_off(part: Int)
+  | add_missed(part: Int)
 
-pub fn discarding(saved: Melt) -> Job {
-  if has_lost_a_casting(saved) { :discard_emptied } else { :discard }
+// This is none for a job that's done to the whole melt.
+fn Job.part(self) -> Int? {
+  match self {
+    :change_furnace | :replace_furnace_weights | :add_crew | :discard => none
+    :reweigh(reweighed) => reweighed.part
+    :weigh(part) | :finish(part) | :reopen(part) => part
+    :inspect(part) | :reinspect(part) | :sign_off(part) | :add_missed(part) => part
+  }
 }
 
-pub fn replacing_furnace_weights(saved: Melt) -> Job {
-  if has_had_a_casting(saved) { :reweigh_melt } else { :furnace }
+// Someone who may only `correct` has to give a reason, and the old figures are kept.
+pub type Permission = enter | correct | refused(Text)
+
+// Queries ask this too, so the page offers only what the server would allow.
+pub fn permission(db: State, actor: Actor, now: Moment, saved: Melt, job: Job) -> Permission {
+  if saved.is_void { return :refused(void) }
+  asker = asker_for(db, actor, saved, job.part())
+  match job {
+    :change_furnace => to_change_furnace(asker, saved)
+    :replace_furnace_weights => to_replace_furnace_weights(asker, saved)
+    :add_crew => to_add_crew(asker, saved)
+    :discard => to_discard(asker, saved)
+    :weigh(part) => to_weigh(asker, saved, part)
+    :reweigh(reweighed) => to_reweigh(asker, saved, reweighed)
+    :finish(part) => to_finish(asker, saved, part, now)
+    :reopen(part) => to_reopen(asker, saved, part)
+    :inspect(part) => to_inspect(asker, saved, part)
+    :reinspect(part) => to_reinspect(asker, saved, part)
+    :sign_off(part) => to_sign_off(asker, saved, part, now)
+    :add_missed(part) => to_add_missed(asker, saved, part)
+  }
 }
 
-pub fn adding_a_crew(saved: Melt) -> Job {
-  if has_had_a_casting(saved) { :add_crew_late } else { :add_crew }
+// ## Who is asking
+
+// How a person stands to one of a melt's crews.
+type Tie = member | former_member | outsider
+
+// For a job that's done to the whole melt, `tie` is their closest to any of its crews.
+type Asker { role: Role, tie: Tie }
+
+fn asker_for(db: State, actor: Actor, saved: Melt, part: Int?) -> Asker {
+  tie = match part {
+    some(i) => tie_to(db, actor, saved.parts[i])
+    none => closest_tie(db, actor, saved)
+  }
+
+  Asker { role: actor.role, tie }
 }
 
-pub fn reweighing_uninspected(saved: Melt) -> Job {
-  if saved.is_locked() { :reweigh_locked } else { :weigh }
+fn tie_to(db: State, actor: Actor, part: Part) -> Tie {
+  if db.crews.get(part.crew_id) is some(owners) and owners.member_ids.has(actor.id) {
+    return :member
+  }
+
+  if part.hand_ids.has(actor.id) { :former_member } else { :outsider }
 }
 
-pub fn finishing(saved: Melt, now: Moment) -> Job {
-  if saved.is_overdue(now) { :finish_overdue } else { :finish }
+fn closest_tie(db: State, actor: Actor, saved: Melt) -> Tie {
+  if saved.parts.all(part => tie_to(db, actor, part) is :outsider) { return :outsider }
+  if saved.parts.any(part => tie_to(db, actor, part) is :member) { :member } else { :former_member }
 }
 
-pub fn signing_off(saved: Melt, now: Moment) -> Job {
-  is_lone_and_empty = saved.parts.size == 1 and saved.figures.castings.size == 0
-  if is_lone_and_empty and not saved.is_overdue(now) { :sign_off_early } else { :sign_off }
+fn Asker.is_own_lead(self) -> Bool { @role is :furnace_lead and @tie is not :outsider }
+
+fn Asker.is_outside_inspector(self) -> Bool { inspects(@role) and @tie is :outsider }
+
+pub fn is_outside_inspector(db: State, actor: Actor, saved: Melt, part: Int) -> Bool {
+  asker_for(db, actor, saved, part).is_outside_inspector()
+}
+
+// ## Each job's rule
+// The order within each decides which refusal someone is given.
+
+fn to_change_furnace(asker: Asker, saved: Melt) -> Permission {
+  if saved.is_locked() { return technician_corrects(asker, why_locked(saved, none)) }
+  if records_melts(asker.role) { :enter } else { :refused(only_lead) }
+}
+
+fn to_replace_furnace_weights(asker: Asker, saved: Melt) -> Permission {
+  granted = to_change_furnace(asker, saved)
+  if granted is not :enter { return granted }
+  if asker.is_own_lead() and has_had_a_casting(saved) { :refused(own_melt) } else { :enter }
+}
+
+fn to_add_crew(asker: Asker, saved: Melt) -> Permission {
+  if saved.is_locked() { return :refused(too_late_to_add) }
+  if not records_melts(asker.role) { return :refused(only_lead) }
+  if asker.is_own_lead() and has_had_a_casting(saved) { :refused(own_melt_adding) } else { :enter }
+}
+
+fn to_discard(asker: Asker, saved: Melt) -> Permission {
+  if saved.is_locked() { return :refused(why_locked(saved, none)) }
+  if asker.role is not :technician and has_lost_a_casting(saved) { return :refused(emptied) }
+  if not records_melts(asker.role) { return :refused(only_lead) }
+  if asker.is_own_lead() { :refused(own_crew) } else { :enter }
+}
+
+fn to_weigh(asker: Asker, saved: Melt, part: Int) -> Permission {
+  if saved.is_locked() { return :refused(why_locked(saved, part)) }
+  if asker.tie is not :member { return :refused(only_crew) }
+  if saved.figures.finished[part] { :refused(finished) } else { :enter }
+}
+
+fn to_reweigh(asker: Asker, saved: Melt, reweighed: Casting) -> Permission {
+  if saved.is_locked() {
+    return technician_corrects(asker, why_locked(saved, reweighed.part))
+  }
+
+  if reweighed.finding is not none { return technician_corrects(asker, inspected) }
+  to_weigh(asker, saved, reweighed.part)
+}
+
+fn to_finish(asker: Asker, saved: Melt, part: Int, now: Moment) -> Permission {
+  if saved.is_locked() { return :refused(why_locked(saved, part)) }
+  may_step_in = asker.is_outside_inspector() and saved.is_overdue(now)
+  if asker.tie is not :member and not may_step_in { return :refused(only_crew_finishes) }
+  if not saved.figures.is_shared() { return :refused(not_shared) }
+  if saved.figures.finished[part] { :refused("That crew has already finished.") } else { :enter }
+}
+
+fn to_reopen(asker: Asker, saved: Melt, part: Int) -> Permission {
+  if saved.is_locked() { return :refused(why_locked(saved, part)) }
+  if asker.tie is not :member { return :refused(only_crew_reopens) }
+  if not saved.figures.is_shared() { return :refused(not_shared) }
+  if saved.figures.finished[part] { :enter } else { :refused("That crew is still weighing.") }
+}
+
+// Another part's sign-off doesn't stop this.
+fn to_inspect(asker: Asker, saved: Melt, part: Int) -> Permission {
+  if saved.parts[part].is_settled { return :refused(why_locked(saved, part)) }
+  if not inspects(asker.role) { return :refused(only_inspector) }
+  if asker.tie is :outsider { :enter } else { :refused(own_crew) }
+}
+
+fn to_reinspect(asker: Asker, saved: Melt, part: Int) -> Permission {
+  if not saved.parts[part].is_settled { return to_inspect(asker, saved, part) }
+  outside_technician_corrects(asker, why_locked(saved, part))
+}
+
+// Whoever may inspect a part may sign it off, unless its crew still has time to weigh.
+fn to_sign_off(asker: Asker, saved: Melt, part: Int, now: Moment) -> Permission {
+  granted = to_inspect(asker, saved, part)
+  if granted is not :enter { return granted }
+  if saved.is_too_early_to_sign_off(now) { :refused(too_early) } else { :enter }
+}
+
+fn to_add_missed(asker: Asker, saved: Melt, part: Int) -> Permission {
+  why: Str = if saved.is_locked() { why_locked(saved, part) } else { only_technician }
+  outside_technician_corrects(asker, why)
+}
+
+// Anyone else is told `why_not`.
+fn technician_corrects(asker: Asker, why_not: Str) -> Permission {
+  if asker.role is :technician { :correct } else { :refused(why_not) }
+}
+
+fn outside_technician_corrects(asker: Asker, why_not: Str) -> Permission {
+  if asker.role is not :technician { return :refused(why_not) }
+  if asker.tie is :outsider { :correct } else { :refused(own_crew) }
 }
 
 fn has_had_a_casting(saved: Melt) -> Bool {
@@ -92,11 +223,7 @@ fn has_had_a_casting(saved: Melt) -> Bool {
 
 fn has_lost_a_casting(saved: Melt) -> Bool { saved.log.any(entry => entry.deed is :removed(_)) }
 
-// Someone who may only `correct` has to give a reason, and the old figures are kept.
-pub type Permission = enter | correct | refused(Text)
-
-// How a person stands to one of a melt's crews.
-type Tie = member | former_member | outsider
+// ## What someone who is refused is told
 
 const only_lead = "Only a furnace lead or the technician can do that."
 const only_crew = "Only this crew can enter its weights."
@@ -126,92 +253,12 @@ const part_settled =
 
 const locked = "A part of this melt has been signed off, so only the technician's correction can change its figures."
 
-// The first row that matches wins.
-table while_provisional(job: Job, role: Role, tie: Tie) -> Permission {
-  :discard                    | :furnace_lead                | :member or :former_member => :refused(own_crew)
-  :furnace or :discard        | :furnace_lead or :technician | _                         => :enter
-  :furnace or :discard        | _                            | _                         => :refused(only_lead)
-  :reweigh_melt               | :furnace_lead                | :member or :former_member => :refused(own_melt)
-  :reweigh_melt               | :furnace_lead or :technician | _                         => :enter
-  :reweigh_melt               | _                            | _                         => :refused(only_lead)
-  :add_crew_late              | :furnace_lead                | :member or :former_member => :refused(own_melt_adding)
-  :add_crew or :add_crew_late | :furnace_lead or :technician | _                         => :enter
-  :add_crew or :add_crew_late | _                            | _                         => :refused(only_lead)
-  :discard_emptied            | :technician                  | _                         => :enter
-  :discard_emptied            | _                            | _                         => :refused(emptied)
-  :weigh                      | _                            | :member                   => :enter
-  :weigh                      | _                            | _                         => :refused(only_crew)
-  :finish or :finish_overdue  | _                            | :member                   => :enter
-  :finish_overdue             | :inspector or :technician    | :outsider                 => :enter
-  :finish or :finish_overdue  | _                            | _                         => :refused(only_crew_finishes)
-  :reopen                     | _                            | :member                   => :enter
-  :reopen                     | _                            | _                         => :refused(only_crew_reopens)
-  :add_missed                 | :technician                  | :outsider                 => :correct
-  :add_missed                 | :technician                  | _                         => :refused(own_crew)
-  :add_missed                 | _                            | _                         => :refused(only_technician)
-  :reweigh_locked             | :technician                  | _                         => :correct
-  :reweigh_locked             | _                            | _                         => :refused(inspected)
-  _                           | :student or :furnace_lead    | _                         => :refused(only_inspector)
-  :inspect or :reinspect      | _                            | :outsider                 => :enter
-  :sign_off                   | _                            | :outsider                 => :enter
-  :sign_off_early             | _                            | :outsider                 => :refused(too_early)
-  _                           | _                            | _                         => :refused(own_crew)
+fn why_locked(saved: Melt, part: Int?) -> Str {
+  if saved.is_settled() { return settled }
+  if part is some(i) and saved.parts[i].is_settled { part_settled } else { locked }
 }
 
-// This is none for what nobody but the technician may do by now, or nobody at all.
-table once_locked(job: Job, role: Role, tie: Tie) -> Permission? {
-  :furnace or :reweigh_locked | :technician | _         => Permission.correct
-  :reweigh_melt               | :technician | _         => Permission.correct
-  :reinspect or :add_missed   | :technician | :outsider => Permission.correct
-  :reinspect or :add_missed   | :technician | _         => Permission.refused(own_crew)
-  :add_crew or :add_crew_late | _           | _         => Permission.refused(too_late_to_add)
-  _                           | _           | _         => none
-}
-
-// Whether a part is ready for a job that the person may otherwise do.
-table in_its_turn(job: Job, is_shared: Bool, is_finished: Bool) -> Permission {
-  :weigh                                | _     | true  => :refused(finished)
-  :finish or :finish_overdue or :reopen | false | _     => :refused(not_shared)
-  :finish or :finish_overdue            | _     | true  => :refused("That crew has already finished.")
-  :reopen                               | _     | false => :refused("That crew is still weighing.")
-  _                                     | _     | _     => :enter
-}
-
-// Queries ask this too, so the page offers only what the server would allow. `part` is none for a
-// job that's done to the whole melt.
-pub fn permission(db: State, actor: Actor, saved: Melt, part: Int?, job: Job) -> Permission {
-  if saved.is_void { return :refused(void) }
-  (tie, is_settled) = match part {
-    some(i) => (tie_to(db, actor, saved.parts[i]), saved.parts[i].is_settled)
-    none => (closest_tie(db, actor, saved), saved.is_settled())
-  }
-
-  // The first sign-off locks everything but the inspection of the other parts.
-  if is_settled or (saved.is_locked() and job is not :inspect | :reinspect | :sign_off) {
-    why: Str = if saved.is_settled() { settled } else if is_settled { part_settled } else { locked }
-    return once_locked(job, actor.role, tie) else :refused(why)
-  }
-
-  granted = while_provisional(job, actor.role, tie)
-  if granted is :enter and part is some(i) {
-    return in_its_turn(job, saved.figures.is_shared(), saved.figures.finished[i])
-  }
-
-  granted
-}
-
-fn tie_to(db: State, actor: Actor, part: Part) -> Tie {
-  if db.crews.get(part.crew_id) is some(owners) and owners.member_ids.has(actor.id) {
-    return :member
-  }
-
-  if part.hand_ids.has(actor.id) { :former_member } else { :outsider }
-}
-
-fn closest_tie(db: State, actor: Actor, saved: Melt) -> Tie {
-  if saved.parts.all(part => tie_to(db, actor, part) is :outsider) { return :outsider }
-  if saved.parts.any(part => tie_to(db, actor, part) is :member) { :member } else { :former_member }
-}
+// ## Reading and changing a melt
 
 pub fn melt_to_read(db: State, number: Int) -> Melt {
   db.melts.get(number)
@@ -233,21 +280,15 @@ pub check Permit {
   pub readonly reason: Reason?,
 }
 
-pub fn permit(
-  db: State,
-  tx: Tx,
-  number: Int,
-  part: Int?,
-  job: Job,
-  reason: Reason? = none,
-) -> Permit {
+pub fn permit(db: State, tx: Tx, number: Int, job: Job, reason: Reason? = none) -> Permit {
   saved = melt_to_read(db, number)
+  part = job.part()
   if part is some(i) and not (0 <= i < saved.parts.size) {
     fail calls.not_found("That crew has no part in this melt.")
   }
 
   check_has_entries_left(writer(tx), saved)
-  match permission(db, writer(tx), saved, part, job) {
+  match permission(db, writer(tx), tx.now, saved, job) {
     :refused(why) => fail calls.forbidden(why)
     :enter => Permit { number, part, melt: saved, reason: none }
     :correct if reason is none =>
@@ -258,7 +299,7 @@ pub fn permit(
 
 // For a change that turns out to include a second job.
 pub fn check_also_allowed(db: State, tx: Tx, granted: Permit, job: Job) {
-  if permission(db, writer(tx), granted.melt, granted.part, job) is :refused(why) {
+  if permission(db, writer(tx), tx.now, granted.melt, job) is :refused(why) {
     fail calls.forbidden(why)
   }
 }

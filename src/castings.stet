@@ -2,7 +2,7 @@
 import calls { Edit, Seen }
 import server/backend { Tx }
 import ../share/figures { Casting, Kg, Reason, Weighing }
-import ./access { Job }
+import ./access
 import ./melt { Melt, Part, Weights }
 import ./melts
 import ./state { State }
@@ -14,7 +14,7 @@ export mutation weigh(
   part: Int,
   weighing: Weighing,
 ) -> Text {
-  permit = access.permit(db, tx, number, part, :weigh)
+  permit = access.permit(db, tx, number, :weigh(part))
   var edited = copy permit.melt
   id = new_casting_id(edit tx, edited)
   edited.figures.castings[id] = Casting { weighing, part }
@@ -32,19 +32,13 @@ export mutation reweigh(
   reason: Reason?,
 ) -> Weighing {
   casting = access.casting(db, number, id)
-  job: Job = if casting.finding is none {
-    access.reweighing_uninspected(access.melt_to_read(db, number))
-  } else {
-    :reweigh_locked
-  }
-
-  permit = access.permit(db, tx, number, casting.part, job, reason)
+  permit = access.permit(db, tx, number, :reweigh(casting), reason)
   var edited = copy permit.melt
   weighing = change.over(casting.weighing)
   if weighing == casting.weighing { return weighing }
 
   edited.figures.castings[id] = Casting { ..casting, weighing }
-  if job is :weigh { add_hand(edit edited.parts[casting.part], tx.user_id) }
+  if permit.reason is none { add_hand(edit edited.parts[casting.part], tx.user_id) }
   weights = Weights.casting(id, casting.weighing, weighing)
   melts.save(edit db, tx, permit, edited, :reweighed(weighing.piece), weights)
   weighing
@@ -53,7 +47,7 @@ export mutation reweigh(
 // This is for a casting that was entered by mistake.
 export mutation remove(edit db: State, edit tx: Tx, number: Int, id: Text, seen: Seen<Casting>) {
   casting = access.casting(db, number, id)
-  permit = access.permit(db, tx, number, casting.part, :weigh)
+  permit = access.permit(db, tx, number, :weigh(casting.part))
   var edited = copy permit.melt
   if casting.finding is not none {
     fail calls.forbidden("That casting has been inspected, so it stays on the record.")
@@ -68,8 +62,7 @@ export mutation remove(edit db: State, edit tx: Tx, number: Int, id: Text, seen:
 
 // A crew's share of the loss goes by its metal, so this is refused if that isn't what was seen.
 export mutation finish(edit db: State, edit tx: Tx, number: Int, part: Int, metal: Seen<Kg>) {
-  job = access.finishing(access.melt_to_read(db, number), tx.now)
-  permit = access.permit(db, tx, number, part, job)
+  permit = access.permit(db, tx, number, :finish(part))
   var edited = copy permit.melt
   metal.check_unchanged(edited.figures.metal_of(part))
   edited.figures.finished[part] = true
@@ -77,7 +70,7 @@ export mutation finish(edit db: State, edit tx: Tx, number: Int, part: Int, meta
 }
 
 export mutation reopen(edit db: State, edit tx: Tx, number: Int, part: Int) {
-  permit = access.permit(db, tx, number, part, :reopen)
+  permit = access.permit(db, tx, number, :reopen(part))
   var edited = copy permit.melt
   edited.figures.finished[part] = false
   melts.save(edit db, tx, permit, edited, :reopened)

@@ -1,6 +1,6 @@
 // Results come in over a week from different people, so each is shown what's waiting for them.
 import server/backend { Now, User }
-import ./access { Actor, Job }
+import ./access { Actor }
 import ./ledger
 import ./melt { Melt }
 import ./state { State }
@@ -25,16 +25,14 @@ export query mine(user: User, now: Now, db: State) -> List<Chore> {
     saved = row.value()
     if saved.is_settled() { continue }
     if saved.figures.furnace.ingots is none
-        and access.permission(db, actor, saved, none, :furnace) is :enter {
+        and access.permission(db, actor, now, saved, :change_furnace) is :enter {
       crew_name = saved.parts.map(part => ledger.crew_name(db, part)).join(", ")
       chores.push(Chore { number: row.key(), crew_name, kind: :weigh_ingots })
     }
 
     for index, part in saved.parts {
-      for (kind, job) in due_for(saved, index, now) {
-        if access.permission(db, actor, saved, index, job) is :enter {
-          chores.push(Chore { number: row.key(), crew_name: ledger.crew_name(db, part), kind })
-        }
+      for kind in due_for(db, actor, now, saved, index) {
+        chores.push(Chore { number: row.key(), crew_name: ledger.crew_name(db, part), kind })
       }
     }
   }
@@ -42,21 +40,29 @@ export query mine(user: User, now: Now, db: State) -> List<Chore> {
   chores
 }
 
-// Lists what one part is waiting for. Each chore goes to whoever may do the job that's beside it.
-fn due_for(saved: Melt, part: Int, now: Moment) -> List<(ChoreKind, Job)> {
-  (reached, is_shared) = (saved.stage_of(part), saved.figures.is_shared())
-  var due = List<(ChoreKind, Job)>()
-  if reached is :weighing {
-    has_begun = saved.figures.has_casting(part)
-    due.push((if has_begun { :finish_weighing } else { :weigh_castings }, :weigh))
-
-    // Otherwise a crew could keep a bad pour out of its score by never weighing it.
-    if saved.is_overdue(now) {
-      due.push((if is_shared { :finish_for_crew } else { :chase_weights }, :sign_off))
-    }
+// Lists what one part is waiting for this person to do.
+fn due_for(db: State, actor: Actor, now: Moment, saved: Melt, part: Int) -> List<ChoreKind> {
+  reached = saved.stage_of(part)
+  var due = List<ChoreKind>()
+  if reached is :weighing and access.permission(db, actor, now, saved, :weigh(part)) is :enter {
+    due.push(if saved.figures.has_casting(part) { :finish_weighing } else { :weigh_castings })
   }
 
-  if saved.figures.awaits_inspection(part) { due.push((:inspect, :inspect)) }
-  if reached is :sign_off { due.push((:sign_off, :sign_off)) }
+  // Otherwise a crew could keep a bad pour out of its score by never weighing it.
+  if reached is :weighing
+      and saved.is_overdue(now)
+      and access.is_outside_inspector(db, actor, saved, part) {
+    due.push(if saved.figures.is_shared() { :finish_for_crew } else { :chase_weights })
+  }
+
+  if saved.figures.awaits_inspection(part)
+      and access.permission(db, actor, now, saved, :inspect(part)) is :enter {
+    due.push(:inspect)
+  }
+
+  if reached is :sign_off and access.permission(db, actor, now, saved, :sign_off(part)) is :enter {
+    due.push(:sign_off)
+  }
+
   due
 }

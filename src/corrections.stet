@@ -22,7 +22,7 @@ export mutation add_missed(
   missed: MissedCasting,
   reason: Reason,
 ) {
-  permit = access.permit(db, tx, number, part, :add_missed, reason)
+  permit = access.permit(db, tx, number, :add_missed(part), reason)
   var edited = copy permit.melt
   MissedCasting { weighing, finding } = missed
   inspections.check_flaws(finding)

@@ -16,7 +16,7 @@ export mutation inspect(
   finding: Finding,
 ) {
   casting = access.casting(db, number, id)
-  permit = access.permit(db, tx, number, casting.part, :inspect)
+  permit = access.permit(db, tx, number, :inspect(casting.part))
   var edited = copy permit.melt
   if casting.finding is not none {
     fail calls.invalid("Someone has just inspected that casting.")
@@ -39,7 +39,7 @@ export mutation revise(
   reason: Reason?,
 ) -> Finding {
   casting = access.casting(db, number, id)
-  permit = access.permit(db, tx, number, casting.part, :reinspect, reason)
+  permit = access.permit(db, tx, number, :reinspect(casting.part), reason)
   var edited = copy permit.melt
   earlier = casting.finding else fail calls.invalid("That casting hasn't been inspected yet.")
   var finding = change.over(earlier)
@@ -59,8 +59,7 @@ export mutation revise(
 pub data Review { figures: Figures, entries_to_review: Int }
 
 export mutation sign_off(edit db: State, edit tx: Tx, number: Int, part: Int, seen: Seen<Review>) {
-  job = access.signing_off(access.melt_to_read(db, number), tx.now)
-  permit = access.permit(db, tx, number, part, job)
+  permit = access.permit(db, tx, number, :sign_off(part))
   var edited = copy permit.melt
   entries_to_review = edited.log.count(entry => entry.needs_review())
   seen.check_unchanged(Review { figures: edited.figures.bearing_on(part), entries_to_review })

@@ -102,8 +102,7 @@ pub data PartPermissions {
   weigh: Permission,
   finish: Permission,
   reopen: Permission,
-  reweigh_uninspected: Permission,
-  reweigh_inspected: Permission,
+  reweigh: Map<Text, Permission>,  // by a casting's id, leaving out any that's refused
   inspect: Permission,
   reinspect: Permission,
   sign_off: Permission,
@@ -216,13 +215,12 @@ spec fn could_hide_a_bad_pour(entry: melt.Entry) -> Bool {
 }
 
 fn permissions(db: State, actor: Actor, now: Moment, saved: Melt) -> Permissions {
-  replacing = access.replacing_furnace_weights(saved)
-  adding = access.permission(db, actor, saved, none, access.adding_a_crew(saved))
-  has_to_wait = actor.may_inspect() and access.signing_off(saved, now) is :sign_off_early
+  adding = access.permission(db, actor, now, saved, :add_crew)
+  has_to_wait = actor.may_inspect() and saved.is_too_early_to_sign_off(now)
   Permissions {
-    furnace: access.permission(db, actor, saved, none, :furnace),
-    replace_furnace_weights: access.permission(db, actor, saved, none, replacing),
-    discard: access.permission(db, actor, saved, none, access.discarding(saved)),
+    furnace: access.permission(db, actor, now, saved, :change_furnace),
+    replace_furnace_weights: access.permission(db, actor, now, saved, :replace_furnace_weights),
+    discard: access.permission(db, actor, now, saved, :discard),
     add_crew: if actor.may_record_melts() { adding } else { none },
     sign_off_from: if has_to_wait { saved.first_overdue_day() } else { none },
   }
@@ -230,22 +228,27 @@ fn permissions(db: State, actor: Actor, now: Moment, saved: Melt) -> Permissions
 
 fn shown_part(db: State, actor: Actor, now: Moment, saved: Melt, index: Int) -> ShownPart {
   part = saved.parts[index]
-  reweighing = access.reweighing_uninspected(saved)
+  var reweigh = Map<Text, Permission>()
+  for id, casting in saved.figures.castings {
+    if casting.part != index { continue }
+    granted = access.permission(db, actor, now, saved, :reweigh(casting))
+    if granted is not :refused(_) { reweigh[id] = granted }
+  }
+
   ShownPart {
     index,
     crew_id: part.crew_id,
     crew_name: crew_name(db, part),
     is_settled: part.is_settled,
     may: PartPermissions {
-      weigh: access.permission(db, actor, saved, index, :weigh),
-      finish: access.permission(db, actor, saved, index, access.finishing(saved, now)),
-      reopen: access.permission(db, actor, saved, index, :reopen),
-      reweigh_uninspected: access.permission(db, actor, saved, index, reweighing),
-      reweigh_inspected: access.permission(db, actor, saved, index, :reweigh_locked),
-      inspect: access.permission(db, actor, saved, index, :inspect),
-      reinspect: access.permission(db, actor, saved, index, :reinspect),
-      sign_off: access.permission(db, actor, saved, index, access.signing_off(saved, now)),
-      add_missed: access.permission(db, actor, saved, index, :add_missed),
+      weigh: access.permission(db, actor, now, saved, :weigh(index)),
+      finish: access.permission(db, actor, now, saved, :finish(index)),
+      reopen: access.permission(db, actor, now, saved, :reopen(index)),
+      reweigh,
+      inspect: access.permission(db, actor, now, saved, :inspect(index)),
+      reinspect: access.permission(db, actor, now, saved, :reinspect(index)),
+      sign_off: access.permission(db, actor, now, saved, :sign_off(index)),
+      add_missed: access.permission(db, actor, now, saved, :add_missed(index)),
     },
   }
 }

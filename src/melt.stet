@@ -116,6 +116,11 @@ pub fn Melt.first_overdue_day(self) -> time.Date {
   @figures.furnace.poured_on.plus_days(8) else panic("a melt is never dated far ahead")
 }
 
+// A lone crew doesn't say when it has finished, so while it has no casting, it may be yet to weigh.
+pub fn Melt.is_too_early_to_sign_off(self, now: Moment) -> Bool {
+  @parts.size == 1 and @figures.castings.size == 0 and not @is_overdue(now)
+}
+
 pub Melt is store.Row {
   version = 2
 

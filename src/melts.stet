@@ -33,8 +33,7 @@ export mutation record(edit db: State, edit tx: Tx, crew_ids: List<Text>, furnac
 
 // This is for a crew that was left off when the melt was recorded. It can't be taken off again.
 export mutation add_crew(edit db: State, edit tx: Tx, number: Int, crew_id: Text) {
-  job = access.adding_a_crew(access.melt_to_read(db, number))
-  permit = access.permit(db, tx, number, none, job)
+  permit = access.permit(db, tx, number, :add_crew)
   var edited = copy permit.melt
   if edited.part_of(crew_id) is not none {
     fail calls.invalid("That crew is already in this melt.")
@@ -64,7 +63,7 @@ export mutation update(
   change: Edit<Furnace>,
   reason: Reason?,
 ) -> Furnace {
-  permit = access.permit(db, tx, number, none, :furnace, reason)
+  permit = access.permit(db, tx, number, :change_furnace, reason)
   var edited = copy permit.melt
   furnace = change.over(edited.figures.furnace)
   if furnace == edited.figures.furnace { return furnace }
@@ -72,7 +71,7 @@ export mutation update(
   check_has_begun(furnace.poured_on, tx.now)
   (was, now) = (weights_of(edited.figures.furnace), weights_of(furnace))
   if now.replaces(was) {
-    access.check_also_allowed(db, tx, permit, access.replacing_furnace_weights(permit.melt))
+    access.check_also_allowed(db, tx, permit, :replace_furnace_weights)
   }
 
   edited.figures.furnace = furnace
@@ -92,8 +91,7 @@ export mutation discard(
   seen: Seen<Figures>,
   reason: Reason,
 ) {
-  job = access.discarding(access.melt_to_read(db, number))
-  permit = access.permit(db, tx, number, none, job)
+  permit = access.permit(db, tx, number, :discard)
   var edited = copy permit.melt
   if edited.figures.castings.size > 0 or not edited.corrections.is_empty() {
     fail calls.invalid("Castings have been weighed from this melt, so it has to stay.")

@@ -10,22 +10,17 @@ import ./weighing_forms { WeighingEditor }
 
 pub view WeighingButtons(number: Int, id: Text, casting: Casting, may: PartPermissions) {
   live piece = casting.weighing.piece
-  live permission = if casting.finding is none {
-    may.reweigh_uninspected
-  } else {
-    may.reweigh_inspected
-  }
-
+  live permission = may.reweigh.get(id)
   live decision = calls.deciding_on(casting)
   var is_editing = false
 
-  if @permission is not :refused(_) {
-    verb = if @permission is :correct { "Correct weights" } else { "Edit weights" }
+  if @permission is not none {
+    verb = if @permission is some(:correct) { "Correct weights" } else { "Edit weights" }
     <button class="small" aria-label="{verb} for {@piece}" on.click={@is_editing = true}>
       {verb}
     </button>
   }
-  if @permission is :enter {
+  if @permission is some(:enter) {
     <button
       class="ghost small"
       aria-label="Remove {@piece}"

@@ -53,8 +53,8 @@ pub view PickList(
 }
 
 // Turns a form into a correction, if that's all that the person may make.
-pub view ReasonField(permission: Permission) {
-  if permission is :correct {
+pub view ReasonField(permission: Permission?) {
+  if permission is some(:correct) {
     <Field label="Reason for the correction" name="reason" required autocomplete="off"/>
     <small class="muted">"Everyone will see this beside the old figures."</small>
   }

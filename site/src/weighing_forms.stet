@@ -39,7 +39,7 @@ pub view WeighingEditor(
   number: Int,
   id: Text,
   weighing: Weighing,
-  permission: Permission,
+  permission: Permission?,
   on.close,
 ) {
   var draft = Draft.of(weighing)
