@@ -46,13 +46,16 @@ pub data Finding {
   note: Note = "",
 }
 
-// `part` says whose it is, by that crew's position among its melt's crews.
+// `part` says whose it is, by that crew's position among its melt's crews. The first two releases
+// saved none, since a melt had just one crew, so the default reads their castings as that crew's.
 pub data Casting { weighing: Weighing, finding: Finding? = none, part: Int = 0 }
 
 pub data Figures {
   furnace: Furnace,
   castings: Map<Text, Casting> = Map(),  // by id, in the order that they were weighed
-  // Whether each part's crew has finished weighing. A crew that pours alone never says so.
+  // Whether each part's crew has finished weighing. A crew that pours alone never says so. Its size
+  // is also the count of parts, which lets a correction's old figures be scored by themselves. The
+  // first two releases didn't save it, so the default gives their melts one part.
   finished: List<Bool> = [false],
 }
 

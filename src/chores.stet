@@ -42,7 +42,7 @@ export query mine(user: User, now: Now, db: State) -> List<Chore> {
 
 // Lists what one part is waiting for this person to do.
 fn due_for(db: State, actor: Actor, now: Moment, saved: Melt, part: Int) -> List<ChoreKind> {
-  reached = saved.stage_of(part)
+  reached = saved.pour(part).stage()
   var due = List<ChoreKind>()
   if reached is :weighing and access.permission(db, actor, now, saved, :weigh(part)) is :enter {
     due.push(if saved.figures.has_casting(part) { :finish_weighing } else { :weigh_castings })

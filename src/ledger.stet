@@ -3,10 +3,10 @@ import fields
 import time
 import server/backend { Now, User }
 import ../share/figures { Casting, Figures, Kg }
-import ../share/score { Points, score_of }
+import ../share/score { Points }
 import ../share/sharing { share_of }
-import ../share/stage { Stage, is_scored }
-import ../share/tally { tally_of, tally_of_part }
+import ../share/stage { Stage }
+import ../share/tally { tally_of }
 import ./access { Actor }
 import ./account
 import ./corrections { ShownCorrection }
@@ -36,25 +36,23 @@ pub MeltRow is fields.Fields
 // The line for one part, or for the whole melt if `part` is none.
 pub fn row_of(db: State, number: Int, saved: Melt, part: Int?) -> MeltRow {
   if part is none and saved.figures.is_shared() { return shared_row(db, number, saved) }
-  entered = saved.figures
   index = part else 0
-  metal = tally_of_part(entered, index)
-  is_settled = saved.parts[index].is_settled
-  has_score = is_scored(entered, index, is_settled, saved.is_void)
+  pour = saved.pour(index)
+  outcome = pour.outcome()
   MeltRow {
     number,
     crews: [crew_name(db, saved.parts[index])],
-    poured_on: entered.furnace.poured_on,
-    pieces: names_of(entered.castings_of(index)),
-    poured: metal.poured(),
-    points: if has_score { score_of(metal)?.points() } else { none },
-    stage: saved.stage_of(index),
+    poured_on: saved.figures.furnace.poured_on,
+    pieces: names_of(saved.figures.castings_of(index)),
+    poured: (outcome?.metal else pour.metal()).poured(),
+    points: outcome?.points,
+    stage: pour.stage(),
     is_corrected: saved.corrections.any(correction => touches(correction, index)),
   }
 }
 
 fn shared_row(db: State, number: Int, saved: Melt) -> MeltRow {
-  stages = List.filled_by(saved.parts.size, part => saved.stage_of(part))
+  stages = List.filled_by(saved.parts.size, part => saved.pour(part).stage())
   MeltRow {
     number,
     crews: saved.parts.map(part => crew_name(db, part)),

@@ -2,7 +2,7 @@
 import time
 import server/store
 import ../share/figures { Figures, MeltWeight, Reason, Weighing, Weight }
-import ../share/stage { Stage }
+import ../share/pour { Pour }
 
 // What someone did to a melt. A case's `Text` is the name of the piece.
 pub type Deed =
@@ -104,8 +104,8 @@ pub fn Melt.part_of(self, crew_id: Str) -> Int? {
   @parts.find_where(part => part.crew_id == crew_id)
 }
 
-pub fn Melt.stage_of(self, part: Int) -> Stage {
-  stage.stage_of(@figures, part, @parts[part].is_settled, @is_void)
+pub fn Melt.pour(self, part: Int) -> Pour {
+  Pour { figures: @figures, part, is_settled: @parts[part].is_settled, is_void: @is_void }
 }
 
 pub fn Melt.is_overdue(self, now: Moment) -> Bool {

@@ -1,11 +1,8 @@
 // How melts add up to a crew's score, and how scores become ranks.
-import ../share/figures { Figures, Kg }
+import ../share/figures { Kg }
+import ../share/pour { Pour }
 import ../share/score { Points }
-import ../share/stage { is_scored }
-import ../share/tally { Fate, Tally, metal_in_part, repairs_in_part, tally_of_part, total_of }
-
-// One crew's part of a melt, with the whole melt's figures.
-pub data Pour { figures: Figures, part: Int, is_settled: Bool, is_void: Bool }
+import ../share/tally { Fate, Tally, metal_in_part, repairs_in_part, total_of }
 
 pub data CrewTotal { metal: Tally, melt_count: Int, is_provisional: Bool }
 
@@ -44,8 +41,8 @@ pub fn add_up(pours: [Pour]) -> CrewTotal {
 
   claim if every pour in pours { pour.figures.is_balanced() } { result.metal.is_possible() }
 
-  counted = pours.filter(pour => is_scored(pour.figures, pour.part, pour.is_settled, pour.is_void))
-  tallies = counted.map(pour => tally_of_part(pour.figures, pour.part))
+  counted = pours.filter(pour => pour.is_scored())
+  tallies = counted.map(pour => pour.metal())
 
   // The proof goes from sums over the tallies to sums over the pours. One that isn't counted has no
   // castings, and so no failures.

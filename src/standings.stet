@@ -1,13 +1,14 @@
 // The board, which is worked out afresh from the melts each time.
 import unicode
 import server/backend { User }
+import ../share/pour { Pour }
 import ../share/score { Points, Score, score_of }
 import ./access
 import ./crews
 import ./flaws
 import ./ledger { MeltRow }
 import ./melt { Melt }
-import ./ranking { CrewTotal, Pour, is_total_of, rank_among }
+import ./ranking { CrewTotal, is_total_of, rank_among }
 import ./state { State }
 
 pub type FlawCount = flaws.FlawCount
@@ -81,33 +82,21 @@ fn melts_of(db: State, crew_id: Str) -> List<(Int, Melt)> {
 fn total_for(db: State, crew_id: Str) -> CrewTotal {
   claim is_total_of(result, pours_by(db, crew_id))
 
-  ranking.add_up(pours_in(melts_of(db, crew_id), crew_id))
+  rows = melts_of(db, crew_id)
+  ranking.add_up(rows.filter_map(row => pour_of(row.1, crew_id)))
 }
 
-// This moves the figures, where `map` would copy them.
-fn pours_in(take rows: List<(Int, Melt)>, crew_id: Str) -> List<Pour> {
-  claim identical(result, (old rows).filter_map(row => pour_of(row.1, crew_id)))
+fn pour_of(saved: Melt, crew_id: Str) -> Pour? {
+  from saved
 
-  var pours = List<Pour>()
-  pours.reserve(rows.size)
-  for (_, saved) in take rows {
-    if pour_of(saved, crew_id) is some(pour) { pours.push(pour) }
-  }
-
-  pours
-}
-
-fn pour_of(take saved: Melt, crew_id: Str) -> Pour? {
-  claim result?.part == (old saved).part_of(crew_id)
+  claim result?.part == saved.part_of(crew_id)
   claim if result is some(pour) {
-    identical(pour.figures, (old saved).figures)
-      and pour.is_settled == (old saved).parts[pour.part].is_settled
-      and pour.is_void == (old saved).is_void
+    identical(pour.figures, saved.figures)
+      and pour.is_settled == saved.parts[pour.part].is_settled
+      and pour.is_void == saved.is_void
   }
 
-  part = try saved.part_of(crew_id)
-  Melt { parts, figures, is_void, .. } = take saved
-  Pour { figures, part, is_settled: parts[part].is_settled, is_void }
+  saved.pour(try saved.part_of(crew_id))
 }
 
 fn put_in_order(edit places: List<Place>) {

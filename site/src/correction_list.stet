@@ -3,12 +3,10 @@ import editing { Draft }
 import locale
 import ../../share/differences
 import ../../share/figures { Figures, Finding, Reason }
-import ../../share/score { score_of }
+import ../../share/pour { Pour }
 import ../../share/sharing { share_of }
-import ../../share/stage { is_scored }
-import ../../share/tally { tally_of_part }
 import ../../src/corrections { MissedCasting, ShownCorrection }
-import ../../src/ledger { Sheet, ShownPart }
+import ../../src/ledger { Sheet, ShownEntry, ShownPart }
 import ./finding_forms { FindingFields }
 import ./form_parts { FormButtons, FormDialog, PartField, ReasonField }
 import ./old_figures { Figure, replaced }
@@ -52,10 +50,20 @@ fn share_for(entered: Figures, part: Int) -> Text? {
 // the technician adds its first casting before the sign-off.
 fn points_for(sheet: Sheet, entered: Figures, part: Int) -> Text? {
   if not entered.has_part(part) { return none }
-  first_verdict = sheet.log.first_where(entry => entry.deed is :inspected(_) | :signed_off)
-  was_settled_empty = not entered.is_shared() and first_verdict?.deed == :signed_off
-  if not is_scored(entered, part, was_settled_empty, sheet.is_void) { return none }
-  points_or_dash(score_of(tally_of_part(entered, part))?.points())
+
+  // A correction doesn't keep whether the part was settled. That only matters for a lone crew with
+  // no casting, since any other part is scored before it can be signed off.
+  is_settled = not entered.is_shared() and was_settled_empty(sheet.log)
+  pour = Pour { figures: entered, part, is_settled, is_void: sheet.is_void }
+  points_or_dash((try pour.outcome()).points)
+}
+
+// Whether a lone crew's melt was signed off with no casting, which is so just if the sign-off came
+// before any inspection. Then it came before every correction too, since an unsettled melt's needs
+// an inspected casting, or adds one. Otherwise the melt has had a casting ever since that
+// inspection, so any figures without one are from before the sign-off.
+fn was_settled_empty(log: [ShownEntry]) -> Bool {
+  log.first_where(entry => entry.deed is :inspected(_) | :signed_off)?.deed == :signed_off
 }
 
 view CorrectionCard(sheet: Sheet, correction: ShownCorrection) {

@@ -1,6 +1,5 @@
 // One melt. Everyone who has a part in it does that here.
 import locale
-import ../../share/stage { is_scored }
 import ../../share/tally { tally_of }
 import ../../src/ledger
 import ./add_crew { AddCrewButton }
@@ -12,6 +11,7 @@ import ./layout { Shell }
 import ./melt_history { Logbook, VoidNotice }
 import ./part_sections { PartSection, WaitingNotice }
 import ./score_card { ScoreCard }
+import ./sheet_parts { pour_of }
 import ./sign_off_notice { SignOffNotice }
 import ./weighing_forms { NewCastingForm }
 
@@ -19,8 +19,7 @@ view MeltScreen(number: Int) at "/melts/{number}" in Shell {
   live sheet = await Server.ledger.sheet(number)
   live metal = tally_of(@sheet.figures)
   live is_shared = @sheet.figures.is_shared()
-  live has_score =
-    @sheet.parts.any(part => is_scored(@sheet.figures, part.index, part.is_settled, @sheet.is_void))
+  live has_score = @sheet.parts.any(part => pour_of(@sheet, part).is_scored())
 
   // The form is drawn here, since its button moves when a one-crew melt gains a crew.
   var is_weighing = false

@@ -1,11 +1,10 @@
 // What a part's score opens into.
-import ../../share/stage { is_scored }
-import ../../share/tally { tally_of_part }
 import ../../src/ledger
 import ./correction_list { replaced_points }
 import ./cutaway { Cutaway }
 import ./layout { Shell }
 import ./score_card { ScoreCard }
+import ./sheet_parts { pour_of }
 
 view PartScreen(number: Int, crew_id: Text) at "/melts/{number}/crews/{crew_id}" in Shell {
   live sheet = await Server.ledger.sheet(number)
@@ -21,17 +20,16 @@ view PartScreen(number: Int, crew_id: Text) at "/melts/{number}/crews/{crew_id}"
 
   part = @found else return
 
-  if is_scored(@sheet.figures, part.index, part.is_settled, @sheet.is_void) {
-    metal = tally_of_part(@sheet.figures, part.index)
+  if pour_of(@sheet, part).outcome() is some(outcome) {
     <div class="spread">
       <Cutaway
-        metal={metal}
+        metal={outcome.metal}
         caption="This crew's own metal, and its share of the loss."
         is_part={true}
       />
       <div class="stack">
         <ScoreCard
-          metal={metal}
+          metal={outcome.metal}
           is_provisional={not part.is_settled}
           old_points={replaced_points(@sheet, part.index)}
         />

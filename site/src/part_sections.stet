@@ -1,7 +1,6 @@
 // What a shared melt is waiting for, and each crew's part of a melt.
-import ../../share/score { score_of }
-import ../../share/stage { Stage, is_scored, stage_of }
-import ../../share/tally { tally_of_part }
+import ../../share/pour { Outcome }
+import ../../share/stage { Stage }
 import ../../src/ledger { Sheet, ShownPart }
 import ./casting_cards { CastingCards, WeighButton }
 import ./correction_list { replaced_points, replaced_shares }
@@ -9,6 +8,7 @@ import ./finish_buttons { FinishButtons }
 import ./melt_table { Status }
 import ./old_figures { Struck }
 import ./score_card { StatusBadge }
+import ./sheet_parts { pour_of }
 import ./sign_off { SignOffButton, SignOffDialog }
 import ./wording { kg, points_or_dash }
 
@@ -40,9 +40,7 @@ pub view WaitingNotice(sheet: Sheet) {
 }
 
 view PartsAt(sheet: Sheet, reached: Stage) {
-  live parts = sheet.parts.filter(
-    part => stage_of(sheet.figures, part.index, part.is_settled, sheet.is_void) == reached
-  )
+  live parts = sheet.parts.filter(part => pour_of(sheet, part).stage() == reached)
 
   if not @parts.is_empty() { <strong>"{reached.label}: {names_of(@parts)}. "</strong> }
 }
@@ -84,31 +82,26 @@ view PartSummary(sheet: Sheet, part: ShownPart) {
   <header>
     <hgroup>
       <h2>{part.crew_name}</h2>
-      <p>
-        <Status reached={stage_of(sheet.figures, part.index, part.is_settled, sheet.is_void)}/>
-      </p>
+      <p><Status reached={pour_of(sheet, part).stage()}/></p>
     </hgroup>
     <div class="row">
       <FinishButtons sheet={sheet} part={part}/>
       <SignOffButton sheet={sheet} part={part} on.click={@is_confirming = true}/>
     </div>
   </header>
-  if is_scored(sheet.figures, part.index, part.is_settled, sheet.is_void) {
-    <PartFigures sheet={sheet} part={part}/>
+  if pour_of(sheet, part).outcome() is some(outcome) {
+    <PartFigures sheet={sheet} part={part} outcome={outcome}/>
   }
   <SignOffDialog sheet={sheet} part={part} is_open={edit @is_confirming}/>
 }
 
-view PartFigures(sheet: Sheet, part: ShownPart) {
-  live metal = tally_of_part(sheet.figures, part.index)
-  live points = points_or_dash(score_of(@metal)?.points())
-
+view PartFigures(sheet: Sheet, part: ShownPart, outcome: Outcome) {
   <dl class="stats">
     <div>
       <dt>"Score"</dt>
       <dd class="part-score">
         <a href="/melts/{sheet.number}/crews/{part.crew_id}" data-tip="Open this part's cutaway">
-          {@points}
+          {points_or_dash(outcome.points)}
         </a>
       </dd>
       <CorrectedFrom values={replaced_points(sheet, part.index)}/>
@@ -118,11 +111,11 @@ view PartFigures(sheet: Sheet, part: ShownPart) {
     <div>
       <dt>"Share of the loss"</dt>
       <dd class="share">
-        if sheet.figures.all_have_finished() { {kg(@metal.loss)} } else { "None yet" }
+        if sheet.figures.all_have_finished() { {kg(outcome.metal.loss)} } else { "None yet" }
       </dd>
       <CorrectedFrom values={replaced_shares(sheet, part.index)}/>
     </div>
-    <div><dt>"Poured"</dt><dd>{kg(@metal.poured())}</dd></div>
+    <div><dt>"Poured"</dt><dd>{kg(outcome.metal.poured())}</dd></div>
   </dl>
 }
 

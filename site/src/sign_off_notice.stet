@@ -1,7 +1,8 @@
 // Says why a one-crew melt is still provisional, and lets an inspector settle it.
 import locale
-import ../../share/stage { Stage, stage_of }
+import ../../share/stage { Stage }
 import ../../src/ledger { Sheet, ShownPart }
+import ./sheet_parts { pour_of }
 import ./sign_off { SignOffButton, SignOffDialog }
 
 table next_step(reached: Stage) -> Str {
@@ -13,7 +14,7 @@ table next_step(reached: Stage) -> Str {
 }
 
 pub view SignOffNotice(sheet: Sheet, part: ShownPart) {
-  live reached = stage_of(sheet.figures, part.index, part.is_settled, sheet.is_void)
+  live reached = pour_of(sheet, part).stage()
   live has_castings_to_do =
     part.may.weigh is :enter or (part.may.inspect is :enter and @reached is :inspection)
   var is_confirming = false
