@@ -1,4 +1,4 @@
-.logbook, .void { overflow-wrap: anywhere }
+.logbook { overflow-wrap: anywhere }
 .logbook { list-style: none; padding: 0; margin-inline-start: 0.25rem; border-inline-start: 1px solid var(--border) }
 .logbook li { position: relative; display: grid; margin: 0; padding-block: 0.3rem; padding-inline-start: 1rem }
 

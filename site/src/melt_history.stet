@@ -61,17 +61,6 @@ fn change_of(label: Str, was: Kg?, now: Kg?) -> Text? {
   }
 }
 
-pub view VoidNotice(log: List<ShownEntry>) {
-  if log.last() is some(entry) and entry.deed is :discarded(reason) {
-    <div class="alert void">
-      <p>
-        <strong>"Void. "</strong>
-        "{entry.author} discarded this melt on {locale.date_time(entry.at)}: “{reason}”"
-      </p>
-    </div>
-  }
-}
-
 pub view Logbook(sheet: Sheet) {
   <section>
     <h2>"Logbook"</h2>

@@ -8,11 +8,11 @@ import ./correction_list { CorrectionList, replaced_points }
 import ./cutaway { Cutaway }
 import ./furnace_card { FurnaceCard }
 import ./layout { Shell }
-import ./melt_history { Logbook, VoidNotice }
-import ./part_sections { PartSection, WaitingNotice }
+import ./melt_history { Logbook }
+import ./melt_notices { MeltNotice }
+import ./part_sections { PartSection }
 import ./score_card { ScoreCard }
 import ./sheet_parts { pour_of }
-import ./sign_off_notice { SignOffNotice }
 import ./weighing_forms { NewCastingForm }
 
 view MeltScreen(number: Int) at "/melts/{number}" in Shell {
@@ -45,13 +45,7 @@ view MeltScreen(number: Int) at "/melts/{number}" in Shell {
   if @is_weighing {
     <NewCastingForm sheet={@sheet} on.close={@is_weighing = false}/>
   }
-  if @sheet.is_void {
-    <VoidNotice log={@sheet.log}/>
-  } else if @is_shared {
-    <WaitingNotice sheet={@sheet}/>
-  } else {
-    <SignOffNotice sheet={@sheet} part={@sheet.parts[0]}/>
-  }
+  <MeltNotice sheet={@sheet}/>
   <div class="spread">
     if @has_score {
       <Cutaway

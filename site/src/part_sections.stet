@@ -1,6 +1,5 @@
-// What a shared melt is waiting for, and each crew's part of a melt.
+// Each crew's part of a melt, on the melt's page.
 import ../../share/pour { Outcome }
-import ../../share/stage { Stage }
 import ../../src/ledger { Sheet, ShownPart }
 import ./casting_cards { CastingCards, WeighButton }
 import ./correction_list { replaced_points, replaced_shares }
@@ -8,75 +7,34 @@ import ./finish_buttons { FinishButtons }
 import ./melt_table { Status }
 import ./old_figures { Struck }
 import ./score_card { StatusBadge }
-import ./sheet_parts { pour_of }
+import ./sheet_parts { pour_of, section_id }
 import ./sign_off { SignOffButton, SignOffDialog }
 import ./wording { kg, points_or_dash }
 
-fn names_of(parts: [ShownPart]) -> Text { parts.map(part => part.crew_name).join(", ") }
-
-pub view WaitingNotice(sheet: Sheet) {
-  live unfinished = sheet.parts.filter(part => not sheet.figures.finished[part.index])
-
-  if not sheet.is_settled {
-    <div class="alert warning row next-step">
-      <p>
-        if not @unfinished.is_empty() {
-          <strong>"Waiting for {names_of(@unfinished)} to finish weighing. "</strong>
-          "Until then nobody bears the loss, and each crew is scored on its own metal."
-        } else if sheet.figures.furnace.ingots is none {
-          <strong>"Waiting for a furnace lead to weigh the ingots. "</strong>
-          "Until then they're shared as loss."
-        } else {
-          <PartsAt sheet={sheet} reached={:sign_off}/>
-          <PartsAt sheet={sheet} reached={:inspection}/>
-          "The first sign-off locks every crew's weights."
-        }
-      </p>
-      if sheet.parts.first_where(part => has_work(sheet, part)) is some(next) {
-        <a class="button" href="#part-{next.index}">"Go to {next.crew_name}"</a>
-      }
-    </div>
-  }
-}
-
-view PartsAt(sheet: Sheet, reached: Stage) {
-  live parts = sheet.parts.filter(part => pour_of(sheet, part).stage() == reached)
-
-  if not @parts.is_empty() { <strong>"{reached.label}: {names_of(@parts)}. "</strong> }
-}
-
-// Whether a part is waiting for something that the reader can do.
-fn has_work(sheet: Sheet, part: ShownPart) -> Bool {
-  part.may.finish is :enter
-    or (part.may.inspect is :enter and sheet.figures.awaits_inspection(part.index))
-    or (part.may.sign_off is :enter and sheet.figures.is_complete(part.index))
-}
-
-// A lone crew's part is drawn by this too, so that its castings' cards, and any form that's open on
-// one, stay when the melt gains a crew.
+// The cards are drawn here for both kinds of part, so that any form that's open on one stays when a
+// lone crew's melt gains a crew.
 pub view PartSection(sheet: Sheet, part: ShownPart, on.weigh) {
   live is_shared = sheet.figures.is_shared()
+  live is_empty = not sheet.figures.has_casting(part.index)
 
-  <section
-    id={if @is_shared { "part-{part.index}" } else { "castings" }}
-    class.crew-part={@is_shared}
-  >
+  <section id={section_id(sheet, part)} class.crew-part={@is_shared}>
     if @is_shared {
-      <PartSummary sheet={sheet} part={part}/>
+      <SharedHeading sheet={sheet} part={part} is_empty={@is_empty}/>
     } else {
-      <header><h2>"Castings"</h2><WeighButton sheet={sheet} on.click={on.weigh()}/></header>
+      <LoneHeading sheet={sheet} is_empty={@is_empty} on.weigh={on.weigh()}/>
     }
-    if sheet.figures.has_casting(part.index) {
-      <CastingCards sheet={sheet} part={part.index}/>
-    } else if @is_shared {
-      <p class="muted">"This crew has weighed nothing."</p>
-    } else {
-      <p class="empty">"Nothing has been weighed from this melt."</p>
-    }
+    if not @is_empty { <CastingCards sheet={sheet} part={part.index}/> }
   </section>
 }
 
-view PartSummary(sheet: Sheet, part: ShownPart) {
+view LoneHeading(sheet: Sheet, is_empty: Bool, on.weigh) {
+  <header><h2>"Castings"</h2><WeighButton sheet={sheet} on.click={on.weigh()}/></header>
+  if is_empty {
+    <p class="empty">"Nothing has been weighed from this melt."</p>
+  }
+}
+
+view SharedHeading(sheet: Sheet, part: ShownPart, is_empty: Bool) {
   var is_confirming = false
 
   <header>
@@ -93,6 +51,7 @@ view PartSummary(sheet: Sheet, part: ShownPart) {
     <PartFigures sheet={sheet} part={part} outcome={outcome}/>
   }
   <SignOffDialog sheet={sheet} part={part} is_open={edit @is_confirming}/>
+  if is_empty { <p class="muted">"This crew has weighed nothing."</p> }
 }
 
 view PartFigures(sheet: Sheet, part: ShownPart, outcome: Outcome) {

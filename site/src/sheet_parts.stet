@@ -12,3 +12,8 @@ pub fn pour_of(sheet: Sheet, part: ShownPart) -> Pour {
     is_void: sheet.is_void,
   }
 }
+
+// The id of a part's section on the melt's page, which a notice links to.
+pub fn section_id(sheet: Sheet, part: ShownPart) -> HtmlName {
+  if sheet.figures.is_shared() { "part-{part.index}" } else { "castings" }
+}

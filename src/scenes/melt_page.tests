@@ -145,6 +145,19 @@ test "a shared melt's notice leads each person to the first part that they can w
   })
 }
 
+test "a notice's link leads to the section that has the reader's castings" {
+  play(() => {
+    shop = open_foundry()
+    _ = shop.melt([shop.ash], 30, 4)
+    _ = shop.melt([shop.birch, shop.ash], 30, 4)
+    for (number, target, heading) in [(1, "#castings", "Castings"), (2, "#part-1", "Ash")] {
+      tab = shop.ann.open_tab("/melts/{number}")
+      expect tab.attribute(css(".next-step a"), "href") == target
+      expect tab.texts(css("{target} h2")) == [heading]
+    }
+  })
+}
+
 test "the notice says which crews await a sign-off, and which inspection" {
   play(() => {
     shop = open_foundry()

@@ -1,0 +1,1 @@
+.void { overflow-wrap: anywhere }
