@@ -4,12 +4,13 @@ import ../../share/tally { tally_of }
 import ../../src/ledger
 import ./add_crew { AddCrewButton }
 import ./casting_cards { WeighButton }
-import ./correction_list { CorrectionList, replaced_points }
+import ./correction_list { CorrectionList }
 import ./cutaway { Cutaway }
 import ./furnace_card { FurnaceCard }
 import ./layout { Shell }
 import ./melt_history { Logbook }
 import ./melt_notices { MeltNotice }
+import ./old_figures { replaced_points }
 import ./part_sections { PartSection }
 import ./score_card { ScoreCard }
 import ./sheet_parts { pour_of }

@@ -1,8 +1,8 @@
 // What a part's score opens into.
 import ../../src/ledger
-import ./correction_list { replaced_points }
 import ./cutaway { Cutaway }
 import ./layout { Shell }
+import ./old_figures { replaced_points }
 import ./score_card { ScoreCard }
 import ./sheet_parts { pour_of }
 

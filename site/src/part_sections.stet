@@ -2,10 +2,9 @@
 import ../../share/pour { Outcome }
 import ../../src/ledger { Sheet, ShownPart }
 import ./casting_cards { CastingCards, WeighButton }
-import ./correction_list { replaced_points, replaced_shares }
 import ./finish_buttons { FinishButtons }
 import ./melt_table { Status }
-import ./old_figures { Struck }
+import ./old_figures { Struck, replaced_points, replaced_shares }
 import ./score_card { StatusBadge }
 import ./sheet_parts { pour_of, section_id }
 import ./sign_off { SignOffButton, SignOffDialog }

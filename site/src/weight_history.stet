@@ -15,12 +15,12 @@ pub fn entered_by(log: [ShownEntry], weight: fn(FurnaceWeights?) -> Kg?) -> Text
   unclear.group_by(entry => copy entry.author).keys().join(" or ")
 }
 
-// Lists the weights that each casting had before they were changed, oldest first, by its id.
+// Lists the weights that each casting had before they were changed, oldest first, by its id. A
+// new name alone doesn't need review, so it adds nothing.
 pub fn earlier_weights(log: [ShownEntry]) -> Map<Text, List<Weighing>> {
   var found = Map<Text, List<Weighing>>()
   for entry in log {
-    some(:casting(id, some(was), some(now))) = entry.weights else continue
-    if (was.weight, was.sprues) != (now.weight, now.sprues) {
+    if entry.needs_review and entry.weights is some(:casting(id, some(was), some(_))) {
       found.get_or_insert(id, []).push(was)
     }
   }
