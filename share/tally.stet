@@ -84,7 +84,7 @@ spec fn cast_as(castings: [Casting], fate: Fate) -> Kg {
   castings.sum(it => if fate_of(it) == fate { it.weighing.weight } else { Kg(0) })
 }
 
-pub spec fn repairs_in(entered: Figures) -> Int {
+pub spec fn repairs_in_melt(entered: Figures) -> Int {
   entered.castings.values().sum(casting => casting.finding?.repair_minutes else 0)
 }
 
@@ -111,7 +111,7 @@ pub fn tally_of(entered: Figures) -> Tally {
     if casting.finding?.verdict == :failed { Kg(0) } else { casting.weighing.weight }
   })
 
-  claim result.repair_minutes == repairs_in(entered)
+  claim result.repair_minutes == repairs_in_melt(entered)
 
   tally_castings(entered.castings.values(), entered.loss(), entered.furnace.ingots else 0)
 }

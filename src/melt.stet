@@ -108,12 +108,16 @@ pub fn Melt.pour(self, part: Int) -> Pour {
   Pour { figures: @figures, part, is_settled: @parts[part].is_settled, is_void: @is_void }
 }
 
+// A crew has this many days after the pour's, by the date in UTC.
+const days_to_weigh = 7
+
 pub fn Melt.is_overdue(self, now: Moment) -> Bool {
-  time.days_between(@figures.furnace.poured_on, time.date(now)) > 7
+  time.days_between(@figures.furnace.poured_on, time.date(now)) > days_to_weigh
 }
 
 pub fn Melt.first_overdue_day(self) -> time.Date {
-  @figures.furnace.poured_on.plus_days(8) else panic("a melt is never dated far ahead")
+  @figures.furnace.poured_on.plus_days(days_to_weigh + 1)
+    else panic("a melt is never dated far ahead")
 }
 
 // A lone crew doesn't say when it has finished, so while it has no casting, it may be yet to weigh.

@@ -12,9 +12,9 @@ pub spec fn is_total_of(total: CrewTotal, pours: [Pour]) -> Bool {
   counted = pours.filter(is_counted)
   total.melt_count == counted.size
     and total.is_provisional == (any pour in pours { not pour.is_settled and not pour.is_void })
-    and total.metal.repair_minutes == counted.sum(repairs_in)
+    and total.metal.repair_minutes == counted.sum(repairs_in_pour)
     and every fate: Fate {
-      total.metal.weight(fate) == counted.sum(pour => metal_in(pour, fate))
+      total.metal.weight(fate) == counted.sum(pour => metal_in_pour(pour, fate))
     }
 }
 
@@ -24,12 +24,12 @@ spec fn is_counted(pour: Pour) -> Bool {
   not pour.is_void and (pour.is_settled or has_casting or all_have_finished)
 }
 
-spec fn metal_in(pour: Pour, fate: Fate) -> Kg { metal_in_part(pour.figures, pour.part, fate) }
-spec fn repairs_in(pour: Pour) -> Int { repairs_in_part(pour.figures, pour.part) }
+spec fn metal_in_pour(pour: Pour, fate: Fate) -> Kg { metal_in_part(pour.figures, pour.part, fate) }
+spec fn repairs_in_pour(pour: Pour) -> Int { repairs_in_part(pour.figures, pour.part) }
 
 // The store lets no melt be void that has a casting.
-spec fn failed_in(pour: Pour) -> Kg {
-  if pour.is_void { Kg(0) } else { metal_in(pour, :failed) }
+spec fn failed_in_pour(pour: Pour) -> Kg {
+  if pour.is_void { Kg(0) } else { metal_in_pour(pour, :failed) }
 }
 
 // A crew is scored on all of its bronze together, so a large pour counts for more than a small one.
@@ -37,7 +37,7 @@ pub fn add_up(pours: [Pour]) -> CrewTotal {
   claim is_total_of(result, pours)
 
   // Every failed casting stays a failure, whatever was poured after it.
-  claim result.metal.failed == pours.sum(failed_in)
+  claim result.metal.failed == pours.sum(failed_in_pour)
 
   claim if every pour in pours { pour.figures.is_balanced() } { result.metal.is_possible() }
 
@@ -47,13 +47,13 @@ pub fn add_up(pours: [Pour]) -> CrewTotal {
   // The proof goes from sums over the tallies to sums over the pours. One that isn't counted has no
   // castings, and so no failures.
   prove identical(counted, pours.filter(is_counted))
-  prove tallies.sum(it => it.repair_minutes) == counted.sum(repairs_in)
+  prove tallies.sum(it => it.repair_minutes) == counted.sum(repairs_in_pour)
   prove every fate: Fate {
-    tallies.sum(it => it.weight(fate)) == counted.sum(pour => metal_in(pour, fate))
+    tallies.sum(it => it.weight(fate)) == counted.sum(pour => metal_in_pour(pour, fate))
   }
 
-  prove tallies.sum(it => it.failed) == counted.sum(pour => metal_in(pour, :failed))
-  prove counted.sum(pour => metal_in(pour, :failed)) == pours.sum(failed_in)
+  prove tallies.sum(it => it.failed) == counted.sum(pour => metal_in_pour(pour, :failed))
+  prove counted.sum(pour => metal_in_pour(pour, :failed)) == pours.sum(failed_in_pour)
 
   CrewTotal {
     metal: total_of(tallies),
