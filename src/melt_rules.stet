@@ -8,33 +8,7 @@ import ./roles { Role }
 // The person who made a change, and when. `is_member` says whether they're on each part's crew.
 pub data Author { id: Text, role: Role, is_member: List<Bool>, at: Moment }
 
-// Whether the technician has added one correction in their own name, with the figures from just
-// before it and just after. The page shows an old figure where those two differ, and goes by the
-// later castings, so none may be dropped.
-fn is_correction(before: Melt, after: Melt, author: Author) -> Bool {
-  count = before.corrections.size
-  author.role is :technician
-    and after.corrections.size == count + 1
-    and after.corrections[..count] == before.corrections
-    and after.corrections[count].author_id == author.id
-    and after.corrections[count].at == author.at
-    and after.corrections[count].old_figures == before.figures
-    and after.corrections[count].new_figures == after.figures
-    and before.figures.castings.all((id, _) => after.figures.castings.has(id))
-}
-
-// Whether a melt has one to eight different crews, and its figures are about just those.
-pub fn has_whole_parts(saved: Melt) -> Bool {
-  count = saved.parts.size
-  crews_differ = every i in 0..count {
-    every j in 0..i { saved.parts[j].crew_id != saved.parts[i].crew_id }
-  }
-
-  1 <= count <= 8
-    and crews_differ
-    and saved.figures.finished.size == count
-    and saved.figures.castings.all((_, casting) => 0 <= casting.part < count)
-}
+// ## Recording and discarding
 
 pub fn is_recorded_blank(saved: Melt, role: Role) -> Bool {
   is_blank_and_by_lead(saved, role) and not saved.is_void and not saved.figures.finished.has(true)
@@ -45,7 +19,19 @@ pub fn is_discarded_blank(before: Melt, after: Melt, author: Author) -> Bool {
     or (is_blank_and_by_lead(after, author.role) and after.figures == before.figures)
 }
 
-fn is_discard(before: Melt, after: Melt) -> Bool { after.is_void and not before.is_void }
+// Otherwise a crew could void a bad pour, by removing its castings and then discarding the melt.
+pub fn is_discarded_by_outsider(before: Melt, after: Melt, author: Author) -> Bool {
+  not is_discard(before, after) or author.role is :technician or is_outsider_to_all(before, author)
+}
+
+// A crew could also ask another crew's lead.
+pub fn discard_hides_no_casting(before: Melt, after: Melt, author: Author) -> Bool {
+  not is_discard(before, after) or author.role is :technician or never_had_a_casting(before)
+}
+
+pub fn void_melt_stays(before: Melt, after: Melt, _author: Author) -> Bool {
+  not before.is_void or after == before
+}
 
 fn is_blank_and_by_lead(saved: Melt, role: Role) -> Bool {
   role is :furnace_lead | :technician
@@ -54,47 +40,14 @@ fn is_blank_and_by_lead(saved: Melt, role: Role) -> Bool {
     and not has_a_sign_off(saved)
 }
 
-fn has_a_sign_off(saved: Melt) -> Bool { saved.parts.any(part => part.is_settled) }
+// ## A melt's crews
 
-// Otherwise a crew could void a bad pour, by removing its castings and then discarding the melt.
-pub fn is_discarded_by_outsider(before: Melt, after: Melt, author: Author) -> Bool {
-  not is_discard(before, after) or author.role is :technician or is_outsider_to_all(before, author)
-}
-
-// A crew could also ask another crew's lead.
-pub fn hides_no_casting(before: Melt, after: Melt, author: Author) -> Bool {
-  not is_discard(before, after) or author.role is :technician or never_had_a_casting(before)
-}
-
-pub fn void_melt_stays(before: Melt, after: Melt, _author: Author) -> Bool {
-  not before.is_void or after == before
-}
-
-// `logbook_is_true` has every removal logged.
-fn never_had_a_casting(saved: Melt) -> Bool {
-  saved.figures.castings.size == 0 and saved.log.all(entry => entry.deed is not :removed(_))
-}
-
-fn is_outsider(saved: Melt, part: Int, author: Author) -> Bool {
-  author.is_member.get(part) == false and saved.parts.get(part)?.hand_ids.has(author.id) == false
-}
-
-fn is_outsider_to_all(saved: Melt, author: Author) -> Bool {
-  every part in 0..saved.parts.size { is_outsider(saved, part, author) }
-}
-
-fn is_outside_inspector(saved: Melt, part: Int, author: Author) -> Bool {
-  author.role is :inspector | :technician and is_outsider(saved, part, author)
-}
-
-pub fn keeps_its_crews(before: Melt, after: Melt, _author: Author) -> Bool {
+pub fn parts_keep_their_crews(before: Melt, after: Melt, _author: Author) -> Bool {
   after.parts.size >= before.parts.size and every i, was in before.parts {
     now = after.parts[i]
     now.crew_id == was.crew_id and was.hand_ids.all(id => now.hand_ids.has(id))
   }
 }
-
-fn gains_a_crew(before: Melt, after: Melt) -> Bool { after.parts.size > before.parts.size }
 
 // Otherwise a crew's own lead could hand its loss to a crew that poured nothing.
 pub fn crew_is_added_by_lead(before: Melt, after: Melt, author: Author) -> Bool {
@@ -117,18 +70,14 @@ pub fn adding_changes_no_figure(before: Melt, after: Melt, _author: Author) -> B
       and now.finished == was.finished + [false])
 }
 
-pub fn castings_keep_their_crew(before: Melt, after: Melt, _author: Author) -> Bool {
-  every id, now in after.figures.castings {
-    (before.figures.castings.get(id)?.part else now.part) == now.part
-  }
-}
+// ## The furnace
 
 pub fn furnace_is_by_lead(before: Melt, after: Melt, author: Author) -> Bool {
   after.figures.furnace == before.figures.furnace or author.role is :furnace_lead | :technician
 }
 
 // Otherwise a crew's own lead could shrink its melt, to hide the loss.
-pub fn furnace_weights_stay(before: Melt, after: Melt, author: Author) -> Bool {
+pub fn melt_is_reweighed_by_outsider(before: Melt, after: Melt, author: Author) -> Bool {
   (was, now) = (before.figures.furnace, after.figures.furnace)
   is_unchanged = now.melted == was.melted and (was.ingots is none or now.ingots == was.ingots)
   is_unchanged
@@ -137,22 +86,19 @@ pub fn furnace_weights_stay(before: Melt, after: Melt, author: Author) -> Bool {
     or is_outsider_to_all(before, author)
 }
 
+// ## Weighing and finishing
+
+pub fn castings_keep_their_crew(before: Melt, after: Melt, _author: Author) -> Bool {
+  every id, now in after.figures.castings {
+    (before.figures.castings.get(id)?.part else now.part) == now.part
+  }
+}
+
 // Whoever enters a weight is remembered, so that they can never inspect it.
 pub fn weights_are_by_crew(before: Melt, after: Melt, author: Author) -> Bool {
   is_correction(before, after, author) or all_reweighed(before, after, part => {
     author.is_member.get(part) == true and after.parts.get(part)?.hand_ids.has(author.id) == true
   })
-}
-
-pub fn finished_weights_stay(before: Melt, after: Melt, author: Author) -> Bool {
-  is_correction(before, after, author)
-    or all_reweighed(before, after, part => not has_finished(before, part))
-}
-
-fn has_finished(saved: Melt, part: Int) -> Bool { saved.figures.finished.get(part) == true }
-
-fn is_over_a_week_old(saved: Melt, author: Author) -> Bool {
-  time.days_between(saved.figures.furnace.poured_on, time.date(author.at)) > 7
 }
 
 pub fn finishing_is_by_crew(before: Melt, after: Melt, author: Author) -> Bool {
@@ -164,6 +110,11 @@ pub fn finishing_is_by_crew(before: Melt, after: Melt, author: Author) -> Bool {
   }
 }
 
+pub fn finished_weights_stay(before: Melt, after: Melt, author: Author) -> Bool {
+  is_correction(before, after, author)
+    or all_reweighed(before, after, part => not has_finished(before, part))
+}
+
 // Whether `test` is true of each part in which a casting was added, reweighed or removed.
 fn all_reweighed(before: Melt, after: Melt, test: fn(Int) -> Bool) -> Bool {
   was = before.figures.castings
@@ -171,6 +122,8 @@ fn all_reweighed(before: Melt, after: Melt, test: fn(Int) -> Bool) -> Bool {
   was.all((id, casting) => now.has(id) or test(casting.part))
     and now.all((id, casting) => was.get(id)?.weighing == casting.weighing or test(casting.part))
 }
+
+// ## Inspecting and signing off
 
 pub fn inspection_is_by_outsider(before: Melt, after: Melt, author: Author) -> Bool {
   findings_are_fair = every id, casting in after.figures.castings {
@@ -183,18 +136,6 @@ pub fn inspection_is_by_outsider(before: Melt, after: Melt, author: Author) -> B
   }
 }
 
-fn is_settled(saved: Melt, part: Int) -> Bool { saved.parts.get(part)?.is_settled == true }
-
-fn is_signed_off(before: Melt, after: Melt, part: Int) -> Bool {
-  is_settled(after, part) and not is_settled(before, part)
-}
-
-// Otherwise a rival could settle a crew's melt as all loss while its molds were still cooling.
-pub fn lone_crew_has_its_week(before: Melt, after: Melt, author: Author) -> Bool {
-  is_lone_and_empty = after.parts.size == 1 and after.figures.castings.size == 0
-  not (is_lone_and_empty and is_signed_off(before, after, 0)) or is_over_a_week_old(after, author)
-}
-
 pub fn inspected_castings_stay(before: Melt, after: Melt, author: Author) -> Bool {
   is_corrected = is_correction(before, after, author)
   before.figures.castings.all((id, was) => {
@@ -203,6 +144,14 @@ pub fn inspected_castings_stay(before: Melt, after: Melt, author: Author) -> Boo
     now.finding is not none and (now.weighing == was.weighing or is_corrected)
   })
 }
+
+// Otherwise a rival could settle a crew's melt as all loss while its molds were still cooling.
+pub fn lone_crew_has_its_week(before: Melt, after: Melt, author: Author) -> Bool {
+  is_lone_and_empty = after.parts.size == 1 and after.figures.castings.size == 0
+  not (is_lone_and_empty and is_signed_off(before, after, 0)) or is_over_a_week_old(after, author)
+}
+
+// ## Settled parts and corrections
 
 pub fn settled_figures_stay(before: Melt, after: Melt, author: Author) -> Bool {
   is_corrected = is_correction(before, after, author)
@@ -235,54 +184,11 @@ pub fn corrections_stay(before: Melt, after: Melt, author: Author) -> Bool {
   after.corrections == before.corrections or is_correction(before, after, author)
 }
 
-// A melt that an earlier release let past these limits can still be worked on.
-pub fn stays_small(before: Melt, after: Melt, author: Author) -> Bool {
-  has_room =
-    author.role is :technician or before.log.count(entry => entry.author_id == author.id) < 1_000
-  after.figures.castings.size <= max(before.figures.castings.size, 200)
-    and (after.log.size == before.log.size or has_room)
-}
-
 // ## The logbook
 
-pub fn opens_its_logbook(saved: Melt, author: Author) -> Bool {
+pub fn logbook_begins_with_recording(saved: Melt, author: Author) -> Bool {
   weights = Weights.furnace(none, at_the_furnace(saved))
   saved.log == [Entry { author_id: author.id, at: author.at, deed: :recorded, weights }]
-}
-
-fn at_the_furnace(saved: Melt) -> FurnaceWeights {
-  FurnaceWeights { melted: saved.figures.furnace.melted, ingots: saved.figures.furnace.ingots }
-}
-
-// A new entry's weights are the saved ones, and no weight changes that isn't among them.
-pub fn logbook_has_the_weights(before: Melt, after: Melt, _author: Author) -> Bool {
-  furnace_is_same = at_the_furnace(after) == at_the_furnace(before)
-  match after.log.get(before.log.size)?.weights {
-    none => furnace_is_same and weighings_are_same(before, after, except: none)
-    some(:furnace(was, now)) => was == at_the_furnace(before)
-      and now == at_the_furnace(after)
-      and weighings_are_same(before, after, except: none)
-    some(:casting(id, was, now)) => was == before.figures.castings.get(id)?.weighing
-      and now == after.figures.castings.get(id)?.weighing
-      and furnace_is_same
-      and weighings_are_same(before, after, except: id)
-  }
-}
-
-fn weighings_are_same(before: Melt, after: Melt, except: Text?) -> Bool {
-  was = before.figures.castings
-  now = after.figures.castings
-  was.all((id, _) => id == except or now.has(id))
-    and now.all((id, casting) => id == except or was.get(id)?.weighing == casting.weighing)
-}
-
-// Otherwise a crew could hide a bad casting, and pass its metal to the other crews as loss.
-pub fn changed_weights_are_marked(before: Melt, after: Melt, _author: Author) -> Bool {
-  after.log.get(before.log.size)?.needs_review() == true
-    or before.figures.castings.all((id, was) => {
-      now = after.figures.castings.get(id) else return false
-      now.weighing.weight == was.weighing.weight and now.weighing.sprues == was.weighing.sprues
-    })
 }
 
 // A change adds at most one entry, which has the right name and time.
@@ -317,6 +223,33 @@ pub fn logbook_is_true(before: Melt, after: Melt, _author: Author) -> Bool {
     and not is_made_up
 }
 
+// What a change did to one casting's finding, if anything.
+fn inspection_of(before: Melt, after: Melt, id: Str) -> Deed? {
+  now = try after.figures.castings.get(id)
+  earlier = copy before.figures.castings.get(id)?.finding
+  if now.finding == earlier { return none }
+  if earlier is none { :inspected(now.weighing.piece) } else { :reinspected(now.weighing.piece) }
+}
+
+// A new entry's weights are the saved ones, and no weight changes that isn't among them.
+pub fn logbook_has_the_weights(before: Melt, after: Melt, _author: Author) -> Bool {
+  furnace_is_same = at_the_furnace(after) == at_the_furnace(before)
+  match after.log.get(before.log.size)?.weights {
+    none => furnace_is_same and weighings_are_same(before, after, except: none)
+    some(:furnace(was, now)) => was == at_the_furnace(before)
+      and now == at_the_furnace(after)
+      and weighings_are_same(before, after, except: none)
+    some(:casting(id, was, now)) => was == before.figures.castings.get(id)?.weighing
+      and now == after.figures.castings.get(id)?.weighing
+      and furnace_is_same
+      and weighings_are_same(before, after, except: id)
+  }
+}
+
+fn at_the_furnace(saved: Melt) -> FurnaceWeights {
+  FurnaceWeights { melted: saved.figures.furnace.melted, ingots: saved.figures.furnace.ingots }
+}
+
 // A change is to one part at most, and its entry says which.
 pub fn logbook_names_the_part(before: Melt, after: Melt, _author: Author) -> Bool {
   named = after.log.get(before.log.size)?.part
@@ -349,10 +282,99 @@ pub fn logbook_has_each_added_crew(before: Melt, after: Melt, _author: Author) -
   }
 }
 
-// What a change did to one casting's finding, if anything.
-fn inspection_of(before: Melt, after: Melt, id: Str) -> Deed? {
-  now = try after.figures.castings.get(id)
-  earlier = copy before.figures.castings.get(id)?.finding
-  if now.finding == earlier { return none }
-  if earlier is none { :inspected(now.weighing.piece) } else { :reinspected(now.weighing.piece) }
+// Otherwise a crew could hide a bad casting, and pass its metal to the other crews as loss.
+pub fn logbook_marks_changed_weights(before: Melt, after: Melt, _author: Author) -> Bool {
+  after.log.get(before.log.size)?.needs_review() == true
+    or before.figures.castings.all((id, was) => {
+      now = after.figures.castings.get(id) else return false
+      now.weighing.weight == was.weighing.weight and now.weighing.sprues == was.weighing.sprues
+    })
+}
+
+// ## A melt's size
+
+// A melt that an earlier release let past these limits can still be worked on.
+pub fn melt_stays_small(before: Melt, after: Melt, author: Author) -> Bool {
+  has_room =
+    author.role is :technician or before.log.count(entry => entry.author_id == author.id) < 1_000
+  after.figures.castings.size <= max(before.figures.castings.size, 200)
+    and (after.log.size == before.log.size or has_room)
+}
+
+// ## What's true of every saved melt
+
+// Whether a melt has one to eight different crews, and its figures are about just those.
+pub fn has_whole_parts(saved: Melt) -> Bool {
+  count = saved.parts.size
+  crews_differ = every i in 0..count {
+    every j in 0..i { saved.parts[j].crew_id != saved.parts[i].crew_id }
+  }
+
+  1 <= count <= 8
+    and crews_differ
+    and saved.figures.finished.size == count
+    and saved.figures.castings.all((_, casting) => 0 <= casting.part < count)
+}
+
+// ## Helpers: who made the change
+
+fn is_outsider(saved: Melt, part: Int, author: Author) -> Bool {
+  author.is_member.get(part) == false and saved.parts.get(part)?.hand_ids.has(author.id) == false
+}
+
+fn is_outsider_to_all(saved: Melt, author: Author) -> Bool {
+  every part in 0..saved.parts.size { is_outsider(saved, part, author) }
+}
+
+fn is_outside_inspector(saved: Melt, part: Int, author: Author) -> Bool {
+  author.role is :inspector | :technician and is_outsider(saved, part, author)
+}
+
+// ## Helpers: the state of a melt
+
+// `logbook_is_true` has every removal logged.
+fn never_had_a_casting(saved: Melt) -> Bool {
+  saved.figures.castings.size == 0 and saved.log.all(entry => entry.deed is not :removed(_))
+}
+
+fn has_finished(saved: Melt, part: Int) -> Bool { saved.figures.finished.get(part) == true }
+
+fn is_over_a_week_old(saved: Melt, author: Author) -> Bool {
+  time.days_between(saved.figures.furnace.poured_on, time.date(author.at)) > 7
+}
+
+fn is_settled(saved: Melt, part: Int) -> Bool { saved.parts.get(part)?.is_settled == true }
+
+fn has_a_sign_off(saved: Melt) -> Bool { saved.parts.any(part => part.is_settled) }
+
+// ## Helpers: what the change did
+
+fn is_discard(before: Melt, after: Melt) -> Bool { after.is_void and not before.is_void }
+
+fn gains_a_crew(before: Melt, after: Melt) -> Bool { after.parts.size > before.parts.size }
+
+fn is_signed_off(before: Melt, after: Melt, part: Int) -> Bool {
+  is_settled(after, part) and not is_settled(before, part)
+}
+
+fn weighings_are_same(before: Melt, after: Melt, except: Text?) -> Bool {
+  was = before.figures.castings
+  now = after.figures.castings
+  was.all((id, _) => id == except or now.has(id))
+    and now.all((id, casting) => id == except or was.get(id)?.weighing == casting.weighing)
+}
+
+// Whether the technician has added one correction in their own name, with the figures from just
+// before it and just after. The page shows an old figure where those two differ, and goes by the
+// later castings, so none may be dropped.
+fn is_correction(before: Melt, after: Melt, author: Author) -> Bool {
+  count = before.corrections.size
+  author.role is :technician
+    and after.corrections.size == count + 1
+    and after.corrections[..count] == before.corrections
+    and after.corrections[count].author_id == author.id
+    and after.corrections[count].at == author.at
+    and after.corrections[count].old_figures == before.figures
+    and after.corrections[count].new_figures == after.figures
+    and before.figures.castings.all((id, _) => after.figures.castings.has(id))
 }

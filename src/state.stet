@@ -66,227 +66,253 @@ pub State is saved_state.Stored {
   staff_role = Role.technician.rank()  // The lowest rank for an export that takes `Staff`.
 
   // This runs after every change, whichever mutation, job or sign-up made it. If a rule is broken,
-  // nothing is saved.
+  // nothing is saved. melt_rules.stet has the functions in this order, under the same headings, and
+  // so does state.tests, where each rule's text is the title of its test.
   fn rules(before: State, after: State, edit tx: saved_state.Tx) {
     State { names, crews, melts, last_melt_number } = after
 
+    // ## People and crews
+
     only_own_name = names.all_changes(before.names, (member_id, _, _) => member_id == tx.user_id)
-    kept_names = tx.keeps_rule(
+    renaming_is_by_technician = tx.keeps_rule(
       "only the technician can set someone else's name",
       only_own_name or tx.role >= Role.technician.rank(),
     )
-    proved require kept_names
+    proved require renaming_is_by_technician
 
     crews_are_unchanged = crews.all_changes(before.crews, (_, _, _) => false)
-    kept_crews = tx.keeps_rule(
+    crews_are_by_technician = tx.keeps_rule(
       "only the technician makes or changes a crew",
       crews_are_unchanged or tx.role >= Role.technician.rank(),
     )
-    proved require kept_crews
+    proved require crews_are_by_technician
 
-    melts_stay = melts.all_changes(before.melts, (_, _, now) => now is not none)
-    kept_rows = tx.keeps_rule("a melt is never removed", melts_stay)
-    proved require kept_rows
+    // ## Recording and discarding
 
-    kept_void = tx.keeps_rule(
-      "a void melt never changes",
-      all_edits(before, after, tx, melt_rules.void_melt_stays),
+    melt_is_never_removed = tx.keeps_rule(
+      "a melt is never removed",
+      melts.all_changes(before.melts, (_, _, now) => now is not none),
     )
-    proved require kept_void
+    proved require melt_is_never_removed
 
-    starts_blank = melts.all_changes(before.melts, (_, was, now) => {
-      (none, some(saved)) = (was, now) else return true
-      melt_rules.is_recorded_blank(saved, roles.with_rank(tx.role))
-    })
+    new_numbers_are_later = melts.all_changes(
+      before.melts,
+      (number, was, _) => was is not none or number > before.last_melt_number,
+    )
+    number_is_never_reused = tx.keeps_rule(
+      "a melt's number is never used again",
+      last_melt_number >= before.last_melt_number and new_numbers_are_later,
+    )
+    proved require number_is_never_reused
 
-    kept_melts = tx.keeps_rule(
+    is_recorded_blank = all_new_melts(
+      before,
+      after,
+      saved => melt_rules.is_recorded_blank(saved, roles.with_rank(tx.role)),
+    )
+    is_recorded_or_discarded_blank = tx.keeps_rule(
       "only a lead adds or discards a melt, and only a blank one",
-      starts_blank and all_edits(before, after, tx, melt_rules.is_discarded_blank),
+      is_recorded_blank and all_edits(before, after, tx, melt_rules.is_discarded_blank),
     )
-    proved require kept_melts
+    proved require is_recorded_or_discarded_blank
 
-    kept_discards = tx.keeps_rule(
+    is_discarded_by_outsider = tx.keeps_rule(
       "a lead never discards their own crew's melt",
       all_edits(before, after, tx, melt_rules.is_discarded_by_outsider),
     )
-    proved require kept_discards
+    proved require is_discarded_by_outsider
 
-    kept_pours = tx.keeps_rule(
+    discard_hides_no_casting = tx.keeps_rule(
       "only the technician discards a melt that has had a casting",
-      all_edits(before, after, tx, melt_rules.hides_no_casting),
+      all_edits(before, after, tx, melt_rules.discard_hides_no_casting),
     )
-    proved require kept_pours
+    proved require discard_hides_no_casting
 
-    numbers_are_fresh = last_melt_number >= before.last_melt_number
-      and melts.all_changes(
-        before.melts,
-        (number, was, _) => was is not none or number > before.last_melt_number,
-      )
-    kept_numbers = tx.keeps_rule("a melt's number is never used again", numbers_are_fresh)
-    proved require kept_numbers
-
-    starts_with_its_crew =
-      all_new_parts(before, after, part => crews.get(part.crew_id)?.member_ids == part.hand_ids)
-    kept_hands = tx.keeps_rule("a new part lists who is on its crew", starts_with_its_crew)
-    proved require kept_hands
-
-    kept_crew = tx.keeps_rule(
-      "a melt keeps its crew",
-      all_edits(before, after, tx, melt_rules.keeps_its_crews),
+    void_melt_stays = tx.keeps_rule(
+      "a void melt never changes",
+      all_edits(before, after, tx, melt_rules.void_melt_stays),
     )
-    proved require kept_crew
+    proved require void_melt_stays
 
-    kept_owners = tx.keeps_rule(
-      "a casting never moves to another crew",
-      all_edits(before, after, tx, melt_rules.castings_keep_their_crew),
+    // ## A melt's crews
+
+    new_part_lists_its_crew = tx.keeps_rule(
+      "a new part lists who is on its crew",
+      all_new_parts(before, after, part => crews.get(part.crew_id)?.member_ids == part.hand_ids),
     )
-    proved require kept_owners
+    proved require new_part_lists_its_crew
 
-    is_for_active_crew =
-      all_new_parts(before, after, part => crews.get(part.crew_id)?.is_retired == false)
-    kept_retired = tx.keeps_rule("a retired crew gets no new melts", is_for_active_crew)
-    proved require kept_retired
-
-    kept_furnace = tx.keeps_rule(
-      "only a lead enters the furnace's figures",
-      all_edits(before, after, tx, melt_rules.furnace_is_by_lead),
+    new_part_is_for_active_crew = tx.keeps_rule(
+      "a retired crew gets no new melts",
+      all_new_parts(before, after, part => crews.get(part.crew_id)?.is_retired == false),
     )
-    proved require kept_furnace
+    proved require new_part_is_for_active_crew
 
-    kept_weights = tx.keeps_rule(
-      "crews enter only their own weights",
-      all_edits(before, after, tx, melt_rules.weights_are_by_crew),
+    parts_keep_their_crews = tx.keeps_rule(
+      "each part keeps its place, its crew and everyone who had a hand in it",
+      all_edits(before, after, tx, melt_rules.parts_keep_their_crews),
     )
-    proved require kept_weights
+    proved require parts_keep_their_crews
 
-    kept_inspection = tx.keeps_rule(
-      "only an inspector from outside the crew inspects",
-      all_edits(before, after, tx, melt_rules.inspection_is_by_outsider),
-    )
-    proved require kept_inspection
-
-    kept_castings = tx.keeps_rule(
-      "an inspected casting stays on the record",
-      all_edits(before, after, tx, melt_rules.inspected_castings_stay),
-    )
-    proved require kept_castings
-
-    kept_settled = tx.keeps_rule(
-      "only the technician corrects a settled result",
-      all_edits(before, after, tx, melt_rules.settled_figures_stay),
-    )
-    proved require kept_settled
-
-    kept_melted = tx.keeps_rule(
-      "a crew's own lead can't reweigh a melt that has had a casting",
-      all_edits(before, after, tx, melt_rules.furnace_weights_stay),
-    )
-    proved require kept_melted
-
-    kept_corrections = tx.keeps_rule(
-      "old figures are kept for good",
-      all_edits(before, after, tx, melt_rules.corrections_stay),
-    )
-    proved require kept_corrections
-
-    starts_with_one_entry = melts.all_changes(before.melts, (_, was, now) => {
-      (none, some(saved)) = (was, now) else return true
-      melt_rules.opens_its_logbook(saved, author_for(before, tx, saved))
-    })
-
-    kept_first_entry =
-      tx.keeps_rule("a logbook begins with who recorded the melt", starts_with_one_entry)
-    proved require kept_first_entry
-
-    kept_entries = tx.keeps_rule(
-      "a logbook is only added to, in one's own name",
-      all_edits(before, after, tx, melt_rules.logbook_only_grows),
-    )
-    proved require kept_entries
-
-    kept_deeds = tx.keeps_rule(
-      "a logbook has every change, and says who inspected and signed off",
-      all_edits(before, after, tx, melt_rules.logbook_is_true),
-    )
-    proved require kept_deeds
-
-    kept_size = tx.keeps_rule(
-      "nobody but the technician can make a melt grow without end",
-      all_edits(before, after, tx, melt_rules.stays_small),
-    )
-    proved require kept_size
-
-    kept_old_weights = tx.keeps_rule(
-      "a logbook has each weight as it was saved",
-      all_edits(before, after, tx, melt_rules.logbook_has_the_weights),
-    )
-    proved require kept_old_weights
-
-    kept_part_names = tx.keeps_rule(
-      "a logbook says whose part was changed",
-      all_edits(before, after, tx, melt_rules.logbook_names_the_part),
-    )
-    proved require kept_part_names
-
-    kept_finishers = tx.keeps_rule(
-      "only a crew finishes or reopens its weighing, unless an outsider finishes it late",
-      all_edits(before, after, tx, melt_rules.finishing_is_by_crew),
-    )
-    proved require kept_finishers
-
-    kept_finished = tx.keeps_rule(
-      "a crew that has finished can't change its castings",
-      all_edits(before, after, tx, melt_rules.finished_weights_stay),
-    )
-    proved require kept_finished
-
-    kept_finishes = tx.keeps_rule(
-      "a logbook says who finished and reopened",
-      all_edits(before, after, tx, melt_rules.logbook_has_each_finish),
-    )
-    proved require kept_finishes
-
-    kept_adders = tx.keeps_rule(
+    crew_is_added_by_lead = tx.keeps_rule(
       "only a lead adds a crew, and not to their own crew's melt once it has had a casting",
       all_edits(before, after, tx, melt_rules.crew_is_added_by_lead),
     )
-    proved require kept_adders
+    proved require crew_is_added_by_lead
 
-    kept_sign_offs = tx.keeps_rule(
+    crew_is_added_before_sign_off = tx.keeps_rule(
       "no crew is added after a sign-off",
       all_edits(before, after, tx, melt_rules.crew_is_added_before_sign_off),
     )
-    proved require kept_sign_offs
+    proved require crew_is_added_before_sign_off
 
-    kept_figures = tx.keeps_rule(
+    adding_changes_no_figure = tx.keeps_rule(
       "an added crew is unfinished, and changes no figure",
       all_edits(before, after, tx, melt_rules.adding_changes_no_figure),
     )
-    proved require kept_figures
+    proved require adding_changes_no_figure
 
-    kept_additions = tx.keeps_rule(
-      "a logbook says who added each crew",
-      all_edits(before, after, tx, melt_rules.logbook_has_each_added_crew),
+    // ## The furnace
+
+    furnace_is_by_lead = tx.keeps_rule(
+      "only a lead enters the furnace's figures",
+      all_edits(before, after, tx, melt_rules.furnace_is_by_lead),
     )
-    proved require kept_additions
+    proved require furnace_is_by_lead
 
-    kept_week = tx.keeps_rule(
+    melt_is_reweighed_by_outsider = tx.keeps_rule(
+      "a crew's own lead can't reweigh a melt that has had a casting",
+      all_edits(before, after, tx, melt_rules.melt_is_reweighed_by_outsider),
+    )
+    proved require melt_is_reweighed_by_outsider
+
+    // ## Weighing and finishing
+
+    castings_keep_their_crew = tx.keeps_rule(
+      "a casting never moves to another crew",
+      all_edits(before, after, tx, melt_rules.castings_keep_their_crew),
+    )
+    proved require castings_keep_their_crew
+
+    weights_are_by_crew = tx.keeps_rule(
+      "crews enter only their own weights",
+      all_edits(before, after, tx, melt_rules.weights_are_by_crew),
+    )
+    proved require weights_are_by_crew
+
+    finishing_is_by_crew = tx.keeps_rule(
+      "only a crew finishes or reopens its weighing, unless an outsider finishes it late",
+      all_edits(before, after, tx, melt_rules.finishing_is_by_crew),
+    )
+    proved require finishing_is_by_crew
+
+    finished_weights_stay = tx.keeps_rule(
+      "a crew that has finished can't change its castings",
+      all_edits(before, after, tx, melt_rules.finished_weights_stay),
+    )
+    proved require finished_weights_stay
+
+    // ## Inspecting and signing off
+
+    inspection_is_by_outsider = tx.keeps_rule(
+      "only an inspector from outside the crew inspects",
+      all_edits(before, after, tx, melt_rules.inspection_is_by_outsider),
+    )
+    proved require inspection_is_by_outsider
+
+    inspected_castings_stay = tx.keeps_rule(
+      "an inspected casting stays on the record",
+      all_edits(before, after, tx, melt_rules.inspected_castings_stay),
+    )
+    proved require inspected_castings_stay
+
+    lone_crew_has_its_week = tx.keeps_rule(
       "a lone crew with no casting isn't signed off for seven days",
       all_edits(before, after, tx, melt_rules.lone_crew_has_its_week),
     )
-    proved require kept_week
+    proved require lone_crew_has_its_week
 
-    kept_marks = tx.keeps_rule(
-      "every change to a casting's weights is marked for the inspector",
-      all_edits(before, after, tx, melt_rules.changed_weights_are_marked),
+    // ## Settled parts and corrections
+
+    settled_figures_stay = tx.keeps_rule(
+      "only the technician corrects a settled result",
+      all_edits(before, after, tx, melt_rules.settled_figures_stay),
     )
-    proved require kept_marks
+    proved require settled_figures_stay
 
     // That the figures behind the score stay is proved above. This is checked on every save.
     tx.guard_rule(
       "nothing but a correction moves a settled score",
       all_edits(before, after, tx, melt_rules.settled_scores_stay),
     )
+
+    corrections_stay = tx.keeps_rule(
+      "old figures are kept for good",
+      all_edits(before, after, tx, melt_rules.corrections_stay),
+    )
+    proved require corrections_stay
+
+    // ## The logbook
+
+    logbook_begins_with_recording = tx.keeps_rule(
+      "a logbook begins with who recorded the melt",
+      all_new_melts(
+        before,
+        after,
+        saved => melt_rules.logbook_begins_with_recording(saved, author_for(before, tx, saved)),
+      ),
+    )
+    proved require logbook_begins_with_recording
+
+    logbook_only_grows = tx.keeps_rule(
+      "a logbook is only added to, in one's own name",
+      all_edits(before, after, tx, melt_rules.logbook_only_grows),
+    )
+    proved require logbook_only_grows
+
+    logbook_is_true = tx.keeps_rule(
+      "a logbook has every change, and says who inspected and signed off",
+      all_edits(before, after, tx, melt_rules.logbook_is_true),
+    )
+    proved require logbook_is_true
+
+    logbook_has_the_weights = tx.keeps_rule(
+      "a logbook has each weight as it was saved",
+      all_edits(before, after, tx, melt_rules.logbook_has_the_weights),
+    )
+    proved require logbook_has_the_weights
+
+    logbook_names_the_part = tx.keeps_rule(
+      "a logbook says whose part was changed",
+      all_edits(before, after, tx, melt_rules.logbook_names_the_part),
+    )
+    proved require logbook_names_the_part
+
+    logbook_has_each_finish = tx.keeps_rule(
+      "a logbook says who finished and reopened",
+      all_edits(before, after, tx, melt_rules.logbook_has_each_finish),
+    )
+    proved require logbook_has_each_finish
+
+    logbook_has_each_added_crew = tx.keeps_rule(
+      "a logbook says who added each crew",
+      all_edits(before, after, tx, melt_rules.logbook_has_each_added_crew),
+    )
+    proved require logbook_has_each_added_crew
+
+    logbook_marks_changed_weights = tx.keeps_rule(
+      "every change to a casting's weights is marked for the inspector",
+      all_edits(before, after, tx, melt_rules.logbook_marks_changed_weights),
+    )
+    proved require logbook_marks_changed_weights
+
+    // ## A melt's size
+
+    melt_stays_small = tx.keeps_rule(
+      "nobody but the technician can make a melt grow without end",
+      all_edits(before, after, tx, melt_rules.melt_stays_small),
+    )
+    proved require melt_stays_small
   }
 
   // A release also tests these on the rows that it starts with.
@@ -295,9 +321,9 @@ pub State is saved_state.Stored {
 
     are_balanced =
       melts.all_changes(before.melts, (_, _, now) => now?.figures.is_balanced() else true)
-    kept_balance =
+    metal_is_balanced =
       checks.keeps_rule("castings, sprues and ingots never outweigh their melt", are_balanced)
-    proved require kept_balance
+    proved require metal_is_balanced
 
     have_whole_parts = melts.all_changes(before.melts, (_, was, now) => {
       saved = now else return true
@@ -305,28 +331,29 @@ pub State is saved_state.Stored {
         or (was is some(earlier) and not melt_rules.has_whole_parts(earlier))
     })
 
-    kept_parts = checks.keeps_rule(
+    parts_are_whole = checks.keeps_rule(
       "a melt has one to eight crews, and each casting is one's",
       have_whole_parts,
     )
-    proved require kept_parts
+    proved require parts_are_whole
 
     are_complete =
       melts.all_changes(before.melts, (_, _, now) => now?.settled_parts_are_complete() else true)
-    kept_complete =
-      checks.keeps_rule("a settled melt has all its figures and findings", are_complete)
-    proved require kept_complete
+    settled_parts_are_complete =
+      checks.keeps_rule("a settled part has all its figures and findings", are_complete)
+    proved require settled_parts_are_complete
 
     are_counted = melts.all_changes(
       before.melts,
       (number, was, _) => was is not none or number <= last_melt_number,
     )
-    kept_count = checks.keeps_rule("no melt's number is past the last one given out", are_counted)
-    proved require kept_count
+    numbers_are_given_out =
+      checks.keeps_rule("no melt's number is past the last one given out", are_counted)
+    proved require numbers_are_given_out
 
     crews_stay = crews.all_changes(before.crews, (_, _, now) => now is not none)
-    kept_crews = checks.keeps_rule("a crew is never removed", crews_stay)
-    proved require kept_crews
+    crew_is_never_removed = checks.keeps_rule("a crew is never removed", crews_stay)
+    proved require crew_is_never_removed
   }
 }
 
@@ -340,6 +367,14 @@ fn all_edits(
   after.melts.all_changes(before.melts, (_, old_row, new_row) => {
     (some(was), some(now)) = (old_row, new_row) else return true
     rule(was, now, author_for(before, tx, was))
+  })
+}
+
+// Whether `test` is true of each melt that this change has recorded.
+fn all_new_melts(before: State, after: State, test: fn(Melt) -> Bool) -> Bool {
+  after.melts.all_changes(before.melts, (_, was, now) => {
+    (none, some(saved)) = (was, now) else return true
+    test(saved)
   })
 }
 

@@ -247,7 +247,7 @@ test "a melt's number is never used again, even after a discard" {
 }
 
 test "a melt keeps its crew, and only a lead changes its furnace figures" {
-  rule = "a melt keeps its crew"
+  rule = "each part keeps its place, its crew and everyone who had a hand in it"
   expect broken_by_edit("tess", :technician, saved => { saved.parts[0].crew_id = "embers" }) == rule
   expect broken_by_edit("tess", :technician, saved => saved.parts[0].hand_ids.clear()) == rule
   expect broken_by_edit("lee", :furnace_lead, saved => { saved.figures.furnace.ingots = 6 }) == ""
@@ -312,7 +312,7 @@ test "only an inspector from outside the crew inspects" {
 
 test "a melt isn't settled with a casting uninspected" {
   expect broken_by_edit("ivy", :inspector, deed: :signed_off, settle)
-    == "a settled melt has all its figures and findings"
+    == "a settled part has all its figures and findings"
 }
 
 test "an inspected casting stays" {
@@ -326,11 +326,13 @@ test "only the technician corrects a settled result, and keeps the old figures" 
   rule = "only the technician corrects a settled result"
   expect broken_by_edit("tess", :technician, true, saved => correct_weight(edit saved, "tess"))
     == ""
-  for (user_id, role) in [("ann", Role.furnace_lead), ("tess", Role.technician)] {
-    expect broken_by_edit(user_id, role, true, saved => correct(edit saved, "ann", melt_more))
+  for (user_id, role) in [("lee", Role.furnace_lead), ("tess", Role.technician)] {
+    expect broken_by_edit(user_id, role, true, saved => correct(edit saved, "lee", melt_more))
       == rule
   }
 
+  expect broken_by_edit("ann", :furnace_lead, true, saved => correct(edit saved, "ann", melt_more))
+    == "a crew's own lead can't reweigh a melt that has had a casting"
   expect broken_by_edit("ann", :furnace_lead, true, saved => correct_weight(edit saved, "ann"))
     == "an inspected casting stays on the record"
   expect broken_by_edit("tess", :technician, true, saved => correct_weight(edit saved, "ann"))
@@ -470,7 +472,7 @@ test "a change to a casting's weight or sprues has to be marked for the inspecto
   // Other rules refuse this first.
   after.log.push(entry("ann", :finished))
   ann = melt_rules.Author { id: "ann", role: :student, is_member: [true], at: Moment.epoch() }
-  expect not melt_rules.changed_weights_are_marked(before, after, ann)
+  expect not melt_rules.logbook_marks_changed_weights(before, after, ann)
 }
 
 test "a melt that's over its limits can be worked on, but not made to grow" {
@@ -556,9 +558,15 @@ test "a settled part holds every weight still, but not another part's findings" 
   fail_theirs(edit theirs_settled)
   theirs_settled.parts[1].is_settled = true
   rule = "only the technician corrects a settled result"
+  expect broken_in_part(theirs_settled, "ann", :student, :reopened, 0, toggle_ours) == rule
+
+  expect broken_in_part(theirs_settled, "ann", :student, :reweighed("Heron"), 0, lighten_ours)
+    == "a crew that has finished can't change its castings"
+
+  // Its crew is left unfinished here, or the rule about that would refuse this first.
+  theirs_settled.figures.finished[0] = false
   expect broken_in_part(theirs_settled, "ann", :student, :reweighed("Heron"), 0, lighten_ours)
     == rule
-  expect broken_in_part(theirs_settled, "ann", :student, :reopened, 0, toggle_ours) == rule
 
   var moved = copy locked
   lighten_theirs(edit moved)
@@ -661,7 +669,7 @@ test "an added crew is active, lists who is on it, and comes last" {
   expect broken_by_adding(start, "tess", :technician, saved => saved.parts[1].hand_ids.clear())
     == "a new part lists who is on its crew"
 
-  rule = "a melt keeps its crew"
+  rule = "each part keeps its place, its crew and everyone who had a hand in it"
   shared = shared_melt([false, false])
   expect broken_by_adding(shared, "tess", :technician, saved => saved.parts.swap(0, 1)) == rule
   expect broken_on(shared, "tess", :technician, saved => saved.parts.truncate(1)) == rule
