@@ -70,8 +70,30 @@ pub type Permission = enter | correct | refused(Text)
 
 // Queries ask this too, so the page offers only what the server would allow.
 pub fn permission(db: State, actor: Actor, now: Moment, saved: Melt, job: Job) -> Permission {
+  permission_for(asker_for(db, actor, saved, job.part()), now, saved, job)
+}
+
+// Asks about each of a part's castings, and keeps the answers that aren't refusals, by its id.
+pub fn open_to_reweighing(
+  db: State,
+  actor: Actor,
+  now: Moment,
+  saved: Melt,
+  part: Int,
+) -> Map<Text, Permission> {
+  asker = asker_for(db, actor, saved, part)
+  var open = Map<Text, Permission>()
+  for id, weighed in saved.figures.castings {
+    if weighed.part != part { continue }
+    granted = permission_for(asker, now, saved, :reweigh(weighed))
+    if granted is not :refused(_) { open[id] = granted }
+  }
+
+  open
+}
+
+fn permission_for(asker: Asker, now: Moment, saved: Melt, job: Job) -> Permission {
   if saved.is_void { return :refused(void) }
-  asker = asker_for(db, actor, saved, job.part())
   match job {
     :change_furnace => to_change_furnace(asker, saved)
     :replace_furnace_weights => to_replace_furnace_weights(asker, saved)

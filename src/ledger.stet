@@ -235,30 +235,13 @@ fn shown_part(db: State, actor: Actor, now: Moment, saved: Melt, index: Int) -> 
       weigh: access.permission(db, actor, now, saved, :weigh(index)),
       finish: access.permission(db, actor, now, saved, :finish(index)),
       reopen: access.permission(db, actor, now, saved, :reopen(index)),
-      reweigh: open_to_reweighing(db, actor, now, saved, index),
+      reweigh: access.open_to_reweighing(db, actor, now, saved, index),
       inspect: access.permission(db, actor, now, saved, :inspect(index)),
       reinspect: access.permission(db, actor, now, saved, :reinspect(index)),
       sign_off: access.permission(db, actor, now, saved, :sign_off(index)),
       add_missed: access.permission(db, actor, now, saved, :add_missed(index)),
     },
   }
-}
-
-fn open_to_reweighing(
-  db: State,
-  actor: Actor,
-  now: Moment,
-  saved: Melt,
-  part: Int,
-) -> Map<Text, Permission> {
-  var open = Map<Text, Permission>()
-  for id, casting in saved.figures.castings {
-    if casting.part != part { continue }
-    granted = access.permission(db, actor, now, saved, :reweigh(casting))
-    if granted is not :refused(_) { open[id] = granted }
-  }
-
-  open
 }
 
 pub fn crew_name(db: State, part: Part) -> Text {
