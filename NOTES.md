@@ -20,7 +20,7 @@ The figures:
 - A crew has seven days from the pour's date, in UTC, even if it was added later. Only from the eighth day can an outside inspector or technician finish a shared melt's weighing for it, or sign off a lone crew's melt that has no casting, as all loss. They're reminded from then on. A removed casting doesn't count as one here, and one of 0 kg does.
 - An inspected casting is never removed, so a failed one counts even when the piece is poured again.
 - A sign-off is never undone, and a settled part's figures and score change only by the technician's correction, whatever other crews do. The old figures stay visible for good, with who corrected them and why.
-- No crew leaves a melt or loses its place in the order, and a casting never moves to another crew. Adding a crew changes no weight or finding.
+- No crew leaves a melt or loses its place in the order, and a casting never moves to another crew. Adding a crew changes no weight or finding, and finishes or reopens no crew.
 - A melt is never removed, and its number is never used again. A void one never changes, and never affects the standings.
 
 What people are shown:
